@@ -1,0 +1,49 @@
+# Notes
+
+## Open questions
+The brief leaves these open. Each says what the app does until the owner decides otherwise.
+
+- **What if there aren't exactly four friends?** A workshop holds four at most. Apprentices, whom the server plays, take the seats that are left, and the host may pick one as the caller.
+- **When does the caller see an answer?** Once all three looms have answered that line. Until then, everyone sees only who has answered.
+- **Does a knotter with a full row still answer?** Yes, or the others could tell that it's full.
+- **What if someone stops answering?** There's no timer. The host can hand their seat to an apprentice, or call the round off.
+
+## Rules that must always hold
+
+### Who may see what
+- Only a workshop's members see its people, its invitation, its round and its rugs. Someone who has the invitation sees its name, its host's name and whether there's room.
+- Every member hears every line of the song, and sees who has answered it.
+- The caller sees all three patterns, and each loom as it stood after the last line that everyone answered. The caller never sees a knotter's hints while the round lasts.
+- A knotter sees only their own loom and their own hints. They don't see their pattern, another loom, or anyone else's answer.
+- A member with no seat sees no pattern, loom or hint. Being the host shows you nothing more.
+- When a round is finished, the members see all of it. A round that's called off is never shown.
+
+### Who may do what
+- Anyone who is signed in can open a workshop, and is then its host.
+- Nobody is put in a workshop by someone else. You join with its invitation, while there's room.
+- Only the host starts a round, picks its caller, calls it off, or removes someone else.
+- A seat only ever passes to an apprentice, and only the host or the person in it can pass it.
+- Only the caller sings, and only a loom's knotter answers for it.
+- A workshop plays one round at a time, and nobody has two seats in it.
+
+### The game
+- The three rows are all different, and all the same length.
+- A knotter knows fewer than half of their row's knots, and every hint is true.
+- There are too few lines to sing each row separately, but enough for a perfect rug.
+- The next line waits until all three looms have answered, and there's no line after the last.
+- A pattern, a line or an answer is never changed or taken back.
+- Tying adds exactly the called knots, up to the row's end. Sitting out adds none.
+- The score is the number of positions whose knot matches the pattern. An empty position scores nothing.
+- A finished rug never changes.
+
+## Other rules
+- A line is one to four knots of one of the rug's colors.
+- A pattern is made of stretches of two to four knots, and neighboring stretches differ in color. No stretch has more than one hint.
+- A round finishes when its last line has been answered, or sooner if all three rows are full.
+- A line or an answer from a screen that's out of date is refused, and never counts for a later line.
+- An apprentice knows only what a person in that seat would.
+- Someone who joins during a round listens until the next one.
+- The seat of someone who leaves or is removed goes to an apprentice.
+- Removing someone changes the invitation, so that they can't come back with the old one.
+- If the host leaves, whoever has been there longest becomes the host. When the last person leaves, the workshop and its rugs are deleted.
+- A person can be in 20 workshops at once.
