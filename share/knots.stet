@@ -1,0 +1,60 @@
+// Knots, lines and rows, and the two sums that the game rests on: tying and scoring.
+
+pub type Dye = red | blue | gold | green | white
+
+pub const max_count = 4
+pub type Count = Int where 1 <= it <= max_count, "A line has one to four knots."
+
+// One line of the song, such as "three red".
+pub data Line { count: Count, dye: Dye }
+
+pub fn Line.words(self) -> Text { "{count_word(@count)} {@dye.name}" }
+
+pub table count_word(count: Count) -> Str {
+  1    => "one"
+  2    => "two"
+  3    => "three"
+  else => "four"
+}
+
+// Returns the knots on a loom once its knotter has tied this line. A row holds `width` knots.
+pub fn tie(knots: [Dye], line: Line, width: Size) -> List<Dye> {
+  // It adds exactly the called knots, up to the row's end.
+  claim if knots.size <= width { result.size == min(knots.size + line.count, width) }
+  claim every i in knots.size..result.size { result[i] == line.dye }
+
+  // No knot that was there is lost or changed.
+  claim result.size >= knots.size and every i in 0..knots.size { result[i] == knots[i] }
+
+  var tied: List<Dye> = copy knots
+  tied.grow_by((width - knots.size).clamp(0, line.count), line.dye)
+  tied
+}
+
+// The number of positions at which the knot is the pattern's.
+pub fn count_matches(knots: [Dye], pattern: [Dye]) -> Size {
+  claim result == range_list(0, min(knots.size, pattern.size)).count(i => knots[i] == pattern[i])
+  claim result <= knots.size and result <= pattern.size
+
+  var matches = 0
+  for i in 0..min(knots.size, pattern.size) {
+    if knots[i] == pattern[i] { matches += 1 }
+  }
+
+  matches
+}
+
+// The fewest lines that make these knots: one for each stretch of a color, or more for a stretch
+// that's too long for a line.
+pub fn stretches(knots: [Dye]) -> List<Line> {
+  var lines = List<Line>()
+  for dye in knots {
+    if lines.last() is some(last) and last.dye == dye and last.count < max_count {
+      lines[lines.size - 1].count += 1
+    } else {
+      lines.push(Line { count: 1, dye })
+    }
+  }
+
+  lines
+}
