@@ -17,6 +17,8 @@ pub table count_word(count: Count) -> Str {
   else => "four"
 }
 
+pub type Answer = tie | sit_out
+
 // Returns the knots on a loom once its knotter has tied this line. A row holds `width` knots.
 pub fn tie(knots: [Dye], line: Line, width: Size) -> List<Dye> {
   // It adds exactly the called knots, up to the row's end.
@@ -29,6 +31,18 @@ pub fn tie(knots: [Dye], line: Line, width: Size) -> List<Dye> {
   var tied: List<Dye> = copy knots
   tied.grow_by((width - knots.size).clamp(0, line.count), line.dye)
   tied
+}
+
+// Returns the knots on a loom whose knotter has given these answers to the song's first lines.
+pub fn weave(song: [Line], answers: [Answer], width: Size) -> List<Dye> {
+  claim result.size <= width
+
+  var knots = List<Dye>()
+  for i in 0..min(song.size, answers.size) {
+    if answers[i] is :tie { knots = tie(knots, song[i], width) }
+  }
+
+  knots
 }
 
 // The number of positions at which the knot is the pattern's.

@@ -27,6 +27,11 @@ test "tying adds the called knots, and stops at the row's end" {
   expect tie(row("bbbbb"), three_red, 5) == row("bbbbb")
 }
 
+test "a loom has the lines that were tied, and none that were sat out or not yet answered" {
+  expect weave(lines("2r 3b 2y 4g"), [:tie, :sit_out, :tie], 9) == row("rryy")
+  expect weave(lines("4r 4b 4y"), [:tie, :tie, :tie], 5) == row("rrrrb")
+}
+
 test "only a knot that matches at its own position scores" {
   pattern = row("rrbbb")
   expect count_matches(pattern, pattern) == 5

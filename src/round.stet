@@ -1,0 +1,124 @@
+// One round of the game: who sits where, what has been sung, and how each loom has answered. The
+// knots aren't saved, since they follow from the song and the answers.
+import calls
+import ../share/knots { Answer, Dye, Line, count_matches, weave }
+import ../share/limits { LoomIndex, loom_count }
+import ./design { Design }
+
+pub type Seat = person(id: Text) | apprentice
+
+pub data Loom { knotter: Seat, answers: List<Answer> = [] }
+
+// No loom is ever more than a line behind the song, which is to say that the next line waits until
+// all have answered.
+pub data Round {
+  id: Text,
+  design: Design,
+  caller: Seat,
+  looms: [Loom; loom_count],
+  song: List<Line> = [],
+  is_called_off: Bool = false,
+}
+  where song.size <= design.max_lines
+    and song.size - 1 <= looms[0].answers.size <= song.size
+    and song.size - 1 <= looms[1].answers.size <= song.size
+    and song.size - 1 <= looms[2].answers.size <= song.size
+
+// The friends who aren't the caller each get a loom, and apprentices get the rest.
+pub fn Round.new(id: Str, take design: Design, caller: Seat, member_ids: [Text]) -> Round {
+  if caller is :person(caller_id) and not member_ids.has(caller_id) {
+    fail calls.invalid("That person has left the workshop. Pick another caller.")
+  }
+
+  knotter_ids = member_ids.filter(member_id => caller != :person(member_id))
+  if knotter_ids.size > loom_count {
+    fail calls.invalid("There are four of you and three looms, so one of you has to call.")
+  }
+
+  looms = [new_loom(knotter_ids, 0), new_loom(knotter_ids, 1), new_loom(knotter_ids, 2)]
+  Round { id, design, caller, looms }
+}
+
+fn new_loom(knotter_ids: [Text], index: LoomIndex) -> Loom {
+  Loom { knotter: if knotter_ids.get(index) is some(id) { :person(id) } else { :apprentice } }
+}
+
+// ## How it stands
+
+pub fn Round.has_answered(self, loom: LoomIndex) -> Bool { @looms[loom].answers.size == @song.size }
+
+pub fn Round.all_have_answered(self) -> Bool {
+  @has_answered(0) and @has_answered(1) and @has_answered(2)
+}
+
+pub fn Round.knots(self, loom: LoomIndex) -> List<Dye> {
+  weave(@song, @looms[loom].answers, @design.width)
+}
+
+fn Round.is_full(self, loom: LoomIndex) -> Bool { @knots(loom).size == @design.width }
+
+pub fn Round.is_finished(self) -> Bool {
+  are_all_full = @is_full(0) and @is_full(1) and @is_full(2)
+  @all_have_answered() and (@song.size == @design.max_lines or are_all_full)
+}
+
+pub fn Round.is_under_way(self) -> Bool { not @is_called_off and not @is_finished() }
+
+pub fn Round.row_score(self, loom: LoomIndex) -> Int {
+  count_matches(@knots(loom), @design.rows[loom].pattern)
+}
+
+pub fn Round.score(self) -> Int { @row_score(0) + @row_score(1) + @row_score(2) }
+
+pub fn Round.best_possible_score(self) -> Int { loom_count * @design.width }
+
+// ## Moves
+// Each names the line that it's for, counting from 1. Otherwise one from a screen that's out of
+// date could count for a line that its player has never seen.
+
+pub fn Round.sing(edit self, line_number: Int, line: Line) {
+  claim succeeds
+    == (old @is_under_way()
+      and old @all_have_answered()
+      and line_number == old @song.size + 1
+      and @design.size.dyes().has(line.dye))
+  claim if fails { self == old self } else { @song == old @song + [line] }
+
+  @check_under_way()
+  if line_number != @song.size + 1 {
+    fail calls.invalid("The song has moved on since you chose that line. Look at the looms again.")
+  }
+
+  if not @all_have_answered() {
+    fail calls.invalid("Wait until all three looms have answered.")
+  }
+
+  if not @design.size.dyes().has(line.dye) {
+    fail calls.invalid("There's no {line.dye.name} in this rug.")
+  }
+
+  @song.push(line)
+}
+
+pub fn Round.answer(edit self, loom: LoomIndex, line_number: Int, answer: Answer) {
+  claim succeeds
+    == (old @is_under_way() and line_number == @song.size and not old @has_answered(loom))
+  claim if fails {
+    self == old self
+  } else {
+    @looms[loom].answers == old @looms[loom].answers + [answer]
+  }
+
+  @check_under_way()
+  if not (1 <= line_number <= @song.size) { fail calls.invalid("That line hasn't been sung.") }
+  if line_number <= @looms[loom].answers.size {
+    fail calls.invalid("You've already answered that line, and an answer can't be taken back.")
+  }
+
+  @looms[loom].answers.push(answer)
+}
+
+pub fn Round.check_under_way(self) {
+  if @is_called_off { fail calls.invalid("The host has called that round off.") }
+  if @is_finished() { fail calls.invalid("That round is finished.") }
+}
