@@ -45,6 +45,20 @@ fn new_loom(knotter_ids: [Text], index: LoomIndex) -> Loom {
 
 // ## How it stands
 
+pub fn Round.loom_of(self, user_id: Str) -> LoomIndex? {
+  claim if result is some(loom) {
+    @looms[loom].knotter == :person(user_id)
+  } else {
+    every loom in @looms { loom.knotter != :person(user_id) }
+  }
+
+  for loom in 0..loom_count {
+    if @looms[loom].knotter == :person(user_id) { return loom }
+  }
+
+  none
+}
+
 pub fn Round.has_answered(self, loom: LoomIndex) -> Bool { @looms[loom].answers.size == @song.size }
 
 pub fn Round.all_have_answered(self) -> Bool {

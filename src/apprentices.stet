@@ -1,0 +1,70 @@
+// Apprentices play the seats that no person has. They choose from what that seat may know, and with
+// no luck, so that people can learn their ways.
+import ../share/knots { Answer, Dye, Line, max_count, stretches }
+import ../share/limits { loom_count }
+import ./round { Round }
+import ./sight { OwnLoom, WatchedLoom }
+
+// Makes the apprentices' moves, until the round is waiting for a person or is finished.
+pub fn play(edit round: Round) {
+  answer_line(edit round)
+  while round.caller is :apprentice and round.is_under_way() and round.all_have_answered() {
+    round.sing(round.song.size + 1, choose_line(sight.watched_looms(round)))
+    answer_line(edit round)
+  }
+}
+
+fn answer_line(edit round: Round) {
+  for loom in 0..loom_count {
+    if round.looms[loom].knotter is :apprentice and not round.has_answered(loom) {
+      round.answer(loom, round.song.size, choose_answer(sight.own_loom(round, loom), round.song))
+    }
+  }
+}
+
+// ## Knotting
+
+fn choose_answer(loom: OwnLoom, song: [Line]) -> Answer {
+  line = song.last() else return :sit_out
+  ahead = loom.hints[loom.knots.size..]
+  reached = ahead[..min(line.count, ahead.size)].filter_map(hint => hint)
+  if ahead.is_empty() or reached.any(dye => dye != line.dye) { return :sit_out }
+  if not reached.is_empty() { return :tie }
+
+  // No hint says whether this line is theirs. A caller who repeats one must mean someone to tie it.
+  is_repeated = song.size >= 2 and song[song.size - 2] == line and loom.answers.last() == :sit_out
+  is_new_color = loom.knots.last() != line.dye
+  has_no_hint_near = ahead[..min(max_count, ahead.size)].all(hint => hint is none)
+  if is_repeated or (is_new_color and has_no_hint_near) { :tie } else { :sit_out }
+}
+
+// ## Calling
+
+// Sings whichever loom's next stretch leaves the shortest song to finish all three.
+fn choose_line(looms: [WatchedLoom]) -> Line {
+  left = looms.map(loom => stretches(loom.pattern[loom.knots.size..]))
+  wanted = left.filter_map(lines => lines.first())
+  wanted.min_by(line => lines_to_finish(after_line(left, line)))
+    else panic("a round is finished once every row is full")
+}
+
+fn after_line(left: [List<Line>], line: Line) -> List<List<Line>> {
+  left.map(lines => if lines.first() == line { copy lines[1..] } else { copy lines })
+}
+
+// The length of the shortest song that has each loom's lines in order. A loom has only a few
+// lines left, so there are at most a few hundred ways for the three to stand.
+fn lines_to_finish(left: List<List<Line>>) -> Int {
+  var reached = Set.of([left]), length = 0
+  while not reached.any(state => state.all(lines => lines.is_empty())) {
+    var next = Set<List<List<Line>>>()
+    for state in reached {
+      for line in state.filter_map(lines => lines.first()) { next.add(after_line(state, line)) }
+    }
+
+    reached = next
+    length += 1
+  }
+
+  length
+}

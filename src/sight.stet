@@ -1,0 +1,41 @@
+// What each seat may know while a round is under way. People's screens and the apprentices' choices
+// are both made from these, and never from the round itself.
+import ../share/knots { Answer, Dye, weave }
+import ../share/limits { LoomIndex }
+import ./round { Round }
+
+// A loom as the caller sees it, after the last line that everyone has answered.
+pub data WatchedLoom { pattern: List<Dye>, knots: List<Dye>, answers: List<Answer> }
+
+// A loom as its own knotter sees it.
+pub data OwnLoom { index: LoomIndex, hints: List<Dye?>, knots: List<Dye>, answers: List<Answer> }
+
+pub type Sight = caller(looms: List<WatchedLoom>) | knotter(loom: OwnLoom) | listener
+
+pub fn of_person(round: Round, user_id: Str) -> Sight {
+  if round.caller == :person(user_id) { return :caller(watched_looms(round)) }
+  if round.loom_of(user_id) is some(loom) { :knotter(own_loom(round, loom)) } else { :listener }
+}
+
+pub fn watched_looms(round: Round) -> List<WatchedLoom> {
+  [watched_loom(round, 0), watched_loom(round, 1), watched_loom(round, 2)]
+}
+
+fn watched_loom(round: Round, loom: LoomIndex) -> WatchedLoom {
+  answered_by_all = if round.all_have_answered() { round.song.size } else { round.song.size - 1 }
+  answers = round.looms[loom].answers[..answered_by_all]
+  WatchedLoom {
+    pattern: round.design.rows[loom].pattern,
+    knots: weave(round.song, answers, round.design.width),
+    answers,
+  }
+}
+
+pub fn own_loom(round: Round, loom: LoomIndex) -> OwnLoom {
+  OwnLoom {
+    index: loom,
+    hints: round.design.rows[loom].hints,
+    knots: round.knots(loom),
+    answers: round.looms[loom].answers,
+  }
+}
