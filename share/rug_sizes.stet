@@ -3,7 +3,8 @@ import ./knots { Dye }
 
 // Each row has `stretch_count` stretches, so singing them separately takes three times that many
 // lines, and `max_lines` is always fewer.
-pub table RugSize | title: Str | width: Size | dye_count: Size | stretch_count: Size | hint_count: Size | max_lines: Size {
+pub table RugSize | title: Str | width: Size | dye_count: Size | stretch_count: Size
+    | hint_count: Size | max_lines: Size {
   doormat | "Doormat"       | 11 | 3 | 4 | 4 | 9
   runner  | "Runner"        | 14 | 4 | 5 | 4 | 11
   palace  | "Palace carpet" | 18 | 5 | 6 | 4 | 12

@@ -3,6 +3,7 @@
 import server/members
 import server/saved_state
 import server/store
+import ./rules
 import ./workshop { Workshop, WorkshopIndexes }
 
 pub type UserName = Text
@@ -35,9 +36,15 @@ pub State is saved_state.Stored {
     tx.guard_rule("nobody sets someone else's name", only_own_name)
 
     joins_freely = workshops.all_changes(before.workshops, (_, was, now) => {
-      workshop.adds_only(tx.user_id, was, now)
+      rules.adds_only(tx.user_id, was, now)
     })
 
     tx.guard_rule("nobody is put in a workshop by someone else", joins_freely)
+
+    stays_freely = workshops.all_changes(before.workshops, (_, was, now) => {
+      rules.leaves_others_to_host(tx.user_id, was, now)
+    })
+
+    tx.guard_rule("only the host removes someone else", stays_freely)
   }
 }

@@ -1,32 +1,110 @@
-// Opening a workshop, and listing the ones that a person is in.
+// Opening, joining and leaving workshops.
 import calls
 import server/backend { Tx, User }
 import ../share/limits { max_workshops_each }
 import ./access
 import ./account
+import ./invitation
 import ./state { State }
 import ./workshop { Workshop, WorkshopName }
 
 pub data Listed { key id: Text, name: Text, member_names: List<Text> }
 
 export query mine(user: User, db: State) -> List<Listed> {
-  access.workshops_of(db, user).map(((id, workshop)) => Listed {
+  access.workshops_of(db, user.id).map(((id, workshop)) => Listed {
     id,
     name: workshop.name,
     member_names: workshop.member_ids.map(member_id => account.name_of(db, member_id)),
   })
 }
 
+pub data Member { key id: Text, name: Text, is_host: Bool, is_you: Bool }
+
+pub data Details { id: Text, name: Text, code: Text, members: List<Member>, you_are_host: Bool }
+
+export query details(user: User, db: State, id: Text) -> Details {
+  workshop = access.as_member(db, user.id, id)
+  members = workshop.member_ids.map(member_id => Member {
+    id: member_id,
+    name: account.name_of(db, member_id),
+    is_host: access.is_host(workshop, member_id),
+    is_you: member_id == user.id,
+  })
+
+  you_are_host = access.is_host(workshop, user.id)
+  Details { id, name: workshop.name, code: workshop.code, members, you_are_host }
+}
+
 // Returns the new workshop's id.
 export mutation open(edit db: State, edit tx: Tx, name: WorkshopName) -> Text {
   check_may_add_workshop(db, tx.user_id)
   id = tx.new_id()
-  db.workshops.insert(id, Workshop { name, member_ids: [tx.user_id] })
+  db.workshops.insert(id, Workshop { name, code: invitation.new_code(), member_ids: [tx.user_id] })
   id
 }
 
 fn check_may_add_workshop(db: State, user_id: Str) {
   if db.workshops.count_by(it => it.member, user_id) >= max_workshops_each {
     fail calls.invalid("You're in {max_workshops_each} workshops already. Leave one first.")
+  }
+}
+
+// ## Joining
+
+pub type Welcome = has_room | full | already_in(id: Text)
+
+pub data Invitation { workshop_name: Text, host_name: Text, welcome: Welcome }
+
+export query read_invitation(user: User, db: State, code: Text) -> Invitation {
+  (id, workshop) = access.invited_to(db, code)
+  Invitation {
+    workshop_name: workshop.name,
+    host_name: account.name_of(db, workshop.host_id()),
+    welcome: if workshop.member_ids.has(user.id) {
+      :already_in(id)
+    } else if workshop.has_room() {
+      :has_room
+    } else {
+      :full
+    },
+  }
+}
+
+// Returns the workshop's id. Joining twice does no harm.
+export mutation join(edit db: State, edit tx: Tx, code: Text) -> Text {
+  var (id, workshop) = access.invited_to(db, code)
+  if workshop.member_ids.has(tx.user_id) { return id }
+  if not workshop.has_room() {
+    fail calls.invalid("That workshop is full. It holds four people.")
+  }
+
+  check_may_add_workshop(db, tx.user_id)
+  workshop.member_ids.push(tx.user_id)
+  db.workshops.put(id, workshop)
+  id
+}
+
+// ## Leaving
+
+export mutation leave(edit db: State, edit tx: Tx, id: Text) {
+  workshop = access.as_member(db, tx.user_id, id)
+  take_out(edit db, id, workshop, tx.user_id)
+}
+
+export mutation remove(edit db: State, edit tx: Tx, id: Text, member_id: Text) {
+  var workshop = access.as_host(db, tx.user_id, id)
+  if not workshop.member_ids.has(member_id) { fail calls.invalid("They've already left.") }
+
+  // Otherwise they could come straight back.
+  workshop.code = invitation.new_code()
+  take_out(edit db, id, workshop, member_id)
+}
+
+fn take_out(edit db: State, id: Str, workshop: Workshop, member_id: Str) {
+  member_ids = workshop.member_ids.filter(other => other != member_id)
+  if member_ids.is_empty() {
+    db.workshops.remove(id)
+  } else {
+    db.workshops.put(id, Workshop { ..workshop, member_ids })
   }
 }

@@ -1,9 +1,31 @@
+import tasks
 import test_tabs { css, open_tab }
-import server/scenarios { anonymous }
+import server/scenarios { TestClient, anonymous }
 import ./account { join_by_form, joined }
 import ./main { play }
 
 with scenarios
+
+// A workshop and its members, in the order that they joined.
+pub data Friends { id: Text, code: Text, clients: List<TestClient> }
+
+// The first of these people opens a workshop, and the others join it.
+pub fn gathered(names: [Str]) -> Friends {
+  clients = names.map(name => joined(name))
+  id = clients[0].send(Server.workshops.open("The Attic"))
+  code = clients[0].send(Server.workshops.details(id)).code
+  for client in clients[1..] { _ = client.send(Server.workshops.join(code)) }
+  Friends { id, code, clients }
+}
+
+pub fn Friends.member_id(self, name: Str) -> Text {
+  members = @clients[0].send(Server.workshops.details(@id)).members
+  copy (members.first_where(member => member.name == name) else panic("not a member")).id
+}
+
+fn member_names(member: TestClient, id: Str) -> List<Text> {
+  member.send(Server.workshops.details(id)).members.map(it => copy it.name)
+}
 
 test "a newcomer opens two workshops, and the newest is listed first" with test_tabs {
   play(() => {
@@ -26,5 +48,57 @@ test "a visitor can't open a workshop, and nobody can be in more than twenty" {
     for _ in 0..20 { _ = ann.send(Server.workshops.open("Attic")) }
     expect ann.send(Server.workshops.open("Attic")) fails e
       and e.message == "You're in 20 workshops already. Leave one first."
+    expect ann.send(Server.workshops.join(gathered(["bo"]).code)) fails e
+      and e.message.contains("20 workshops")
+  })
+}
+
+test "a friend joins once, however the code is typed, and a wrong code opens nothing" {
+  play(() => {
+    (friends, bo) = (gathered(["ann"]), joined("bo"))
+    expect bo.send(Server.workshops.join("AAAA-AAAA")) fails e and e.kind is :not_found
+    expect bo.send(Server.workshops.details(friends.id)) fails e and e.kind is :not_found
+    expect bo.send(Server.workshops.join(friends.code.lower_ascii().replace("-", " ")))
+      == friends.id
+    expect bo.send(Server.workshops.join(friends.code)) == friends.id
+    expect member_names(bo, friends.id) == ["ann", "bo"]
+  })
+}
+
+test "three people race for the last two places, and exactly two get in" {
+  play(() => {
+    friends = gathered(["ann", "bo"])
+    racers = ["cy", "di", "ed"].map(name => joined(name))
+    simulate(only: [], () => {
+      replies = tasks.map_index(3, i => racers[i].post_call(Server.workshops.join(friends.code)))
+      expect replies.count(reply => reply.status() == 200) == 2
+      expect replies.count(reply => reply.contains("That workshop is full.")) == 1
+    })
+  })
+}
+
+test "only the host removes someone, who can't come back with the old invitation" {
+  play(() => {
+    friends = gathered(["ann", "bo", "cy"])
+    [ann, bo, cy] = friends.clients else never
+    removing_cy = Server.workshops.remove(friends.id, friends.member_id("cy"))
+    expect bo.send(removing_cy) fails e and e.message == "Only the host can do that."
+    ann.send(removing_cy)
+    expect ann.send(removing_cy) fails e and e.message == "They've already left."
+    expect member_names(bo, friends.id) == ["ann", "bo"]
+    expect cy.send(Server.workshops.details(friends.id)) fails e and e.kind is :not_found
+    expect cy.send(Server.workshops.join(friends.code)) fails e and e.kind is :not_found
+  })
+}
+
+test "a host who leaves is followed by the next to have joined, and the last out closes up" {
+  play(() => {
+    friends = gathered(["ann", "bo", "cy"])
+    [ann, bo, cy] = friends.clients else never
+    ann.send(Server.workshops.leave(friends.id))
+    expect bo.send(Server.workshops.details(friends.id)).you_are_host
+    expect not cy.send(Server.workshops.details(friends.id)).you_are_host
+    for member in [bo, cy] { member.send(Server.workshops.leave(friends.id)) }
+    expect ann.send(Server.workshops.join(friends.code)) fails e and e.kind is :not_found
   })
 }

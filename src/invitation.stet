@@ -1,0 +1,21 @@
+// An invitation is a code such as K7QM-2X9D, which can be sent as a link or read out across a room.
+
+// This leaves out the letters and digits that are mistaken for each other.
+const alphabet = "ABCDEFGHJKMNPQRSTUVWXYZ23456789"
+
+pub fn new_code() -> Text { "{random_letters(4)}-{random_letters(4)}" }
+
+fn random_letters(count: Size) -> Text {
+  var letters = ""
+  for _ in 0..count {
+    letters.push_char(Char(alphabet[Random.below(alphabet.size)]))
+  }
+
+  letters
+}
+
+// What codes are compared by, so that case, spaces and the hyphen don't matter.
+pub fn key(code: Str) -> Text { code.upper_ascii().replace("-", "").replace(" ", "") }
+
+expect key(" k7qm 2x9d") == key("K7QM-2X9D")
+expect key("K7QM-2X9E") != key("K7QM-2X9D")
