@@ -14,3 +14,16 @@
 .sign-in-again > .row { order: -1 }
 .sign-in-again::backdrop { background: var(--background) }
 fieldset[name=code] { display: contents }
+
+/* Small parts that several screens use. */
+h1, h2, .who { overflow-wrap: anywhere }
+.eyebrow { color: var(--primary-text); font-size: .8rem; font-weight: 600; letter-spacing: .08em; text-transform: uppercase }
+.tiles { display: grid; grid-template-columns: repeat(auto-fill, minmax(15rem, 1fr)); gap: 1rem; padding: 0; list-style: none }
+.tile { display: grid; gap: .5rem; align-content: start; height: 100%; color: inherit; text-decoration: none }
+.tile:hover { border-color: var(--primary) }
+.faces { display: flex; gap: .25rem }
+
+/* Invitations. */
+.invitation { max-width: 28rem; margin: 3rem auto; text-align: center }
+.invite { display: grid; gap: .5rem; padding: 1rem; border: 1px dashed var(--input); border-radius: var(--radius); text-align: center }
+.invite code { background: none; border: 0; font-size: 1.6rem; font-weight: 600; letter-spacing: .1em; user-select: all }

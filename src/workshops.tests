@@ -1,5 +1,5 @@
 import tasks
-import test_tabs { css, open_tab }
+import test_tabs { BrowserTab, becomes_true, css, open_tab }
 import server/scenarios { TestClient, anonymous }
 import ./account { join_by_form, joined }
 import ./main { play }
@@ -23,6 +23,10 @@ pub fn Friends.member_id(self, name: Str) -> Text {
   copy (members.first_where(member => member.name == name) else panic("not a member")).id
 }
 
+pub fn Friends.tabs(self) -> List<BrowserTab> {
+  @clients.map(client => client.open_tab("/workshops/{@id}"))
+}
+
 fn member_names(member: TestClient, id: Str) -> List<Text> {
   member.send(Server.workshops.details(id)).members.map(it => copy it.name)
 }
@@ -31,13 +35,15 @@ test "a newcomer opens two workshops, and the newest is listed first" with test_
   play(() => {
     tab = open_tab("/")
     join_by_form(tab, "ann")
-    expect tab.is_visible("You aren't in a workshop yet.")
+    expect tab.has_text(css("main"), "You aren't in a workshop yet.")
     for name in ["Attic", "Cellar"] {
       tab.type("Workshop name", name)
       tab.click("Open a workshop")
+      expect tab.texts(css("h1")) == [name]
+      tab.click("One Song, Three Looms")
     }
 
-    expect tab.texts(css("main li")) == ["Cellar ann", "Attic ann"]
+    expect tab.texts(css(".tile h2")) == ["Cellar", "Attic"]
   })
 }
 
@@ -100,5 +106,52 @@ test "a host who leaves is followed by the next to have joined, and the last out
     expect not cy.send(Server.workshops.details(friends.id)).you_are_host
     for member in [bo, cy] { member.send(Server.workshops.leave(friends.id)) }
     expect ann.send(Server.workshops.join(friends.code)) fails e and e.kind is :not_found
+  })
+}
+
+test "a newcomer follows the host's link, makes an account and takes a seat" with test_tabs {
+  play(() => {
+    friends = gathered(["ann"])
+    ann = friends.tabs()[0]
+    expect ann.is_visible("There's room for 3 more friends.") and ann.is_visible(friends.code)
+    ann.click("Copy the link")
+    expect (ann.copied() else "").ends_with("/join/{friends.code}")
+
+    bo = open_tab("/join/{friends.code}", browser: "phone")
+    join_by_form(bo, "bo")
+    expect bo.is_visible("ann invites you to") and bo.is_visible("The Attic")
+    bo.click("Take a seat")
+    expect becomes_true(2s, () => ann.texts(css(".people .who")) == ["ann Host", "bo"])
+    expect ann.is_visible("Remove bo") and not bo.is_visible("Remove ann")
+    bo.visit("/join/{friends.code}")
+    expect bo.is_visible("Go back to your seat")
+  })
+}
+
+test "a typed code lets in the fourth friend, and the fifth is told why not" with test_tabs {
+  play(() => {
+    friends = gathered(["ann", "bo", "cy"])
+    di = joined("di").open_tab("/")
+    di.type("Invitation code", "nonsense")
+    di.click("Join with this code")
+    expect di.is_visible("No workshop has that invitation. Ask its host for a new one.")
+    di.type("Invitation code", friends.code)
+    di.click("Join with this code")
+    expect di.count(css(".people .who")) == 4 and not di.is_visible("Copy the link")
+
+    ed = joined("ed").open_tab("/join/{friends.code}")
+    expect ed.is_visible("This workshop is full. It holds four people.")
+  })
+}
+
+test "someone who is removed loses the screen, and a host can leave" with test_tabs {
+  play(() => {
+    [ann, bo] = gathered(["ann", "bo"]).tabs() else never
+    ann.click("Remove bo")
+    ann.click("Remove them")
+    expect becomes_true(2s, () => bo.has_text(css("h1"), "You aren't in that workshop."))
+    ann.click("Leave")
+    ann.click("Leave it")
+    expect ann.address() == "/" and ann.count(css(".tile")) == 0
   })
 }

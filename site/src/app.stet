@@ -4,8 +4,10 @@ import site
 import ./layout { Layout }
 import ./account_screen
 import ./home_screen
+import ./invitation_screen
 import ./reset_screens
 import ./sign_in { SignInForm }
+import ./workshop_screen
 
 // The page's settings, which an ordinary app leaves as they are.
 const config = site.Config {}

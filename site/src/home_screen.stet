@@ -1,25 +1,81 @@
-// The first screen lists a person's workshops, and opens a new one.
-import ../../src/workshops
+// The first screen lists a person's workshops, and has the ways into a new one.
+import avatar { Avatar }
+import router
+import ../../src/workshops { Listed }
 import ./layout { Field, Shell }
 
 view HomeScreen() at "/" in Shell {
   live mine = await Server.workshops.mine()
 
   <h1>"Your workshops"</h1>
-  if @mine.is_empty() { <p class="empty">"You aren't in a workshop yet."</p> }
-  <ul class="list">
-    for workshop in @mine {
-      <li><div>{workshop.name}<small>{workshop.member_names.join(", ")}</small></div></li>
-    }
-  </ul>
+  if @mine.is_empty() {
+    <p class="empty">"You aren't in a workshop yet. Open one for your friends, or join theirs."</p>
+  } else {
+    <ul class="tiles">
+      for workshop in @mine { <WorkshopTile workshop={workshop}/> }
+    </ul>
+  }
+  <div class="columns">
+    <OpenForm/>
+    <JoinForm/>
+  </div>
+}
+
+view WorkshopTile(workshop: Listed) {
+  <li>
+    <a class="card tile" href="/workshops/{workshop.id}" aria-label={workshop.name}>
+      <h2>{workshop.name}</h2>
+      <div class="faces" aria-hidden="true">
+        for i, name in workshop.member_names key i { <Avatar name={name}/> }
+      </div>
+      <small class="muted">{workshop.member_names.join(", ")}</small>
+    </a>
+  </li>
+}
+
+view OpenForm() {
   <form
     class="card"
     on.submit={
-      _ = await Server.workshops.open(form)
-      form.reset()
+      id = await Server.workshops.open(form)
+      router.push("/workshops/{id}")
     }
   >
-    <Field label="Workshop name" name="name" required autocomplete="off"/>
-    <button class="primary">"Open a workshop"</button>
+    <hgroup>
+      <h2>"Host a game"</h2>
+      <p>"Invite up to three friends, or practice with apprentices."</p>
+    </hgroup>
+    <Field
+      label="Workshop name"
+      name="name"
+      placeholder="Friday knots"
+      required
+      autocomplete="off"
+    />
+    <footer><button class="primary">"Open a workshop"</button></footer>
+  </form>
+}
+
+view JoinForm() {
+  <form
+    class="card"
+    on.submit={
+      id = await Server.workshops.join(form)
+      router.push("/workshops/{id}")
+    }
+  >
+    <hgroup>
+      <h2>"Join your friends"</h2>
+      <p>"Open the link that your host sent, or type its code."</p>
+    </hgroup>
+    <Field
+      label="Invitation code"
+      name="code"
+      placeholder="K7QM-2X9D"
+      required
+      autocomplete="off"
+      autocapitalize="characters"
+    />
+    <footer><button>"Join with this code"</button></footer>
   </form>
 }

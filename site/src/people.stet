@@ -1,0 +1,75 @@
+// A workshop's members, and the invitation that brings more.
+import avatar { Avatar }
+import browser
+import icons { Icon }
+import router
+import widgets/dialog
+import widgets/toasts
+import ../../share/limits { max_members }
+import ../../src/workshops { Details, Member }
+
+pub view People(workshop: Details) {
+  <section class="card stack people" aria-label="People">
+    <h2>"In the workshop"</h2>
+    <ul class="list" tabindex="-1">
+      for member in workshop.members { <MemberRow workshop={workshop} member={member}/> }
+    </ul>
+    if workshop.members.size < max_members {
+      <Invitation code={workshop.code} places={max_members - workshop.members.size}/>
+    }
+  </section>
+}
+
+view MemberRow(workshop: Details, member: Member) {
+  <li>
+    <Avatar name={member.name} aria-hidden="true"/>
+    <div class="who">
+      {member.name}
+      if member.is_host { " " <span class="badge">"Host"</span> }
+    </div>
+    if member.is_you {
+      <button class="ghost small" on.click={await leave(workshop)}>"Leave"</button>
+    } else if workshop.you_are_host {
+      <button
+        class="ghost small"
+        aria-label="Remove {member.name}"
+        on.click={await remove(workshop.id, member)}
+      >
+        "Remove"
+      </button>
+    }
+  </li>
+}
+
+fn leave(workshop: Details) {
+  detail = "You'll need an invitation to come back. If nobody is left, it's deleted with its rugs."
+  question = "Leave {workshop.name}?"
+  if await dialog.confirm(question, detail: detail, accept: "Leave it", is_destructive: true) {
+    await Server.workshops.leave(workshop.id)
+    router.replace("/")
+  }
+}
+
+fn remove(workshop_id: Str, member: Member) {
+  detail = "The invitation will change, so that they can't come back with the old one."
+  question = "Remove {member.name}?"
+  if await dialog.confirm(question, detail: detail, accept: "Remove them", is_destructive: true) {
+    await Server.workshops.remove(workshop_id, member.id)
+  }
+}
+
+view Invitation(code: Str, places: Int) {
+  <div class="invite">
+    <p class="muted">"There's room for {places.with_noun("more friend", "more friends")}."</p>
+    <code>{code}</code>
+    <button on.click={await copy_link(code)}><Icon name={icons.link}/>"Copy the link"</button>
+  </div>
+}
+
+fn copy_link(code: Str) {
+  if await Clipboard.write("{window.location.origin}/join/{code}") {
+    toasts.show("The link is copied. Send it to your friends.", kind: :success)
+  } else {
+    toasts.show("This browser wouldn't copy it. Tell your friends the code instead.", kind: :error)
+  }
+}
