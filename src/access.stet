@@ -1,7 +1,12 @@
 // Who may see and do what. Queries and mutations get their rows from these functions, and don't
 // test the user themselves.
 import calls
+import server/backend { Tx }
+import server/private_rows
+import ../share/limits { LoomIndex }
+import ./board { Board }
 import ./invitation
+import ./round { Round }
 import ./state { State }
 import ./workshop { Workshop }
 
@@ -30,4 +35,35 @@ pub fn as_host(db: State, user_id: Str, id: Str) -> Workshop {
 pub fn invited_to(db: State, code: Str) -> (Text, Workshop) {
   db.workshops.find(it => it.code, invitation.key(code))
     else fail calls.not_found("No workshop has that invitation. Ask its host for a new one.")
+}
+
+// ## Rounds
+
+pub type Stage = not_begun | under_way(board: Board) | called_off | finished(round_number: Int)
+
+// How the workshop's latest round stands, with only as much of it as this member may know.
+pub fn stage(db: State, user_id: Str, id: Str) -> Stage {
+  round = latest_round(db, user_id, id) else return :not_begun
+  if round.is_called_off { return :called_off }
+  if round.is_finished() { return :finished(round.number) }
+  :under_way(board.for_person(round, db.names, user_id))
+}
+
+// The whole of the latest round, secrets and all, for a mutation to change.
+pub fn round_to_change(db: State, edit tx: Tx, id: Str) -> Round? {
+  latest_round(db, tx.user_id, id)
+}
+
+fn latest_round(db: State, user_id: Str, id: Str) -> Round? {
+  _ = as_member(db, user_id, id)
+  stored = try db.rounds.get(id)
+  stored.read(private_rows.read_as(id))
+}
+
+pub fn check_caller(round: Round, user_id: Str) {
+  if round.caller != :person(user_id) { fail calls.forbidden("Only the caller can sing.") }
+}
+
+pub fn own_loom(round: Round, user_id: Str) -> LoomIndex {
+  round.loom_of(user_id) else fail calls.forbidden("You don't have a loom in this round.")
 }

@@ -1,8 +1,11 @@
 import server/access_test { Customer }
 import server/scenarios
+import server/two_worlds
 import ./account { joined }
+import ./game { Turn, play_line, playing, three_red, turn }
 import ./main { play }
 import ./workshops
+import ../share/knots { Line }
 
 const by_invitation = "/_calls/workshops/read_invitation /_calls/workshops/join"
 
@@ -29,11 +32,58 @@ fn set_up_workshop(name: Str) -> Customer {
   code = host.send(Server.workshops.details(id)).code
   (friend, leaver) = (joined("friend-{name}"), joined("left-{name}"))
   for guest in [copy friend, copy leaver] { _ = guest.send(Server.workshops.join(code)) }
-  leaver_id = host.send(Server.workshops.details(id)).members[2].id
+  members = host.send(Server.workshops.details(id)).members
+
+  // The friend has one line to answer, and the leaver has answered it.
+  host.send(Server.game.start(id, :person(members[0].id), :palace))
+  first_line = Turn { workshop_id: id, round_number: 1, line_number: 1 }
+  host.send(Server.game.sing(first_line, three_red))
+  leaver.send(Server.game.answer(first_line, :tie))
 
   Customer {
     people: [copy host, friend],
     refused: [(signed_out, "/_calls/account/my_name")],
-    leavers: [(leaver, host.new_call(Server.workshops.remove(id, leaver_id)))],
+    leavers: [(leaver, host.new_call(Server.workshops.remove(id, members[2].id)))],
   }
+}
+
+// ## Secrets between members
+// Each of these plays a scene twice, changing only Bo's answer. The outsiders then make every call,
+// and the test fails if any of them is sent something different.
+
+test "nobody can tell how a knotter has answered while the line is waiting" with scenarios {
+  set_time_limit(5m)
+  two_worlds.run(play, worlds => {
+    friends = playing()
+    [ann, bo, cy, di] = friends.clients else never
+    play_line(friends, three_red, [])
+    _ = worlds.secretly_either(
+      owner: bo,
+      outsiders: [ann, cy, di],
+      () => bo.post_call(Server.game.answer(turn(friends, 1), :tie)),
+      () => bo.post_call(Server.game.answer(turn(friends, 1), :sit_out)),
+    )
+
+    cy.send(Server.game.answer(turn(friends, 1), :tie))
+  })
+}
+
+test "a knotter can't tell what's on another loom, even once it's full" with scenarios {
+  set_time_limit(5m)
+  two_worlds.run(play, worlds => {
+    friends = playing()
+    [ann, bo, cy, di] = friends.clients else never
+    four_red = Line { count: 4, dye: :red }
+    for _ in 0..2 { play_line(friends, four_red, [:tie, :sit_out, :sit_out]) }
+    play_line(friends, four_red, [])
+    _ = worlds.secretly_either(
+      owner: bo,
+      outsiders: [cy, di],
+      () => bo.post_call(Server.game.answer(turn(friends, 3), :tie)),
+      () => bo.post_call(Server.game.answer(turn(friends, 3), :sit_out)),
+    )
+
+    for knotter in [copy cy, copy di] { knotter.send(Server.game.answer(turn(friends, 3), :tie)) }
+    ann.send(Server.game.sing(turn(friends, 4), four_red))
+  })
 }

@@ -35,11 +35,11 @@ test "an apprentice caller looks ahead for stretches to share" {
 }
 
 test "apprentices play until a person has to move, and never move for one" {
-  var round = Round("first", sample_design(), :apprentice, ["bo"])
+  var round = Round(1, sample_design(), :apprentice, ["bo"])
   play(edit round)
   expect round.song.size == 1 and round.looms.map(loom => loom.answers.size) == [0, 1, 1]
 
-  var called = Round("first", sample_design(), :person("ann"), ["ann"])
+  var called = Round(1, sample_design(), :person("ann"), ["ann"])
   play(edit called)
   expect called.song.is_empty()
   called.sing(1, Line { count: 3, dye: :red })
@@ -50,7 +50,7 @@ test "apprentices play until a person has to move, and never move for one" {
 
 fn played_by_apprentices(size: RugSize, seed: Int) -> Round {
   var rng = random.new(seed)
-  var round = Round("first", deal(size, edit rng), :apprentice, [])
+  var round = Round(1, deal(size, edit rng), :apprentice, [])
   play(edit round)
   round
 }

@@ -10,9 +10,19 @@ import server/compression
 import server/config
 import server/earlier_pages
 import server/http
+import server/private_rows
 import server/saved_state
+import ./access
 import ./routes
 import ./state { database }
+
+// Only these can look inside a saved round. `stage` gives one seat's share of it, and
+// `round_to_change` needs a transaction, which no query has.
+claim never uses private_rows.read_as except [
+  access.stage,
+  access.round_to_change,
+  state.State.rules,
+]
 
 fn main() {
   system.private_file_modes()  // so that this machine's other users can't read what it saves

@@ -12,7 +12,7 @@ pub data Loom { knotter: Seat, answers: List<Answer> = [] }
 // No loom is ever more than a line behind the song, which is to say that the next line waits until
 // all have answered.
 pub data Round {
-  id: Text,
+  number: Int,
   design: Design,
   caller: Seat,
   looms: [Loom; loom_count],
@@ -23,9 +23,16 @@ pub data Round {
     and song.size - 1 <= looms[0].answers.size <= song.size
     and song.size - 1 <= looms[1].answers.size <= song.size
     and song.size - 1 <= looms[2].answers.size <= song.size
+    and nobody_sits_twice(caller, looms[0].knotter, looms[1].knotter, looms[2].knotter)
+
+fn nobody_sits_twice(a: Seat, b: Seat, c: Seat, d: Seat) -> Bool {
+  (a is :apprentice or (a != b and a != c and a != d))
+    and (b is :apprentice or (b != c and b != d))
+    and (c is :apprentice or c != d)
+}
 
 // The friends who aren't the caller each get a loom, and apprentices get the rest.
-pub fn Round.new(id: Str, take design: Design, caller: Seat, member_ids: [Text]) -> Round {
+pub fn Round.new(number: Int, take design: Design, caller: Seat, member_ids: [Text]) -> Round {
   if caller is :person(caller_id) and not member_ids.has(caller_id) {
     fail calls.invalid("That person has left the workshop. Pick another caller.")
   }
@@ -36,7 +43,7 @@ pub fn Round.new(id: Str, take design: Design, caller: Seat, member_ids: [Text])
   }
 
   looms = [new_loom(knotter_ids, 0), new_loom(knotter_ids, 1), new_loom(knotter_ids, 2)]
-  Round { id, design, caller, looms }
+  Round { number, design, caller, looms }
 }
 
 fn new_loom(knotter_ids: [Text], index: LoomIndex) -> Loom {

@@ -3,7 +3,7 @@ import ./design { sample_design }
 
 // Ann calls, and Bo, Cy and Di have the rows rrrbb, rrryy and bbrrr. There are five lines.
 pub fn sample_round() -> Round {
-  Round("first", sample_design(), :person("ann"), ["ann", "bo", "cy", "di"]) catch _ { never }
+  Round(1, sample_design(), :person("ann"), ["ann", "bo", "cy", "di"]) catch _ { never }
 }
 
 // Plays turns such as "3r:tt-", in which three red is sung, two looms tie and the third sits out.
@@ -26,7 +26,7 @@ pub fn played(turns: Str) -> Round {
 const two_blue = Line { count: 2, dye: :blue }
 
 fn knotters(caller: Seat, member_ids: [Text]) -> List<Seat> {
-  Round("first", sample_design(), caller, member_ids).looms.map(loom => copy loom.knotter)
+  Round(1, sample_design(), caller, member_ids).looms.map(loom => copy loom.knotter)
 }
 
 test "the other friends each get a loom, and apprentices get the rest" {

@@ -3,6 +3,7 @@ import server/backend
 import server/http
 import ./account
 import ./account_mail
+import ./game
 import ./reset
 import ./state { database }
 import ./workshops
@@ -17,6 +18,7 @@ pub fn config() -> http.Config {
 // A file's add_routes serves its queries and mutations.
 pub fn add(edit router: backend.Router) {
   account.add_routes(edit router)
+  game.add_routes(edit router)
   reset.add_routes(edit router)
   workshops.add_routes(edit router)
   backend.add_sign_out(edit router, database)

@@ -1,5 +1,7 @@
 // How saved rows may change. `State.rules` asks these about every change, whichever mutation made
 // it. In each, `was` is none for a row that's being added, and `now` for one that's being removed.
+import ../share/limits { LoomIndex }
+import ./round { Round, Seat }
 import ./workshop { Workshop }
 
 fn is_member(workshop: Workshop?, user_id: Str) -> Bool {
@@ -24,3 +26,49 @@ pub fn leaves_others_to_host(user_id: Str, was: Workshop?, now: Workshop?) -> Bo
   is_host(now, workshop.member_ids[0])
     and workshop.member_ids.all(id => id == user_id or is_member(now, id))
 }
+
+// ## Rounds
+// A workshop's row holds one round after another, and their numbers tell them apart.
+
+pub fn starts_fairly(user_id: Str, workshop: Workshop?, was: Round?, now: Round?) -> Bool {
+  round = now else return true
+  if was is some(previous) {
+    if previous.number == round.number { return true }
+    if previous.is_under_way() { return false }
+  }
+
+  is_host(workshop, user_id) and round.design.is_fair()
+}
+
+pub fn keeps_past(was: Round?, now: Round?) -> Bool {
+  (some(earlier), some(round)) = (was, now) else return true
+  if earlier.number != round.number { return true }
+
+  earlier.is_under_way()
+    and round.design == earlier.design
+    and continues(earlier.song, round.song)
+    and continues(earlier.looms[0].answers, round.looms[0].answers)
+    and continues(earlier.looms[1].answers, round.looms[1].answers)
+    and continues(earlier.looms[2].answers, round.looms[2].answers)
+}
+
+fn continues<T: Equal>(earlier: [T], later: [T]) -> Bool {
+  earlier.size <= later.size and later[..earlier.size] == earlier
+}
+
+// The apprentices' moves are saved in the same change as the person's move that they follow.
+pub fn moves_only_for(user_id: Str, was: Round?, now: Round?) -> Bool {
+  round = now else return true
+  earlier = if was?.number == round.number { was } else { none }
+  (round.song.size == (earlier?.song.size else 0) or may_move(user_id, round.caller))
+    and answers_only_for(user_id, earlier, round, 0)
+    and answers_only_for(user_id, earlier, round, 1)
+    and answers_only_for(user_id, earlier, round, 2)
+}
+
+fn answers_only_for(user_id: Str, earlier: Round?, round: Round, loom: LoomIndex) -> Bool {
+  answered = if earlier is some(it) { it.looms[loom].answers.size } else { 0 }
+  round.looms[loom].answers.size == answered or may_move(user_id, round.looms[loom].knotter)
+}
+
+fn may_move(user_id: Str, seat: Seat) -> Bool { seat is :apprentice or seat == :person(user_id) }

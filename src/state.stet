@@ -1,18 +1,25 @@
 // What the server saves, and the rules that every change has to follow. Rows are held in memory,
 // and each change is synced to a log on disk before the reply is sent.
 import server/members
+import server/private_rows { Private }
 import server/saved_state
 import server/store
+import ./round { Round }
 import ./rules
 import ./workshop { Workshop, WorkshopIndexes }
 
 pub type UserName = Text
   where not it.is_blank() and it.char_count() <= 30, "Enter a name of up to 30 characters."
 
+// By user id. Show these to others, and not email addresses.
+pub type Names = store.Table<Text, UserName>
+
 pub type State {
-  // By user id. Show these to others, and not email addresses.
-  pub names: store.Table<Text, UserName> = store.Table(),
+  pub names: Names = store.Table(),
   pub workshops: store.Table<Text, Workshop, store.InMemory, WorkshopIndexes> = store.Table(),
+
+  // Each workshop's latest round, under the workshop's id. All of the game's secrets are here.
+  pub rounds: store.Table<Text, Private<Round>> = store.Table(),
 }
 
 pub State is store.Tables
@@ -30,7 +37,7 @@ pub State is saved_state.Stored {
 
   // This runs after every change. If a rule is broken, nothing is saved.
   fn rules(before: State, after: State, edit tx: saved_state.Tx) {
-    State { names, workshops } = after
+    State { names, workshops, rounds } = after
 
     only_own_name = names.all_changes(before.names, (id, _, _) => id == tx.user_id)
     tx.guard_rule("nobody sets someone else's name", only_own_name)
@@ -46,5 +53,28 @@ pub State is saved_state.Stored {
     })
 
     tx.guard_rule("only the host removes someone else", stays_freely)
+
+    starts_fairly = rounds.all_changes(before.rounds, (id, was, now) => {
+      rules.starts_fairly(tx.user_id, before.workshops.get(id), opened(was), opened(now))
+    })
+
+    tx.guard_rule("only the host starts a round, one at a time, with a fair design", starts_fairly)
+
+    keeps_past = rounds.all_changes(before.rounds, (_, was, now) => {
+      rules.keeps_past(opened(was), opened(now))
+    })
+
+    tx.guard_rule("a pattern, a line or an answer is never changed", keeps_past)
+
+    own_moves = rounds.all_changes(before.rounds, (_, was, now) => {
+      rules.moves_only_for(tx.user_id, opened(was), opened(now))
+    })
+
+    tx.guard_rule("only the caller sings, and only a loom's knotter answers for it", own_moves)
   }
+}
+
+fn opened(row: Private<Round>?) -> Round? {
+  stored = try row
+  stored.read(private_rows.read_as(stored.owner))
 }

@@ -1,6 +1,8 @@
 // These tests break each rule in `State.rules` on purpose. The mutations never do, so nothing else
 // would notice if a rule were weakened or removed.
 
+import ./round { played }
+
 // Ann is the host of a workshop that Bo and Cy have joined.
 fn sample_state() -> State {
   var sample = State {}
@@ -35,4 +37,43 @@ test "only the host removes someone else" {
   expect not is_allowed(each("bo", "mal"), current => set_members(edit current, ["ann", "bo"]))
   expect not is_allowed("bo", current => set_members(edit current, ["bo", "ann", "cy"]))
   expect not is_allowed("bo", current => current.workshops.remove("attic"))
+}
+
+// Whether the rules let this user replace one round by another.
+fn may_change(user_id: Str, was: Round?, now: Round) -> Bool {
+  var before = sample_state(), tx = saved_state.fake_tx(user_id, Moment.epoch())
+  if was is some(round) { before.rounds.put("attic", Private("attic", round)) }
+  var after = copy before
+  after.rounds.put("attic", Private("attic", now))
+  saved_state.run_rules(before, after, edit tx)
+  tx.broken_rule is none
+}
+
+const perfect_turns = "3r:tt- 2b:t-t 2y:-t- 3r:--t"
+
+test "only the host starts a round, one at a time, with a fair design" {
+  var second = Round { ..played(""), number: 2 }
+  expect may_change("ann", each(none, some(played(perfect_turns))), second)
+  expect not may_change("bo", none, second)
+  expect not may_change("ann", played("3r:tt-"), second)
+  second.design.max_lines = 6
+  expect not may_change("ann", none, second)
+}
+
+test "a pattern, a line or an answer is never changed" {
+  expect not may_change("ann", played("3r:..."), played(each("", "2b:...")))
+  (user_id, changed) = each(("bo", "3r:-tt"), ("cy", "3r:t-t"), ("di", "3r:tt-"), ("di", "3r:tt."))
+  expect not may_change(user_id, played("3r:ttt"), played(changed))
+
+  var repainted = played("3r:ttt")
+  repainted.design.rows[0].pattern[0] = :blue
+  expect not may_change("ann", played("3r:ttt"), repainted)
+}
+
+test "only the caller sings, and only a loom's knotter answers for it" {
+  (mover, turns) = each(("bo", "3r:t.."), ("cy", "3r:.t."), ("di", "3r:..t"))
+  user_id = each("ann", "bo", "cy", "di")
+  expect may_change(user_id, played(""), played("3r:...")) == (user_id == "ann")
+  expect may_change(user_id, played("3r:..."), played(turns)) == (user_id == mover)
+  expect not may_change("ann", none, played(turns))
 }

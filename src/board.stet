@@ -1,0 +1,58 @@
+// All that one person is sent about a round that's under way.
+import ../share/knots { Line }
+import ../share/limits { LoomIndex }
+import ../share/rug_sizes { RugSize }
+import ./round { Round, Seat }
+import ./sight { Sight }
+import ./state { Names }
+
+pub data Player { name: Text, is_you: Bool = false, is_apprentice: Bool = false }
+
+pub data Knotter { player: Player, has_answered: Bool }
+
+// Every member gets the same, apart from `sight` and who is marked as them.
+pub data Board {
+  round_number: Int,
+  size: RugSize,
+  max_lines: Int,
+  song: List<Line>,
+  caller: Player,
+  knotters: List<Knotter>,
+  sight: Sight,
+}
+
+pub fn for_person(round: Round, names: Names, user_id: Str) -> Board {
+  Board {
+    round_number: round.number,
+    size: round.design.size,
+    max_lines: round.design.max_lines,
+    song: round.song,
+    caller: caller(round, names, user_id),
+    knotters: [
+      knotter(round, 0, names, user_id),
+      knotter(round, 1, names, user_id),
+      knotter(round, 2, names, user_id),
+    ],
+    sight: sight.of_person(round, user_id),
+  }
+}
+
+const apprentice_names: [Str] = ["Pip", "Wren", "Moss"]
+
+pub fn caller(round: Round, names: Names, user_id: Str) -> Player {
+  player(round.caller, "Lark", names, user_id)
+}
+
+pub fn knotter(round: Round, loom: LoomIndex, names: Names, user_id: Str) -> Knotter {
+  Knotter {
+    player: player(round.looms[loom].knotter, apprentice_names[loom], names, user_id),
+    has_answered: round.has_answered(loom),
+  }
+}
+
+fn player(seat: Seat, apprentice_name: Str, names: Names, user_id: Str) -> Player {
+  match seat {
+    :person(id) => Player { name: names.get(id) else "", is_you: id == user_id }
+    :apprentice => Player { name: apprentice_name, is_apprentice: true }
+  }
+}

@@ -1,0 +1,56 @@
+// Starting a round and playing it.
+import calls
+import random
+import server/backend { Tx, User }
+import server/private_rows { Private }
+import ../share/knots { Answer, Line }
+import ../share/rug_sizes { RugSize }
+import ./access { Stage }
+import ./apprentices
+import ./design
+import ./round { Round, Seat }
+import ./state { State }
+
+export query stage(user: User, db: State, id: Text) -> Stage { access.stage(db, user.id, id) }
+
+export mutation start(edit db: State, edit tx: Tx, id: Text, caller: Seat, size: RugSize) {
+  workshop = access.as_host(db, tx.user_id, id)
+  previous = access.round_to_change(db, edit tx, id)
+  if previous is some(round) and round.is_under_way() {
+    fail calls.invalid("A round is already under way.")
+  }
+
+  var rng = random.new(Random.bytes(8).load_le64(0))
+  number = (previous?.number else 0) + 1
+  save(edit db, id, Round(number, design.deal(size, edit rng), caller, workshop.member_ids))
+}
+
+// Which line of which round a player is looking at.
+pub data Turn { workshop_id: Text, round_number: Int, line_number: Int }
+
+export mutation sing(edit db: State, edit tx: Tx, turn: Turn, line: Line) {
+  var round = numbered_round(db, edit tx, turn.workshop_id, turn.round_number)
+  access.check_caller(round, tx.user_id)
+  round.sing(turn.line_number, line)
+  save(edit db, turn.workshop_id, round)
+}
+
+export mutation answer(edit db: State, edit tx: Tx, turn: Turn, choice: Answer) {
+  var round = numbered_round(db, edit tx, turn.workshop_id, turn.round_number)
+  round.answer(access.own_loom(round, tx.user_id), turn.line_number, choice)
+  save(edit db, turn.workshop_id, round)
+}
+
+fn numbered_round(db: State, edit tx: Tx, id: Str, number: Int) -> Round {
+  if access.round_to_change(db, edit tx, id) is some(round) and round.number == number {
+    return round
+  }
+
+  fail calls.invalid("That round isn't being played any more.")
+}
+
+// Every change to a round ends here, so the apprentices never keep anyone waiting.
+fn save(edit db: State, id: Str, take round: Round) {
+  apprentices.play(edit round)
+  db.rounds.put(id, Private(id, round))
+}
