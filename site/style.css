@@ -1,4 +1,6 @@
 @import "stet/look";
+@import "./looms.css";
+@import "./round.css";
 
 /* Madder, the red of old carpets. The build works out the page's other colors from it. */
 @palette { color: #a8322d; gray: warm }
@@ -16,6 +18,7 @@
 fieldset[name=code] { display: contents }
 
 /* Small parts that several screens use. */
+.loom :is(h2, p), .turn p, .song :is(h2, p), .invite p, .tile :is(h2, p), .start p { max-width: none; margin-block: 0 }
 h1, h2, .who { overflow-wrap: anywhere }
 .eyebrow { color: var(--primary-text); font-size: .8rem; font-weight: 600; letter-spacing: .08em; text-transform: uppercase }
 .tiles { display: grid; grid-template-columns: repeat(auto-fill, minmax(15rem, 1fr)); gap: 1rem; padding: 0; list-style: none }

@@ -1,0 +1,187 @@
+// Rounds that are played through the page, with a tab for each person.
+import test_server { NetworkMode }
+import test_tabs { BrowserTab, css, wait }
+import server/scenarios
+import ../share/knots { Dye, Line }
+import ./account { joined }
+import ./game { own_loom, play_line, playing, three_red, watched }
+import ./main { play }
+import ./workshops { gathered }
+
+with scenarios, test_tabs
+
+// What's drawn at each position of a row, as "red", "red wrong" or "red coming", or "" for a gap.
+pub fn drawn(tab: BrowserTab, row: Str) -> List<Text> {
+  List.filled_by(tab.count(css("{row} > *")), i => {
+    cell = css("{row} > :nth-child({i + 1})")
+    dye = tab.attribute(cell, "data-dye") else return ""
+    look = tab.attribute(cell, "data-look") else ""
+    if look == "plain" { dye } else { "{dye} {look}" }
+  })
+}
+
+// A doormat's row that begins with these.
+fn row_of(cells: List<Text>) -> List<Text> { cells + List.filled(11 - cells.size, "") }
+
+// The page drops a press that comes just after another, or just after its button has moved.
+pub fn press(tab: BrowserTab, button: Str) {
+  wait(1s)
+  tab.click(button)
+  wait(1s)
+}
+
+pub fn sing(tab: BrowserTab, count: Str, dye: Str) {
+  for button in [count, dye, "Sing {count} {dye}"[..]] { press(tab, button) }
+}
+
+test "the host picks a caller and a rug, and each friend's screen takes its seat" {
+  play(() => {
+    [ann, bo, cy] = gathered(["ann", "bo", "cy"]).tabs() else never
+    expect bo.is_visible("Waiting for ann to pick a caller and start a round.")
+    expect not bo.is_visible("Start the round")
+    expect ann.is_visible("Apprentices will work 1 of the 3 looms.")
+    for button in ["bo calls", "Runner", "Start the round"] { press(ann, button) }
+
+    expect bo.texts(css(".loom h2")) == ["ann", "cy", "Apprentice Moss"]
+    expect bo.count(css(".pattern .knot")) == 3 * 14 and bo.count(css(".hints")) == 0
+    expect bo.count(css(".picker .knot")) == 4 and bo.is_disabled("Pick a color")
+    for knotter in [ann, cy] {
+      expect knotter.is_visible("Round 1 · Runner") and knotter.is_visible("11 of 11 lines left")
+      expect knotter.is_visible("Waiting for bo to sing.")
+      expect knotter.count(css(".loom")) == 1 and knotter.count(css(".pattern")) == 0
+    }
+  })
+}
+
+test "four friends aren't offered an apprentice as their caller, and the server refuses one" {
+  play(() => {
+    friends = gathered(["ann", "bo", "cy", "di"])
+    expect not friends.tabs()[0].is_visible("An apprentice calls")
+    expect friends.clients[0].send(Server.game.start(friends.id, :apprentice, :doormat)) fails e
+      and e.message.contains("one of you has to call")
+  })
+}
+
+test "the caller's patterns and each knotter's hints are drawn as they were dealt" {
+  play(() => {
+    friends = playing()
+    tabs = friends.tabs()
+    for i, loom in watched(friends) {
+      expect drawn(tabs[0], ".loom:nth-child({i + 1}) .pattern")
+        == loom.pattern.map(it => Text(it.name))
+      hints = own_loom(friends, i + 1).hints
+      expect drawn(tabs[i + 1], ".hints") == hints.map(hint => Text(hint?.name else ""))
+    }
+  })
+}
+
+test "a line reaches everyone, and the caller sees its results only after the last answer" {
+  play(() => {
+    [ann, bo, cy, di] = playing().tabs() else never
+    sing(ann, "two", "gold")
+    for knotter in [bo, cy, di] {
+      expect knotter.texts(css(".words")) == ["two gold"] and knotter.title() == "Your turn"
+      expect drawn(knotter, ".woven") == row_of(["gold coming", "gold coming"])
+    }
+
+    press(bo, "Tie it")
+    expect drawn(bo, ".woven") == row_of(["gold", "gold"]) and bo.is_visible("2 of 11 knots tied")
+    expect bo.is_visible("Waiting for cy and di to answer.") and not bo.is_visible("Sit out")
+    press(cy, "Sit out")
+    expect drawn(cy, ".woven") == row_of([])
+    expect (bo.texts(css(".sung")), cy.texts(css(".sung")))
+      == (["two gold tied"], ["two gold sat out"])
+    expect ann.texts(css(".seats small"))
+      == ["Caller · Listening", "Loom 1 · Answered", "Loom 2 · Answered", "Loom 3 · Deciding"]
+    expect ann.count(css(".woven .knot")) == 0 and not ann.is_visible("Pick a color")
+
+    press(di, "Tie it")
+    expect ann.count(css(".woven .knot")) == 4 and ann.is_visible("8 of 9 lines left")
+    expect ann.texts(css(".last-answer")) == ["Tied line 1", "Sat out line 1", "Tied line 1"]
+    expect ann.is_visible("Line 2 of 9 · Your turn") and di.is_visible("Waiting for ann to sing.")
+  })
+}
+
+test "the caller sees which knots are wrong, and where a line would land on each loom" {
+  play(() => {
+    friends = playing()
+
+    // No stretch is longer than four knots, so one of the first five has to be wrong.
+    first = watched(friends)[0].pattern[0]
+    for count in [4, 1] {
+      play_line(friends, Line { count, dye: first }, [:tie, :sit_out, :sit_out])
+    }
+
+    ann = friends.tabs()[0]
+    for button in ["one", "blue"] { press(ann, button) }
+
+    pattern = watched(friends)[0].pattern
+    tied: List<Text> =
+      pattern[..5].map(dye => "{first.name}{if dye == first { "" } else { " wrong" }}")
+    right = pattern[..5].count(dye => dye == first)
+    expect drawn(ann, ".loom:nth-child(1) .woven") == row_of(tied + ["blue coming"])
+    expect drawn(ann, ".loom:nth-child(2) .woven") == row_of(["blue coming"])
+    expect ann.texts(css(".loom header p"))[..2]
+      == ["{right} right, {5 - right} wrong, 6 to go", "0 right, 0 wrong, 11 to go"]
+    expect ann.count(css(".pattern [data-look=passed]")) == 5
+  })
+}
+
+test "a line stops at the row's end, and a knotter whose row is full can only sit out" {
+  play(() => {
+    friends = playing()
+    for _ in 0..3 { play_line(friends, three_red, [:tie, :sit_out, :sit_out]) }
+    [ann, bo, cy, di] = friends.tabs() else never
+    sing(ann, "four", "blue")
+    expect bo.is_visible("Was it meant for you? Tying makes knots 10 to 11 blue.")
+    for knotter in [bo, cy, di] { press(knotter, "Tie it") }
+    expect drawn(bo, ".woven") == List<Text>.filled(9, "red") + ["blue", "blue"]
+
+    sing(ann, "one", "red")
+    expect cy.is_visible("Was it meant for you? Tying makes knot 5 red.")
+    expect bo.is_visible("Sit out") and not bo.is_visible("Tie it")
+  })
+}
+
+test "a line and an answer each count once, whatever the network does" {
+  play(() => {
+    friends = playing(["ann", "bo"])
+    [ann, bo] = friends.tabs() else never
+    trouble = each<NetworkMode>(:lost_request(1), :lost_reply(1), :repeat(5s))
+    for button in ["three", "red"] { press(ann, button) }
+    for (tab, button) in [(ann, "Sing three red"), (bo, "Tie it")] {
+      tab.set_network(trouble)
+      press(tab, button)
+      wait(45s)
+    }
+
+    expect bo.texts(css(".sung")) == ["three red tied"] and bo.is_visible("3 of 11 knots tied")
+  })
+}
+
+test "a slow answer that another device has overtaken is refused in plain words" {
+  play(() => {
+    friends = playing()
+    play_line(friends, three_red, [])
+    laptop = friends.tabs()[1]
+    phone = friends.clients[1].open_tab("/workshops/{friends.id}", browser: "phone")
+    laptop.set_network(:late_request(5s))
+    press(laptop, "Tie it")
+    press(phone, "Sit out")
+    refusal = "You've already answered that line, and an answer can't be taken back."
+    wait(10s)
+    expect laptop.is_visible(refusal)
+    expect laptop.texts(css(".sung")) == ["three red sat out"]
+  })
+}
+
+test "a friend who arrives during a round hears the song, and sees no loom" {
+  play(() => {
+    (friends, cy) = (playing(["ann", "bo"]), joined("cy"))
+    play_line(friends, three_red, [:tie])
+    _ = cy.send(Server.workshops.join(friends.code))
+    tab = cy.open_tab("/workshops/{friends.id}")
+    expect tab.texts(css(".sung")) == ["three red"] and tab.count(css(".loom")) == 0
+    expect tab.has_text(css("main"), "You're listening to this round.")
+  })
+}
