@@ -3,11 +3,12 @@
 import calls
 import server/backend { Tx }
 import server/private_rows
+import server/store
 import ../share/limits { LoomIndex }
 import ./board { Board }
 import ./invitation
 import ./round { Round }
-import ./state { State }
+import ./state { Rug, State }
 import ./workshop { Workshop }
 
 // ## Workshops
@@ -66,4 +67,18 @@ pub fn check_caller(round: Round, user_id: Str) {
 
 pub fn own_loom(round: Round, user_id: Str) -> LoomIndex {
   round.loom_of(user_id) else fail calls.forbidden("You don't have a loom in this round.")
+}
+
+// ## Rugs
+
+// A page of the workshop's rugs with the newest first, and how many it has in all.
+pub fn rugs(db: State, user_id: Str, id: Str, cursor: Str, limit: Int) -> (store.Page<Rug>, Int) {
+  _ = as_member(db, user_id, id)
+  page = db.rugs.all().under(id).reversed().page(cursor, limit, (_, rug) => some(copy rug))
+  (page, db.rugs.count_under(id))
+}
+
+pub fn rug(db: State, user_id: Str, id: Str, round_number: Int) -> Rug {
+  _ = as_member(db, user_id, id)
+  db.rugs.get((id, round_number)) else fail calls.not_found("That round has no finished rug.")
 }

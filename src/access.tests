@@ -2,9 +2,10 @@ import server/access_test { Customer }
 import server/scenarios
 import server/two_worlds
 import ./account { joined }
-import ./game { Turn, play_line, playing, three_red, turn }
+import ./game { play_line, playing, three_red, turn }
 import ./main { play }
-import ./workshops
+import ./rugs
+import ./workshops { Friends }
 import ../share/knots { Line }
 
 const by_invitation = "/_calls/workshops/read_invitation /_calls/workshops/join"
@@ -34,9 +35,15 @@ fn set_up_workshop(name: Str) -> Customer {
   for guest in [copy friend, copy leaver] { _ = guest.send(Server.workshops.join(code)) }
   members = host.send(Server.workshops.details(id)).members
 
-  // The friend has one line to answer, and the leaver has answered it.
+  // The first round makes a rug.
+  host.send(Server.game.start(id, :person(members[0].id), :doormat))
+  friends = Friends { id, code, clients: [copy host, copy friend, copy leaver] }
+  for _ in 0..9 { play_line(friends, three_red, [:sit_out, :sit_out]) }
+  _ = host.send(Server.rugs.story(id, 1))
+
+  // In the second, the friend has one line to answer, and the leaver has answered it.
   host.send(Server.game.start(id, :person(members[0].id), :palace))
-  first_line = Turn { workshop_id: id, round_number: 1, line_number: 1 }
+  first_line = turn(friends, 1, round_number: 2)
   host.send(Server.game.sing(first_line, three_red))
   leaver.send(Server.game.answer(first_line, :tie))
 

@@ -9,7 +9,7 @@ import ./access { Stage }
 import ./apprentices
 import ./design
 import ./round { Round, Seat }
-import ./state { State }
+import ./state { Rug, State }
 
 export query stage(user: User, db: State, id: Text) -> Stage { access.stage(db, user.id, id) }
 
@@ -22,7 +22,7 @@ export mutation start(edit db: State, edit tx: Tx, id: Text, caller: Seat, size:
 
   var rng = random.new(Random.bytes(8).load_le64(0))
   number = (previous?.number else 0) + 1
-  save(edit db, id, Round(number, design.deal(size, edit rng), caller, workshop.member_ids))
+  save(edit db, tx, id, Round(number, design.deal(size, edit rng), caller, workshop.member_ids))
 }
 
 // Which line of which round a player is looking at.
@@ -32,13 +32,13 @@ export mutation sing(edit db: State, edit tx: Tx, turn: Turn, line: Line) {
   var round = numbered_round(db, edit tx, turn.workshop_id, turn.round_number)
   access.check_caller(round, tx.user_id)
   round.sing(turn.line_number, line)
-  save(edit db, turn.workshop_id, round)
+  save(edit db, tx, turn.workshop_id, round)
 }
 
 export mutation answer(edit db: State, edit tx: Tx, turn: Turn, choice: Answer) {
   var round = numbered_round(db, edit tx, turn.workshop_id, turn.round_number)
   round.answer(access.own_loom(round, tx.user_id), turn.line_number, choice)
-  save(edit db, turn.workshop_id, round)
+  save(edit db, tx, turn.workshop_id, round)
 }
 
 fn numbered_round(db: State, edit tx: Tx, id: Str, number: Int) -> Round {
@@ -50,7 +50,11 @@ fn numbered_round(db: State, edit tx: Tx, id: Str, number: Int) -> Round {
 }
 
 // Every change to a round ends here, so the apprentices never keep anyone waiting.
-fn save(edit db: State, id: Str, take round: Round) {
+fn save(edit db: State, tx: Tx, id: Str, take round: Round) {
   apprentices.play(edit round)
+  if round.is_finished() {
+    db.rugs.put((id, round.number), Rug { round, finished_at: tx.now })
+  }
+
   db.rounds.put(id, Private(id, round))
 }

@@ -5,6 +5,7 @@ import ./account
 import ./account_mail
 import ./game
 import ./reset
+import ./rugs
 import ./state { database }
 import ./workshops
 
@@ -20,6 +21,7 @@ pub fn add(edit router: backend.Router) {
   account.add_routes(edit router)
   game.add_routes(edit router)
   reset.add_routes(edit router)
+  rugs.add_routes(edit router)
   workshops.add_routes(edit router)
   backend.add_sign_out(edit router, database)
   router.background(() => account_mail.send_codes(database))

@@ -14,12 +14,18 @@ pub type UserName = Text
 // By user id. Show these to others, and not email addresses.
 pub type Names = store.Table<Text, UserName>
 
+// Every member may see all of a rug, so a round with secrets left in it can't be one.
+pub data Rug { round: Round, finished_at: Moment } where round.is_finished()
+
 pub type State {
   pub names: Names = store.Table(),
   pub workshops: store.Table<Text, Workshop, store.InMemory, WorkshopIndexes> = store.Table(),
 
   // Each workshop's latest round, under the workshop's id. All of the game's secrets are here.
   pub rounds: store.Table<Text, Private<Round>> = store.Table(),
+
+  // By the workshop's id and the round's number.
+  pub rugs: store.Table<(Text, Int), Rug> = store.Table(),
 }
 
 pub State is store.Tables
@@ -37,7 +43,7 @@ pub State is saved_state.Stored {
 
   // This runs after every change. If a rule is broken, nothing is saved.
   fn rules(before: State, after: State, edit tx: saved_state.Tx) {
-    State { names, workshops, rounds } = after
+    State { names, workshops, rounds, rugs } = after
 
     only_own_name = names.all_changes(before.names, (id, _, _) => id == tx.user_id)
     tx.guard_rule("nobody sets someone else's name", only_own_name)
@@ -71,6 +77,13 @@ pub State is saved_state.Stored {
     })
 
     tx.guard_rule("only the caller sings, and only a loom's knotter answers for it", own_moves)
+
+    rugs_are_kept = rugs.all_changes(before.rugs, ((id, _), was, now) => match now {
+      some(rug) => was is none and opened(rounds.get(id)) == rug.round
+      none => not workshops.has(id)
+    })
+
+    tx.guard_rule("a rug is the round that was played, and never changes", rugs_are_kept)
   }
 }
 

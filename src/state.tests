@@ -77,3 +77,28 @@ test "only the caller sings, and only a loom's knotter answers for it" {
   expect may_change(user_id, played("3r:..."), played(turns)) == (user_id == mover)
   expect not may_change("ann", none, played(turns))
 }
+
+fn may_change_rugs(has_rug: Bool, make_edit: fn(edit State)) -> Bool {
+  var before = sample_state(), tx = saved_state.fake_tx("ann", Moment.epoch())
+  before.rounds.put("attic", Private("attic", played(perfect_turns)))
+  if has_rug { put_rug(edit before, perfect_turns) }
+  var after = copy before
+  make_edit(edit after)
+  saved_state.run_rules(before, after, edit tx)
+  tx.broken_rule is none
+}
+
+fn put_rug(edit current: State, turns: Str, finished_at: Moment = Moment.epoch()) {
+  current.rugs.put(("attic", 1), Rug { round: played(turns), finished_at })
+}
+
+test "a rug is the round that was played, and never changes" {
+  expect may_change_rugs(false, current => put_rug(edit current, perfect_turns))
+  expect not may_change_rugs(each(false, true), current => put_rug(edit current, "4r:ttt 4r:ttt"))
+  later = Moment.epoch() + 1h
+  expect not may_change_rugs(
+    true,
+    current => put_rug(edit current, perfect_turns, finished_at: later),
+  )
+  expect not may_change_rugs(true, current => current.rugs.remove(("attic", 1)))
+}

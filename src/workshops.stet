@@ -104,6 +104,8 @@ fn take_out(edit db: State, id: Str, workshop: Workshop, member_id: Str) {
   member_ids = workshop.member_ids.filter(other => other != member_id)
   if member_ids.is_empty() {
     db.workshops.remove(id)
+    db.rounds.remove(id)
+    for key in db.rugs.all().under(id).keys() { db.rugs.remove(key) }
   } else {
     db.workshops.put(id, Workshop { ..workshop, member_ids })
   }

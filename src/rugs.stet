@@ -1,0 +1,78 @@
+// Finished rounds, in which nothing is secret any more.
+import server/backend { User }
+import ../share/knots { Answer, Dye, Line }
+import ../share/limits { LoomIndex, loom_count }
+import ../share/rug_sizes { RugSize }
+import ./access
+import ./board { Player }
+import ./round { Round }
+import ./state { Rug, State }
+
+// What it takes to draw a rug and label it. `rows` are the knots that were tied.
+pub data Summary {
+  key round_number: Int,
+  size: RugSize,
+  width: Size,
+  rows: List<List<Dye>>,
+  score: Int,
+  out_of: Int,
+  finished_at: Moment,
+}
+
+fn summarize(rug: Rug) -> Summary {
+  round = rug.round
+  Summary {
+    round_number: round.number,
+    size: round.design.size,
+    width: round.design.width,
+    rows: List.filled_by(loom_count, loom => round.knots(loom)),
+    score: round.score(),
+    out_of: round.best_possible_score(),
+    finished_at: rug.finished_at,
+  }
+}
+
+// `next` is what to pass as `before` for older rugs, if there are any.
+pub data Gallery { rugs: List<Summary>, next: Text?, total: Int }
+
+const page_size = 12
+
+export query gallery(user: User, db: State, id: Text, before: Text?) -> Gallery {
+  (page, total) = access.rugs(db, user.id, id, before else "", page_size)
+  Gallery { rugs: page.items.map(summarize), next: page.next, total }
+}
+
+pub data RevealedLoom {
+  knotter: Player,
+  pattern: List<Dye>,
+  hints: List<Dye?>,
+  answers: List<Answer>,
+}
+
+pub data Story {
+  summary: Summary,
+  caller: Player,
+  looms: List<RevealedLoom>,
+  song: List<Line>,
+  perfect_song: List<Line>,
+}
+
+export query story(user: User, db: State, id: Text, round_number: Int) -> Story {
+  rug = access.rug(db, user.id, id, round_number)
+  Story {
+    summary: summarize(rug),
+    caller: board.caller(rug.round, db.names, user.id),
+    looms: List.filled_by(loom_count, loom => revealed_loom(db, user.id, rug.round, loom)),
+    song: rug.round.song,
+    perfect_song: rug.round.design.perfect_song,
+  }
+}
+
+fn revealed_loom(db: State, user_id: Str, round: Round, loom: LoomIndex) -> RevealedLoom {
+  RevealedLoom {
+    knotter: board.knotter(round, loom, db.names, user_id).player,
+    pattern: round.design.rows[loom].pattern,
+    hints: round.design.rows[loom].hints,
+    answers: round.looms[loom].answers,
+  }
+}
