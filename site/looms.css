@@ -6,17 +6,17 @@
 [data-dye=white] { --wool: #f3ead8; --motif: #8a7756 }
 
 .knot {
-  position: relative; display: grid; place-items: center; aspect-ratio: 1; min-width: 0;
+  position: relative; isolation: isolate; display: grid; place-items: center; aspect-ratio: 1; min-width: 0;
   border-radius: 28%; color: var(--motif);
   background: repeating-linear-gradient(115deg, #fff1 0 2px, #0001 2px 4px), var(--wool);
   box-shadow: inset 0 -2px 2px #0004, inset 0 1px 1px #fff5;
 }
-.knot svg { position: absolute; width: 46%; height: 46%; fill: currentColor }
+.knot svg { position: absolute; z-index: 1; width: 46%; height: 46%; fill: currentColor }
 .knot[data-look=passed] { opacity: .4 }
 .knot[data-look=coming] { background: color-mix(in srgb, var(--wool) 22%, #2b1d17); color: var(--wool); box-shadow: none; outline: 2px dashed var(--wool); outline-offset: -2px }
 .knot[data-look=wrong]::after {
   content: ""; position: absolute; inset: 0; border-radius: inherit;
-  background: linear-gradient(135deg, #0000 42%, #fff 42% 46%, #1a100c 46% 54%, #fff 54% 58%, #0000 58%);
+  background: linear-gradient(135deg, #0000 44%, #1a100c 44% 56%, #0000 56%), linear-gradient(45deg, #0000 44%, #1a100c 44% 56%, #0000 56%);
 }
 .line-knots { display: inline-flex; gap: 2px }
 .line-knots .knot { width: var(--knot-size, 1.1rem) }

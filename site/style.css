@@ -1,6 +1,7 @@
 @import "stet/look";
 @import "./looms.css";
 @import "./round.css";
+@import "./rugs.css";
 
 /* Madder, the red of old carpets. The build works out the page's other colors from it. */
 @palette { color: #a8322d; gray: warm }

@@ -40,13 +40,13 @@ pub fn invited_to(db: State, code: Str) -> (Text, Workshop) {
 
 // ## Rounds
 
-pub type Stage = not_begun | under_way(board: Board) | called_off | finished(round_number: Int)
+pub type Stage = not_begun | under_way(board: Board) | called_off | finished
 
 // How the workshop's latest round stands, with only as much of it as this member may know.
 pub fn stage(db: State, user_id: Str, id: Str) -> Stage {
   round = latest_round(db, user_id, id) else return :not_begun
   if round.is_called_off { return :called_off }
-  if round.is_finished() { return :finished(round.number) }
+  if round.is_finished() { return :finished }
   :under_way(board.for_person(round, db.names, user_id))
 }
 

@@ -41,7 +41,7 @@ fn choose_answer(loom: OwnLoom, song: [Line]) -> Answer {
 // ## Calling
 
 // Sings whichever loom's next stretch leaves the shortest song to finish all three.
-fn choose_line(looms: [WatchedLoom]) -> Line {
+pub fn choose_line(looms: [WatchedLoom]) -> Line {
   left = looms.map(loom => stretches(loom.pattern[loom.knots.size..]))
   wanted = left.filter_map(lines => lines.first())
   wanted.min_by(line => lines_to_finish(after_line(left, line)))

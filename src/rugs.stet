@@ -58,11 +58,19 @@ pub data Story {
 }
 
 export query story(user: User, db: State, id: Text, round_number: Int) -> Story {
-  rug = access.rug(db, user.id, id, round_number)
+  story_of(db, user.id, access.rug(db, user.id, id, round_number))
+}
+
+export query newest(user: User, db: State, id: Text) -> Story? {
+  (page, _) = access.rugs(db, user.id, id, "", 1)
+  story_of(db, user.id, try page.items.first())
+}
+
+fn story_of(db: State, user_id: Str, rug: Rug) -> Story {
   Story {
     summary: summarize(rug),
-    caller: board.caller(rug.round, db.names, user.id),
-    looms: List.filled_by(loom_count, loom => revealed_loom(db, user.id, rug.round, loom)),
+    caller: board.caller(rug.round, db.names, user_id),
+    looms: List.filled_by(loom_count, loom => revealed_loom(db, user_id, rug.round, loom)),
     song: rug.round.song,
     perfect_song: rug.round.design.perfect_song,
   }

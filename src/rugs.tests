@@ -25,7 +25,7 @@ test "a round is shown to every member once it's finished, and not before" {
     expect bo.send(Server.rugs.gallery(friends.id, none)).rugs.is_empty()
 
     tie_all_red(friends)
-    expect bo.send(Server.game.stage(friends.id)) == :finished(1)
+    expect bo.send(Server.game.stage(friends.id)) is :finished
     shown = bo.send(Server.rugs.story(friends.id, 1))
     expect shown.looms.map(it => copy it.pattern) == looms.map(it => copy it.pattern)
     expect shown.looms[2].hints == hints and shown.looms[0].knotter.is_you

@@ -6,6 +6,7 @@ import ./account_screen
 import ./home_screen
 import ./invitation_screen
 import ./reset_screens
+import ./rug_screen
 import ./sign_in { SignInForm }
 import ./workshop_screen
 

@@ -22,3 +22,20 @@ pub fn waiting(board: Board) -> Text {
     "Waiting for {others} and {last} to answer."
   }
 }
+
+pub fn verdict(score: Int, out_of: Int) -> Str { verdict_for_percent(100 * score / out_of) }
+
+table verdict_for_percent(percent: Int) -> Str {
+  100     => "A masterpiece"
+  90..=99 => "Fit for a palace"
+  75..=89 => "It will sell at the bazaar"
+  50..=74 => "Best kept under a table"
+  else    => "The cat will love it"
+}
+
+expect verdict(33, 33) == "A masterpiece" and verdict(53, 54) == "Fit for a palace"
+
+expect verdict(25, 33) == "It will sell at the bazaar"
+  and verdict(24, 33) == "Best kept under a table"
+
+expect verdict(16, 33) == "The cat will love it"

@@ -1,14 +1,30 @@
 // A workshop's own screen, which has the round that's under way, or else gets ready for the next.
 import ../../src/game
+import ../../src/rugs
 import ../../src/workshops { Details }
+import ./gallery { RugGallery }
 import ./layout { Shell }
 import ./people { People }
+import ./result { Result }
 import ./round_view { RoundView }
 import ./start_form { StartForm }
 
-view WorkshopScreen(id: Text) at "/workshops/{id}" in Shell {
+view WorkshopScreen(id: Text, before: Text? = none) at "/workshops/{id}" in Shell {
   live workshop = await Server.workshops.details(id)
   live stage = await Server.game.stage(id)
+  live newest = await Server.rugs.newest(id)
+  live gallery = await Server.rugs.gallery(id, before)
+
+  live is_playing = @stage is :under_way(_)
+
+  // A round's start and its result are at the top, and the button that led to them may not be.
+  task scroll_up {
+    loop {
+      was_playing = @is_playing
+      await until @is_playing != was_playing
+      Window.scroll("html", 0, 0)
+    }
+  }
 
   <title>{@workshop.name}</title>
   <header>
@@ -20,7 +36,15 @@ view WorkshopScreen(id: Text) at "/workshops/{id}" in Shell {
   if @stage is :under_way(board) {
     <RoundView key={board.round_number} workshop={@workshop} board={board}/>
   } else {
+    if @stage is :finished and @newest is some(story) {
+      <Result story={story} lines={story.song.size}>
+        <a class="button" href="/workshops/{id}/rugs/{story.summary.round_number}">
+          "See how it went"
+        </a>
+      </Result>
+    }
     <Lobby workshop={@workshop}/>
+    <RugGallery workshop_id={id} gallery={@gallery} is_first_page={before is none}/>
   }
 }
 
