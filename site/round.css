@@ -10,6 +10,8 @@
 .apprentice { display: grid; flex: none; place-items: center; width: 2rem; height: 2rem; border-radius: 50%; background: var(--muted); color: var(--muted-foreground) }
 
 .round { display: grid; grid-template-columns: minmax(0, 1fr); gap: .9rem }
+.round-bar { --gap: .25rem }
+dialog .people { padding: 0; border: 0; background: none }
 
 /* The song so far, with an empty place for each line that's left. */
 .song header { display: flex; align-items: baseline; justify-content: space-between; margin-bottom: .4rem }
@@ -41,7 +43,7 @@
 .picker button { height: 3rem; padding: 0; color: inherit; font-size: 1.2rem }
 .picker .knot { width: 1.9rem }
 
-.seats { display: grid; grid-template-columns: repeat(auto-fit, minmax(13rem, 1fr)); gap: .5rem; padding: 0; list-style: none }
+.seats { display: grid; grid-template-columns: repeat(auto-fit, minmax(16rem, 1fr)); gap: .5rem; padding: 0; list-style: none }
 .seats li { display: flex; align-items: center; gap: .6rem; margin: 0; padding: .55rem .7rem; border: 1px solid var(--border); border-radius: var(--radius) }
 .seats li > div { display: grid; flex: 1; line-height: 1.25 }
 .seats small { color: var(--muted-foreground) }

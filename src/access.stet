@@ -7,7 +7,7 @@ import server/store
 import ../share/limits { LoomIndex }
 import ./board { Board }
 import ./invitation
-import ./round { Round }
+import ./round { Place, Round }
 import ./state { Rug, State }
 import ./workshop { Workshop }
 
@@ -67,6 +67,12 @@ pub fn check_caller(round: Round, user_id: Str) {
 
 pub fn own_loom(round: Round, user_id: Str) -> LoomIndex {
   round.loom_of(user_id) else fail calls.forbidden("You don't have a loom in this round.")
+}
+
+pub fn check_may_hand_over(workshop: Workshop, round: Round, user_id: Str, place: Place) {
+  if not is_host(workshop, user_id) and round.seat(place) != :person(user_id) {
+    fail calls.forbidden("Only the host can hand over someone else's seat.")
+  }
 }
 
 // ## Rugs

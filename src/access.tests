@@ -58,6 +58,10 @@ fn set_up_workshop(name: Str) -> Customer {
 // Each of these plays a scene twice, changing only Bo's answer. The outsiders then make every call,
 // and the test fails if any of them is sent something different.
 
+// An apprentice who takes a seat answers for it. The line is then complete, and the caller is meant
+// to see its results.
+const ends_the_wait: [Str] = ["POST /_calls/game/hand_over"]
+
 test "nobody can tell how a knotter has answered while the line is waiting" with scenarios {
   set_time_limit(5m)
   two_worlds.run(play, worlds => {
@@ -72,7 +76,7 @@ test "nobody can tell how a knotter has answered while the line is waiting" with
     )
 
     cy.send(Server.game.answer(turn(friends, 1), :tie))
-  })
+  }, except: ends_the_wait)
 }
 
 test "a knotter can't tell what's on another loom, even once it's full" with scenarios {

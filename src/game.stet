@@ -8,7 +8,7 @@ import ../share/rug_sizes { RugSize }
 import ./access { Stage }
 import ./apprentices
 import ./design
-import ./round { Round, Seat }
+import ./round { Place, Round, Seat }
 import ./state { Rug, State }
 
 export query stage(user: User, db: State, id: Text) -> Stage { access.stage(db, user.id, id) }
@@ -41,6 +41,29 @@ export mutation answer(edit db: State, edit tx: Tx, turn: Turn, choice: Answer) 
   save(edit db, tx, turn.workshop_id, round)
 }
 
+export mutation hand_over(edit db: State, edit tx: Tx, id: Text, round_number: Int, place: Place) {
+  var round = numbered_round(db, edit tx, id, round_number)
+  access.check_may_hand_over(access.as_member(db, tx.user_id, id), round, tx.user_id, place)
+  round.hand_to_apprentice(place)
+  save(edit db, tx, id, round)
+}
+
+export mutation call_off(edit db: State, edit tx: Tx, id: Text, round_number: Int) {
+  _ = access.as_host(db, tx.user_id, id)
+  var round = numbered_round(db, edit tx, id, round_number)
+  round.call_off()
+  db.rounds.put(id, Private(id, round))
+}
+
+// For a member who is about to leave, so that the others aren't left waiting for them.
+pub fn vacate_seat(edit db: State, edit tx: Tx, id: Str, member_id: Str) {
+  var round = access.round_to_change(db, edit tx, id) else return
+  if round.is_under_way() and round.place_of(member_id) is some(place) {
+    round.hand_to_apprentice(place)
+    save(edit db, tx, id, round)
+  }
+}
+
 fn numbered_round(db: State, edit tx: Tx, id: Str, number: Int) -> Round {
   if access.round_to_change(db, edit tx, id) is some(round) and round.number == number {
     return round
@@ -49,7 +72,7 @@ fn numbered_round(db: State, edit tx: Tx, id: Str, number: Int) -> Round {
   fail calls.invalid("That round isn't being played any more.")
 }
 
-// Every change to a round ends here, so the apprentices never keep anyone waiting.
+// Every move ends here, so the apprentices never keep anyone waiting.
 fn save(edit db: State, tx: Tx, id: Str, take round: Round) {
   apprentices.play(edit round)
   if round.is_finished() {

@@ -4,6 +4,7 @@ import server/scenarios { anonymous, kill }
 import ./account { joined }
 import ./board { Board }
 import ./main { play }
+import ./rugs
 import ./sight { OwnLoom, WatchedLoom }
 import ./workshops { Friends, gathered }
 
@@ -144,5 +145,67 @@ test "a round goes on from the middle of a line after a restart and four weeks" 
     expect List.filled_by(4, member => board_of(friends, member)) == before
     friends.clients[3].send(Server.game.answer(turn(friends, 1), :tie))
     expect watched(friends).map(loom => loom.knots.size) == [3, 0, 3]
+  })
+}
+
+// ## When someone can't go on
+
+test "an apprentice takes over from a friend whom the host hands over, and answers at once" {
+  play(() => {
+    friends = playing()
+    [ann, bo, _, di] = friends.clients else never
+    play_line(friends, three_red, [:tie, :tie])
+    handing_over = Server.game.hand_over(friends.id, 1, :loom(2))
+    expect bo.send(handing_over) fails e
+      and e.message == "Only the host can hand over someone else's seat."
+    ann.send(handing_over)
+    expect board_of(friends, 0).knotters.all(knotter => knotter.has_answered)
+    expect board_of(friends, 3).sight is :listener
+    play_line(friends, three_red, [])
+    expect di.send(Server.game.answer(turn(friends, 2), :tie)) fails e and e.kind is :forbidden
+  })
+}
+
+test "the round goes on when its caller leaves or a knotter is removed" {
+  play(() => {
+    friends = playing()
+    [ann, bo, ..] = friends.clients else never
+    ann.send(Server.workshops.remove(friends.id, friends.member_id("cy")))
+    ann.send(Server.workshops.leave(friends.id))
+    seen = board_of(friends, 1)
+    expect seen.caller.is_apprentice and seen.song.size == 1
+    expect seen.knotters.map(knotter => knotter.has_answered) == [false, true, false]
+
+    // Ann has seen the patterns, so she doesn't get a seat by coming back.
+    _ = ann.send(Server.workshops.join(bo.send(Server.workshops.details(friends.id)).code))
+    expect board_of(friends, 0).sight is :listener
+  })
+}
+
+test "apprentices finish a round in which no person is left" {
+  play(() => {
+    friends = playing(["ann"])
+    friends.clients[0].send(Server.game.hand_over(friends.id, 1, :caller))
+    expect friends.clients[0].send(Server.game.stage(friends.id)) is :finished
+  })
+}
+
+test "only the host calls a round off, and it's then never played or shown" {
+  play(() => {
+    friends = playing()
+    [ann, bo, ..] = friends.clients else never
+    play_line(friends, three_red, [])
+    calling_off = Server.game.call_off(friends.id, 1)
+    expect bo.send(calling_off) fails e and e.message == "Only the host can do that."
+    ann.send(calling_off)
+    expect bo.send(Server.game.answer(turn(friends, 1), :tie)) fails e
+      and e.message == "The host has called that round off."
+    expect bo.send(Server.game.hand_over(friends.id, 1, :loom(0))) fails e and e.kind is :invalid
+    expect bo.send(Server.rugs.story(friends.id, 1)) fails e and e.kind is :not_found
+
+    // A second press from an old screen leaves the next round alone.
+    ann.send(Server.game.start(friends.id, :person(friends.member_id("bo")), :doormat))
+    expect ann.send(calling_off) fails e and e.message == "That round isn't being played any more."
+    expect board_of(friends, 0).round_number == 2
   })
 }

@@ -7,6 +7,8 @@ import ./design { Design }
 
 pub type Seat = person(id: Text) | apprentice
 
+pub type Place = caller | loom(index: LoomIndex)
+
 pub data Loom { knotter: Seat, answers: List<Answer> = [] }
 
 // No loom is ever more than a line behind the song, which is to say that the next line waits until
@@ -51,6 +53,17 @@ fn new_loom(knotter_ids: [Text], index: LoomIndex) -> Loom {
 }
 
 // ## How it stands
+
+pub fn Round.seat(self, place: Place) -> Seat {
+  match place {
+    :caller => copy @caller
+    :loom(index) => copy @looms[index].knotter
+  }
+}
+
+pub fn Round.place_of(self, user_id: Str) -> Place? {
+  if @caller == :person(user_id) { :caller } else { :loom(try @loom_of(user_id)) }
+}
 
 pub fn Round.loom_of(self, user_id: Str) -> LoomIndex? {
   claim if result is some(loom) {
@@ -139,7 +152,22 @@ pub fn Round.answer(edit self, loom: LoomIndex, line_number: Int, answer: Answer
   @looms[loom].answers.push(answer)
 }
 
-pub fn Round.check_under_way(self) {
+// ## When someone can't go on
+
+pub fn Round.hand_to_apprentice(edit self, place: Place) {
+  @check_under_way()
+  match place {
+    :caller => @caller = :apprentice
+    :loom(index) => @looms[index].knotter = :apprentice
+  }
+}
+
+pub fn Round.call_off(edit self) {
+  @check_under_way()
+  @is_called_off = true
+}
+
+fn Round.check_under_way(self) {
   if @is_called_off { fail calls.invalid("The host has called that round off.") }
   if @is_finished() { fail calls.invalid("That round is finished.") }
 }

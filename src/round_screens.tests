@@ -185,3 +185,28 @@ test "a friend who arrives during a round hears the song, and sees no loom" {
     expect tab.has_text(css("main"), "You're listening to this round.")
   })
 }
+
+test "the host hands over a friend who has gone quiet, and a knotter can only hand over their own" {
+  play(() => {
+    friends = playing()
+    play_line(friends, three_red, [:tie, :tie])
+    [ann, bo, _, di] = friends.tabs() else never
+    expect bo.is_visible("Hand over bo's seat") and not bo.is_visible("Hand over di's seat")
+    for button in ["Hand over di's seat", "Hand it over"] { press(ann, button) }
+    expect ann.texts(css(".seats .who")) == ["ann (you)", "bo", "cy", "Apprentice Moss"]
+    expect ann.is_visible("Line 2 of 9 · Your turn") and di.count(css(".loom")) == 0
+  })
+}
+
+test "everyone is told when the host calls a round off, and a friend can leave during one" {
+  play(() => {
+    [ann, bo, cy] = playing(["ann", "bo", "cy"]).tabs() else never
+    for button in ["People", "Leave", "Leave it"] { press(cy, button) }
+    expect cy.address() == "/" and ann.texts(css(".seats .who"))[2] == "Apprentice Wren"
+
+    expect not bo.is_visible("Call off")
+    for button in ["Call off", "Call it off"] { press(ann, button) }
+    expect bo.is_visible("The host called the last round off.") and bo.count(css(".loom")) == 0
+    expect ann.is_visible("Start the round")
+  })
+}

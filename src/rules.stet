@@ -72,3 +72,22 @@ fn answers_only_for(user_id: Str, earlier: Round?, round: Round, loom: LoomIndex
 }
 
 fn may_move(user_id: Str, seat: Seat) -> Bool { seat is :apprentice or seat == :person(user_id) }
+
+pub fn keeps_seats(user_id: Str, workshop: Workshop?, was: Round?, now: Round?) -> Bool {
+  (some(earlier), some(round)) = (was, now) else return true
+  if earlier.number != round.number { return true }
+
+  keeps_seat(user_id, workshop, earlier.caller, round.caller)
+    and keeps_seat(user_id, workshop, earlier.looms[0].knotter, round.looms[0].knotter)
+    and keeps_seat(user_id, workshop, earlier.looms[1].knotter, round.looms[1].knotter)
+    and keeps_seat(user_id, workshop, earlier.looms[2].knotter, round.looms[2].knotter)
+}
+
+fn keeps_seat(user_id: Str, workshop: Workshop?, was: Seat, now: Seat) -> Bool {
+  now == was or (now is :apprentice and (was == :person(user_id) or is_host(workshop, user_id)))
+}
+
+pub fn leaves_ending_to_host(user_id: Str, workshop: Workshop?, was: Round?, now: Round?) -> Bool {
+  is_ended = now is none or (now?.is_called_off == true and was?.is_called_off != true)
+  not is_ended or is_host(workshop, user_id)
+}

@@ -78,6 +78,18 @@ pub State is saved_state.Stored {
 
     tx.guard_rule("only the caller sings, and only a loom's knotter answers for it", own_moves)
 
+    keeps_seats = rounds.all_changes(before.rounds, (id, was, now) => {
+      rules.keeps_seats(tx.user_id, before.workshops.get(id), opened(was), opened(now))
+    })
+
+    tx.guard_rule("a seat only passes to an apprentice, by its holder or the host", keeps_seats)
+
+    host_ends = rounds.all_changes(before.rounds, (id, was, now) => {
+      rules.leaves_ending_to_host(tx.user_id, before.workshops.get(id), opened(was), opened(now))
+    })
+
+    tx.guard_rule("only the host calls a round off", host_ends)
+
     rugs_are_kept = rugs.all_changes(before.rugs, ((id, _), was, now) => match now {
       some(rug) => was is none and opened(rounds.get(id)) == rug.round
       none => not workshops.has(id)

@@ -1,7 +1,7 @@
 // These tests break each rule in `State.rules` on purpose. The mutations never do, so nothing else
 // would notice if a rule were weakened or removed.
 
-import ./round { played }
+import ./round { Place, played }
 
 // Ann is the host of a workshop that Bo and Cy have joined.
 fn sample_state() -> State {
@@ -76,6 +76,23 @@ test "only the caller sings, and only a loom's knotter answers for it" {
   expect may_change(user_id, played(""), played("3r:...")) == (user_id == "ann")
   expect may_change(user_id, played("3r:..."), played(turns)) == (user_id == mover)
   expect not may_change("ann", none, played(turns))
+}
+
+test "a seat only passes to an apprentice, by its holder or the host" {
+  (holder, place) =
+    each<(Str, Place)>(("ann", :caller), ("bo", :loom(0)), ("cy", :loom(1)), ("di", :loom(2)))
+  var handed = played("")
+  handed.hand_to_apprentice(place)
+  user_id = each("ann", "bo", "cy", "di")
+  expect may_change(user_id, played(""), handed) == (user_id == holder or user_id == "ann")
+  expect not may_change(user_id, handed, played(""))
+}
+
+test "only the host calls a round off, and it's never taken up again" {
+  called_off = Round { ..played(""), is_called_off: true }
+  expect may_change("ann", played(""), called_off)
+  expect not may_change("bo", played(""), called_off)
+  expect not may_change("ann", called_off, played(""))
 }
 
 fn may_change_rugs(has_rug: Bool, make_edit: fn(edit State)) -> Bool {

@@ -4,6 +4,7 @@ import server/backend { Tx, User }
 import ../share/limits { max_workshops_each }
 import ./access
 import ./account
+import ./game
 import ./invitation
 import ./state { State }
 import ./workshop { Workshop, WorkshopName }
@@ -88,7 +89,7 @@ export mutation join(edit db: State, edit tx: Tx, code: Text) -> Text {
 
 export mutation leave(edit db: State, edit tx: Tx, id: Text) {
   workshop = access.as_member(db, tx.user_id, id)
-  take_out(edit db, id, workshop, tx.user_id)
+  take_out(edit db, edit tx, id, workshop, tx.user_id)
 }
 
 export mutation remove(edit db: State, edit tx: Tx, id: Text, member_id: Text) {
@@ -97,16 +98,17 @@ export mutation remove(edit db: State, edit tx: Tx, id: Text, member_id: Text) {
 
   // Otherwise they could come straight back.
   workshop.code = invitation.new_code()
-  take_out(edit db, id, workshop, member_id)
+  take_out(edit db, edit tx, id, workshop, member_id)
 }
 
-fn take_out(edit db: State, id: Str, workshop: Workshop, member_id: Str) {
+fn take_out(edit db: State, edit tx: Tx, id: Str, workshop: Workshop, member_id: Str) {
   member_ids = workshop.member_ids.filter(other => other != member_id)
   if member_ids.is_empty() {
     db.workshops.remove(id)
     db.rounds.remove(id)
     for key in db.rugs.all().under(id).keys() { db.rugs.remove(key) }
   } else {
+    game.vacate_seat(edit db, edit tx, id, member_id)
     db.workshops.put(id, Workshop { ..workshop, member_ids })
   }
 }

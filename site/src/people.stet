@@ -42,7 +42,7 @@ view MemberRow(workshop: Details, member: Member) {
 }
 
 fn leave(workshop: Details) {
-  detail = "You'll need an invitation to come back. If nobody is left, it's deleted with its rugs."
+  detail = "You'll need an invitation to come back. If you're the last, the workshop and its rugs are deleted."
   question = "Leave {workshop.name}?"
   if await dialog.confirm(question, detail: detail, accept: "Leave it", is_destructive: true) {
     await Server.workshops.leave(workshop.id)

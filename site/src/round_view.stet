@@ -1,14 +1,12 @@
 // A round that's under way. Everyone has the song and the seats, and the rest depends on their own.
-import avatar { Avatar }
-import icons { Icon }
 import ../../share/knots { Answer }
-import ../../src/board { Board, Player }
+import ../../src/board { Board }
 import ../../src/game { Turn }
 import ../../src/workshops { Details }
 import ./caller_view { CallerView }
 import ./knot_views { LineKnots }
 import ./knotter_view { KnotterView }
-import ./wording
+import ./seats { Seats }
 
 pub view RoundView(workshop: Details, board: Board) {
   live turn = Turn {
@@ -26,7 +24,7 @@ pub view RoundView(workshop: Details, board: Board) {
         <p class="empty">"You're listening to this round. You'll have a seat in the next one."</p>
       }
     }
-    <Seats board={board}/>
+    <Seats workshop={workshop} board={board}/>
   </div>
 }
 
@@ -62,47 +60,4 @@ view Song(board: Board) {
       }
     </ol>
   </div>
-}
-
-view Seats(board: Board) {
-  live is_callers_turn = board.knotters.all(knotter => knotter.has_answered)
-
-  <ul class="seats" aria-label="Seats">
-    <SeatTile
-      player={board.caller}
-      seat="Caller"
-      status={if @is_callers_turn { "Choosing a line" } else { "Listening" }}
-      is_awaited={@is_callers_turn}
-    />
-    for i, knotter in board.knotters key i {
-      <SeatTile
-        player={knotter.player}
-        seat="Loom {i + 1}"
-        status={
-          if @is_callers_turn {
-            "Ready"
-          } else if knotter.has_answered {
-            "Answered"
-          } else {
-            "Deciding"
-          }
-        }
-        is_awaited={not knotter.has_answered}
-      />
-    }
-  </ul>
-}
-
-view SeatTile(player: Player, seat: Str, status: Str, is_awaited: Bool) {
-  <li class.awaited={is_awaited}>
-    if player.is_apprentice {
-      <span class="apprentice"><Icon name={icons.bird}/></span>
-    } else {
-      <Avatar name={player.name} aria-hidden="true"/>
-    }
-    <div>
-      <strong class="who">{wording.name_of(player)}</strong>
-      <small>"{seat} · {status}"</small>
-    </div>
-  </li>
 }

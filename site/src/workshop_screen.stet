@@ -6,6 +6,7 @@ import ./gallery { RugGallery }
 import ./layout { Shell }
 import ./people { People }
 import ./result { Result }
+import ./round_bar { RoundBar }
 import ./round_view { RoundView }
 import ./start_form { StartForm }
 
@@ -30,12 +31,15 @@ view WorkshopScreen(id: Text, before: Text? = none) at "/workshops/{id}" in Shel
   <header>
     <h1>{@workshop.name}</h1>
     if @stage is :under_way(board) {
-      <span class="badge">"Round {board.round_number} · {board.size.title}"</span>
+      <RoundBar workshop={@workshop} board={board}/>
     }
   </header>
   if @stage is :under_way(board) {
     <RoundView key={board.round_number} workshop={@workshop} board={board}/>
   } else {
+    if @stage is :called_off {
+      <p class="alert" role="status">"The host called the last round off."</p>
+    }
     if @stage is :finished and @newest is some(story) {
       <Result story={story} lines={story.song.size}>
         <a class="button" href="/workshops/{id}/rugs/{story.summary.round_number}">

@@ -1,0 +1,41 @@
+// The controls beside a workshop's name while a round is under way.
+import icons { Icon }
+import widgets/dialog
+import ../../src/board { Board }
+import ../../src/game
+import ../../src/workshops { Details }
+import ./people { People }
+
+pub view RoundBar(workshop: Details, board: Board) {
+  var shows_people = false
+
+  <div class="row round-bar">
+    <span class="badge">"Round {board.round_number} · {board.size.title}"</span>
+    <button class="ghost small" aria-label="People" on.click={@shows_people = true}>
+      <Icon name={icons.users}/><span class="wide-only">"People"</span>
+    </button>
+    if workshop.you_are_host {
+      <button
+        class="ghost small"
+        aria-label="Call off"
+        on.click={await call_off(workshop.id, board.round_number)}
+      >
+        <Icon name={icons.scissors}/><span class="wide-only">"Call off"</span>
+      </button>
+    }
+  </div>
+  if @shows_people {
+    <dialog.Dialog aria-label="People in the workshop" on.close={@shows_people = false}>
+      <People workshop={workshop}/>
+      <footer><button autofocus on.click={@shows_people = false}>"Close"</button></footer>
+    </dialog.Dialog>
+  }
+}
+
+fn call_off(workshop_id: Str, round_number: Int) {
+  question = "Call this round off?"
+  detail = "It won't be scored, and its patterns won't be shown."
+  if await dialog.confirm(question, detail: detail, accept: "Call it off", is_destructive: true) {
+    await Server.game.call_off(workshop_id, round_number)
+  }
+}
