@@ -16,6 +16,7 @@ test "each route keeps workshops apart" with scenarios {
   set_time_limit(5m)
   access_test.run(play, set_up_workshop, [
     :shared("/_calls/account/join"),
+    :shared("/_calls/account/enter_as_guest"),
     :shared("/_calls/reset/*"),
 
     // An invitation works for whoever has it, even someone who was once removed. That their old one

@@ -1,5 +1,6 @@
 // Joining, signing in, and a user's own account.
 import server/backend { Password, Session, User }
+import server/members
 import ./account_mail
 import ./state { database, State }
 
@@ -26,6 +27,23 @@ export mutation join(
     draft.state.names.insert(user.id, name)
   })
 }
+
+// A guest has a name and a session, and nothing else. That lets a friend play the moment that
+// they're invited, with no mail to wait for.
+export mutation enter_as_guest(edit session: Session, name: UserName) by anyone {
+  allowed = members.allow_guests()
+  session.response = members.sign_up_as_guest(
+    session.request,
+    allowed,
+    database,
+    (draft, guest) => {
+      draft.state.names.insert(guest.id, name)
+      backend.signed_in(guest.id)
+    },
+  )
+}
+
+export query is_guest(user: User) -> Bool { database.members().get(user.id)?.guest == true }
 
 export mutation sign_in(edit session: Session, email: Text, password: Password) by anyone {
   safe to repeat

@@ -1,9 +1,10 @@
 // Scenes get their users from `joined`, `signed_in` and `join_by_form`.
-import test_tabs { BrowserTab, open_tab }
+import test_tabs { BrowserTab, css, open_tab }
 import server/scenarios {
   Checkpoint, Reply, TestClient, anonymous, as_user, becomes_true, checkpoint, last_as_reply,
 }
 import ./main { play }
+import ./workshops { gathered }
 
 // `Server.FILE.NAME(…)` makes the call that the page would. A client's `send` sends it and returns
 // the result, or fails as it would on the page. `post_call` returns the whole reply.
@@ -69,5 +70,33 @@ test "nobody joins without the code that was mailed to their address" with scena
     _ = post_join("ann", none)
     expect post_join("bo", mailed_code("ann", since)).contains("That code is wrong")
     expect anonymous().send(Server.account.sign_in("bo@example.com", "a-password")) fails _
+  })
+}
+
+test "an invited friend plays as a guest, and is warned before they sign out"
+    with scenarios, test_tabs {
+  play(() => {
+    friends = gathered(["ann"])
+    tab = open_tab("/join/{friends.code}")
+    expect tab.is_visible("You're invited to play")
+    tab.type("What shall we call you?", "Bo")
+    tab.click("Play as a guest")
+    tab.click("Take a seat")
+    expect friends.clients[0].send(Server.workshops.details(friends.id)).members[1].name == "Bo"
+
+    tab.visit("/account")
+    expect tab.has_text(css("main"), "You're playing as a guest")
+    for button in ["Your menu", "Sign out", "Sign me out"] { tab.click(button) }
+    expect tab.is_visible("Play right away")
+  })
+}
+
+test "someone with an account reads the rules, and signs out at once" with scenarios, test_tabs {
+  play(() => {
+    tab = joined("ann").open_tab("/")
+    tab.click("How to play")
+    expect tab.is_visible("The caller sings")
+    for button in ["Got it", "Your menu", "Sign out"] { tab.click(button) }
+    expect tab.is_visible("Play right away")
   })
 }

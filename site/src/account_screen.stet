@@ -3,10 +3,22 @@ import ../../src/account
 import ./layout { Field, Shell }
 
 view AccountScreen() at "/account" in Shell {
-  var is_changed = false
+  live is_guest = await Server.account.is_guest()
 
   <title>"Your account"</title>
   <h1>"Your account"</h1>
+  if @is_guest {
+    <p>
+      "You're playing as a guest, whom only this browser remembers. To play from other devices too, sign out, create an account, and join your workshops again."
+    </p>
+  } else {
+    <PasswordForm/>
+  }
+}
+
+view PasswordForm() {
+  var is_changed = false
+
   <form
     class="card account"
     on.submit={

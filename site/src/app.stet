@@ -7,7 +7,7 @@ import ./home_screen
 import ./invitation_screen
 import ./reset_screens
 import ./rug_screen
-import ./sign_in { SignInForm }
+import ./welcome { Welcome }
 import ./workshop_screen
 
 // The page's settings, which an ordinary app leaves as they are.
@@ -18,7 +18,7 @@ const config = site.Config {}
 view ErrorPage(error: CallError) at else in Layout {
   // If a session has just ended, the layout is already offering a sign-in.
   if error.kind is :signed_out and not Server.session_ended {
-    <main class="flow"><SignInForm/></main>
+    <Welcome/>
   } else {
     <main class="flow narrow">
       <h1>{error.message}</h1>

@@ -2,8 +2,10 @@
 import avatar { Avatar }
 import icons { Icon }
 import widgets/dialog
+import widgets/menus
 import widgets/toasts
 import ../../src/account
+import ./how_to_play { HowToPlay }
 import ./sign_in { SignInAgain }
 
 // Goes around every screen.
@@ -23,6 +25,7 @@ pub view Layout(children: view()) {
 // Goes around the screens that need an account.
 pub view Shell(children: view()) in Layout {
   live name = await Server.account.my_name()
+  var shows_rules = false
 
   task live { await Server.follow_changes() }
 
@@ -30,12 +33,42 @@ pub view Shell(children: view()) in Layout {
     <header>
       <a class="brand" href="/"><Icon name={icons.music}/>"One Song, Three Looms"</a>
       <div class="row end">
-        <a href="/account" aria-label="Your account"><Avatar name={@name}/></a>
-        <button class="ghost" on.click={Server.sign_out("/")}>"Sign out"</button>
+        <button class="ghost" aria-label="How to play" on.click={@shows_rules = true}>
+          <Icon name={icons.book_open}/><span class="wide-only">"How to play"</span>
+        </button>
+        <menus.Menu class="plain" aria-label="Your menu">
+          view label() { <Avatar name={@name}/> }
+          <menus.MenuLink href="/account">"Your account"</menus.MenuLink>
+          <menus.MenuItem on.click={await sign_out()}>"Sign out"</menus.MenuItem>
+        </menus.Menu>
       </div>
     </header>
     <main class="flow">children()</main>
   </div>
+  if @shows_rules { <RulesDialog on.close={@shows_rules = false}/> }
+}
+
+view RulesDialog(on.close) {
+  <dialog.Dialog class="rules" aria-label="The rules" on.close={on.close()}>
+    <h2>"How to play"</h2>
+    <HowToPlay/>
+    <footer><button class="primary" on.click={on.close()}>"Got it"</button></footer>
+  </dialog.Dialog>
+}
+
+fn sign_out() {
+  if await Server.account.is_guest() {
+    detail = "A guest can't sign back in, so you'd lose your place in your workshops."
+    is_sure = await dialog.confirm(
+      "Sign out for good?",
+      detail: detail,
+      accept: "Sign me out",
+      is_destructive: true,
+    )
+    if not is_sure { return }
+  }
+
+  Server.sign_out("/")
 }
 
 // Goes around a small form that needs no account.

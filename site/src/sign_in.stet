@@ -7,7 +7,7 @@ pub view SignInForm() {
   var is_joining = false
 
   <div class="card stack sign-in">
-    <h1>"Welcome"</h1>
+    <h2>"Play with an account"</h2>
     if @is_joining {
       <JoinForm/>
     } else {
@@ -20,12 +20,12 @@ pub view SignInForm() {
           required
           autocomplete="current-password"
         />
-        <button class="primary">"Sign in"</button>
+        <button>"Sign in"</button>
         // This loads a new page, so that SignInAgain doesn't stay over it.
         <a href="/forgot-password" rel="external">"Forgot your password?"</a>
       </form>
     }
-    <button on.click={@is_joining = not @is_joining}>
+    <button class="ghost" on.click={@is_joining = not @is_joining}>
       if @is_joining { "Back" } else { "Create an account" }
     </button>
   </div>
