@@ -210,3 +210,15 @@ test "everyone is told when the host calls a round off, and a friend can leave d
     expect ann.is_visible("Start the round")
   })
 }
+
+test "the song is silent until someone asks for sound, and the round goes on with it" {
+  play(() => {
+    friends = playing()
+    bo = friends.tabs()[1]
+    expect bo.attribute("Sound", "aria-pressed") == "false"
+    press(bo, "Sound")
+    play_line(friends, three_red, [])
+    press(bo, "Tie it")
+    expect bo.attribute("Sound", "aria-pressed") == "true" and bo.is_visible("3 of 11 knots tied")
+  })
+}

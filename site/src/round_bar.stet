@@ -5,12 +5,14 @@ import ../../src/board { Board }
 import ../../src/game
 import ../../src/workshops { Details }
 import ./people { People }
+import ./singing { SoundSwitch }
 
 pub view RoundBar(workshop: Details, board: Board) {
   var shows_people = false
 
   <div class="row round-bar">
     <span class="badge">"Round {board.round_number} · {board.size.title}"</span>
+    <SoundSwitch/>
     <button class="ghost small" aria-label="People" on.click={@shows_people = true}>
       <Icon name={icons.users}/><span class="wide-only">"People"</span>
     </button>

@@ -7,6 +7,7 @@ import ./caller_view { CallerView }
 import ./knot_views { LineKnots }
 import ./knotter_view { KnotterView }
 import ./seats { Seats }
+import ./singing
 
 pub view RoundView(workshop: Details, board: Board) {
   live turn = Turn {
@@ -36,6 +37,12 @@ view Song(board: Board) {
   }
 
   live lines_left = board.max_lines - board.song.size
+
+  task play_each_line {
+    restart on @lines_left
+
+    if board.song.last() is some(line) { singing.play(line) }
+  }
 
   <div class="song">
     <header>
