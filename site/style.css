@@ -25,7 +25,6 @@ h1, h2, .who { overflow-wrap: anywhere }
 .tiles { display: grid; grid-template-columns: repeat(auto-fill, minmax(15rem, 1fr)); gap: 1rem; padding: 0; list-style: none }
 .tile { display: grid; gap: .5rem; align-content: start; height: 100%; color: inherit; text-decoration: none }
 .tile:hover { border-color: var(--primary) }
-.faces { display: flex; gap: .25rem }
 
 /* Invitations. */
 .invitation { max-width: 28rem; margin: 3rem auto; text-align: center }

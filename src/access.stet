@@ -84,6 +84,10 @@ pub fn rugs(db: State, user_id: Str, id: Str, cursor: Str, limit: Int) -> (store
   (page, db.rugs.count_under(id))
 }
 
+pub fn newest_rug(db: State, user_id: Str, id: Str) -> Rug? {
+  rugs(db, user_id, id, "", 1).0.items.first()
+}
+
 pub fn rug(db: State, user_id: Str, id: Str, round_number: Int) -> Rug {
   _ = as_member(db, user_id, id)
   db.rugs.get((id, round_number)) else fail calls.not_found("That round has no finished rug.")

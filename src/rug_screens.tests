@@ -134,3 +134,28 @@ test "the gallery has the newest rug first, and a link to older ones" {
     expect tab.is_visible("How round 1 went")
   })
 }
+
+test "the first screen says whose turn it is, and shows each workshop's newest rug" {
+  play(() => {
+    friends = playing()
+    tabs = friends.clients[..3].map(client => client.open_tab("/"))
+    expect badges(tabs) == ["Your turn", "Playing", "Playing"]
+    expect tabs[0].texts(css(".tile small")) == ["ann, bo, cy, di"]
+      and tabs[0].count(css(".wool")) == 0
+
+    play_line(friends, three_red, [:tie])
+    expect badges(tabs) == ["Playing", "Playing", "Your turn"]
+
+    friends.clients[0].send(Server.game.call_off(friends.id, 1))
+    start_again(friends)
+    tie_all_red(friends)
+
+    // Each of five bands has eleven red knots in each half.
+    expect badges(tabs).is_empty() and tabs[0].count(css("[data-dye=red] .motif")) == 110
+  })
+}
+
+fn badges(tabs: [BrowserTab]) -> List<Text> {
+  wait(2s)
+  tabs.flat_map(tab => tab.texts(css(".tile .badge")))
+}

@@ -19,7 +19,7 @@ pub data Summary {
   finished_at: Moment,
 }
 
-fn summarize(rug: Rug) -> Summary {
+pub fn summarize(rug: Rug) -> Summary {
   round = rug.round
   Summary {
     round_number: round.number,
@@ -62,8 +62,7 @@ export query story(user: User, db: State, id: Text, round_number: Int) -> Story 
 }
 
 export query newest(user: User, db: State, id: Text) -> Story? {
-  (page, _) = access.rugs(db, user.id, id, "", 1)
-  story_of(db, user.id, try page.items.first())
+  story_of(db, user.id, try access.newest_rug(db, user.id, id))
 }
 
 fn story_of(db: State, user_id: Str, rug: Rug) -> Story {

@@ -2,21 +2,44 @@
 import calls
 import server/backend { Tx, User }
 import ../share/limits { max_workshops_each }
-import ./access
+import ./access { Stage }
 import ./account
+import ./board { Board }
 import ./game
 import ./invitation
+import ./rugs { Summary }
 import ./state { State }
 import ./workshop { Workshop, WorkshopName }
 
-pub data Listed { key id: Text, name: Text, member_names: List<Text> }
+pub type Activity = resting | playing | your_turn
+
+pub data Listed {
+  key id: Text,
+  name: Text,
+  member_names: List<Text>,
+  activity: Activity,
+  newest_rug: Summary?,
+}
 
 export query mine(user: User, db: State) -> List<Listed> {
   access.workshops_of(db, user.id).map(((id, workshop)) => Listed {
     id,
     name: workshop.name,
     member_names: workshop.member_ids.map(member_id => account.name_of(db, member_id)),
+    activity: activity(access.stage(db, user.id, id)),
+    newest_rug: access.newest_rug(db, user.id, id).map(rugs.summarize),
   })
+}
+
+fn activity(stage: Stage) -> Activity {
+  :under_way(Board { sight, knotters, .. }) = stage else return :resting
+  is_your_turn = match sight {
+    :caller(_) => knotters.all(knotter => knotter.has_answered)
+    :knotter(loom) => not knotters[loom.index].has_answered
+    :listener => false
+  }
+
+  if is_your_turn { :your_turn } else { :playing }
 }
 
 pub data Member { key id: Text, name: Text, is_host: Bool, is_you: Bool }

@@ -1,8 +1,9 @@
 // The first screen lists a person's workshops, and has the ways into a new one.
-import avatar { Avatar }
 import router
+import ../../share/rug_sizes { RugSize }
 import ../../src/workshops { Listed }
 import ./layout { Field, Shell }
+import ./rug_picture { RugPicture }
 
 view HomeScreen() at "/" in Shell {
   live mine = await Server.workshops.mine()
@@ -23,10 +24,19 @@ view HomeScreen() at "/" in Shell {
 
 view WorkshopTile(workshop: Listed) {
   <li>
-    <a class="card tile" href="/workshops/{workshop.id}" aria-label={workshop.name}>
-      <h2>{workshop.name}</h2>
-      <div class="faces" aria-hidden="true">
-        for i, name in workshop.member_names key i { <Avatar name={name}/> }
+    <a class="card tile" href="/workshops/{workshop.id}">
+      if workshop.newest_rug is some(rug) {
+        <RugPicture rows={rug.rows} width={rug.width}/>
+      } else {
+        <RugPicture rows={[[], [], []]} width={RugSize.doormat.width}/>
+      }
+      <div class="row">
+        <h2>{workshop.name}</h2>
+        match workshop.activity {
+          :your_turn => <span class="badge primary">"Your turn"</span>
+          :playing => <span class="badge">"Playing"</span>
+          :resting => {}
+        }
       </div>
       <small class="muted">{workshop.member_names.join(", ")}</small>
     </a>
