@@ -13,7 +13,7 @@
 }
 .knot svg { position: absolute; z-index: 1; width: 46%; height: 46%; fill: currentColor }
 .knot[data-look=passed] { opacity: .4 }
-.knot[data-look=coming] { background: color-mix(in srgb, var(--wool) 22%, #2b1d17); color: var(--wool); box-shadow: none; outline: 2px dashed var(--wool); outline-offset: -2px }
+.knot[data-look=coming] { background: color-mix(in srgb, var(--wool) 22%, #2b1d17); color: color-mix(in srgb, var(--wool) 75%, white); box-shadow: none; outline: 2px dashed; outline-offset: -2px }
 .knot[data-look=wrong]::after {
   content: ""; position: absolute; inset: 0; border-radius: inherit;
   background: linear-gradient(135deg, #0000 44%, #1a100c 44% 56%, #0000 56%), linear-gradient(45deg, #0000 44%, #1a100c 44% 56%, #0000 56%);
@@ -34,6 +34,8 @@
 .gap { display: grid; place-items: center; aspect-ratio: 1; min-height: 0; line-height: 0; border-radius: 28% }
 .hints .gap { background: #ffffff0d; color: #a48f78 }
 .knots.woven .gap { border-radius: 0; background: linear-gradient(90deg, #0000 30%, #d2bda355 30% 35%, #0000 35% 65%, #d2bda355 65% 70%, #0000 70%) }
+.own .knots:not(.ruler) > * { aspect-ratio: auto; height: min(4rem, 8vw); border-radius: min(1rem, 1.6vw) }
+.own .knots.woven > .gap { border-radius: 0 }
 .ruler { text-align: center; font-size: .7rem }
 
 @media (prefers-reduced-motion: no-preference) {

@@ -3,6 +3,7 @@
 .rug .border { fill: #6e1f1c }
 .rug .beads { fill: none; stroke: #e8c77a; stroke-width: .6; stroke-dasharray: 0 1; stroke-linecap: round }
 .rug .field { fill: #2b1d17 }
+.rug .warp-threads { stroke: #d2bda340; stroke-dasharray: 0 .2 .1 .2 }
 .rug .wool { fill: var(--wool); stroke: #2b1d17; stroke-width: .08 }
 .rug .motif { fill: var(--motif) }
 .tile .rug { height: 7rem }

@@ -26,6 +26,9 @@ h1, h2, .who { overflow-wrap: anywhere }
 .tile { display: grid; gap: .5rem; align-content: start; height: 100%; color: inherit; text-decoration: none }
 .tile:hover { border-color: var(--primary) }
 
+.tiles + .columns { margin-top: 2rem }
+.people li { align-items: center; gap: .6rem }
+
 /* Invitations. */
 .invitation { max-width: 28rem; margin: 3rem auto; text-align: center }
 .invite { display: grid; gap: .5rem; padding: 1rem; border: 1px dashed var(--input); border-radius: var(--radius); text-align: center }
@@ -40,7 +43,6 @@ h1, h2, .who { overflow-wrap: anywhere }
 .how h3 { margin-block: .75rem .25rem }
 .how .loom { padding: .6rem }
 .how .knots { grid-column: 1 }
-.how .line-knots { --knot-size: .85rem; vertical-align: -.1rem }
 dialog.rules { width: 58rem }
 
 @media (max-width: 52rem) {

@@ -1,6 +1,6 @@
 // The rules, for the welcome screen and for the dialog that's at hand during a round.
 import ../../share/knots { Line }
-import ./knot_views { HintRow, LineKnots, LoomRow, PatternRow }
+import ./knot_views { HintRow, LoomRow, PatternRow }
 
 const three_red = Line { count: 3, dye: :red }
 
@@ -10,9 +10,7 @@ pub view HowToPlay() {
       <div class="loom"><PatternRow pattern={[:blue, :blue, :red, :red, :red, :gold, :gold]}/></div>
       <h3>"The caller sings"</h3>
       <p>
-        "Only the caller sees the three patterns. They sing lines such as “three red” "
-        <LineKnots line={three_red}/>
-        ", and there are too few to serve each loom separately."
+        "Only the caller sees the three patterns. They sing lines such as “three red”, and there are too few to serve each loom separately."
       </p>
     </li>
     <li>

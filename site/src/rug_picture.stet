@@ -30,6 +30,7 @@ view Half(rows: List<List<Dye>>, width: Int, height: Int) {
     width="{width - border}.1"
     height="{height - 2 * border}"
   />
+  <path class="warp-threads" d="M0 {height / 2}H{width - border}" stroke-width="{height - 2 * border}"/>
   for band, row in band_rows key band {
     <g class="band" transform="translate(0 {border + band * band_height})">
       <Band knots={rows[row]}/>
@@ -47,7 +48,7 @@ view Band(knots: List<Dye>) {
     <g data-dye={line.dye.name}>
       <path class="wool" d="M{start} 0h{line.count}l1 1l-1 1h-{line.count}l{notch} -1z"/>
       for knot in start..start + line.count {
-        <path class="motif" d="M{knot + 1} 1l.25 -.3l.25 .3l-.25 .3z"/>
+        <path class="motif" d="M{knot + 1}.2 1l.25 -.3l.25 .3l-.25 .3z"/>
       }
     </g>
   }

@@ -25,7 +25,7 @@ pub view SignInForm() {
         <a href="/forgot-password" rel="external">"Forgot your password?"</a>
       </form>
     }
-    <button class="ghost" on.click={@is_joining = not @is_joining}>
+    <button class="link" on.click={@is_joining = not @is_joining}>
       if @is_joining { "Back" } else { "Create an account" }
     </button>
   </div>
