@@ -45,10 +45,28 @@ pub fn weave(song: [Line], answers: [Answer], width: Size) -> List<Dye> {
   knots
 }
 
+// Each answer does just what its knotter chose, whatever came before it.
+pub proof fn answer_ties_line_or_nothing(
+  song: [Line],
+  answers: [Answer],
+  line_index: Int,
+  width: Size,
+) {
+  require 0 <= line_index < min(song.size, answers.size)
+
+  spec before = weave(song, answers[..line_index], width)
+  spec after = weave(song, answers[..line_index + 1], width)
+  claim after
+    == if answers[line_index] is :tie { tie(before, song[line_index], width) } else { before }
+}
+
 // The number of positions at which the knot is the pattern's.
 pub fn count_matches(knots: [Dye], pattern: [Dye]) -> Size {
   claim result == range_list(0, min(knots.size, pattern.size)).count(i => knots[i] == pattern[i])
   claim result <= knots.size and result <= pattern.size
+
+  // A row gets full marks just when it's the pattern.
+  claim if knots.size <= pattern.size { (result == pattern.size) == (knots == pattern) }
 
   var matches = 0
   for i in 0..min(knots.size, pattern.size) {

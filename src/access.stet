@@ -58,7 +58,7 @@ pub fn round_to_change(db: State, edit tx: Tx, id: Str) -> Round? {
 fn latest_round(db: State, user_id: Str, id: Str) -> Round? {
   _ = as_member(db, user_id, id)
   stored = try db.rounds.get(id)
-  stored.read(private_rows.read_as(id))
+  stored.read(private_rows.read_as(id)) else panic("a round is saved under its own workshop")
 }
 
 pub fn check_caller(round: Round, user_id: Str) {

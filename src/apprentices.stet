@@ -2,24 +2,48 @@
 // no luck, so that people can learn their ways.
 import ../share/knots { Answer, Dye, Line, max_count, stretches }
 import ../share/limits { loom_count }
-import ./round { Round }
+import ./round { Round, Seat }
 import ./sight { OwnLoom, WatchedLoom }
 
 // Makes the apprentices' moves, until the round is waiting for a person or is finished.
 pub fn play(edit round: Round) {
+  claim only_apprentices_moved(old round, round)
+
   answer_line(edit round)
   while round.caller is :apprentice and round.is_under_way() and round.all_have_answered() {
+    invariant only_apprentices_moved(old round, round)
+
     round.sing(round.song.size + 1, choose_line(sight.watched_looms(round)))
     answer_line(edit round)
   }
 }
 
 fn answer_line(edit round: Round) {
+  claim only_apprentices_moved(old round, round)
+
   for loom in 0..loom_count {
+    invariant only_apprentices_moved(old round, round)
+
     if round.looms[loom].knotter is :apprentice and not round.has_answered(loom) {
       round.answer(loom, round.song.size, choose_answer(sight.own_loom(round, loom), round.song))
     }
   }
+}
+
+spec fn only_apprentices_moved(was: Round, now: Round) -> Bool {
+  now.number == was.number
+    and identical(now.design, was.design)
+    and now.is_called_off == was.is_called_off
+    and now.caller == was.caller
+    and only_apprentice_added(was.caller, was.song, now.song)
+    and every i in 0..loom_count {
+      now.looms[i].knotter == was.looms[i].knotter
+        and only_apprentice_added(was.looms[i].knotter, was.looms[i].answers, now.looms[i].answers)
+    }
+}
+
+spec fn only_apprentice_added<T: Equal>(seat: Seat, was: [T], now: [T]) -> Bool {
+  was.size <= now.size and now[..was.size] == was and (seat is :apprentice or now.size == was.size)
 }
 
 // ## Knotting

@@ -76,7 +76,7 @@ fn numbered_round(db: State, edit tx: Tx, id: Str, number: Int) -> Round {
 fn save(edit db: State, tx: Tx, id: Str, take round: Round) {
   apprentices.play(edit round)
   if round.is_finished() {
-    db.rugs.put((id, round.number), Rug { round, finished_at: tx.now })
+    db.rugs.insert((id, round.number), Rug { round, finished_at: tx.now })
   }
 
   db.rounds.put(id, Private(id, round))

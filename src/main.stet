@@ -14,6 +14,7 @@ import server/private_rows
 import server/saved_state
 import ./access
 import ./routes
+import ./secrecy  // so that its proofs are part of a release
 import ./state { database }
 
 // Only these can look inside a saved round. `stage` gives one seat's share of it, and

@@ -102,7 +102,11 @@ pub fn Round.row_score(self, loom: LoomIndex) -> Int {
   count_matches(@knots(loom), @design.rows[loom].pattern)
 }
 
-pub fn Round.score(self) -> Int { @row_score(0) + @row_score(1) + @row_score(2) }
+pub fn Round.score(self) -> Int {
+  claim 0 <= result <= @best_possible_score()
+
+  @row_score(0) + @row_score(1) + @row_score(2)
+}
 
 pub fn Round.best_possible_score(self) -> Int { loom_count * @design.width }
 
@@ -117,6 +121,13 @@ pub fn Round.sing(edit self, line_number: Int, line: Line) {
       and line_number == old @song.size + 1
       and @design.size.dyes().has(line.dye))
   claim if fails { self == old self } else { @song == old @song + [line] }
+
+  // No knotter is ever passed over, and the caller never gets an extra line.
+  claim if succeeds {
+    every loom in @looms { loom.answers.size == old @song.size }
+  }
+
+  claim @song.size <= @design.max_lines
 
   @check_under_way()
   if line_number != @song.size + 1 {

@@ -42,61 +42,77 @@ pub State is saved_state.Stored {
   keeps_members = true
   keeps_jobs = true
 
-  // This runs after every change. If a rule is broken, nothing is saved.
+  // This runs after every change, and if a rule is broken, nothing is saved. Each is also proved
+  // for every mutation, including any that's added later.
   fn rules(before: State, after: State, edit tx: saved_state.Tx) {
     State { names, workshops, rounds, rugs } = after
 
     only_own_name = names.all_changes(before.names, (id, _, _) => id == tx.user_id)
-    tx.guard_rule("nobody sets someone else's name", only_own_name)
+    kept_names = tx.keeps_rule("nobody sets someone else's name", only_own_name)
+    proved require kept_names
 
     joins_freely = workshops.all_changes(before.workshops, (_, was, now) => {
       rules.adds_only(tx.user_id, was, now)
     })
 
-    tx.guard_rule("nobody is put in a workshop by someone else", joins_freely)
+    kept_joining = tx.keeps_rule("nobody is put in a workshop by someone else", joins_freely)
+    proved require kept_joining
 
     stays_freely = workshops.all_changes(before.workshops, (_, was, now) => {
       rules.leaves_others_to_host(tx.user_id, was, now)
     })
 
-    tx.guard_rule("only the host removes someone else", stays_freely)
+    kept_leaving = tx.keeps_rule("only the host removes someone else", stays_freely)
+    proved require kept_leaving
 
     starts_fairly = rounds.all_changes(before.rounds, (id, was, now) => {
       rules.starts_fairly(tx.user_id, before.workshops.get(id), opened(was), opened(now))
     })
 
-    tx.guard_rule("only the host starts a round, one at a time, with a fair design", starts_fairly)
+    kept_starts = tx.keeps_rule(
+      "only the host starts a round, one at a time, with a fair design",
+      starts_fairly,
+    )
+    proved require kept_starts
 
     keeps_past = rounds.all_changes(before.rounds, (_, was, now) => {
       rules.keeps_past(opened(was), opened(now))
     })
 
-    tx.guard_rule("a pattern, a line or an answer is never changed", keeps_past)
+    kept_past = tx.keeps_rule("a pattern, a line or an answer is never changed", keeps_past)
+    proved require kept_past
 
     own_moves = rounds.all_changes(before.rounds, (_, was, now) => {
       rules.moves_only_for(tx.user_id, opened(was), opened(now))
     })
 
-    tx.guard_rule("only the caller sings, and only a loom's knotter answers for it", own_moves)
+    kept_moves =
+      tx.keeps_rule("only the caller sings, and only a loom's knotter answers for it", own_moves)
+    proved require kept_moves
 
     keeps_seats = rounds.all_changes(before.rounds, (id, was, now) => {
       rules.keeps_seats(tx.user_id, before.workshops.get(id), opened(was), opened(now))
     })
 
-    tx.guard_rule("a seat only passes to an apprentice, by its holder or the host", keeps_seats)
+    kept_seats =
+      tx.keeps_rule("a seat only passes to an apprentice, by its holder or the host", keeps_seats)
+    proved require kept_seats
 
     host_ends = rounds.all_changes(before.rounds, (id, was, now) => {
       rules.leaves_ending_to_host(tx.user_id, before.workshops.get(id), opened(was), opened(now))
     })
 
-    tx.guard_rule("only the host calls a round off", host_ends)
+    kept_endings = tx.keeps_rule("only the host calls a round off", host_ends)
+    proved require kept_endings
 
     rugs_are_kept = rugs.all_changes(before.rugs, ((id, _), was, now) => match now {
       some(rug) => was is none and opened(rounds.get(id)) == rug.round
       none => not workshops.has(id)
     })
 
-    tx.guard_rule("a rug is the round that was played, and never changes", rugs_are_kept)
+    kept_rugs =
+      tx.keeps_rule("a rug is the round that was played, and never changes", rugs_are_kept)
+    proved require kept_rugs
   }
 }
 

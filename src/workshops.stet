@@ -129,7 +129,7 @@ fn take_out(edit db: State, edit tx: Tx, id: Str, workshop: Workshop, member_id:
   if member_ids.is_empty() {
     db.workshops.remove(id)
     db.rounds.remove(id)
-    for key in db.rugs.all().under(id).keys() { db.rugs.remove(key) }
+    _ = db.rugs.remove_range(:under(id))
   } else {
     game.vacate_seat(edit db, edit tx, id, member_id)
     db.workshops.put(id, Workshop { ..workshop, member_ids })

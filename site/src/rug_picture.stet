@@ -30,7 +30,11 @@ view Half(rows: List<List<Dye>>, width: Int, height: Int) {
     width="{width - border}.1"
     height="{height - 2 * border}"
   />
-  <path class="warp-threads" d="M0 {height / 2}H{width - border}" stroke-width="{height - 2 * border}"/>
+  <path
+    class="warp-threads"
+    d="M0 {height / 2}H{width - border}"
+    stroke-width="{height - 2 * border}"
+  />
   for band, row in band_rows key band {
     <g class="band" transform="translate(0 {border + band * band_height})">
       <Band knots={rows[row]}/>
