@@ -73,7 +73,7 @@ test "nobody joins without the code that was mailed to their address" with scena
   })
 }
 
-test "an invited friend plays as a guest, and is warned before they sign out"
+test "an invited friend plays as a guest, and frees their seat by signing out"
     with scenarios, test_tabs {
   play(() => {
     friends = gathered(["ann"])
@@ -88,6 +88,7 @@ test "an invited friend plays as a guest, and is warned before they sign out"
     expect tab.has_text(css("main"), "You're playing as a guest")
     for button in ["Your menu", "Sign out", "Sign me out"] { tab.click(button) }
     expect tab.is_visible("Play right away")
+    expect friends.clients[0].send(Server.workshops.details(friends.id)).members.size == 1
   })
 }
 

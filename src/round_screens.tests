@@ -222,3 +222,15 @@ test "the song is silent until someone asks for sound, and the round goes on wit
     expect bo.attribute("Sound", "aria-pressed") == "true" and bo.is_visible("3 of 11 knots tied")
   })
 }
+
+test "a hidden tab's title says when it's that knotter's turn" {
+  play(() => {
+    friends = playing()
+    bo = friends.tabs()[1]
+    expect bo.title() == "The Attic"
+    bo.hide()
+    play_line(friends, three_red, [])
+    wait(10s)
+    expect bo.title() == "Your turn"
+  })
+}

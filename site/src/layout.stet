@@ -5,6 +5,7 @@ import widgets/dialog
 import widgets/menus
 import widgets/toasts
 import ../../src/account
+import ../../src/workshops
 import ./how_to_play { HowToPlay }
 import ./sign_in { SignInAgain }
 
@@ -58,7 +59,7 @@ view RulesDialog(on.close) {
 
 fn sign_out() {
   if await Server.account.is_guest() {
-    detail = "A guest can't sign back in, so you'd lose your place in your workshops."
+    detail = "A guest can't sign back in, so you'll leave all of your workshops."
     is_sure = await dialog.confirm(
       "Sign out for good?",
       detail: detail,
@@ -66,6 +67,9 @@ fn sign_out() {
       is_destructive: true,
     )
     if not is_sure { return }
+
+    // Otherwise their friends would be left waiting for a player, or a host, who can't come back.
+    for workshop in await Server.workshops.mine() { await Server.workshops.leave(workshop.id) }
   }
 
   Server.sign_out("/")

@@ -1,4 +1,5 @@
 // A workshop's own screen, which has the round that's under way, or else gets ready for the next.
+import tab
 import ../../src/game
 import ../../src/rugs
 import ../../src/workshops { Details }
@@ -24,6 +25,16 @@ view WorkshopScreen(id: Text, before: Text? = none) at "/workshops/{id}" in Shel
       was_playing = @is_playing
       await until @is_playing != was_playing
       Window.scroll("html", 0, 0)
+    }
+  }
+
+  // A hidden tab doesn't follow changes, but its title should still say when it's your turn.
+  task refresh_while_hidden {
+    run while not tab.visible
+
+    loop {
+      await sleep(5s)
+      Server.refresh()
     }
   }
 
