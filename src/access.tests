@@ -1,4 +1,5 @@
 import server/access_test { Customer }
+import server/request_search
 import server/scenarios
 import server/two_worlds
 import ./account { joined }
@@ -24,6 +25,13 @@ test "each route keeps workshops apart" with scenarios {
     :shared_input(by_invitation, "code"),
     :outlives_removal(by_invitation),
   ])
+}
+
+// This sends made-up calls of every kind, and fails if one breaks a rule, panics or gets a 500.
+test "no call crashes the server, or gets past its own refusals" (seed: request_search.Seed)
+    with scenarios {
+  set_time_limit(10m)
+  request_search.run(play, seed, set_up_workshop)
 }
 
 // This is called for each of two hosts, on one server.
