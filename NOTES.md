@@ -7,6 +7,7 @@ The brief leaves these open. Each says what the app does until the owner decides
 - **When does the caller see an answer?** Once all three looms have answered that line. Until then, everyone sees only who has answered.
 - **Does a knotter with a full row still answer?** Yes, or the others could tell that it's full.
 - **What if someone stops answering?** There's no timer. The host can hand their seat to an apprentice, or call the round off.
+- **What if it's the host who is gone?** Nobody can take their place unless they leave. The others have to open a new workshop.
 
 ## Rules that must always hold
 
@@ -41,6 +42,7 @@ The brief leaves these open. Each says what the app does until the owner decides
 - A pattern is made of stretches of two to four knots, and neighboring stretches differ in color. No stretch has more than one hint.
 - A round finishes when its last line has been answered, or sooner if all three rows are full.
 - A line or an answer from a screen that's out of date is refused, and never counts for a later line.
+- Rounds are numbered as they're started, so one that's called off leaves a gap among the rugs.
 - An apprentice knows only what a person in that seat would.
 - Someone who joins during a round listens until the next one.
 - The seat of someone who leaves or is removed goes to an apprentice.
