@@ -51,6 +51,6 @@
   .warp { grid-template-columns: 1fr; gap: .2rem }
   .knots { grid-column: 1; gap: 2px }
   .row-name { font-size: .7rem; line-height: 1 }
-  .loom:not(.own) .row-name { display: none }
+  .calling .row-name { display: none }
   .knot[data-look=coming] { outline-width: 1px; outline-offset: -1px }
 }

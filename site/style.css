@@ -30,7 +30,8 @@ h1, h2, .who { overflow-wrap: anywhere }
 .people li { align-items: center; gap: .6rem }
 
 /* Invitations. */
-.invitation { max-width: 28rem; margin: 3rem auto; text-align: center }
+.invitation { display: grid; justify-items: center; gap: 1rem; max-width: 28rem; margin: 2rem auto; text-align: center }
+.invitation > * { margin: 0 }
 .invite { display: grid; gap: .5rem; padding: 1rem; border: 1px dashed var(--input); border-radius: var(--radius); text-align: center }
 .invite code { background: none; border: 0; font-size: 1.6rem; font-weight: 600; letter-spacing: .1em; user-select: all }
 

@@ -1,9 +1,8 @@
 // The first screen lists a person's workshops, and has the ways into a new one.
 import router
-import ../../share/rug_sizes { RugSize }
 import ../../src/workshops { Listed }
 import ./layout { Field, Shell }
-import ./rug_picture { RugPicture }
+import ./rug_picture { BareRug, RugPicture }
 
 view HomeScreen() at "/" in Shell {
   live mine = await Server.workshops.mine()
@@ -28,7 +27,7 @@ view WorkshopTile(workshop: Listed) {
       if workshop.newest_rug is some(rug) {
         <RugPicture rows={rug.rows} width={rug.width}/>
       } else {
-        <RugPicture rows={[[], [], []]} width={RugSize.doormat.width}/>
+        <BareRug/>
       }
       <div class="row">
         <h2>{workshop.name}</h2>

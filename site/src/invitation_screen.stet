@@ -2,12 +2,14 @@
 import router
 import ../../src/workshops
 import ./layout { Shell }
+import ./rug_picture { BareRug }
 
 view InvitationScreen(code: Text) at "/join/{code}" in Shell {
   live invitation = await Server.workshops.read_invitation(code)
 
   <title>"You're invited"</title>
-  <div class="card stack invitation">
+  <div class="card invitation">
+    <BareRug/>
     <p class="eyebrow">"{@invitation.host_name} invites you to"</p>
     <h1>{@invitation.workshop_name}</h1>
     match @invitation.welcome {

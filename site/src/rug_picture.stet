@@ -1,6 +1,7 @@
 // A round's three rows, mirrored into a rug. The rows are the top right quarter, read from the
 // middle.
 import ../../share/knots { Dye, stretches }
+import ../../share/rug_sizes { RugSize }
 
 const band_height = 2
 const border = 2
@@ -17,6 +18,9 @@ pub view RugPicture(rows: List<List<Dye>>, width: Size) {
     <g transform="scale(-1 1)"><Half rows={rows} width={@half} height={@height}/></g>
   </svg>
 }
+
+// For a workshop that has no rug to show yet.
+pub view BareRug() { <RugPicture rows={[[], [], []]} width={RugSize.doormat.width}/> }
 
 view Half(rows: List<List<Dye>>, width: Int, height: Int) {
   // Each half reaches a little past the middle, so that no seam shows.
@@ -52,7 +56,7 @@ view Band(knots: List<Dye>) {
     <g data-dye={line.dye.name}>
       <path class="wool" d="M{start} 0h{line.count}l1 1l-1 1h-{line.count}l{notch} -1z"/>
       for knot in start..start + line.count {
-        <path class="motif" d="M{knot + 1}.2 1l.25 -.3l.25 .3l-.25 .3z"/>
+        <path class="motif" d="M{knot + 1}.08 1l.25 -.3l.25 .3l-.25 .3z"/>
       }
     </g>
   }
