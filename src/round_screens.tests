@@ -71,6 +71,12 @@ test "the caller's patterns and each knotter's hints are drawn as they were deal
         == loom.pattern.map(it => Text(it.name))
       hints = own_loom(friends, i + 1).hints
       expect drawn(tabs[i + 1], ".hints") == hints.map(hint => Text(hint?.name else ""))
+      expect tabs[i + 1].texts(css(".ruler span")).join(" ") == "1 2 3 4 5 6 7 8 9 10 11"
+
+      // A screen reader is told the same.
+      first = hints.find_where(hint => hint is not none) else never
+      spoken = tabs[i + 1].name_of(css(".hints"))
+      expect spoken.starts_with("Hints: knot {first + 1} of 11 is {loom.pattern[first].name}, ")
     }
   })
 }
@@ -93,6 +99,7 @@ test "a line reaches everyone, and the caller sees its results only after the la
       == (["two gold tied"], ["two gold sat out"])
     expect ann.texts(css(".seats small"))
       == ["Caller · Listening", "Loom 1 · Answered", "Loom 2 · Answered", "Loom 3 · Deciding"]
+    expect ann.texts(css(".awaited .who")) == ["di"]
     expect ann.count(css(".woven .knot")) == 0 and not ann.is_visible("Pick a color")
 
     press(di, "Tie it")

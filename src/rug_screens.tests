@@ -50,10 +50,13 @@ test "the last answer shows everyone the rug, the patterns and the score" {
         == ["{bo_score} of 11 match", "{cy_score} of 11 match", "0 of 11 match"]
       expect tab.count(css("[data-look=wrong]")) == 19 - bo_score - cy_score
       expect drawn(tab, ".loom:nth-child(3) .pattern") == patterns[2].map(dye => Text(dye.name))
+      expect not tab.is_visible("Perfect")
       expect tab.texts(css(".tile strong")) == ["{bo_score + cy_score} of 33"]
     }
 
     expect band_colors(tabs[1], each(1, 5)) == ["red", "blue", "blue"]
+    last_stretch = css(".verdict .right .band:nth-of-type(1) > :last-child .wool")
+    expect (tabs[1].attribute(last_stretch, "d") else "").starts_with("M7 0h4")
     expect band_colors(tabs[1], 2) == ["blue", "blue"] and band_colors(tabs[1], 3).is_empty()
   })
 }
@@ -99,6 +102,18 @@ test "friends who share every stretch that they can make a masterpiece" {
     tab = friends.tabs()[3]
     expect tab.is_visible("A masterpiece") and tab.is_visible("33 of 33 knots match")
     expect tab.is_visible("Perfect") and tab.is_visible("1 rug so far")
+  })
+}
+
+test "a rug with no knots gets the lowest verdict" {
+  play(() => {
+    friends = playing()
+    for _ in 0..9 {
+      play_line(friends, three_red, [:sit_out, :sit_out, :sit_out])
+    }
+
+    tab = friends.tabs()[0]
+    expect tab.is_visible("The cat will love it") and tab.is_visible("0 of 33 knots match")
   })
 }
 
