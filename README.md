@@ -22,7 +22,7 @@ Friends meet in a workshop, by a link or a code, as guests or with an account. A
 - Tying adds exactly the called knots, up to the row's end, and sitting out adds none.
 - A row's score is the number of its positions that match. Adding up the three rows is only tested.
 - A line is accepted just when it's the next one, in the rug's colors, in a round that's under way, and all three looms have answered. An answer is accepted just when it's that loom's first to the latest line of such a round. When a round stops being under way is only tested.
-- The board that a knotter is sent doesn't depend on any pattern, or on another loom's hints or answers. The caller's doesn't depend on any hint, or on the answers to a line that's still waiting (src/secrecy.stet). That each query sends the right person's board, and nothing more, is only tested.
+- The board that a knotter is sent doesn't depend on any pattern, on another loom's hints, or on whether another loom tied or sat out. The caller's doesn't depend on any hint, or on who has tied a line that's still waiting (src/secrecy.stet). That each query sends the right person's board, and nothing more, is only tested.
 
 **Checked on every deal or save:** the rows differ, the hints are few and true, the lines are too few to sing each row separately, and a perfect rug is possible. Nobody has two seats, and only a finished round becomes a rug. Those checks are themselves only tested.
 
