@@ -20,7 +20,9 @@ pub view RugPicture(rows: List<List<Dye>>, width: Size) {
 }
 
 // For a workshop that has no rug to show yet.
-pub view BareRug() { <RugPicture rows={[[], [], []]} width={RugSize.doormat.width}/> }
+pub view BareRug() {
+  <RugPicture rows={[[], [], []]} width={RugSize.doormat.width}/>
+}
 
 view Half(rows: List<List<Dye>>, width: Int, height: Int) {
   // Each half reaches a little past the middle, so that no seam shows.
