@@ -14,6 +14,10 @@ pub fn joined(name: Str) -> TestClient {
   as_user(name).with_login(post_join(name, mailed_code(name, since)))
 }
 
+pub fn guest(name: Str) -> TestClient {
+  as_user(name).with_login(anonymous().post_call(Server.account.enter_as_guest(name)))
+}
+
 fn post_join(name: Str, code: Text?) -> Reply {
   anonymous().post_call(Server.account.join(name, "{name}@example.com", "a-password", code))
 }
@@ -89,6 +93,11 @@ test "an invited friend plays as a guest, and frees their seat by signing out"
     for button in ["Your menu", "Sign out", "Sign me out"] { tab.click(button) }
     expect tab.is_visible("Play right away")
     expect friends.clients[0].send(Server.workshops.details(friends.id)).members.size == 1
+
+    // The next person at that browser starts afresh.
+    tab.type("What shall we call you?", "Cy")
+    tab.click("Play as a guest")
+    expect tab.has_text(css("main"), "You aren't in a workshop yet.")
   })
 }
 

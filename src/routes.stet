@@ -6,6 +6,7 @@ import ./account_mail
 import ./game
 import ./reset
 import ./rugs
+import ./sign_out
 import ./state { database }
 import ./workshops
 
@@ -23,7 +24,7 @@ pub fn add(edit router: backend.Router) {
   reset.add_routes(edit router)
   rugs.add_routes(edit router)
   workshops.add_routes(edit router)
-  backend.add_sign_out(edit router, database)
+  sign_out.add_route(edit router)
   router.background(() => account_mail.send_codes(database))
   router.background(() => account_mail.send_links(database))
 }

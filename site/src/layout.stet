@@ -5,7 +5,6 @@ import widgets/dialog
 import widgets/menus
 import widgets/toasts
 import ../../src/account
-import ../../src/workshops
 import ./how_to_play { HowToPlay }
 import ./sign_in { SignInAgain }
 
@@ -67,9 +66,6 @@ fn sign_out() {
       is_destructive: true,
     )
     if not is_sure { return }
-
-    // Otherwise their friends would be left waiting for a player, or a host, who can't come back.
-    for workshop in await Server.workshops.mine() { await Server.workshops.leave(workshop.id) }
   }
 
   Server.sign_out("/")
