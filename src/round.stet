@@ -98,14 +98,42 @@ pub fn Round.is_finished(self) -> Bool {
 
 pub fn Round.is_under_way(self) -> Bool { not @is_called_off and not @is_finished() }
 
+// A round is finished once its last line has been answered, or sooner if all three rows are full.
+pub proof fn round_ends_when_it_should(round: Round) {
+  spec width = round.design.width
+  spec is_waiting = any loom in round.looms { loom.answers.size < round.song.size }
+  spec has_lines_left = round.song.size < round.design.max_lines
+  spec has_room = any loom in round.looms { weave(round.song, loom.answers, width).size < width }
+
+  claim round.is_finished() == not (is_waiting or (has_lines_left and has_room))
+  claim round.is_under_way() == not (round.is_called_off or round.is_finished())
+
+  // It's never stuck, with no answer to wait for and no line to sing.
+  claim if round.is_under_way() { is_waiting or has_lines_left }
+}
+
 pub fn Round.row_score(self, loom: LoomIndex) -> Int {
   count_matches(@knots(loom), @design.rows[loom].pattern)
 }
 
 pub fn Round.score(self) -> Int {
+  claim result == @matching_positions(0) + @matching_positions(1) + @matching_positions(2)
   claim 0 <= result <= @best_possible_score()
 
+  // Friends who make every row get full marks, and nobody else does.
+  claim if every row in @design.rows { row.pattern.size == @design.width } {
+    (result == @best_possible_score())
+      == every loom in 0..loom_count { @knots(loom) == @design.rows[loom].pattern }
+  }
+
   @row_score(0) + @row_score(1) + @row_score(2)
+}
+
+// Only a position that has a knot is counted, so an empty one scores nothing.
+spec fn Round.matching_positions(self, loom: LoomIndex) -> Int {
+  knots = weave(@song, @looms[loom].answers, @design.width)
+  pattern = @design.rows[loom].pattern
+  range_list(0, min(knots.size, pattern.size)).count(i => knots[i] == pattern[i])
 }
 
 pub fn Round.best_possible_score(self) -> Int { loom_count * @design.width }

@@ -20,6 +20,9 @@ pub data Summary {
 }
 
 pub fn summarize(rug: Rug) -> Summary {
+  claim result.score == rug.round.score() and result.out_of == loom_count * rug.round.design.width
+  claim result.rows == [rug.round.knots(0), rug.round.knots(1), rug.round.knots(2)]
+
   round = rug.round
   Summary {
     round_number: round.number,
