@@ -79,8 +79,20 @@ pub fn count_matches(knots: [Dye], pattern: [Dye]) -> Size {
 // The fewest lines that make these knots: one for each stretch of a color, or more for a stretch
 // that's too long for a line.
 pub fn stretches(knots: [Dye]) -> List<Line> {
+  claim result.size == fewest_lines(knots)
+  claim every line in result { knots.has(line.dye) }
+
   var lines = List<Line>()
-  for dye in knots {
+  for at, dye in knots {
+    invariant lines.size == fewest_lines(knots[..at])
+    invariant lines.is_empty() == (at == 0)
+    invariant if at > 0 {
+      lines[lines.size - 1].dye == knots[at - 1]
+        and lines[lines.size - 1].count == last_count(knots[..at])
+    }
+
+    invariant every line in lines { knots.has(line.dye) }
+
     if lines.last() is some(last) and last.dye == dye and last.count < max_count {
       lines[lines.size - 1].count += 1
     } else {
@@ -89,4 +101,53 @@ pub fn stretches(knots: [Dye]) -> List<Line> {
   }
 
   lines
+}
+
+// ## No song makes a row in fewer lines
+
+// How many knots are in the last of the row's stretches.
+spec fn last_count(knots: [Dye]) -> Int {
+  claim 0 <= result <= max_count and (result == 0) == knots.is_empty()
+
+  if knots.size <= 1 { return knots.size }
+  earlier = last_count(knots[..knots.size - 1])
+  if knots[knots.size - 1] == knots[knots.size - 2] and earlier < max_count {
+    earlier + 1
+  } else {
+    1
+  }
+}
+
+pub spec fn fewest_lines(knots: [Dye]) -> Int {
+  if knots.is_empty() { return 0 }
+  fewest_lines(knots[..knots.size - 1]) + if last_count(knots) == 1 { 1 } else { 0 }
+}
+
+// Whatever is sung, a knotter has to tie at least that many lines.
+pub proof fn no_row_takes_fewer_lines(song: [Line], answers: [Answer], width: Size) {
+  require answers.size <= song.size
+  claim fewest_lines(weave(song, answers, width)) <= answers.count(answer => answer is :tie)
+
+  if answers.size > 0 {
+    last = answers.size - 1
+    no_row_takes_fewer_lines(song, answers[..last], width)
+    answer_ties_line_or_nothing(song, answers, last, width)
+    prove answers[..last + 1] == answers
+    if answers[last] is :tie {
+      before = weave(song, answers[..last], width)
+      after = tie(before, song[last], width)
+      one_color_takes_one_line(after, before.size, song[last].dye)
+      prove after[..before.size] == before
+    }
+  }
+}
+
+proof fn one_color_takes_one_line(knots: [Dye], from: Int, dye: Dye) {
+  require 0 <= from <= knots.size <= from + max_count
+  require every i in from..knots.size { knots[i] == dye }
+
+  spec added = fewest_lines(knots) - fewest_lines(knots[..from])
+  claim added == 0 or (added == 1 and last_count(knots) <= knots.size - from)
+
+  if from < knots.size { one_color_takes_one_line(knots[..knots.size - 1], from, dye) }
 }

@@ -1,6 +1,6 @@
 // A design is what's dealt for one round: three rows to make, and each knotter's hints.
 import random { Rng }
-import ../share/knots { Dye, Line, max_count, stretches, tie }
+import ../share/knots { Answer, Dye, Line, max_count, stretches, tie, weave }
 import ../share/limits { loom_count }
 import ../share/rug_sizes { RugSize }
 
@@ -18,6 +18,7 @@ pub data Design {
 }
 
 // ## What makes a design fair
+// fairness.stet proves what this test means for the players.
 
 pub fn Design.is_fair(self) -> Bool {
   (first, second, third) = (@rows[0].pattern, @rows[1].pattern, @rows[2].pattern)
@@ -26,6 +27,7 @@ pub fn Design.is_fair(self) -> Bool {
 
   are_different
     and @perfect_song.size <= @max_lines < lines_if_separate
+    and @perfect_song.all(line => @size.dyes().has(line.dye))
     and @rows.all(row => row.is_fair(@width) and can_make(row.pattern, @perfect_song))
 }
 
@@ -39,14 +41,22 @@ fn Row.is_fair(self, width: Size) -> Bool {
   0 < known < width - known
 }
 
-// Whether a knotter makes this pattern by tying each line that is their next stretch.
 fn can_make(pattern: [Dye], song: [Line]) -> Bool {
-  var knots = List<Dye>()
+  weave(song, best_answers(pattern, song), pattern.size) == pattern
+}
+
+// The answers of a knotter who ties each line that is their next stretch.
+pub fn best_answers(pattern: [Dye], song: [Line]) -> List<Answer> {
+  claim result.size == song.size
+
+  var knots = List<Dye>(), answers = List<Answer>()
   for line in song {
-    if stretches(pattern[knots.size..]).first() == line { knots = tie(knots, line, pattern.size) }
+    is_next = stretches(pattern[knots.size..]).first() == line
+    if is_next { knots = tie(knots, line, pattern.size) }
+    answers.push(if is_next { :tie } else { :sit_out })
   }
 
-  knots == pattern
+  answers
 }
 
 // ## Dealing one

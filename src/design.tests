@@ -39,6 +39,15 @@ test "a fair design has too few lines to sing each row separately, but enough to
   expect not is_fair_after(it => it.perfect_song = lines(each("3r 2b 2y", "2b 2y 3r 3r")))
 }
 
+test "a fair design's perfect song is in the rug's colors, or the caller couldn't sing it" {
+  var design = sample_design()
+  design.rows[1] = Row { pattern: row("rrrgg"), hints: hints("...g.") }
+  design.perfect_song = lines("3r 2b 2g 3r")
+  expect not design.is_fair()
+  design.size = :runner
+  expect design.is_fair()
+}
+
 test "a fair design has a few hints for each row, and they're true" {
   loom = each(0..3)
   expect not is_fair_after(it => it.rows[loom].hints = hints(each(".....", "..b..", "..r")))

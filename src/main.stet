@@ -13,8 +13,9 @@ import server/http
 import server/private_rows
 import server/saved_state
 import ./access
+import ./fairness  // so that its proofs are part of a release
 import ./routes
-import ./secrecy  // so that its proofs are part of a release
+import ./secrecy  // likewise
 import ./state { database }
 
 // Only these can look inside a saved round. `stage` gives one seat's share of it, and
