@@ -17,6 +17,7 @@ import ./fairness  // so that its proofs are part of a release
 import ./routes
 import ./secrecy  // likewise
 import ./state { database }
+import ./truth  // likewise
 
 // Only these can look inside a saved round. `stage` gives one seat's share of it, and
 // `round_to_change` needs a transaction, which no query has.

@@ -1,0 +1,127 @@
+// Proofs that a member is sent the truth, and a stranger nothing. The proofs of secrecy would all
+// hold of a server that showed nobody anything, so these say what the queries do show.
+import calls
+import server/backend { User }
+import server/private_rows { Private }
+import ../share/knots { weave }
+import ../share/limits { LoomIndex, loom_count }
+import ./board { Player }
+import ./game
+import ./round { Round, Seat }
+import ./rugs
+import ./state { Names, Rug, State }
+import ./workshops
+
+spec fn is_member(db: State, user_id: Str, id: Text) -> Bool {
+  db.workshops.row(id) is some(workshop) and workshop.member_ids.has(user_id)
+}
+
+spec fn is_latest(db: State, id: Text, round: Round) -> Bool {
+  identical(db.rounds.row(id), some(Private(id, round)))
+}
+
+spec fn shows(player: Player, seat: Seat, names: Names, user_id: Str) -> Bool {
+  match seat {
+    :person(id) => player == Player { name: names.row(id) else "", is_you: id == user_id }
+    :apprentice => player.is_apprentice and not player.is_you
+  }
+}
+
+// ## A round under way
+
+// The query sends each member their own board, and says how the round stands.
+pub proof fn member_is_sent_their_board(user: User, db: State, id: Text, round: Round) {
+  require is_member(db, user.id, id) and is_latest(db, id, round)
+
+  claim if game.stage(user, db, id) returns stage {
+    match stage {
+      :not_begun => false
+      :under_way(sent) =>
+        round.is_under_way() and sent == board.for_person(round, db.names, user.id)
+      :called_off => round.is_called_off
+      :finished => round.is_finished() and not round.is_called_off
+    }
+  }
+
+  claim not (game.stage(user, db, id) fails _)
+}
+
+pub proof fn members_hear_the_song(round: Round, names: Names, user_id: Str) {
+  spec sent = board.for_person(round, names, user_id)
+
+  claim sent.round_number == round.number
+    and sent.size == round.design.size
+    and sent.max_lines == round.design.max_lines
+    and sent.song == round.song
+    and shows(sent.caller, round.caller, names, user_id)
+    and sent.knotters.size == loom_count
+    and every i in 0..loom_count {
+      shows(sent.knotters[i].player, round.looms[i].knotter, names, user_id)
+        and sent.knotters[i].has_answered == (round.looms[i].answers.size == round.song.size)
+    }
+}
+
+pub proof fn caller_sees_the_patterns_and_looms(round: Round, names: Names, user_id: Str) {
+  spec sent = board.for_person(round, names, user_id)
+  spec answered_by_all =
+    min(round.looms[0].answers.size, min(round.looms[1].answers.size, round.looms[2].answers.size))
+
+  require round.caller == :person(user_id)
+
+  claim sent.sight is :caller(looms) and looms.size == loom_count and every i in 0..loom_count {
+    looms[i].pattern == round.design.rows[i].pattern
+      and looms[i].answers == round.looms[i].answers[..answered_by_all]
+      and looms[i].knots == weave(round.song, looms[i].answers, round.design.width)
+  }
+}
+
+pub proof fn knotter_sees_their_hints_and_loom(
+  round: Round,
+  names: Names,
+  user_id: Str,
+  index: LoomIndex,
+) {
+  spec sent = board.for_person(round, names, user_id)
+
+  require round.looms[index].knotter == :person(user_id)
+
+  claim sent.sight is :knotter(loom)
+    and loom.index == index
+    and loom.hints == round.design.rows[index].hints
+    and loom.answers == round.looms[index].answers
+    and loom.knots == weave(round.song, loom.answers, round.design.width)
+}
+
+// ## A finished round
+
+pub proof fn members_see_all_of_a_rug(user: User, db: State, id: Text, number: Int, rug: Rug) {
+  spec round = rug.round
+
+  require is_member(db, user.id, id) and identical(db.rugs.row((id, number)), some(rug))
+
+  claim rugs.story(user, db, id, number) returns sent
+    and sent.summary == rugs.summarize(rug)
+    and sent.song == round.song
+    and sent.perfect_song == round.design.perfect_song
+    and sent.looms.size == loom_count
+    and every i in 0..loom_count {
+      sent.looms[i].pattern == round.design.rows[i].pattern
+        and sent.looms[i].hints == round.design.rows[i].hints
+        and sent.looms[i].answers == round.looms[i].answers
+    }
+}
+
+// ## Strangers
+
+const not_in_it = calls.not_found("You aren't in that workshop. Ask its host for an invitation.")
+
+// The refusal is the same whether or not there's such a workshop.
+pub proof fn strangers_see_nothing(user: User, db: State, id: Text, number: Int, before: Text?) {
+  require not is_member(db, user.id, id)
+
+  claim workshops.details(user, db, id) fails calls.CallError(refusal) and refusal == not_in_it
+  claim game.stage(user, db, id) fails calls.CallError(refusal) and refusal == not_in_it
+  claim rugs.story(user, db, id, number) fails calls.CallError(refusal) and refusal == not_in_it
+  claim rugs.newest(user, db, id) fails calls.CallError(refusal) and refusal == not_in_it
+  claim rugs.gallery(user, db, id, before) fails calls.CallError(refusal) and refusal == not_in_it
+}
