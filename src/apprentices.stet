@@ -2,31 +2,52 @@
 // no luck, so that people can learn their ways.
 import ../share/knots { Answer, Dye, Line, max_count, stretches }
 import ../share/limits { loom_count }
+import ./apprentice_sight { moved_by_sight }
 import ./round { Round, Seat }
 import ./sight { OwnLoom, WatchedLoom }
 
-// Makes the apprentices' moves, until the round is waiting for a person or is finished.
-pub fn play(edit round: Round) {
+// Makes the apprentices' moves, until the round is waiting for a person or is finished. It never
+// fails, since the player whose move came before would be sent the refusal.
+pub fn play(edit round: Round) fails nothing {
   claim only_apprentices_moved(old round, round)
+  claim moved_by_sight(old round, round)
+
+  // Nobody is left waiting for an apprentice.
+  claim apprentices_have_answered(round)
+  claim not (round.caller is :apprentice and round.is_under_way() and round.all_have_answered())
 
   answer_line(edit round)
   while round.caller is :apprentice and round.is_under_way() and round.all_have_answered() {
-    invariant only_apprentices_moved(old round, round)
+    invariant only_apprentices_moved(old round, round) and moved_by_sight(old round, round)
+    invariant apprentices_have_answered(round)
 
-    round.sing(round.song.size + 1, choose_line(sight.watched_looms(round)))
+    line = choose_line(sight.watched_looms(round))
+    round.sing(round.song.size + 1, line) catch _ { panic("a fair pattern is in the rug's colors") }
     answer_line(edit round)
   }
 }
 
 fn answer_line(edit round: Round) {
-  claim only_apprentices_moved(old round, round)
+  claim only_apprentices_moved(old round, round) and moved_by_sight(old round, round)
+  claim round.song == old round.song and apprentices_have_answered(round)
 
   for loom in 0..loom_count {
-    invariant only_apprentices_moved(old round, round)
+    invariant only_apprentices_moved(old round, round) and moved_by_sight(old round, round)
+    invariant round.song == old round.song
+    invariant every i in 0..loom {
+      round.looms[i].knotter is not :apprentice or round.has_answered(i)
+    }
 
     if round.looms[loom].knotter is :apprentice and not round.has_answered(loom) {
-      round.answer(loom, round.song.size, choose_answer(sight.own_loom(round, loom), round.song))
+      answer = choose_answer(sight.own_loom(round, loom), round.song)
+      round.answer(loom, round.song.size, answer) catch _ { panic("the line is waiting for it") }
     }
+  }
+}
+
+spec fn apprentices_have_answered(round: Round) -> Bool {
+  every loom in round.looms {
+    loom.knotter is not :apprentice or loom.answers.size == round.song.size
   }
 }
 
@@ -48,7 +69,7 @@ spec fn only_apprentice_added<T: Equal>(seat: Seat, was: [T], now: [T]) -> Bool 
 
 // ## Knotting
 
-fn choose_answer(loom: OwnLoom, song: [Line]) -> Answer {
+pub fn choose_answer(loom: OwnLoom, song: [Line]) -> Answer {
   line = song.last() else return :sit_out
   ahead = loom.hints[loom.knots.size..]
   reached = ahead[..min(line.count, ahead.size)].filter_map(hint => hint)

@@ -18,6 +18,9 @@ import ./routes
 import ./secrecy  // likewise
 import ./state { database }
 import ./truth  // likewise
+import ./round
+import ./game
+import ./apprentices
 
 // Only these can look inside a saved round. `stage` gives one seat's share of it, and
 // `round_to_change` needs a transaction, which no query has.
@@ -26,6 +29,11 @@ claim never uses private_rows.read_as except [
   access.round_to_change,
   state.State.rules,
 ]
+
+// A person's move comes from their own call, and an apprentice's from `play`, which is proved to
+// choose it from what that seat may know.
+claim never uses round.Round.sing except [game.sing, apprentices.play]
+claim never uses round.Round.answer except [game.answer, apprentices.play]
 
 fn main() {
   system.private_file_modes()  // so that this machine's other users can't read what it saves
