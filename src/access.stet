@@ -34,8 +34,7 @@ pub fn as_host(db: State, user_id: Str, id: Str) -> Workshop {
 
 // The workshop that this code is for, with its id.
 pub fn invited_to(db: State, code: Str) -> (Text, Workshop) {
-  db.workshops.find(it => it.code, invitation.key(code))
-    else fail calls.not_found("No workshop has that invitation. Ask its host for a new one.")
+  db.workshops.find(it => it.code, invitation.key(code)) else fail invitation.unknown
 }
 
 // ## Rounds

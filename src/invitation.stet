@@ -1,4 +1,7 @@
 // An invitation is a code such as K7QM-2X9D, which can be sent as a link or read out across a room.
+import calls
+
+pub const unknown = calls.not_found("No workshop has that invitation. Ask its host for a new one.")
 
 // This leaves out the letters and digits that are mistaken for each other.
 const alphabet = "ABCDEFGHJKMNPQRSTUVWXYZ23456789"

@@ -21,6 +21,8 @@ import ./truth  // likewise
 import ./round
 import ./game
 import ./apprentices
+import ./workshop
+import ./workshops
 
 // Only these can look inside a saved round. `stage` gives one seat's share of it, and
 // `round_to_change` needs a transaction, which no query has.
@@ -34,6 +36,9 @@ claim never uses private_rows.read_as except [
 // choose it from what that seat may know.
 claim never uses round.Round.sing except [game.sing, apprentices.play]
 claim never uses round.Round.answer except [game.answer, apprentices.play]
+
+// Any code can read a workshop's invitation, but `join` is proved to need it from its caller.
+claim never uses workshop.Workshop.admit except [workshops.join]
 
 fn main() {
   system.private_file_modes()  // so that this machine's other users can't read what it saves

@@ -1,6 +1,7 @@
 // How saved rows may change. `State.rules` asks these about every change, whichever mutation made
 // it. In each, `was` is none for a row that's being added, and `now` for one that's being removed.
 import ../share/limits { LoomIndex }
+import ./invitation
 import ./round { Round, Seat }
 import ./workshop { Workshop }
 
@@ -25,6 +26,23 @@ pub fn leaves_others_to_host(user_id: Str, was: Workshop?, now: Workshop?) -> Bo
   if is_host(was, user_id) { return true }
   is_host(now, workshop.member_ids[0])
     and workshop.member_ids.all(id => id == user_id or is_member(now, id))
+}
+
+// The first member is the host, so this is what makes whoever has been there longest the next one.
+pub fn keeps_order(was: Workshop?, now: Workshop?) -> Bool {
+  (some(earlier), some(workshop)) = (was, now) else return true
+  continues(earlier.member_ids.filter(id => workshop.member_ids.has(id)), workshop.member_ids)
+}
+
+pub fn leaves_invitation_to_host(user_id: Str, was: Workshop?, now: Workshop?) -> Bool {
+  (some(earlier), some(workshop)) = (was, now) else return true
+  workshop.code == earlier.code or is_host(was, user_id)
+}
+
+pub fn shuts_out_the_removed(user_id: Str, was: Workshop?, now: Workshop?) -> Bool {
+  (some(earlier), some(workshop)) = (was, now) else return true
+  earlier.member_ids.all(id => id == user_id or is_member(now, id))
+    or invitation.key(workshop.code) != invitation.key(earlier.code)
 }
 
 // ## Rounds

@@ -65,6 +65,24 @@ pub State is saved_state.Stored {
     kept_leaving = tx.keeps_rule("only the host removes someone else", stays_freely)
     proved require kept_leaving
 
+    in_order = workshops.all_changes(before.workshops, (_, was, now) => rules.keeps_order(was, now))
+    kept_order = tx.keeps_rule("the members stay in the order that they joined", in_order)
+    proved require kept_order
+
+    host_invites = workshops.all_changes(before.workshops, (_, was, now) => {
+      rules.leaves_invitation_to_host(tx.user_id, was, now)
+    })
+
+    kept_invitation = tx.keeps_rule("only the host changes the invitation", host_invites)
+    proved require kept_invitation
+
+    shuts_out = workshops.all_changes(before.workshops, (_, was, now) => {
+      rules.shuts_out_the_removed(tx.user_id, was, now)
+    })
+
+    kept_out = tx.keeps_rule("removing someone changes the invitation", shuts_out)
+    proved require kept_out
+
     starts_fairly = rounds.all_changes(before.rounds, (id, was, now) => {
       rules.starts_fairly(tx.user_id, before.workshops.get(id), opened(was), opened(now))
     })

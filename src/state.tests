@@ -2,6 +2,7 @@
 // would notice if a rule were weakened or removed.
 
 import ./round { Place, played }
+import ./workshop { attic }
 
 // Ann is the host of a workshop that Bo and Cy have joined.
 fn sample_state() -> State {
@@ -10,8 +11,8 @@ fn sample_state() -> State {
   sample
 }
 
-fn set_members(edit current: State, member_ids: List<Text>) {
-  current.workshops.put("attic", Workshop { name: "Attic", code: "AAAA-AAAA", member_ids })
+fn set_members(edit current: State, member_ids: List<Text>, code: Str = "AAAA-AAAA") {
+  current.workshops.put("attic", attic(member_ids, code))
 }
 
 fn is_allowed(user_id: Str, make_edit: fn(edit State)) -> Bool {
@@ -33,10 +34,31 @@ test "nobody is put in a workshop by someone else" {
 }
 
 test "only the host removes someone else" {
-  expect is_allowed(each("ann", "cy"), current => set_members(edit current, ["ann", "bo"]))
+  expect is_allowed("ann", current => set_members(edit current, ["ann", "bo"], code: "BBBB-BBBB"))
+  expect is_allowed("cy", current => set_members(edit current, ["ann", "bo"]))
   expect not is_allowed(each("bo", "mal"), current => set_members(edit current, ["ann", "bo"]))
   expect not is_allowed("bo", current => set_members(edit current, ["bo", "ann", "cy"]))
   expect not is_allowed("bo", current => current.workshops.remove("attic"))
+}
+
+test "the members stay in the order that they joined" {
+  expect is_allowed("ann", current => set_members(edit current, ["bo", "cy"]))
+  expect not is_allowed("ann", current => set_members(edit current, ["cy", "bo"]))
+  expect not is_allowed("cy", current => set_members(edit current, ["ann", "cy", "bo"]))
+  expect not is_allowed("di", current => set_members(edit current, ["ann", "di", "bo", "cy"]))
+}
+
+test "only the host changes the invitation" {
+  user_id = each("ann", "bo", "mal")
+  expect is_allowed(
+    user_id,
+    current => set_members(edit current, ["ann", "bo", "cy"], code: "BBBB-BBBB"),
+  ) == (user_id == "ann")
+}
+
+test "removing someone changes the invitation, and not just how it's spelled" {
+  code = each("AAAA-AAAA", "aaaa aaaa")
+  expect not is_allowed("ann", current => set_members(edit current, ["ann", "bo"], code: code))
 }
 
 // Whether the rules let this user replace one round by another.

@@ -63,7 +63,7 @@ export query details(user: User, db: State, id: Text) -> Details {
 export mutation open(edit db: State, edit tx: Tx, name: WorkshopName) -> Text {
   check_may_add_workshop(db, tx.user_id)
   id = tx.new_id()
-  db.workshops.insert(id, Workshop { name, code: invitation.new_code(), member_ids: [tx.user_id] })
+  db.workshops.insert(id, Workshop(name, tx.user_id))
   id
 }
 
@@ -96,14 +96,21 @@ export query read_invitation(user: User, db: State, code: Text) -> Invitation {
 
 // Returns the workshop's id. Joining twice does no harm.
 export mutation join(edit db: State, edit tx: Tx, code: Text) -> Text {
-  var (id, workshop) = access.invited_to(db, code)
-  if workshop.member_ids.has(tx.user_id) { return id }
-  if not workshop.has_room() {
-    fail calls.invalid("That workshop is full. It holds four people.")
+  // Any workshop that changes is one whose invitation they brought.
+  claim every id: Text {
+    identical(db.workshops.row(id), old db.workshops.row(id))
+      or (old db.workshops.row(id) is some(was)
+        and invitation.key(was.code) == invitation.key(code))
   }
 
+  claim if succeeds {
+    db.workshops.row(result) is some(now) and now.member_ids.has(tx.user_id)
+  }
+
+  var (id, workshop) = access.invited_to(db, code)
+  if workshop.member_ids.has(tx.user_id) { return id }
+  workshop.admit(tx.user_id, code)
   check_may_add_workshop(db, tx.user_id)
-  workshop.member_ids.push(tx.user_id)
   db.workshops.put(id, workshop)
   id
 }
@@ -120,18 +127,17 @@ export mutation remove(edit db: State, edit tx: Tx, id: Text, member_id: Text) {
   if not workshop.member_ids.has(member_id) { fail calls.invalid("They've already left.") }
 
   // Otherwise they could come straight back.
-  workshop.code = invitation.new_code()
+  workshop.change_invitation()
   take_out(edit db, edit tx, id, workshop, member_id)
 }
 
 fn take_out(edit db: State, edit tx: Tx, id: Str, workshop: Workshop, member_id: Str) {
-  member_ids = workshop.member_ids.filter(other => other != member_id)
-  if member_ids.is_empty() {
+  if workshop.without(member_id) is some(rest) {
+    game.vacate_seat(edit db, edit tx, id, member_id)
+    db.workshops.put(id, rest)
+  } else {
     db.workshops.remove(id)
     db.rounds.remove(id)
     _ = db.rugs.remove_range(:under(id))
-  } else {
-    game.vacate_seat(edit db, edit tx, id, member_id)
-    db.workshops.put(id, Workshop { ..workshop, member_ids })
   }
 }
