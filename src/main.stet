@@ -30,6 +30,7 @@ claim never uses private_rows.read_as except [
   access.stage,
   access.round_to_change,
   state.State.rules,
+  state.State.invariants,
 ]
 
 // A person's move comes from their own call, and an apprentice's from `play`, which is proved to

@@ -55,7 +55,7 @@ pub fn starts_fairly(user_id: Str, workshop: Workshop?, was: Round?, now: Round?
     if previous.is_under_way() { return false }
   }
 
-  is_host(workshop, user_id) and round.design.is_fair()
+  is_host(workshop, user_id) and round.design.is_fair() and round.number - 1 == (was?.number else 0)
 }
 
 pub fn keeps_past(was: Round?, now: Round?) -> Bool {
@@ -108,4 +108,20 @@ fn keeps_seat(user_id: Str, workshop: Workshop?, was: Seat, now: Seat) -> Bool {
 pub fn leaves_ending_to_host(user_id: Str, workshop: Workshop?, was: Round?, now: Round?) -> Bool {
   is_ended = now is none or (now?.is_called_off == true and was?.is_called_off != true)
   not is_ended or is_host(workshop, user_id)
+}
+
+// A round that's over keeps the seats of people who have since left.
+pub fn seats_only_members(workshop: Workshop?, round: Round?) -> Bool {
+  latest = round else return true
+  if not latest.is_under_way() { return true }
+
+  is_member_or_apprentice(workshop, latest.caller)
+    and is_member_or_apprentice(workshop, latest.looms[0].knotter)
+    and is_member_or_apprentice(workshop, latest.looms[1].knotter)
+    and is_member_or_apprentice(workshop, latest.looms[2].knotter)
+}
+
+fn is_member_or_apprentice(workshop: Workshop?, seat: Seat) -> Bool {
+  :person(id) = seat else return true
+  is_member(workshop, id)
 }

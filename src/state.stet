@@ -88,7 +88,7 @@ pub State is saved_state.Stored {
     })
 
     kept_starts = tx.keeps_rule(
-      "only the host starts a round, one at a time, with a fair design",
+      "only the host starts the next round, one at a time, with a fair design",
       starts_fairly,
     )
     proved require kept_starts
@@ -132,6 +132,58 @@ pub State is saved_state.Stored {
       tx.keeps_rule("a rug is the round that was played, and never changes", rugs_are_kept)
     proved require kept_rugs
   }
+
+  // These say how the tables agree with one another. They're proved too, and a new release tests
+  // them on the rows that it starts with.
+  fn invariants(before: State, after: State, edit checks: saved_state.Checks) {
+    State { workshops, rounds, rugs, .. } = after
+
+    // A proof starts from any rows at all, so this says that no change is the first to break it. At
+    // a start, `before` is empty.
+    seats_members = rounds.all_changes(before.rounds, (id, _, _) => {
+      after.seats_only_members(id) or not before.seats_only_members(id)
+    })
+      and workshops.all_changes(before.workshops, (id, _, _) => {
+        after.seats_only_members(id) or not before.seats_only_members(id)
+      })
+
+    kept_members = checks.keeps_rule("whoever has a seat is a member", seats_members)
+    proved require kept_members
+
+    has_rug = rounds.all_changes(before.rounds, (id, _, now) => {
+      round = opened(now) else return true
+      not round.is_finished() or rugs.has((id, round.number))
+    })
+
+    kept_finishes = checks.keeps_rule("a finished round gets its rug", has_rug)
+    proved require kept_finishes
+
+    is_filed = rugs.all_changes(before.rugs, ((_, number), _, now) => {
+      rug = now else return true
+      rug.round.number == number and not rug.round.is_called_off
+    })
+
+    kept_numbers =
+      checks.keeps_rule("a rug has its round's number, and wasn't called off", is_filed)
+    proved require kept_numbers
+
+    has_workshop = rounds.all_changes(before.rounds, (id, _, now) => match now {
+      some(stored) => stored.owner == id and workshops.has(id)
+      none => not workshops.has(id)
+    })
+      and rugs.all_changes(before.rugs, ((id, _), _, now) => now is none or workshops.has(id))
+      and workshops.all_changes(before.workshops, (id, _, now) => {
+        now is not none or (not rounds.has(id) and rugs.count_under(id) == 0)
+      })
+
+    kept_together =
+      checks.keeps_rule("a round and its rugs last as long as their workshop", has_workshop)
+    proved require kept_together
+  }
+}
+
+fn State.seats_only_members(self, id: Str) -> Bool {
+  rules.seats_only_members(@workshops.get(id), opened(@rounds.get(id)))
 }
 
 fn opened(row: Private<Round>?) -> Round? {

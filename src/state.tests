@@ -1,13 +1,14 @@
-// These tests break each rule in `State.rules` on purpose. The mutations never do, so nothing else
-// would notice if a rule were weakened or removed.
+// These tests break each rule in `State.rules` and `State.invariants` on purpose. The mutations
+// never do, so nothing else would notice if a rule were weakened or removed. Each names the rule
+// that has to refuse the change, since another might refuse it too.
 
 import ./round { Place, played }
 import ./workshop { attic }
 
-// Ann is the host of a workshop that Bo and Cy have joined.
-fn sample_state() -> State {
+// Ann is the host of a workshop that these people have joined.
+fn sample_state(member_ids: List<Text>) -> State {
   var sample = State {}
-  set_members(edit sample, ["ann", "bo", "cy"])
+  set_members(edit sample, member_ids)
   sample
 }
 
@@ -15,129 +16,213 @@ fn set_members(edit current: State, member_ids: List<Text>, code: Str = "AAAA-AA
   current.workshops.put("attic", attic(member_ids, code))
 }
 
-fn is_allowed(user_id: Str, make_edit: fn(edit State)) -> Bool {
-  before = sample_state()
+const allowed = ""
+
+// Returns the name of the first rule that this edit breaks, or else `allowed`.
+fn verdict(user_id: Str, before: State, make_edit: fn(edit State)) -> Text {
   var after = copy before, tx = saved_state.fake_tx(user_id, Moment.epoch())
   make_edit(edit after)
   saved_state.run_rules(before, after, edit tx)
-  tx.broken_rule is none
+  if tx.broken_rule is some(broken) { "{broken.text()}" } else { allowed }
 }
 
 test "nobody sets someone else's name" {
-  expect is_allowed("ann", current => current.names.put("ann", "Ann"))
-  expect not is_allowed("bo", current => current.names.put("ann", "Ann"))
+  expect verdict("ann", State {}, it => it.names.put("ann", "Ann")) == allowed
+  expect verdict("bo", State {}, it => it.names.put("ann", "Ann"))
+    == "nobody sets someone else's name"
+}
+
+// ## Workshops
+
+// The workshop had Ann, Bo and Cy, and the invitation AAAA-AAAA.
+fn on_members(user_id: Str, member_ids: List<Text>, code: Str = "AAAA-AAAA") -> Text {
+  verdict(
+    user_id,
+    sample_state(["ann", "bo", "cy"]),
+    it => set_members(edit it, member_ids, code: code),
+  )
 }
 
 test "nobody is put in a workshop by someone else" {
-  expect is_allowed("di", current => set_members(edit current, ["ann", "bo", "cy", "di"]))
-  expect not is_allowed("ann", current => set_members(edit current, ["ann", "bo", "cy", "di"]))
+  expect on_members("di", ["ann", "bo", "cy", "di"]) == allowed
+  expect on_members("ann", ["ann", "bo", "cy", "di"])
+    == "nobody is put in a workshop by someone else"
 }
 
 test "only the host removes someone else" {
-  expect is_allowed("ann", current => set_members(edit current, ["ann", "bo"], code: "BBBB-BBBB"))
-  expect is_allowed("cy", current => set_members(edit current, ["ann", "bo"]))
-  expect not is_allowed(each("bo", "mal"), current => set_members(edit current, ["ann", "bo"]))
-  expect not is_allowed("bo", current => set_members(edit current, ["bo", "ann", "cy"]))
-  expect not is_allowed("bo", current => current.workshops.remove("attic"))
+  rule = "only the host removes someone else"
+  expect on_members("ann", ["ann", "bo"], code: "BBBB-BBBB") == allowed
+  expect on_members("cy", ["ann", "bo"]) == allowed
+  expect on_members(each("bo", "mal"), ["ann", "bo"]) == rule
+  expect on_members("bo", ["bo", "ann", "cy"]) == rule
+  expect verdict("bo", sample_state(["ann", "bo"]), it => it.workshops.remove("attic")) == rule
 }
 
 test "the members stay in the order that they joined" {
-  expect is_allowed("ann", current => set_members(edit current, ["bo", "cy"]))
-  expect not is_allowed("ann", current => set_members(edit current, ["cy", "bo"]))
-  expect not is_allowed("cy", current => set_members(edit current, ["ann", "cy", "bo"]))
-  expect not is_allowed("di", current => set_members(edit current, ["ann", "di", "bo", "cy"]))
+  rule = "the members stay in the order that they joined"
+  expect on_members("ann", ["bo", "cy"]) == allowed
+  expect on_members("ann", ["cy", "bo"]) == rule
+  expect on_members("cy", ["ann", "cy", "bo"]) == rule
+  expect on_members("di", ["ann", "di", "bo", "cy"]) == rule
 }
 
 test "only the host changes the invitation" {
-  user_id = each("ann", "bo", "mal")
-  expect is_allowed(
-    user_id,
-    current => set_members(edit current, ["ann", "bo", "cy"], code: "BBBB-BBBB"),
-  ) == (user_id == "ann")
+  expect on_members("ann", ["ann", "bo", "cy"], code: "BBBB-BBBB") == allowed
+  expect on_members(each("bo", "mal"), ["ann", "bo", "cy"], code: "BBBB-BBBB")
+    == "only the host changes the invitation"
 }
 
 test "removing someone changes the invitation, and not just how it's spelled" {
-  code = each("AAAA-AAAA", "aaaa aaaa")
-  expect not is_allowed("ann", current => set_members(edit current, ["ann", "bo"], code: code))
+  expect on_members("ann", ["ann", "bo"], code: each("AAAA-AAAA", "aaaa aaaa"))
+    == "removing someone changes the invitation"
 }
 
-// Whether the rules let this user replace one round by another.
-fn may_change(user_id: Str, was: Round?, now: Round) -> Bool {
-  var before = sample_state(), tx = saved_state.fake_tx(user_id, Moment.epoch())
-  if was is some(round) { before.rounds.put("attic", Private("attic", round)) }
-  var after = copy before
-  after.rounds.put("attic", Private("attic", now))
-  saved_state.run_rules(before, after, edit tx)
-  tx.broken_rule is none
-}
+// ## Rounds
 
 const perfect_turns = "3r:tt- 2b:t-t 2y:-t- 3r:--t"
 
-test "only the host starts a round, one at a time, with a fair design" {
-  var second = Round { ..played(""), number: 2 }
-  expect may_change("ann", each(none, some(played(perfect_turns))), second)
-  expect not may_change("bo", none, second)
-  expect not may_change("ann", played("3r:tt-"), second)
-  second.design.max_lines = 6
-  expect not may_change("ann", none, second)
+fn put_round(edit current: State, round: Round) {
+  current.rounds.put("attic", Private("attic", round))
 }
 
+const everyone: List<Text> = ["ann", "bo", "cy", "di"]
+
+// Everyone is a member, and this is their latest round.
+fn playing(round: Round?) -> State {
+  var sample = sample_state(everyone)
+  if round is some(latest) { put_round(edit sample, latest) }
+  sample
+}
+
+fn on_round(user_id: Str, was: Round?, now: Round) -> Text {
+  verdict(user_id, playing(was), it => put_round(edit it, now))
+}
+
+test "only the host starts a round, one at a time, with the next number and a fair design" {
+  rule = "only the host starts the next round, one at a time, with a fair design"
+  (first, second) = (played(""), Round { ..played(""), number: 2 })
+  expect on_round("ann", none, first) == allowed
+  expect on_round("ann", played(perfect_turns), second) == allowed
+  expect on_round("bo", none, first) == rule
+  expect on_round("ann", played("3r:tt-"), second) == rule
+  expect on_round("ann", none, second) == rule
+  expect on_round("ann", played(perfect_turns), Round { ..first, number: each(0, 3) }) == rule
+
+  var unfair = played("")
+  unfair.design.max_lines = 6
+  expect on_round("ann", none, unfair) == rule
+}
+
+const past_rule = "a pattern, a line or an answer is never changed"
+
 test "a pattern, a line or an answer is never changed" {
-  expect not may_change("ann", played("3r:..."), played(each("", "2b:...")))
+  expect on_round("ann", played("3r:..."), played(each("", "2b:..."))) == past_rule
   (user_id, changed) = each(("bo", "3r:-tt"), ("cy", "3r:t-t"), ("di", "3r:tt-"), ("di", "3r:tt."))
-  expect not may_change(user_id, played("3r:ttt"), played(changed))
+  expect on_round(user_id, played("3r:ttt"), played(changed)) == past_rule
 
   var repainted = played("3r:ttt")
   repainted.design.rows[0].pattern[0] = :blue
-  expect not may_change("ann", played("3r:ttt"), repainted)
+  expect on_round("ann", played("3r:ttt"), repainted) == past_rule
 }
 
 test "only the caller sings, and only a loom's knotter answers for it" {
+  rule = "only the caller sings, and only a loom's knotter answers for it"
   (mover, turns) = each(("bo", "3r:t.."), ("cy", "3r:.t."), ("di", "3r:..t"))
   user_id = each("ann", "bo", "cy", "di")
-  expect may_change(user_id, played(""), played("3r:...")) == (user_id == "ann")
-  expect may_change(user_id, played("3r:..."), played(turns)) == (user_id == mover)
-  expect not may_change("ann", none, played(turns))
+  expect on_round(user_id, played(""), played("3r:..."))
+    == if user_id == "ann" { allowed } else { rule }
+  expect on_round(user_id, played("3r:..."), played(turns))
+    == if user_id == mover { allowed } else { rule }
+  expect on_round("ann", none, played(turns)) == rule
 }
 
 test "a seat only passes to an apprentice, by its holder or the host" {
+  rule = "a seat only passes to an apprentice, by its holder or the host"
   (holder, place) =
     each<(Str, Place)>(("ann", :caller), ("bo", :loom(0)), ("cy", :loom(1)), ("di", :loom(2)))
   var handed = played("")
   handed.hand_to_apprentice(place)
   user_id = each("ann", "bo", "cy", "di")
-  expect may_change(user_id, played(""), handed) == (user_id == holder or user_id == "ann")
-  expect not may_change(user_id, handed, played(""))
+  expect on_round(user_id, played(""), handed)
+    == if user_id == holder or user_id == "ann" { allowed } else { rule }
+  expect on_round(user_id, handed, played("")) == rule
 }
 
 test "only the host calls a round off, and it's never taken up again" {
   called_off = Round { ..played(""), is_called_off: true }
-  expect may_change("ann", played(""), called_off)
-  expect not may_change("bo", played(""), called_off)
-  expect not may_change("ann", called_off, played(""))
+  expect on_round("ann", played(""), called_off) == allowed
+  expect on_round("bo", played(""), called_off) == "only the host calls a round off"
+  expect on_round("ann", called_off, played("")) == past_rule
 }
 
-fn may_change_rugs(has_rug: Bool, make_edit: fn(edit State)) -> Bool {
-  var before = sample_state(), tx = saved_state.fake_tx("ann", Moment.epoch())
-  before.rounds.put("attic", Private("attic", played(perfect_turns)))
-  if has_rug { put_rug(edit before, perfect_turns) }
-  var after = copy before
-  make_edit(edit after)
-  saved_state.run_rules(before, after, edit tx)
-  tx.broken_rule is none
+test "whoever has a seat is a member, until the round is over" {
+  rule = "whoever has a seat is a member"
+  leaver = each("ann", "bo", "cy", "di")
+  rest = everyone.filter(id => id != leaver)
+  expect verdict(leaver, playing(played("")), it => set_members(edit it, rest)) == rule
+  expect verdict(leaver, playing(played(perfect_turns)), it => set_members(edit it, rest))
+    == allowed
+  expect verdict(rest[0], sample_state(rest), it => put_round(edit it, played(""))) == rule
 }
 
-fn put_rug(edit current: State, turns: Str, finished_at: Moment = Moment.epoch()) {
-  current.rugs.put(("attic", 1), Rug { round: played(turns), finished_at })
+// ## Rugs
+
+fn put_rug(
+  edit current: State,
+  round: Round,
+  number: Int = 1,
+  finished_at: Moment = Moment.epoch(),
+) {
+  current.rugs.put(("attic", number), Rug { round, finished_at })
+}
+
+test "a finished round gets its rug, under its own number" {
+  (almost, finished) = (playing(played("3r:tt- 2b:t-t 2y:-t- 3r:--.")), played(perfect_turns))
+  expect verdict("di", almost, it => {
+    put_round(edit it, finished)
+    put_rug(edit it, finished)
+  }) == allowed
+
+  expect verdict("di", almost, it => put_round(edit it, finished))
+    == "a finished round gets its rug"
+  expect verdict("di", playing(finished), it => put_rug(edit it, finished, number: 2))
+    == "a rug has its round's number, and wasn't called off"
+}
+
+test "a round that was called off never becomes a rug" {
+  called_off = Round { ..played(perfect_turns), is_called_off: true }
+  expect verdict("ann", playing(called_off), it => put_rug(edit it, called_off))
+    == "a rug has its round's number, and wasn't called off"
+}
+
+fn with_rug() -> State {
+  var sample = playing(played(perfect_turns))
+  put_rug(edit sample, played(perfect_turns))
+  sample
 }
 
 test "a rug is the round that was played, and never changes" {
-  expect may_change_rugs(false, current => put_rug(edit current, perfect_turns))
-  expect not may_change_rugs(each(false, true), current => put_rug(edit current, "4r:ttt 4r:ttt"))
+  rule = "a rug is the round that was played, and never changes"
+  (finished, other) = (played(perfect_turns), played("4r:ttt 4r:ttt"))
+  expect verdict("ann", playing(finished), it => put_rug(edit it, finished)) == allowed
+  expect verdict("ann", playing(finished), it => put_rug(edit it, other)) == rule
+  expect verdict("ann", with_rug(), it => put_rug(edit it, other)) == rule
   later = Moment.epoch() + 1h
-  expect not may_change_rugs(
-    true,
-    current => put_rug(edit current, perfect_turns, finished_at: later),
-  )
-  expect not may_change_rugs(true, current => current.rugs.remove(("attic", 1)))
+  expect verdict("ann", with_rug(), it => put_rug(edit it, finished, finished_at: later)) == rule
+  expect verdict("ann", with_rug(), it => it.rugs.remove(("attic", 1))) == rule
+}
+
+test "a round and its rugs last as long as their workshop" {
+  rule = "a round and its rugs last as long as their workshop"
+  (removes_round, removes_rug) = (each(true, false), each(true, false))
+  closing = verdict("ann", with_rug(), it => {
+    it.workshops.remove("attic")
+    if removes_round { it.rounds.remove("attic") }
+    if removes_rug { it.rugs.remove(("attic", 1)) }
+  })
+
+  expect closing == if removes_round and removes_rug { allowed } else { rule }
+  expect verdict("ann", with_rug(), it => it.rounds.remove("attic")) == rule
+  expect verdict("ann", playing(none), it => it.rounds.put("attic", Private("shed", played(""))))
+    == rule
 }

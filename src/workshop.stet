@@ -41,6 +41,12 @@ pub fn Workshop.admit(edit self, user_id: Str, code: Str) {
 
 // Returns none if they were its last member.
 pub fn Workshop.without(self, member_id: Str) -> Workshop? {
+  claim every id in @member_ids {
+    id == member_id or (result is some(rest) and rest.member_ids.has(id))
+  }
+
+  claim if result is some(rest) { not rest.member_ids.has(member_id) }
+
   member_ids = @member_ids.filter(other => other != member_id)
   if member_ids.is_empty() { none } else { Workshop { ..self, member_ids } }
 }
