@@ -13,16 +13,19 @@ import server/http
 import server/private_rows
 import server/saved_state
 import ./access
-import ./fairness  // so that its proofs are part of a release
-import ./routes
-import ./secrecy  // likewise
-import ./state { database }
-import ./truth  // likewise
-import ./round
-import ./game
 import ./apprentices
+import ./game
+import ./round
+import ./routes
+import ./state { database }
 import ./workshop
 import ./workshops
+
+// These have only proofs, which a release checks because they're imported here.
+import ./fairness
+import ./reply_secrecy
+import ./secrecy
+import ./truth
 
 // Only these can look inside a saved round. `stage` gives one seat's share of it, and
 // `round_to_change` needs a transaction, which no query has.
@@ -31,6 +34,20 @@ claim never uses private_rows.read_as except [
   access.round_to_change,
   state.State.rules,
   state.State.invariants,
+]
+
+// reply_secrecy.stet has a proof for each of these exports, so add one there before listing
+// another.
+claim never uses access.stage except [game.stage, workshops.mine]
+
+claim never uses access.round_to_change except [
+  game.start,
+  game.sing,
+  game.answer,
+  game.hand_over,
+  game.call_off,
+  workshops.leave,
+  workshops.remove,
 ]
 
 // A person's move comes from their own call, and an apprentice's from `play`, which is proved to

@@ -111,17 +111,32 @@ pub fn leaves_ending_to_host(user_id: Str, workshop: Workshop?, was: Round?, now
 }
 
 // A round that's over keeps the seats of people who have since left.
-pub fn seats_only_members(workshop: Workshop?, round: Round?) -> Bool {
-  latest = round else return true
-  if not latest.is_under_way() { return true }
+pub fn seats_only_members(workshop: Workshop?, was: Round?, now: Round?) -> Bool {
+  round = now else return true
+  if was?.number == round.number { return true }  // `keeps_seats` lets nobody sit down later.
+  if not round.is_under_way() { return true }
 
-  is_member_or_apprentice(workshop, latest.caller)
-    and is_member_or_apprentice(workshop, latest.looms[0].knotter)
-    and is_member_or_apprentice(workshop, latest.looms[1].knotter)
-    and is_member_or_apprentice(workshop, latest.looms[2].knotter)
+  is_member_or_apprentice(workshop, round.caller)
+    and is_member_or_apprentice(workshop, round.looms[0].knotter)
+    and is_member_or_apprentice(workshop, round.looms[1].knotter)
+    and is_member_or_apprentice(workshop, round.looms[2].knotter)
 }
 
 fn is_member_or_apprentice(workshop: Workshop?, seat: Seat) -> Bool {
   :person(id) = seat else return true
   is_member(workshop, id)
+}
+
+pub fn unseats_leavers(was: Workshop?, now: Workshop?, latest: Round?) -> Bool {
+  (some(earlier), some(round)) = (was, latest) else return true
+  not round.is_under_way()
+    or earlier.member_ids.all(id => is_member(now, id) or not has_seat(round, id))
+}
+
+fn has_seat(round: Round, user_id: Str) -> Bool {
+  seat = Seat.person(user_id)
+  round.caller == seat
+    or round.looms[0].knotter == seat
+    or round.looms[1].knotter == seat
+    or round.looms[2].knotter == seat
 }

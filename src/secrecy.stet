@@ -7,7 +7,7 @@ import ./round { Round }
 import ./state { Names }
 
 // What every member may know: the rug's size, the seats, the song and who has answered it.
-spec fn sound_alike(a: Round, b: Round) -> Bool {
+pub spec fn sound_alike(a: Round, b: Round) -> Bool {
   a.number == b.number
     and a.design.size == b.design.size
     and a.design.width == b.design.width
@@ -46,4 +46,32 @@ pub proof fn caller_sees_no_hint_or_early_answer(a: Round, b: Round, names: Name
   }
 
   claim board.for_person(a, names, user_id) == board.for_person(b, names, user_id)
+}
+
+// Either of the above, as it applies to this person.
+pub spec fn look_alike(a: Round, b: Round, user_id: Str) -> Bool {
+  is_waiting = any loom in a.looms { loom.answers.size < a.song.size }
+  shown = if is_waiting { a.song.size - 1 } else { a.song.size }
+
+  sound_alike(a, b) and every i in 0..loom_count {
+    (if a.caller == :person(user_id) {
+      identical(a.design.rows[i].pattern, b.design.rows[i].pattern)
+        and identical(a.looms[i].answers[..shown], b.looms[i].answers[..shown])
+    })
+      and if a.looms[i].knotter == :person(user_id) {
+        identical(a.design.rows[i].hints, b.design.rows[i].hints)
+          and identical(a.looms[i].answers, b.looms[i].answers)
+      }
+  }
+}
+
+pub proof fn boards_are_alike(a: Round, b: Round, names: Names, user_id: Str) {
+  require look_alike(a, b, user_id)
+  claim board.for_person(a, names, user_id) == board.for_person(b, names, user_id)
+
+  if a.caller == :person(user_id) {
+    caller_sees_no_hint_or_early_answer(a, b, names, user_id)
+  } else {
+    knotter_sees_only_their_own_loom(a, b, names, user_id)
+  }
 }

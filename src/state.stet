@@ -138,13 +138,12 @@ pub State is saved_state.Stored {
   fn invariants(before: State, after: State, edit checks: saved_state.Checks) {
     State { workshops, rounds, rugs, .. } = after
 
-    // A proof starts from any rows at all, so this says that no change is the first to break it. At
-    // a start, `before` is empty.
-    seats_members = rounds.all_changes(before.rounds, (id, _, _) => {
-      after.seats_only_members(id) or not before.seats_only_members(id)
+    // This can be broken by seating a stranger, or by letting a member go who has a seat.
+    seats_members = rounds.all_changes(before.rounds, (id, was, now) => {
+      rules.seats_only_members(workshops.get(id), opened(was), opened(now))
     })
-      and workshops.all_changes(before.workshops, (id, _, _) => {
-        after.seats_only_members(id) or not before.seats_only_members(id)
+      and workshops.all_changes(before.workshops, (id, was, now) => {
+        rules.unseats_leavers(was, now, opened(rounds.get(id)))
       })
 
     kept_members = checks.keeps_rule("whoever has a seat is a member", seats_members)
@@ -180,10 +179,6 @@ pub State is saved_state.Stored {
       checks.keeps_rule("a round and its rugs last as long as their workshop", has_workshop)
     proved require kept_together
   }
-}
-
-fn State.seats_only_members(self, id: Str) -> Bool {
-  rules.seats_only_members(@workshops.get(id), opened(@rounds.get(id)))
 }
 
 fn opened(row: Private<Round>?) -> Round? {

@@ -53,6 +53,7 @@ pub fn Workshop.without(self, member_id: Str) -> Workshop? {
 
 pub fn Workshop.change_invitation(edit self) {
   claim invitation.key(@code) != invitation.key(old @code)
+  claim identical(self, Workshop { ..old self, code: @code })
 
   old_key = invitation.key(@code)
   while invitation.key(@code) == old_key { @code = invitation.new_code() }

@@ -22,13 +22,22 @@ pub data Listed {
 }
 
 export query mine(user: User, db: State) -> List<Listed> {
-  access.workshops_of(db, user.id).map(((id, workshop)) => Listed {
+  access.workshops_of(db, user.id).map(((id, workshop)) => listed(db, user.id, id, workshop))
+}
+
+pub fn listed(db: State, user_id: Str, id: Text, workshop: Workshop) -> Listed {
+  stage = access.stage(db, user_id, id) catch _ { panic("only a member's workshops are listed") }
+  newest_rug = access.newest_rug(db, user_id, id) catch _ {
+    panic("`stage` has found them a member")
+  }
+
+  Listed {
     id,
     name: workshop.name,
     member_names: workshop.member_ids.map(member_id => account.name_of(db, member_id)),
-    activity: activity(access.stage(db, user.id, id)),
-    newest_rug: access.newest_rug(db, user.id, id).map(rugs.summarize),
-  })
+    activity: activity(stage),
+    newest_rug: newest_rug.map(rugs.summarize),
+  }
 }
 
 fn activity(stage: Stage) -> Activity {

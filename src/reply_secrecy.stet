@@ -1,0 +1,237 @@
+// Proofs that no reply and no refusal gives a secret away. Each makes the same call on two servers
+// whose data differ only in what the caller may not know of one round, and compares what comes
+// back. main.stet claims that no other export can look inside a round.
+import server/backend { Tx, User }
+import server/private_rows { Private }
+import ../share/knots { Answer, Line }
+import ../share/rug_sizes { RugSize }
+import ./access
+import ./game { Turn }
+import ./round { Place, Round, Seat }
+import ./secrecy { boards_are_alike, look_alike, sound_alike }
+import ./state { State }
+import ./workshop { Workshop }
+import ./workshops
+
+// The workshop `id` has the round `a` on the first server, and `b` on the second.
+pub data Servers { first: State, second: State, id: Text, a: Round, b: Round }
+
+// They agree on what every member may know, which includes whether the round is over.
+spec fn Servers.sound_alike(self) -> Bool {
+  identical(@first.names, @second.names)
+    and identical(@first.workshops, @second.workshops)
+    and identical(@first.rugs, @second.rugs)
+    and @first.rounds.differs_only_at(@second.rounds, @id)
+    and identical(@first.rounds.row(@id), some(Private(@id, @a)))
+    and identical(@second.rounds.row(@id), some(Private(@id, @b)))
+    and sound_alike(@a, @b)
+    and @a.is_called_off == @b.is_called_off
+    and @a.is_finished() == @b.is_finished()
+}
+
+// They also agree on what this person's seat shows, which is nothing once a round is called off.
+spec fn Servers.look_alike(self, user_id: Str) -> Bool {
+  @sound_alike() and (@a.is_called_off or look_alike(@a, @b, user_id))
+}
+
+type Outcome<T, E> = replied(T) | refused(E)
+
+inline fn outcome<T, E>(f: fn() -> T fails E) -> Outcome<T, E> {
+  :replied(f() catch failure { return :refused(failure) })
+}
+
+// ## Queries
+
+inline fn Servers.reply_alike<T, E>(self, ask: fn(State) -> T fails E) -> ProofOnly<Bool> {
+  (from_first, from_second) = (outcome(() => ask(@first)), outcome(() => ask(@second)))
+  proof_only(identical(from_first, from_second))
+}
+
+pub fn stage_keeps_secrets(servers: Servers, user: User, id: Text) -> ProofOnly<Bool>
+    fails nothing {
+  proved require servers.look_alike(user.id)
+  claim result
+
+  proof if not servers.a.is_called_off {
+    boards_are_alike(servers.a, servers.b, servers.first.names, user.id)
+  }
+
+  servers.reply_alike(db => game.stage(user, db, id))
+}
+
+pub fn mine_keeps_secrets(servers: Servers, user: User) -> ProofOnly<Bool> fails nothing {
+  proved require servers.look_alike(user.id)
+  claim result
+
+  rows = access.workshops_of(servers.first, user.id)
+  prove every row in rows { is_listed_alike(servers, user.id, row.0, row.1) } by {
+    listings_are_alike(servers, user.id, row.0, row.1)
+  }
+
+  servers.reply_alike(db => workshops.mine(user, db))
+}
+
+spec fn is_listed_alike(servers: Servers, user_id: Str, id: Text, workshop: Workshop) -> Bool {
+  if workshops.listed(servers.first, user_id, id, workshop) returns x
+      and workshops.listed(servers.second, user_id, id, workshop) returns y {
+    identical(x, y)
+  }
+}
+
+proof fn listings_are_alike(servers: Servers, user_id: Str, id: Text, workshop: Workshop) {
+  require servers.look_alike(user_id)
+  claim is_listed_alike(servers, user_id, id, workshop)
+
+  if not servers.a.is_called_off {
+    boards_are_alike(servers.a, servers.b, servers.first.names, user_id)
+  }
+
+  prove if access.stage(servers.first, user_id, id) returns x
+      and access.stage(servers.second, user_id, id) returns y {
+    identical(x, y)
+  }
+
+  prove if access.newest_rug(servers.first, user_id, id) returns x
+      and access.newest_rug(servers.second, user_id, id) returns y {
+    identical(x, y)
+  }
+}
+
+// ## Mutations
+// These don't even depend on what the caller's own seat shows.
+
+inline fn Servers.change_alike<T, E>(
+  edit self,
+  edit tx: Tx,
+  change: fn(edit State, edit Tx) -> T fails E,
+) -> ProofOnly<Bool> {
+  from_first = outcome(() => change(edit @first, edit tx))
+  from_second = outcome(() => change(edit @second, edit tx))
+  proof_only(identical(from_first, from_second))
+}
+
+// A mutation could also give a secret away by copying it to a table that members can read. This
+// leaves out the invitations, which are random.
+spec fn Servers.have_same_people(self) -> Bool {
+  identical(@first.names, @second.names) and every id: Text {
+    @first.workshops.row(id)?.name == @second.workshops.row(id)?.name
+      and @first.workshops.row(id)?.member_ids == @second.workshops.row(id)?.member_ids
+  }
+}
+
+pub fn start_keeps_secrets(
+  edit servers: Servers,
+  edit tx: Tx,
+  id: Text,
+  caller: Seat,
+  size: RugSize,
+) -> ProofOnly<Bool> fails nothing {
+  proved require servers.sound_alike()
+  claim result
+  claim servers.have_same_people()
+
+  proof {
+    unfold game.start
+    unfold Round.new
+  }
+
+  servers.change_alike(edit tx, (db, its_tx) => game.start(edit db, edit its_tx, id, caller, size))
+}
+
+pub fn sing_keeps_secrets(
+  edit servers: Servers,
+  edit tx: Tx,
+  turn: Turn,
+  line: Line,
+) -> ProofOnly<Bool> fails nothing {
+  proved require servers.sound_alike()
+  claim result
+  claim servers.have_same_people()
+
+  proof {
+    unfold game.sing
+    unfold Round.sing
+  }
+
+  servers.change_alike(edit tx, (db, its_tx) => game.sing(edit db, edit its_tx, turn, line))
+}
+
+pub fn answer_keeps_secrets(
+  edit servers: Servers,
+  edit tx: Tx,
+  turn: Turn,
+  choice: Answer,
+) -> ProofOnly<Bool> fails nothing {
+  proved require servers.sound_alike()
+  claim result
+  claim servers.have_same_people()
+
+  proof {
+    unfold game.answer
+    unfold access.own_loom
+    unfold Round.answer
+  }
+
+  prove servers.a.loom_of(tx.user_id) == servers.b.loom_of(tx.user_id)
+  prove if servers.a.loom_of(tx.user_id) is some(loom) {
+    servers.a.looms[loom].answers.size == servers.b.looms[loom].answers.size
+  }
+
+  servers.change_alike(edit tx, (db, its_tx) => game.answer(edit db, edit its_tx, turn, choice))
+}
+
+pub fn hand_over_keeps_secrets(
+  edit servers: Servers,
+  edit tx: Tx,
+  id: Text,
+  number: Int,
+  place: Place,
+) -> ProofOnly<Bool> fails nothing {
+  proved require servers.sound_alike()
+  claim result
+  claim servers.have_same_people()
+
+  prove servers.a.seat(place) == servers.b.seat(place)
+  servers.change_alike(
+    edit tx,
+    (db, its_tx) => game.hand_over(edit db, edit its_tx, id, number, place),
+  )
+}
+
+pub fn call_off_keeps_secrets(
+  edit servers: Servers,
+  edit tx: Tx,
+  id: Text,
+  number: Int,
+) -> ProofOnly<Bool> fails nothing {
+  proved require servers.sound_alike()
+  claim result
+  claim servers.have_same_people()
+
+  servers.change_alike(edit tx, (db, its_tx) => game.call_off(edit db, edit its_tx, id, number))
+}
+
+pub fn leave_keeps_secrets(edit servers: Servers, edit tx: Tx, id: Text) -> ProofOnly<Bool>
+    fails nothing {
+  proved require servers.sound_alike()
+  claim result
+  claim servers.have_same_people()
+
+  servers.change_alike(edit tx, (db, its_tx) => workshops.leave(edit db, edit its_tx, id))
+}
+
+pub fn remove_keeps_secrets(
+  edit servers: Servers,
+  edit tx: Tx,
+  id: Text,
+  member_id: Text,
+) -> ProofOnly<Bool> fails nothing {
+  proved require servers.sound_alike()
+  claim result
+  claim servers.have_same_people()
+
+  servers.change_alike(
+    edit tx,
+    (db, its_tx) => workshops.remove(edit db, edit its_tx, id, member_id),
+  )
+}
