@@ -1,12 +1,13 @@
 // Proofs that a member is sent the truth, and a stranger nothing. The proofs of secrecy would all
 // hold of a server that showed nobody anything, so these say what the queries do show.
 import calls
-import server/backend { User }
+import server/backend { Tx, User }
 import server/private_rows { Private }
-import ../share/knots { weave }
+import ../share/knots { Answer, Line, weave }
 import ../share/limits { LoomIndex, loom_count }
+import ./access
 import ./board { Player }
-import ./game
+import ./game { Turn }
 import ./round { Round, Seat }
 import ./rugs
 import ./state { Names, Rug, State }
@@ -90,6 +91,53 @@ pub proof fn knotter_sees_their_hints_and_loom(
     and loom.hints == round.design.rows[index].hints
     and loom.answers == round.looms[index].answers
     and loom.knots == weave(round.song, loom.answers, round.design.width)
+}
+
+// ## Moves
+// A server that refused every move would keep every saved rule. These say that a move in its turn
+// is accepted, and saved just as it was made.
+
+spec fn is_being_played(db: State, user_id: Str, turn: Turn, round: Round) -> Bool {
+  is_member(db, user_id, turn.workshop_id)
+    and is_latest(db, turn.workshop_id, round)
+    and round.number == turn.round_number
+    and round.is_under_way()
+}
+
+pub fn line_is_sung_as_asked(
+  edit db: State,
+  edit tx: Tx,
+  turn: Turn,
+  line: Line,
+  round: Round,
+) -> ProofOnly<Bool> {
+  proved require is_being_played(db, tx.user_id, turn, round)
+    and round.caller == :person(tx.user_id)
+  proved require turn.line_number == round.song.size + 1 and round.all_have_answered()
+  proved require round.design.size.dyes().has(line.dye)
+  claim succeeds and result
+
+  game.sing(edit db, edit tx, turn, line)
+  saved = access.round_to_change(db, edit tx, turn.workshop_id)
+  proof_only(saved is some(now) and now.song == round.song + [line])
+}
+
+pub fn answer_is_saved_as_given(
+  edit db: State,
+  edit tx: Tx,
+  turn: Turn,
+  choice: Answer,
+  round: Round,
+  loom: LoomIndex,
+) -> ProofOnly<Bool> {
+  proved require is_being_played(db, tx.user_id, turn, round)
+    and round.looms[loom].knotter == :person(tx.user_id)
+  proved require turn.line_number == round.song.size and not round.has_answered(loom)
+  claim succeeds and result
+
+  game.answer(edit db, edit tx, turn, choice)
+  saved = access.round_to_change(db, edit tx, turn.workshop_id)
+  proof_only(saved is some(now) and now.looms[loom].answers == round.looms[loom].answers + [choice])
 }
 
 // ## A finished round
