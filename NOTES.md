@@ -8,6 +8,7 @@ The brief leaves these open. Each says what the app does until the owner decides
 - **Does a knotter with a full row still answer?** Yes, or the others could tell that it's full.
 - **What if someone stops answering?** There's no timer. The host can hand their seat to an apprentice, or call the round off.
 - **What if it's the host who is gone?** Nobody can take their place unless they leave. The others have to open a new workshop.
+- **What if a guest is gone without signing out?** They stay in their workshops until a host removes them. That's so if they clear their cookies, if their session expires, or if they call the server to sign in to an account, which the page doesn't offer a guest.
 
 ## Rules that must always hold
 
@@ -22,10 +23,10 @@ The brief leaves these open. Each says what the app does until the owner decides
 ### Who may do what
 - Anyone who is signed in can open a workshop, and is then its host.
 - Nobody is put in a workshop by someone else. You join with its invitation, while there's room.
-- Only the host starts a round, picks its caller, calls it off, or removes someone else.
+- Only the host starts a round, picks its caller, calls it off, removes someone else, or changes the invitation.
 - A seat only ever passes to an apprentice, and only the host or the person in it can pass it.
 - Only the caller sings, and only a loom's knotter answers for it.
-- A workshop plays one round at a time, and nobody has two seats in it.
+- A workshop plays one round at a time, and nobody has two seats in it. While it's under way, whoever has a seat is a member.
 
 ### The game
 - The three rows are all different, and all the same length.
@@ -35,7 +36,7 @@ The brief leaves these open. Each says what the app does until the owner decides
 - A pattern, a line or an answer is never changed or taken back.
 - Tying adds exactly the called knots, up to the row's end. Sitting out adds none.
 - The score is the number of positions whose knot matches the pattern. An empty position scores nothing.
-- A finished rug never changes.
+- Every finished round is kept as a rug, under its own number, and a rug never changes.
 
 ## Other rules
 - A line is one to four knots of one of the rug's colors.

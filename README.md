@@ -11,26 +11,40 @@ Friends meet in a workshop, by a link or a code, as guests or with an account. A
     stet release        # writes a release of the server, with the page in it, to out/
 
 ## What's proved, and what's tested
-**Proved for every mutation,** in `State.rules`:
-- Only the caller sings, and only a loom's knotter answers for it, apart from the apprentices' own moves.
-- A pattern, a line or an answer is never changed. A rug is a copy of the round that was played, and never changes.
-- Only the host starts a round, and not while one is under way. Only the host calls one off, or removes someone else.
-- A seat only passes to an apprentice, by its holder or the host.
-- Nobody is put in a workshop by someone else, or has their name set by someone else.
+Each proof is about the calls that return, so none rules out a panic or says how long a reply takes. They trust Stet's store, and that sign-in found the right person.
 
-**Proved of the functions that decide:**
+**Proved for every mutation,** including any that's added later (src/state.stet):
+- Only the caller sings, and only a loom's knotter answers for it, apart from the apprentices' moves. A pattern, a line or an answer is never changed.
+- Only the host starts a round, with the next number and a fair deal, and not while one is under way. Only the host calls one off.
+- Whoever has a seat in a round that's under way is a member. A seat only passes to an apprentice, by its holder or the host.
+- A finished round gets its rug, which is a copy of it, is kept under its number, and never changes. A round that's called off never becomes one. The latest round and the rugs are deleted when their workshop is, and not before.
+- Nobody is put in a workshop by someone else, or has their name set by someone else. Members stay in the order that they joined, and the first is the host.
+- Only the host removes someone else, or changes the invitation. Removing someone else always changes it.
+
+**Joining takes the invitation.** A saved rule can't see a request, so this is kept another way. The compiler checks that only `join` can add someone to a workshop, and `join` is proved to change only a workshop whose invitation it was given. That a good invitation gets you in is only tested.
+
+**Proved of the game:**
 - Tying adds exactly the called knots, up to the row's end, and sitting out adds none.
-- A row's score is the number of its positions that match. Adding up the three rows is only tested.
-- A line is accepted just when it's the next one, in the rug's colors, in a round that's under way, and all three looms have answered. An answer is accepted just when it's that loom's first to the latest line of such a round. When a round stops being under way is only tested.
-- The board that a knotter is sent doesn't depend on any pattern, on another loom's hints, or on whether another loom tied or sat out. The caller's doesn't depend on any hint, or on who has tied a line that's still waiting (src/secrecy.stet). That each query sends the right person's board, and nothing more, is only tested.
+- A round's score is the number of positions in its three rows that match, and that's the score that a rug shows. Only a perfect rug gets full marks.
+- A round is finished just when all three looms have answered, and either that was the last line or all three rows are full.
+- A line is accepted just when it's the next one, in the rug's colors, in a round that's under way, and all three looms have answered. An answer is accepted just when it's that loom's first to the latest line of such a round. The server saves each as it was made.
+- In a fair deal, the rows differ and are the same length, and each knotter's hints are true and cover less than half of their row. A perfect rug can be made with lines that the caller may sing, but only if two looms tie the same line (src/fairness.stet).
+- `apprentices.play` chooses each move from only what that seat could see at the time, and leaves nobody waiting for an apprentice (src/apprentice_sight.stet). The compiler checks that nothing else calls `Round.sing` or `Round.answer`, apart from the two mutations. A new mutation that wrote an apprentice's move straight into a round's fields wouldn't be caught.
 
-**Checked on every deal or save:** the rows differ, the hints are few and true, the lines are too few to sing each row separately, and a perfect rug is possible. Nobody has two seats, and only a finished round becomes a rug. Those checks are themselves only tested.
+**Proved of what people are sent:**
+- Nothing that a knotter or a listener is sent about a round that isn't finished depends on a pattern, on another loom's hints, or on whether another loom tied or sat out. Nothing that the caller is sent depends on a hint, or on who has tied a line that's still waiting. Once a round is called off, nobody is sent anything that depends on its deal or on who tied (src/reply_secrecy.stet).
+- That covers the replies and refusals of the two queries and seven mutations that can look inside a round, and the compiler checks that no other export can. It's about one call at a time. Players still learn what the game means them to, from the song, from an apprentice's moves, and from a round's finishing early.
+- Every member is sent the true song, seats and who has answered. The caller is sent the true patterns and looms, a knotter their own true hints and loom, and a member the true patterns, hints and answers of a rug that they ask for (src/truth.stet).
+- A stranger who asks for a workshop's people, round or rugs gets the same refusal whether or not it exists.
 
-**Only tested:** that strangers are kept out, invitations, accounts and guests, how well apprentices play, races, lost replies, crashes, and everything on the page. No test listens to the sound, and nothing stops friends from telling each other what they see.
+**Checked as it runs:** dealing tries again until it has a fair deal, so it's only tested that it ever finds one. Every save checks that nobody has two seats, that a workshop holds four at most, and that only a finished round becomes a rug. The rules in src/state.stet are checked on every save too.
+
+**Only tested:** that a stranger's mutations are refused, what an invitation shows, that a guest who signs out leaves their workshops, the limit of 20 workshops, that starting, handing over, calling off and leaving do what was asked, the shape of a dealt pattern, accounts, how well apprentices play, races, lost replies, crashes, and everything on the page. No test listens to the sound, and nothing stops friends from telling each other what they see.
 
 ## Reading the code
 - share/knots.stet has tying and scoring. In src/, design.stet deals a round, round.stet plays it, and sight.stet says what each seat may know.
 - src/state.stet has the saved data, rules.stet how it may change, and access.stet who may see and do what. workshops.stet, game.stet and rugs.stet export what the page calls.
+- src/fairness.stet, secrecy.stet, reply_secrecy.stet, truth.stet and apprentice_sight.stet are only for proofs, and main.stet says which code may look inside a round.
 - site/src/app.stet is where the page starts. It uses Stet's look, dialog, menus, toasts, icons, avatar, relative_time and data_table. It leaves out shortcuts, since a turn is a tap or three, and a stray key would give an answer that can't be taken back.
 
 ## Putting it online
