@@ -133,11 +133,15 @@ pub proof fn no_row_takes_fewer_lines(song: [Line], answers: [Answer], width: Si
     no_row_takes_fewer_lines(song, answers[..last], width)
     answer_ties_line_or_nothing(song, answers, last, width)
     prove answers[..last + 1] == answers
+    prove answers.count(answer => answer is :tie)
+      == answers[..last].count(answer => answer is :tie) + if answers[last] is :tie { 1 } else { 0 }
     if answers[last] is :tie {
       before = weave(song, answers[..last], width)
       after = tie(before, song[last], width)
       one_color_takes_one_line(after, before.size, song[last].dye)
       prove after[..before.size] == before
+      prove fewest_lines(after) <= fewest_lines(before) + 1
+      prove weave(song, answers, width) == after
     }
   }
 }
