@@ -21,7 +21,7 @@ Each proof is about the calls that return, so none rules out a panic or says how
 - Nobody is put in a workshop by someone else, or has their name set by someone else. Members stay in the order that they joined, and the first is the host.
 - Only the host removes someone else, or changes the invitation. Removing someone else always changes it.
 
-**Joining takes the invitation.** A saved rule can't see a request, so this is kept another way. The compiler checks that only `join` can add someone to a workshop, and `join` is proved to change only a workshop whose invitation it was given. That a good invitation gets you in is only tested.
+**Joining takes the invitation.** A saved rule can't see a request, so this is kept another way. The compiler checks that only `join` can add someone to a workshop, and `join` is proved to change only a workshop whose invitation it was given. A new mutation that read a saved invitation and passed it to `join` wouldn't be caught. That a good invitation gets you in is only tested.
 
 **Proved of the game:**
 - Tying adds exactly the called knots, up to the row's end, and sitting out adds none.
