@@ -101,6 +101,20 @@ test "an invited friend plays as a guest, and frees their seat by signing out"
   })
 }
 
+test "a sign-in form that was left open doesn't take the place of a guest"
+    with scenarios, test_tabs {
+  play(() => {
+    friends = gathered(["ann"])
+    (_, left_open, tab) = (joined("bo"), open_tab("/"), open_tab("/join/{friends.code}"))
+    tab.type("What shall we call you?", "Bo")
+    for button in ["Play as a guest", "Take a seat"] { tab.click(button) }
+
+    sign_in_by_form(left_open, "bo", "a-password")
+    tab.visit("/")
+    expect tab.texts(css(".tile h2")) == ["The Attic"]
+  })
+}
+
 test "someone with an account reads the rules, and signs out at once" with scenarios, test_tabs {
   play(() => {
     tab = joined("ann").open_tab("/")
