@@ -1,6 +1,8 @@
 // The page. Each screen is a view with an address, in one of the files that's imported here.
 import calls { CallError }
 import site
+import widgets/dialog
+import ../../src/account
 import ./layout { Layout }
 import ./account_screen
 import ./home_screen
@@ -9,6 +11,14 @@ import ./reset_screens
 import ./rug_screen
 import ./welcome { Welcome }
 import ./workshop_screen
+
+// A guest's session is their only way in, and signing in or out ends it. So the page does neither
+// until it has found that this browser isn't a guest's, or the guest has agreed.
+claim before Server.account.sign_in(_, _) { layout.is_guest_now returned false }
+
+claim before Server.sign_out(_) {
+  layout.is_guest_now returned false or dialog.confirm returned true
+}
 
 // The page's settings, which an ordinary app leaves as they are.
 const config = site.Config {}

@@ -56,8 +56,11 @@ view RulesDialog(on.close) {
   </dialog.Dialog>
 }
 
+// This asks the server afresh, since another tab may have become a guest.
+pub fn is_guest_now() -> Bool { await Server.account.is_guest() }
+
 fn sign_out() {
-  if await Server.account.is_guest() {
+  if await is_guest_now() {
     detail = "A guest can't sign back in, so you'll leave all of your workshops."
     is_sure = await dialog.confirm(
       "Sign out for good?",
