@@ -49,5 +49,5 @@ The brief leaves these open. Each says what the app does until the owner decides
 - The seat of someone who leaves or is removed goes to an apprentice.
 - Removing someone changes the invitation, so that they can't come back with the old one.
 - If the host leaves, whoever has been there longest becomes the host. When the last person leaves, the workshop and its rugs are deleted.
-- Anyone can play as a guest, with just a name. Only that browser remembers a guest, who can't sign back in or be turned into an account. A guest who signs out leaves their workshops.
+- Anyone can play as a guest, with just a name. Only that browser remembers a guest, who can't sign back in or be turned into an account. A guest who signs out leaves their workshops, so the page asks them first, and won't sign in over them.
 - A person can be in 20 workshops at once.

@@ -43,7 +43,9 @@ export mutation enter_as_guest(edit session: Session, name: UserName) by anyone 
   )
 }
 
-export query is_guest(user: User) -> Bool { database.members().get(user.id)?.guest == true }
+pub fn belongs_to_guest(user_id: Str) -> Bool { database.members().get(user_id)?.guest == true }
+
+export query is_guest(user: User) -> Bool { belongs_to_guest(user.id) }
 
 export mutation sign_in(edit session: Session, email: Text, password: Password) by anyone {
   safe to repeat

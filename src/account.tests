@@ -110,6 +110,7 @@ test "a sign-in form that was left open doesn't take the place of a guest"
     for button in ["Play as a guest", "Take a seat"] { tab.click(button) }
 
     sign_in_by_form(left_open, "bo", "a-password")
+    expect left_open.has_text(css("main"), "This browser is playing as a guest now.")
     tab.visit("/")
     expect tab.texts(css(".tile h2")) == ["The Attic"]
   })

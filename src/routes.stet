@@ -24,7 +24,7 @@ pub fn add(edit router: backend.Router) {
   reset.add_routes(edit router)
   rugs.add_routes(edit router)
   workshops.add_routes(edit router)
-  sign_out.add_route(edit router)
+  sign_out.add_routes(edit router)
   router.background(() => account_mail.send_codes(database))
   router.background(() => account_mail.send_links(database))
 }

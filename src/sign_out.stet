@@ -1,20 +1,26 @@
 // Signing out. A guest can't sign back in, so they also leave their workshops. Otherwise their
 // friends would be left waiting for a player, or a host, who can't come back.
 import server/backend { Tx }
-import server/http { SignedIn }
+import server/http { IfSignedIn, SignedIn }
 import server/members
 import server/verbs { Verbs }
 import ./access
+import ./account
 import ./state { database, State }
 import ./workshops
 
-// This takes the place of `backend.add_sign_out`, at the address that `Server.sign_out` calls.
-pub fn add_route(edit router: backend.Router) { router.write("POST /_calls/sign_out", sign_out) }
+pub fn add_routes(edit router: backend.Router) {
+  // This takes the place of `backend.add_sign_out`, at the address that `Server.sign_out` calls.
+  router.write("POST /_calls/sign_out", sign_out)
+
+  // The page asks this before it ends a session, by signing in or out.
+  router.read("GET /session/is_guest", (browser: IfSignedIn<Text>) => {
+    http.json(200, "{browser.caller is some(caller) and account.belongs_to_guest(caller.id)}")
+  })
+}
 
 fn sign_out(caller: SignedIn<Text>, request: http.Request) -> http.Response {
-  if database.members().get(caller.id)?.guest != true {
-    return members.log_out(request, caller, database)
-  }
+  if not account.belongs_to_guest(caller.id) { return members.log_out(request, caller, database) }
 
   // The browser keeps its cookie, which no longer opens anything.
   loop {

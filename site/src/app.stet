@@ -9,15 +9,16 @@ import ./home_screen
 import ./invitation_screen
 import ./reset_screens
 import ./rug_screen
+import ./session
 import ./welcome { Welcome }
 import ./workshop_screen
 
 // A guest's session is their only way in, and signing in or out ends it. So the page does neither
 // until it has found that this browser isn't a guest's, or the guest has agreed.
-claim before Server.account.sign_in(_, _) { layout.is_guest_now returned false }
+claim before Server.account.sign_in(_, _) { session.is_guest_now returned false }
 
 claim before Server.sign_out(_) {
-  layout.is_guest_now returned false or dialog.confirm returned true
+  session.is_guest_now returned false or dialog.confirm returned true
 }
 
 // The page's settings, which an ordinary app leaves as they are.

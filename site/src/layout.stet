@@ -6,6 +6,7 @@ import widgets/menus
 import widgets/toasts
 import ../../src/account
 import ./how_to_play { HowToPlay }
+import ./session
 import ./sign_in { SignInAgain }
 
 // Goes around every screen.
@@ -39,7 +40,7 @@ pub view Shell(children: view()) in Layout {
         <menus.Menu class="plain" aria-label="Your menu">
           view label() { <Avatar name={@name}/> }
           <menus.MenuLink href="/account">"Your account"</menus.MenuLink>
-          <menus.MenuItem on.click={await sign_out()}>"Sign out"</menus.MenuItem>
+          <menus.MenuItem on.click={await session.sign_out()}>"Sign out"</menus.MenuItem>
         </menus.Menu>
       </div>
     </header>
@@ -54,24 +55,6 @@ view RulesDialog(on.close) {
     <HowToPlay/>
     <footer><button class="primary" on.click={on.close()}>"Got it"</button></footer>
   </dialog.Dialog>
-}
-
-// This asks the server afresh, since another tab may have become a guest.
-pub fn is_guest_now() -> Bool { await Server.account.is_guest() }
-
-fn sign_out() {
-  if await is_guest_now() {
-    detail = "A guest can't sign back in, so you'll leave all of your workshops."
-    is_sure = await dialog.confirm(
-      "Sign out for good?",
-      detail: detail,
-      accept: "Sign me out",
-      is_destructive: true,
-    )
-    if not is_sure { return }
-  }
-
-  Server.sign_out("/")
 }
 
 // Goes around a small form that needs no account.

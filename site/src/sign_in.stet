@@ -2,6 +2,7 @@
 import calls
 import ../../src/account
 import ./layout { Field }
+import ./session
 
 pub view SignInForm() {
   var is_joining = false
@@ -11,7 +12,7 @@ pub view SignInForm() {
     if @is_joining {
       <JoinForm/>
     } else {
-      <form on.submit={await Server.account.sign_in(form)}>
+      <form on.submit={await session.sign_in(form)}>
         <Field label="Email" name="email" type="email" required autocomplete="username"/>
         <Field
           label="Password"
