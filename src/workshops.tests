@@ -1,5 +1,5 @@
 import tasks
-import test_tabs { BrowserTab, becomes_true, css, open_tab }
+import test_tabs { BrowserTab, becomes_true, css, open_tab, wait }
 import server/scenarios { TestClient, anonymous }
 import ./account { join_by_form, joined }
 import ./main { play }
@@ -153,5 +153,19 @@ test "someone who is removed loses the screen, and a host can leave" with test_t
     ann.click("Leave")
     ann.click("Leave it")
     expect ann.address() == "/" and ann.count(css(".tile")) == 0
+  })
+}
+
+test "the host can shut out someone who left before they could be removed" with test_tabs {
+  play(() => {
+    friends = gathered(["ann", "bo"])
+    (ann, bo) = (friends.tabs()[0], friends.clients[1])
+    ann.click("Remove bo")
+    bo.send(Server.workshops.leave(friends.id))
+    wait(2s)
+    expect not ann.is_visible("Remove them")
+
+    ann.click("Change the invitation")
+    expect bo.send(Server.workshops.join(friends.code)) fails e and e.kind is :not_found
   })
 }
