@@ -1,7 +1,7 @@
 import tasks
 import test_tabs { BrowserTab, becomes_true, css, open_tab, wait }
 import server/scenarios { TestClient, anonymous }
-import ./account { join_by_form, joined }
+import ./account { guest, join_by_form, joined }
 import ./main { play }
 
 with scenarios
@@ -167,5 +167,53 @@ test "the host can shut out someone who left before they could be removed" with 
 
     ann.click("Change the invitation")
     expect bo.send(Server.workshops.join(friends.code)) fails e and e.kind is :not_found
+  })
+}
+
+// Who is told the invitation and joins, who leaves, or whom the host removes.
+type Person = Int where 0 <= it < 3
+type Movement = joins(Person) | leaves(Person) | is_removed(Person)
+
+test "whoever has come and gone, the host can end every old invitation" (history: [Movement; 5])
+    with test_tabs {
+  set_time_limit(5m)
+  play(() => {
+    people = ["ann", "bo", "cy"].map(name => guest(name))
+    id = people[0].send(Server.workshops.open("The Attic"))
+    var present: List<Person> = [0], codes = List<Text>()
+    for movement in history {
+      host = people[present[0]]
+      seen = host.send(Server.workshops.details(id))
+      codes.push(seen.code)
+      match movement {
+        :joins(person) => {
+          _ = people[person].send(Server.workshops.join(seen.code))
+          if not present.has(person) { present.push(person) }
+        }
+        :leaves(person) | :is_removed(person) => {
+          place = present.find(person) else continue
+          if present.size == 1 { continue }  // That would close the workshop.
+          if movement is :leaves(_) {
+            people[person].send(Server.workshops.leave(id))
+          } else {
+            host.send(Server.workshops.remove(id, seen.members[place].id))
+          }
+
+          _ = present.remove(place)
+        }
+      }
+    }
+
+    (host, newcomer) = (people[present[0]], guest("di"))
+    before = host.send(Server.workshops.details(id))
+    tab = host.open_tab("/workshops/{id}")
+    tab.click("Change the invitation")
+    for code in codes + [before.code] {
+      expect newcomer.send(Server.workshops.read_invitation(code)) fails e and e.kind is :not_found
+      expect newcomer.send(Server.workshops.join(code)) fails e and e.kind is :not_found
+    }
+
+    expect host.send(Server.workshops.details(id)).members == before.members
+    expect newcomer.send(Server.workshops.join(tab.texts(css(".invite code"))[0])) == id
   })
 }
