@@ -47,7 +47,7 @@ The brief leaves these open. Each says what the app does until the owner decides
 - An apprentice knows only what a person in that seat would.
 - Someone who joins during a round listens until the next one.
 - The seat of someone who leaves or is removed goes to an apprentice.
-- Removing someone changes the invitation, so that they can't come back with the old one.
+- Removing someone changes the invitation, so that they can't come back with the old one. Leaving doesn't, but the host can change it whenever there's room for someone to use it.
 - If the host leaves, whoever has been there longest becomes the host. When the last person leaves, the workshop and its rugs are deleted.
 - Anyone can play as a guest, with just a name. Only that browser remembers a guest, who can't sign back in or be turned into an account. A guest who signs out leaves their workshops, so the page asks them first, and won't sign in over them.
 - A person can be in 20 workshops at once.

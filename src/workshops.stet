@@ -124,6 +124,14 @@ export mutation join(edit db: State, edit tx: Tx, code: Text) -> Text {
   id
 }
 
+// For when the invitation has reached someone unwelcome, who isn't a member and so can't be
+// removed.
+export mutation change_invitation(edit db: State, edit tx: Tx, id: Text) {
+  var workshop = access.as_host(db, tx.user_id, id)
+  workshop.change_invitation()
+  db.workshops.put(id, workshop)
+}
+
 // ## Leaving
 
 export mutation leave(edit db: State, edit tx: Tx, id: Text) {

@@ -97,6 +97,15 @@ test "only the host removes someone, who can't come back with the old invitation
   })
 }
 
+test "only the host changes the invitation" with test_tabs {
+  play(() => {
+    friends = gathered(["ann", "bo"])
+    expect not friends.tabs()[1].is_visible("Change the invitation")
+    expect friends.clients[1].send(Server.workshops.change_invitation(friends.id)) fails e
+      and e.message == "Only the host can do that."
+  })
+}
+
 test "a host who leaves is followed by the next to have joined, and the last out closes up" {
   play(() => {
     friends = gathered(["ann", "bo", "cy"])

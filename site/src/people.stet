@@ -14,9 +14,7 @@ pub view People(workshop: Details) {
     <ul class="list" tabindex="-1">
       for member in workshop.members { <MemberRow workshop={workshop} member={member}/> }
     </ul>
-    if workshop.members.size < max_members {
-      <Invitation code={workshop.code} places={max_members - workshop.members.size}/>
-    }
+    if workshop.members.size < max_members { <Invitation workshop={workshop}/> }
   </section>
 }
 
@@ -58,12 +56,26 @@ fn remove(workshop_id: Str, member: Member) {
   }
 }
 
-view Invitation(code: Str, places: Int) {
+view Invitation(workshop: Details) {
+  live places = max_members - workshop.members.size
+
   <div class="invite">
-    <p class="muted">"There's room for {places.with_noun("more friend", "more friends")}."</p>
-    <code>{code}</code>
-    <button on.click={await copy_link(code)}><Icon name={icons.link}/>"Copy the link"</button>
+    <p class="muted">"There's room for {@places.with_noun("more friend", "more friends")}."</p>
+    <code>{workshop.code}</code>
+    <button on.click={await copy_link(workshop.code)}>
+      <Icon name={icons.link}/>"Copy the link"
+    </button>
+    if workshop.you_are_host {
+      <button class="ghost small" on.click={await change_invitation(workshop.id)}>
+        "Change the invitation"
+      </button>
+    }
   </div>
+}
+
+fn change_invitation(workshop_id: Str) {
+  await Server.workshops.change_invitation(workshop_id)
+  toasts.show("The old link and code no longer work.", kind: :success)
 }
 
 fn copy_link(code: Str) {
