@@ -1,3 +1,5 @@
+import ./invitation { codes_needed }
+
 // For tests of the saved rules, which need workshops that no mutation could make.
 pub fn attic(member_ids: List<Text>, code: Str) -> Workshop {
   Workshop { name: "Attic", code, member_ids }
@@ -8,4 +10,18 @@ test "a workshop admits someone with its own invitation, and no other" {
   expect workshop.admit("mal", each("", "K7QM", "K7QM-2X9E")) fails e and e.kind is :not_found
   workshop.admit("bo", "k7qm 2x9d")
   expect workshop.member_ids == ["ann", "bo"]
+}
+
+// This counts the letters that really turn up, so padding or a poor source of chance would fail it.
+test "however a workshop gets its invitation, there are too many like it to guess" {
+  is_changed = each(false, true)
+  keys = List.filled_by(2000, _ => {
+    var workshop = Workshop("Attic", "ann")
+    if is_changed { workshop.change_invitation() }
+    invitation.key(workshop.code)
+  })
+
+  var possible: i128 = 1
+  for position in 0..keys[0].size { possible *= Set.of(keys.map(it => it[position])).size }
+  expect possible >= codes_needed and Set.of(keys).size == keys.size
 }
