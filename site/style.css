@@ -33,7 +33,7 @@ h1, h2, .who { overflow-wrap: anywhere }
 .invitation { display: grid; justify-items: center; gap: 1rem; max-width: 28rem; margin: 2rem auto; text-align: center }
 .invitation > * { margin: 0 }
 .invite { display: grid; gap: .5rem; padding: 1rem; border: 1px dashed var(--input); border-radius: var(--radius); text-align: center }
-.invite code { background: none; border: 0; font-size: 1.6rem; font-weight: 600; letter-spacing: .1em; user-select: all }
+.invite code { background: none; border: 0; font-size: 1.25rem; font-weight: 600; letter-spacing: .02em; user-select: all }
 
 /* The welcome, and the rules. */
 .welcome { display: grid; grid-template-columns: minmax(0, 1fr) 24rem; align-items: center; gap: 2rem 4rem; padding-top: 1rem }

@@ -1,4 +1,5 @@
-// An invitation is a code such as K7QM-2X9D, which can be sent as a link or read out across a room.
+// An invitation is a code such as K7QM-2X9D-HT4B, which can be sent as a link or read out across a
+// room.
 import calls
 
 pub const unknown = calls.not_found("No workshop has that invitation. Ask its host for a new one.")
@@ -6,7 +7,10 @@ pub const unknown = calls.not_found("No workshop has that invitation. Ask its ho
 // This leaves out the letters and digits that are mistaken for each other.
 const alphabet = "ABCDEFGHJKMNPQRSTUVWXYZ23456789"
 
-pub fn new_code() -> Text { "{random_letters(4)}-{random_letters(4)}" }
+// Nothing limits wrong guesses, so its length is all that keeps a stranger out.
+pub fn new_code() -> Text {
+  "{random_letters(4)}-{random_letters(4)}-{random_letters(4)}"
+}
 
 fn random_letters(count: Size) -> Text {
   var letters = ""

@@ -1,5 +1,3 @@
-import ./invitation { codes_needed }
-
 // For tests of the saved rules, which need workshops that no mutation could make.
 pub fn attic(member_ids: List<Text>, code: Str) -> Workshop {
   Workshop { name: "Attic", code, member_ids }
@@ -11,6 +9,10 @@ test "a workshop admits someone with its own invitation, and no other" {
   workshop.admit("bo", "k7qm 2x9d")
   expect workshop.member_ids == ["ann", "bo"]
 }
+
+// Anyone can become a guest, and nothing slows down wrong codes. So there have to be enough that
+// 100,000 guesses a second take ten years to find any one of 10,000 workshops.
+const codes_needed = 100_000 * (10 * 365 * 24 * 3600) * 10_000
 
 // This counts the letters that really turn up, so padding or a poor source of chance would fail it.
 test "however a workshop gets its invitation, there are too many like it to guess" {

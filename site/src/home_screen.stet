@@ -80,7 +80,7 @@ view JoinForm() {
     <Field
       label="Invitation code"
       name="code"
-      placeholder="K7QM-2X9D"
+      placeholder="K7QM-2X9D-HT4B"
       required
       autocomplete="off"
       autocapitalize="characters"
