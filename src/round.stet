@@ -1,6 +1,7 @@
 // One round of the game: who sits where, what has been sung, and how each loom has answered. The
 // knots aren't saved, since they follow from the song and the answers.
 import calls
+import server/store
 import ../share/knots { Answer, Dye, Line, count_matches, weave }
 import ../share/limits { LoomIndex, loom_count }
 import ./design { Design }
@@ -12,20 +13,23 @@ pub type Place = caller | loom(index: LoomIndex)
 pub data Loom { knotter: Seat, answers: List<Answer> = [] }
 
 // No loom is ever more than a line behind the song, which is to say that the next line waits until
-// all have answered.
-pub data Round {
-  number: Int,
-  design: Design,
-  caller: Seat,
-  looms: [Loom; loom_count],
-  song: List<Line> = [],
-  is_called_off: Bool = false,
+// all have answered. Only this file can write the fields, so every move is made by `sing` or
+// `answer`, and main.stet says who may call those.
+pub type Round {
+  pub readonly number: Int,
+  pub readonly design: Design,
+  pub readonly caller: Seat,
+  pub readonly looms: [Loom; loom_count],
+  pub readonly song: List<Line> = [],
+  pub readonly is_called_off: Bool = false,
 }
   where song.size <= design.max_lines
     and song.size - 1 <= looms[0].answers.size <= song.size
     and song.size - 1 <= looms[1].answers.size <= song.size
     and song.size - 1 <= looms[2].answers.size <= song.size
     and nobody_sits_twice(caller, looms[0].knotter, looms[1].knotter, looms[2].knotter)
+
+pub Round is store.Row
 
 fn nobody_sits_twice(a: Seat, b: Seat, c: Seat, d: Seat) -> Bool {
   (a is :apprentice or (a != b and a != c and a != d))

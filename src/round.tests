@@ -23,6 +23,16 @@ pub fn played(turns: Str) -> Round {
   round
 }
 
+// For tests of the saved rules, which need rounds that no move could make.
+pub fn numbered(round: Round, number: Int) -> Round { Round { ..round, number } }
+
+pub fn marked_called_off(round: Round) -> Round { Round { ..round, is_called_off: true } }
+
+pub fn redesigned(take round: Round, change: fn(edit Design)) -> Round {
+  change(edit round.design)
+  round
+}
+
 const two_blue = Line { count: 2, dye: :blue }
 
 fn knotters(caller: Seat, member_ids: [Text]) -> List<Seat> {

@@ -2,7 +2,7 @@
 // never do, so nothing else would notice if a rule were weakened or removed. Each names the rule
 // that has to refuse the change, since another might refuse it too.
 
-import ./round { Place, played }
+import ./round { Place, marked_called_off, numbered, played, redesigned }
 import ./workshop { attic }
 
 // Ann is the host of a workshop that these people have joined.
@@ -100,16 +100,15 @@ fn on_round(user_id: Str, was: Round?, now: Round) -> Text {
 
 test "only the host starts a round, one at a time, with the next number and a fair design" {
   rule = "only the host starts the next round, one at a time, with a fair design"
-  (first, second) = (played(""), Round { ..played(""), number: 2 })
+  (first, second) = (played(""), numbered(played(""), 2))
   expect on_round("ann", none, first) == allowed
   expect on_round("ann", played(perfect_turns), second) == allowed
   expect on_round("bo", none, first) == rule
   expect on_round("ann", played("3r:tt-"), second) == rule
   expect on_round("ann", none, second) == rule
-  expect on_round("ann", played(perfect_turns), Round { ..first, number: each(0, 3) }) == rule
+  expect on_round("ann", played(perfect_turns), numbered(first, each(0, 3))) == rule
 
-  var unfair = played("")
-  unfair.design.max_lines = 6
+  unfair = redesigned(played(""), it => it.max_lines = 6)
   expect on_round("ann", none, unfair) == rule
 }
 
@@ -120,8 +119,7 @@ test "a pattern, a line or an answer is never changed" {
   (user_id, changed) = each(("bo", "3r:-tt"), ("cy", "3r:t-t"), ("di", "3r:tt-"), ("di", "3r:tt."))
   expect on_round(user_id, played("3r:ttt"), played(changed)) == past_rule
 
-  var repainted = played("3r:ttt")
-  repainted.design.rows[0].pattern[0] = :blue
+  repainted = redesigned(played("3r:ttt"), it => it.rows[0].pattern[0] = :blue)
   expect on_round("ann", played("3r:ttt"), repainted) == past_rule
 }
 
@@ -149,7 +147,7 @@ test "a seat only passes to an apprentice, by its holder or the host" {
 }
 
 test "only the host calls a round off, and it's never taken up again" {
-  called_off = Round { ..played(""), is_called_off: true }
+  called_off = marked_called_off(played(""))
   expect on_round("ann", played(""), called_off) == allowed
   expect on_round("bo", played(""), called_off) == "only the host calls a round off"
   expect on_round("ann", called_off, played("")) == past_rule
@@ -190,7 +188,7 @@ test "a finished round gets its rug, under its own number" {
 }
 
 test "a round that was called off never becomes a rug" {
-  called_off = Round { ..played(perfect_turns), is_called_off: true }
+  called_off = marked_called_off(played(perfect_turns))
   expect verdict("ann", playing(called_off), it => put_rug(edit it, called_off))
     == "a rug has its round's number, and wasn't called off"
 }
