@@ -8,6 +8,7 @@ import ../share/rug_sizes { RugSize }
 import ./access { Stage }
 import ./apprentices
 import ./design
+import ./pace
 import ./round { Place, Round, Seat }
 import ./state { Rug, State }
 

@@ -1,5 +1,4 @@
-import server/scenarios { TestClient }
-import ./account { guest }
+import server/scenarios
 import ./game { own_loom, play_line, playing, three_red, turn, watched }
 import ./main { play }
 import ./workshops { Friends }
@@ -74,22 +73,5 @@ test "the gallery's second page starts where the first ends, and the last out ta
 
     for member in friends.clients { member.send(Server.workshops.leave(friends.id)) }
     expect ann.send(Server.rugs.gallery(friends.id, none)) fails e and e.kind is :not_found
-  })
-}
-
-// Two calls make a rug, since apprentices finish a round that has no people. Returns false if the
-// round is refused.
-fn rush_a_rug(host: TestClient, id: Text, round_number: Int) -> Bool {
-  if host.post_call(Server.game.start(id, :apprentice, :doormat)).status() != 200 { return false }
-  host.send(Server.game.hand_over(id, round_number, :loom(0)))
-  true
-}
-
-test "a guest can't fill the server with rugs" {
-  play(() => {
-    mal = guest("mal")
-    id = mal.send(Server.workshops.open("Mill"))
-    for round_number in 1..=100 { _ = rush_a_rug(mal, id, round_number) }
-    expect mal.send(Server.rugs.gallery(id, none)).total < 100
   })
 }

@@ -1,0 +1,55 @@
+// Every client in a scene has the same address, as friends behind one router do.
+import server/scenarios { TestClient, wait }
+import ./account { guest }
+import ./game
+import ./main { play }
+import ./rugs
+import ./workshops
+
+with scenarios
+
+// Someone who plays alone in a workshop of their own.
+type Loner { client: TestClient, id: Text, rug_count: Int = 0 }
+
+fn Loner.new(client: TestClient) -> Loner {
+  Loner { client, id: client.send(Server.workshops.open("Mill")) }
+}
+
+// Two calls make a rug, since apprentices finish a round that has no people.
+fn Loner.rush_a_rug(edit self) {
+  @client.send(Server.game.start(@id, :apprentice, :doormat))
+  @rug_count += 1
+  @client.send(Server.game.hand_over(@id, @rug_count, :loom(0)))
+}
+
+test "a guest can't fill the server with rugs" {
+  play(() => {
+    var mal = Loner(guest("mal"))
+    for _ in 0..100 {
+      mal.rush_a_rug() catch _ {}
+    }
+
+    expect mal.client.send(Server.rugs.gallery(mal.id, none)).total < 100
+  })
+}
+
+test "however many guests and workshops a script uses, rugs come at a bounded pace" {
+  set_time_limit(5m)
+  (guest_count, workshops_each, pause) = each((1, 20, 0s), (20, 1, 0s), (4, 5, 1m))
+  play(() => {
+    clients = List.filled_by(guest_count, i => guest("mal{i}"))
+    var loners = List.filled_by(guest_count * workshops_each, i => Loner(clients[i % guest_count]))
+    began = Clock.now()
+    for _ in 0..20 {
+      for edit loner in loners {
+        loner.rush_a_rug() catch _ {}
+      }
+
+      wait(pause)
+    }
+
+    seconds = (Clock.now() - began).ms().ceil_div(1000)
+    made = loners.sum(it => it.client.send(Server.rugs.gallery(it.id, none)).total)
+    expect made <= 300 + seconds and made <= guest_count * (60 + seconds / 30)
+  })
+}
