@@ -51,3 +51,4 @@ The brief leaves these open. Each says what the app does until the owner decides
 - If the host leaves, whoever has been there longest becomes the host. When the last person leaves, the workshop and its rugs are deleted.
 - Anyone can play as a guest, with just a name. Only that browser remembers a guest, who can't sign back in or be turned into an account. A guest who signs out leaves their workshops, so the page asks them first, and won't sign in over them.
 - A person can be in 20 workshops at once.
+- A host can try to start 60 rounds at once, and then one every 30 seconds. Everyone at one network address shares 300 at once, and then one a second. Past that, they're told to try again in a minute.

@@ -4,7 +4,7 @@ import server/scenarios
 import server/two_worlds
 import ./account { joined }
 import ./game { play_line, playing, three_red, turn }
-import ./main { play }
+import ./main { play_unpaced }
 import ./rugs
 import ./workshops { Friends }
 import ../share/knots { Line }
@@ -15,7 +15,7 @@ const by_invitation = "/_calls/workshops/read_invitation /_calls/workshops/join"
 // export by itself.
 test "each route keeps workshops apart" with scenarios {
   set_time_limit(5m)
-  access_test.run(play, set_up_workshop, [
+  access_test.run(play_unpaced, set_up_workshop, [
     :shared("/_calls/account/join"),
     :shared("/_calls/account/enter_as_guest"),
     :shared("/_calls/reset/*"),
@@ -31,7 +31,7 @@ test "each route keeps workshops apart" with scenarios {
 test "no call crashes the server, or gets past its own refusals" (seed: request_search.Seed)
     with scenarios {
   set_time_limit(10m)
-  request_search.run(play, seed, set_up_workshop)
+  request_search.run(play_unpaced, seed, set_up_workshop)
 }
 
 // This is called for each of two hosts, on one server.
@@ -73,7 +73,7 @@ const ends_the_wait: [Str] = ["POST /_calls/game/hand_over"]
 
 test "nobody can tell how a knotter has answered while the line is waiting" with scenarios {
   set_time_limit(5m)
-  two_worlds.run(play, worlds => {
+  two_worlds.run(play_unpaced, worlds => {
     friends = playing()
     [ann, bo, cy, di] = friends.clients else never
     play_line(friends, three_red, [])
@@ -90,7 +90,7 @@ test "nobody can tell how a knotter has answered while the line is waiting" with
 
 test "a knotter can't tell what's on another loom, even once it's full" with scenarios {
   set_time_limit(5m)
-  two_worlds.run(play, worlds => {
+  two_worlds.run(play_unpaced, worlds => {
     friends = playing()
     [ann, bo, cy, di] = friends.clients else never
     four_red = Line { count: 4, dye: :red }

@@ -1,7 +1,7 @@
 // Starting a round and playing it.
 import calls
 import random
-import server/backend { Tx, User }
+import server/backend { After, Request, Tx, User }
 import server/private_rows { Private }
 import ../share/knots { Answer, Line }
 import ../share/rug_sizes { RugSize }
@@ -14,7 +14,25 @@ import ./state { Rug, State }
 
 export query stage(user: User, db: State, id: Text) -> Stage { access.stage(db, user.id, id) }
 
-export mutation start(edit db: State, edit tx: Tx, id: Text, caller: Seat, size: RugSize) {
+export mutation start(
+  user: User,
+  request: Request,
+  id: Text,
+  caller: Seat,
+  size: RugSize,
+) -> After<NewRound, ()> {
+  After(NewRound { id, caller, size, counted: pace.count_round(user, request) })
+}
+
+// A transaction can't count against a rate, so `start` does that first, and then asks for this.
+pub data NewRound { id: Text, caller: Seat, size: RugSize, counted: pace.Counted }
+
+pub NewRound is backend.Change {
+  fn save(self, _user: User, edit db: State, edit tx: Tx) { begin_round(edit db, edit tx, self) }
+}
+
+pub fn begin_round(edit db: State, edit tx: Tx, asked: NewRound) {
+  NewRound { id, caller, size, .. } = asked
   workshop = access.as_host(db, tx.user_id, id)
   previous = access.round_to_change(db, edit tx, id)
   if previous is some(round) and round.is_under_way() {

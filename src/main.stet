@@ -1,5 +1,5 @@
 // Starts the server, which embeds the built page. Its settings are HOST, PORT, HOSTS, DATA,
-// STET_BEHIND_PROXY and those in mail_settings.stet.
+// STET_BEHIND_PROXY, PACE and those in mail_settings.stet.
 
 import cores
 import settings
@@ -15,6 +15,7 @@ import server/saved_state
 import ./access
 import ./apprentices
 import ./game
+import ./pace
 import ./round
 import ./routes
 import ./state { database }
@@ -41,7 +42,7 @@ claim never uses private_rows.read_as except [
 claim never uses access.stage except [game.stage, workshops.mine]
 
 claim never uses access.round_to_change except [
-  game.start,
+  game.begin_round,
   game.sing,
   game.answer,
   game.hand_over,
@@ -55,6 +56,9 @@ claim never uses access.round_to_change except [
 claim never uses round.Round.sing except [game.sing, apprentices.play]
 claim never uses round.Round.answer except [game.answer, apprentices.play]
 
+// This takes a `pace.Counted`, so nobody can make rounds, and then rugs, without limit.
+claim never uses round.Round.new except [game.begin_round]
+
 // Any code can read a workshop's invitation, but `join` is proved to need it from its caller.
 claim never uses workshop.Workshop.admit except [workshops.join]
 
@@ -63,6 +67,7 @@ fn main() {
   host = settings.host("HOST") else "127.0.0.1"
   port = settings.port("PORT") else 8080
   routes.config().validate(host)  // so that a bad setting stops it before it upgrades the data
+  _ = pace.multiplier_setting()
   var page = built_page.load()
   with saved_state.Store = database.open(state.store_options) {
     // After a deploy, a returning visitor then downloads only what has changed in the scripts.

@@ -2,13 +2,20 @@
 import server/scenarios
 import ./account { joined }  // so that stet eval has it
 
+// A search that's told to slow down would no longer be testing how rounds start.
+pub const unpaced = "PACE=1000"
+
 // Starts the server and runs a scene.
-pub fn play(scene: fn()) {
+pub fn play(scene: fn()) { play_with([], scene) }
+
+pub fn play_unpaced(scene: fn()) { play_with([unpaced], scene) }
+
+fn play_with(more_settings: [Str], scene: fn()) {
   settings: [Str] = [
     "SMTP={scenarios.mail_relay_address("smtp")}",
     "MAIL_FROM=app@example.com",
     "SITE_URL=https://app.example",
   ]
 
-  scenarios.run(main, settings: settings, scene)
+  scenarios.run(main, settings: settings + more_settings, scene)
 }

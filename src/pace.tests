@@ -1,4 +1,5 @@
 // Every client in a scene has the same address, as friends behind one router do.
+import test_tabs
 import server/scenarios { TestClient, wait }
 import ./account { guest }
 import ./game
@@ -51,5 +52,34 @@ test "however many guests and workshops a script uses, rugs come at a bounded pa
     seconds = (Clock.now() - began).ms().ceil_div(1000)
     made = loners.sum(it => it.client.send(Server.rugs.gallery(it.id, none)).total)
     expect made <= 300 + seconds and made <= guest_count * (60 + seconds / 30)
+  })
+}
+
+test "a class of thirty on one network can each play a round a minute" {
+  set_time_limit(5m)
+  play(() => {
+    var pupils = List.filled_by(30, i => Loner(guest("pupil{i}")))
+    for _ in 0..15 {
+      for edit pupil in pupils { pupil.rush_a_rug() }
+      wait(1m)
+    }
+
+    expect pupils.all(it => it.client.send(Server.rugs.gallery(it.id, none)).total == 15)
+  })
+}
+
+test "a host who hurries is told to wait, holds up nobody else, and can then go on" with test_tabs {
+  play(() => {
+    var ann = Loner(guest("ann")), bo = Loner(guest("bo"))
+    for _ in 0..60 { ann.rush_a_rug() }
+    for _ in 0..300 { expect ann.rush_a_rug() fails e and e.kind is :invalid }
+    bo.rush_a_rug()
+
+    tab = ann.client.open_tab("/workshops/{ann.id}")
+    tab.click("Start the round")
+    expect tab.is_visible("That's a lot of rounds at once. Try again in a minute.")
+    wait(1m)
+    tab.click("Start the round")
+    expect tab.is_visible("Round 61 · Doormat")
   })
 }

@@ -6,7 +6,7 @@ import server/private_rows { Private }
 import ../share/knots { Answer, Line }
 import ../share/rug_sizes { RugSize }
 import ./access
-import ./game { Turn }
+import ./game { NewRound, Turn }
 import ./round { Place, Round, Seat }
 import ./secrecy { boards_are_alike, look_alike, sound_alike }
 import ./state { State }
@@ -119,23 +119,19 @@ spec fn Servers.have_same_people(self) -> Bool {
   }
 }
 
-pub fn start_keeps_secrets(
-  edit servers: Servers,
-  edit tx: Tx,
-  id: Text,
-  caller: Seat,
-  size: RugSize,
-) -> ProofOnly<Bool> fails nothing {
+// This is the transaction of `game.start`, which reads no rows before it.
+pub fn start_keeps_secrets(edit servers: Servers, edit tx: Tx, asked: NewRound) -> ProofOnly<Bool>
+    fails nothing {
   proved require servers.sound_alike()
   claim result
   claim servers.have_same_people()
 
   proof {
-    unfold game.start
+    unfold game.begin_round
     unfold Round.new
   }
 
-  servers.change_alike(edit tx, (db, its_tx) => game.start(edit db, edit its_tx, id, caller, size))
+  servers.change_alike(edit tx, (db, its_tx) => game.begin_round(edit db, edit its_tx, asked))
 }
 
 pub fn sing_keeps_secrets(

@@ -10,6 +10,7 @@ import ../share/knots { lines, row }
 import ./account { guest }
 import ./design { Design, Row, hints, sample_design }
 import ./game { three_red, turn }
+import ./main { unpaced }
 import ./routes
 import ./state { database }
 import ./workshops { Friends }
@@ -74,7 +75,7 @@ fn main() {
   }
 }
 
-fn play_rigged(scene: fn()) { scenarios.run(main, scene) }
+fn play_rigged(scene: fn()) { scenarios.run(main, settings: [unpaced], scene) }
 
 // Ann, Bo and Cy are in the workshop, so an apprentice will have the third loom. Di isn't in it
 // yet.
