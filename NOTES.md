@@ -8,7 +8,8 @@ The brief leaves these open. Each says what the app does until the owner decides
 - **Does a knotter with a full row still answer?** Yes, or the others could tell that it's full.
 - **What if someone stops answering?** There's no timer. The host can hand their seat to an apprentice, or call the round off.
 - **What if it's the host who is gone?** Nobody can take their place unless they leave. The others have to open a new workshop.
-- **What if a guest is gone without signing out?** They stay in their workshops until a host removes them. That's so if they clear their cookies, if their session expires, or if they call the server to sign in to an account, which the page doesn't offer a guest.
+- **What if a guest is gone without signing out?** They stay in their workshops until a host removes them, and if they were the host, nobody can. That's so if they clear their cookies, if their session expires after 400 idle days, or if they go round the page to sign in to an account. The server could sweep out guests with no session, but it can't tell cleared cookies from a quiet friend. Letting the others replace a silent host would cover them all.
+- **How much may strangers store?** There's no total limit, and no rug or guest is removed for its age. A script at one address can add about 10 MB an hour, mostly as guests' workshops, and once memory is full nobody can play. Stopping that takes a cap on guests and rugs, or deleting idle workshops.
 
 ## Rules that must always hold
 

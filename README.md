@@ -21,7 +21,7 @@ Each proof is about the calls that return, so none rules out a panic or says how
 - Nobody is put in a workshop by someone else, or has their name set by someone else. Members stay in the order that they joined, and the first is the host.
 - Only the host removes someone else, or changes the invitation. Removing someone else always changes it.
 
-**Joining takes the invitation.** A saved rule can't see a request, so this is kept another way. The compiler checks that only `join` can add someone to a workshop, and `join` is proved to change only a workshop whose invitation it was given. A new mutation that read a saved invitation and passed it to `join` wouldn't be caught. That a good invitation gets you in is only tested.
+**Joining takes the invitation.** A saved rule can't see a request, so this is kept another way. The compiler checks that only `join` can add someone to a workshop, and `join` is proved to change only a workshop whose invitation it was given. No proof stops a new mutation from passing a saved invitation to `join`, though src/access.tests fails for one that lets a stranger in by a workshop's id. It's only tested that a good invitation gets you in, that the host can change it, and that it's too long to guess.
 
 **Proved of the game:**
 - Tying adds exactly the called knots, up to the row's end, and sitting out adds none.
@@ -29,21 +29,23 @@ Each proof is about the calls that return, so none rules out a panic or says how
 - A round is finished just when all three looms have answered, and either that was the last line or all three rows are full.
 - A line is accepted just when it's the next one, in the rug's colors, in a round that's under way, and all three looms have answered. An answer is accepted just when it's that loom's first to the latest line of such a round. The server saves each as it was made.
 - In a fair deal, the rows differ and are the same length, and each knotter's hints are true and cover less than half of their row. A perfect rug can be made with lines that the caller may sing, but only if two looms tie the same line (src/fairness.stet).
-- `apprentices.play` chooses each move from only what that seat could see at the time, and leaves nobody waiting for an apprentice (src/apprentice_sight.stet). The compiler checks that nothing else calls `Round.sing` or `Round.answer`, apart from the two mutations. A new mutation that wrote an apprentice's move straight into a round's fields wouldn't be caught.
+- `apprentices.play` chooses each move from only what that seat could see at the time, and leaves nobody waiting for an apprentice (src/apprentice_sight.stet). The compiler checks that only src/round.stet writes a round's fields, and that nothing else calls `Round.sing` or `Round.answer`, apart from the two mutations. No proof stops code in those places from also moving for an apprentice.
 
 **Proved of what people are sent:**
 - Nothing that a knotter or a listener is sent about a round that isn't finished depends on a pattern, on another loom's hints, or on whether another loom tied or sat out. Nothing that the caller is sent depends on a hint, or on who has tied a line that's still waiting. Once a round is called off, nobody is sent anything that depends on its deal or on who tied (src/reply_secrecy.stet).
-- That covers the replies and refusals of the two queries and seven mutations that can look inside a round, and the compiler checks that no other export can. It's about one call at a time. Players still learn what the game means them to, from the song, from an apprentice's moves, and from a round's finishing early.
+- That covers the replies and refusals of the two queries and seven mutations that can look inside a round, and the compiler checks that no other export can, except by calling one of them. It's about one call at a time. Players still learn what the game means them to, from the song, from an apprentice's moves, and from a round's finishing early.
 - Every member is sent the true song, seats and who has answered. The caller is sent the true patterns and looms, a knotter their own true hints and loom, and a member the true patterns, hints and answers of a rug that they ask for (src/truth.stet).
 - A stranger who asks for a workshop's people, round or rugs gets the same refusal whether or not it exists.
 
+**Proved of the page,** for every screen (site/src/app.stet): it signs in only after the server has said that this browser isn't a guest's, and signs out only after that or a yes in a dialog. That trusts Stet's experimental model of a page. That the server is asked and answers rightly, and what the dialog says, are only tested.
+
 **Checked as it runs:** dealing tries again until it has a fair deal, so it's only tested that it ever finds one. Every save checks that nobody has two seats, that a workshop holds four at most, and that only a finished round becomes a rug. The rules in src/state.stet are checked on every save too.
 
-**Only tested:** that a stranger's mutations are refused, what an invitation shows, that a guest who signs out leaves their workshops, the limit of 20 workshops, that starting, handing over, calling off and leaving do what was asked, the shape of a dealt pattern, accounts, how well apprentices play, races, lost replies, crashes, and everything on the page. No test listens to the sound, and nothing stops friends from telling each other what they see.
+**Only tested:** that a stranger's mutations are refused, what an invitation shows, that a guest who signs out leaves their workshops, the limit of 20 workshops, the limits on starting rounds (though the compiler checks that none starts without passing through src/pace.stet), that starting, handing over, calling off and leaving do what was asked, the shape of a dealt pattern, accounts, how well apprentices play, races, lost replies, crashes, and everything else on the page. No test listens to the sound, and nothing stops friends from telling each other what they see.
 
 ## Reading the code
 - share/knots.stet has tying and scoring. In src/, design.stet deals a round, round.stet plays it, and sight.stet says what each seat may know.
-- src/state.stet has the saved data, rules.stet how it may change, and access.stet who may see and do what. workshops.stet, game.stet and rugs.stet export what the page calls.
+- src/state.stet has the saved data, rules.stet how it may change, access.stet who may see and do what, and pace.stet how fast rounds may start. workshops.stet, game.stet and rugs.stet export what the page calls.
 - src/fairness.stet, secrecy.stet, reply_secrecy.stet, truth.stet and apprentice_sight.stet are only for proofs, and main.stet says which code may look inside a round.
 - site/src/app.stet is where the page starts. It uses Stet's look, dialog, menus, toasts, icons, avatar, relative_time and data_table. It leaves out shortcuts, since a turn is a tap or three, and a stray key would give an answer that can't be taken back.
 
@@ -56,4 +58,4 @@ For a hosting service, run `stet release --verify --target x86_64-linux-gnu` and
 - DATA is the folder that it saves in, which has to be on a disk that lasts. After the first start, set DATA_THERE=1, so that it won't start empty if that disk is missing. Back it up with `out/backup --from FOLDER --to NEW_FOLDER`, and never with cp.
 - SMTP is the mail relay's HOST:PORT, and SMTP_LOGIN is user:password@HOST if it needs a login. MAIL_FROM is the sender's address, and SITE_URL is where a mail's links lead. Without them nobody can create an account, but guests can still play.
 - PACE multiplies the limits on starting rounds that NOTES.md gives, by up to 1000. Raise it if over about 50 people play alone behind one address.
-- Anyone who can reach the server can become a guest, and nothing removes old ones. To cap them, set `max_guests` in src/state.stet.
+- Anyone who can reach the server can become a guest, and nothing removes old ones. To cap them, set `max_guests` in src/state.stet, but it counts every guest there has ever been. Rugs and workshops are kept in memory, and NOTES.md says how fast a script can add them.

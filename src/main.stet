@@ -37,8 +37,7 @@ claim never uses private_rows.read_as except [
   state.State.invariants,
 ]
 
-// reply_secrecy.stet has a proof for each of these exports, so add one there before listing
-// another.
+// reply_secrecy.stet has a proof for each of these, so add one there before listing another.
 claim never uses access.stage except [game.stage, workshops.mine]
 
 claim never uses access.round_to_change except [
