@@ -4,10 +4,12 @@ import server/scenarios
 import server/two_worlds
 import ./account { joined }
 import ./game { play_line, playing, three_red, turn }
-import ./main { play_unpaced }
+import ./main { play_with, unpaced }
 import ./rugs
 import ./workshops { Friends }
 import ../share/knots { Line }
+
+fn play_unpaced(scene: fn()) { play_with([unpaced], scene) }
 
 const by_invitation = "/_calls/workshops/read_invitation /_calls/workshops/join"
 

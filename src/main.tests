@@ -8,9 +8,7 @@ pub const unpaced = "PACE=1000"
 // Starts the server and runs a scene.
 pub fn play(scene: fn()) { play_with([], scene) }
 
-pub fn play_unpaced(scene: fn()) { play_with([unpaced], scene) }
-
-fn play_with(more_settings: [Str], scene: fn()) {
+pub fn play_with(more_settings: [Str], scene: fn()) {
   settings: [Str] = [
     "SMTP={scenarios.mail_relay_address("smtp")}",
     "MAIL_FROM=app@example.com",
