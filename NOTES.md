@@ -1,15 +1,7 @@
 # Notes
 
 ## Open questions
-The brief leaves these open. Each says what the app does until the owner decides otherwise.
-
-- **What if there aren't exactly four friends?** A workshop holds four at most. Apprentices, whom the server plays, take the seats that are left, and the host may pick one as the caller.
-- **When does the caller see an answer?** Once all three looms have answered that line. Until then, everyone sees only who has answered.
-- **Does a knotter with a full row still answer?** Yes, or the others could tell that it's full.
-- **What if someone stops answering?** There's no timer. The host can hand their seat to an apprentice, or call the round off.
-- **What if it's the host who is gone?** Nobody can take their place unless they leave. The others have to open a new workshop.
-- **What if a guest is gone without signing out?** They stay in their workshops until a host removes them, and if they were the host, nobody can. That's so if they clear their cookies, if their session expires after 400 idle days, or if they go round the page to sign in to an account. The server could sweep out guests with no session, but it can't tell cleared cookies from a quiet friend. Letting the others replace a silent host would cover them all.
-- **How much may strangers store?** There's no total limit, and no rug or guest is removed for its age. A script at one address can add about 10 MB an hour, mostly as guests' workshops, and once memory is full nobody can play. Stopping that takes a cap on guests and rugs, or deleting idle workshops.
+There are none. The owner has settled those that the brief left, and the answers are among the rules below.
 
 ## Rules that must always hold
 
@@ -18,11 +10,12 @@ The brief leaves these open. Each says what the app does until the owner decides
 - Every member hears every line of the song, and sees who has answered it.
 - The caller sees all three patterns, and each loom as it stood after the last line that everyone answered. The caller never sees a knotter's hints while the round lasts.
 - A knotter sees only their own loom and their own hints. They don't see their pattern, another loom, or anyone else's answer.
-- A member with no seat sees no pattern, loom or hint. Being the host shows you nothing more.
+- A member with no seat sees no pattern, loom or hint. Being the host, or asking to be, shows you nothing more.
 - When a round is finished, the members see all of it. A round that's called off is never shown.
 
 ### Who may do what
 - Anyone who is signed in can open a workshop, and is then its host.
+- A workshop always has exactly one host, who loses that place only by leaving, by agreeing, or by letting a request to host stand for two minutes.
 - Nobody is put in a workshop by someone else. You join with its invitation, while there's room.
 - Only the host starts a round, picks its caller, calls it off, removes someone else, or changes the invitation.
 - A seat only ever passes to an apprentice, and only the host or the person in it can pass it.
@@ -37,9 +30,26 @@ The brief leaves these open. Each says what the app does until the owner decides
 - A pattern, a line or an answer is never changed or taken back.
 - Tying adds exactly the called knots, up to the row's end. Sitting out adds none.
 - The score is the number of positions whose knot matches the pattern. An empty position scores nothing.
-- Every finished round is kept as a rug, under its own number, and a rug never changes.
+- Every finished round is kept as a rug, under its own number, and a rug never changes, its names included.
 
 ## Other rules
+
+### Settled by the owner
+- A workshop holds four at most. Apprentices, whom the server plays, take the seats that are left, and the host may pick one as the caller.
+- The caller sees an answer once all three looms have answered that line. Until then, everyone sees only who has answered.
+- A knotter with a full row still answers, or the others could tell that it's full.
+- There's no timer on a move. If someone stops answering, the host can hand their seat to an apprentice, or call the round off.
+- A guest who is gone without signing out stays in their workshops until a host removes them. That's so if they clear their cookies, if their session expires after 400 idle days, or if they go round the page to sign in to an account.
+- There's no total limit on storage, and nothing is deleted for its age.
+
+### Asking to host
+- Any other member can ask to host. Every member's screen shows who is asking and the time left, during a round too. A member has one request at most, and asking again doesn't restart it.
+- The host can answer "I'm here", which ends every request, or let an asker host at once.
+- Once a request is two minutes old and still stands, its asker can take over, by a press of their own.
+- A request also ends when its asker withdraws it or stops being a member, or when the host changes for any reason. It survives a restart.
+- The old host stays a member, and keeps any seat. The round, the rugs, the invitation and the order of joining are unchanged.
+
+### Rounds and workshops
 - A line is one to four knots of one of the rug's colors.
 - A pattern is made of stretches of two to four knots, and neighboring stretches differ in color. No stretch has more than one hint.
 - A round finishes when its last line has been answered, or sooner if all three rows are full.

@@ -58,4 +58,4 @@ For a hosting service, run `stet release --verify --target x86_64-linux-gnu` and
 - DATA is the folder that it saves in, which has to be on a disk that lasts. After the first start, set DATA_THERE=1, so that it won't start empty if that disk is missing. Back it up with `out/backup --from FOLDER --to NEW_FOLDER`, and never with cp.
 - SMTP is the mail relay's HOST:PORT, and SMTP_LOGIN is user:password@HOST if it needs a login. MAIL_FROM is the sender's address, and SITE_URL is where a mail's links lead. Without them nobody can create an account, but guests can still play.
 - PACE multiplies the limits on starting rounds that NOTES.md gives, by up to 1000. Raise it if over about 50 people play alone behind one address.
-- Anyone who can reach the server can become a guest, and nothing removes old ones. To cap them, set `max_guests` in src/state.stet, but it counts every guest there has ever been. Rugs and workshops are kept in memory, and NOTES.md says how fast a script can add them.
+- Anyone who can reach the server can become a guest, and nothing removes old ones. To cap them, set `max_guests` in src/state.stet, but it counts every guest there has ever been. Rugs and workshops are kept in memory, with no total limit. A script at one address can add about 10 MB an hour, mostly as guests' workshops, and once memory is full nobody can play.
