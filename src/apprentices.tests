@@ -1,7 +1,7 @@
 import random
 import ../share/knots { lines, row }
 import ../share/rug_sizes { RugSize }
-import ./design { deal, hints, sample_design }
+import ./design { Row, deal, hints, sample_design }
 
 // The knotter has sat out every line of the song but the last, which is the one to answer.
 fn answer_of(known: Str, knots: Str, song: Str) -> Answer {
@@ -46,6 +46,16 @@ test "apprentices play until a person has to move, and never move for one" {
   play(edit called)
   expect called.song.size == 1
     and called.looms.map(it => it.answers[0]) == [:tie, :sit_out, :sit_out]
+}
+
+test "an apprentice who is handed a waiting line answers by the hints, and not by the pattern" {
+  var design = sample_design()
+  design.rows[0] = Row { pattern: row("rrbbb"), hints: hints("..b..") }
+  var round = Round(1, design, :person("ann"), ["ann", "bo"])
+  round.sing(1, Line { count: 3, dye: :red })
+  round.hand_to_apprentice(:loom(0))
+  play(edit round)
+  expect round.looms[0].answers == [:sit_out]
 }
 
 fn played_by_apprentices(size: RugSize, seed: Int) -> Round {
