@@ -11,6 +11,7 @@ There are none. The owner has settled those that the brief left, and the answers
 - The caller sees all three patterns, and each loom as it stood after the last line that everyone answered. The caller never sees a knotter's hints while the round lasts.
 - A knotter sees only their own loom and their own hints. They don't see their pattern, another loom, or anyone else's answer.
 - A member with no seat sees no pattern, loom or hint. Being the host, or asking to be, shows you nothing more.
+- An apprentice knows only what a person in that seat would, however the seat came to them.
 - When a round is finished, the members see all of it. A round that's called off is never shown.
 
 ### Who may do what
@@ -55,7 +56,6 @@ There are none. The owner has settled those that the brief left, and the answers
 - A round finishes when its last line has been answered, or sooner if all three rows are full.
 - A line or an answer from a screen that's out of date is refused, and never counts for a later line.
 - Rounds are numbered as they're started, so one that's called off leaves a gap among the rugs.
-- An apprentice knows only what a person in that seat would.
 - Someone who joins during a round listens until the next one.
 - The seat of someone who leaves or is removed goes to an apprentice.
 - Removing someone changes the invitation, so that they can't come back with the old one. Leaving doesn't, but the host can change it whenever there's room for someone to use it.

@@ -29,7 +29,7 @@ Each proof is about the calls that return, so none rules out a panic or says how
 - A round is finished just when all three looms have answered, and either that was the last line or all three rows are full.
 - A line is accepted just when it's the next one, in the rug's colors, in a round that's under way, and all three looms have answered. An answer is accepted just when it's that loom's first to the latest line of such a round. The server saves each as it was made.
 - In a fair deal, the rows differ and are the same length, and each knotter's hints are true and cover less than half of their row. A perfect rug can be made with lines that the caller may sing, but only if two looms tie the same line (src/fairness.stet).
-- `apprentices.play` chooses each move from only what that seat could see at the time, and leaves nobody waiting for an apprentice (src/apprentice_sight.stet). The compiler checks that only src/round.stet writes a round's fields, and that nothing else calls `Round.sing` or `Round.answer`, apart from the two mutations. No proof stops code in those places from also moving for an apprentice.
+- Every line or answer that's saved for an apprentice follows from only what that seat could see at the time, whatever code made it and however the seat passed (src/apprentice_sight.stet). That's required by `game.put_round`, and the compiler checks that nothing else makes a round's row. `apprentices.play` leaves nobody waiting for an apprentice.
 
 **Proved of what people are sent:**
 - Nothing that a knotter or a listener is sent about a round that isn't finished depends on a pattern, on another loom's hints, or on whether another loom tied or sat out. Nothing that the caller is sent depends on a hint, or on who has tied a line that's still waiting. Once a round is called off, nobody is sent anything that depends on its deal or on who tied (src/reply_secrecy.stet).

@@ -45,6 +45,28 @@ pub spec fn moved_by_sight(was: Round, now: Round) -> Bool {
     and every loom in 0..loom_count { answered_by_sight(now, loom, was.looms[loom].answers.size) }
 }
 
+// The same of a round that's being saved in the place of `was`, which may be an earlier round.
+pub spec fn saved_by_sight(was: Round?, round: Round) -> Bool {
+  opaque
+
+  if was is some(earlier) and earlier.number == round.number {
+    return moved_by_sight(earlier, round)
+  }
+
+  sang_by_sight(round, 0) and every loom in 0..loom_count { answered_by_sight(round, loom, 0) }
+}
+
+// Whether no line or answer has been added since `was` for a seat that's now an apprentice's.
+pub spec fn only_people_moved(was: Round?, now: Round) -> Bool {
+  earlier = if was?.number == now.number { was } else { none }
+  (now.caller is not :apprentice or now.song.size == (earlier?.song.size else 0))
+    and every loom in 0..loom_count {
+      now.looms[loom].knotter is not :apprentice
+        or now.looms[loom].answers.size
+          == if earlier is some(it) { it.looms[loom].answers.size } else { 0 }
+    }
+}
+
 spec fn sang_by_sight(round: Round, first_line: Size) -> Bool {
   (rows, looms) = (round.design.rows, round.looms)
   round.caller is not :apprentice or every line in first_line..round.song.size {

@@ -6,6 +6,7 @@ import server/private_rows { Private }
 import ../share/knots { Answer, Line }
 import ../share/rug_sizes { RugSize }
 import ./access { Stage }
+import ./apprentice_sight { only_people_moved, saved_by_sight }
 import ./apprentices
 import ./design
 import ./pace
@@ -71,7 +72,7 @@ export mutation call_off(edit db: State, edit tx: Tx, id: Text, round_number: In
   _ = access.as_host(db, tx.user_id, id)
   var round = numbered_round(db, edit tx, id, round_number)
   round.call_off()
-  db.rounds.put(id, Private(id, round))
+  put_round(edit db, id, round)
 }
 
 // For a member who is about to leave, so that the others aren't left waiting for them.
@@ -93,10 +94,25 @@ fn numbered_round(db: State, edit tx: Tx, id: Str, number: Int) -> Round {
 
 // Every move ends here, so the apprentices never keep anyone waiting.
 fn save(edit db: State, tx: Tx, id: Str, take round: Round) {
+  proved require only_people_moved(saved_round(db, id), round)
+
   apprentices.play(edit round)
   if round.is_finished() {
     db.rugs.insert((id, round.number), Rug { round, finished_at: tx.now })
   }
 
+  put_round(edit db, id, round)
+}
+
+// main.stet lets nothing else save a round. So whatever code makes a move for an apprentice, it has
+// to prove that the move follows from what that seat could see.
+pub fn put_round(edit db: State, id: Str, take round: Round) {
+  proved require saved_by_sight(saved_round(db, id), round)
+
   db.rounds.put(id, Private(id, round))
+}
+
+spec fn saved_round(db: State, id: Str) -> Round? {
+  stored = try db.rounds.row(id)
+  stored.read(private_rows.read_as(id))
 }

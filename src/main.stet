@@ -55,6 +55,9 @@ claim never uses access.round_to_change except [
 claim never uses round.Round.sing except [game.sing, apprentices.play]
 claim never uses round.Round.answer except [game.answer, apprentices.play]
 
+// However a move is made, it's saved by this, which takes only apprentices' moves that are fair.
+claim never uses private_rows.Private.new except [game.put_round]
+
 // This takes a `pace.Counted`, so nobody can make rounds, and then rugs, without limit.
 claim never uses round.Round.new except [game.begin_round]
 

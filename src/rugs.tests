@@ -10,9 +10,9 @@ pub fn tie_all_red(friends: Friends) {
   for _ in 0..4 { play_line(friends, three_red, [:tie, :tie, :tie]) }
 }
 
-pub fn start_again(friends: Friends) {
+pub fn start_again(friends: Friends, caller: Str = "ann") {
   friends.clients[0].send(
-    Server.game.start(friends.id, :person(friends.member_id("ann")), :doormat)
+    Server.game.start(friends.id, :person(friends.member_id(caller)), :doormat)
   )
 }
 

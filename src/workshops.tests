@@ -10,8 +10,9 @@ with scenarios
 pub data Friends { id: Text, code: Text, clients: List<TestClient> }
 
 // The first of these people opens a workshop, and the others join it.
-pub fn gathered(names: [Str]) -> Friends {
-  clients = names.map(name => joined(name))
+pub fn gathered(names: [Str]) -> Friends { gather(names.map(name => joined(name))) }
+
+pub fn gather(clients: List<TestClient>) -> Friends {
   id = clients[0].send(Server.workshops.open("The Attic"))
   code = clients[0].send(Server.workshops.details(id)).code
   for client in clients[1..] { _ = client.send(Server.workshops.join(code)) }

@@ -1,0 +1,73 @@
+// Seats that pass to an apprentice, in each of the ways that one can.
+import server/scenarios
+import ../share/knots { Answer, Count, Dye, Line }
+import ./account { guest }
+import ./apprentices
+import ./game { board_of, play_line }
+import ./main { play }
+import ./rugs { Story, start_again }
+import ./workshops { Friends, gather }
+
+with scenarios
+
+// Ann calls, and Bo and Cy have the first two looms.
+type Sitter = Int where 0 <= it < 3
+const names: [Str] = ["Ann", "Bo", "Cy"]
+
+fn three_guests_playing() -> Friends {
+  friends = gather(names.map(name => guest(name)))
+  start_again(friends, caller: "Ann")
+  friends
+}
+
+type Way = hands_over | is_handed_over | leaves | is_removed | signs_out
+
+fn pass_seat(friends: Friends, sitter: Sitter, way: Way) {
+  (host, holder) = (friends.clients[0], friends.clients[sitter])
+  handing_over =
+    Server.game.hand_over(friends.id, 1, if sitter == 0 { :caller } else { :loom(sitter - 1) })
+  match way {
+    :hands_over => holder.send(handing_over)
+    :is_handed_over => host.send(handing_over)
+    :leaves => holder.send(Server.workshops.leave(friends.id))
+    :is_removed => host.send(Server.workshops.remove(friends.id, friends.member_id(names[sitter])))
+    :signs_out => { expect holder.post("/_calls/sign_out", "").status() == 204 }
+  }
+}
+
+// The other two hand over as well, so the apprentices finish the rug.
+fn finish_without(friends: Friends, sitter: Sitter) -> Story {
+  for step in 1..=2 { pass_seat(friends, (sitter + step) % 3, :hands_over) }
+  friends.clients[(sitter + 1) % 3].send(Server.rugs.story(friends.id, 1))
+}
+
+type DoormatDye = Int where 0 <= it < 3
+data Verse { count: Count, dye: DoormatDye, answers: [Answer; 2] }
+
+test "however a seat passes, its next move follows from what its holder was being shown" (
+  sitter: Sitter,
+  way: Way,
+  verses: [Verse; 2],
+) {
+  set_time_limit(5m)
+  play(() => {
+    friends = three_guests_playing()
+    for i, verse in verses {
+      is_left_waiting = sitter > 0 and i == verses.size - 1
+      answered = if is_left_waiting { sitter - 1 } else { 2 }
+      line = Line { count: verse.count, dye: Dye.all[verse.dye] }
+      play_line(friends, line, verse.answers[..answered])
+    }
+
+    shown = board_of(friends, sitter)
+    pass_seat(friends, sitter, way)
+    rug = finish_without(friends, sitter)
+    match shown.sight {
+      :caller(looms) => { expect rug.song[2] == apprentices.choose_line(looms) }
+      :knotter(loom) => {
+        expect rug.looms[loom.index].answers[1] == apprentices.choose_answer(loom, shown.song)
+      }
+      :listener => panic("all three have seats")
+    }
+  })
+}
