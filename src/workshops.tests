@@ -28,7 +28,7 @@ pub fn Friends.tabs(self) -> List<BrowserTab> {
   @clients.map(client => client.open_tab("/workshops/{@id}"))
 }
 
-fn member_names(member: TestClient, id: Str) -> List<Text> {
+pub fn member_names(member: TestClient, id: Str) -> List<Text> {
   member.send(Server.workshops.details(id)).members.map(it => copy it.name)
 }
 
