@@ -50,6 +50,12 @@ There are none. The owner has settled those that the brief left, and the answers
 - A request also ends when its asker withdraws it or stops being a member, or when the host changes for any reason. It survives a restart.
 - The old host stays a member, and keeps any seat. The round, the rugs, the invitation and the order of joining are unchanged.
 
+### Names and credits
+- Whoever opens or joins a workshop under a name that a member or one of the four apprentices is shown by gets the lowest number from 2 that makes it different, as in "Sam (2)". That can take it past 30 characters.
+- Names are compared without case or spaces at the ends, and an accented letter is the same however it was typed. How a name looks doesn't count, so one that looks blank is numbered only if a member has that very name.
+- A member keeps their name for as long as they stay, and on their rugs after they go. One who comes back is named afresh.
+- Twins in a workshop that was saved without numbers are numbered in the order that they joined. Its older rugs keep the names that they had.
+
 ### Rounds and workshops
 - A line is one to four knots of one of the rug's colors.
 - A pattern is made of stretches of two to four knots, and neighboring stretches differ in color. No stretch has more than one hint.

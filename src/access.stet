@@ -7,6 +7,7 @@ import server/store
 import ../share/limits { LoomIndex }
 import ./board { Board }
 import ./invitation
+import ./member_names { MemberNames }
 import ./round { Place, Round }
 import ./state { Rug, State }
 import ./workshop { Workshop }
@@ -22,6 +23,10 @@ pub fn workshops_of(db: State, user_id: Str) -> List<(Text, Workshop)> {
 pub fn as_member(db: State, user_id: Str, id: Str) -> Workshop {
   if db.workshops.get(id) is some(workshop) and workshop.member_ids.has(user_id) { return workshop }
   fail calls.not_found("You aren't in that workshop. Ask its host for an invitation.")
+}
+
+pub fn names_in(db: State, user_id: Str, id: Str) -> MemberNames {
+  as_member(db, user_id, id).member_names(db.names)
 }
 
 pub fn is_host(workshop: Workshop, user_id: Str) -> Bool { workshop.host_id() == user_id }
@@ -46,7 +51,7 @@ pub fn stage(db: State, user_id: Str, id: Str) -> Stage {
   round = latest_round(db, user_id, id) else return :not_begun
   if round.is_called_off { return :called_off }
   if round.is_finished() { return :finished }
-  :under_way(board.for_person(round, db.names, user_id))
+  :under_way(board.for_person(round, names_in(db, user_id, id), user_id))
 }
 
 // The whole of the latest round, secrets and all, for a mutation to change.

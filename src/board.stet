@@ -1,10 +1,11 @@
 // All that one person is sent about a round that's under way.
+import ../share/apprentice_names
 import ../share/knots { Line }
 import ../share/limits { LoomIndex }
 import ../share/rug_sizes { RugSize }
+import ./member_names { MemberNames }
 import ./round { Round, Seat }
 import ./sight { Sight }
-import ./state { Names }
 
 pub data Player { name: Text, is_you: Bool = false, is_apprentice: Bool = false }
 
@@ -21,7 +22,7 @@ pub data Board {
   sight: Sight,
 }
 
-pub fn for_person(round: Round, names: Names, user_id: Str) -> Board {
+pub fn for_person(round: Round, names: MemberNames, user_id: Str) -> Board {
   Board {
     round_number: round.number,
     size: round.design.size,
@@ -37,20 +38,18 @@ pub fn for_person(round: Round, names: Names, user_id: Str) -> Board {
   }
 }
 
-const apprentice_names: [Str] = ["Pip", "Wren", "Moss"]
-
-pub fn caller(round: Round, names: Names, user_id: Str) -> Player {
-  player(round.caller, "Lark", names, user_id)
+pub fn caller(round: Round, names: MemberNames, user_id: Str) -> Player {
+  player(round.caller, apprentice_names.caller, names, user_id)
 }
 
-pub fn knotter(round: Round, loom: LoomIndex, names: Names, user_id: Str) -> Knotter {
+pub fn knotter(round: Round, loom: LoomIndex, names: MemberNames, user_id: Str) -> Knotter {
   Knotter {
-    player: player(round.looms[loom].knotter, apprentice_names[loom], names, user_id),
+    player: player(round.looms[loom].knotter, apprentice_names.knotters[loom], names, user_id),
     has_answered: round.has_answered(loom),
   }
 }
 
-fn player(seat: Seat, apprentice_name: Str, names: Names, user_id: Str) -> Player {
+fn player(seat: Seat, apprentice_name: Str, names: MemberNames, user_id: Str) -> Player {
   match seat {
     :person(id) => Player { name: names.get(id) else "", is_you: id == user_id }
     :apprentice => Player { name: apprentice_name, is_apprentice: true }

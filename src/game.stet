@@ -98,7 +98,8 @@ fn save(edit db: State, tx: Tx, id: Str, take round: Round) {
 
   apprentices.play(edit round)
   if round.is_finished() {
-    db.rugs.insert((id, round.number), Rug { round, finished_at: tx.now })
+    names = access.names_in(db, tx.user_id, id) catch _ { panic("only a member changes a round") }
+    db.rugs.insert((id, round.number), Rug { round, finished_at: tx.now, names })
   }
 
   put_round(edit db, id, round)

@@ -4,6 +4,7 @@ import ./account { guest }
 import ./game
 import ./main { play }
 import ./rugs { start_again, tie_all_red }
+import ./workshop { Workshop, attic }
 import ./workshops { gather, member_names }
 
 with scenarios
@@ -28,6 +29,48 @@ test "twins are numbered as they join, and keep those names in the workshop and 
     expect rug.is_visible("Sung by Sam")
     expect rug.texts(css(".loom h2")) == ["Sam (2)", "sam (3) (you)", "Apprentice Pip (2)"]
   })
+}
+
+// Their ids are "0", "1" and so on.
+fn accounts_of(names: [Text]) -> Names {
+  var accounts = Names()
+  for i, name in names { accounts.put("{i}", name) }
+  accounts
+}
+
+fn shown_as(names: [Text]) -> List<Text> {
+  completed(Map(), List.filled_by(names.size, i => Text("{i}")), accounts_of(names)).values()
+}
+
+test "names are compared without case or spaces at the ends, in any alphabet" {
+  expect shown_as(["Émile", "\u{a0}éMILE "]) == ["Émile", "éMILE (2)"]
+  expect shown_as(["Sam (2)", "Sam", "Sam", "Sam (3)"])
+    == ["Sam (2)", "Sam", "Sam (3)", "Sam (3) (2)"]
+  longest = "é".repeat(30)
+  expect shown_as([longest, longest])[1] == "{longest} (2)"
+}
+
+test "names that only look alike, or look blank, are left alone" {
+  names: [Text] = ["Sam", "S\u{430}m", "Sam\u{200b}", "\u{2800}"]
+  expect shown_as(names) == names
+}
+
+test "an apprentice's name is taken even for someone who opens a workshop" {
+  name = each("Apprentice Lark", "apprentice pip", "Apprentice Wren", "APPRENTICE MOSS")
+  accounts = accounts_of([name])
+  expect Workshop("Attic", "0", accounts).member_names(accounts).values() == ["{name} (2)"]
+}
+
+test "twins in a workshop that was saved without names are numbered in order, and stay so" {
+  accounts = accounts_of(["Sam", "Sam", "sam", "SAM"])
+  saved = attic(["1", "0", "2"], "K7QM")
+  expect saved.member_names(accounts).into_list()
+    == [("1", "Sam"), ("0", "Sam (2)"), ("2", "sam (3)")]
+
+  var rest = saved.without("1", accounts) else panic("two are left")
+  expect rest.member_names(accounts).values() == ["Sam (2)", "sam (3)"]
+  rest.admit("3", "K7QM", accounts)
+  expect rest.member_names(accounts).values() == ["Sam (2)", "sam (3)", "SAM"]
 }
 
 // ## Any comings and goings

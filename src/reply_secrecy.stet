@@ -52,8 +52,9 @@ pub fn stage_keeps_secrets(servers: Servers, user: User, id: Text) -> ProofOnly<
   proved require servers.look_alike(user.id)
   claim result
 
-  proof if not servers.a.is_called_off {
-    boards_are_alike(servers.a, servers.b, servers.first.names, user.id)
+  proof if not servers.a.is_called_off
+      and access.names_in(servers.first, user.id, id) returns names {
+    boards_are_alike(servers.a, servers.b, names, user.id)
   }
 
   servers.reply_alike(db => game.stage(user, db, id))
@@ -82,8 +83,8 @@ proof fn listings_are_alike(servers: Servers, user_id: Str, id: Text, workshop: 
   require servers.look_alike(user_id)
   claim is_listed_alike(servers, user_id, id, workshop)
 
-  if not servers.a.is_called_off {
-    boards_are_alike(servers.a, servers.b, servers.first.names, user_id)
+  if not servers.a.is_called_off and access.names_in(servers.first, user_id, id) returns names {
+    boards_are_alike(servers.a, servers.b, names, user_id)
   }
 
   prove if access.stage(servers.first, user_id, id) returns x
@@ -116,6 +117,7 @@ spec fn Servers.have_same_people(self) -> Bool {
   identical(@first.names, @second.names) and every id: Text {
     @first.workshops.row(id)?.name == @second.workshops.row(id)?.name
       and @first.workshops.row(id)?.member_ids == @second.workshops.row(id)?.member_ids
+      and identical(@first.workshops.row(id)?.saved_names, @second.workshops.row(id)?.saved_names)
   }
 }
 

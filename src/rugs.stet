@@ -4,7 +4,9 @@ import ../share/knots { Answer, Dye, Line }
 import ../share/limits { LoomIndex, loom_count }
 import ../share/rug_sizes { RugSize }
 import ./access
+import ./account
 import ./board { Player }
+import ./member_names { MemberNames }
 import ./round { Round }
 import ./state { Rug, State }
 
@@ -69,18 +71,28 @@ export query newest(user: User, db: State, id: Text) -> Story? {
 }
 
 fn story_of(db: State, user_id: Str, rug: Rug) -> Story {
+  names = rug.names else account_names(db, rug.round)
   Story {
     summary: summarize(rug),
-    caller: board.caller(rug.round, db.names, user_id),
-    looms: List.filled_by(loom_count, loom => revealed_loom(db, user_id, rug.round, loom)),
+    caller: board.caller(rug.round, names, user_id),
+    looms: List.filled_by(loom_count, loom => revealed_loom(names, user_id, rug.round, loom)),
     song: rug.round.song,
     perfect_song: rug.round.design.perfect_song,
   }
 }
 
-fn revealed_loom(db: State, user_id: Str, round: Round, loom: LoomIndex) -> RevealedLoom {
+fn account_names(db: State, round: Round) -> MemberNames {
+  var names = MemberNames()
+  for seat in [copy round.caller] + round.looms.map(loom => copy loom.knotter) {
+    if seat is :person(id) { names[id] = account.name_of(db, id) }
+  }
+
+  names
+}
+
+fn revealed_loom(names: MemberNames, user_id: Str, round: Round, loom: LoomIndex) -> RevealedLoom {
   RevealedLoom {
-    knotter: board.knotter(round, loom, db.names, user_id).player,
+    knotter: board.knotter(round, loom, names, user_id).player,
     pattern: round.design.rows[loom].pattern,
     hints: round.design.rows[loom].hints,
     answers: round.looms[loom].answers,

@@ -34,6 +34,13 @@ pub fn keeps_order(was: Workshop?, now: Workshop?) -> Bool {
   continues(earlier.member_ids.filter(id => workshop.member_ids.has(id)), workshop.member_ids)
 }
 
+pub fn keeps_names(was: Workshop?, now: Workshop?) -> Bool {
+  (some(earlier), some(workshop)) = (was, now) else return true
+  earlier.saved_names.all(
+    (id, name) => not is_member(now, id) or workshop.saved_names.get(id) == name
+  )
+}
+
 pub fn leaves_invitation_to_host(user_id: Str, was: Workshop?, now: Workshop?) -> Bool {
   (some(earlier), some(workshop)) = (was, now) else return true
   workshop.code == earlier.code or is_host(was, user_id)

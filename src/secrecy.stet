@@ -3,8 +3,8 @@
 // both.
 import ../share/limits { loom_count }
 import ./board
+import ./member_names { MemberNames }
 import ./round { Round }
-import ./state { Names }
 
 // What every member may know: the rug's size, the seats, the song and who has answered it.
 pub spec fn sound_alike(a: Round, b: Round) -> Bool {
@@ -22,7 +22,12 @@ pub spec fn sound_alike(a: Round, b: Round) -> Bool {
 
 // The patterns can differ, and so can the hints and answers of every loom but the person's own.
 // That covers someone with no seat too.
-pub proof fn knotter_sees_only_their_own_loom(a: Round, b: Round, names: Names, user_id: Str) {
+pub proof fn knotter_sees_only_their_own_loom(
+  a: Round,
+  b: Round,
+  names: MemberNames,
+  user_id: Str,
+) {
   require sound_alike(a, b) and a.caller != :person(user_id)
   require every i in 0..loom_count {
     if a.looms[i].knotter == :person(user_id) {
@@ -35,7 +40,12 @@ pub proof fn knotter_sees_only_their_own_loom(a: Round, b: Round, names: Names, 
 }
 
 // The hints can differ, and so can the answers to a line that some loom has yet to answer.
-pub proof fn caller_sees_no_hint_or_early_answer(a: Round, b: Round, names: Names, user_id: Str) {
+pub proof fn caller_sees_no_hint_or_early_answer(
+  a: Round,
+  b: Round,
+  names: MemberNames,
+  user_id: Str,
+) {
   spec is_waiting = any loom in a.looms { loom.answers.size < a.song.size }
   spec shown = if is_waiting { a.song.size - 1 } else { a.song.size }
 
@@ -65,7 +75,7 @@ pub spec fn look_alike(a: Round, b: Round, user_id: Str) -> Bool {
   }
 }
 
-pub proof fn boards_are_alike(a: Round, b: Round, names: Names, user_id: Str) {
+pub proof fn boards_are_alike(a: Round, b: Round, names: MemberNames, user_id: Str) {
   require look_alike(a, b, user_id)
   claim board.for_person(a, names, user_id) == board.for_person(b, names, user_id)
 

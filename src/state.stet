@@ -4,6 +4,7 @@ import server/members
 import server/private_rows { Private }
 import server/saved_state
 import server/store
+import ./member_names { MemberNames }
 import ./round { Round }
 import ./rules
 import ./workshop { Workshop, WorkshopIndexes }
@@ -11,11 +12,13 @@ import ./workshop { Workshop, WorkshopIndexes }
 pub type UserName = Text
   where not it.is_blank() and it.char_count() <= 30, "Enter a name of up to 30 characters."
 
-// By user id. Show these to others, and not email addresses.
+// By user id. Others are shown `Workshop.member_names`, which are made from these.
 pub type Names = store.Table<Text, UserName>
 
-// Every member may see all of a rug, so a round with secrets left in it can't be one.
-pub data Rug { round: Round, finished_at: Moment } where round.is_finished()
+// Every member may see all of a rug, so a round with secrets left in it can't be one. `names`
+// are the members' as it was finished, or none if that was before twins were numbered.
+pub data Rug { round: Round, finished_at: Moment, names: MemberNames? = none }
+  where round.is_finished()
 
 pub type State {
   pub names: Names = store.Table(),
@@ -50,6 +53,13 @@ pub State is saved_state.Stored {
     only_own_name = names.all_changes(before.names, (id, _, _) => id == tx.user_id)
     kept_names = tx.keeps_rule("nobody sets someone else's name", only_own_name)
     proved require kept_names
+
+    // An account's name counts too, since older workshops and rugs are shown by those.
+    names_are_fixed = names.all_changes(before.names, (_, was, _) => was is none)
+      and workshops.all_changes(before.workshops, (_, was, now) => rules.keeps_names(was, now))
+
+    kept_spellings = tx.keeps_rule("nobody's name changes", names_are_fixed)
+    proved require kept_spellings
 
     joins_freely = workshops.all_changes(before.workshops, (_, was, now) => {
       rules.adds_only(tx.user_id, was, now)

@@ -3,7 +3,7 @@
 // that has to refuse the change, since another might refuse it too.
 
 import ./round { Place, marked_called_off, numbered, played, redesigned }
-import ./workshop { attic }
+import ./workshop { attic, renamed }
 
 // Ann is the host of a workshop that these people have joined.
 fn sample_state(member_ids: List<Text>) -> State {
@@ -30,6 +30,18 @@ test "nobody sets someone else's name" {
   expect verdict("ann", State {}, it => it.names.put("ann", "Ann")) == allowed
   expect verdict("bo", State {}, it => it.names.put("ann", "Ann"))
     == "nobody sets someone else's name"
+}
+
+test "nobody's name changes, on their account or in a workshop that they stay in" {
+  rule = "nobody's name changes"
+  unnamed = attic(["ann", "bo"], "AAAA-AAAA")
+  var before = State {}
+  before.names.put("bo", "Sam")
+  before.workshops.put("attic", renamed(unnamed, "bo", "Sam (2)"))
+  expect verdict("bo", before, it => set_members(edit it, ["ann"])) == allowed
+  expect verdict("bo", before, it => it.names.put("bo", "Bo")) == rule
+  changed = each(unnamed, renamed(unnamed, "bo", "Sam"))
+  expect verdict("bo", before, it => it.workshops.put("attic", changed)) == rule
 }
 
 // ## Workshops

@@ -8,9 +8,10 @@ import ../share/limits { LoomIndex, loom_count }
 import ./access
 import ./board { Player }
 import ./game { Turn }
+import ./member_names { MemberNames }
 import ./round { Round, Seat }
 import ./rugs
-import ./state { Names, Rug, State }
+import ./state { Rug, State }
 import ./workshops
 
 spec fn is_member(db: State, user_id: Str, id: Text) -> Bool {
@@ -21,9 +22,9 @@ spec fn is_latest(db: State, id: Text, round: Round) -> Bool {
   identical(db.rounds.row(id), some(Private(id, round)))
 }
 
-spec fn shows(player: Player, seat: Seat, names: Names, user_id: Str) -> Bool {
+spec fn shows(player: Player, seat: Seat, names: MemberNames, user_id: Str) -> Bool {
   match seat {
-    :person(id) => player == Player { name: names.row(id) else "", is_you: id == user_id }
+    :person(id) => player == Player { name: names.get(id) else "", is_you: id == user_id }
     :apprentice => player.is_apprentice and not player.is_you
   }
 }
@@ -37,8 +38,9 @@ pub proof fn member_is_sent_their_board(user: User, db: State, id: Text, round: 
   claim if game.stage(user, db, id) returns stage {
     match stage {
       :not_begun => false
-      :under_way(sent) =>
-        round.is_under_way() and sent == board.for_person(round, db.names, user.id)
+      :under_way(sent) => round.is_under_way()
+        and db.workshops.row(id) is some(workshop)
+        and sent == board.for_person(round, workshop.member_names(db.names), user.id)
       :called_off => round.is_called_off
       :finished => round.is_finished() and not round.is_called_off
     }
@@ -47,7 +49,7 @@ pub proof fn member_is_sent_their_board(user: User, db: State, id: Text, round: 
   claim not (game.stage(user, db, id) fails _)
 }
 
-pub proof fn members_hear_the_song(round: Round, names: Names, user_id: Str) {
+pub proof fn members_hear_the_song(round: Round, names: MemberNames, user_id: Str) {
   spec sent = board.for_person(round, names, user_id)
 
   claim sent.round_number == round.number
@@ -62,7 +64,7 @@ pub proof fn members_hear_the_song(round: Round, names: Names, user_id: Str) {
     }
 }
 
-pub proof fn caller_sees_the_patterns_and_looms(round: Round, names: Names, user_id: Str) {
+pub proof fn caller_sees_the_patterns_and_looms(round: Round, names: MemberNames, user_id: Str) {
   spec sent = board.for_person(round, names, user_id)
   spec answered_by_all =
     min(round.looms[0].answers.size, min(round.looms[1].answers.size, round.looms[2].answers.size))
@@ -78,7 +80,7 @@ pub proof fn caller_sees_the_patterns_and_looms(round: Round, names: Names, user
 
 pub proof fn knotter_sees_their_hints_and_loom(
   round: Round,
-  names: Names,
+  names: MemberNames,
   user_id: Str,
   index: LoomIndex,
 ) {

@@ -3,6 +3,8 @@ import calls
 import server/store
 import ../share/limits { max_members }
 import ./invitation
+import ./member_names { MemberNames }
+import ./state { Names }
 
 pub type WorkshopName = Text
   where not it.is_blank() and it.char_count() <= 40, "Enter a name of up to 40 characters."
@@ -14,19 +16,28 @@ pub type Workshop {
   pub readonly name: WorkshopName,
   pub readonly code: Text,
   pub readonly member_ids: List<Text>,
+
+  // Show `member_names`, since this is empty in a workshop that was saved before twins were
+  // numbered, until someone joins or leaves.
+  pub readonly saved_names: MemberNames = Map(),
 } where 1 <= member_ids.size <= max_members
 
 pub Workshop is store.Row
 
-pub fn Workshop.new(name: WorkshopName, host_id: Str) -> Workshop {
-  Workshop { name, code: invitation.new_code(), member_ids: [host_id] }
+pub fn Workshop.new(name: WorkshopName, host_id: Text, accounts: Names) -> Workshop {
+  saved_names = member_names.completed(Map(), [host_id], accounts)
+  Workshop { name, code: invitation.new_code(), member_ids: [host_id], saved_names }
+}
+
+pub fn Workshop.member_names(self, accounts: Names) -> MemberNames {
+  member_names.completed(@saved_names, @member_ids, accounts)
 }
 
 pub fn Workshop.host_id(self) -> Str { @member_ids[0] }
 
 pub fn Workshop.has_room(self) -> Bool { @member_ids.size < max_members }
 
-pub fn Workshop.admit(edit self, user_id: Str, code: Str) {
+pub fn Workshop.admit(edit self, user_id: Str, code: Str, accounts: Names) {
   claim succeeds
     == (invitation.key(code) == invitation.key(@code) and old @member_ids.size < max_members)
   claim @member_ids == if succeeds { old @member_ids + [user_id] } else { old @member_ids }
@@ -37,10 +48,11 @@ pub fn Workshop.admit(edit self, user_id: Str, code: Str) {
   }
 
   @member_ids.push(user_id)
+  @saved_names = @member_names(accounts)
 }
 
 // Returns none if they were its last member.
-pub fn Workshop.without(self, member_id: Str) -> Workshop? {
+pub fn Workshop.without(self, member_id: Str, accounts: Names) -> Workshop? {
   claim every id in @member_ids {
     id == member_id or (result is some(rest) and rest.member_ids.has(id))
   }
@@ -48,7 +60,8 @@ pub fn Workshop.without(self, member_id: Str) -> Workshop? {
   claim if result is some(rest) { not rest.member_ids.has(member_id) }
 
   member_ids = @member_ids.filter(other => other != member_id)
-  if member_ids.is_empty() { none } else { Workshop { ..self, member_ids } }
+  saved_names = @member_names(accounts).filter((other, _) => other != member_id)
+  if member_ids.is_empty() { none } else { Workshop { ..self, member_ids, saved_names } }
 }
 
 pub fn Workshop.change_invitation(edit self) {

@@ -3,10 +3,16 @@ pub fn attic(member_ids: List<Text>, code: Str) -> Workshop {
   Workshop { name: "Attic", code, member_ids }
 }
 
+pub fn renamed(take workshop: Workshop, id: Str, name: Str) -> Workshop {
+  workshop.saved_names[id] = name
+  workshop
+}
+
 test "a workshop admits someone with its own invitation, and no other" {
   var workshop = attic(["ann"], "K7QM-2X9D")
-  expect workshop.admit("mal", each("", "K7QM", "K7QM-2X9E")) fails e and e.kind is :not_found
-  workshop.admit("bo", "k7qm 2x9d")
+  expect workshop.admit("mal", each("", "K7QM", "K7QM-2X9E"), Names()) fails e
+    and e.kind is :not_found
+  workshop.admit("bo", "k7qm 2x9d", Names())
   expect workshop.member_ids == ["ann", "bo"]
 }
 
@@ -18,7 +24,7 @@ const codes_needed = 100_000 * (10 * 365 * 24 * 3600) * 10_000
 test "however a workshop gets its invitation, there are too many like it to guess" {
   is_changed = each(false, true)
   keys = List.filled_by(2000, _ => {
-    var workshop = Workshop("Attic", "ann")
+    var workshop = Workshop("Attic", "ann", Names())
     if is_changed { workshop.change_invitation() }
     invitation.key(workshop.code)
   })

@@ -3,10 +3,10 @@ import calls
 import server/backend { Tx, User }
 import ../share/limits { max_workshops_each }
 import ./access { Stage }
-import ./account
 import ./board { Board }
 import ./game
 import ./invitation
+import ./member_names
 import ./rugs { Summary }
 import ./state { State }
 import ./workshop { Workshop, WorkshopName }
@@ -31,10 +31,11 @@ pub fn listed(db: State, user_id: Str, id: Text, workshop: Workshop) -> Listed {
     panic("`stage` has found them a member")
   }
 
+  names = workshop.member_names(db.names)
   Listed {
     id,
     name: workshop.name,
-    member_names: workshop.member_ids.map(member_id => account.name_of(db, member_id)),
+    member_names: workshop.member_ids.map(member_id => member_names.of_member(names, member_id)),
     activity: activity(stage),
     newest_rug: newest_rug.map(rugs.summarize),
   }
@@ -57,9 +58,10 @@ pub data Details { id: Text, name: Text, code: Text, members: List<Member>, you_
 
 export query details(user: User, db: State, id: Text) -> Details {
   workshop = access.as_member(db, user.id, id)
+  names = workshop.member_names(db.names)
   members = workshop.member_ids.map(member_id => Member {
     id: member_id,
-    name: account.name_of(db, member_id),
+    name: member_names.of_member(names, member_id),
     is_host: access.is_host(workshop, member_id),
     is_you: member_id == user.id,
   })
@@ -72,7 +74,7 @@ export query details(user: User, db: State, id: Text) -> Details {
 export mutation open(edit db: State, edit tx: Tx, name: WorkshopName) -> Text {
   check_may_add_workshop(db, tx.user_id)
   id = tx.new_id()
-  db.workshops.insert(id, Workshop(name, tx.user_id))
+  db.workshops.insert(id, Workshop(name, tx.user_id, db.names))
   id
 }
 
@@ -92,7 +94,7 @@ export query read_invitation(user: User, db: State, code: Text) -> Invitation {
   (id, workshop) = access.invited_to(db, code)
   Invitation {
     workshop_name: workshop.name,
-    host_name: account.name_of(db, workshop.host_id()),
+    host_name: member_names.of_member(workshop.member_names(db.names), workshop.host_id()),
     welcome: if workshop.member_ids.has(user.id) {
       :already_in(id)
     } else if workshop.has_room() {
@@ -118,7 +120,7 @@ export mutation join(edit db: State, edit tx: Tx, code: Text) -> Text {
 
   var (id, workshop) = access.invited_to(db, code)
   if workshop.member_ids.has(tx.user_id) { return id }
-  workshop.admit(tx.user_id, code)
+  workshop.admit(tx.user_id, code, db.names)
   check_may_add_workshop(db, tx.user_id)
   db.workshops.put(id, workshop)
   id
@@ -149,7 +151,7 @@ export mutation remove(edit db: State, edit tx: Tx, id: Text, member_id: Text) {
 }
 
 fn take_out(edit db: State, edit tx: Tx, id: Str, workshop: Workshop, member_id: Str) {
-  if workshop.without(member_id) is some(rest) {
+  if workshop.without(member_id, db.names) is some(rest) {
     game.vacate_seat(edit db, edit tx, id, member_id)
     db.workshops.put(id, rest)
   } else {

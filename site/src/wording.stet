@@ -1,11 +1,12 @@
 // Phrases that several views share.
+import ../../share/apprentice_names
 import ../../src/board { Board, Player }
 
 pub fn name_of(player: Player) -> Text {
   if player.is_you {
     "{player.name} (you)"
   } else if player.is_apprentice {
-    "Apprentice {player.name}"
+    apprentice_names.in_full(player.name)
   } else {
     copy player.name
   }
