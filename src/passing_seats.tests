@@ -1,9 +1,10 @@
 // Seats that pass to an apprentice, in each of the ways that one can.
+import test_tabs { css }
 import server/scenarios
 import ../share/knots { Answer, Count, Dye, Line }
 import ./account { guest }
 import ./apprentices
-import ./game { board_of, play_line }
+import ./game { board_of, play_line, playing, three_red, turn }
 import ./main { play }
 import ./rugs { Story, start_again }
 import ./workshops { Friends, gather }
@@ -69,5 +70,45 @@ test "however a seat passes, its next move follows from what its holder was bein
       }
       :listener => panic("all three have seats")
     }
+  })
+}
+
+// ## Whom the rug credits
+
+test "a rug credits each loom to those who answered for it" with test_tabs {
+  play(() => {
+    friends = playing()
+    [ann, bo, _, di] = friends.clients else never
+    for line in 1..=9 {
+      ann.send(Server.game.sing(turn(friends, line), three_red))
+      if line == 1 {
+        ann.send(Server.workshops.remove(friends.id, friends.member_id("cy")))
+      }
+
+      di.send(Server.game.answer(turn(friends, line), :sit_out))
+      if line < 9 { bo.send(Server.game.answer(turn(friends, line), :sit_out)) }
+    }
+
+    di.send(Server.game.hand_over(friends.id, 1, :loom(2)))
+    ann.send(Server.game.hand_over(friends.id, 1, :loom(2)))  // from a screen that's out of date
+    bo.send(Server.game.hand_over(friends.id, 1, :loom(0)))
+
+    credits: List<Text> = ["bo, then Apprentice Pip from line 9", "Apprentice Wren", "di"]
+    tab = ann.open_tab("/workshops/{friends.id}")
+    expect tab.texts(css(".loom h2")) == credits
+    tab.click("See how it went")
+    expect tab.texts(css(".loom h2")) == credits and tab.texts(css("thead th"))[1..] == credits
+  })
+}
+
+test "a rug credits a caller who left with the lines that they sang" with test_tabs {
+  play(() => {
+    friends = playing(["ann", "bo"])
+    [ann, bo] = friends.clients else never
+    for _ in 0..3 { play_line(friends, three_red, [:sit_out]) }
+    ann.send(Server.workshops.leave(friends.id))
+    for line in 4..=9 { bo.send(Server.game.answer(turn(friends, line), :sit_out)) }
+    tab = bo.open_tab("/workshops/{friends.id}/rugs/1")
+    expect tab.texts(css("hgroup p")) == ["Sung by ann, then Apprentice Lark from line 4"]
   })
 }
