@@ -24,7 +24,7 @@ fn three_guests_playing() -> Friends {
 type Way = hands_over | is_handed_over | leaves | is_removed | signs_out
 
 fn pass_seat(friends: Friends, sitter: Sitter, way: Way) {
-  (host, holder) = (friends.clients[0], friends.clients[sitter])
+  (host, holder) = (friends.host(), friends.clients[sitter])
   handing_over =
     Server.game.hand_over(friends.id, 1, if sitter == 0 { :caller } else { :loom(sitter - 1) })
   match way {
@@ -111,4 +111,47 @@ test "a rug credits a caller who left with the lines that they sang" with test_t
     tab = bo.open_tab("/workshops/{friends.id}/rugs/1")
     expect tab.texts(css("hgroup p")) == ["Sung by ann, then Apprentice Lark from line 4"]
   })
+}
+
+// A round has 27 moves by people at most, so some seats never pass.
+type MoveCount = Int where 0 <= it <= 30
+data Passing { after_moves: MoveCount, way: Way }
+
+test "whenever and however seats pass, a rug names just those who moved in each" (
+  passings: [Passing; 3],
+  answer: Answer,
+) with test_tabs {
+  set_time_limit(5m)
+  play(() => {
+    (friends, listener) = (three_guests_playing(), guest("Di"))
+    _ = listener.send(Server.workshops.join(friends.code))
+    var moves = [0, 0, 0], seated: List<Sitter> = [0, 1, 2]
+    while listener.send(Server.game.stage(friends.id)) is :under_way(board) {
+      if seated.first_where(it => passings[it].after_moves == moves.sum()) is some(sitter) {
+        pass_seat(friends, sitter, passings[sitter].way)
+        seated.retain(it => it != sitter)
+      } else if board.knotters.find_where(it => not it.has_answered) is some(loom) {
+        friends.clients[loom + 1].send(Server.game.answer(turn(friends, board.song.size), answer))
+        moves[loom + 1] += 1
+      } else {
+        friends.clients[0].send(Server.game.sing(turn(friends, board.song.size + 1), three_red))
+        moves[0] += 1
+      }
+    }
+
+    tab = listener.open_tab("/workshops/{friends.id}/rugs/1")
+    lines = tab.count(css("tbody tr"))
+    expect tab.texts(css("hgroup p")) == ["Sung by {credit("Ann", moves[0], "Lark", lines)}"]
+    expect tab.texts(css(".loom h2")) == [
+      credit("Bo", moves[1], "Pip", lines),
+      credit("Cy", moves[2], "Wren", lines),
+      "Apprentice Moss",
+    ]
+  })
+}
+
+fn credit(person: Str, moves: Int, apprentice: Str, lines: Int) -> Text {
+  if moves == 0 { return "Apprentice {apprentice}" }
+  if moves == lines { return person }
+  "{person}, then Apprentice {apprentice} from line {moves + 1}"
 }

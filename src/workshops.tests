@@ -19,8 +19,17 @@ pub fn gather(clients: List<TestClient>) -> Friends {
   Friends { id, code, clients }
 }
 
+pub fn Friends.host(self) -> TestClient {
+  for client in @clients {
+    reply = client.post_call(Server.workshops.details(@id))
+    if reply.status() == 200 and reply.bool_at("you_are_host") { return client }
+  }
+
+  panic("a workshop has a host")
+}
+
 pub fn Friends.member_id(self, name: Str) -> Text {
-  members = @clients[0].send(Server.workshops.details(@id)).members
+  members = @host().send(Server.workshops.details(@id)).members
   copy (members.first_where(member => member.name == name) else panic("not a member")).id
 }
 
