@@ -55,6 +55,7 @@ There are none. The owner has settled those that the brief left, and the answers
 - Names are compared without case or spaces at the ends, and an accented letter is the same however it was typed. How a name looks doesn't count, so one that looks blank is numbered only if a member has that very name.
 - A member keeps their name for as long as they stay, and on their rugs after they go. One who comes back is named afresh.
 - Twins in a workshop that was saved without numbers are numbered in the order that they joined. Its older rugs keep the names that they had.
+- A rug names only those who made a move in each seat, as in "Sam, then Apprentice Pip from line 9", whether the person handed over, left or was removed. A seat that passed before hand-overs were recorded is credited to its apprentice alone.
 
 ### Rounds and workshops
 - A line is one to four knots of one of the rug's colors.

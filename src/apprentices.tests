@@ -2,6 +2,7 @@ import random
 import ../share/knots { lines, row }
 import ../share/rug_sizes { RugSize }
 import ./design { Row, deal, hints, sample_design }
+import ./round { sample_names }
 
 // The knotter has sat out every line of the song but the last, which is the one to answer.
 fn answer_of(known: Str, knots: Str, song: Str) -> Answer {
@@ -53,7 +54,7 @@ test "an apprentice who is handed a waiting line answers by the hints, and not b
   design.rows[0] = Row { pattern: row("rrbbb"), hints: hints("..b..") }
   var round = Round(1, design, :person("ann"), ["ann", "bo"])
   round.sing(1, Line { count: 3, dye: :red })
-  round.hand_to_apprentice(:loom(0))
+  round.hand_to_apprentice(:loom(0), sample_names())
   play(edit round)
   expect round.looms[0].answers == [:sit_out]
 }

@@ -63,8 +63,9 @@ export mutation answer(edit db: State, edit tx: Tx, turn: Turn, choice: Answer) 
 
 export mutation hand_over(edit db: State, edit tx: Tx, id: Text, round_number: Int, place: Place) {
   var round = numbered_round(db, edit tx, id, round_number)
-  access.check_may_hand_over(access.as_member(db, tx.user_id, id), round, tx.user_id, place)
-  round.hand_to_apprentice(place)
+  workshop = access.as_member(db, tx.user_id, id)
+  access.check_may_hand_over(workshop, round, tx.user_id, place)
+  round.hand_to_apprentice(place, workshop.member_names(db.names))
   save(edit db, tx, id, round)
 }
 
@@ -79,7 +80,7 @@ export mutation call_off(edit db: State, edit tx: Tx, id: Text, round_number: In
 pub fn vacate_seat(edit db: State, edit tx: Tx, id: Str, member_id: Str) {
   var round = access.round_to_change(db, edit tx, id) else return
   if round.is_under_way() and round.place_of(member_id) is some(place) {
-    round.hand_to_apprentice(place)
+    round.hand_to_apprentice(place, access.names_in(db, tx.user_id, id))
     save(edit db, tx, id, round)
   }
 }

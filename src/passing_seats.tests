@@ -113,6 +113,22 @@ test "a rug credits a caller who left with the lines that they sang" with test_t
   })
 }
 
+test "a twin who leaves mid-round is credited by the name that they played under" with test_tabs {
+  play(() => {
+    friends = gather(["Ann", "Sam", "Sam"].map(name => guest(name)))
+    [ann, first, second] = friends.clients else never
+    start_again(friends, caller: "Ann")
+    play_line(friends, three_red, [:tie, :tie])
+    for sam in [copy first, copy second] { sam.send(Server.workshops.leave(friends.id)) }
+    for sam in [copy second, copy first] { _ = sam.send(Server.workshops.join(friends.code)) }
+    ann.send(Server.game.hand_over(friends.id, 1, :caller))
+
+    tab = second.open_tab("/workshops/{friends.id}")
+    expect tab.texts(css(".loom h2"))[..2]
+      == ["Sam, then Apprentice Pip from line 2", "Sam (2) (you), then Apprentice Wren from line 2"]
+  })
+}
+
 // A round has 27 moves by people at most, so some seats never pass.
 type MoveCount = Int where 0 <= it <= 30
 data Passing { after_moves: MoveCount, way: Way }

@@ -5,12 +5,17 @@ import server/store
 import ../share/knots { Answer, Dye, Line, count_matches, weave }
 import ../share/limits { LoomIndex, loom_count }
 import ./design { Design }
+import ./member_names { MemberNames }
 
 pub type Seat = person(id: Text) | apprentice
 
 pub type Place = caller | loom(index: LoomIndex)
 
 pub data Loom { knotter: Seat, answers: List<Answer> = [] }
+
+// A person whose seat passed to an apprentice, after they had sung or answered this many lines. Their
+// name is kept here, since they may have left by the time that the rug is finished.
+pub data HandOver { place: Place, user_id: Text, name: Text, lines_played: Size }
 
 // No loom is ever more than a line behind the song, which is to say that the next line waits until
 // all have answered. Only this file can write the fields, so every move is made by `sing` or
@@ -22,6 +27,7 @@ pub type Round {
   pub readonly looms: [Loom; loom_count],
   pub readonly song: List<Line> = [],
   pub readonly is_called_off: Bool = false,
+  pub readonly hand_overs: List<HandOver> = [],
 }
   where song.size <= design.max_lines
     and song.size - 1 <= looms[0].answers.size <= song.size
@@ -62,6 +68,13 @@ pub fn Round.seat(self, place: Place) -> Seat {
   match place {
     :caller => copy @caller
     :loom(index) => copy @looms[index].knotter
+  }
+}
+
+pub fn Round.lines_played(self, place: Place) -> Size {
+  match place {
+    :caller => @song.size
+    :loom(index) => @looms[index].answers.size
   }
 }
 
@@ -197,8 +210,11 @@ pub fn Round.answer(edit self, loom: LoomIndex, line_number: Int, answer: Answer
 
 // ## When someone can't go on
 
-pub fn Round.hand_to_apprentice(edit self, place: Place) {
+pub fn Round.hand_to_apprentice(edit self, place: Place, names: MemberNames) {
   @check_under_way()
+  :person(user_id) = @seat(place) else return
+  name = member_names.of_member(names, user_id)
+  @hand_overs.push(HandOver { place, user_id, name, lines_played: @lines_played(place) })
   match place {
     :caller => @caller = :apprentice
     :loom(index) => @looms[index].knotter = :apprentice

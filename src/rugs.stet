@@ -7,7 +7,7 @@ import ./access
 import ./account
 import ./board { Player }
 import ./member_names { MemberNames }
-import ./round { Round }
+import ./round { Place, Round }
 import ./state { Rug, State }
 
 // What it takes to draw a rug and label it. `rows` are the knots that were tied.
@@ -47,8 +47,12 @@ export query gallery(user: User, db: State, id: Text, before: Text?) -> Gallery 
   Gallery { rugs: page.items.map(summarize), next: page.next, total }
 }
 
+// A seat is credited to whoever made its first move, and then to any apprentice who made the rest.
+pub data Relief { apprentice: Player, from_line: Int }
+
 pub data RevealedLoom {
   knotter: Player,
+  relief: Relief?,
   pattern: List<Dye>,
   hints: List<Dye?>,
   answers: List<Answer>,
@@ -57,6 +61,7 @@ pub data RevealedLoom {
 pub data Story {
   summary: Summary,
   caller: Player,
+  caller_relief: Relief?,
   looms: List<RevealedLoom>,
   song: List<Line>,
   perfect_song: List<Line>,
@@ -72,9 +77,11 @@ export query newest(user: User, db: State, id: Text) -> Story? {
 
 fn story_of(db: State, user_id: Str, rug: Rug) -> Story {
   names = rug.names else account_names(db, rug.round)
+  (caller, caller_relief) = credit(rug.round, :caller, board.caller(rug.round, names, user_id), user_id)
   Story {
     summary: summarize(rug),
-    caller: board.caller(rug.round, names, user_id),
+    caller,
+    caller_relief,
     looms: List.filled_by(loom_count, loom => revealed_loom(names, user_id, rug.round, loom)),
     song: rug.round.song,
     perfect_song: rug.round.design.perfect_song,
@@ -91,10 +98,22 @@ fn account_names(db: State, round: Round) -> MemberNames {
 }
 
 fn revealed_loom(names: MemberNames, user_id: Str, round: Round, loom: LoomIndex) -> RevealedLoom {
+  last_seated = board.knotter(round, loom, names, user_id).player
+  (knotter, relief) = credit(round, :loom(loom), last_seated, user_id)
   RevealedLoom {
-    knotter: board.knotter(round, loom, names, user_id).player,
+    knotter,
+    relief,
     pattern: round.design.rows[loom].pattern,
     hints: round.design.rows[loom].hints,
     answers: round.looms[loom].answers,
   }
+}
+
+fn credit(round: Round, place: Place, last_seated: Player, user_id: Str) -> (Player, Relief?) {
+  passed = round.hand_overs.first_where(it => it.place == place) else return (last_seated, none)
+  if passed.lines_played == 0 { return (last_seated, none) }
+
+  person = Player { name: passed.name, is_you: passed.user_id == user_id }
+  if passed.lines_played == round.lines_played(place) { return (person, none) }
+  (person, Relief { apprentice: last_seated, from_line: passed.lines_played + 1 })
 }

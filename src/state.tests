@@ -2,7 +2,7 @@
 // never do, so nothing else would notice if a rule were weakened or removed. Each names the rule
 // that has to refuse the change, since another might refuse it too.
 
-import ./round { Place, marked_called_off, numbered, played, redesigned }
+import ./round { Place, marked_called_off, numbered, played, redesigned, sample_names }
 import ./workshop { attic, renamed }
 
 // Ann is the host of a workshop that these people have joined.
@@ -151,7 +151,7 @@ test "a seat only passes to an apprentice, by its holder or the host" {
   (holder, place) =
     each<(Str, Place)>(("ann", :caller), ("bo", :loom(0)), ("cy", :loom(1)), ("di", :loom(2)))
   var handed = played("")
-  handed.hand_to_apprentice(place)
+  handed.hand_to_apprentice(place, sample_names())
   user_id = each("ann", "bo", "cy", "di")
   expect on_round(user_id, played(""), handed)
     == if user_id == holder or user_id == "ann" { allowed } else { rule }

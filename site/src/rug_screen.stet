@@ -17,7 +17,7 @@ view RugScreen(id: Text, round_number: Int) at "/workshops/{id}/rugs/{round_numb
   <header>
     <hgroup>
       <h1>"How round {round_number} went"</h1>
-      <p>"Sung by {wording.name_of(@story.caller)}"</p>
+      <p>"Sung by {wording.credit(@story.caller, @story.caller_relief)}"</p>
     </hgroup>
     <a class="button" href="/workshops/{id}">"Back to the workshop"</a>
   </header>
@@ -66,11 +66,12 @@ view LineTable(story: Story) {
     third: outcome(story, 2, i),
   })
 
+  live credits = story.looms.map(loom => wording.credit(loom.knotter, loom.relief))
   live columns = [
     data_table.column("words", "Line", sortable: false),
-    data_table.column("first", wording.name_of(story.looms[0].knotter), sortable: false),
-    data_table.column("second", wording.name_of(story.looms[1].knotter), sortable: false),
-    data_table.column("third", wording.name_of(story.looms[2].knotter), sortable: false),
+    data_table.column("first", @credits[0], sortable: false),
+    data_table.column("second", @credits[1], sortable: false),
+    data_table.column("third", @credits[2], sortable: false),
   ]
 
   live table = data_table.table(@rows, row => "{row.number}", @columns)

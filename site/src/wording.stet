@@ -1,6 +1,7 @@
 // Phrases that several views share.
 import ../../share/apprentice_names
 import ../../src/board { Board, Player }
+import ../../src/rugs { Relief }
 
 pub fn name_of(player: Player) -> Text {
   if player.is_you {
@@ -10,6 +11,12 @@ pub fn name_of(player: Player) -> Text {
   } else {
     copy player.name
   }
+}
+
+// Who played a seat, as in "Sam, then Apprentice Pip from line 9".
+pub fn credit(player: Player, relief: Relief?) -> Text {
+  next = relief else return name_of(player)
+  "{name_of(player)}, then {name_of(next.apprentice)} from line {next.from_line}"
 }
 
 // Who the round is waiting for, as in "Waiting for Bo and Cy to answer."
