@@ -37,6 +37,12 @@ pub fn as_host(db: State, user_id: Str, id: Str) -> Workshop {
   workshop
 }
 
+pub fn as_ordinary_member(db: State, user_id: Str, id: Str) -> Workshop {
+  workshop = as_member(db, user_id, id)
+  if is_host(workshop, user_id) { fail calls.invalid("You're the host already.") }
+  workshop
+}
+
 // The workshop that this code is for, with its id.
 pub fn invited_to(db: State, code: Str) -> (Text, Workshop) {
   db.workshops.find(it => it.code, invitation.key(code)) else fail invitation.unknown

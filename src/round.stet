@@ -13,8 +13,8 @@ pub type Place = caller | loom(index: LoomIndex)
 
 pub data Loom { knotter: Seat, answers: List<Answer> = [] }
 
-// A person whose seat passed to an apprentice, after they had sung or answered this many lines. Their
-// name is kept here, since they may have left by the time that the rug is finished.
+// A person whose seat passed to an apprentice, after they had sung or answered this many lines.
+// Their name is kept here, since they may have left by the time that the rug is finished.
 pub data HandOver { place: Place, user_id: Text, name: Text, lines_played: Size }
 
 // No loom is ever more than a line behind the song, which is to say that the next line waits until

@@ -6,7 +6,9 @@ pub fn sample_round() -> Round {
   Round(1, sample_design(), :person("ann"), ["ann", "bo", "cy", "di"]) catch _ { never }
 }
 
-pub fn sample_names() -> MemberNames { Map.of(["ann", "bo", "cy", "di"], id => (Text(id), Text(id))) }
+pub fn sample_names() -> MemberNames {
+  Map.of(["ann", "bo", "cy", "di"], id => (Text(id), Text(id)))
+}
 
 // Plays turns such as "3r:tt-", in which three red is sung, two looms tie and the third sits out.
 // A dot is a loom that hasn't answered yet.

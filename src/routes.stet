@@ -4,6 +4,7 @@ import server/http
 import ./account
 import ./account_mail
 import ./game
+import ./hosting
 import ./reset
 import ./rugs
 import ./sign_out
@@ -21,6 +22,7 @@ pub fn config() -> http.Config {
 pub fn add(edit router: backend.Router) {
   account.add_routes(edit router)
   game.add_routes(edit router)
+  hosting.add_routes(edit router)
   reset.add_routes(edit router)
   rugs.add_routes(edit router)
   workshops.add_routes(edit router)

@@ -77,7 +77,8 @@ export query newest(user: User, db: State, id: Text) -> Story? {
 
 fn story_of(db: State, user_id: Str, rug: Rug) -> Story {
   names = rug.names else account_names(db, rug.round)
-  (caller, caller_relief) = credit(rug.round, :caller, board.caller(rug.round, names, user_id), user_id)
+  (caller, caller_relief) =
+    credit(rug.round, :caller, board.caller(rug.round, names, user_id), user_id)
   Story {
     summary: summarize(rug),
     caller,

@@ -52,6 +52,29 @@ pub fn shuts_out_the_removed(user_id: Str, was: Workshop?, now: Workshop?) -> Bo
     or invitation.key(workshop.code) != invitation.key(earlier.code)
 }
 
+// A request that was made for someone, or dated earlier, would cut the host's two minutes short.
+pub fn dates_requests_truly(user_id: Str, time: Moment, was: Workshop?, now: Workshop?) -> Bool {
+  workshop = now else return true
+  workshop.host_requests.all((id, asked_at) => match request_of(was, id) {
+    some(earlier) => asked_at == earlier
+    none => id == user_id and asked_at == time and is_member(now, id) and not is_host(now, id)
+  })
+}
+
+pub fn ends_requests(user_id: Str, was: Workshop?, now: Workshop?) -> Bool {
+  (some(earlier), some(workshop)) = (was, now) else return true
+  if not is_host(now, earlier.member_ids[0]) { return workshop.host_requests.is_empty() }
+  earlier.member_ids.all(id => if workshop.host_requests.has(id) {
+    is_member(now, id)
+  } else {
+    not earlier.host_requests.has(id) or id == user_id or is_host(was, user_id)
+  })
+}
+
+fn request_of(workshop: Workshop?, user_id: Str) -> Moment? {
+  (try workshop).host_requests.get(user_id)
+}
+
 // ## Rounds
 // A workshop's row holds one round after another, and their numbers tell them apart.
 

@@ -93,6 +93,22 @@ pub State is saved_state.Stored {
     kept_out = tx.keeps_rule("removing someone changes the invitation", shuts_out)
     proved require kept_out
 
+    asks_truly = workshops.all_changes(before.workshops, (_, was, now) => {
+      rules.dates_requests_truly(tx.user_id, tx.now, was, now)
+    })
+
+    kept_asking =
+      tx.keeps_rule("a request to host is a member's own, and keeps its true time", asks_truly)
+    proved require kept_asking
+
+    requests_end = workshops.all_changes(before.workshops, (_, was, now) => {
+      rules.ends_requests(tx.user_id, was, now)
+    })
+
+    kept_requests =
+      tx.keeps_rule("a request stands until its asker or the host ends it, or goes", requests_end)
+    proved require kept_requests
+
     starts_fairly = rounds.all_changes(before.rounds, (id, was, now) => {
       rules.starts_fairly(tx.user_id, before.workshops.get(id), opened(was), opened(now))
     })

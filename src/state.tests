@@ -89,6 +89,39 @@ test "removing someone changes the invitation, and not just how it's spelled" {
     == "removing someone changes the invitation"
 }
 
+// Ann hosts Bo and Cy, and these people asked to host this long ago.
+fn asked(requests: [(Str, Duration)], member_ids: List<Text> = ["ann", "bo", "cy"]) -> Workshop {
+  var workshop = attic(member_ids, "AAAA-AAAA")
+  for (id, age) in requests { workshop.ask_to_host(id, Moment.epoch() - age) }
+  workshop
+}
+
+fn on_workshop(user_id: Str, was: Workshop, now: Workshop) -> Text {
+  var before = State {}
+  before.workshops.put("attic", was)
+  verdict(user_id, before, it => it.workshops.put("attic", now))
+}
+
+test "a request to host is a member's own, and keeps its true time" {
+  rule = "a request to host is a member's own, and keeps its true time"
+  expect on_workshop("bo", asked([]), asked([("bo", 0s)])) == allowed
+  expect on_workshop("bo", asked([]), asked([("bo", 1s)])) == rule
+  expect on_workshop("bo", asked([("bo", 1m)]), asked([("bo", each(0s, 2m))])) == rule
+  expect on_workshop(each("ann", "cy"), asked([]), asked([("bo", 0s)])) == rule
+  outsider = each("ann", "mal")
+  expect on_workshop(outsider, asked([]), asked([(outsider, 0s)])) == rule
+}
+
+test "a request stands until its asker or the host ends it, or goes" {
+  rule = "a request stands until its asker or the host ends it, or goes"
+  standing = asked([("cy", 1m)])
+  expect on_workshop(each("ann", "cy"), standing, asked([])) == allowed
+  expect on_workshop("bo", standing, asked([])) == rule
+  expect on_workshop("bo", standing, asked([("cy", 1m)], member_ids: ["ann", "cy"])) == allowed
+  expect on_workshop("cy", standing, asked([("cy", 1m)], member_ids: ["ann", "bo"])) == rule
+  expect on_workshop("ann", standing, asked([("cy", 1m)], member_ids: ["bo", "cy"])) == rule
+}
+
 // ## Rounds
 
 const perfect_turns = "3r:tt- 2b:t-t 2y:-t- 3r:--t"

@@ -1,7 +1,7 @@
 // Proofs that a member is sent the truth, and a stranger nothing. The proofs of secrecy would all
 // hold of a server that showed nobody anything, so these say what the queries do show.
 import calls
-import server/backend { Tx, User }
+import server/backend { Now, Tx, User }
 import server/private_rows { Private }
 import ../share/knots { Answer, Line, weave }
 import ../share/limits { LoomIndex, loom_count }
@@ -166,10 +166,17 @@ pub proof fn members_see_all_of_a_rug(user: User, db: State, id: Text, number: I
 const not_in_it = calls.not_found("You aren't in that workshop. Ask its host for an invitation.")
 
 // The refusal is the same whether or not there's such a workshop.
-pub proof fn strangers_see_nothing(user: User, db: State, id: Text, number: Int, before: Text?) {
+pub proof fn strangers_see_nothing(
+  user: User,
+  now: Now,
+  db: State,
+  id: Text,
+  number: Int,
+  before: Text?,
+) {
   require not is_member(db, user.id, id)
 
-  claim workshops.details(user, db, id) fails calls.CallError(refusal) and refusal == not_in_it
+  claim workshops.details(user, now, db, id) fails calls.CallError(refusal) and refusal == not_in_it
   claim game.stage(user, db, id) fails calls.CallError(refusal) and refusal == not_in_it
   claim rugs.story(user, db, id, number) fails calls.CallError(refusal) and refusal == not_in_it
   claim rugs.newest(user, db, id) fails calls.CallError(refusal) and refusal == not_in_it

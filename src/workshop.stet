@@ -20,6 +20,9 @@ pub type Workshop {
   // Show `member_names`, since this is empty in a workshop that was saved before twins were
   // numbered, until someone joins or leaves.
   pub readonly saved_names: MemberNames = Map(),
+
+  // When each member who is asking to host began to, by user id.
+  pub readonly host_requests: Map<Text, Moment> = Map(),
 } where 1 <= member_ids.size <= max_members
 
 pub Workshop is store.Row
@@ -60,8 +63,11 @@ pub fn Workshop.without(self, member_id: Str, accounts: Names) -> Workshop? {
   claim if result is some(rest) { not rest.member_ids.has(member_id) }
 
   member_ids = @member_ids.filter(other => other != member_id)
+  if member_ids.is_empty() { return none }
   saved_names = @member_names(accounts).filter((other, _) => other != member_id)
-  if member_ids.is_empty() { none } else { Workshop { ..self, member_ids, saved_names } }
+  var rest = Workshop { ..self, member_ids, saved_names }
+  if member_id == @host_id() { rest.end_requests() } else { rest.withdraw_request(member_id) }
+  rest
 }
 
 pub fn Workshop.change_invitation(edit self) {
@@ -71,6 +77,24 @@ pub fn Workshop.change_invitation(edit self) {
   old_key = invitation.key(@code)
   while invitation.key(@code) == old_key { @code = invitation.new_code() }
 }
+
+// ## Asking to host
+
+// How long the host has to answer.
+pub const host_wait = 2m
+
+// Asking again doesn't restart the wait.
+pub fn Workshop.ask_to_host(edit self, member_id: Str, now: Moment) {
+  if not @host_requests.has(member_id) { @host_requests[member_id] = now }
+}
+
+pub fn Workshop.withdraw_request(edit self, member_id: Str) {
+  @host_requests.retain((id, _) => id != member_id)
+}
+
+pub fn Workshop.end_requests(edit self) { @host_requests.clear() }
+
+// ## Finding one
 
 pub data WorkshopIndexes { member: store.Index<Text>, code: store.Index<Text> }
 

@@ -1,6 +1,7 @@
 // Opening, joining and leaving workshops.
 import calls
-import server/backend { Tx, User }
+import time
+import server/backend { Now, Tx, User }
 import ../share/limits { max_workshops_each }
 import ./access { Stage }
 import ./board { Board }
@@ -9,7 +10,7 @@ import ./invitation
 import ./member_names
 import ./rugs { Summary }
 import ./state { State }
-import ./workshop { Workshop, WorkshopName }
+import ./workshop { Workshop, WorkshopName, host_wait }
 
 pub type Activity = resting | playing | your_turn
 
@@ -54,9 +55,19 @@ fn activity(stage: Stage) -> Activity {
 
 pub data Member { key id: Text, name: Text, is_host: Bool, is_you: Bool }
 
-pub data Details { id: Text, name: Text, code: Text, members: List<Member>, you_are_host: Bool }
+// `time_left` is by the server's clock, since a phone's may be wrong.
+pub data HostRequest { asker: Member, asked_at: Moment, time_left: time.Milliseconds }
 
-export query details(user: User, db: State, id: Text) -> Details {
+pub data Details {
+  id: Text,
+  name: Text,
+  code: Text,
+  members: List<Member>,
+  you_are_host: Bool,
+  host_requests: List<HostRequest>,
+}
+
+export query details(user: User, now: Now, db: State, id: Text) -> Details {
   workshop = access.as_member(db, user.id, id)
   names = workshop.member_names(db.names)
   members = workshop.member_ids.map(member_id => Member {
@@ -66,8 +77,13 @@ export query details(user: User, db: State, id: Text) -> Details {
     is_you: member_id == user.id,
   })
 
+  host_requests = members.filter_map(asker => {
+    asked_at = try workshop.host_requests.get(asker.id)
+    HostRequest { asker, asked_at, time_left: max(asked_at + host_wait - now, 0s) }
+  })
+
   you_are_host = access.is_host(workshop, user.id)
-  Details { id, name: workshop.name, code: workshop.code, members, you_are_host }
+  Details { id, name: workshop.name, code: workshop.code, members, you_are_host, host_requests }
 }
 
 // Returns the new workshop's id.
