@@ -4,6 +4,7 @@ import server/scenarios
 import server/two_worlds
 import ./account { joined }
 import ./game { play_line, playing, three_red, turn }
+import ./hosting
 import ./main { play_with, unpaced }
 import ./rugs
 import ./workshops { Friends }
@@ -26,6 +27,16 @@ test "each route keeps workshops apart" with scenarios {
     // stops working is tested in workshops.tests.
     :shared_input(by_invitation, "code"),
     :outlives_removal(by_invitation),
+    :untested("/_calls/hosting/*"),  // The next test has these.
+  ])
+}
+
+// These need a second member, whom the test above sends away as it tries leaving and removing.
+test "each route for asking to host keeps workshops apart" with scenarios {
+  set_time_limit(5m)
+  access_test.run(play_unpaced, set_up_workshop, [
+    :untested("/_calls/account/* /_calls/reset/* /_calls/game/* {by_invitation}"),
+    :untested("/_calls/workshops/leave /_calls/workshops/remove"),
   ])
 }
 
@@ -45,6 +56,14 @@ fn set_up_workshop(name: Str) -> Customer {
   (friend, leaver) = (joined("friend-{name}"), joined("left-{name}"))
   for guest in [copy friend, copy leaver] { _ = guest.send(Server.workshops.join(code)) }
   members = host.send(Server.workshops.details(id)).members
+
+  // The friend hosts for a while, and is left asking to again.
+  friend.send(Server.hosting.ask(id))
+  host.send(Server.hosting.let_host(id, members[1].id))
+  host.send(Server.hosting.ask(id))
+  scenarios.wait(2m)
+  host.send(Server.hosting.take_over(id))
+  friend.send(Server.hosting.ask(id))
 
   // The first round makes a rug.
   host.send(Server.game.start(id, :person(members[0].id), :doormat))

@@ -10,6 +10,7 @@ import ../share/knots { lines, row }
 import ./account { guest }
 import ./design { Design, Row, hints, sample_design }
 import ./game { three_red, turn }
+import ./hosting
 import ./main { unpaced }
 import ./routes
 import ./state { database }
@@ -134,5 +135,30 @@ test "a host who calls can't tell anyone's hints" {
     for knotter in friends.clients[1..] { knotter.send(Server.game.answer(turn(friends, 1), :tie)) }
     ann.send(Server.game.sing(turn(friends, 2), three_red))
     ann.send(Server.game.hand_over(friends.id, 1, :loom(1)))
+  }, except: left_out)
+}
+
+test "neither a knotter who takes over nor a listener who asks to host can tell the patterns" {
+  run_as_written()
+  set_time_limit(5m)
+  two_worlds.run(play_rigged, worlds => {
+    friends = three_guests()
+    [ann, bo, _, di] = friends.clients else never
+    _ = worlds.secretly_either(
+      owner: bo,
+      outsiders: [ann, di],
+      () => post_deal(friends, "bo-calls"),
+      () => post_deal(friends, "bo-calls-other-patterns"),
+    )
+
+    _ = di.send(Server.workshops.join(friends.code))
+    _ = bo.send(Server.game.stage(friends.id))
+    asking = Server.hosting.ask(friends.id)
+    bo.send(asking)
+    ann.send(Server.hosting.let_host(friends.id, friends.member_id("bo")))
+    ann.send(asking)
+    scenarios.wait(2m)
+    ann.send(Server.hosting.take_over(friends.id))
+    di.send(asking)
   }, except: left_out)
 }

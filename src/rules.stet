@@ -10,8 +10,10 @@ fn is_member(workshop: Workshop?, user_id: Str) -> Bool {
 }
 
 fn is_host(workshop: Workshop?, user_id: Str) -> Bool {
-  workshop is some(it) and it.member_ids[0] == user_id
+  workshop is some(it) and host_of(it) == user_id
 }
+
+fn host_of(workshop: Workshop) -> Str { workshop.chosen_host else workshop.member_ids[0] }
 
 // ## Workshops
 
@@ -20,15 +22,11 @@ pub fn adds_only(user_id: Str, was: Workshop?, now: Workshop?) -> Bool {
   workshop.member_ids.all(id => id == user_id or is_member(was, id))
 }
 
-// Taking the host's place would be a way round this, so that's refused too.
 pub fn leaves_others_to_host(user_id: Str, was: Workshop?, now: Workshop?) -> Bool {
   workshop = was else return true
-  if is_host(was, user_id) { return true }
-  is_host(now, workshop.member_ids[0])
-    and workshop.member_ids.all(id => id == user_id or is_member(now, id))
+  is_host(was, user_id) or workshop.member_ids.all(id => id == user_id or is_member(now, id))
 }
 
-// The first member is the host, so this is what makes whoever has been there longest the next one.
 pub fn keeps_order(was: Workshop?, now: Workshop?) -> Bool {
   (some(earlier), some(workshop)) = (was, now) else return true
   continues(earlier.member_ids.filter(id => workshop.member_ids.has(id)), workshop.member_ids)
@@ -52,6 +50,16 @@ pub fn shuts_out_the_removed(user_id: Str, was: Workshop?, now: Workshop?) -> Bo
     or invitation.key(workshop.code) != invitation.key(earlier.code)
 }
 
+pub fn keeps_host(user_id: Str, time: Moment, was: Workshop?, now: Workshop?) -> Bool {
+  (some(earlier), some(workshop)) = (was, now) else return true
+  host = host_of(workshop)
+  if host == host_of(earlier) { return true }
+  if is_host(was, user_id) and not is_member(now, user_id) { return host == workshop.member_ids[0] }
+
+  asked_at = earlier.host_requests.get(host) else return false
+  is_host(was, user_id) or (user_id == host and time - asked_at >= 2m)
+}
+
 // A request that was made for someone, or dated earlier, would cut the host's two minutes short.
 pub fn dates_requests_truly(user_id: Str, time: Moment, was: Workshop?, now: Workshop?) -> Bool {
   workshop = now else return true
@@ -63,7 +71,7 @@ pub fn dates_requests_truly(user_id: Str, time: Moment, was: Workshop?, now: Wor
 
 pub fn ends_requests(user_id: Str, was: Workshop?, now: Workshop?) -> Bool {
   (some(earlier), some(workshop)) = (was, now) else return true
-  if not is_host(now, earlier.member_ids[0]) { return workshop.host_requests.is_empty() }
+  if not is_host(now, host_of(earlier)) { return workshop.host_requests.is_empty() }
   earlier.member_ids.all(id => if workshop.host_requests.has(id) {
     is_member(now, id)
   } else {

@@ -93,6 +93,16 @@ pub State is saved_state.Stored {
     kept_out = tx.keeps_rule("removing someone changes the invitation", shuts_out)
     proved require kept_out
 
+    host_stays = workshops.all_changes(before.workshops, (_, was, now) => {
+      rules.keeps_host(tx.user_id, tx.now, was, now)
+    })
+
+    kept_host = tx.keeps_rule(
+      "a host stays until they leave, agree or are silent for two minutes",
+      host_stays,
+    )
+    proved require kept_host
+
     asks_truly = workshops.all_changes(before.workshops, (_, was, now) => {
       rules.dates_requests_truly(tx.user_id, tx.now, was, now)
     })

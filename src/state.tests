@@ -3,7 +3,7 @@
 // that has to refuse the change, since another might refuse it too.
 
 import ./round { Place, marked_called_off, numbered, played, redesigned, sample_names }
-import ./workshop { attic, renamed }
+import ./workshop { attic, hosted_by, renamed }
 
 // Ann is the host of a workshop that these people have joined.
 fn sample_state(member_ids: List<Text>) -> State {
@@ -66,7 +66,6 @@ test "only the host removes someone else" {
   expect on_members("ann", ["ann", "bo"], code: "BBBB-BBBB") == allowed
   expect on_members("cy", ["ann", "bo"]) == allowed
   expect on_members(each("bo", "mal"), ["ann", "bo"]) == rule
-  expect on_members("bo", ["bo", "ann", "cy"]) == rule
   expect verdict("bo", sample_state(["ann", "bo"]), it => it.workshops.remove("attic")) == rule
 }
 
@@ -74,6 +73,7 @@ test "the members stay in the order that they joined" {
   rule = "the members stay in the order that they joined"
   expect on_members("ann", ["bo", "cy"]) == allowed
   expect on_members("ann", ["cy", "bo"]) == rule
+  expect on_members("bo", ["bo", "ann", "cy"]) == rule
   expect on_members("cy", ["ann", "cy", "bo"]) == rule
   expect on_members("di", ["ann", "di", "bo", "cy"]) == rule
 }
@@ -100,6 +100,22 @@ fn on_workshop(user_id: Str, was: Workshop, now: Workshop) -> Text {
   var before = State {}
   before.workshops.put("attic", was)
   verdict(user_id, before, it => it.workshops.put("attic", now))
+}
+
+test "a host stays until they leave, agree or are silent for two minutes" {
+  rule = "a host stays until they leave, agree or are silent for two minutes"
+  cy_hosts = hosted_by(asked([]), "cy")
+  expect on_workshop("cy", asked([("cy", 120s)]), cy_hosts) == allowed
+  expect on_workshop("cy", asked([("bo", 120s), ("cy", 119s)]), cy_hosts) == rule
+  expect on_workshop("bo", asked([("bo", 120s), ("cy", 120s)]), cy_hosts) == rule
+  expect on_workshop("ann", asked([("cy", 0s)]), cy_hosts) == allowed
+  expect on_workshop(each("ann", "cy"), asked([]), cy_hosts) == rule
+  expect on_workshop("ann", cy_hosts, asked([])) == rule
+
+  without_cy = asked([], member_ids: ["ann", "bo"])
+  expect on_workshop("cy", cy_hosts, without_cy) == allowed
+  expect on_workshop("cy", cy_hosts, hosted_by(without_cy, "bo")) == rule
+  expect on_workshop("ann", cy_hosts, without_cy) == "only the host removes someone else"
 }
 
 test "a request to host is a member's own, and keeps its true time" {

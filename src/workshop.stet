@@ -9,9 +9,8 @@ import ./state { Names }
 pub type WorkshopName = Text
   where not it.is_blank() and it.char_count() <= 40, "Enter a name of up to 40 characters."
 
-// The members are in the order that they joined, and the first is the host. A saved rule can't see
-// the code that a request brought, so only this file can write the fields, and `admit` is the one
-// way to add a member.
+// The members are in the order that they joined. A saved rule can't see the code that a call
+// brought, so only this file can write the fields, and `admit` is the one way to add a member.
 pub type Workshop {
   pub readonly name: WorkshopName,
   pub readonly code: Text,
@@ -21,9 +20,14 @@ pub type Workshop {
   // numbered, until someone joins or leaves.
   pub readonly saved_names: MemberNames = Map(),
 
+  // With none, the host is whoever has been there longest.
+  pub readonly chosen_host: Text? = none,
+
   // When each member who is asking to host began to, by user id.
   pub readonly host_requests: Map<Text, Moment> = Map(),
-} where 1 <= member_ids.size <= max_members
+}
+  where 1 <= member_ids.size <= max_members
+    and (chosen_host is none or (chosen_host is some(id) and member_ids.has(id)))
 
 pub Workshop is store.Row
 
@@ -36,7 +40,7 @@ pub fn Workshop.member_names(self, accounts: Names) -> MemberNames {
   member_names.completed(@saved_names, @member_ids, accounts)
 }
 
-pub fn Workshop.host_id(self) -> Str { @member_ids[0] }
+pub fn Workshop.host_id(self) -> Str { @chosen_host else @member_ids[0] }
 
 pub fn Workshop.has_room(self) -> Bool { @member_ids.size < max_members }
 
@@ -65,9 +69,12 @@ pub fn Workshop.without(self, member_id: Str, accounts: Names) -> Workshop? {
   member_ids = @member_ids.filter(other => other != member_id)
   if member_ids.is_empty() { return none }
   saved_names = @member_names(accounts).filter((other, _) => other != member_id)
-  var rest = Workshop { ..self, member_ids, saved_names }
-  if member_id == @host_id() { rest.end_requests() } else { rest.withdraw_request(member_id) }
-  rest
+  if member_id == @host_id() {
+    return Workshop { ..self, member_ids, saved_names, chosen_host: none, host_requests: Map() }
+  }
+
+  host_requests = @host_requests.filter((other, _) => other != member_id)
+  Workshop { ..self, member_ids, saved_names, host_requests }
 }
 
 pub fn Workshop.change_invitation(edit self) {
@@ -93,6 +100,19 @@ pub fn Workshop.withdraw_request(edit self, member_id: Str) {
 }
 
 pub fn Workshop.end_requests(edit self) { @host_requests.clear() }
+
+pub fn Workshop.grant_request(edit self, member_id: Str) {
+  if not @host_requests.has(member_id) { fail calls.invalid("They aren't asking to host.") }
+  @chosen_host = member_id
+  @end_requests()
+}
+
+pub fn Workshop.take_over(edit self, member_id: Str, now: Moment) {
+  asked_at = @host_requests.get(member_id)
+    else fail calls.invalid("You have no request standing. Ask to host first.")
+  if now - asked_at < host_wait { fail calls.invalid("The host still has time to answer.") }
+  @grant_request(member_id)
+}
 
 // ## Finding one
 

@@ -3,6 +3,10 @@ pub fn attic(member_ids: List<Text>, code: Str) -> Workshop {
   Workshop { name: "Attic", code, member_ids }
 }
 
+pub fn hosted_by(workshop: Workshop, host_id: Str) -> Workshop {
+  Workshop { ..workshop, chosen_host: host_id }
+}
+
 pub fn renamed(take workshop: Workshop, id: Str, name: Str) -> Workshop {
   workshop.saved_names[id] = name
   workshop
@@ -14,6 +18,15 @@ test "a workshop admits someone with its own invitation, and no other" {
     and e.kind is :not_found
   workshop.admit("bo", "k7qm 2x9d", Names())
   expect workshop.member_ids == ["ann", "bo"]
+}
+
+test "a request can be taken up from the very moment that it's two minutes old" {
+  var workshop = attic(["ann", "bo"], "K7QM-2X9D")
+  asked_at = Moment.epoch()
+  workshop.ask_to_host("bo", asked_at)
+  expect workshop.take_over("bo", asked_at + each(-1h, 0s, 119_999ms)) fails _
+  workshop.take_over("bo", asked_at + each(120s, 876_000h))
+  expect workshop.host_id() == "bo"
 }
 
 // Anyone can become a guest, and nothing slows down wrong codes. So there have to be enough that
