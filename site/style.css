@@ -29,6 +29,13 @@ h1, h2, .who { overflow-wrap: anywhere }
 .tiles + .columns { margin-top: 2rem }
 .people li { align-items: center; gap: .6rem }
 
+/* Requests to host stay in view, since the host has only two minutes to notice one. */
+.host-requests { position: sticky; top: 4rem; z-index: 2; display: flex; flex-wrap: wrap; align-items: center; justify-content: end; gap: .5rem; max-width: none }
+.host-requests ul { display: grid; flex: 1 1 16rem; gap: .5rem; margin: 0; padding: 0; list-style: none }
+.host-requests li { --gap: .5rem; justify-content: end; max-width: none; margin: 0 }
+.host-requests p { flex: 1 1 11rem; max-width: none; margin: 0 }
+.host-requests time { font-variant-numeric: tabular-nums }
+
 /* Invitations. */
 .invitation { display: grid; justify-items: center; gap: 1rem; max-width: 28rem; margin: 2rem auto; text-align: center }
 .invitation > * { margin: 0 }

@@ -6,7 +6,12 @@ import router
 import widgets/dialog
 import widgets/toasts
 import ../../share/limits { max_members }
+import ../../src/hosting
 import ../../src/workshops { Details, Member }
+
+pub fn host(workshop: Details) -> Member {
+  workshop.members.first_where(member => member.is_host) else panic("a workshop has a host")
+}
 
 pub view People(workshop: Details) {
   <section class="card stack people" aria-label="People">
@@ -14,13 +19,14 @@ pub view People(workshop: Details) {
     <ul class="list" tabindex="-1">
       for member in workshop.members { <MemberRow workshop={workshop} member={member}/> }
     </ul>
+    if not workshop.you_are_host { <AskToHost workshop={workshop}/> }
     if workshop.members.size < max_members { <Invitation workshop={workshop}/> }
   </section>
 }
 
 view MemberRow(workshop: Details, member: Member) {
   <li>
-    <Avatar name={member.name} aria-hidden="true"/>
+    <MemberAvatar name={member.name}/>
     <div class="who">
       {member.name}
       if member.is_host { " " <span class="badge">"Host"</span> }
@@ -39,6 +45,11 @@ view MemberRow(workshop: Details, member: Member) {
   </li>
 }
 
+// The initials of "Sam (2)" would otherwise be "S(".
+pub view MemberAvatar(name: Str) {
+  <Avatar name={name.replace(" (", " ")} aria-hidden="true"/>
+}
+
 fn leave(workshop: Details) {
   detail = "You'll need an invitation to come back. If you're the last, the workshop and its rugs are deleted."
   question = "Leave {workshop.name}?"
@@ -54,6 +65,19 @@ fn remove(workshop_id: Str, member: Member) {
   if await dialog.confirm(question, detail: detail, accept: "Remove them", is_destructive: true) {
     await Server.workshops.remove(workshop_id, member.id)
   }
+}
+
+view AskToHost(workshop: Details) {
+  <div class="row ask-to-host" tabindex="-1">
+    if workshop.host_requests.any(request => request.asker.is_you) {
+      <small class="muted">"You've asked to host."</small>
+    } else {
+      <small class="muted">"Has the host gone quiet?"</small>
+      <button class="small end" on.click={await Server.hosting.ask(workshop.id)}>
+        "Ask to host"
+      </button>
+    }
+  </div>
 }
 
 view Invitation(workshop: Details) {

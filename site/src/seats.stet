@@ -1,11 +1,11 @@
 // Who sits where in a round, and whom it's waiting for.
-import avatar { Avatar }
 import icons { Icon }
 import widgets/dialog
 import ../../src/board { Board, Player }
 import ../../src/game
 import ../../src/round { Place }
 import ../../src/workshops { Details }
+import ./people { MemberAvatar }
 import ./wording
 
 pub view Seats(workshop: Details, board: Board) {
@@ -50,7 +50,7 @@ view SeatTile(player: Player, status: Str, is_awaited: Bool, you_are_host: Bool,
     if player.is_apprentice {
       <span class="apprentice"><Icon name={icons.bird}/></span>
     } else {
-      <Avatar name={player.name} aria-hidden="true"/>
+      <MemberAvatar name={player.name}/>
     }
     <div>
       <strong class="who">{wording.name_of(player)}</strong>

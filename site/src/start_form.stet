@@ -1,5 +1,4 @@
 // The host picks a caller and a rug, and starts a round.
-import avatar { Avatar }
 import icons { Icon }
 import ../../share/limits { loom_count, max_members }
 import ../../share/rug_sizes { RugSize }
@@ -7,6 +6,7 @@ import ../../src/game
 import ../../src/round { Seat }
 import ../../src/workshops { Details }
 import ./knot_views { Knot }
+import ./people { MemberAvatar }
 
 // This is at the top of the file so that the next round offers the same rug.
 var size = RugSize.doormat
@@ -15,7 +15,7 @@ var size = RugSize.doormat
 const apprentice = "apprentice"
 
 pub view StartForm(workshop: Details) {
-  var caller = copy workshop.members[0].id
+  var caller = people.host(workshop).id
   live may_pick_apprentice = workshop.members.size < max_members
   live friends_at_looms = workshop.members.count(member => member.id != @caller)
 
@@ -31,7 +31,7 @@ pub view StartForm(workshop: Details) {
       <legend>"Who calls?"</legend>
       for member in workshop.members {
         <CallerChoice id={member.id} name={member.name} caller={edit @caller}>
-          <Avatar name={member.name} aria-hidden="true"/>
+          <MemberAvatar name={member.name}/>
         </CallerChoice>
       }
       if @may_pick_apprentice {

@@ -4,6 +4,7 @@ import ../../src/game
 import ../../src/rugs
 import ../../src/workshops { Details }
 import ./gallery { RugGallery }
+import ./host_requests { HostRequests }
 import ./layout { Shell }
 import ./people { People }
 import ./result { Result }
@@ -45,6 +46,7 @@ view WorkshopScreen(id: Text, before: Text? = none) at "/workshops/{id}" in Shel
       <RoundBar workshop={@workshop} board={board}/>
     }
   </header>
+  <HostRequests workshop={@workshop}/>
   if @stage is :under_way(board) {
     <RoundView key={board.round_number} workshop={@workshop} board={board}/>
   } else {
@@ -71,7 +73,7 @@ view Lobby(workshop: Details) {
       <div class="card stack">
         <h2>"Take up your wool"</h2>
         <p class="waiting" role="status">
-          "Waiting for {workshop.members[0].name} to pick a caller and start a round."
+          "Waiting for {people.host(workshop).name} to pick a caller and start a round."
         </p>
       </div>
     }
