@@ -98,6 +98,19 @@ proof fn listings_are_alike(servers: Servers, user_id: Str, id: Text, workshop: 
   }
 }
 
+// These two servers have the same round, and can differ in who hosts it and who is asking to.
+pub proof fn hosting_shows_no_more(first: State, second: State, user: User, id: Text) {
+  require identical(first.names, second.names) and identical(first.rounds, second.rounds)
+  require first.workshops.row(id) is some(a)
+    and second.workshops.row(id) is some(b)
+    and identical(a.member_ids, b.member_ids)
+    and identical(a.saved_names, b.saved_names)
+
+  claim if game.stage(user, first, id) returns x and game.stage(user, second, id) returns y {
+    identical(x, y)
+  }
+}
+
 // ## Mutations
 // These don't even depend on what the caller's own seat shows.
 
@@ -118,6 +131,11 @@ spec fn Servers.have_same_people(self) -> Bool {
     @first.workshops.row(id)?.name == @second.workshops.row(id)?.name
       and @first.workshops.row(id)?.member_ids == @second.workshops.row(id)?.member_ids
       and identical(@first.workshops.row(id)?.saved_names, @second.workshops.row(id)?.saved_names)
+      and @first.workshops.row(id)?.chosen_host == @second.workshops.row(id)?.chosen_host
+      and identical(
+        @first.workshops.row(id)?.host_requests,
+        @second.workshops.row(id)?.host_requests,
+      )
   }
 }
 

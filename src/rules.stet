@@ -29,6 +29,7 @@ pub fn leaves_others_to_host(user_id: Str, was: Workshop?, now: Workshop?) -> Bo
 
 pub fn keeps_order(was: Workshop?, now: Workshop?) -> Bool {
   (some(earlier), some(workshop)) = (was, now) else return true
+  if workshop.member_ids == earlier.member_ids { return true }
   continues(earlier.member_ids.filter(id => workshop.member_ids.has(id)), workshop.member_ids)
 }
 

@@ -8,6 +8,7 @@ import ../share/limits { LoomIndex, loom_count }
 import ./access
 import ./board { Player }
 import ./game { Turn }
+import ./hosting
 import ./member_names { MemberNames }
 import ./round { Round, Seat }
 import ./rugs
@@ -142,6 +143,25 @@ pub fn answer_is_saved_as_given(
   proof_only(saved is some(now) and now.looms[loom].answers == round.looms[loom].answers + [choice])
 }
 
+// ## Taking over
+
+// Friends whose host is gone are never stranded.
+pub fn asker_takes_over_after_two_minutes(
+  edit db: State,
+  edit tx: Tx,
+  id: Text,
+) -> ProofOnly<Bool> {
+  proved require db.workshops.row(id) is some(was)
+    and was.member_ids.has(tx.user_id)
+    and was.host_id() != tx.user_id
+    and was.host_requests.get(tx.user_id) is some(asked_at)
+    and tx.now - asked_at >= 2m
+  claim succeeds and result
+
+  hosting.take_over(edit db, edit tx, id)
+  proof_only(db.workshops.row(id) is some(now) and now.host_id() == tx.user_id)
+}
+
 // ## A finished round
 
 pub proof fn members_see_all_of_a_rug(user: User, db: State, id: Text, number: Int, rug: Rug) {
@@ -159,6 +179,17 @@ pub proof fn members_see_all_of_a_rug(user: User, db: State, id: Text, number: I
         and sent.looms[i].hints == round.design.rows[i].hints
         and sent.looms[i].answers == round.looms[i].answers
     }
+}
+
+// Whoever has come or gone since, and whatever they're called now.
+pub proof fn rug_always_reads_the_same(was: State, now: State, user: User, id: Text, number: Int) {
+  require was.rugs.row((id, number)) is some(rug) and rug.names is not none
+  require identical(now.rugs.row((id, number)), was.rugs.row((id, number)))
+
+  claim if rugs.story(user, was, id, number) returns x
+      and rugs.story(user, now, id, number) returns y {
+    x == y
+  }
 }
 
 // ## Strangers
