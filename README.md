@@ -2,7 +2,9 @@
 
 A cooperative pattern game for up to four friends, each on their own screen. The caller sees three rows of colored knots, and sings lines such as "three red". Every knotter hears every line, knows just a few knots of their own row, and secretly ties it or sits out. There are too few lines to serve each loom separately.
 
-Friends meet in a workshop, by a link or a code, as guests or with an account. Apprentices fill empty seats, so you can also play alone. Each finished round hangs in the workshop as a rug, with a replay. NOTES.md has the rules and the open questions.
+Friends meet in a workshop, by a link or a code, as guests or with an account. Apprentices fill empty seats, so you can also play alone. Each finished round hangs in the workshop as a rug, with a replay. NOTES.md has the rules.
+
+**A member can take over while the host is away.** Any of them can ask to host, and can take the host's place if that goes unanswered for two minutes. Nothing can tell a lost host from a sleeping one, and the new host can remove the old one, so invite people you trust.
 
     stet run --watch    # serves it at http://127.0.0.1:8081, with no settings, and prints any mail
     stet test           # checks the code and runs its tests, which need Node 22.15 or later
@@ -18,7 +20,9 @@ Each proof is about the calls that return, so none rules out a panic or says how
 - Only the host starts a round, with the next number and a fair deal, and not while one is under way. Only the host calls one off.
 - Whoever has a seat in a round that's under way is a member. A seat only passes to an apprentice, by its holder or the host.
 - A finished round gets its rug, which is a copy of it, is kept under its number, and never changes. A round that's called off never becomes one. The latest round and the rugs are deleted when their workshop is, and not before.
-- Nobody is put in a workshop by someone else, or has their name set by someone else. Members stay in the order that they joined, and the first is the host.
+- Nobody is put in a workshop by someone else, or has their name set by someone else. Members stay in the order that they joined, and a name that's saved for one is kept for as long as they stay.
+- The host changes only by leaving, by letting an asker host, or when an asker whose request is two minutes old takes over. One who leaves is followed by whoever has been there longest.
+- A request to host is made by its asker, and keeps the time at which it was. Only the asker or the host can end it, and it always ends when its asker goes or the host changes. The minutes are by the server's clock.
 - Only the host removes someone else, or changes the invitation. Removing someone else always changes it.
 
 **Joining takes the invitation.** A saved rule can't see a request, so this is kept another way. The compiler checks that only `join` can add someone to a workshop, and `join` is proved to change only a workshop whose invitation it was given. No proof stops a new mutation from passing a saved invitation to `join`, though src/access.tests fails for one that lets a stranger in by a workshop's id. It's only tested that a good invitation gets you in, that the host can change it, and that it's too long to guess.
@@ -31,21 +35,25 @@ Each proof is about the calls that return, so none rules out a panic or says how
 - In a fair deal, the rows differ and are the same length, and each knotter's hints are true and cover less than half of their row. A perfect rug can be made with lines that the caller may sing, but only if two looms tie the same line (src/fairness.stet).
 - Every line or answer that's saved for an apprentice follows from only what that seat could see at the time, whatever code made it and however the seat passed (src/apprentice_sight.stet). That's required by `game.put_round`, and the compiler checks that nothing else makes a round's row. `apprentices.play` leaves nobody waiting for an apprentice.
 
+**Proved of hosting and names:** an asker whose request is two minutes old is never refused, and becomes the host. Naming a member never gives them another member's name or an apprentice's, and leaves the others' alone (src/member_names.stet). That it picks the lowest number, and that every screen shows those names, are only tested.
+
 **Proved of what people are sent:**
 - Nothing that a knotter or a listener is sent about a round that isn't finished depends on a pattern, on another loom's hints, or on whether another loom tied or sat out. Nothing that the caller is sent depends on a hint, or on who has tied a line that's still waiting. Once a round is called off, nobody is sent anything that depends on its deal or on who tied (src/reply_secrecy.stet).
 - That covers the replies and refusals of the two queries and seven mutations that can look inside a round, and the compiler checks that no other export can, except by calling one of them. It's about one call at a time. Players still learn what the game means them to, from the song, from an apprentice's moves, and from a round's finishing early.
+- What someone is sent of a round doesn't depend on who hosts, or who is asking to.
 - Every member is sent the true song, seats and who has answered. The caller is sent the true patterns and looms, a knotter their own true hints and loom, and a member the true patterns, hints and answers of a rug that they ask for (src/truth.stet).
+- A rug reads the same, names included, whoever has come or gone since. That proof leaves out rugs from before twins were numbered, which show account names, and no mutation can change those.
 - A stranger who asks for a workshop's people, round or rugs gets the same refusal whether or not it exists.
 
 **Proved of the page,** for every screen (site/src/app.stet): it signs in only after the server has said that this browser isn't a guest's, and signs out only after that or a yes in a dialog. That trusts Stet's experimental model of a page. That the server is asked and answers rightly, and what the dialog says, are only tested.
 
-**Checked as it runs:** dealing tries again until it has a fair deal, so it's only tested that it ever finds one. Every save checks that nobody has two seats, that a workshop holds four at most, and that only a finished round becomes a rug. The rules in src/state.stet are checked on every save too.
+**Checked as it runs:** dealing tries again until it has a fair deal, so it's only tested that it ever finds one. Every save checks that nobody has two seats, that a workshop holds four at most and its one host is among them, and that only a finished round becomes a rug. The rules in src/state.stet are checked on every save too.
 
-**Only tested:** that a stranger's mutations are refused, what an invitation shows, that a guest who signs out leaves their workshops, the limit of 20 workshops, the limits on starting rounds (though the compiler checks that none starts without passing through src/pace.stet), that starting, handing over, calling off and leaving do what was asked, the shape of a dealt pattern, accounts, how well apprentices play, races, lost replies, crashes, and everything else on the page. No test listens to the sound, and nothing stops friends from telling each other what they see.
+**Only tested:** that a stranger's mutations are refused, what an invitation shows, that a guest who signs out leaves their workshops, the limit of 20 workshops, the limits on starting rounds (though the compiler checks that none starts without passing through src/pace.stet), that starting, handing over, calling off, leaving, and making or answering a request to host do what was asked, whom a rug credits, the shape of a dealt pattern, accounts, how well apprentices play, races, lost replies, crashes, and everything else on the page. No test listens to the sound, and nothing stops friends from telling each other what they see.
 
 ## Reading the code
 - share/knots.stet has tying and scoring. In src/, design.stet deals a round, round.stet plays it, and sight.stet says what each seat may know.
-- src/state.stet has the saved data, rules.stet how it may change, access.stet who may see and do what, and pace.stet how fast rounds may start. workshops.stet, game.stet and rugs.stet export what the page calls.
+- src/state.stet has the saved data, rules.stet how it may change, access.stet who may see and do what, and pace.stet how fast rounds may start. workshops.stet, hosting.stet, game.stet and rugs.stet export what the page calls.
 - src/fairness.stet, secrecy.stet, reply_secrecy.stet, truth.stet and apprentice_sight.stet are only for proofs, and main.stet says which code may look inside a round.
 - site/src/app.stet is where the page starts. It uses Stet's look, dialog, menus, toasts, icons, avatar, relative_time and data_table. It leaves out shortcuts, since a turn is a tap or three, and a stray key would give an answer that can't be taken back.
 
