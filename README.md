@@ -22,7 +22,7 @@ Each proof is about the calls that return, so none rules out a panic or says how
 - A finished round gets its rug, which is a copy of it, is kept under its number, and never changes. A round that's called off never becomes one. The latest round and the rugs are deleted when their workshop is, and not before.
 - Nobody is put in a workshop by someone else, or has their name set by someone else. Members stay in the order that they joined, and a name that's saved for one is kept for as long as they stay.
 - The host changes only by leaving, by letting an asker host, or when an asker whose request is two minutes old takes over. One who leaves is followed by whoever has been there longest.
-- A request to host is made by its asker, and keeps the time at which it was. Only the asker or the host can end it, and it always ends when its asker goes or the host changes. The minutes are by the server's clock.
+- A request to host is made by its asker, and keeps the time at which it was. It ends when its asker goes or the host changes, and otherwise only the asker or the host can end it. The minutes are by the server's clock.
 - Only the host removes someone else, or changes the invitation. Removing someone else always changes it.
 
 **Joining takes the invitation.** A saved rule can't see a request, so this is kept another way. The compiler checks that only `join` can add someone to a workshop, and `join` is proved to change only a workshop whose invitation it was given. No proof stops a new mutation from passing a saved invitation to `join`, though src/access.tests fails for one that lets a stranger in by a workshop's id. It's only tested that a good invitation gets you in, that the host can change it, and that it's too long to guess.
