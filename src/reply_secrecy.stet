@@ -207,6 +207,11 @@ pub fn hand_over_keeps_secrets(
   claim result
   claim servers.have_same_people()
 
+  proof {
+    unfold game.hand_over
+    unfold Round.hand_to_apprentice
+  }
+
   prove servers.a.seat(place) == servers.b.seat(place)
   servers.change_alike(
     edit tx,
