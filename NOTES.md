@@ -1,24 +1,28 @@
 # Notes
 
 ## Open questions
-There are none. The owner has settled those that the brief left, and the answers are among the rules below.
+- **When is a screen out of date for a commission?** The ticket doesn't say. Here it's when a commission has been taken, moved on or ended since the screen was drawn. An ordinary round, or someone's coming or going, doesn't make it so, since neither changes what the press would do.
+
+The owner has settled those that the brief left, and the answers are among the rules below.
 
 ## Rules that must always hold
 
 ### Who may see what
-- Only a workshop's members see its people, its invitation, its round and its rugs. Someone who has the invitation sees its name, its host's name and whether there's room.
+- Only a workshop's members see its people, its invitation, its round, its rugs and its commissions. Someone who has the invitation sees its name, its host's name and whether there's room.
 - Every member hears every line of the song, and sees who has answered it.
 - The caller sees all three patterns, and each loom as it stood after the last line that everyone answered. The caller never sees a knotter's hints while the round lasts.
 - A knotter sees only their own loom and their own hints. They don't see their pattern, another loom, or anyone else's answer.
 - A member with no seat sees no pattern, loom or hint. Being the host, or asking to be, shows you nothing more.
 - An apprentice knows only what a person in that seat would, however the seat came to them.
 - When a round is finished, the members see all of it. A round that's called off is never shown.
+- A commission shows nobody more of a round that's under way or called off.
 
 ### Who may do what
 - Anyone who is signed in can open a workshop, and is then its host.
 - A workshop always has exactly one host, who loses that place only by leaving, by agreeing, or by letting a request to host stand for two minutes.
 - Nobody is put in a workshop by someone else. You join with its invitation, while there's room.
 - Only the host starts a round, picks its caller, calls it off, removes someone else, or changes the invitation.
+- Only the host takes a commission, sets one of its rugs aside, or gives it up, and only between rounds. A workshop has one open at a time.
 - A seat only ever passes to an apprentice, and only the host or the person in it can pass it.
 - Only the caller sings, and only a loom's knotter answers for it.
 - A workshop plays one round at a time, and nobody has two seats in it. While it's under way, whoever has a seat is a member.
@@ -32,6 +36,8 @@ There are none. The owner has settled those that the brief left, and the answers
 - Tying adds exactly the called knots, up to the row's end. Sitting out adds none.
 - The score is the number of positions whose knot matches the pattern. An empty position scores nothing.
 - Every finished round is kept as a rug, under its own number, and a rug never changes, its names included.
+- A commission's total is exactly the sum of the scores in its places. Each rug there was woven for that place, and counts once.
+- A commission has one second chance at most, and once it has ended it never changes.
 
 ## Other rules
 
@@ -57,6 +63,19 @@ There are none. The owner has settled those that the brief left, and the answers
 - Twins in a workshop that was saved without numbers are numbered in the order that they joined. Its older rugs keep the names that they had.
 - A rug names only those who made a move in each seat, as in "Sam, then Apprentice Pip from line 9", whether the person handed over, left or was removed. A seat that passed before hand-overs were recorded is credited to its apprentice alone.
 
+### Commissions
+- A commission is four rugs, woven in order, whose scores add up toward a goal. The village inn is two doormats and two runners, for 135 of 150. The merchant's house is a doormat, two runners and a palace carpet, for 158 of 171. The sultan's hall is a runner and three palace carpets, for 190 of 204.
+- Every round that's started while one is open is for its next place, at that size, and its rug fills that place whoever played it. It carries on through joining, leaving, a new host and a restart.
+- The turn to call goes to the member who was picked to call the fewest of its finished rounds, and in a tie to whoever has been there longest. A round counts even if its caller handed over, or left and came back, or its rug was set aside. The host's form offers that member, and the host may pick another.
+- The host can spend the second chance to set the commission's latest rug aside. That rug stops counting at once and stays in the gallery, and its place is woven again.
+- Calling a round off spends the second chance too, and that place is woven again. If it's already spent, the place is filled with 0. The host is told which before confirming.
+- With all four places filled, it's "Delivered" if the total is at least the goal. Otherwise it "Fell short", unless the second chance is unspent. Then no round can start until the host spends it or gives up. It never ends early by itself.
+- Giving up is "Fell short" if all four places are filled, and otherwise "Given up". One in which no round was started leaves no record.
+- The goal is shown as within reach if perfect rugs in the empty places would meet it, with the latest rug woven again if the second chance is left.
+- Ended commissions are listed newest first, with their outcomes, totals and rugs, any set aside included. They last as long as the workshop. The choice of commissions shows the best delivered total for each.
+- An ending is shown at the top of the workshop's screen, until the workshop goes on to another round or commission.
+- Taking a commission, setting a rug aside, giving up, starting a round and calling one off are each refused from a screen that's out of date.
+
 ### Rounds and workshops
 - A line is one to four knots of one of the rug's colors.
 - A pattern is made of stretches of two to four knots, and neighboring stretches differ in color. No stretch has more than one hint.
@@ -66,7 +85,7 @@ There are none. The owner has settled those that the brief left, and the answers
 - Someone who joins during a round listens until the next one.
 - The seat of someone who leaves or is removed goes to an apprentice.
 - Removing someone changes the invitation, so that they can't come back with the old one. Leaving doesn't, but the host can change it whenever there's room for someone to use it.
-- If the host leaves, whoever has been there longest becomes the host. When the last person leaves, the workshop and its rugs are deleted.
+- If the host leaves, whoever has been there longest becomes the host. When the last person leaves, the workshop, its rugs and its commissions are deleted.
 - Anyone can play as a guest, with just a name. Only that browser remembers a guest, who can't sign back in or be turned into an account. A guest who signs out leaves their workshops, so the page asks them first, and won't sign in over them.
 - A person can be in 20 workshops at once.
 - A host can try to start 60 rounds at once, and then one every 30 seconds. Everyone at one network address shares 300 at once, and then one a second. Past that, they're told to try again in a minute.
