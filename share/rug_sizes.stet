@@ -1,5 +1,6 @@
 // The rugs that a host can choose from.
 import ./knots { Dye }
+import ./limits { loom_count }
 
 // Each row has `stretch_count` stretches, so singing them separately takes three times that many
 // lines, and `max_lines` is always fewer.
@@ -11,3 +12,5 @@ pub table RugSize | title: Str | width: Size | dye_count: Size | stretch_count: 
 }
 
 pub fn RugSize.dyes(self) -> List<Dye> { copy Dye.all[..@dye_count] }
+
+pub fn RugSize.perfect_score(self) -> Int { loom_count * @width }
