@@ -6,6 +6,7 @@ import server/private_rows
 import server/store
 import ../share/limits { LoomIndex }
 import ./board { Board }
+import ./commission { Commission }
 import ./invitation
 import ./member_names { MemberNames }
 import ./round { Place, Round }
@@ -101,4 +102,11 @@ pub fn newest_rug(db: State, user_id: Str, id: Str) -> Rug? {
 pub fn rug(db: State, user_id: Str, id: Str, round_number: Int) -> Rug {
   _ = as_member(db, user_id, id)
   db.rugs.get((id, round_number)) else fail calls.not_found("That round has no finished rug.")
+}
+
+// ## Commissions
+
+pub fn latest_commission(db: State, user_id: Str, id: Str) -> Commission? {
+  _ = as_member(db, user_id, id)
+  db.commissions.get(id)
 }

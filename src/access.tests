@@ -3,6 +3,7 @@ import server/request_search
 import server/scenarios
 import server/two_worlds
 import ./account { joined }
+import ./commissions { call_off_next, leave_next_to_apprentices, open_of, take_next }
 import ./game { play_line, playing, three_red, turn }
 import ./hosting
 import ./main { play_with, unpaced }
@@ -27,7 +28,7 @@ test "each route keeps workshops apart" with scenarios {
     // stops working is tested in workshops.tests.
     :shared_input(by_invitation, "code"),
     :outlives_removal(by_invitation),
-    :untested("/_calls/hosting/*"),  // The next test has these.
+    :untested("/_calls/hosting/* /_calls/commissions/*"),  // The next two tests have these.
   ])
 }
 
@@ -36,7 +37,16 @@ test "each route for asking to host keeps workshops apart" with scenarios {
   set_time_limit(5m)
   access_test.run(play_unpaced, set_up_workshop, [
     :untested("/_calls/account/* /_calls/reset/* /_calls/game/* {by_invitation}"),
-    :untested("/_calls/workshops/leave /_calls/workshops/remove"),
+    :untested("/_calls/workshops/leave /_calls/workshops/remove /_calls/commissions/*"),
+  ])
+}
+
+// These need a workshop that's between rounds.
+test "each route for commissions keeps workshops apart" with scenarios {
+  set_time_limit(5m)
+  access_test.run(play_unpaced, set_up_commission, [
+    :untested("/_calls/account/* /_calls/reset/* /_calls/hosting/* /_calls/workshops/*"),
+    :untested("/_calls/game/sing /_calls/game/answer"),
   ])
 }
 
@@ -45,6 +55,12 @@ test "no call crashes the server, or gets past its own refusals" (seed: request_
     with scenarios {
   set_time_limit(10m)
   request_search.run(play_unpaced, seed, set_up_workshop)
+}
+
+test "no call crashes the server while a commission is open" (seed: request_search.Seed)
+    with scenarios {
+  set_time_limit(10m)
+  request_search.run(play_unpaced, seed, set_up_commission)
 }
 
 // This is called for each of two hosts, on one server.
@@ -82,6 +98,26 @@ fn set_up_workshop(name: Str) -> Customer {
     refused: [(signed_out, "/_calls/account/my_name")],
     leavers: [(leaver, host.new_call(Server.workshops.remove(id, members[2].id)))],
   }
+}
+
+// One commission has ended, and the next has a rug and its second chance.
+fn set_up_commission(name: Str) -> Customer {
+  (host, leaver) = (joined(name), joined("left-{name}"))
+  id = host.send(Server.workshops.open("{name}'s workshop"))
+  code = host.send(Server.workshops.details(id)).code
+  friends = Friends { id, code, clients: [copy host] }
+  take_next(friends, :inn)
+  leave_next_to_apprentices(friends)
+  host.send(Server.commissions.set_aside(id, open_of(friends).stamp))
+  call_off_next(friends)
+  host.send(Server.commissions.give_up(id, open_of(friends).stamp))
+  take_next(friends, :sultan)
+  leave_next_to_apprentices(friends)
+  _ = host.send(Server.rugs.story(id, 1))
+
+  _ = leaver.send(Server.workshops.join(code))
+  removal = host.new_call(Server.workshops.remove(id, friends.member_id("left-{name}")))
+  Customer { people: [host], leavers: [(leaver, removal)] }
 }
 
 // ## Secrets between members

@@ -8,6 +8,7 @@ import ../share/rug_sizes { RugSize }
 import ./access { Stage }
 import ./apprentice_sight { only_people_moved, saved_by_sight }
 import ./apprentices
+import ./commissions { Stamp }
 import ./design
 import ./pace
 import ./round { Place, Round, Seat }
@@ -15,31 +16,34 @@ import ./state { Rug, State }
 
 export query stage(user: User, db: State, id: Text) -> Stage { access.stage(db, user.id, id) }
 
+// `seen` is the open commission that the host's screen shows, if there is one.
 export mutation start(
   user: User,
   request: Request,
   id: Text,
   caller: Seat,
   size: RugSize,
+  seen: Stamp? = none,
 ) -> After<NewRound, ()> {
-  After(NewRound { id, caller, size, counted: pace.count_round(user, request) })
+  After(NewRound { id, caller, size, seen, counted: pace.count_round(user, request) })
 }
 
 // A transaction can't count against a rate, so `start` does that first, and then asks for this.
-pub data NewRound { id: Text, caller: Seat, size: RugSize, counted: pace.Counted }
+pub data NewRound { id: Text, caller: Seat, size: RugSize, seen: Stamp?, counted: pace.Counted }
 
 pub NewRound is backend.Change {
   fn save(self, _user: User, edit db: State, edit tx: Tx) { begin_round(edit db, edit tx, self) }
 }
 
 pub fn begin_round(edit db: State, edit tx: Tx, asked: NewRound) {
-  NewRound { id, caller, size, .. } = asked
+  NewRound { id, caller, size, seen, .. } = asked
   workshop = access.as_host(db, tx.user_id, id)
   previous = access.round_to_change(db, edit tx, id)
   if previous is some(round) and round.is_under_way() {
     fail calls.invalid("A round is already under way.")
   }
 
+  commissions.check_next_round(db, id, seen, size)
   var rng = random.new(Random.bytes(8).load_le64(0))
   number = (previous?.number else 0) + 1
   save(edit db, tx, id, Round(number, design.deal(size, edit rng), caller, workshop.member_ids))
@@ -69,10 +73,18 @@ export mutation hand_over(edit db: State, edit tx: Tx, id: Text, round_number: I
   save(edit db, tx, id, round)
 }
 
-export mutation call_off(edit db: State, edit tx: Tx, id: Text, round_number: Int) {
+// `seen` is the open commission, by which the host was told what this would cost.
+export mutation call_off(
+  edit db: State,
+  edit tx: Tx,
+  id: Text,
+  round_number: Int,
+  seen: Stamp? = none,
+) {
   _ = access.as_host(db, tx.user_id, id)
   var round = numbered_round(db, edit tx, id, round_number)
   round.call_off()
+  commissions.count_call_off(edit db, id, seen, round_number)
   put_round(edit db, id, round)
 }
 
@@ -101,6 +113,7 @@ fn save(edit db: State, tx: Tx, id: Str, take round: Round) {
   if round.is_finished() {
     names = access.names_in(db, tx.user_id, id) catch _ { panic("only a member changes a round") }
     db.rugs.insert((id, round.number), Rug { round, finished_at: tx.now, names })
+    commissions.count_rug(edit db, id, round)
   }
 
   put_round(edit db, id, round)

@@ -14,6 +14,7 @@ import server/private_rows
 import server/saved_state
 import ./access
 import ./apprentices
+import ./commissions
 import ./game
 import ./pace
 import ./round
@@ -41,6 +42,9 @@ claim never uses private_rows.read_as except [
 claim never uses access.stage except [game.stage, workshops.mine]
 
 claim never uses access.round_to_change except [
+  commissions.take_on,
+  commissions.set_aside,
+  commissions.give_up,
   game.begin_round,
   game.sing,
   game.answer,

@@ -6,6 +6,7 @@ import server/private_rows { Private }
 import ../share/knots { Answer, Line }
 import ../share/rug_sizes { RugSize }
 import ./access
+import ./commissions { Stamp }
 import ./game { NewRound, Turn }
 import ./round { Place, Round, Seat }
 import ./secrecy { boards_are_alike, look_alike, sound_alike }
@@ -21,6 +22,7 @@ spec fn Servers.sound_alike(self) -> Bool {
   identical(@first.names, @second.names)
     and identical(@first.workshops, @second.workshops)
     and identical(@first.rugs, @second.rugs)
+    and identical(@first.commissions, @second.commissions)
     and @first.rounds.differs_only_at(@second.rounds, @id)
     and identical(@first.rounds.row(@id), some(Private(@id, @a)))
     and identical(@second.rounds.row(@id), some(Private(@id, @b)))
@@ -224,12 +226,16 @@ pub fn call_off_keeps_secrets(
   edit tx: Tx,
   id: Text,
   number: Int,
+  seen: Stamp?,
 ) -> ProofOnly<Bool> fails nothing {
   proved require servers.sound_alike()
   claim result
   claim servers.have_same_people()
 
-  servers.change_alike(edit tx, (db, its_tx) => game.call_off(edit db, edit its_tx, id, number))
+  servers.change_alike(
+    edit tx,
+    (db, its_tx) => game.call_off(edit db, edit its_tx, id, number, seen: seen),
+  )
 }
 
 pub fn leave_keeps_secrets(edit servers: Servers, edit tx: Tx, id: Text) -> ProofOnly<Bool>

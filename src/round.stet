@@ -71,6 +71,12 @@ pub fn Round.seat(self, place: Place) -> Seat {
   }
 }
 
+// The caller whom the host picked, even if that seat has passed since.
+pub fn Round.picked_caller(self) -> Seat {
+  passed = @hand_overs.first_where(it => it.place is :caller) else return @caller
+  :person(passed.user_id)
+}
+
 pub fn Round.lines_played(self, place: Place) -> Size {
   match place {
     :caller => @song.size

@@ -3,6 +3,7 @@ import server/backend
 import server/http
 import ./account
 import ./account_mail
+import ./commissions
 import ./game
 import ./hosting
 import ./reset
@@ -21,6 +22,7 @@ pub fn config() -> http.Config {
 // A file's add_routes serves its queries and mutations.
 pub fn add(edit router: backend.Router) {
   account.add_routes(edit router)
+  commissions.add_routes(edit router)
   game.add_routes(edit router)
   hosting.add_routes(edit router)
   reset.add_routes(edit router)
