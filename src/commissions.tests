@@ -1,11 +1,14 @@
 // Commissions that are played by calling the server directly, as anyone could.
-import server/scenarios
+import tasks
+import server/scenarios { kill, wait }
 import ../share/knots { Answer, stretches }
 import ./account { guest }
 import ./apprentices
-import ./game { Turn, board_of, three_red }
+import ./game { Turn, board_of, play_line, three_red, turn }
+import ./hosting
 import ./main { play }
 import ./round { Place, Seat }
+import ./rugs { start_again, tie_all_red }
 import ./sight { WatchedLoom }
 import ./workshops { Friends, gather }
 
@@ -175,5 +178,254 @@ test "the first round that's called off spends the second chance, and the next s
     for number in [2, 4] {
       expect ann.send(Server.rugs.story(friends.id, number)) fails e and e.kind is :not_found
     }
+  })
+}
+
+test "a turn counts for whoever was picked, though they hand over, or leave and come back" {
+  play(() => {
+    friends = guests(names: ["ann", "bo", "cy"])
+    [_, bo, cy] = friends.clients else never
+    take_next(friends, :inn)
+    start_next(friends, caller: :person(friends.member_id("cy")))
+    cy.send(Server.game.sing(turn(friends, 1), three_red))
+    cy.send(Server.game.hand_over(friends.id, 1, :caller))
+    hand_over_all(friends)
+
+    expect offered(friends) == "ann"
+    start_next(friends, caller: :apprentice)
+    hand_over_all(friends)
+    expect offered(friends) == "ann"
+    leave_next_to_apprentices(friends)
+
+    cy.send(Server.workshops.leave(friends.id))
+    for newcomer in [copy cy, guest("di")] {
+      _ = newcomer.send(Server.workshops.join(friends.code))
+    }
+
+    expect offered(friends) == "bo"
+    bo.send(Server.workshops.leave(friends.id))
+    expect offered(friends) == "di"
+  })
+}
+
+const under_way = "That has to wait until the round is over."
+
+test "a commission is taken and given up between rounds, and earlier rounds aren't part of it" {
+  play(() => {
+    friends = guests()
+    ann = friends.clients[0]
+    start_again(friends)
+    tie_all_red(friends)
+    start_again(friends)
+    expect take_next(friends, :inn) fails e and e.message == under_way
+    ann.send(Server.game.call_off(friends.id, 2))
+    take_next(friends, :inn)
+    taken = open_of(friends)
+    expect taken.tally.total == 0 and taken.stamp.has_second_chance
+
+    setting_aside = Server.commissions.set_aside(friends.id, taken.stamp)
+    expect ann.send(setting_aside) fails e
+      and e.message == "This commission has no rug to set aside."
+    expect take_next(friends, :sultan) fails e and e.message == "A commission is already open."
+    caller = Seat.person(taken.next_caller_id)
+    expect ann.send(Server.game.start(friends.id, caller, :palace, seen: taken.stamp)) fails e
+      and e.message == "The commission's next rug is a doormat."
+
+    start_next(friends)
+    expect ann.send(Server.commissions.give_up(friends.id, taken.stamp)) fails e
+      and e.message == under_way
+    expect open_of(friends) == taken
+    finish_with(friends, 20)
+    start_next(friends)
+    expect ann.send(Server.commissions.set_aside(friends.id, open_of(friends).stamp)) fails e
+      and e.message == under_way
+  })
+}
+
+test "only the host decides, and to a stranger or someone who was removed there's no workshop" {
+  play(() => {
+    (friends, stranger) = (guests(), guest("mal"))
+    [ann, bo, _, di] = friends.clients else never
+    expect bo.send(Server.commissions.take_on(friends.id, 1, :inn)) fails e and e.kind is :forbidden
+    take_next(friends, :inn)
+    make_rugs(friends, [20])
+    ann.send(Server.workshops.remove(friends.id, friends.member_id("di")))
+    before = open_of(friends)
+
+    nowhere = calls.not_found("You aren't in that workshop. Ask its host for an invitation.")
+    for id in [friends.id[..], "nowhere"] {
+      expect stranger.send(Server.commissions.latest(id)) fails e
+        and (e.kind, e.message) == (nowhere.kind, nowhere.message)
+    }
+
+    presses = [
+      Server.commissions.take_on(friends.id, 2, :inn),
+      Server.commissions.set_aside(friends.id, before.stamp),
+      Server.commissions.give_up(friends.id, before.stamp),
+      Server.game.start(friends.id, :apprentice, :doormat, seen: before.stamp),
+      Server.game.call_off(friends.id, 1, seen: before.stamp),
+    ]
+
+    for press in presses {
+      expect bo.send(press) fails e and e.message == "Only the host can do that."
+      for outsider in [copy stranger, copy di] {
+        expect outsider.send(press) fails e
+          and (e.kind, e.message) == (nowhere.kind, nowhere.message)
+      }
+    }
+
+    expect bo.send(Server.commissions.latest(friends.id)).open == before
+  })
+}
+
+test "a commission carries on through leaving, a restart and a new host" {
+  play(() => {
+    friends = guests()
+    [ann, bo, cy, di] = friends.clients else never
+    take_next(friends, :sultan)
+    make_rugs(friends, [40])
+    for helper in [copy cy, copy di] { helper.send(Server.workshops.leave(friends.id)) }
+    between = latest_of(friends)
+    expect between.open?.tally.total == 40
+
+    start_next(friends, caller: :person(friends.member_id("ann")))
+    for _ in 0..3 {
+      play_line(friends, three_red, [:tie])
+      for member in [copy ann, copy bo] {
+        expect member.send(Server.commissions.latest(friends.id)) == between
+      }
+    }
+
+    kill()
+    scenarios.start([])
+    bo.send(Server.hosting.ask(friends.id))
+    wait(2m)
+    bo.send(Server.hosting.take_over(friends.id))
+    bo.send(Server.workshops.remove(friends.id, friends.member_id("ann")))
+    bo.send(Server.game.hand_over(friends.id, 2, :loom(0)))
+    score = bo.send(Server.rugs.story(friends.id, 2)).summary.score
+    expect score > 0 and open_of(friends).tally.total == 40 + score
+
+    bo.send(Server.commissions.set_aside(friends.id, open_of(friends).stamp))
+    expect open_of(friends).tally.total == 40
+    expect bo.send(Server.rugs.story(friends.id, 2)).summary.score == score
+    start_next(friends)
+    bo.send(Server.game.call_off(friends.id, 3, seen: open_of(friends).stamp))
+    expect open_of(friends).tally.places.map(it => it?.score) == [40, none]
+  })
+}
+
+// ## Presses that cross
+
+test "when the last answer and calling off arrive together, there's a rug or a spent chance" {
+  play(() => {
+    friends = guests()
+    [ann, _, _, di] = friends.clients else never
+    take_next(friends, :inn)
+    start_next(friends)
+    for _ in 0..3 { play_line(friends, three_red, [:tie, :tie, :tie]) }
+    play_line(friends, three_red, [:tie, :tie])
+    seen = open_of(friends).stamp
+    simulate(only: [], () => {
+      accepted = tasks.map_index(2, i => if i == 0 {
+        di.post_call(Server.game.answer(turn(friends, 4), :tie)).status() == 200
+      } else {
+        ann.post_call(Server.game.call_off(friends.id, 1, seen: seen)).status() == 200
+      })
+
+      (open, rugs) = (open_of(friends), ann.send(Server.rugs.gallery(friends.id, none)).rugs)
+      expect accepted[0] != accepted[1] and open.stamp.has_second_chance == accepted[0]
+      expect rugs.size == if accepted[0] { 1 } else { 0 }
+      expect open.tally.places.map(it => it?.score) == rugs.map(it => some(it.score))
+    })
+  })
+}
+
+test "when setting aside, giving up and starting arrive together, exactly one is accepted" {
+  play(() => {
+    friends = guests(names: ["ann"])
+    take_next(friends, :inn)
+    leave_next_to_apprentices(friends)
+    seen = open_of(friends).stamp
+    presses = [
+      Server.commissions.set_aside(friends.id, seen),
+      Server.commissions.give_up(friends.id, seen),
+      Server.game.start(friends.id, :apprentice, :doormat, seen: seen),
+    ]
+
+    simulate(only: [], () => {
+      replies = tasks.map_index(3, i => friends.clients[0].post_call(presses[i]))
+      expect replies.count(reply => reply.status() == 200) == 1
+      expect latest_of(friends).open?.stamp.filled
+        == if replies[0].status() == 200 {
+          0
+        } else if replies[1].status() == 200 {
+          none
+        } else {
+          1
+        }
+    })
+  })
+}
+
+test "a rug and its place are saved together, even if the server crashes or its disk fails" {
+  play(() => {
+    friends = guests(names: ["ann"])
+    take_next(friends, :inn)
+    start_next(friends)
+    ann = friends.clients[0]
+    _ = simulate(() => ann.post_call(Server.game.hand_over(friends.id, 1, :caller)))
+    rugs = ann.send(Server.rugs.gallery(friends.id, none)).rugs
+    expect open_of(friends).tally.places.map(it => it?.score) == rugs.map(it => some(it.score))
+  })
+}
+
+// The host's screen shows this, and every press that it offers is refused.
+fn expect_out_of_date(friends: Friends, shown: Latest) {
+  (ann, before) = (friends.clients[0], latest_of(friends))
+  var presses =
+    List.filled(1, Server.game.start(friends.id, :apprentice, :doormat, seen: shown.open?.stamp))
+  if shown.open is some(open) {
+    presses.push(Server.commissions.set_aside(friends.id, open.stamp))
+    presses.push(Server.commissions.give_up(friends.id, open.stamp))
+  }
+
+  for press in presses {
+    expect ann.send(press) fails e and e.message == out_of_date.message
+  }
+
+  expect latest_of(friends) == before
+}
+
+test "a press from a screen that's out of date is refused, and spends nothing" {
+  play(() => {
+    friends = guests(names: ["ann"])
+    ann = friends.clients[0]
+    var shown = List<Latest>()
+    for step in ["take", "quit take", "weave", "weave", "aside", "weave"] {
+      shown.push(latest_of(friends))
+      for word in step.words() {
+        match word {
+          "take" => take_next(friends, :inn)
+          "weave" => leave_next_to_apprentices(friends)
+          "aside" => ann.send(Server.commissions.set_aside(friends.id, open_of(friends).stamp))
+          else => ann.send(Server.commissions.give_up(friends.id, open_of(friends).stamp))
+        }
+      }
+
+      for earlier in shown { expect_out_of_date(friends, earlier) }
+    }
+
+    // A host who wasn't told what calling off would cost doesn't pay it.
+    start_next(friends)
+    expect ann.send(Server.game.call_off(friends.id, 4)) fails e
+      and e.message == out_of_date.message
+    hand_over_all(friends)
+
+    last_open = latest_of(friends)
+    ann.send(Server.commissions.give_up(friends.id, open_of(friends).stamp))
+    expect_out_of_date(friends, last_open)
+    expect ann.send(Server.commissions.take_on(friends.id, shown[0].next_number, :inn)) fails e
+      and e.message == out_of_date.message
   })
 }
