@@ -4,6 +4,7 @@ import calls
 import server/backend { Tx }
 import server/private_rows
 import server/store
+import ../share/commission_kinds { CommissionKind }
 import ../share/limits { LoomIndex }
 import ./board { Board }
 import ./commission { Commission }
@@ -109,4 +110,25 @@ pub fn rug(db: State, user_id: Str, id: Str, round_number: Int) -> Rug {
 pub fn latest_commission(db: State, user_id: Str, id: Str) -> Commission? {
   _ = as_member(db, user_id, id)
   db.commissions.get(id)
+}
+
+// A page of those that have ended, with the newest first.
+pub fn ended_commissions(
+  db: State,
+  user_id: Str,
+  id: Str,
+  cursor: Str,
+  limit: Int,
+) -> store.Page<Commission> {
+  _ = as_member(db, user_id, id)
+  db.ended_commissions.all()
+    .under(id)
+    .reversed()
+    .page(cursor, limit, (_, ended) => some(copy ended))
+}
+
+pub fn best_delivered(db: State, user_id: Str, id: Str, kind: CommissionKind) -> Commission? {
+  _ = as_member(db, user_id, id)
+  by_total = db.ended_commissions.all_by(it => it.delivered).under((id, kind.name))
+  by_total.reversed().limit(1).values().first()
 }

@@ -115,3 +115,16 @@ pub fn Commission.give_up(edit self) {
 
   @is_given_up = true
 }
+
+// ## Finding the best
+
+// Those that were delivered, by the workshop's id, the kind's name and the total.
+pub data CommissionIndexes { delivered: store.Index<(Text, Text, Int)> }
+
+pub CommissionIndexes is store.Indexes<(Text, Int), Commission> {
+  fn add_keys(edit self, key: (Text, Int), commission: Commission) {
+    if commission.outcome() == :delivered {
+      @delivered.add((key.0, commission.kind.name, commission.total()))
+    }
+  }
+}

@@ -75,6 +75,31 @@ export query latest(user: User, db: State, id: Text) -> Latest {
   Latest { next_number, open }
 }
 
+pub data Ended { key number: Int, outcome: Outcome, tally: Tally }
+
+pub data Choice { kind: CommissionKind, best_total: Int? }
+
+// `next` is what to pass as `before` for older ones, if there are any.
+pub data History { ended: List<Ended>, next: Text?, choices: List<Choice> }
+
+const page_size = 6
+
+export query history(user: User, db: State, id: Text, before: Text?) -> History {
+  page = access.ended_commissions(db, user.id, id, before else "", page_size)
+  ended = page.items.map(commission => Ended {
+    number: commission.number,
+    outcome: commission.outcome() else panic("only those that have ended are kept"),
+    tally: tally(commission),
+  })
+
+  choices = CommissionKind.all.map(kind => Choice {
+    kind,
+    best_total: access.best_delivered(db, user.id, id, kind).map(best => best.total()),
+  })
+
+  History { ended, next: page.next, choices }
+}
+
 fn tally(commission: Commission) -> Tally {
   Tally {
     kind: commission.kind,
@@ -165,4 +190,11 @@ fn as_seen(db: State, id: Str, seen: Stamp?) -> Commission? {
   commission
 }
 
-fn save(edit db: State, id: Str, take commission: Commission) { db.commissions.put(id, commission) }
+// One that's given up before it has had a round leaves no record.
+fn save(edit db: State, id: Str, take commission: Commission) {
+  if not commission.is_open() and commission.last_round is not none {
+    db.ended_commissions.insert((id, commission.number), commission)
+  }
+
+  db.commissions.put(id, commission)
+}

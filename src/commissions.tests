@@ -103,6 +103,18 @@ fn ended(friends: Friends) -> (Outcome, Int) {
   (ending.outcome, ending.tally.total)
 }
 
+fn history_of(friends: Friends, before: Text? = none) -> History {
+  friends.host().send(Server.commissions.history(friends.id, before))
+}
+
+fn best_totals(friends: Friends) -> List<Int?> {
+  history_of(friends).choices.map(it => it.best_total)
+}
+
+pub fn give_up_now(friends: Friends) {
+  friends.host().send(Server.commissions.give_up(friends.id, open_of(friends).stamp))
+}
+
 fn gallery_rounds(friends: Friends) -> List<Int> {
   friends.host().send(Server.rugs.gallery(friends.id, none)).rugs.map(it => it.round_number)
 }
@@ -117,14 +129,14 @@ test "four friends call in turn, and deliver the inn with no point to spare" {
       make_rugs(friends, [score])
     }
 
-    expect ended(friends) == (:delivered, 135)
-    delivered = latest_of(friends)
+    expect ended(friends) == (:delivered, 135) and best_totals(friends) == [135, none, none]
+    delivered = (latest_of(friends), history_of(friends))
     full = Stamp { number: 1, filled: 4, has_second_chance: true }
     expect ann.send(Server.commissions.set_aside(friends.id, full)) fails e and e.kind is :invalid
 
     ann.send(Server.game.start(friends.id, :person(friends.member_id("ann")), :palace))
     finish_with(friends, 54)
-    expect latest_of(friends) == delivered
+    expect (latest_of(friends), history_of(friends)) == delivered
   })
 }
 
@@ -150,7 +162,12 @@ test "a commission that's a point short stays open, until the host gives up or t
       expect open_of(friends).tally.total == 97 and offered(friends) == "ann"
       make_rugs(friends, [30])
       expect ended(friends) == (:fell_short, 127) and gallery_rounds(friends) == [5, 4, 3, 2, 1]
+      listed = history_of(friends).ended[0].tally
+      expect listed.places.map(it => it?.round_number) == [1, 2, 3, 5]
+      expect listed.set_aside == Scored { round_number: 4, size: :runner, score: 37 }
     }
+
+    expect best_totals(friends) == [none, none, none]
   })
 }
 
@@ -254,6 +271,8 @@ test "only the host decides, and to a stranger or someone who was removed there'
 
     nowhere = calls.not_found("You aren't in that workshop. Ask its host for an invitation.")
     for id in [friends.id[..], "nowhere"] {
+      expect stranger.send(Server.commissions.history(id, none)) fails e
+        and (e.kind, e.message) == (nowhere.kind, nowhere.message)
       expect stranger.send(Server.commissions.latest(id)) fails e
         and (e.kind, e.message) == (nowhere.kind, nowhere.message)
     }
@@ -312,6 +331,54 @@ test "a commission carries on through leaving, a restart and a new host" {
     start_next(friends)
     bo.send(Server.game.call_off(friends.id, 3, seen: open_of(friends).stamp))
     expect open_of(friends).tally.places.map(it => it?.score) == [40, none]
+  })
+}
+
+// ## Those that have ended
+
+test "a commission that's given up is listed, unless it had no round" {
+  play(() => {
+    friends = guests()
+    take_next(friends, :inn)
+    give_up_now(friends)
+    expect history_of(friends).ended.is_empty() and latest_of(friends).ending is none
+
+    take_next(friends, :inn)
+    make_rugs(friends, [33])
+    give_up_now(friends)
+    [listed] = history_of(friends).ended else panic("one is listed")
+    expect (listed.tally.kind, listed.outcome, listed.tally.total) == (:inn, :given_up, 33)
+    expect listed.tally.places == [Scored { round_number: 1, size: :doormat, score: 33 }]
+
+    take_next(friends, :inn)
+    expect open_of(friends).tally.total == 0 and open_of(friends).stamp.has_second_chance
+    call_off_next(friends)
+    give_up_now(friends)
+    expect history_of(friends).ended.map(it => it.tally.total) == [0, 33]
+  })
+}
+
+test "the best total is this workshop's highest delivery of that kind, however long ago" {
+  set_time_limit(2m)
+  play(() => {
+    (friends, neighbors) = (guests(), guests())
+    for last_score in [42, 30] {
+      take_next(friends, :inn)
+      make_rugs(friends, [33, 33, 42, last_score])
+    }
+
+    for _ in 0..6 {
+      take_next(friends, :sultan)
+      call_off_next(friends)
+      give_up_now(friends)
+    }
+
+    expect best_totals(friends) == [150, none, none]
+      and best_totals(neighbors) == [none, none, none]
+    first = history_of(friends)
+    expect first.ended.map(it => it.number) == [8, 7, 6, 5, 4, 3]
+    second = history_of(friends, before: first.next)
+    expect second.ended.map(it => it.tally.total) == [138, 150] and second.next is none
   })
 }
 
@@ -409,7 +476,7 @@ test "a press from a screen that's out of date is refused, and spends nothing" {
           "take" => take_next(friends, :inn)
           "weave" => leave_next_to_apprentices(friends)
           "aside" => ann.send(Server.commissions.set_aside(friends.id, open_of(friends).stamp))
-          else => ann.send(Server.commissions.give_up(friends.id, open_of(friends).stamp))
+          else => give_up_now(friends)
         }
       }
 
@@ -423,7 +490,7 @@ test "a press from a screen that's out of date is refused, and spends nothing" {
     hand_over_all(friends)
 
     last_open = latest_of(friends)
-    ann.send(Server.commissions.give_up(friends.id, open_of(friends).stamp))
+    give_up_now(friends)
     expect_out_of_date(friends, last_open)
     expect ann.send(Server.commissions.take_on(friends.id, shown[0].next_number, :inn)) fails e
       and e.message == out_of_date.message

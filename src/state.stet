@@ -4,7 +4,7 @@ import server/members
 import server/private_rows { Private }
 import server/saved_state
 import server/store
-import ./commission { Commission }
+import ./commission { Commission, CommissionIndexes }
 import ./member_names { MemberNames }
 import ./round { Round }
 import ./rules
@@ -33,6 +33,9 @@ pub type State {
 
   // Each workshop's latest commission, open or ended, under the workshop's id.
   pub commissions: store.Table<Text, Commission> = store.Table(),
+
+  // A copy of each that has ended, by the workshop's id and the commission's number.
+  pub ended_commissions: store.Table<(Text, Int), Commission, store.InMemory, CommissionIndexes> = store.Table(),
 }
 
 pub State is store.Tables
@@ -52,7 +55,7 @@ pub State is saved_state.Stored {
   // This runs after every change, and if a rule is broken, nothing is saved. Each is also proved
   // for every mutation, including any that's added later.
   fn rules(before: State, after: State, edit tx: saved_state.Tx) {
-    State { names, workshops, rounds, rugs, commissions: _ } = after
+    State { names, workshops, rounds, rugs, commissions: _, ended_commissions: _ } = after
 
     only_own_name = names.all_changes(before.names, (id, _, _) => id == tx.user_id)
     kept_names = tx.keeps_rule("nobody sets someone else's name", only_own_name)

@@ -173,7 +173,8 @@ fn take_out(edit db: State, edit tx: Tx, id: Str, workshop: Workshop, member_id:
   } else {
     db.workshops.remove(id)
     db.rounds.remove(id)
-    db.commissions.remove(id)
     _ = db.rugs.remove_range(:under(id))
+    db.commissions.remove(id)
+    _ = db.ended_commissions.remove_range(:under(id))
   }
 }
