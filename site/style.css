@@ -2,6 +2,7 @@
 @import "./looms.css";
 @import "./round.css";
 @import "./rugs.css";
+@import "./commissions.css";
 
 /* Madder, the red of old carpets. The build works out the page's other colors from it. */
 @palette { color: #a8322d; gray: warm }

@@ -2,12 +2,13 @@
 import icons { Icon }
 import widgets/dialog
 import ../../src/board { Board }
+import ../../src/commissions { Open, Stamp }
 import ../../src/game
 import ../../src/workshops { Details }
 import ./people { People }
 import ./singing { SoundSwitch }
 
-pub view RoundBar(workshop: Details, board: Board) {
+pub view RoundBar(workshop: Details, board: Board, open: Open?) {
   var shows_people = false
 
   <div class="row round-bar">
@@ -20,7 +21,7 @@ pub view RoundBar(workshop: Details, board: Board) {
       <button
         class="ghost small"
         aria-label="Call off"
-        on.click={await call_off(workshop.id, board.round_number)}
+        on.click={await call_off(workshop.id, board.round_number, open?.stamp)}
       >
         <Icon name={icons.scissors}/><span class="wide-only">"Call off"</span>
       </button>
@@ -34,10 +35,16 @@ pub view RoundBar(workshop: Details, board: Board) {
   }
 }
 
-fn call_off(workshop_id: Str, round_number: Int) {
+fn call_off(workshop_id: Str, round_number: Int, seen: Stamp?) {
   question = "Call this round off?"
-  detail = "It won't be scored, and its patterns won't be shown."
+  cost = match seen?.has_second_chance {
+    none => ""
+    some(true) => " This spends the commission's second chance, and its place is woven again."
+    some(false) => " The second chance is spent, so this fills its place in the commission with 0."
+  }
+
+  detail = "It won't be scored, and its patterns won't be shown.{cost}"
   if await dialog.confirm(question, detail: detail, accept: "Call it off", is_destructive: true) {
-    await Server.game.call_off(workshop_id, round_number)
+    await Server.game.call_off(workshop_id, round_number, seen: seen)
   }
 }

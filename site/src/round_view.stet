@@ -1,15 +1,17 @@
 // A round that's under way. Everyone has the song and the seats, and the rest depends on their own.
 import ../../share/knots { Answer }
 import ../../src/board { Board }
+import ../../src/commissions { Open }
 import ../../src/game { Turn }
 import ../../src/workshops { Details }
 import ./caller_view { CallerView }
 import ./knot_views { LineKnots }
 import ./knotter_view { KnotterView }
+import ./open_commission { CommissionLine }
 import ./seats { Seats }
 import ./singing
 
-pub view RoundView(workshop: Details, board: Board) {
+pub view RoundView(workshop: Details, board: Board, open: Open?) {
   live turn = Turn {
     workshop_id: workshop.id,
     round_number: board.round_number,
@@ -17,6 +19,7 @@ pub view RoundView(workshop: Details, board: Board) {
   }
 
   <div class="round">
+    if open is some(commission) { <CommissionLine open={commission}/> }
     <Song board={board}/>
     match board.sight {
       :caller(looms) => <CallerView board={board} looms={looms} turn={@turn}/>

@@ -2,6 +2,7 @@
 import icons { Icon }
 import ../../share/limits { loom_count, max_members }
 import ../../share/rug_sizes { RugSize }
+import ../../src/commissions { Open }
 import ../../src/game
 import ../../src/round { Seat }
 import ../../src/workshops { Details }
@@ -14,8 +15,8 @@ var size = RugSize.doormat
 // The caller's radio buttons hold a member's id, or this for an apprentice.
 const apprentice = "apprentice"
 
-pub view StartForm(workshop: Details) {
-  var caller = people.host(workshop).id
+pub view StartForm(workshop: Details, open: Open?) {
+  var caller: Text = open?.next_caller_id else people.host(workshop).id
   live may_pick_apprentice = workshop.members.size < max_members
   live friends_at_looms = workshop.members.count(member => member.id != @caller)
 
@@ -23,7 +24,7 @@ pub view StartForm(workshop: Details) {
     class="card start"
     on.submit={
       seat: Seat = if @caller == apprentice { :apprentice } else { :person(@caller) }
-      await Server.game.start(workshop.id, seat, @size)
+      await Server.game.start(workshop.id, seat, open?.next_size else @size, seen: open?.stamp)
     }
   >
     <h2>"Set up a round"</h2>
@@ -40,10 +41,16 @@ pub view StartForm(workshop: Details) {
         </CallerChoice>
       }
     </fieldset>
-    <fieldset class="choices sizes">
-      <legend>"Which rug?"</legend>
-      for choice in RugSize.all { <SizeChoice choice={choice}/> }
-    </fieldset>
+    if open?.next_size is some(next) {
+      <p class="next-rug">
+        "The commission's next rug is a {next.title.lower_ascii()}: {next.width} knots a row, {next.max_lines} lines."
+      </p>
+    } else {
+      <fieldset class="choices sizes">
+        <legend>"Which rug?"</legend>
+        for choice in RugSize.all { <SizeChoice choice={choice}/> }
+      </fieldset>
+    }
     <footer class="row">
       <button class="primary">"Start the round"</button>
       if @friends_at_looms < loom_count {

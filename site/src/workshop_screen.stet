@@ -1,11 +1,14 @@
 // A workshop's own screen, which has the round that's under way, or else gets ready for the next.
 import tab
+import ../../src/commissions { Open }
 import ../../src/game
 import ../../src/rugs
 import ../../src/workshops { Details }
+import ./commission_choice { CommissionChoice }
 import ./gallery { RugGallery }
 import ./host_requests { HostRequests }
 import ./layout { Shell }
+import ./open_commission { OpenCommission }
 import ./people { People }
 import ./result { Result }
 import ./round_bar { RoundBar }
@@ -17,14 +20,18 @@ view WorkshopScreen(id: Text, before: Text? = none) at "/workshops/{id}" in Shel
   live stage = await Server.game.stage(id)
   live newest = await Server.rugs.newest(id)
   live gallery = await Server.rugs.gallery(id, before)
+  live latest = await Server.commissions.latest(id)
+  live history = await Server.commissions.history(id, none)
 
   live is_playing = @stage is :under_way(_)
+  live open = @latest.open
 
-  // A round's start and its result are at the top, and the button that led to them may not be.
+  // A round's start, its result and a new commission are at the top, and the button that led to them
+  // may not be.
   task scroll_up {
     loop {
-      was_playing = @is_playing
-      await until @is_playing != was_playing
+      (was_playing, was_next) = (@is_playing, @latest.next_number)
+      await until @is_playing != was_playing or @latest.next_number != was_next
       Window.scroll("html", 0, 0)
     }
   }
@@ -43,16 +50,17 @@ view WorkshopScreen(id: Text, before: Text? = none) at "/workshops/{id}" in Shel
   <header>
     <h1>{@workshop.name}</h1>
     if @stage is :under_way(board) {
-      <RoundBar workshop={@workshop} board={board}/>
+      <RoundBar workshop={@workshop} board={board} open={@open}/>
     }
   </header>
   <HostRequests workshop={@workshop}/>
   if @stage is :under_way(board) {
-    <RoundView key={board.round_number} workshop={@workshop} board={board}/>
+    <RoundView key={board.round_number} workshop={@workshop} board={board} open={@open}/>
   } else {
     if @stage is :called_off {
       <p class="alert" role="status">"The host called the last round off."</p>
     }
+    if @open is some(open) { <OpenCommission workshop={@workshop} open={open}/> }
     if @stage is :finished and @newest is some(story) {
       <Result story={story} lines={story.song.size}>
         <a class="button" href="/workshops/{id}/rugs/{story.summary.round_number}">
@@ -60,15 +68,30 @@ view WorkshopScreen(id: Text, before: Text? = none) at "/workshops/{id}" in Shel
         </a>
       </Result>
     }
-    <Lobby workshop={@workshop}/>
+    <Lobby workshop={@workshop} open={@open}/>
+    if @open is none {
+      <CommissionChoice workshop={@workshop} choices={@history.choices} next_number={@latest.next_number}/>
+    }
     <RugGallery workshop_id={id} gallery={@gallery} is_first_page={before is none}/>
   }
 }
 
-view Lobby(workshop: Details) {
+view Lobby(workshop: Details, open: Open?) {
   <div class="lobby">
-    if workshop.you_are_host {
-      <StartForm workshop={workshop}/>
+    if open is some(full) and full.next_size is none {
+      <div class="card stack">
+        <h2>"{full.tally.goal - full.tally.total} short of the goal"</h2>
+        <p class="waiting" role="status">
+          if workshop.you_are_host {
+            "Use the second chance to weave the last rug again, or give up."
+          } else {
+            "Waiting for {people.host(workshop).name} to use the second chance, or give up."
+          }
+        </p>
+      </div>
+    } else if workshop.you_are_host {
+      // The form starts over whenever it has someone else to offer as the caller.
+      <StartForm key={open?.next_caller_id else ""} workshop={workshop} open={open}/>
     } else {
       <div class="card stack">
         <h2>"Take up your wool"</h2>

@@ -1,0 +1,31 @@
+/* A commission, and its four places. */
+.commission { display: grid; gap: 1rem; outline: 0 }
+.commission :is(h2, p), .offer :is(h3, p) { max-width: none; margin-block: 0 }
+.commission > header { display: flex; flex-wrap: wrap; align-items: end; justify-content: space-between; gap: .5rem 2rem }
+.commission-total { display: grid; flex: 0 1 22rem; gap: .25rem }
+.commission-total progress { width: 100% }
+.standing { --gap: .4rem }
+.standing .badge { white-space: normal }
+
+.places { display: grid; grid-template-columns: repeat(4, minmax(0, 1fr)); gap: .6rem; margin: 0; padding: 0; list-style: none }
+.places li { max-width: none; margin: 0 }
+.place { display: grid; align-content: start; justify-items: center; height: 100%; padding: .6rem; border: 1px solid var(--border); border-radius: var(--radius); color: inherit; line-height: 1.3; text-align: center; text-decoration: none }
+.place .rug { height: 5rem; margin-bottom: .4rem }
+.place small, .place.bare strong { color: var(--muted-foreground) }
+.place.bare { border-style: dashed; border-color: var(--input) }
+.place.bare .rug { opacity: .2; filter: grayscale(1) }
+a.place:hover, [aria-current] > .place.bare { border-color: var(--primary) }
+[aria-current] > .place.bare strong { color: var(--primary-text) }
+
+.commission-line { max-width: none; margin: 0; font-size: .9rem }
+.offer { display: grid; grid-template-rows: auto 1fr; gap: .35rem; margin: 0 }
+
+@media (max-width: 52rem) {
+  .commission-line { order: 1 }  /* A knotter's loom and answers come first. */
+}
+
+@media (max-width: 40rem) {
+  .places { gap: .3rem; font-size: .8rem }
+  .place { padding: .3rem .15rem }
+  .place .rug { height: 2.2rem; margin-bottom: .2rem }
+}

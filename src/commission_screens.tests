@@ -1,0 +1,153 @@
+// Commissions that are played through the page.
+import test_tabs { BrowserTab, css, wait }
+import server/scenarios
+import ./account { guest }
+import ./commissions {
+  finish_with, guests, leave_next_to_apprentices, make_rugs, open_of, start_next, take_next,
+}
+import ./game { board_of, play_line, three_red }
+import ./main { play }
+import ./round_screens { press }
+import ./workshops
+
+with scenarios, test_tabs
+
+fn places(tab: BrowserTab) -> List<Text> {
+  (sizes, scores) = (tab.texts(css(".place small")), tab.texts(css(".place strong")))
+  List.filled_by(sizes.size, i => "{sizes[i]}: {scores[i]}")
+}
+
+fn total(tab: BrowserTab) -> Text { tab.texts(css(".commission-total .score")).join("") }
+
+fn standing(tab: BrowserTab) -> List<Text> { tab.texts(css(".standing .badge")) }
+
+test "the host takes a commission, and everyone sees its places, its total and whose turn it is" {
+  play(() => {
+    friends = guests()
+    [ann, bo, ..] = friends.tabs() else never
+    expect bo.texts(css(".offer p")) == ["Goal: 135 of 150", "Goal: 158 of 171", "Goal: 190 of 204"]
+    expect bo.count(css(".offer button")) == 0
+    for button in ["cy calls", "Palace carpet", "Take it: The merchant's house"] {
+      press(ann, button)
+    }
+
+    expect places(bo)
+      == ["Doormat: Next", "Runner: Not woven", "Runner: Not woven", "Palace carpet: Not woven"]
+    expect ann.is_checked("ann calls") and standing(ann)[2] == "Your turn to call"
+    expect not ann.is_visible("Which rug?") and ann.count(css(".offer")) == 0
+    expect not ann.is_visible("Use the second chance")
+
+    press(ann, "Start the round")
+    expect bo.is_visible("Round 1 · Doormat")
+    finish_with(friends, 31)
+    wait(2s)
+    for tab in [ann, bo] {
+      expect places(tab)[..2] == ["Doormat: 31 of 33", "Runner: Next"]
+      expect total(tab) == "31 toward a goal of 158"
+    }
+
+    expect standing(ann) == ["The goal is within reach", "Second chance left", "bo's turn to call"]
+    expect not bo.is_visible("Use the second chance") and not bo.is_visible("Give up")
+    expect ann.is_checked("bo calls")
+    expect ann.is_visible("The commission's next rug is a runner: 14 knots a row, 11 lines.")
+
+    for button in ["di calls", "Start the round"] { press(ann, button) }
+    expect board_of(friends, 0).caller.name == "di"
+    expect bo.texts(css(".commission-line"))
+      == ["The merchant's house · Rug 2 of 4 · 31 toward 158"]
+  })
+}
+
+test "the host's form follows the turn as people come and go" {
+  play(() => {
+    friends = guests(names: ["ann", "bo"])
+    take_next(friends, :inn)
+    leave_next_to_apprentices(friends)
+    ann = friends.tabs()[0]
+    expect ann.is_checked("bo calls")
+    for button in ["An apprentice calls", "bo calls"] { press(ann, button) }
+    _ = guest("di").send(Server.workshops.join(friends.code))
+    friends.clients[1].send(Server.workshops.leave(friends.id))
+    wait(2s)
+    expect ann.is_checked("di calls") and standing(ann)[2] == "di's turn to call"
+    press(ann, "Start the round")
+    expect board_of(friends, 0).caller.name == "di"
+  })
+}
+
+test "the host is told what calling off will cost, before confirming" {
+  play(() => {
+    friends = guests()
+    take_next(friends, :merchant)
+    make_rugs(friends, [31])
+    [ann, bo, ..] = friends.tabs() else never
+    for button in ["Start the round", "Call off"] { press(ann, button) }
+    expect ann.has_text(css("dialog"), "This spends the commission's second chance")
+    press(ann, "Call it off")
+    expect standing(ann) == ["The goal is within reach", "Second chance spent", "bo's turn to call"]
+    expect places(bo)[1] == "Runner: Next" and not ann.is_visible("Use the second chance")
+
+    for button in ["Start the round", "Call off"] { press(ann, button) }
+    expect ann.has_text(css("dialog"), "this fills its place in the commission with 0")
+    press(ann, "Call it off")
+    expect places(bo)[1..3] == ["Runner: Called off: 0", "Runner: Next"]
+    expect standing(bo)[0] == "The goal is out of reach" and total(bo) == "31 toward a goal of 158"
+  })
+}
+
+test "a host who is a point short can't start a round until the last rug is set aside" {
+  play(() => {
+    friends = guests()
+    take_next(friends, :inn)
+    make_rugs(friends, [33, 28, 36, 37])
+    [ann, bo, ..] = friends.tabs() else never
+    expect ann.is_visible("1 short of the goal") and not ann.is_visible("Start the round")
+    expect bo.is_visible("Waiting for ann to use the second chance, or give up.")
+    press(ann, "Use the second chance")
+    expect ann.is_visible("Set aside the runner that scored 37?")
+    expect ann.has_text(css("dialog"), "The total drops to 97")
+    press(ann, "Set it aside")
+    expect total(bo) == "97 toward a goal of 135" and ann.is_checked("ann calls")
+    press(bo, "Set aside: Runner, 37")
+    expect bo.is_visible("How round 4 went")
+  })
+}
+
+test "a press that was meant for one rug never sets aside the next" {
+  play(() => {
+    friends = guests()
+    take_next(friends, :inn)
+    make_rugs(friends, [20])
+    ann = friends.tabs()[0]
+    press(ann, "Use the second chance")
+    is_sent = each(false, true)
+    if is_sent {
+      ann.set_network(:late_request(5s), only: "/_calls/commissions/set_aside")
+      press(ann, "Set it aside")
+    }
+
+    make_rugs(friends, [33])
+    wait(10s)
+    expect not ann.is_visible("Set it aside")
+    expect total(ann) == "53 toward a goal of 135" and open_of(friends).stamp.has_second_chance
+    if is_sent {
+      expect ann.is_visible("The commission has changed since you looked. Look again.")
+    }
+  })
+}
+
+test "on a phone, a knotter's loom and both answers fit without scrolling" {
+  play(() => {
+    friends = guests()
+    take_next(friends, :sultan)
+    make_rugs(friends, [40])
+    start_next(friends, caller: :person(friends.member_id("ann")))
+    play_line(friends, three_red, [])
+    bo = friends.tabs()[1]
+    bo.resize(375, 667)
+    for target in [css(".loom.own"), Text("Tie it"), Text("Sit out"), css(".commission-line")] {
+      box = bo.bounding_box(target)
+      expect box.y >= 0.0 and box.y + box.height <= 667.0
+    }
+  })
+}
