@@ -3,7 +3,8 @@ import test_tabs { BrowserTab, css, wait }
 import server/scenarios
 import ./account { guest }
 import ./commissions {
-  finish_with, guests, leave_next_to_apprentices, make_rugs, open_of, start_next, take_next,
+  call_off_next, finish_with, give_up_now, guests, leave_next_to_apprentices, make_rugs, open_of,
+  start_next, take_next,
 }
 import ./game { board_of, play_line, three_red }
 import ./main { play }
@@ -46,7 +47,8 @@ test "the host takes a commission, and everyone sees its places, its total and w
       expect total(tab) == "31 toward a goal of 158"
     }
 
-    expect standing(ann) == ["The goal is within reach", "Second chance left", "bo's turn to call"]
+    expect standing(ann)
+      == ["Perfect play could reach the goal", "Second chance left", "bo's turn to call"]
     expect not bo.is_visible("Use the second chance") and not bo.is_visible("Give up")
     expect ann.is_checked("bo calls")
     expect ann.is_visible("The commission's next rug is a runner: 14 knots a row, 11 lines.")
@@ -84,7 +86,8 @@ test "the host is told what calling off will cost, before confirming" {
     for button in ["Start the round", "Call off"] { press(ann, button) }
     expect ann.has_text(css("dialog"), "This spends the commission's second chance")
     press(ann, "Call it off")
-    expect standing(ann) == ["The goal is within reach", "Second chance spent", "bo's turn to call"]
+    expect standing(ann)
+      == ["Perfect play could reach the goal", "Second chance spent", "bo's turn to call"]
     expect places(bo)[1] == "Runner: Next" and not ann.is_visible("Use the second chance")
 
     for button in ["Start the round", "Call off"] { press(ann, button) }
@@ -133,6 +136,118 @@ test "a press that was meant for one rug never sets aside the next" {
     if is_sent {
       expect ann.is_visible("The commission has changed since you looked. Look again.")
     }
+  })
+}
+
+// ## The end
+
+fn ending(tab: BrowserTab) -> List<Text> { tab.texts(css(".ending :is(h2, .last-words)")) }
+
+fn past(tab: BrowserTab) -> List<Text> { tab.texts(css(".past-commissions .summary > *")) }
+
+test "a delivery shows everyone its rugs together, until the next round" {
+  play(() => {
+    friends = guests()
+    take_next(friends, :inn)
+    make_rugs(friends, [33, 28, 36])
+    [ann, bo, ..] = friends.tabs() else never
+    make_rugs(friends, [38])
+    wait(2s)
+    for tab in [ann, bo] {
+      expect ending(tab) == ["Delivered", "The rugs are on their way, with not a knot to spare."]
+      expect places(tab)
+        == ["Doormat: 33 of 33", "Doormat: 28 of 33", "Runner: 36 of 42", "Runner: 38 of 42"]
+      expect tab.count(css(".ending a .rug")) == 4 and total(tab) == "135 toward a goal of 135"
+      expect tab.texts(css(".offer .row > :first-child"))
+        == ["Best: 135", "Not delivered yet", "Not delivered yet"]
+    }
+
+    expect ann.is_checked("ann calls") and not ann.is_visible("Use the second chance")
+    for button in ["Palace carpet", "Start the round"] { press(ann, button) }
+    expect bo.is_visible("Round 5 · Palace carpet") and bo.count(css(".commission-line")) == 0
+    if each(true, false) {
+      finish_with(friends, 54)
+    } else {
+      for button in ["Call off", "Call it off"] { press(ann, button) }
+    }
+
+    wait(2s)
+    expect ending(bo).is_empty() and past(bo) == ["The village inn", "Delivered", "135 toward 135"]
+  })
+}
+
+test "a commission that falls short says by how much, and is listed with all of its rugs" {
+  play(() => {
+    friends = guests()
+    take_next(friends, :inn)
+    make_rugs(friends, [33, 28, 36, 37])
+    [ann, bo, ..] = friends.tabs() else never
+    for button in [
+      "Use the second chance",
+      "Set it aside",
+      "Start the round",
+      "Call off",
+      "Call it off",
+    ] {
+      press(ann, button)
+    }
+
+    expect ending(bo) == ["Fell short", "The cart leaves without them, for want of 38 knots."]
+    expect bo.texts(css(".rug-links > *"))
+      == ["Doormat, 33", "Doormat, 28", "Runner, 36", "Called off, 0", "Set aside: Runner, 37"]
+    expect not bo.has_text(css(".commission-choice"), "Best")
+    press(bo, "Doormat, 28")
+    expect bo.is_visible("How round 2 went")
+  })
+}
+
+test "the host gives up, which is listed only if there was a round" {
+  play(() => {
+    friends = guests()
+    ann = friends.tabs()[0]
+    for button in ["Take it: The village inn", "Give up"] { press(ann, button) }
+    expect ann.is_visible("No round has been started, so it will leave no record.")
+    press(ann, "Give it up")
+    expect ending(ann).is_empty() and not ann.is_visible("Past commissions")
+
+    press(ann, "Take it: The village inn")
+    make_rugs(friends, [33])
+    wait(2s)
+    press(ann, "Give up")
+    expect ann.is_visible("It will be listed as given up, with 33.")
+    press(ann, "Give it up")
+    expect ending(ann)[0] == "Given up"
+      and past(ann) == ["The village inn", "Given up", "33 toward 135"]
+
+    press(ann, "Take it: The village inn")
+    expect ending(ann).is_empty() and total(ann) == "0 toward a goal of 135"
+    expect standing(ann)[1] == "Second chance left" and ann.is_visible("Doormat, 33")
+  })
+}
+
+test "older commissions are a page away" {
+  play(() => {
+    friends = guests(names: ["ann"])
+    for i in 0..7 {
+      take_next(friends, if i == 0 { :sultan } else { :inn })
+      call_off_next(friends)
+      give_up_now(friends)
+    }
+
+    ann = friends.tabs()[0]
+    expect ann.count(css(".past-commissions li")) == 6
+    press(ann, "Older commissions")
+    expect past(ann) == ["The sultan's hall", "Given up", "0 toward 190"]
+    press(ann, "Newest commissions")
+    expect ann.count(css(".past-commissions li")) == 6
+  })
+}
+
+test "the rules explain commissions" {
+  play(() => {
+    ann = guests(names: ["ann"]).tabs()[0]
+    press(ann, "How to play")
+    expect ann.has_text(css("dialog"), "Each commission has one second chance.")
   })
 }
 

@@ -31,4 +31,13 @@ pub view HowToPlay() {
   <p class="muted">
     "Talk all you like, but not about patterns, hints or answers. Apprentices fill any empty seats. They trust their hints, guess when none is near, and take a line that's sung twice as meant for them."
   </p>
+  <div>
+    <h3>"Commissions"</h3>
+    <p>
+      "To play for a win, the host takes a commission: four rugs, woven in order, whose scores add up toward a goal. Take turns to call. If the total reaches the goal once all four places are filled, it's delivered. The host can give it up between rounds."
+    </p>
+    <p>
+      "Each commission has one second chance. The host can spend it to set the latest rug aside and weave that place again, for better or worse. Calling a round off spends it too, and once it's spent, a round that's called off scores 0. With four rugs short of the goal and no second chance, the commission has fallen short."
+    </p>
+  </div>
 }

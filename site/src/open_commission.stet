@@ -17,7 +17,7 @@ pub view OpenCommission(workshop: Details, open: Open) {
     <div class="row">
       <p class="row standing" role="status">
         if open.is_within_reach {
-          <span class="badge success">"The goal is within reach"</span>
+          <span class="badge success">"Perfect play could reach the goal"</span>
         } else {
           <span class="badge danger">"The goal is out of reach"</span>
         }
@@ -25,7 +25,7 @@ pub view OpenCommission(workshop: Details, open: Open) {
           if open.stamp.has_second_chance { "Second chance left" } else { "Second chance spent" }
         </span>
         if workshop.members.first_where(it => it.id == open.next_caller_id) is some(caller) {
-          <span class="badge primary who">
+          <span class="badge who">
             if caller.is_you { "Your turn to call" } else { "{caller.name}'s turn to call" }
           </span>
         }

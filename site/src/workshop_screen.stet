@@ -1,10 +1,12 @@
 // A workshop's own screen, which has the round that's under way, or else gets ready for the next.
 import tab
-import ../../src/commissions { Open }
+import ../../src/access { Stage }
+import ../../src/commissions { Ending, Open }
 import ../../src/game
-import ../../src/rugs
+import ../../src/rugs { Story }
 import ../../src/workshops { Details }
 import ./commission_choice { CommissionChoice }
+import ./ended_commissions { CommissionEnding, PastCommissions }
 import ./gallery { RugGallery }
 import ./host_requests { HostRequests }
 import ./layout { Shell }
@@ -15,13 +17,13 @@ import ./round_bar { RoundBar }
 import ./round_view { RoundView }
 import ./start_form { StartForm }
 
-view WorkshopScreen(id: Text, before: Text? = none) at "/workshops/{id}" in Shell {
+view WorkshopScreen(id: Text, before: Text? = none, ended_before: Text? = none) at "/workshops/{id}" in Shell {
   live workshop = await Server.workshops.details(id)
   live stage = await Server.game.stage(id)
   live newest = await Server.rugs.newest(id)
   live gallery = await Server.rugs.gallery(id, before)
   live latest = await Server.commissions.latest(id)
-  live history = await Server.commissions.history(id, none)
+  live history = await Server.commissions.history(id, ended_before)
 
   live is_playing = @stage is :under_way(_)
   live open = @latest.open
@@ -61,6 +63,9 @@ view WorkshopScreen(id: Text, before: Text? = none) at "/workshops/{id}" in Shel
       <p class="alert" role="status">"The host called the last round off."</p>
     }
     if @open is some(open) { <OpenCommission workshop={@workshop} open={open}/> }
+    if @latest.ending is some(ending) and is_latest_news(ending, @stage, @newest) {
+      <CommissionEnding workshop_id={id} ending={ending}/>
+    }
     if @stage is :finished and @newest is some(story) {
       <Result story={story} lines={story.song.size}>
         <a class="button" href="/workshops/{id}/rugs/{story.summary.round_number}">
@@ -72,8 +77,16 @@ view WorkshopScreen(id: Text, before: Text? = none) at "/workshops/{id}" in Shel
     if @open is none {
       <CommissionChoice workshop={@workshop} choices={@history.choices} next_number={@latest.next_number}/>
     }
+    <PastCommissions workshop_id={id} history={@history} is_first_page={ended_before is none}/>
     <RugGallery workshop_id={id} gallery={@gallery} is_first_page={before is none}/>
   }
+}
+
+// Whether the workshop has yet to move on from this ending. A round that's called off leaves no rug,
+// so it can only have been the commission's if that one's last round left none either.
+fn is_latest_news(ending: Ending, stage: Stage, newest: Story?) -> Bool {
+  newest_rug = newest?.summary.round_number else 0
+  if stage is :called_off { newest_rug < ending.last_round } else { newest_rug == ending.last_round }
 }
 
 view Lobby(workshop: Details, open: Open?) {
