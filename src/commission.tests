@@ -8,7 +8,7 @@ fn weave_next(edit commission: Commission, score: Int, caller: Seat = :apprentic
 fn next_round(commission: Commission) -> Int { (commission.last_round else 0) + 1 }
 
 // Takes steps such as "33 aside off 28 quit", in which a number is a rug's score.
-pub fn after(steps: Str, kind: CommissionKind = :inn) -> Commission {
+pub fn taken(steps: Str, kind: CommissionKind = :inn) -> Commission {
   var commission = Commission(1, kind)
   for step in steps.words() {
     match step {
@@ -23,7 +23,7 @@ pub fn after(steps: Str, kind: CommissionKind = :inn) -> Commission {
 }
 
 fn ending(steps: Str, kind: CommissionKind) -> (Int, Outcome?) {
-  commission = after(steps, kind: kind)
+  commission = taken(steps, kind: kind)
   (commission.total(), commission.outcome())
 }
 
@@ -49,12 +49,12 @@ test ending {
 }
 
 test "there's one second chance, and setting aside takes a rug" {
-  expect after("aside") fails e and e.message == "This commission has no rug to set aside."
-  expect after(each("33 aside aside", "33 aside 30 aside", "33 off aside", "off off aside")) fails e
+  expect taken("aside") fails e and e.message == "This commission has no rug to set aside."
+  expect taken(each("33 aside aside", "33 aside 30 aside", "33 off aside", "off off aside")) fails e
     and e.message == "The second chance is spent."
 }
 
-fn within_reach(steps: Str) -> Bool { after(steps).is_within_reach() }
+fn within_reach(steps: Str) -> Bool { taken(steps).is_within_reach() }
 
 // The inn allows 15 wrong knots.
 test within_reach {
@@ -114,4 +114,17 @@ test "the turn goes to whoever has called least, and in a tie to whoever has bee
   expect commission.next_caller(friends) == "ann"
   expect commission.next_caller(["di", "cy"]) == "di"
   expect commission.next_caller(["ann", "di", "eve", "fay"]) == "eve"
+}
+
+// For tests of the saved rules, which need commissions that no mutation could make.
+pub fn with_places(commission: Commission, places: List<Woven?>) -> Commission {
+  Commission { ..commission, places }
+}
+
+pub fn with_chance(commission: Commission, second_chance: SecondChance) -> Commission {
+  Commission { ..commission, second_chance }
+}
+
+pub fn with_goal(commission: Commission, goal: Int) -> Commission {
+  Commission { ..commission, goal }
 }

@@ -9,7 +9,7 @@ fn is_member(workshop: Workshop?, user_id: Str) -> Bool {
   workshop is some(it) and it.member_ids.has(user_id)
 }
 
-fn is_host(workshop: Workshop?, user_id: Str) -> Bool {
+pub fn is_host(workshop: Workshop?, user_id: Str) -> Bool {
   workshop is some(it) and host_of(it) == user_id
 }
 

@@ -5,6 +5,7 @@ import server/private_rows { Private }
 import server/saved_state
 import server/store
 import ./commission { Commission, CommissionIndexes }
+import ./commission_rules { Change, has_ended }
 import ./member_names { MemberNames }
 import ./round { Round }
 import ./rules
@@ -35,7 +36,8 @@ pub type State {
   pub commissions: store.Table<Text, Commission> = store.Table(),
 
   // A copy of each that has ended, by the workshop's id and the commission's number.
-  pub ended_commissions: store.Table<(Text, Int), Commission, store.InMemory, CommissionIndexes> = store.Table(),
+  pub ended_commissions: store.Table<(Text, Int), Commission, store.InMemory, CommissionIndexes> =
+    store.Table(),
 }
 
 pub State is store.Tables
@@ -55,7 +57,7 @@ pub State is saved_state.Stored {
   // This runs after every change, and if a rule is broken, nothing is saved. Each is also proved
   // for every mutation, including any that's added later.
   fn rules(before: State, after: State, edit tx: saved_state.Tx) {
-    State { names, workshops, rounds, rugs, commissions: _, ended_commissions: _ } = after
+    State { names, workshops, rounds, rugs, commissions, ended_commissions } = after
 
     only_own_name = names.all_changes(before.names, (id, _, _) => id == tx.user_id)
     kept_names = tx.keeps_rule("nobody sets someone else's name", only_own_name)
@@ -174,12 +176,66 @@ pub State is saved_state.Stored {
     kept_rugs =
       tx.keeps_rule("a rug is the round that was played, and never changes", rugs_are_kept)
     proved require kept_rugs
+
+    takes_fairly = keeps(before, after, tx.user_id, commission_rules.takes_fairly)
+    kept_taking = tx.keeps_rule(
+      "only the host takes a commission, between rounds and one at a time",
+      takes_fairly,
+    )
+    proved require kept_taking
+
+    keeps_terms = keeps(before, after, tx.user_id, commission_rules.keeps_terms)
+    kept_terms = tx.keeps_rule(
+      "a commission keeps its terms, and never changes once it has ended",
+      keeps_terms,
+    )
+    proved require kept_terms
+
+    has_one_chance = keeps(before, after, tx.user_id, commission_rules.has_one_second_chance)
+    kept_chance = tx.keeps_rule("a commission has one second chance", has_one_chance)
+    proved require kept_chance
+
+    starts_next = keeps(before, after, tx.user_id, commission_rules.starts_next_place)
+    kept_sizes = tx.keeps_rule("a commission's round is for its next place", starts_next)
+    proved require kept_sizes
+
+    counts_rounds = keeps(before, after, tx.user_id, commission_rules.counts_each_round)
+    kept_count = tx.keeps_rule("a commission counts each of its rounds as it ends", counts_rounds)
+    proved require kept_count
+
+    host_decides = keeps(before, after, tx.user_id, commission_rules.leaves_decisions_to_host)
+    kept_decisions = tx.keeps_rule(
+      "only the host sets the latest rug aside or gives up, between rounds",
+      host_decides,
+    )
+    proved require kept_decisions
+
+    are_recorded = commissions.all_changes(before.commissions, (id, was, now) => {
+      commission = now else return true
+      is_ending = has_ended(commission) and commission.last_round is not none and was != now
+      not is_ending or ended_commissions.get((id, commission.number)) == commission
+    })
+      and ended_commissions.all_changes(
+        before.ended_commissions,
+        ((id, number), was, now) => match now {
+          some(ended) => was is none
+            and commissions.get(id) == ended
+            and ended.number == number
+            and has_ended(ended)
+            and ended.last_round is not none
+          none => not workshops.has(id)
+        },
+      )
+
+    kept_records =
+      tx.keeps_rule("an ended commission that had a round is recorded for good", are_recorded)
+    proved require kept_records
   }
 
   // These say how the tables agree with one another. They're proved too, and a new release tests
   // them on the rows that it starts with.
   fn invariants(before: State, after: State, edit checks: saved_state.Checks) {
-    State { workshops, rounds, rugs, .. } = after
+    State { workshops, rounds, rugs, commissions, ended_commissions, .. } = after
 
     // This can be broken by seating a stranger, or by letting a member go who has a seat.
     seats_members = rounds.all_changes(before.rounds, (id, was, now) => {
@@ -221,6 +277,42 @@ pub State is saved_state.Stored {
     kept_together =
       checks.keeps_rule("a round and its rugs last as long as their workshop", has_workshop)
     proved require kept_together
+
+    belongs = commissions.all_changes(
+      before.commissions,
+      (id, _, now) => (now is not none) == workshops.has(id),
+    )
+      and ended_commissions.all_changes(
+        before.ended_commissions,
+        ((id, _), _, now) => now is none or workshops.has(id),
+      )
+      and workshops.all_changes(before.workshops, (id, _, now) => {
+        now is not none or (not commissions.has(id) and ended_commissions.count_under(id) == 0)
+      })
+
+    kept_belonging = checks.keeps_rule("commissions last as long as their workshop", belongs)
+    proved require kept_belonging
+  }
+}
+
+// Whether a rule about commissions holds of each workshop whose commission or round has changed.
+inline fn keeps(before: State, after: State, user_id: Str, rule: fn(Change) -> Bool) -> Bool {
+  after.commissions.all_changes(
+    before.commissions,
+    (id, _, _) => rule(change_in(before, after, user_id, id)),
+  )
+    and after.rounds.all_changes(before.rounds, (id, _, _) => {
+      not before.commissions.has(id) or rule(change_in(before, after, user_id, id))
+    })
+}
+
+fn change_in(before: State, after: State, user_id: Str, id: Str) -> Change {
+  Change {
+    is_by_host: rules.is_host(before.workshops.get(id), user_id),
+    was: before.commissions.get(id),
+    now: after.commissions.get(id),
+    round_was: opened(before.rounds.get(id)),
+    round_now: opened(after.rounds.get(id)),
   }
 }
 

@@ -2,6 +2,7 @@
 // never do, so nothing else would notice if a rule were weakened or removed. Each names the rule
 // that has to refuse the change, since another might refuse it too.
 
+import ./commission { taken, with_chance, with_goal, with_places }
 import ./round { Place, marked_called_off, numbered, played, redesigned, sample_names }
 import ./workshop { attic, hosted_by, renamed }
 
@@ -284,4 +285,163 @@ test "a round and its rugs last as long as their workshop" {
   expect verdict("ann", with_rug(), it => it.rounds.remove("attic")) == rule
   expect verdict("ann", playing(none), it => it.rounds.put("attic", Private("shed", played(""))))
     == rule
+}
+
+// ## Commissions
+
+fn put_commission(edit current: State, commission: Commission) {
+  current.commissions.put("attic", commission)
+}
+
+fn record(edit current: State, commission: Commission, number: Int = 1) {
+  current.ended_commissions.put(("attic", number), commission)
+}
+
+fn commissioned(commission: Commission?, round: Round? = none) -> State {
+  var sample = playing(round)
+  if commission is some(latest) { put_commission(edit sample, latest) }
+  sample
+}
+
+// The latest round stays as it is.
+fn on_commission(user_id: Str, was: Commission?, now: Commission, round: Round? = none) -> Text {
+  verdict(user_id, commissioned(was, round: round), it => put_commission(edit it, now))
+}
+
+test "only the host takes a commission, between rounds and one at a time, and it starts empty" {
+  rule = "only the host takes a commission, between rounds and one at a time"
+  second = Commission(2, :sultan)
+  expect on_commission("ann", none, taken(""), round: played(perfect_turns)) == allowed
+  expect on_commission("ann", taken("33 quit"), second) == allowed
+  expect on_commission("bo", none, taken("")) == rule
+  expect on_commission("ann", none, taken(""), round: played("")) == rule
+  expect on_commission("ann", taken(each("", "33 28 36 37")), second) == rule
+  for unfair in [second, taken("33"), taken("off"), taken("quit"), with_goal(taken(""), 1)] {
+    expect on_commission("ann", none, unfair) == rule
+  }
+}
+
+test "a commission keeps its terms, and never changes once it has ended" {
+  rule = "a commission keeps its terms, and never changes once it has ended"
+  (was, now) = each(
+    (taken(""), taken("", kind: :sultan)),
+    (taken(""), with_goal(taken(""), 1)),
+    (taken("33 quit"), taken("33")),
+    (taken("33 28 36 38"), taken("33 28 36")),
+    (taken("off 1 1 1 1"), taken("off 1 1 1 2")),
+  )
+
+  expect on_commission("ann", was, now) == rule
+}
+
+test "a commission has one second chance" {
+  spent = taken("33 aside 30")
+  now = each(with_chance(spent, :unspent), with_places(spent, []), taken("30 aside"))
+  expect on_commission("ann", spent, now) == "a commission has one second chance"
+}
+
+test "a commission's round is for its next place" {
+  steps = each("", "33", "33 33", "33 28 36 37", "33 33 quit")
+  expect verdict("ann", commissioned(taken(steps)), it => put_round(edit it, played("")))
+    == if steps is "33 33" | "33 28 36 37" {
+      "a commission's round is for its next place"
+    } else {
+      allowed
+    }
+}
+
+const counting_rule = "a commission counts each of its rounds as it ends"
+
+test "a finished round fills the next place, once, with its true score" {
+  (almost, finished) = (played("3r:tt- 2b:t-t 2y:-t- 3r:--."), played(perfect_turns))
+  (was, now, expected) = each(
+    (taken(""), taken("15"), allowed),
+    (taken(""), taken(""), counting_rule),
+    (taken(""), taken("14"), counting_rule),
+    (taken(""), taken("off"), counting_rule),
+    (taken(""), taken("15 quit"), counting_rule),
+    (taken(""), with_places(taken("15"), [none]), counting_rule),
+    (taken(""), with_places(taken("15"), taken("15").places + taken("15").places), counting_rule),
+    (taken(""), with_places(taken("15"), taken("1 15").places[1..]), counting_rule),
+    (taken("", kind: :sultan), taken("15", kind: :sultan), counting_rule),
+  )
+
+  expect verdict("di", commissioned(was, round: almost), it => {
+    put_round(edit it, finished)
+    put_rug(edit it, finished)
+    put_commission(edit it, now)
+  }) == expected
+}
+
+test "a round that's called off spends the second chance, or else scores 0" {
+  round = numbered(played(""), 2)
+  (was, now, expected) = each(
+    (taken("33"), taken("33 off"), allowed),
+    (taken("off"), taken("off off"), allowed),
+    (taken("33"), taken("33"), counting_rule),
+    (taken("33"), taken("33 0"), counting_rule),
+    (taken("33"), taken("20 off"), counting_rule),
+    (taken("off"), taken("off 0"), counting_rule),
+    (taken("off"), with_places(taken("off off"), []), counting_rule),
+  )
+
+  expect verdict("ann", commissioned(was, round: round), it => {
+    put_round(edit it, marked_called_off(round))
+    put_commission(edit it, now)
+  }) == expected
+}
+
+test "only the host sets the latest rug aside or gives up, between rounds" {
+  rule = "only the host sets the latest rug aside or gives up, between rounds"
+  for (was, now) in [(taken("20 30"), taken("20 30 aside")), (taken(""), taken("quit"))] {
+    expect on_commission("ann", was, now) == allowed
+    expect on_commission("bo", was, now) == rule
+    expect on_commission("ann", was, now, round: played("")) == rule
+  }
+
+  was = taken("20 30")
+  first_set_aside = with_chance(with_places(was, was.places[1..]), :set_aside(was.rugs()[0]))
+  for now in [
+    first_set_aside,
+    with_places(was, was.places[..1]),
+    taken("20 33"),
+    taken("20 30 40"),
+  ] {
+    expect on_commission("ann", was, now) == rule
+  }
+}
+
+test "an ended commission that had a round is recorded for good" {
+  rule = "an ended commission that had a round is recorded for good"
+  (open, ended) = (taken("33"), taken("33 quit"))
+  var recorded = commissioned(ended)
+  record(edit recorded, ended)
+  expect verdict("ann", commissioned(open), it => {
+    put_commission(edit it, ended)
+    record(edit it, ended)
+  }) == allowed
+
+  expect on_commission("ann", open, ended) == rule
+  for unfit in [open, taken("quit")] {
+    expect verdict("ann", commissioned(unfit), it => record(edit it, unfit)) == rule
+  }
+
+  expect verdict("ann", recorded, it => record(edit it, ended, number: 2)) == rule
+  expect verdict("ann", recorded, it => record(edit it, taken("20 quit"))) == rule
+  expect verdict("ann", recorded, it => it.ended_commissions.remove(("attic", 1))) == rule
+}
+
+test "commissions last as long as their workshop" {
+  rule = "commissions last as long as their workshop"
+  var recorded = commissioned(taken("33 quit"))
+  record(edit recorded, taken("33 quit"))
+  (removes_latest, removes_record) = (each(true, false), each(true, false))
+  closing = verdict("ann", recorded, it => {
+    it.workshops.remove("attic")
+    if removes_latest { it.commissions.remove("attic") }
+    if removes_record { it.ended_commissions.remove(("attic", 1)) }
+  })
+
+  expect closing == if removes_latest and removes_record { allowed } else { rule }
+  expect verdict("ann", recorded, it => it.commissions.remove("attic")) == rule
 }
