@@ -1,5 +1,6 @@
-// How a saved commission may change. `State.rules` asks these about every change, whichever mutation
-// made it. They're written from the rules of the game, and call none of commission.stet's methods.
+// How a saved commission may change. `State.rules` asks these about every change, whichever
+// mutation made it. They're written from the rules of the game, and call none of commission.stet's
+// methods.
 import ../share/commission_kinds { place_count }
 import ./commission { Commission, Woven }
 import ./round { Round }

@@ -7,7 +7,11 @@ import ./rug_picture { RugPicture }
 pub view Total(tally: Tally) {
   <div class="commission-total">
     <p class="score"><strong>"{tally.total}"</strong>" toward a goal of {tally.goal}"</p>
-    <progress aria-label="The total against the goal" max="{tally.goal}" value="{tally.total}"></progress>
+    <progress
+      aria-label="The total against the goal"
+      max="{tally.goal}"
+      value="{tally.total}"
+    ></progress>
   </div>
 }
 

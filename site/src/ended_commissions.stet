@@ -27,7 +27,8 @@ pub view CommissionEnding(workshop_id: Str, ending: Ending) {
 fn last_words(outcome: Outcome, tally: Tally) -> Text {
   margin = (tally.total - tally.goal).abs().with_noun("knot", "knots")
   match outcome {
-    :delivered if tally.total == tally.goal => "The rugs are on their way, with not a knot to spare."
+    :delivered if tally.total == tally.goal =>
+      "The rugs are on their way, with not a knot to spare."
     :delivered => "The rugs are on their way, with {margin} to spare."
     :fell_short => "The cart leaves without them, for want of {margin}."
     :given_up => "The looms are cleared, and the wool is put away."
@@ -39,7 +40,9 @@ pub view PastCommissions(workshop_id: Str, history: History, is_first_page: Bool
     <section class="past-commissions">
       <h2>"Past commissions"</h2>
       <ul class="list">
-        for ended in history.ended { <PastCommission workshop_id={workshop_id} ended={ended}/> }
+        for ended in history.ended {
+          <PastCommission workshop_id={workshop_id} ended={ended}/>
+        }
       </ul>
       <div class="row">
         if not is_first_page { <a href="/workshops/{workshop_id}">"Newest commissions"</a> }
@@ -58,13 +61,17 @@ view PastCommission(workshop_id: Str, ended: Ended) {
     <div>
       <p class="row summary">
         <strong>{@tally.kind.title}</strong>
-        <span class="badge" class.success={ended.outcome is :delivered}>{title_of(ended.outcome)}</span>
+        <span class="badge" class.success={ended.outcome is :delivered}>
+          {title_of(ended.outcome)}
+        </span>
         <span class="end">"{@tally.total} toward {@tally.goal}"</span>
       </p>
       <p class="row rug-links">
         for i, place in @tally.places key i {
           if place is some(rug) {
-            <a href="/workshops/{workshop_id}/rugs/{rug.round_number}">"{rug.size.title}, {rug.score}"</a>
+            <a href="/workshops/{workshop_id}/rugs/{rug.round_number}">
+              "{rug.size.title}, {rug.score}"
+            </a>
           } else {
             <span class="muted">"Called off, 0"</span>
           }

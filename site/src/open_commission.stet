@@ -34,7 +34,10 @@ pub view OpenCommission(workshop: Details, open: Open) {
       if workshop.you_are_host {
         <div class="row end">
           if open.rug_to_set_aside is some(rug) {
-            <button class.primary={open.next_size is none} on.click={await set_aside(workshop.id, open, rug)}>
+            <button
+              class.primary={open.next_size is none}
+              on.click={await set_aside(workshop.id, open, rug)}
+            >
               "Use the second chance"
             </button>
           }

@@ -17,7 +17,11 @@ import ./round_bar { RoundBar }
 import ./round_view { RoundView }
 import ./start_form { StartForm }
 
-view WorkshopScreen(id: Text, before: Text? = none, ended_before: Text? = none) at "/workshops/{id}" in Shell {
+view WorkshopScreen(
+  id: Text,
+  before: Text? = none,
+  ended_before: Text? = none,
+) at "/workshops/{id}" in Shell {
   live workshop = await Server.workshops.details(id)
   live stage = await Server.game.stage(id)
   live newest = await Server.rugs.newest(id)
@@ -28,8 +32,8 @@ view WorkshopScreen(id: Text, before: Text? = none, ended_before: Text? = none) 
   live is_playing = @stage is :under_way(_)
   live open = @latest.open
 
-  // A round's start, its result and a new commission are at the top, and the button that led to them
-  // may not be.
+  // A round's start, its result and a new commission are at the top, and the button that led to
+  // them may not be.
   task scroll_up {
     loop {
       (was_playing, was_next) = (@is_playing, @latest.next_number)
@@ -75,18 +79,26 @@ view WorkshopScreen(id: Text, before: Text? = none, ended_before: Text? = none) 
     }
     <Lobby workshop={@workshop} open={@open}/>
     if @open is none {
-      <CommissionChoice workshop={@workshop} choices={@history.choices} next_number={@latest.next_number}/>
+      <CommissionChoice
+        workshop={@workshop}
+        choices={@history.choices}
+        next_number={@latest.next_number}
+      />
     }
     <PastCommissions workshop_id={id} history={@history} is_first_page={ended_before is none}/>
     <RugGallery workshop_id={id} gallery={@gallery} is_first_page={before is none}/>
   }
 }
 
-// Whether the workshop has yet to move on from this ending. A round that's called off leaves no rug,
-// so it can only have been the commission's if that one's last round left none either.
+// Whether the workshop has yet to move on from this ending. A round that's called off leaves no
+// rug, so it can only have been the commission's if that one's last round left none either.
 fn is_latest_news(ending: Ending, stage: Stage, newest: Story?) -> Bool {
   newest_rug = newest?.summary.round_number else 0
-  if stage is :called_off { newest_rug < ending.last_round } else { newest_rug == ending.last_round }
+  if stage is :called_off {
+    newest_rug < ending.last_round
+  } else {
+    newest_rug == ending.last_round
+  }
 }
 
 view Lobby(workshop: Details, open: Open?) {
