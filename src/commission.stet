@@ -42,6 +42,14 @@ pub fn Commission.total(self) -> Int { @places.sum(place => place?.score else 0)
 pub fn Commission.has_second_chance(self) -> Bool { @second_chance is :unspent }
 
 pub fn Commission.outcome(self) -> Outcome? {
+  // Friends who meet the goal always win, and nobody else does.
+  claim (result == :delivered) == (@places.size == place_count and @total() >= @goal)
+
+  // It never ends early by itself, or takes an unspent second chance from friends who are short.
+  claim if result is not none and result != :delivered {
+    @is_given_up or (@places.size == place_count and not @has_second_chance())
+  }
+
   if @places.size < place_count {
     return if @is_given_up { :given_up } else { none }
   }
@@ -80,6 +88,13 @@ fn Commission.times_picked(self, member_id: Str) -> Int {
 
 // Whose turn it is to call. The members are in the order that they joined.
 pub fn Commission.next_caller(self, member_ids: [Text]) -> Text {
+  claim any at in 0..member_ids.size {
+    member_ids[at] == result and every i, other in member_ids {
+      @times_picked(result) < @times_picked(other)
+        or (@times_picked(result) == @times_picked(other) and at <= i)
+    }
+  }
+
   member_ids.min_by(id => @times_picked(id)) else panic("a workshop has a member")
 }
 

@@ -100,7 +100,7 @@ export query history(user: User, db: State, id: Text, before: Text?) -> History 
   History { ended, next: page.next, choices }
 }
 
-fn tally(commission: Commission) -> Tally {
+pub fn tally(commission: Commission) -> Tally {
   Tally {
     kind: commission.kind,
     goal: commission.goal,

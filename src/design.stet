@@ -72,7 +72,7 @@ const spare_lines = 2
 const tries_for_a_row = 100
 
 pub fn deal(size: RugSize, edit rng: Rng) -> Design {
-  claim result.is_fair()
+  claim result.is_fair() and result.size == size
 
   loop {
     if propose(size, edit rng) is some(design) and design.is_fair() { return design }

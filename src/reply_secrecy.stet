@@ -3,6 +3,7 @@
 // back. main.stet claims that no other export can look inside a round.
 import server/backend { Tx, User }
 import server/private_rows { Private }
+import ../share/commission_kinds { CommissionKind }
 import ../share/knots { Answer, Line }
 import ../share/rug_sizes { RugSize }
 import ./access
@@ -22,13 +23,18 @@ spec fn Servers.sound_alike(self) -> Bool {
   identical(@first.names, @second.names)
     and identical(@first.workshops, @second.workshops)
     and identical(@first.rugs, @second.rugs)
-    and identical(@first.commissions, @second.commissions)
+    and @have_same_commissions()
     and @first.rounds.differs_only_at(@second.rounds, @id)
     and identical(@first.rounds.row(@id), some(Private(@id, @a)))
     and identical(@second.rounds.row(@id), some(Private(@id, @b)))
     and sound_alike(@a, @b)
     and @a.is_called_off == @b.is_called_off
     and @a.is_finished() == @b.is_finished()
+}
+
+spec fn Servers.have_same_commissions(self) -> Bool {
+  identical(@first.commissions, @second.commissions)
+    and identical(@first.ended_commissions, @second.ended_commissions)
 }
 
 // They also agree on what this person's seat shows, which is nothing once a round is called off.
@@ -230,7 +236,7 @@ pub fn call_off_keeps_secrets(
 ) -> ProofOnly<Bool> fails nothing {
   proved require servers.sound_alike()
   claim result
-  claim servers.have_same_people()
+  claim servers.have_same_people() and servers.have_same_commissions()
 
   servers.change_alike(
     edit tx,
@@ -261,4 +267,50 @@ pub fn remove_keeps_secrets(
     edit tx,
     (db, its_tx) => workshops.remove(edit db, edit its_tx, id, member_id),
   )
+}
+
+pub fn take_on_keeps_secrets(
+  edit servers: Servers,
+  edit tx: Tx,
+  id: Text,
+  number: Int,
+  kind: CommissionKind,
+) -> ProofOnly<Bool> fails nothing {
+  proved require servers.sound_alike()
+  claim result
+  claim servers.have_same_people() and servers.have_same_commissions()
+
+  servers.change_alike(
+    edit tx,
+    (db, its_tx) => commissions.take_on(edit db, edit its_tx, id, number, kind),
+  )
+}
+
+pub fn set_aside_keeps_secrets(
+  edit servers: Servers,
+  edit tx: Tx,
+  id: Text,
+  seen: Stamp,
+) -> ProofOnly<Bool> fails nothing {
+  proved require servers.sound_alike()
+  claim result
+  claim servers.have_same_people() and servers.have_same_commissions()
+
+  servers.change_alike(
+    edit tx,
+    (db, its_tx) => commissions.set_aside(edit db, edit its_tx, id, seen),
+  )
+}
+
+pub fn give_up_keeps_secrets(
+  edit servers: Servers,
+  edit tx: Tx,
+  id: Text,
+  seen: Stamp,
+) -> ProofOnly<Bool> fails nothing {
+  proved require servers.sound_alike()
+  claim result
+  claim servers.have_same_people() and servers.have_same_commissions()
+
+  servers.change_alike(edit tx, (db, its_tx) => commissions.give_up(edit db, edit its_tx, id, seen))
 }

@@ -8,6 +8,7 @@ import server/two_worlds
 import server/verbs { Verbs }
 import ../share/knots { lines, row }
 import ./account { guest }
+import ./commissions { open_of, take_next }
 import ./design { Design, Row, hints, sample_design }
 import ./game { three_red, turn }
 import ./hosting
@@ -115,6 +116,34 @@ test "neither a host who knots nor a listener can tell the patterns, or another 
     expect di.send(Server.game.hand_over(friends.id, 1, :caller)) fails e and e.kind is :forbidden
     ann.send(Server.game.hand_over(friends.id, 1, :loom(1)))
     if is_called_off { ann.send(Server.game.call_off(friends.id, 1)) }
+  }, except: left_out)
+}
+
+test "a commission tells nobody the patterns of a round that's under way or called off" {
+  set_time_limit(5m)
+  is_called_off = each(false, true)
+  two_worlds.run(play_rigged, worlds => {
+    friends = three_guests()
+    [ann, bo, cy, di] = friends.clients else never
+    take_next(friends, :inn)
+    _ = worlds.secretly_either(
+      owner: bo,
+      outsiders: [ann, di],
+      () => post_deal(friends, "bo-calls"),
+      () => post_deal(friends, "bo-calls-other-patterns"),
+    )
+
+    _ = di.send(Server.workshops.join(friends.code))
+    _ = bo.send(Server.game.stage(friends.id))
+
+    // After this line, the rows would have a different score in each deal.
+    bo.send(Server.game.sing(turn(friends, 1), three_red))
+    for knotter in [copy ann, copy cy] { knotter.send(Server.game.answer(turn(friends, 1), :tie)) }
+    seen = open_of(friends).stamp
+    if is_called_off {
+      ann.send(Server.game.call_off(friends.id, 1, seen: seen))
+      ann.send(Server.commissions.give_up(friends.id, open_of(friends).stamp))
+    }
   }, except: left_out)
 }
 

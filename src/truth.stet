@@ -7,6 +7,8 @@ import ../share/knots { Answer, Line, weave }
 import ../share/limits { LoomIndex, loom_count }
 import ./access
 import ./board { Player }
+import ./commission { Commission }
+import ./commissions { Tally }
 import ./game { Turn }
 import ./hosting
 import ./member_names { MemberNames }
@@ -192,6 +194,37 @@ pub proof fn rug_always_reads_the_same(was: State, now: State, user: User, id: T
   }
 }
 
+// ## A commission
+
+spec fn is_true_tally(sent: Tally, commission: Commission) -> Bool {
+  sent.total == sent.places.sum(place => place?.score else 0)
+    and sent.kind == commission.kind
+    and sent.goal == commission.goal
+    and sent.places.size == commission.places.size
+    and every i, place in commission.places {
+      sent.places[i]?.round_number == place?.round_number and sent.places[i]?.score == place?.score
+    }
+}
+
+// Every tally that's sent is made by this function.
+pub proof fn total_is_the_sum_of_the_places(commission: Commission) {
+  claim is_true_tally(commissions.tally(commission), commission)
+}
+
+pub proof fn members_see_the_commission(user: User, db: State, id: Text, commission: Commission) {
+  require is_member(db, user.id, id) and identical(db.commissions.row(id), some(commission))
+
+  claim if commissions.latest(user, db, id) returns sent {
+    if commission.is_open() {
+      sent.open is some(open) and open.tally == commissions.tally(commission)
+    } else if commission.last_round is not none {
+      sent.ending is some(ending)
+        and ending.tally == commissions.tally(commission)
+        and ending.outcome == commission.outcome()
+    }
+  }
+}
+
 // ## Strangers
 
 const not_in_it = calls.not_found("You aren't in that workshop. Ask its host for an invitation.")
@@ -212,4 +245,7 @@ pub proof fn strangers_see_nothing(
   claim rugs.story(user, db, id, number) fails calls.CallError(refusal) and refusal == not_in_it
   claim rugs.newest(user, db, id) fails calls.CallError(refusal) and refusal == not_in_it
   claim rugs.gallery(user, db, id, before) fails calls.CallError(refusal) and refusal == not_in_it
+  claim commissions.latest(user, db, id) fails calls.CallError(refusal) and refusal == not_in_it
+  claim commissions.history(user, db, id, before) fails calls.CallError(refusal)
+    and refusal == not_in_it
 }
