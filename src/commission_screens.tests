@@ -57,6 +57,13 @@ test "the host takes a commission, and everyone sees its places, its total and w
     expect board_of(friends, 0).caller.name == "di"
     expect bo.texts(css(".commission-line"))
       == ["The merchant's house · Rug 2 of 4 · 31 toward 158"]
+
+    // The host's own pick was for that round alone.
+    finish_with(friends, 40)
+    wait(2s)
+    expect ann.is_checked("bo calls")
+    ann.reload()
+    expect ann.is_checked("bo calls") and total(ann) == "71 toward a goal of 158"
   })
 }
 
