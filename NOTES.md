@@ -1,7 +1,7 @@
 # Notes
 
 ## Open questions
-- **When is a screen out of date for a commission?** The ticket doesn't say. Here it's when a commission has been taken, moved on or ended since the screen was drawn. An ordinary round, or someone's coming or going, doesn't make it so, since neither changes what the press would do.
+- **When is a screen out of date for a commission?** The ticket doesn't say. Here it's when a commission has been taken, moved on or ended since the screen was drawn. An ordinary round, or someone's coming or going, doesn't make it so, since neither changes what the press would do. An ordinary round can always start if no commission is open and the screen shows none.
 
 The owner has settled those that the brief left, and the answers are among the rules below.
 
@@ -73,7 +73,7 @@ The owner has settled those that the brief left, and the answers are among the r
 - Giving up is "Fell short" if all four places are filled, and otherwise "Given up". One in which no round was started leaves no record.
 - The goal is shown as within reach if perfect rugs in the empty places would meet it, with the latest rug woven again if the second chance is left.
 - Ended commissions are listed newest first, with their outcomes, totals and rugs, any set aside included. They last as long as the workshop. The choice of commissions shows the best delivered total for each.
-- An ending is shown at the top of the workshop's screen, until the workshop goes on to another round or commission.
+- An ending is shown at the top of the workshop's screen, until the workshop goes on to another round or commission. If its last round was called off, it stays through later rounds that are called off too.
 - Taking a commission, setting a rug aside, giving up, starting a round and calling one off are each refused from a screen that's out of date.
 
 ### Rounds and workshops

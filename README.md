@@ -2,7 +2,7 @@
 
 A cooperative pattern game for up to four friends, each on their own screen. The caller sees three rows of colored knots, and sings lines such as "three red". Every knotter hears every line, knows just a few knots of their own row, and secretly ties it or sits out. There are too few lines to serve each loom separately.
 
-Friends meet in a workshop, by a link or a code, as guests or with an account. Apprentices fill empty seats, so you can also play alone. Each finished round hangs in the workshop as a rug, with a replay. NOTES.md has the rules.
+Friends meet in a workshop, by a link or a code, as guests or with an account. Apprentices fill empty seats, so you can also play alone. Each finished round hangs in the workshop as a rug, with a replay. To play for a win, the host takes a commission: four rugs whose scores add up toward a goal, with one second chance. NOTES.md has the rules.
 
 **A member can take over while the host is away.** Any of them can ask to host, and can take the host's place if that goes unanswered for two minutes. Nothing can tell a lost host from a sleeping one, and the new host can remove the old one, so invite people you trust.
 
@@ -25,6 +25,12 @@ Each proof is about the calls that return, so none rules out a panic or says how
 - A request to host is made by its asker, and keeps the time at which it was. It ends when its asker goes or the host changes, and otherwise only the asker or the host can end it. The minutes are by the server's clock.
 - Only the host removes someone else, or changes the invitation. Removing someone else always changes it.
 
+**Proved of commissions, for every mutation too** (src/commission_rules.stet):
+- Only the host takes one, sets its latest rug aside or gives it up, and only between rounds. One is open at a time, and it starts empty.
+- A round that starts while one is open has the size of its next place. When that round finishes, its rug fills that place, once, with its true score. If it's called off, that spends the second chance, or else fills the place with 0. Nothing else fills a place.
+- There's one second chance, and no place is emptied or changed after it's spent.
+- A commission stands still while a round is under way, and never changes once it has ended. One that had a round is then recorded, and is deleted when its workshop is, and not before.
+
 **Joining takes the invitation.** A saved rule can't see a request, so this is kept another way. The compiler checks that only `join` can add someone to a workshop, and `join` is proved to change only a workshop whose invitation it was given. No proof stops a new mutation from passing a saved invitation to `join`, though src/access.tests fails for one that lets a stranger in by a workshop's id. It's only tested that a good invitation gets you in, that the host can change it, and that it's too long to guess.
 
 **Proved of the game:**
@@ -35,27 +41,31 @@ Each proof is about the calls that return, so none rules out a panic or says how
 - In a fair deal, the rows differ and are the same length, and each knotter's hints are true and cover less than half of their row. A perfect rug can be made with lines that the caller may sing, but only if two looms tie the same line (src/fairness.stet).
 - Every line or answer that's saved for an apprentice follows from only what that seat could see at the time, whatever code made it and however the seat passed (src/apprentice_sight.stet). That's required by `game.put_round`, and the compiler checks that nothing else makes a round's row. `apprentices.play` leaves nobody waiting for an apprentice.
 
+**Proved of a commission's sums:** it's delivered just when its four places are filled and their total meets the goal. It ends in no other way unless the host gives up, or all four are filled and the second chance is spent. The turn goes to the longest-standing of the members who have the fewest of its rugs to their name. Whose name a rug goes under, whether the goal is within reach, and the best totals are only tested.
+
 **Proved of hosting and names:** an asker whose request is two minutes old is never refused, and becomes the host. Naming a member never gives them another member's name or an apprentice's, and leaves the others' alone (src/member_names.stet). That it picks the lowest number, and that every screen shows those names, are only tested.
 
 **Proved of what people are sent:**
 - Nothing that a knotter or a listener is sent about a round that isn't finished depends on a pattern, on another loom's hints, or on whether another loom tied or sat out. Nothing that the caller is sent depends on a hint, or on who has tied a line that's still waiting. Once a round is called off, nobody is sent anything that depends on its deal or on who tied (src/reply_secrecy.stet).
-- That covers the replies and refusals of the two queries and seven mutations that can look inside a round, and the compiler checks that no other export can, except by calling one of them. It's about one call at a time. Players still learn what the game means them to, from the song, from an apprentice's moves, and from a round's finishing early.
+- That covers the replies and refusals of the two queries and ten mutations that can look inside a round, and the compiler checks that no other export can, except by calling one of them. It's about one call at a time. Players still learn what the game means them to, from the song, from an apprentice's moves, and from a round's finishing early.
+- The queries about commissions aren't among those that can, and what calling a round off does to a commission doesn't depend on its deal or on who tied.
+- A member who is sent the latest commission gets its true places, and a total that's their sum (src/truth.stet).
 - What someone is sent of a round doesn't depend on who hosts, or who is asking to.
 - Every member is sent the true song, seats and who has answered. The caller is sent the true patterns and looms, a knotter their own true hints and loom, and a member the true patterns, hints and answers of a rug that they ask for (src/truth.stet).
 - A rug reads the same, names included, whoever has come or gone since. That proof leaves out rugs from before twins were numbered, which show account names, and no mutation can change those.
-- A stranger who asks for a workshop's people, round or rugs gets the same refusal whether or not it exists.
+- A stranger who asks for a workshop's people, round, rugs or commissions gets the same refusal whether or not it exists.
 
 **Proved of the page,** for every screen (site/src/app.stet): it signs in only after the server has said that this browser isn't a guest's, and signs out only after that or a yes in a dialog. That trusts Stet's experimental model of a page. That the server is asked and answers rightly, and what the dialog says, are only tested.
 
 **Checked as it runs:** dealing tries again until it has a fair deal, so it's only tested that it ever finds one. Every save checks that nobody has two seats, that a workshop holds four at most and its one host is among them, and that only a finished round becomes a rug. The rules in src/state.stet are checked on every save too.
 
-**Only tested:** that a stranger's mutations are refused, what an invitation shows, that a guest who signs out leaves their workshops, the limit of 20 workshops, the limits on starting rounds (though the compiler checks that none starts without passing through src/pace.stet), that starting, handing over, calling off, leaving, and making or answering a request to host do what was asked, whom a rug credits, the shape of a dealt pattern, accounts, how well apprentices play, races, lost replies, crashes, and everything else on the page. No test listens to the sound, and nothing stops friends from telling each other what they see.
+**Only tested:** that a stranger's mutations are refused, what an invitation shows, that a guest who signs out leaves their workshops, the limit of 20 workshops, the limits on starting rounds (though the compiler checks that none starts without passing through src/pace.stet), that starting, handing over, calling off, leaving, and making or answering a request to host do what was asked, that the host's decisions about a commission are accepted, and refused from a screen that's out of date, the list of ended commissions, whom a rug credits, the shape of a dealt pattern, accounts, how well apprentices play, races, lost replies, crashes, and everything else on the page. No test listens to the sound, and nothing stops friends from telling each other what they see.
 
 ## Reading the code
-- share/knots.stet has tying and scoring. In src/, design.stet deals a round, round.stet plays it, and sight.stet says what each seat may know.
-- src/state.stet has the saved data, rules.stet how it may change, access.stet who may see and do what, and pace.stet how fast rounds may start. workshops.stet, hosting.stet, game.stet and rugs.stet export what the page calls.
+- share/knots.stet has tying and scoring. In src/, design.stet deals a round, round.stet plays it, sight.stet says what each seat may know, and commission.stet adds rounds up toward a goal.
+- src/state.stet has the saved data, rules.stet and commission_rules.stet how it may change, access.stet who may see and do what, and pace.stet how fast rounds may start. workshops.stet, hosting.stet, game.stet, rugs.stet and commissions.stet export what the page calls.
 - src/fairness.stet, secrecy.stet, reply_secrecy.stet, truth.stet and apprentice_sight.stet are only for proofs, and main.stet says which code may look inside a round.
-- site/src/app.stet is where the page starts. It uses Stet's look, dialog, menus, toasts, icons, avatar, relative_time and data_table. It leaves out shortcuts, since a turn is a tap or three, and a stray key would give an answer that can't be taken back.
+- site/src/app.stet is where the page starts. It uses Stet's look, dialog, menus, toasts, icons, avatar, relative_time and data_table. It leaves out shortcuts, since a turn is a tap or three, and a stray key would give an answer that can't be taken back. Past commissions are a list and not a data_table, since each is a heading over a row of links, in one fixed order.
 
 ## Putting it online
 Stet's pages are experimental, and `stet doc KNOWN.pages` lists their known bugs.
@@ -66,4 +76,4 @@ For a hosting service, run `stet release --verify --target x86_64-linux-gnu` and
 - DATA is the folder that it saves in, which has to be on a disk that lasts. After the first start, set DATA_THERE=1, so that it won't start empty if that disk is missing. Back it up with `out/backup --from FOLDER --to NEW_FOLDER`, and never with cp.
 - SMTP is the mail relay's HOST:PORT, and SMTP_LOGIN is user:password@HOST if it needs a login. MAIL_FROM is the sender's address, and SITE_URL is where a mail's links lead. Without them nobody can create an account, but guests can still play.
 - PACE multiplies the limits on starting rounds that NOTES.md gives, by up to 1000. Raise it if over about 50 people play alone behind one address.
-- Anyone who can reach the server can become a guest, and nothing removes old ones. To cap them, set `max_guests` in src/state.stet, but it counts every guest there has ever been. Rugs and workshops are kept in memory, with no total limit. A script at one address can add about 10 MB an hour, mostly as guests' workshops, and once memory is full nobody can play.
+- Anyone who can reach the server can become a guest, and nothing removes old ones. To cap them, set `max_guests` in src/state.stet, but it counts every guest there has ever been. Rugs, commissions and workshops are kept in memory, with no total limit. A script at one address can add about 10 MB an hour, mostly as guests' workshops, and once memory is full nobody can play.
