@@ -4,8 +4,8 @@
 .commission > header { display: flex; flex-wrap: wrap; align-items: end; justify-content: space-between; gap: .5rem 2rem }
 .commission-total { display: grid; flex: 0 1 22rem; gap: .25rem }
 .commission-total progress { width: 100% }
-.standing { --gap: .4rem }
-.standing .badge { white-space: normal }
+.standing { --gap: .4rem; min-width: 0 }
+.standing .badge { max-width: 100%; white-space: normal }
 
 .places { display: grid; grid-template-columns: repeat(4, minmax(0, 1fr)); gap: .6rem; margin: 0; padding: 0; list-style: none }
 .places li { max-width: none; margin: 0 }

@@ -273,3 +273,15 @@ test "on a phone, a knotter's loom and both answers fit without scrolling" {
     }
   })
 }
+
+test "the longest name stays inside the commission's card on a small phone" {
+  play(() => {
+    friends = guests(names: ["W".repeat(30), "bo"])
+    take_next(friends, :inn)
+    bo = friends.tabs()[1]
+    bo.resize(320, 600)
+    (card, turn) = (bo.bounding_box(css(".commission")), bo.bounding_box(css(".standing .who")))
+    expect turn.x + turn.width <= card.x + card.width
+    expect not bo.overflows_horizontally(css(".commission"))
+  })
+}

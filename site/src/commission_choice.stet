@@ -7,7 +7,7 @@ pub view CommissionChoice(workshop: Details, choices: List<Choice>, next_number:
   <section class="commission-choice">
     <header>
       <h2>"Take a commission"</h2>
-      <p class="muted">
+      <p class="muted who">
         "Four rugs toward one goal."
         if not workshop.you_are_host { " {people.host(workshop).name} chooses, as the host." }
       </p>
