@@ -1,7 +1,7 @@
 # Notes
 
 ## Open questions
-- **When is a screen out of date for a commission?** The ticket doesn't say. Here it's when a commission has been taken, moved on or ended since the screen was drawn. An ordinary round, or someone's coming or going, doesn't make it so, since neither changes what the press would do. An ordinary round can always start if no commission is open and the screen shows none.
+- **May someone who has had a seat in a round take a different one?** The ticket lets any member with no seat take an apprentice's. But a caller who handed over would then knot a pattern that they've seen, and a knotter would go on to see another loom, or call knowing its hints. The rules on who may see what forbid those, so here they can take back only the seat that they had, even after leaving and joining again.
 
 The owner has settled those that the brief left, and the answers are among the rules below.
 
@@ -11,7 +11,7 @@ The owner has settled those that the brief left, and the answers are among the r
 - Only a workshop's members see its people, its invitation, its round, its rugs and its commissions. Someone who has the invitation sees its name, its host's name and whether there's room.
 - Every member hears every line of the song, and sees who has answered it.
 - The caller sees all three patterns, and each loom as it stood after the last line that everyone answered. The caller never sees a knotter's hints while the round lasts.
-- A knotter sees only their own loom and their own hints. They don't see their pattern, another loom, or anyone else's answer.
+- A knotter sees only their own loom and their own hints. They don't see their pattern, another loom, or another loom's answers. Whoever takes a loom sees the answers that were given for it.
 - A member with no seat sees no pattern, loom or hint. Being the host, or asking to be, shows you nothing more.
 - An apprentice knows only what a person in that seat would, however the seat came to them.
 - When a round is finished, the members see all of it. A round that's called off is never shown.
@@ -23,9 +23,10 @@ The owner has settled those that the brief left, and the answers are among the r
 - Nobody is put in a workshop by someone else. You join with its invitation, while there's room.
 - Only the host starts a round, picks its caller, calls it off, removes someone else, or changes the invitation.
 - Only the host takes a commission, sets one of its rugs aside, or gives it up, and only between rounds. A workshop has one open at a time.
-- A seat only ever passes to an apprentice, and only the host or the person in it can pass it.
+- A person's seat only ever passes to an apprentice, and only the host or the person in it can pass it. Nobody takes a seat from a person.
+- During a round, only your own press puts you in a seat.
 - Only the caller sings, and only a loom's knotter answers for it.
-- A workshop plays one round at a time, and nobody has two seats in it. While it's under way, whoever has a seat is a member.
+- A workshop plays one round at a time, and nobody has two seats in it, even one after the other. While it's under way, whoever has a seat is a member.
 
 ### The game
 - The three rows are all different, and all the same length.
@@ -33,6 +34,7 @@ The owner has settled those that the brief left, and the answers are among the r
 - There are too few lines to sing each row separately, but enough for a perfect rug.
 - The next line waits until all three looms have answered, and there's no line after the last.
 - A pattern, a line or an answer is never changed or taken back.
+- Taking a seat never changes a line, an answer or a knot.
 - Tying adds exactly the called knots, up to the row's end. Sitting out adds none.
 - The score is the number of positions whose knot matches the pattern. An empty position scores nothing.
 - Every finished round is kept as a rug, under its own number, and a rug never changes, its names included.
@@ -48,6 +50,14 @@ The owner has settled those that the brief left, and the answers are among the r
 - There's no timer on a move. If someone stops answering, the host can hand their seat to an apprentice, or call the round off.
 - A guest who is gone without signing out stays in their workshops until a host removes them. That's so if they clear their cookies, if their session expires after 400 idle days, or if they go round the page to sign in to an account.
 - There's no total limit on storage, and nothing is deleted for its age.
+- A screen is out of date for a commission when one has been taken, moved on or ended since the screen was drawn. An ordinary round, or someone's coming or going, doesn't make it so. An ordinary round can always start if no commission is open and the screen shows none.
+
+### Taking a seat
+- While a round is under way, a member with no seat can take an apprentice's, at a loom or as the caller, without asking the host. Their screen shows "Take this seat" beside each one that they can take.
+- They get that seat's usual screen, and make its next move. What the apprentice has sung or answered stays, including an answer to the line that's still waiting.
+- The seat can be handed over and taken again, any number of times, by the same person or another.
+- The press is refused, changing nothing, if a person has the seat by then or that round is over.
+- Someone who has had a seat in the round can take only that one, whether or not they made a move in it. A seat that passed before hand-overs were recorded doesn't count.
 
 ### Asking to host
 - Any other member can ask to host. Every member's screen shows who is asking and the time left, during a round too. A member has one request at most, and asking again doesn't restart it.
@@ -61,12 +71,14 @@ The owner has settled those that the brief left, and the answers are among the r
 - Names are compared without case or spaces at the ends, and an accented letter is the same however it was typed. How a name looks doesn't count, so one that looks blank is numbered only if a member has that very name.
 - A member keeps their name for as long as they stay, and on their rugs after they go. One who comes back is named afresh.
 - Twins in a workshop that was saved without numbers are numbered in the order that they joined. Its older rugs keep the names that they had.
-- A rug names only those who made a move in each seat, as in "Sam, then Apprentice Pip from line 9", whether the person handed over, left or was removed. A seat that passed before hand-overs were recorded is credited to its apprentice alone.
+- A rug names just those who made a move in each seat, in order, as in "Bo, then Apprentice Pip from line 3, then Bo from line 5", whether the person handed over, left or was removed. Moves from before hand-overs were recorded are credited to the apprentice who got the seat.
+- One player's unbroken run of moves is one credit, under the name that they began it with, even if the seat passed away and back between two moves.
 
 ### Commissions
 - A commission is four rugs, woven in order, whose scores add up toward a goal. The village inn is two doormats and two runners, for 135 of 150. The merchant's house is a doormat, two runners and a palace carpet, for 158 of 171. The sultan's hall is a runner and three palace carpets, for 190 of 204.
 - Every round that's started while one is open is for its next place, at that size, and its rug fills that place whoever played it. It carries on through joining, leaving, a new host and a restart.
-- The turn to call goes to the member who was picked to call the fewest of its finished rounds, and in a tie to whoever has been there longest. A round counts even if its caller handed over, or left and came back, or its rug was set aside. The host's form offers that member, and the host may pick another.
+- The turn to call goes to the member who was picked to call the fewest of its finished rounds, and in a tie to whoever has been there longest. A round counts even if its caller handed over, or left and came back, or its rug was set aside. Taking the caller's seat doesn't count. The host's form offers that member, and the host may pick another.
+- Whenever its next round can start, the host has a button at the top of the commission that leads to that form. It shows on a phone without scrolling, and stands out more than "Use the second chance" and "Give up".
 - The host can spend the second chance to set the commission's latest rug aside. That rug stops counting at once and stays in the gallery, and its place is woven again.
 - Calling a round off spends the second chance too, and that place is woven again. If it's already spent, the place is filled with 0. The host is told which before confirming.
 - With all four places filled, it's "Delivered" if the total is at least the goal. Otherwise it "Fell short", unless the second chance is unspent. Then no round can start until the host spends it or gives up. It never ends early by itself.
@@ -82,7 +94,7 @@ The owner has settled those that the brief left, and the answers are among the r
 - A round finishes when its last line has been answered, or sooner if all three rows are full.
 - A line or an answer from a screen that's out of date is refused, and never counts for a later line.
 - Rounds are numbered as they're started, so one that's called off leaves a gap among the rugs.
-- Someone who joins during a round listens until the next one.
+- Someone who joins during a round listens, until they take a seat or the next round starts.
 - The seat of someone who leaves or is removed goes to an apprentice.
 - Removing someone changes the invitation, so that they can't come back with the old one. Leaving doesn't, but the host can change it whenever there's room for someone to use it.
 - If the host leaves, whoever has been there longest becomes the host. When the last person leaves, the workshop, its rugs and its commissions are deleted.
