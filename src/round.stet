@@ -11,11 +11,21 @@ pub type Seat = person(id: Text) | apprentice
 
 pub type Place = caller | loom(index: LoomIndex)
 
-pub data Loom { knotter: Seat, answers: List<Answer> = [] }
+pub const all_places: [Place] = [:caller, :loom(0), :loom(1), :loom(2)]
 
-// A person whose seat passed to an apprentice, after they had sung or answered this many lines.
+// Here and below, `taken_after` is how many lines a seat had sung or answered when its holder took
+// it from an apprentice. It's none if they didn't.
+pub data Loom { knotter: Seat, answers: List<Answer> = [], taken_after: Size? = none }
+
+// A person whose seat passed to an apprentice, after it had sung or answered `lines_played` lines.
 // Their name is kept here, since they may have left by the time that the rug is finished.
-pub data HandOver { place: Place, user_id: Text, name: Text, lines_played: Size }
+pub data HandOver {
+  place: Place,
+  user_id: Text,
+  name: Text,
+  lines_played: Size,
+  taken_after: Size? = none,
+}
 
 // No loom is ever more than a line behind the song, which is to say that the next line waits until
 // all have answered. Only this file can write the fields, so every move is made by `sing` or
@@ -28,6 +38,7 @@ pub type Round {
   pub readonly song: List<Line> = [],
   pub readonly is_called_off: Bool = false,
   pub readonly hand_overs: List<HandOver> = [],
+  pub readonly caller_taken_after: Size? = none,
 }
   where song.size <= design.max_lines
     and song.size - 1 <= looms[0].answers.size <= song.size
@@ -71,10 +82,21 @@ pub fn Round.seat(self, place: Place) -> Seat {
   }
 }
 
-// The caller whom the host picked, even if that seat has passed since.
+pub fn Round.taken_after(self, place: Place) -> Size? {
+  match place {
+    :caller => @caller_taken_after
+    :loom(index) => @looms[index].taken_after
+  }
+}
+
+// The caller whom the host picked, even if that seat has passed since. If the first person in it
+// had to take it, that was an apprentice.
 pub fn Round.picked_caller(self) -> Seat {
-  passed = @hand_overs.first_where(it => it.place is :caller) else return @caller
-  :person(passed.user_id)
+  if @hand_overs.first_where(it => it.place is :caller) is some(first) {
+    return if first.taken_after is none { :person(first.user_id) } else { :apprentice }
+  }
+
+  if @caller_taken_after is none { copy @caller } else { :apprentice }
 }
 
 pub fn Round.lines_played(self, place: Place) -> Size {
@@ -214,16 +236,36 @@ pub fn Round.answer(edit self, loom: LoomIndex, line_number: Int, answer: Answer
   @looms[loom].answers.push(answer)
 }
 
-// ## When someone can't go on
+// ## When someone can't go on, or comes late
 
 pub fn Round.hand_to_apprentice(edit self, place: Place, names: MemberNames) {
   @check_under_way()
   :person(user_id) = @seat(place) else return
   name = member_names.of_member(names, user_id)
-  @hand_overs.push(HandOver { place, user_id, name, lines_played: @lines_played(place) })
+  (lines_played, taken_after) = (@lines_played(place), @taken_after(place))
+
+  // Otherwise someone could make a round as large as they liked, by sitting down and getting up.
+  adds_nothing = taken_after == lines_played
+    and @hand_overs.any(it => it.place == place and it.user_id == user_id)
+  if not adds_nothing {
+    @hand_overs.push(HandOver { place, user_id, name, lines_played, taken_after })
+  }
+
+  @set_seat(place, :apprentice, none)
+}
+
+pub fn Round.take_seat(edit self, place: Place, user_id: Str) {
+  require @place_of(user_id) is none
+
+  @check_under_way()
+  if @seat(place) is not :apprentice { fail calls.invalid("Someone else has that seat.") }
+  @set_seat(place, :person(user_id), @lines_played(place))
+}
+
+fn Round.set_seat(edit self, place: Place, take seat: Seat, taken_after: Size?) {
   match place {
-    :caller => @caller = :apprentice
-    :loom(index) => @looms[index].knotter = :apprentice
+    :caller => (@caller, @caller_taken_after) = (seat, taken_after)
+    :loom(index) => (@looms[index].knotter, @looms[index].taken_after) = (seat, taken_after)
   }
 }
 

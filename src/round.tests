@@ -92,6 +92,40 @@ test "a round finishes with its last line, and an empty position scores nothing"
   expect round.score() == 8
 }
 
+test "a seat is taken only from an apprentice, while the round is under way" {
+  place = each<Place>(:caller, :loom(0), :loom(1), :loom(2))
+  var round = played("3r:tt- 2b:t..")
+  expect round.take_seat(place, "ed") fails e and e.message == "Someone else has that seat."
+  round.hand_to_apprentice(place, sample_names())
+
+  var called_off = marked_called_off(round)
+  expect called_off.take_seat(place, "ed") fails e and e.message.contains("called that round off")
+  round.take_seat(place, "ed")
+  expect round.place_of("ed") == place and round.song == lines("3r 2b")
+  expect round.looms.map(loom => copy loom.answers) == [[:tie, :tie], [:tie], [:sit_out]]
+}
+
+test "the caller whom the host picked stays the same, whoever takes that seat" {
+  picked = each(Seat.apprentice, Seat.person("ann"))
+  var round = Round(1, sample_design(), picked, ["ann"])
+  for taker in ["bo", "cy", "bo"] {
+    round.hand_to_apprentice(:caller, sample_names())
+    expect round.picked_caller() == picked
+    round.take_seat(:caller, taker)
+    expect round.picked_caller() == picked
+  }
+}
+
+test "a round doesn't grow when someone keeps sitting down and getting up" {
+  var round = played("3r:tt-")
+  for _ in 0..50 {
+    round.hand_to_apprentice(:loom(0), sample_names())
+    round.take_seat(:loom(0), "bo")
+  }
+
+  expect round.hand_overs.size == 1
+}
+
 type Move = sing(line: Line) | answer(loom: LoomIndex, answer: Answer)
 
 // The model keeps each loom's knots, and ties them one at a time.
