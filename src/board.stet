@@ -4,7 +4,7 @@ import ../share/knots { Line }
 import ../share/limits { LoomIndex }
 import ../share/rug_sizes { RugSize }
 import ./member_names { MemberNames }
-import ./round { Round, Seat }
+import ./round { Place, Round, Seat }
 import ./sight { Sight }
 
 pub data Player { name: Text, is_you: Bool = false, is_apprentice: Bool = false }
@@ -28,7 +28,7 @@ pub fn for_person(round: Round, names: MemberNames, user_id: Str) -> Board {
     size: round.design.size,
     max_lines: round.design.max_lines,
     song: round.song,
-    caller: caller(round, names, user_id),
+    caller: player(round.caller, :caller, names, user_id),
     knotters: [
       knotter(round, 0, names, user_id),
       knotter(round, 1, names, user_id),
@@ -38,20 +38,20 @@ pub fn for_person(round: Round, names: MemberNames, user_id: Str) -> Board {
   }
 }
 
-pub fn caller(round: Round, names: MemberNames, user_id: Str) -> Player {
-  player(round.caller, apprentice_names.caller, names, user_id)
-}
-
-pub fn knotter(round: Round, loom: LoomIndex, names: MemberNames, user_id: Str) -> Knotter {
+fn knotter(round: Round, loom: LoomIndex, names: MemberNames, user_id: Str) -> Knotter {
   Knotter {
-    player: player(round.looms[loom].knotter, apprentice_names.knotters[loom], names, user_id),
+    player: player(round.looms[loom].knotter, :loom(loom), names, user_id),
     has_answered: round.has_answered(loom),
   }
 }
 
-fn player(seat: Seat, apprentice_name: Str, names: MemberNames, user_id: Str) -> Player {
+pub fn player(seat: Seat, place: Place, names: MemberNames, user_id: Str) -> Player {
   match seat {
     :person(id) => Player { name: names.get(id) else "", is_you: id == user_id }
-    :apprentice => Player { name: apprentice_name, is_apprentice: true }
+    :apprentice => Player { name: apprentice_at(place), is_apprentice: true }
   }
+}
+
+fn apprentice_at(place: Place) -> Str {
+  if place is :loom(index) { apprentice_names.knotters[index] } else { apprentice_names.caller }
 }

@@ -7,7 +7,7 @@ import ./access
 import ./account
 import ./board { Player }
 import ./member_names { MemberNames }
-import ./round { Place, Round }
+import ./round { Place, Round, Seat }
 import ./state { Rug, State }
 
 // What it takes to draw a rug and label it. `rows` are the knots that were tied.
@@ -47,10 +47,15 @@ export query gallery(user: User, db: State, id: Text, before: Text?) -> Gallery 
   Gallery { rugs: page.items.map(summarize), next: page.next, total }
 }
 
-// A seat is credited to whoever made its first move, and then to any apprentice who made the rest.
+// One player's unbroken run of moves in a seat.
+pub data Credit { player: Player, from_line: Int }
+
+// A tab that was opened before seats could be taken shows just a seat's first two credits, from
+// `knotter` and `relief`, or `caller` and `caller_relief`. Without those it couldn't go on playing.
 pub data Relief { apprentice: Player, from_line: Int }
 
 pub data RevealedLoom {
+  credits: List<Credit>,
   knotter: Player,
   relief: Relief?,
   pattern: List<Dye>,
@@ -60,6 +65,7 @@ pub data RevealedLoom {
 
 pub data Story {
   summary: Summary,
+  caller_credits: List<Credit>,
   caller: Player,
   caller_relief: Relief?,
   looms: List<RevealedLoom>,
@@ -77,10 +83,11 @@ export query newest(user: User, db: State, id: Text) -> Story? {
 
 fn story_of(db: State, user_id: Str, rug: Rug) -> Story {
   names = rug.names else account_names(db, rug.round)
-  (caller, caller_relief) =
-    credit(rug.round, :caller, board.caller(rug.round, names, user_id), user_id)
+  caller_credits = credits_at(rug.round, :caller, names, user_id)
+  (caller, caller_relief) = first_two(caller_credits)
   Story {
     summary: summarize(rug),
+    caller_credits,
     caller,
     caller_relief,
     looms: List.filled_by(loom_count, loom => revealed_loom(names, user_id, rug.round, loom)),
@@ -99,9 +106,10 @@ fn account_names(db: State, round: Round) -> MemberNames {
 }
 
 fn revealed_loom(names: MemberNames, user_id: Str, round: Round, loom: LoomIndex) -> RevealedLoom {
-  last_seated = board.knotter(round, loom, names, user_id).player
-  (knotter, relief) = credit(round, :loom(loom), last_seated, user_id)
+  credits = credits_at(round, :loom(loom), names, user_id)
+  (knotter, relief) = first_two(credits)
   RevealedLoom {
+    credits,
     knotter,
     relief,
     pattern: round.design.rows[loom].pattern,
@@ -110,11 +118,45 @@ fn revealed_loom(names: MemberNames, user_id: Str, round: Round, loom: LoomIndex
   }
 }
 
-fn credit(round: Round, place: Place, last_seated: Player, user_id: Str) -> (Player, Relief?) {
-  passed = round.hand_overs.first_where(it => it.place == place) else return (last_seated, none)
-  if passed.lines_played == 0 { return (last_seated, none) }
+fn credits_at(round: Round, place: Place, names: MemberNames, user_id: Str) -> List<Credit> {
+  var credits = List<Credit>(), previous: Seat? = none
+  for line_number in 1..=round.lines_played(place) {
+    (seat, player) = mover(round, place, line_number, names, user_id)
+    if previous != seat { credits.push(Credit { player, from_line: line_number }) }
+    previous = seat
+  }
 
-  person = Player { name: passed.name, is_you: passed.user_id == user_id }
-  if passed.lines_played == round.lines_played(place) { return (person, none) }
-  (person, Relief { apprentice: last_seated, from_line: passed.lines_played + 1 })
+  credits
+}
+
+// Who made a seat's move for this line. Two people can have had one name, so it gives the seat too.
+fn mover(
+  round: Round,
+  place: Place,
+  line_number: Int,
+  names: MemberNames,
+  user_id: Str,
+) -> (Seat, Player) {
+  for passed in round.hand_overs {
+    if passed.place == place and (passed.taken_after else 0) < line_number <= passed.lines_played {
+      player = Player { name: passed.name, is_you: passed.user_id == user_id }
+      return (:person(passed.user_id), player)
+    }
+  }
+
+  seat = if line_number > (round.taken_after(place) else 0) {
+    round.seat(place)
+  } else {
+    :apprentice
+  }
+
+  (seat, board.player(seat, place, names, user_id))
+}
+
+fn first_two(credits: [Credit]) -> (Player, Relief?) {
+  first = credits.first() else panic("a finished round has a line")
+  (
+    first.player,
+    credits.get(1).map(it => Relief { apprentice: it.player, from_line: it.from_line }),
+  )
 }

@@ -1,6 +1,7 @@
 import server/scenarios
 import ./game { own_loom, play_line, playing, three_red, turn, watched }
 import ./main { play }
+import ./round { played, sample_names }
 import ./workshops { Friends }
 
 with scenarios
@@ -28,7 +29,7 @@ test "a round is shown to every member once it's finished, and not before" {
     expect bo.send(Server.game.stage(friends.id)) is :finished
     shown = bo.send(Server.rugs.story(friends.id, 1))
     expect shown.looms.map(it => copy it.pattern) == looms.map(it => copy it.pattern)
-    expect shown.looms[2].hints == hints and shown.looms[0].knotter.is_you
+    expect shown.looms[2].hints == hints and shown.looms[0].credits[0].player.is_you
     expect shown.summary.score == looms.sum(loom => loom.pattern.count(dye => dye is :red))
     expect shown.summary.out_of == 33
   })
@@ -74,4 +75,42 @@ test "the gallery's second page starts where the first ends, and the last out ta
     for member in friends.clients { member.send(Server.workshops.leave(friends.id)) }
     expect ann.send(Server.rugs.gallery(friends.id, none)) fails e and e.kind is :not_found
   })
+}
+
+// ## Credits
+
+// Bo has the first loom and answers line 1. Then `pass` has its way, and that loom answers line 2.
+fn credits_after(names: MemberNames, pass: fn(edit Round)) -> List<Credit> {
+  var round = played("3r:tt-")
+  pass(edit round)
+  round.sing(2, three_red)
+  round.answer(0, 2, :tie)
+  credits_at(round, :loom(0), names, "ann")
+}
+
+fn person(name: Str, from_line: Int) -> Credit { Credit { player: Player { name }, from_line } }
+
+test "a run of moves is one credit, though its player came back under another name" {
+  credits = credits_after(Map.of(["bo"], id => (Text(id), Text("bo (2)"))), round => {
+    round.hand_to_apprentice(:loom(0), sample_names())
+    round.take_seat(:loom(0), "bo")
+  })
+
+  expect credits == [person("bo", 1)]
+}
+
+test "two people who had the same name are two credits" {
+  credits = credits_after(Map.of(["ed"], id => (Text(id), Text("bo"))), round => {
+    round.hand_to_apprentice(:loom(0), sample_names())
+    round.take_seat(:loom(0), "ed")
+  })
+
+  expect credits == [person("bo", 1), person("bo", 2)]
+}
+
+test "a tab from before seats could be taken is sent the first two credits" {
+  credits = credits_after(sample_names(), it => it.hand_to_apprentice(:loom(0), sample_names()))
+  pip = Player { name: "Pip", is_apprentice: true }
+  expect first_two(credits) == (Player { name: "bo" }, Relief { apprentice: pip, from_line: 2 })
+  expect first_two(credits[..1]) == (Player { name: "bo" }, none)
 }

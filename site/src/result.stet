@@ -31,7 +31,7 @@ pub view Result(story: Story, lines: Int, shows_hints: Bool = false, children: v
 view Revealed(loom: RevealedLoom, knots: List<Dye>, shows_hints: Bool) {
   <div class="loom">
     <header>
-      <h2>{wording.credit(loom.knotter, loom.relief)}</h2>
+      <h2>{wording.credit(loom.credits)}</h2>
       <p>"{count_matches(knots, loom.pattern)} of {loom.pattern.size} match"</p>
     </header>
     <div class="warp">

@@ -17,7 +17,7 @@ view RugScreen(id: Text, round_number: Int) at "/workshops/{id}/rugs/{round_numb
   <header>
     <hgroup>
       <h1>"How round {round_number} went"</h1>
-      <p>"Sung by {wording.credit(@story.caller, @story.caller_relief)}"</p>
+      <p>"Sung by {wording.credit(@story.caller_credits)}"</p>
     </hgroup>
     <a class="button" href="/workshops/{id}">"Back to the workshop"</a>
   </header>
@@ -66,7 +66,7 @@ view LineTable(story: Story) {
     third: outcome(story, 2, i),
   })
 
-  live credits = story.looms.map(loom => wording.credit(loom.knotter, loom.relief))
+  live credits = story.looms.map(loom => wording.credit(loom.credits))
   live columns = [
     data_table.column("words", "Line", sortable: false),
     data_table.column("first", @credits[0], sortable: false),

@@ -1,7 +1,7 @@
 // Phrases that several views share.
 import ../../share/apprentice_names
 import ../../src/board { Board, Player }
-import ../../src/rugs { Relief }
+import ../../src/rugs { Credit }
 
 pub fn name_of(player: Player) -> Text {
   if player.is_you {
@@ -14,9 +14,12 @@ pub fn name_of(player: Player) -> Text {
 }
 
 // Who played a seat, as in "Sam, then Apprentice Pip from line 9".
-pub fn credit(player: Player, relief: Relief?) -> Text {
-  next = relief else return name_of(player)
-  "{name_of(player)}, then {name_of(next.apprentice)} from line {next.from_line}"
+pub fn credit(credits: [Credit]) -> Text {
+  credits.map(it => if it.from_line == 1 {
+    name_of(it.player)
+  } else {
+    "{name_of(it.player)} from line {it.from_line}"
+  }).join(", then ")
 }
 
 // Who the round is waiting for, as in "Waiting for Bo and Cy to answer."
