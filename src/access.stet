@@ -10,7 +10,7 @@ import ./board { Board }
 import ./commission { Commission }
 import ./invitation
 import ./member_names { MemberNames }
-import ./round { Place, Round }
+import ./round { Place, Round, all_places }
 import ./state { Rug, State }
 import ./workshop { Workshop }
 
@@ -85,6 +85,29 @@ pub fn check_may_hand_over(workshop: Workshop, round: Round, user_id: Str, place
   if not is_host(workshop, user_id) and round.seat(place) != :person(user_id) {
     fail calls.forbidden("Only the host can hand over someone else's seat.")
   }
+}
+
+pub fn check_may_take_seat(round: Round, user_id: Str, place: Place) {
+  if round.place_of(user_id) is not none {
+    fail calls.forbidden("You already have a seat in this round.")
+  }
+
+  if has_had_another_seat(round, user_id, place) {
+    fail calls.forbidden("You've had another seat in this round, so you can only take that one.")
+  }
+}
+
+// The seats that a member is offered while the round is under way.
+pub fn places_to_take(round: Round, user_id: Str) -> List<Place> {
+  if round.place_of(user_id) is not none { return [] }
+  all_places.filter(place => {
+    round.seat(place) is :apprentice and not has_had_another_seat(round, user_id, place)
+  })
+}
+
+// They would bring its secrets with them, as a caller would who went on to knot.
+fn has_had_another_seat(round: Round, user_id: Str, place: Place) -> Bool {
+  round.hand_overs.any(it => it.user_id == user_id and it.place != place)
 }
 
 // ## Rugs

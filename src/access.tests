@@ -7,6 +7,7 @@ import ./commissions { call_off_next, leave_next_to_apprentices, open_of, take_n
 import ./game { play_line, playing, three_red, turn }
 import ./hosting
 import ./main { play_with, unpaced }
+import ./round { Place }
 import ./rugs
 import ./workshops { Friends }
 import ../share/knots { Line }
@@ -46,7 +47,7 @@ test "each route for commissions keeps workshops apart" with scenarios {
   set_time_limit(5m)
   access_test.run(play_unpaced, set_up_commission, [
     :untested("/_calls/account/* /_calls/reset/* /_calls/hosting/* /_calls/workshops/*"),
-    :untested("/_calls/game/sing /_calls/game/answer"),
+    :untested("/_calls/game/sing /_calls/game/answer /_calls/game/take_seat"),
   ])
 }
 
@@ -92,6 +93,12 @@ fn set_up_workshop(name: Str) -> Customer {
   first_line = turn(friends, 1, round_number: 2)
   host.send(Server.game.sing(first_line, three_red))
   leaver.send(Server.game.answer(first_line, :tie))
+
+  // Two seats pass to an apprentice, and are taken back.
+  for (holder, place) in [(copy host, Place.caller), (copy leaver, Place.loom(1))] {
+    holder.send(Server.game.hand_over(id, 2, place))
+    holder.send(Server.game.take_seat(id, 2, place))
+  }
 
   Customer {
     people: [copy host, friend],

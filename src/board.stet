@@ -3,6 +3,7 @@ import ../share/apprentice_names
 import ../share/knots { Line }
 import ../share/limits { LoomIndex }
 import ../share/rug_sizes { RugSize }
+import ./access
 import ./member_names { MemberNames }
 import ./round { Place, Round, Seat }
 import ./sight { Sight }
@@ -11,7 +12,7 @@ pub data Player { name: Text, is_you: Bool = false, is_apprentice: Bool = false 
 
 pub data Knotter { player: Player, has_answered: Bool }
 
-// Every member gets the same, apart from `sight` and who is marked as them.
+// Every member gets the same, apart from `sight`, `places_to_take` and who is marked as them.
 pub data Board {
   round_number: Int,
   size: RugSize,
@@ -20,6 +21,7 @@ pub data Board {
   caller: Player,
   knotters: List<Knotter>,
   sight: Sight,
+  places_to_take: List<Place>,
 }
 
 pub fn for_person(round: Round, names: MemberNames, user_id: Str) -> Board {
@@ -35,6 +37,7 @@ pub fn for_person(round: Round, names: MemberNames, user_id: Str) -> Board {
       knotter(round, 2, names, user_id),
     ],
     sight: sight.of_person(round, user_id),
+    places_to_take: access.places_to_take(round, user_id),
   }
 }
 

@@ -73,6 +73,14 @@ export mutation hand_over(edit db: State, edit tx: Tx, id: Text, round_number: I
   save(edit db, tx, id, round)
 }
 
+// The apprentices have no move left to make, so this doesn't need `save`.
+export mutation take_seat(edit db: State, edit tx: Tx, id: Text, round_number: Int, place: Place) {
+  var round = numbered_round(db, edit tx, id, round_number)
+  access.check_may_take_seat(round, tx.user_id, place)
+  round.take_seat(place, tx.user_id)
+  put_round(edit db, id, round)
+}
+
 // `seen` is the open commission, by which the host was told what this would cost.
 export mutation call_off(
   edit db: State,

@@ -49,6 +49,7 @@ claim never uses access.round_to_change except [
   game.sing,
   game.answer,
   game.hand_over,
+  game.take_seat,
   game.call_off,
   workshops.leave,
   workshops.remove,

@@ -13,6 +13,7 @@ import ./design { Design, Row, hints, sample_design }
 import ./game { three_red, turn }
 import ./hosting
 import ./main { unpaced }
+import ./round { Place, all_places }
 import ./routes
 import ./state { database }
 import ./workshops { Friends }
@@ -189,5 +190,49 @@ test "neither a knotter who takes over nor a listener who asks to host can tell 
     scenarios.wait(2m)
     ann.send(Server.hosting.take_over(friends.id))
     di.send(asking)
+  }, except: left_out)
+}
+
+// They press for each seat, with the last place first, and get whichever the server allows.
+fn try_every_seat(friends: Friends, member: Int) {
+  for place in all_places.reversed() {
+    _ = friends.clients[member].post_call(Server.game.take_seat(friends.id, 1, place))
+  }
+}
+
+test "a knotter who hands over can't tell the patterns or another loom's hints by taking a seat" {
+  set_time_limit(5m)
+  two_worlds.run(play_rigged, worlds => {
+    friends = three_guests()
+    [ann, bo, ..] = friends.clients else never
+    _ = worlds.secretly_either(
+      owner: bo,
+      outsiders: [ann],
+      () => post_deal(friends, "bo-calls"),
+      () => post_deal(friends, "bo-calls-other-patterns"),
+    )
+
+    _ = bo.send(Server.game.stage(friends.id))
+    bo.send(Server.game.sing(turn(friends, 1), three_red))
+    for place in [Place.caller, :loom(0)] { ann.send(Server.game.hand_over(friends.id, 1, place)) }
+    try_every_seat(friends, 0)
+  }, except: left_out)
+}
+
+test "a caller who hands over can't tell anyone's hints by taking a seat" {
+  set_time_limit(5m)
+  two_worlds.run(play_rigged, worlds => {
+    friends = three_guests()
+    [ann, bo, ..] = friends.clients else never
+    _ = worlds.secretly_either(
+      owner: bo,
+      outsiders: [ann],
+      () => post_deal(friends, "ann-calls"),
+      () => post_deal(friends, "ann-calls-other-hints"),
+    )
+
+    ann.send(Server.game.sing(turn(friends, 1), three_red))
+    ann.send(Server.game.hand_over(friends.id, 1, :caller))
+    try_every_seat(friends, 0)
   }, except: left_out)
 }

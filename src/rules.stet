@@ -2,7 +2,7 @@
 // it. In each, `was` is none for a row that's being added, and `now` for one that's being removed.
 import ../share/limits { LoomIndex }
 import ./invitation
-import ./round { Round, Seat }
+import ./round { Place, Round, Seat }
 import ./workshop { Workshop }
 
 fn is_member(workshop: Workshop?, user_id: Str) -> Bool {
@@ -141,7 +141,9 @@ pub fn keeps_seats(user_id: Str, workshop: Workshop?, was: Round?, now: Round?) 
 }
 
 fn keeps_seat(user_id: Str, workshop: Workshop?, was: Seat, now: Seat) -> Bool {
-  now == was or (now is :apprentice and (was == :person(user_id) or is_host(workshop, user_id)))
+  now == was
+    or (now is :apprentice and (was == :person(user_id) or is_host(workshop, user_id)))
+    or (was is :apprentice and now == :person(user_id))
 }
 
 pub fn leaves_ending_to_host(user_id: Str, workshop: Workshop?, was: Round?, now: Round?) -> Bool {
@@ -152,18 +154,19 @@ pub fn leaves_ending_to_host(user_id: Str, workshop: Workshop?, was: Round?, now
 // A round that's over keeps the seats of people who have since left.
 pub fn seats_only_members(workshop: Workshop?, was: Round?, now: Round?) -> Bool {
   round = now else return true
-  if was?.number == round.number { return true }  // `keeps_seats` lets nobody sit down later.
   if not round.is_under_way() { return true }
 
-  is_member_or_apprentice(workshop, round.caller)
-    and is_member_or_apprentice(workshop, round.looms[0].knotter)
-    and is_member_or_apprentice(workshop, round.looms[1].knotter)
-    and is_member_or_apprentice(workshop, round.looms[2].knotter)
+  // `unseats_leavers` covers those who were sitting already.
+  earlier = if was?.number == round.number { was } else { none }
+  seats_a_member(workshop, earlier, round, :caller)
+    and seats_a_member(workshop, earlier, round, :loom(0))
+    and seats_a_member(workshop, earlier, round, :loom(1))
+    and seats_a_member(workshop, earlier, round, :loom(2))
 }
 
-fn is_member_or_apprentice(workshop: Workshop?, seat: Seat) -> Bool {
-  :person(id) = seat else return true
-  is_member(workshop, id)
+fn seats_a_member(workshop: Workshop?, earlier: Round?, round: Round, place: Place) -> Bool {
+  :person(id) = round.seat(place) else return true
+  is_member(workshop, id) or (earlier is some(it) and it.seat(place) == :person(id))
 }
 
 pub fn unseats_leavers(was: Workshop?, now: Workshop?, latest: Round?) -> Bool {

@@ -157,8 +157,10 @@ pub State is saved_state.Stored {
       rules.keeps_seats(tx.user_id, before.workshops.get(id), opened(was), opened(now))
     })
 
-    kept_seats =
-      tx.keeps_rule("a seat only passes to an apprentice, by its holder or the host", keeps_seats)
+    kept_seats = tx.keeps_rule(
+      "a seat passes to an apprentice by its holder or the host, and from one by its taker",
+      keeps_seats,
+    )
     proved require kept_seats
 
     host_ends = rounds.all_changes(before.rounds, (id, was, now) => {

@@ -196,8 +196,8 @@ test "only the caller sings, and only a loom's knotter answers for it" {
   expect on_round("ann", none, played(turns)) == rule
 }
 
-test "a seat only passes to an apprentice, by its holder or the host" {
-  rule = "a seat only passes to an apprentice, by its holder or the host"
+test "a seat passes to an apprentice by its holder or the host, and from one by its taker" {
+  rule = "a seat passes to an apprentice by its holder or the host, and from one by its taker"
   (holder, place) =
     each<(Str, Place)>(("ann", :caller), ("bo", :loom(0)), ("cy", :loom(1)), ("di", :loom(2)))
   var handed = played("")
@@ -205,7 +205,15 @@ test "a seat only passes to an apprentice, by its holder or the host" {
   user_id = each("ann", "bo", "cy", "di")
   expect on_round(user_id, played(""), handed)
     == if user_id == holder or user_id == "ann" { allowed } else { rule }
-  expect on_round(user_id, handed, played("")) == rule
+
+  var taken_back = copy handed
+  taken_back.take_seat(place, holder)
+  expect on_round(user_id, handed, taken_back) == if user_id == holder { allowed } else { rule }
+
+  // Not even the host can put one person in another's place.
+  var usurped = copy handed
+  usurped.take_seat(place, "ed")
+  expect on_round(each("ann", "ed", holder), played(""), usurped) == rule
 }
 
 test "only the host calls a round off, and it's never taken up again" {
@@ -223,6 +231,15 @@ test "whoever has a seat is a member, until the round is over" {
   expect verdict(leaver, playing(played(perfect_turns)), it => set_members(edit it, rest))
     == allowed
   expect verdict(rest[0], sample_state(rest), it => put_round(edit it, played(""))) == rule
+}
+
+test "a stranger can't sit down during a round" {
+  place = each<Place>(:caller, :loom(0), :loom(1), :loom(2))
+  var handed = played("")
+  handed.hand_to_apprentice(place, sample_names())
+  var with_stranger = copy handed
+  with_stranger.take_seat(place, "mal")
+  expect on_round("mal", handed, with_stranger) == "whoever has a seat is a member"
 }
 
 // ## Rugs

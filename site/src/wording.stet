@@ -15,11 +15,13 @@ pub fn name_of(player: Player) -> Text {
 
 // Who played a seat, as in "Sam, then Apprentice Pip from line 9".
 pub fn credit(credits: [Credit]) -> Text {
-  credits.map(it => if it.from_line == 1 {
-    name_of(it.player)
-  } else {
-    "{name_of(it.player)} from line {it.from_line}"
-  }).join(", then ")
+  credits
+    .map(it => if it.from_line == 1 {
+      name_of(it.player)
+    } else {
+      "{name_of(it.player)} from line {it.from_line}"
+    })
+    .join(", then ")
 }
 
 // Who the round is waiting for, as in "Waiting for Bo and Cy to answer."
