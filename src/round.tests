@@ -32,6 +32,8 @@ pub fn numbered(round: Round, number: Int) -> Round { Round { ..round, number } 
 
 pub fn marked_called_off(round: Round) -> Round { Round { ..round, is_called_off: true } }
 
+pub fn without_hand_overs(round: Round) -> Round { Round { ..round, hand_overs: [] } }
+
 pub fn redesigned(take round: Round, change: fn(edit Design)) -> Round {
   change(edit round.design)
   round

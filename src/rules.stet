@@ -146,6 +146,48 @@ fn keeps_seat(user_id: Str, workshop: Workshop?, was: Seat, now: Seat) -> Bool {
     or (was is :apprentice and now == :person(user_id))
 }
 
+// The knots follow from the song and the answers.
+pub fn takes_without_moving(was: Round?, now: Round?) -> Bool {
+  (some(earlier), some(round)) = (was, now) else return true
+  if earlier.number != round.number { return true }
+
+  is_any_taken = is_taken(earlier.caller, round.caller)
+    or is_taken(earlier.looms[0].knotter, round.looms[0].knotter)
+    or is_taken(earlier.looms[1].knotter, round.looms[1].knotter)
+    or is_taken(earlier.looms[2].knotter, round.looms[2].knotter)
+  not is_any_taken
+    or (round.song == earlier.song
+      and round.looms[0].answers == earlier.looms[0].answers
+      and round.looms[1].answers == earlier.looms[1].answers
+      and round.looms[2].answers == earlier.looms[2].answers)
+}
+
+fn is_taken(was: Seat, now: Seat) -> Bool { now is not :apprentice and now != was }
+
+// Whoever leaves a seat stays on record as having had it, and can then sit nowhere else. So nobody
+// is shown the secrets of two seats.
+pub fn keeps_to_one_seat(was: Round?, now: Round?) -> Bool {
+  (some(earlier), some(round)) = (was, now) else return true
+  if earlier.number != round.number { return true }
+
+  continues(earlier.hand_overs, round.hand_overs)
+    and passes_by_record(earlier, round, :caller)
+    and passes_by_record(earlier, round, :loom(0))
+    and passes_by_record(earlier, round, :loom(1))
+    and passes_by_record(earlier, round, :loom(2))
+}
+
+fn passes_by_record(earlier: Round, round: Round, place: Place) -> Bool {
+  if round.seat(place) == earlier.seat(place) { return true }
+  if earlier.seat(place) is :person(leaver) {
+    return round.hand_overs.any(it => it.place == place and it.user_id == leaver)
+  }
+
+  :person(taker) = round.seat(place) else return true
+  not has_seat(earlier, taker)
+    and earlier.hand_overs.all(it => it.user_id != taker or it.place == place)
+}
+
 pub fn leaves_ending_to_host(user_id: Str, workshop: Workshop?, was: Round?, now: Round?) -> Bool {
   is_ended = now is none or (now?.is_called_off == true and was?.is_called_off != true)
   not is_ended or is_host(workshop, user_id)

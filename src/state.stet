@@ -163,6 +163,20 @@ pub State is saved_state.Stored {
     )
     proved require kept_seats
 
+    takes_quietly = rounds.all_changes(before.rounds, (_, was, now) => {
+      rules.takes_without_moving(opened(was), opened(now))
+    })
+
+    kept_quiet = tx.keeps_rule("taking a seat makes no move", takes_quietly)
+    proved require kept_quiet
+
+    one_seat_each = rounds.all_changes(before.rounds, (_, was, now) => {
+      rules.keeps_to_one_seat(opened(was), opened(now))
+    })
+
+    kept_apart = tx.keeps_rule("nobody goes from one seat to another in a round", one_seat_each)
+    proved require kept_apart
+
     host_ends = rounds.all_changes(before.rounds, (id, was, now) => {
       rules.leaves_ending_to_host(tx.user_id, before.workshops.get(id), opened(was), opened(now))
     })

@@ -3,7 +3,10 @@
 // that has to refuse the change, since another might refuse it too.
 
 import ./commission { taken, with_chance, with_goal, with_places }
-import ./round { Place, marked_called_off, numbered, played, redesigned, sample_names }
+import ./round {
+  Place, all_places, marked_called_off, numbered, played, redesigned, sample_names,
+  without_hand_overs,
+}
 import ./workshop { attic, hosted_by, renamed }
 
 // Ann is the host of a workshop that these people have joined.
@@ -200,20 +203,53 @@ test "a seat passes to an apprentice by its holder or the host, and from one by 
   rule = "a seat passes to an apprentice by its holder or the host, and from one by its taker"
   (holder, place) =
     each<(Str, Place)>(("ann", :caller), ("bo", :loom(0)), ("cy", :loom(1)), ("di", :loom(2)))
-  var handed = played("")
-  handed.hand_to_apprentice(place, sample_names())
+  handed = handed_over(played(""), [place])
   user_id = each("ann", "bo", "cy", "di")
   expect on_round(user_id, played(""), handed)
     == if user_id == holder or user_id == "ann" { allowed } else { rule }
-
-  var taken_back = copy handed
-  taken_back.take_seat(place, holder)
-  expect on_round(user_id, handed, taken_back) == if user_id == holder { allowed } else { rule }
+  expect on_round(user_id, handed, taken_by(handed, holder, place))
+    == if user_id == holder { allowed } else { rule }
 
   // Not even the host can put one person in another's place.
-  var usurped = copy handed
-  usurped.take_seat(place, "ed")
-  expect on_round(each("ann", "ed", holder), played(""), usurped) == rule
+  expect on_round(each("ann", "ed", holder), played(""), taken_by(handed, "ed", place)) == rule
+}
+
+fn handed_over(take round: Round, places: [Place]) -> Round {
+  for place in places { round.hand_to_apprentice(place, sample_names()) }
+  round
+}
+
+fn taken_by(take round: Round, user_id: Str, place: Place) -> Round {
+  round.take_seat(place, user_id)
+  round
+}
+
+test "taking a seat makes no move, for its taker or for an apprentice" {
+  (user_id, place) =
+    each<(Str, Place)>(("ann", :caller), ("bo", :loom(0)), ("cy", :loom(1)), ("di", :loom(2)))
+  for mover in all_places {
+    before = handed_over(played(if mover is :caller { "3r:ttt" } else { "3r:..." }), all_places)
+    var after = taken_by(before, user_id, place)
+    expect on_round(user_id, before, after) == allowed
+    if mover is :loom(index) { after.answer(index, 1, :tie) } else { after.sing(2, after.song[0]) }
+    expect on_round(user_id, before, after) == "taking a seat makes no move"
+  }
+}
+
+test "nobody goes from one seat to another in a round, and no record of a seat is left out" {
+  rule = "nobody goes from one seat to another in a round"
+  (holder, own) =
+    each<(Str, Place)>(("ann", :caller), ("bo", :loom(0)), ("cy", :loom(1)), ("di", :loom(2)))
+  empty = handed_over(played(""), all_places)
+  for other in all_places.filter(it => it != own) {
+    expect on_round(holder, empty, taken_by(empty, holder, other)) == rule
+
+    seated = handed_over(played(""), [other])
+    expect on_round(holder, seated, taken_by(handed_over(seated, [own]), holder, other)) == rule
+  }
+
+  expect on_round(holder, played(""), without_hand_overs(handed_over(played(""), [own]))) == rule
+  expect on_round(holder, empty, without_hand_overs(empty)) == rule
 }
 
 test "only the host calls a round off, and it's never taken up again" {
@@ -235,11 +271,8 @@ test "whoever has a seat is a member, until the round is over" {
 
 test "a stranger can't sit down during a round" {
   place = each<Place>(:caller, :loom(0), :loom(1), :loom(2))
-  var handed = played("")
-  handed.hand_to_apprentice(place, sample_names())
-  var with_stranger = copy handed
-  with_stranger.take_seat(place, "mal")
-  expect on_round("mal", handed, with_stranger) == "whoever has a seat is a member"
+  handed = handed_over(played(""), [place])
+  expect on_round("mal", handed, taken_by(handed, "mal", place)) == "whoever has a seat is a member"
 }
 
 // ## Rugs
