@@ -19,6 +19,7 @@ pub data Board {
   max_lines: Int,
   song: List<Line>,
   caller: Player,
+  is_caller_new: Bool,  // They took that seat after the latest line was sung.
   knotters: List<Knotter>,
   sight: Sight,
   places_to_take: List<Place>,
@@ -31,6 +32,7 @@ pub fn for_person(round: Round, names: MemberNames, user_id: Str) -> Board {
     max_lines: round.design.max_lines,
     song: round.song,
     caller: player(round.caller, :caller, names, user_id),
+    is_caller_new: round.caller_taken_after == round.song.size,
     knotters: [
       knotter(round, 0, names, user_id),
       knotter(round, 1, names, user_id),

@@ -38,7 +38,10 @@ pub view CallerView(board: Board, looms: List<WatchedLoom>, turn: Turn) {
             "All three hear it, so look for a stretch that looms share."
           </p>
         } else if board.song.last() is some(line) {
-          <p class="eyebrow">"Line {board.song.size} of {board.max_lines} · You sang"</p>
+          <p class="eyebrow">
+            "Line {board.song.size} of {board.max_lines} · "
+            if board.is_caller_new { "Sung before you sat down" } else { "You sang" }
+          </p>
           <p class="words">{line.words()} <LineKnots line={line}/></p>
           <p class="waiting">{wording.waiting(board)}</p>
         }

@@ -31,6 +31,9 @@ pub view HowToPlay() {
   <p class="muted">
     "Talk all you like, but not about patterns, hints or answers. Apprentices fill any empty seats. They trust their hints, guess when none is near, and take a line that's sung twice as meant for them."
   </p>
+  <p class="muted">
+    "Arrived late, or lost your seat? During a round, anyone with no seat can take an apprentice's, and play on from its next move. If you've had a seat in that round, you can only take the same one back."
+  </p>
   <div>
     <h3>"Commissions"</h3>
     <p>

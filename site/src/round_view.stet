@@ -18,6 +18,17 @@ pub view RoundView(workshop: Details, board: Board, open: Open?) {
     line_number: board.song.size,
   }
 
+  live is_listening = board.sight is :listener
+
+  // A seat's screen starts at the top, and on a phone the button that took it is well below.
+  task show_taken_seat {
+    loop {
+      await until @is_listening
+      await until not @is_listening
+      Window.scroll("html", 0, 0)
+    }
+  }
+
   <div class="round">
     if open is some(commission) { <CommissionLine open={commission}/> }
     <Song board={board}/>
@@ -25,7 +36,14 @@ pub view RoundView(workshop: Details, board: Board, open: Open?) {
       :caller(looms) => <CallerView board={board} looms={looms} turn={@turn}/>
       :knotter(loom) => <KnotterView board={board} loom={loom} turn={@turn}/>
       :listener => {
-        <p class="empty">"You're listening to this round. You'll have a seat in the next one."</p>
+        <p class="empty">
+          "You're listening to this round. "
+          if board.places_to_take.is_empty() {
+            "You'll have a seat in the next one."
+          } else {
+            "You can take a seat from an apprentice, below."
+          }
+        </p>
       }
     }
     <Seats workshop={workshop} board={board}/>

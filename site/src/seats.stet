@@ -11,29 +11,25 @@ import ./wording
 pub view Seats(workshop: Details, board: Board) {
   live is_callers_turn = board.knotters.all(knotter => knotter.has_answered)
 
-  fn hand_over(place: Place) {
-    round_number = board.round_number
-    detail = "An apprentice will play it for the rest of this round."
-    if await dialog.confirm("Hand this seat over?", detail: detail, accept: "Hand it over") {
-      await Server.game.hand_over(workshop.id, round_number, place)
-    }
-  }
-
   <ul class="seats" aria-label="Seats" tabindex="-1">
     <SeatTile
+      key={board.caller.name}
+      workshop={workshop}
+      board={board}
+      place={:caller}
       player={board.caller}
-      status={if @is_callers_turn { "Caller · Choosing a line" } else { "Caller · Listening" }}
+      status={if @is_callers_turn { "Choosing a line" } else { "Listening" }}
       is_awaited={@is_callers_turn}
-      you_are_host={workshop.you_are_host}
-      on.hand_over={await hand_over(:caller)}
     />
     for i, knotter in board.knotters key i {
       <SeatTile
+        key={knotter.player.name}
+        workshop={workshop}
+        board={board}
+        place={:loom(i)}
         player={knotter.player}
-        status="Loom {i + 1} · {knotter_status(@is_callers_turn, knotter.has_answered)}"
+        status={knotter_status(@is_callers_turn, knotter.has_answered)}
         is_awaited={not knotter.has_answered}
-        you_are_host={workshop.you_are_host}
-        on.hand_over={await hand_over(:loom(i))}
       />
     }
   </ul>
@@ -45,7 +41,25 @@ table knotter_status(is_callers_turn: Bool, has_answered: Bool) -> Str {
   _    | false => "Deciding"
 }
 
-view SeatTile(player: Player, status: Str, is_awaited: Bool, you_are_host: Bool, on.hand_over) {
+// Each is keyed by its player, so that a question about one of them is never answered for the next.
+view SeatTile(
+  workshop: Details,
+  board: Board,
+  place: Place,
+  player: Player,
+  status: Str,
+  is_awaited: Bool,
+) {
+  live title: Text = if place is :loom(i) { "Loom {i + 1}" } else { "Caller" }
+
+  fn hand_over() {
+    round_number = board.round_number
+    detail = "An apprentice will play it until someone takes it, or the round is over."
+    if await dialog.confirm("Hand this seat over?", detail: detail, accept: "Hand it over") {
+      await Server.game.hand_over(workshop.id, round_number, place)
+    }
+  }
+
   <li class.awaited={is_awaited}>
     if player.is_apprentice {
       <span class="apprentice"><Icon name={icons.bird}/></span>
@@ -54,13 +68,21 @@ view SeatTile(player: Player, status: Str, is_awaited: Bool, you_are_host: Bool,
     }
     <div>
       <strong class="who">{wording.name_of(player)}</strong>
-      <small>{status}</small>
+      <small>"{@title} · {status}"</small>
     </div>
-    if player.is_you or (you_are_host and not player.is_apprentice) {
+    if board.places_to_take.has(place) {
+      <button
+        class="small"
+        aria-label="Take this seat: {@title}"
+        on.click={await Server.game.take_seat(workshop.id, board.round_number, place)}
+      >
+        "Take this seat"
+      </button>
+    } else if player.is_you or (workshop.you_are_host and not player.is_apprentice) {
       <button
         class="ghost small"
         aria-label="Hand over {player.name}'s seat"
-        on.click={await on.hand_over()}
+        on.click={await hand_over()}
       >
         "Hand over"
       </button>

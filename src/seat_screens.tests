@@ -1,0 +1,207 @@
+// Seats that are taken from an apprentice through the page.
+import test_tabs { BrowserTab, css, wait }
+import server/scenarios { kill }
+import ./commissions { guests, offered, open_of, start_next, take_next }
+import ./game { board_of, own_loom, play_line, playing, three_red, turn, watched }
+import ./main { play }
+import ./round_screens { drawn, press, sing }
+import ./rugs { start_again }
+import ./taking_seats { arrive }
+import ./workshops { Friends }
+
+with scenarios, test_tabs
+
+fn seated(tab: BrowserTab) -> List<Text> { tab.texts(css(".seats .who")) }
+
+// The seats that have "Take this seat" beside them, counting the caller's as 0.
+fn offers(tab: BrowserTab) -> List<Int> {
+  [0, 1, 2, 3].filter(i => tab.has_text(css(".seats li:nth-child({i + 1})"), "Take this seat"))
+}
+
+fn hand_over(tab: BrowserTab, name: Str) {
+  for button in ["Hand over {name}'s seat"[..], "Hand it over"] { press(tab, button) }
+}
+
+// The caller's, and then each loom's.
+fn credits(friends: Friends, reader: Int, round_number: Int = 1) -> List<Text> {
+  tab = friends.clients[reader].open_tab("/workshops/{friends.id}/rugs/{round_number}")
+  tab.texts(css("hgroup p")) + tab.texts(css(".loom h2"))
+}
+
+test "a friend who arrives late takes a loom, keeps it through a restart, and is credited" {
+  play(() => {
+    var friends = playing(["ann", "bo", "cy"])
+    for _ in 0..2 { play_line(friends, three_red, [:sit_out, :sit_out]) }
+    moss = watched(friends)[2]
+    _ = arrive(edit friends, "di")
+    [ann, bo, _, di] = friends.tabs() else never
+    expect offers(di) == [3] and offers(ann).is_empty() and offers(bo).is_empty()
+    expect di.has_text(css(".empty"), "You can take a seat from an apprentice")
+    press(di, "Take this seat: Loom 3")
+
+    hints = own_loom(friends, 3).hints
+    for i, hint in hints { expect hint is none or hint == moss.pattern[i] }
+    expect drawn(di, ".hints") == hints.map(hint => Text(hint?.name else ""))
+    expect drawn(di, ".woven").filter(it => it != "") == moss.knots.map(dye => Text(dye.name))
+    expect seated(bo) == ["ann", "bo (you)", "cy", "di"] and seated(di)[3] == "di (you)"
+    expect ann.texts(css(".loom h2")) == ["bo", "cy", "di"]
+
+    kill()
+    scenarios.start([])
+    play_line(friends, three_red, [:sit_out, :sit_out])
+    expect friends.clients[0].send(Server.game.sing(turn(friends, 4), three_red)) fails e
+      and e.message == "Wait until all three looms have answered."
+    di.reload()
+    press(di, "Sit out")
+    for _ in 4..=9 {
+      play_line(friends, three_red, [:sit_out, :sit_out, :sit_out])
+    }
+
+    expect credits(friends, 1)[3] == "Apprentice Moss, then di from line 3"
+  })
+}
+
+test "a knotter takes their loom back, with the apprentice's answer to the line that's waiting" {
+  play(() => {
+    friends = playing(["ann", "bo", "cy"])
+    [ann, bo, _] = friends.tabs() else never
+    [caller, knotter, cy] = friends.clients else never
+    for _ in 0..2 { play_line(friends, three_red, [:sit_out, :sit_out]) }
+    wait(2s)
+    hints = drawn(bo, ".hints")
+    hand_over(ann, "bo")
+    caller.send(Server.game.sing(turn(friends, 3), three_red))
+    cy.send(Server.game.answer(turn(friends, 3), :sit_out))
+    caller.send(Server.game.sing(turn(friends, 4), three_red))
+    wait(2s)
+    expect offers(bo) == [1]
+    press(bo, "Take this seat: Loom 1")
+
+    expect drawn(bo, ".hints") == hints and bo.count(css(".sung small")) == 4
+    expect bo.is_visible("Waiting for cy to answer.") and not bo.is_visible("Sit out")
+    expect knotter.send(Server.game.answer(turn(friends, 4), each(:tie, :sit_out))) fails e
+      and e.message.contains("an answer can't be taken back")
+    shown = bo.texts(css(".sung small"))
+    cy.send(Server.game.answer(turn(friends, 4), :sit_out))
+    expect shown
+      == watched(friends)[0].answers.map(it => Text(if it is :tie { "tied" } else { "sat out" }))
+
+    for _ in 5..=9 { play_line(friends, three_red, [:sit_out, :sit_out]) }
+    expect credits(friends, 0)[1] == "bo, then Apprentice Pip from line 3, then bo from line 5"
+  })
+}
+
+test "nobody is credited for holding a seat between two of its moves" {
+  play(() => {
+    var friends = playing(["ann", "bo", "cy"])
+    [ann, bo, _] = friends.tabs() else never
+    for _ in 0..2 { play_line(friends, three_red, [:sit_out, :sit_out]) }
+    hand_over(ann, "bo")
+    press(bo, "Take this seat: Loom 1")
+    for _ in 3..=9 { play_line(friends, three_red, [:sit_out, :sit_out]) }
+    expect credits(friends, 0)[1] == "bo"
+
+    start_again(friends)
+    play_line(friends, three_red, [:sit_out, :sit_out])
+    di = arrive(edit friends, "di").open_tab("/workshops/{friends.id}")
+    press(di, "Take this seat: Loom 3")
+    hand_over(di, "di")
+    for _ in 2..=9 { play_line(friends, three_red, [:sit_out, :sit_out]) }
+    expect credits(friends, 0, round_number: 2)[3] == "Apprentice Moss"
+  })
+}
+
+test "a friend who takes the caller's seat is credited, and doesn't use up their turn to call" {
+  play(() => {
+    var friends = guests(names: ["ann"])
+    take_next(friends, :inn)
+    start_next(friends, caller: :apprentice)
+    _ = arrive(edit friends, "bo")
+    [ann, bo] = friends.tabs() else never
+    expect offers(bo) == [0, 2, 3]
+    press(bo, "Take this seat: Caller")
+    expect bo.count(css(".pattern .knot")) == 3 * 11 and not bo.is_visible("Pick a color")
+    expect bo.is_visible("Line 1 of 9 · Sung before you sat down")
+    expect friends.clients[1].send(Server.game.sing(turn(friends, 2), three_red)) fails e
+      and e.message == "Wait until all three looms have answered."
+
+    for line in 2..=3 {
+      press(ann, "Sit out")
+      sing(bo, "one", "red")
+      expect bo.is_visible("Line {line} of 9 · You sang")
+    }
+
+    hand_over(bo, "bo")
+    for _ in 3..=9 { press(ann, "Sit out") }
+    expect credits(friends, 0)[0]
+      == "Sung by Apprentice Lark, then bo from line 2, then Apprentice Lark from line 4"
+    expect open_of(friends).tally.places.map(it => it?.round_number) == [1]
+
+    expect ann.is_checked("ann calls")
+    press(ann, "Start the round")
+    hand_over(ann, "ann")
+    hand_over(ann, "bo")
+    expect ann.is_checked("bo calls")
+  })
+}
+
+test "a slow press for a seat that someone else has taken is refused in plain words" {
+  play(() => {
+    var friends = playing(["ann", "bo"])
+    for name in ["cy", "di"] { _ = arrive(edit friends, name) }
+    [_, _, cy, di] = friends.tabs() else never
+    di.set_network(:late_request(5s), only: "/_calls/game/take_seat")
+    for tab in [di, cy] { press(tab, "Take this seat: Loom 2") }
+    wait(5s)
+    expect di.is_visible("Someone else has that seat.")
+    expect di.count(css(".loom")) == 0 and offers(di) == [3]
+    di.set_network(:ok)
+    press(di, "Take this seat: Loom 3")
+    expect seated(di) == ["ann", "bo", "cy", "di (you)"]
+  })
+}
+
+test "someone whose seat another has taken is offered no other" {
+  play(() => {
+    var friends = playing(["ann", "bo"])
+    cy = arrive(edit friends, "cy")
+    bo = friends.tabs()[1]
+    hand_over(bo, "bo")
+    cy.send(Server.game.take_seat(friends.id, 1, :loom(0)))
+    wait(2s)
+    expect offers(bo).is_empty() and bo.has_text(css(".empty"), "a seat in the next one")
+  })
+}
+
+test "a host who was asked about one friend's seat never hands over the next one's" {
+  play(() => {
+    var friends = playing(["ann", "bo"])
+    cy = arrive(edit friends, "cy")
+    ann = friends.tabs()[0]
+    press(ann, "Hand over bo's seat")
+    friends.clients[1].send(Server.game.hand_over(friends.id, 1, :loom(0)))
+    cy.send(Server.game.take_seat(friends.id, 1, :loom(0)))
+    wait(2s)
+    expect not ann.is_visible("Hand it over") and seated(ann)[1] == "cy"
+  })
+}
+
+test "on a small phone, a loom that's just been taken is in view" {
+  play(() => {
+    var friends = playing(["ann", "bo", "cy"])
+    di = arrive(edit friends, "di").open_tab("/workshops/{friends.id}")
+    di.resize(320, 568)
+    expect not di.overflows_horizontally(css(".seats"))
+    press(di, "Take this seat: Loom 3")
+    (bar, box) = (di.bounding_box(css(".shell > header")), di.bounding_box(css(".loom.own")))
+    expect box.y >= bar.height and box.y + box.height <= 568.0
+  })
+}
+
+test "the rules explain taking a seat" {
+  play(() => {
+    ann = guests(names: ["ann"]).tabs()[0]
+    press(ann, "How to play")
+    expect ann.has_text(css("dialog"), "anyone with no seat can take an apprentice's")
+  })
+}
