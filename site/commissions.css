@@ -2,6 +2,7 @@
 .commission { display: grid; gap: 1rem; outline: 0 }
 .commission :is(h2, p), .offer :is(h3, p) { max-width: none; margin-block: 0 }
 .commission > header { display: flex; flex-wrap: wrap; align-items: end; justify-content: space-between; gap: .5rem 2rem }
+.way-on { margin-inline-end: auto }
 .commission-total { display: grid; flex: 0 1 22rem; gap: .25rem }
 .commission-total progress { width: 100% }
 .standing { --gap: .4rem; min-width: 0 }
@@ -46,6 +47,7 @@ a.place:hover, [aria-current] > .place.bare { border-color: var(--primary) }
 }
 
 @media (max-width: 40rem) {
+  .way-on { width: 100% }
   .places { gap: .3rem; font-size: .8rem }
   .place { padding: .3rem .15rem }
   .place .rug { height: 2.2rem; margin-bottom: .2rem }

@@ -5,6 +5,7 @@
 .choice input { position: absolute; inset: 0; z-index: 1; width: 100%; height: 100%; margin: 0; opacity: 0; cursor: pointer }
 .choice:has(:checked), .picker [aria-pressed=true] { border-color: var(--primary); box-shadow: 0 0 0 1px var(--primary); background: color-mix(in srgb, var(--primary) 8%, var(--card)) }
 .choice:has(:focus-visible) { outline: 2px solid var(--ring); outline-offset: 3px }
+.start { scroll-margin-block: 4rem 1rem }
 .start footer { align-items: center }
 .start footer p { order: -1; margin-inline-end: auto }
 .apprentice { display: grid; flex: none; place-items: center; width: 2rem; height: 2rem; border-radius: 50%; background: var(--muted); color: var(--muted-foreground) }

@@ -7,6 +7,7 @@ import ./commissions {
   start_next, take_next,
 }
 import ./game { board_of, play_line, three_red }
+import ./hosting
 import ./main { play }
 import ./round_screens { press }
 import ./workshops
@@ -143,6 +144,77 @@ test "a press that was meant for one rug never sets aside the next" {
     if is_sent {
       expect ann.is_visible("The commission has changed since you looked. Look again.")
     }
+  })
+}
+
+// ## The way on to the next rug
+
+// Whether all of it is in a window of this height, and clear of the bar at the top.
+fn is_in_view(tab: BrowserTab, target: Str, height: F64) -> Bool {
+  (bar, box) = (tab.bounding_box(css(".shell > header")), tab.bounding_box(target))
+  box.y >= bar.height and box.y + box.height <= height
+}
+
+test "on a phone, the host sees the way on to the next rug, and can still pick its caller" {
+  set_time_limit(2m)
+  play(() => {
+    friends = guests()
+    take_next(friends, :merchant)
+    make_rugs(friends, [31])
+    [ann, bo, ..] = friends.tabs() else never
+    (width, height) = each((390, 800), (320, 568))
+    ann.resize(width, height)
+    for button in ["Set up rug 2 of 4", "Start the round"] { press(ann, button) }
+    finish_with(friends, 40)
+    wait(2s)
+
+    expect is_in_view(ann, "Set up rug 3 of 4", F64(height))
+    expect ann.texts(css(".commission .primary")) == ["Set up rug 3 of 4"]
+    expect ann.is_visible("Use the second chance") and ann.is_visible("Give up")
+    expect bo.count(css(".commission button")) == 0
+
+    press(ann, "Set up rug 3 of 4")
+    expect ann.is_focused("cy calls")
+    for target in ["ann calls", "di calls", "Start the round"] {
+      expect is_in_view(ann, target, F64(height))
+    }
+
+    for button in ["di calls", "Start the round"] { press(ann, button) }
+    expect board_of(friends, 0).caller.name == "di" and bo.is_visible("Round 3 · Runner")
+  })
+}
+
+test "the way on shows just when the commission's next round can start" {
+  play(() => {
+    friends = guests()
+    ann = friends.tabs()[0]
+    expect ann.count(css(".way-on")) == 0
+    press(ann, "Take it: The village inn")
+    expect ann.texts(css(".way-on")) == ["Set up rug 1 of 4"]
+    make_rugs(friends, [33, 28, 36, 37])
+    wait(2s)
+    expect ann.texts(css(".commission .primary")) == ["Use the second chance"]
+    for button in ["Use the second chance", "Set it aside"] { press(ann, button) }
+    expect ann.texts(css(".commission .primary")) == ["Set up rug 4 of 4"]
+    make_rugs(friends, [38])
+    wait(2s)
+    expect ann.count(css(".way-on")) == 0
+  })
+}
+
+test "the way on stays in view under requests to host, and the news of a round called off" {
+  play(() => {
+    friends = guests()
+    take_next(friends, :merchant)
+    call_off_next(friends)
+    for asker in friends.clients[1..] { asker.send(Server.hosting.ask(friends.id)) }
+    ann = friends.tabs()[0]
+    ann.resize(390, 800)
+    expect is_in_view(ann, "Set up rug 1 of 4", 800.0)
+    press(ann, "Set up rug 1 of 4")
+    requests = ann.bounding_box(css(".host-requests"))
+    expect ann.bounding_box("ann calls").y >= requests.y + requests.height
+    expect is_in_view(ann, "Start the round", 800.0)
   })
 }
 

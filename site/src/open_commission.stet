@@ -1,9 +1,11 @@
 // How the open commission stands, and what its host can decide.
+import icons { Icon }
 import widgets/dialog
 import ../../share/commission_kinds { place_count }
 import ../../src/commissions { Open, Scored }
 import ../../src/workshops { Details }
 import ./commission_places { Places, SetAsideLink, Total }
+import ./start_form
 
 pub view OpenCommission(workshop: Details, open: Open) {
   live tally = open.tally
@@ -11,6 +13,11 @@ pub view OpenCommission(workshop: Details, open: Open) {
   <div class="card commission" tabindex="-1">
     <header>
       <div><p class="eyebrow">"Commission"</p><h2>{@tally.kind.title}</h2></div>
+      if workshop.you_are_host and open.next_size is not none {
+        <button class="primary way-on" on.click={start_form.show()}>
+          "Set up rug {@tally.places.size + 1} of {place_count}"<Icon name={icons.arrow_down}/>
+        </button>
+      }
       <Total tally={@tally}/>
     </header>
     <Places workshop_id={workshop.id} tally={@tally} rugs={open.rugs} is_open={true}/>

@@ -15,12 +15,19 @@ var size = RugSize.doormat
 // The caller's radio buttons hold a member's id, or this for an apprentice.
 const apprentice = "apprentice"
 
+// The focus goes to the caller who is picked, so a keyboard can change that or start the round.
+pub fn show() {
+  Window.scroll_into_view("start-form")
+  Window.focus_match("#start-form :checked", 0)
+}
+
 pub view StartForm(workshop: Details, open: Open?) {
   var caller: Text = open?.next_caller_id else people.host(workshop).id
   live may_pick_apprentice = workshop.members.size < max_members
   live friends_at_looms = workshop.members.count(member => member.id != @caller)
 
   <form
+    id="start-form"
     class="card start"
     on.submit={
       seat: Seat = if @caller == apprentice { :apprentice } else { :person(@caller) }
