@@ -34,6 +34,20 @@ pub fn marked_called_off(round: Round) -> Round { Round { ..round, is_called_off
 
 pub fn without_hand_overs(round: Round) -> Round { Round { ..round, hand_overs: [] } }
 
+// As it was saved before seats could be taken, with just the fields that a round had then. Bo, who
+// went by `name`, has handed over the first loom, and Ann has only ever sung two blue.
+pub fn saved_earlier(name: Text, lines_played: Size, lines_sung: Size) -> Round {
+  loom = Loom { knotter: :apprentice, answers: List.filled(lines_sung, Answer.sit_out) }
+  Round {
+    number: 1,
+    design: Design { ..sample_design(), max_lines: 9 },
+    caller: :person("ann"),
+    looms: [copy loom, copy loom, loom],
+    song: List.filled(lines_sung, two_blue),
+    hand_overs: [HandOver { place: :loom(0), user_id: "bo", name, lines_played }],
+  }
+}
+
 pub fn redesigned(take round: Round, change: fn(edit Design)) -> Round {
   change(edit round.design)
   round
