@@ -227,6 +227,31 @@ pub fn hand_over_keeps_secrets(
   )
 }
 
+pub fn take_seat_keeps_secrets(
+  edit servers: Servers,
+  edit tx: Tx,
+  id: Text,
+  number: Int,
+  place: Place,
+) -> ProofOnly<Bool> fails nothing {
+  proved require servers.sound_alike()
+  claim result
+  claim servers.have_same_people() and servers.have_same_commissions()
+
+  proof {
+    unfold game.take_seat
+    unfold access.check_may_take_seat
+    unfold Round.take_seat
+  }
+
+  prove servers.a.seat(place) == servers.b.seat(place)
+  prove servers.a.place_of(tx.user_id) == servers.b.place_of(tx.user_id)
+  servers.change_alike(
+    edit tx,
+    (db, its_tx) => game.take_seat(edit db, edit its_tx, id, number, place),
+  )
+}
+
 pub fn call_off_keeps_secrets(
   edit servers: Servers,
   edit tx: Tx,

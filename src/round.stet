@@ -239,19 +239,35 @@ pub fn Round.answer(edit self, loom: LoomIndex, line_number: Int, answer: Answer
 // ## When someone can't go on, or comes late
 
 pub fn Round.hand_to_apprentice(edit self, place: Place, names: MemberNames) {
+  // The proofs of the saved rules are too slow without these claims, and those of `set_seat`.
+  claim succeeds == old @is_under_way()
+  claim @number == old @number and @is_called_off == old @is_called_off
+  claim identical(@design, old @design) and identical(@song, old @song)
+  claim @caller == if succeeds and place is :caller { :apprentice } else { old @caller }
+  claim every i in 0..loom_count {
+    identical(@looms[i].answers, old @looms[i].answers)
+      and @looms[i].knotter
+        == if succeeds and place == :loom(i) { :apprentice } else { old @looms[i].knotter }
+  }
+
   @check_under_way()
   :person(user_id) = @seat(place) else return
   name = member_names.of_member(names, user_id)
   (lines_played, taken_after) = (@lines_played(place), @taken_after(place))
-
-  // Otherwise someone could make a round as large as they liked, by sitting down and getting up.
-  adds_nothing = taken_after == lines_played
-    and @hand_overs.any(it => it.place == place and it.user_id == user_id)
-  if not adds_nothing {
-    @hand_overs.push(HandOver { place, user_id, name, lines_played, taken_after })
-  }
-
+  record(edit @hand_overs, HandOver { place, user_id, name, lines_played, taken_after })
   @set_seat(place, :apprentice, none)
+}
+
+// One that says nothing new is left out, or someone could make a round as large as they liked, by
+// sitting down and getting up.
+fn record(edit hand_overs: List<HandOver>, take passed: HandOver) {
+  spec was = old hand_overs
+  claim was.size <= hand_overs.size and identical(hand_overs[..was.size], was[..])
+  claim hand_overs.any(it => it.place == old passed.place and it.user_id == old passed.user_id)
+
+  has_moved = passed.taken_after != passed.lines_played
+  is_known = hand_overs.any(it => it.place == passed.place and it.user_id == passed.user_id)
+  if has_moved or not is_known { hand_overs.push(passed) }
 }
 
 pub fn Round.take_seat(edit self, place: Place, user_id: Str) {
@@ -262,7 +278,17 @@ pub fn Round.take_seat(edit self, place: Place, user_id: Str) {
   @set_seat(place, :person(user_id), @lines_played(place))
 }
 
-fn Round.set_seat(edit self, place: Place, take seat: Seat, taken_after: Size?) {
+fn Round.set_seat(edit self, place: Place, seat: Seat, taken_after: Size?) {
+  claim @number == old @number and @is_called_off == old @is_called_off
+  claim identical(@design, old @design) and identical(@song, old @song)
+  claim identical(@hand_overs, old @hand_overs)
+  claim @caller == if place is :caller { seat } else { old @caller }
+  claim @caller_taken_after == if place is :caller { taken_after } else { old @caller_taken_after }
+  claim every i in 0..loom_count {
+    identical(@looms[i].answers, old @looms[i].answers)
+      and @looms[i].knotter == if place == :loom(i) { seat } else { old @looms[i].knotter }
+  }
+
   match place {
     :caller => (@caller, @caller_taken_after) = (seat, taken_after)
     :loom(index) => (@looms[index].knotter, @looms[index].taken_after) = (seat, taken_after)

@@ -84,12 +84,11 @@ export query newest(user: User, db: State, id: Text) -> Story? {
 fn story_of(db: State, user_id: Str, rug: Rug) -> Story {
   names = rug.names else account_names(db, rug.round)
   caller_credits = credits_at(rug.round, :caller, names, user_id)
-  (caller, caller_relief) = first_two(caller_credits)
   Story {
     summary: summarize(rug),
+    caller: mover(rug.round, :caller, 1, names, user_id).1,
+    caller_relief: first_relief(caller_credits),
     caller_credits,
-    caller,
-    caller_relief,
     looms: List.filled_by(loom_count, loom => revealed_loom(names, user_id, rug.round, loom)),
     song: rug.round.song,
     perfect_song: rug.round.design.perfect_song,
@@ -107,11 +106,10 @@ fn account_names(db: State, round: Round) -> MemberNames {
 
 fn revealed_loom(names: MemberNames, user_id: Str, round: Round, loom: LoomIndex) -> RevealedLoom {
   credits = credits_at(round, :loom(loom), names, user_id)
-  (knotter, relief) = first_two(credits)
   RevealedLoom {
+    knotter: mover(round, :loom(loom), 1, names, user_id).1,
+    relief: first_relief(credits),
     credits,
-    knotter,
-    relief,
     pattern: round.design.rows[loom].pattern,
     hints: round.design.rows[loom].hints,
     answers: round.looms[loom].answers,
@@ -153,10 +151,7 @@ fn mover(
   (seat, board.player(seat, place, names, user_id))
 }
 
-fn first_two(credits: [Credit]) -> (Player, Relief?) {
-  first = credits.first() else panic("a finished round has a line")
-  (
-    first.player,
-    credits.get(1).map(it => Relief { apprentice: it.player, from_line: it.from_line }),
-  )
+fn first_relief(credits: [Credit]) -> Relief? {
+  second = try credits.get(1)
+  Relief { apprentice: second.player, from_line: second.from_line }
 }

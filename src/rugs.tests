@@ -111,9 +111,12 @@ test "two people who had the same name are two credits" {
 }
 
 test "a tab from before seats could be taken is sent the first two credits" {
-  credits = credits_after(sample_names(), it => it.hand_to_apprentice(:loom(0), sample_names()))
-  expect first_two(credits) == (Player { name: "bo" }, Relief { apprentice: pip, from_line: 2 })
-  expect first_two(credits[..1]) == (Player { name: "bo" }, none)
+  round = saved_earlier("Sam", 8, 9)
+  [handed_over, untouched] =
+    [0, 1].map(it => revealed_loom(sample_names(), "ann", round, it)) else never
+  expect handed_over.knotter == Player { name: "Sam" }
+    and handed_over.relief == Relief { apprentice: pip, from_line: 9 }
+  expect untouched.knotter.name == "Wren" and untouched.relief is none
 }
 
 const pip = Player { name: "Pip", is_apprentice: true }

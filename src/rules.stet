@@ -196,19 +196,29 @@ pub fn leaves_ending_to_host(user_id: Str, workshop: Workshop?, was: Round?, now
 // A round that's over keeps the seats of people who have since left.
 pub fn seats_only_members(workshop: Workshop?, was: Round?, now: Round?) -> Bool {
   round = now else return true
+  if was is some(earlier) and earlier.number == round.number {
+    return seats_no_stranger(workshop, earlier.caller, round.caller)
+      and seats_no_stranger(workshop, earlier.looms[0].knotter, round.looms[0].knotter)
+      and seats_no_stranger(workshop, earlier.looms[1].knotter, round.looms[1].knotter)
+      and seats_no_stranger(workshop, earlier.looms[2].knotter, round.looms[2].knotter)
+  }
+
   if not round.is_under_way() { return true }
 
-  // `unseats_leavers` covers those who were sitting already.
-  earlier = if was?.number == round.number { was } else { none }
-  seats_a_member(workshop, earlier, round, :caller)
-    and seats_a_member(workshop, earlier, round, :loom(0))
-    and seats_a_member(workshop, earlier, round, :loom(1))
-    and seats_a_member(workshop, earlier, round, :loom(2))
+  is_member_or_apprentice(workshop, round.caller)
+    and is_member_or_apprentice(workshop, round.looms[0].knotter)
+    and is_member_or_apprentice(workshop, round.looms[1].knotter)
+    and is_member_or_apprentice(workshop, round.looms[2].knotter)
 }
 
-fn seats_a_member(workshop: Workshop?, earlier: Round?, round: Round, place: Place) -> Bool {
-  :person(id) = round.seat(place) else return true
-  is_member(workshop, id) or (earlier is some(it) and it.seat(place) == :person(id))
+fn is_member_or_apprentice(workshop: Workshop?, seat: Seat) -> Bool {
+  :person(id) = seat else return true
+  is_member(workshop, id)
+}
+
+// `unseats_leavers` covers someone who was sitting there already.
+fn seats_no_stranger(workshop: Workshop?, was: Seat, now: Seat) -> Bool {
+  now == was or is_member_or_apprentice(workshop, now)
 }
 
 pub fn unseats_leavers(was: Workshop?, now: Workshop?, latest: Round?) -> Bool {

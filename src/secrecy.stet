@@ -6,13 +6,16 @@ import ./board
 import ./member_names { MemberNames }
 import ./round { Round }
 
-// What every member may know: the rug's size, the seats, the song and who has answered it.
+// What every member may know: the rug's size, the seats and who has had them, the song and who has
+// answered it.
 pub spec fn sound_alike(a: Round, b: Round) -> Bool {
   a.number == b.number
     and a.design.size == b.design.size
     and a.design.width == b.design.width
     and a.design.max_lines == b.design.max_lines
     and a.caller == b.caller
+    and a.caller_taken_after == b.caller_taken_after
+    and identical(a.hand_overs, b.hand_overs)
     and identical(a.song, b.song)
     and every i in 0..loom_count {
       a.looms[i].knotter == b.looms[i].knotter

@@ -12,7 +12,7 @@ import ./commissions { Tally }
 import ./game { Turn }
 import ./hosting
 import ./member_names { MemberNames }
-import ./round { Round, Seat }
+import ./round { Place, Round, Seat }
 import ./rugs
 import ./state { Rug, State }
 import ./workshops
@@ -143,6 +143,59 @@ pub fn answer_is_saved_as_given(
   game.answer(edit db, edit tx, turn, choice)
   saved = access.round_to_change(db, edit tx, turn.workshop_id)
   proof_only(saved is some(now) and now.looms[loom].answers == round.looms[loom].answers + [choice])
+}
+
+// ## Taking a seat
+
+spec fn may_take(round: Round, user_id: Str, place: Place) -> Bool {
+  round.seat(place) is :apprentice
+    and round.caller != :person(user_id)
+    and (every loom in round.looms { loom.knotter != :person(user_id) })
+    and every passed in round.hand_overs { passed.user_id != user_id or passed.place == place }
+}
+
+pub proof fn member_is_offered_the_seats_they_may_take(
+  round: Round,
+  names: MemberNames,
+  user_id: Str,
+  place: Place,
+) {
+  claim board.for_person(round, names, user_id).places_to_take.has(place)
+    == may_take(round, user_id, place)
+}
+
+pub fn seat_is_taken_as_asked(
+  edit db: State,
+  edit tx: Tx,
+  turn: Turn,
+  place: Place,
+  round: Round,
+) -> ProofOnly<Bool> {
+  proved require is_being_played(db, tx.user_id, turn, round)
+  claim succeeds == may_take(round, tx.user_id, place)
+  claim if succeeds { result }
+
+  game.take_seat(edit db, edit tx, turn.workshop_id, turn.round_number, place)
+  saved = access.round_to_change(db, edit tx, turn.workshop_id)
+  proof_only(saved is some(now) and now.seat(place) == :person(tx.user_id))
+}
+
+// Neither way for a seat to pass changes whose turn to call a commission counts the round as.
+pub fn passing_keeps_picked_caller(
+  edit round: Round,
+  place: Place,
+  names: MemberNames,
+  taker_id: Text?,
+) -> ProofOnly<Bool> {
+  claim if succeeds { result }
+
+  picked = round.picked_caller()
+  match taker_id {
+    some(id) => round.take_seat(place, id)
+    none => round.hand_to_apprentice(place, names)
+  }
+
+  proof_only(round.picked_caller() == picked)
 }
 
 // ## Taking over
