@@ -54,7 +54,7 @@ The owner has settled those that the brief left, and the answers are among the r
 
 ### Taking a seat
 - While a round is under way, a member with no seat can take an apprentice's, at a loom or as the caller, without asking the host. Their screen shows "Take this seat" beside each one that they can take.
-- They get that seat's usual screen, and make its next move. What the apprentice has sung or answered stays, including an answer to the line that's still waiting.
+- They get that seat's usual screen, and make its next move. A new caller's says "Sung before you sat down" of a line that's still waiting. What the apprentice has sung or answered stays, including an answer to the line that's still waiting.
 - The seat can be handed over and taken again, any number of times, by the same person or another.
 - If a seat changes hands while the host is being asked to confirm handing it over, the question is dropped. A hand-over that has already been sent applies to whoever has the seat when it arrives.
 - A press to take a seat is refused, changing nothing, if a person has the seat by then or that round is over.

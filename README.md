@@ -2,7 +2,7 @@
 
 A cooperative pattern game for up to four friends, each on their own screen. The caller sees three rows of colored knots, and sings lines such as "three red". Every knotter hears every line, knows just a few knots of their own row, and secretly ties it or sits out. There are too few lines to serve each loom separately.
 
-Friends meet in a workshop, by a link or a code, as guests or with an account. Apprentices fill empty seats, so you can also play alone. Each finished round hangs in the workshop as a rug, with a replay. To play for a win, the host takes a commission: four rugs whose scores add up toward a goal, with one second chance. NOTES.md has the rules.
+Friends meet in a workshop, by a link or a code, as guests or with an account. Apprentices fill empty seats, so you can also play alone, and a friend who comes late or comes back can take an apprentice's seat in mid-round. Each finished round hangs in the workshop as a rug, with a replay. To play for a win, the host takes a commission: four rugs whose scores add up toward a goal, with one second chance. NOTES.md has the rules.
 
 **A member can take over while the host is away.** Any of them can ask to host, and can take the host's place if that goes unanswered for two minutes. Nothing can tell a lost host from a sleeping one, and the new host can remove the old one, so invite people you trust.
 
@@ -18,7 +18,9 @@ Each proof is about the calls that return, so none rules out a panic or says how
 **Proved for every mutation,** including any that's added later (src/state.stet):
 - Only the caller sings, and only a loom's knotter answers for it, apart from the apprentices' moves. A pattern, a line or an answer is never changed.
 - Only the host starts a round, with the next number and a fair deal, and not while one is under way. Only the host calls one off.
-- Whoever has a seat in a round that's under way is a member. A seat only passes to an apprentice, by its holder or the host.
+- Whoever has a seat in a round that's under way is a member. A person's seat only passes to an apprentice, by its holder or the host.
+- During a round, only your own call puts you in a seat, and only in an apprentice's. Taking one changes no line or answer, and so no knot.
+- Whoever leaves a seat stays on record as having had it, and can sit in no other in that round.
 - A finished round gets its rug, which is a copy of it, is kept under its number, and never changes. A round that's called off never becomes one. The latest round and the rugs are deleted when their workshop is, and not before.
 - Nobody is put in a workshop by someone else, or has their name set by someone else. Members stay in the order that they joined, and a name that's saved for one is kept for as long as they stay.
 - The host changes only by leaving, by letting an asker host, or when an asker whose request is two minutes old takes over. One who leaves is followed by whoever has been there longest.
@@ -38,16 +40,17 @@ Each proof is about the calls that return, so none rules out a panic or says how
 - A round's score is the number of positions in its three rows that match, and that's the score that a rug shows. Only a perfect rug gets full marks.
 - A round is finished just when all three looms have answered, and either that was the last line or all three rows are full.
 - A line is accepted just when it's the next one, in the rug's colors, in a round that's under way, and all three looms have answered. An answer is accepted just when it's that loom's first to the latest line of such a round. The server saves each as it was made.
+- In a round that's under way, a member is offered a seat, and gets it by asking, just when it's an apprentice's, they have no seat, and they're on record for no other.
 - In a fair deal, the rows differ and are the same length, and each knotter's hints are true and cover less than half of their row. A perfect rug can be made with lines that the caller may sing, but only if two looms tie the same line (src/fairness.stet).
 - Every line or answer that's saved for an apprentice follows from only what that seat could see at the time, whatever code made it and however the seat passed (src/apprentice_sight.stet). That's required by `game.put_round`, and the compiler checks that nothing else makes a round's row. `apprentices.play` leaves nobody waiting for an apprentice.
 
-**Proved of a commission's sums:** it's delivered just when its four places are filled and their total meets the goal. It ends in no other way unless the host gives up, or all four are filled and the second chance is spent. The turn goes to the longest-standing of the members who have the fewest of its rugs to their name. Whose name a rug goes under, whether the goal is within reach, and the best totals are only tested.
+**Proved of a commission's sums:** it's delivered just when its four places are filled and their total meets the goal. It ends in no other way unless the host gives up, or all four are filled and the second chance is spent. The turn goes to the longest-standing of the members who have the fewest of its rugs to their name. Neither taking a seat nor handing it over changes who is remembered as the round's picked caller. That a rug goes under the name of whoever the host picked, whether the goal is within reach, and the best totals are only tested.
 
 **Proved of hosting and names:** an asker whose request is two minutes old is never refused, and becomes the host. Naming a member never gives them another member's name or an apprentice's, and leaves the others' alone (src/member_names.stet). That it picks the lowest number, and that every screen shows those names, are only tested.
 
 **Proved of what people are sent:**
 - Nothing that a knotter or a listener is sent about a round that isn't finished depends on a pattern, on another loom's hints, or on whether another loom tied or sat out. Nothing that the caller is sent depends on a hint, or on who has tied a line that's still waiting. Once a round is called off, nobody is sent anything that depends on its deal or on who tied (src/reply_secrecy.stet).
-- That covers the replies and refusals of the two queries and ten mutations that can look inside a round, and the compiler checks that no other export can, except by calling one of them. It's about one call at a time. Players still learn what the game means them to, from the song, from an apprentice's moves, and from a round's finishing early.
+- That covers the replies and refusals of the two queries and eleven mutations that can look inside a round, and the compiler checks that no other export can, except by calling one of them. It's about one call at a time, and takes it as no secret who has had each seat. Players still learn what the game means them to, from the song, from a seat that they take, from an apprentice's moves, and from a round's finishing early.
 - The queries about commissions aren't among those that can, and what calling a round off does to a commission doesn't depend on its deal or on who tied.
 - A member who is sent the latest commission gets its true places, and a total that's their sum (src/truth.stet).
 - What someone is sent of a round doesn't depend on who hosts, or who is asking to.
@@ -59,7 +62,7 @@ Each proof is about the calls that return, so none rules out a panic or says how
 
 **Checked as it runs:** dealing tries again until it has a fair deal, so it's only tested that it ever finds one. Every save checks that nobody has two seats, that a workshop holds four at most and its one host is among them, and that only a finished round becomes a rug. The rules in src/state.stet are checked on every save too.
 
-**Only tested:** that a stranger's mutations are refused, what an invitation shows, that a guest who signs out leaves their workshops, the limit of 20 workshops, the limits on starting rounds (though the compiler checks that none starts without passing through src/pace.stet), that starting, handing over, calling off, leaving, and making or answering a request to host do what was asked, that the host's decisions about a commission are accepted, and refused from a screen that's out of date, the list of ended commissions, whom a rug credits, the shape of a dealt pattern, accounts, how well apprentices play, races, lost replies, crashes, and everything else on the page. No test listens to the sound, and nothing stops friends from telling each other what they see.
+**Only tested:** that a stranger's mutations are refused, what an invitation shows, that a guest who signs out leaves their workshops, the limit of 20 workshops, the limits on starting rounds (though the compiler checks that none starts without passing through src/pace.stet), that starting, handing over, calling off, leaving, and making or answering a request to host do what was asked, that the host's decisions about a commission are accepted, and refused from a screen that's out of date, the list of ended commissions, whom a rug credits, the shape of a dealt pattern, accounts, how well apprentices play, races, lost replies, crashes, and everything else on the page. No test listens to the sound, and nothing stops friends from telling each other what they see, or one of them from joining again as a new guest to take a second seat.
 
 ## Reading the code
 - share/knots.stet has tying and scoring. In src/, design.stet deals a round, round.stet plays it, sight.stet says what each seat may know, and commission.stet adds rounds up toward a goal.
