@@ -18,6 +18,9 @@
 .replay { width: 100% }
 .sung-line { display: inline-flex; align-items: center; justify-content: space-between; gap: .75rem }
 
+/* Its headings are credits, which can name a player for every line. A phone repeats them in each row. */
+.line-by-line :is(thead th, thead th *), .line-by-line td::before { white-space: normal; overflow-wrap: anywhere }
+
 @media (prefers-reduced-motion: no-preference) {
   .verdict .rug { animation: unroll .9s ease-out }
 }

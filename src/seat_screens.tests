@@ -198,6 +198,32 @@ test "on a small phone, a loom that's just been taken is in view" {
   })
 }
 
+test "a credit for every line is read in full, and doesn't push the other looms out of view" {
+  play(() => {
+    friends = playing(["ann", "bo", "cy"])
+    [ann, bo, cy] = friends.clients else never
+    for line in 1..=9 {
+      if line % 2 == 0 { bo.send(Server.game.hand_over(friends.id, 1, :loom(0))) }
+      ann.send(Server.game.sing(turn(friends, line), three_red))
+      if line % 2 == 0 {
+        bo.send(Server.game.take_seat(friends.id, 1, :loom(0)))
+      } else {
+        bo.send(Server.game.answer(turn(friends, line), :sit_out))
+      }
+
+      cy.send(Server.game.answer(turn(friends, line), :sit_out))
+    }
+
+    tab = ann.open_tab("/workshops/{friends.id}/rugs/1")
+    expect tab.texts(css("thead th"))[1].split_text(", then ").list().size == 9
+    for width in [1100, 390] {
+      tab.resize(width, 800)
+      last = tab.bounding_box(css("tbody tr:first-child > :last-child"))
+      expect last.x + last.width <= F64(width) and not tab.overflows_horizontally(css("table"))
+    }
+  })
+}
+
 test "the rules explain taking a seat" {
   play(() => {
     ann = guests(names: ["ann"]).tabs()[0]

@@ -40,7 +40,7 @@ view RugScreen(id: Text, round_number: Int) at "/workshops/{id}/rugs/{round_numb
       </small>
     </label>
   </Result>
-  <section>
+  <section class="line-by-line">
     <h2>"Line by line"</h2>
     <LineTable story={@story}/>
   </section>
