@@ -37,3 +37,41 @@ I saw each of these. The first three are gaps that README.md or NOTES.md names.
 - **Should a rug tell two Sams apart?** If Sam leaves in mid-round and another Sam joins and takes that loom, it credits "Sam, then Sam from line 2".
 - **Should a rug's screen say when it's your turn?** If a round starts while Bo is reading the last one's replay, nothing tells him, and everyone waits.
 - **Should a form that was left open say why it's refused?** Once another tab has become a guest, "Play as a guest" and "Join" say only "The server refused that." The sign-in form explains.
+
+## 2027-01-09, a second look, of 97a821b
+The code is the same as in the review above, so its bugs stand. I looked where it didn't, and found nothing that breaks a rule of the game, gives a secret away or loses data.
+
+### What I tried
+- **Accounts,** in Chromium: joining from an invitation, a wrong code, an address that's taken, a reset while another browser is in the workshop, and a guest's signing out offline. A mail relay that was down, with a `kill -9` before it came back.
+- **Running it:** a release behind a proxy, with forged and IPv6 addresses against the limit on rounds. Each data file cut short, changed and removed, after which it either kept all 800 rugs or refused to start. Tabs of the builds at 13e596a and d678d91 left open through an upgrade in mid-round, and going back to those builds. 480 requests waiting for changes while another workshop saved. I couldn't try `stet deploy docker`, out/backup or what `--verify` adds, since this copy of Stet lacks their tools.
+- **Input:** another workshop's cursor and broken ones, huge numbers and ids, and paging through 800 rugs and 200 commissions.
+- **The page,** in Chromium: double taps, a held Enter, a button that moves under a finger, Back and Forward between rugs, a picked caller who leaves, the notes that it plays, short screens and high contrast.
+
+### Bugs, worst first
+
+**1. A script that only repeats "I'm here" adds about 110 MB in two minutes, and can get other people's moves refused.** It breaks the same sentence of README.md as the first bug above, but starts no round and takes no seat.
+- *Input:* with the default settings, 32 guests at one address each open a workshop. They call `hosting.stay` over and over, with a new Idempotency-Key each time. Nobody is asking to host, so no call changes anything.
+- *Right answer:* "A script at one address can add about 10 MB an hour", which an operator sizes the machine by.
+- *What it did:* it accepted all 407,542 calls in 120 seconds. Its memory went from 17 MB to 128 MB, and was 127 MB after a restart. `stet doc saved_state.Options.idempotency_key_ttl` suggests that this lasts a day, which I didn't wait for.
+- *When it's full:* with STET_MEMORY=256M, and a new guest in place of each that was refused (576 in all), it took 82 seconds. Bo, in another workshop, then answered a line and got "This site has no room to save that." Opening a workshop got the same. Both worked 70 seconds after the script had stopped. With just the first 32 guests, only the script was refused.
+
+**2. On a phone that's held sideways, the caller's controls cover the patterns.**
+- *Input:* be the caller of a palace carpet on your turn, on a screen of 740 by 280, 667 by 331 or 750 by 342.
+- *Right answer:* the caller can compare the rows, since the game is to "look for a stretch that looms share". Upright, at 375 by 553, all three patterns show at once.
+- *What it did:* the controls stay over the looms however far you scroll, and no two patterns can be read at once. At 740 by 280 they leave a slit of under 30 pixels, which is less than one row of knots, so a pattern never shows with its loom. At 750 by 342 that happens too while someone is asking to host, and a caller who isn't the host can't dismiss that.
+
+**3. In high contrast, the host's form doesn't show what's picked.**
+- *Input:* with forced colors on, as Windows' contrast themes have it and Chromium can emulate, press Bo under "Who calls?" and Runner under "Which rug?".
+- *Right answer:* those two are marked, as the caller's count and color are in that mode.
+- *What it did:* all four callers and all three rugs look the same. The caller's looms also lose the crosses on wrong knots.
+
+**4. "Older rugs" and "Older commissions" seem to do nothing but jump to the top.** This one is small.
+- *Input:* in a workshop with 800 rugs and 200 commissions, on a screen of 390 by 800, scroll down and press either. A workshop with 31 rugs did the same.
+- *Right answer:* the older ones are in view.
+- *What it did:* it showed the top of the workshop's screen, with the latest result as before. The older commissions were 3,000 pixels down and the older rugs 3,700, so each further page takes that scroll again.
+
+### For the owner to decide
+I saw each of these, and none breaks a rule in NOTES.md.
+- **Should a commission be won with no move made?** A host who is alone can start each rug as its caller, and hand over at once. In 200 tries of each, with no second chance used, that delivered the inn 165 times, the merchant's house 81 and the sultan's hall 24. Those totals count as the workshop's best, and the list doesn't show that nobody played.
+- **Should "Let them host" ask first?** On a phone, Ann is about to press "I'm here" when a second request arrives, and its "Let them host" takes that very spot. A tap after 0.6 seconds was dropped, but one after 0.9 made Cy the host, who can then remove her.
+- **Should "Invitation code" accept the link?** The link is what the page offers to copy. Pasted there, a good one gets "No workshop has that invitation. Ask its host for a new one."
