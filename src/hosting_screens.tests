@@ -8,7 +8,7 @@ import ./workshops { gathered }
 
 with scenarios, test_tabs
 
-fn notices(tab: BrowserTab) -> List<Text> { tab.texts(css(".host-requests p")) }
+pub fn notices(tab: BrowserTab) -> List<Text> { tab.texts(css(".host-requests p")) }
 
 test "everyone sees a request count down during a round, and its asker takes over by a press" {
   play(() => {
