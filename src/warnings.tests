@@ -1,6 +1,7 @@
 // Where a request to host is shown, besides its workshop's own screen.
 import test_tabs { BrowserTab, css, wait }
-import server/scenarios
+import server/scenarios { TestClient }
+import ./account { guest }
 import ./game { playing }
 import ./commissions { hand_over_all }
 import ./hosting
@@ -42,5 +43,53 @@ test "a host who is replaying a rug is warned, answers there, and keeps her plac
     expect notices(cy).is_empty()
     expect friends.clients[1].send(Server.hosting.take_over(friends.id)) fails e
       and e.message == "You have no request standing. Ask to host first."
+  })
+}
+
+// Ann calls in a workshop that Di hosts, so it's her turn there.
+fn cellar(ann: TestClient) -> Friends {
+  di = guest("di")
+  id = di.send(Server.workshops.open("Cellar"))
+  code = di.send(Server.workshops.details(id)).code
+  _ = ann.send(Server.workshops.join(code))
+  friends = Friends { id, code, clients: [di, copy ann] }
+  di.send(Server.game.start(id, :person(friends.member_id("ann")), :doormat))
+  friends
+}
+
+test "a host is shown a request on any screen, once, and can answer it there" {
+  set_time_limit(2m)
+  play(() => {
+    friends = attic()
+    elsewhere = cellar(friends.clients[0])
+    (address, button) = each<(Text, Text?)>(
+      ("/", none),
+      ("/", "How to play"),
+      ("/account", none),
+      ("/join/{friends.code}", none),
+      ("/workshops/{friends.id}", none),
+      ("/workshops/{friends.id}/rugs/1", none),
+      ("/workshops/{friends.id}/rugs/2", none),
+      ("/workshops/{elsewhere.id}", none),
+      ("/workshops/{elsewhere.id}", "People"),
+      ("/forgot-password", none),
+      ("/reset", none),
+      ("/nowhere", none),
+    )
+
+    ann = friends.clients[0].open_tab(address)
+    if button is some(opening) { press(ann, opening) }
+    title = ann.title()
+    ask(friends, 1)
+    expect notices(ann) == ["bo is asking to host The Attic. You have 1:58 left to answer."]
+    expect ann.title() == "bo is asking to host The Attic · {title}"
+    press(ann, "I'm here")
+    expect notices(ann).is_empty() and ann.title() == title and ann.address() == address
+    expect friends.host().send(Server.workshops.details(friends.id)).host_requests.is_empty()
+
+    ann.hide()
+    ask(friends, 2)
+    wait(5s)
+    expect ann.title() == "cy is asking to host The Attic · {title}"
   })
 }
