@@ -1,9 +1,7 @@
 # Notes
 
 ## Open questions
-- **May someone who has had a seat in a round take a different one?** The ticket lets any member with no seat take an apprentice's. But a caller who handed over would then knot a pattern that they've seen, and a knotter would go on to see another loom, or call knowing its hints. The rules on who may see what forbid those, so here they can take back only the seat that they had, even after leaving and joining again.
-
-The owner has settled those that the brief left, and the answers are among the rules below.
+None. The owner has settled those that the brief and the tickets left, and the answers are among the rules below.
 
 ## Rules that must always hold
 
@@ -20,6 +18,7 @@ The owner has settled those that the brief left, and the answers are among the r
 ### Who may do what
 - Anyone who is signed in can open a workshop, and is then its host.
 - A workshop always has exactly one host, who loses that place only by leaving, by agreeing, or by letting a request to host stand for two minutes.
+- A host who has the page open and online is shown every request to host, on any screen.
 - Nobody is put in a workshop by someone else. You join with its invitation, while there's room.
 - Only the host starts a round, picks its caller, calls it off, removes someone else, or changes the invitation.
 - Only the host takes a commission, sets one of its rugs aside, or gives it up, and only between rounds. A workshop has one open at a time.
@@ -47,6 +46,7 @@ The owner has settled those that the brief left, and the answers are among the r
 - A workshop holds four at most. Apprentices, whom the server plays, take the seats that are left, and the host may pick one as the caller.
 - The caller sees an answer once all three looms have answered that line. Until then, everyone sees only who has answered.
 - A knotter with a full row still answers, or the others could tell that it's full.
+- A person holds one seat a round, and whoever takes a loom sees the answers that were given for it.
 - There's no timer on a move. If someone stops answering, the host can hand their seat to an apprentice, or call the round off.
 - A guest who is gone without signing out stays in their workshops until a host removes them. That's so if they clear their cookies, if their session expires after 400 idle days, or if they go round the page to sign in to an account.
 - There's no total limit on storage, and nothing is deleted for its age.
@@ -61,8 +61,10 @@ The owner has settled those that the brief left, and the answers are among the r
 - Someone who has had a seat in the round can take only that one, whether or not they made a move in it. A seat that passed before hand-overs were recorded doesn't count.
 
 ### Asking to host
-- Any other member can ask to host. Every member's screen shows who is asking and the time left, during a round too. A member has one request at most, and asking again doesn't restart it.
-- The host can answer "I'm here", which ends every request, or let an asker host at once.
+- Any other member can ask to host. A member has one request at most, and asking again doesn't restart it.
+- A request shows its workshop, its asker and the time left, at the top of the window. The host sees it on every screen, and inside "How to play" and "People". A yes-or-no question leaves it in view behind, to be answered afterward. Other members see it on that workshop's screen and its rugs.
+- The host's tab names each request in its title, before "Your turn" or the screen's name, even while it's hidden.
+- The host can answer "I'm here", which ends every request in that workshop, or let an asker host at once.
 - Once a request is two minutes old and still stands, its asker can take over, by a press of their own.
 - A request also ends when its asker withdraws it or stops being a member, or when the host changes for any reason. It survives a restart.
 - The old host stays a member, and keeps any seat. The round, the rugs, the invitation and the order of joining are unchanged.

@@ -31,11 +31,17 @@ h1, h2, .who { overflow-wrap: anywhere }
 .people li { align-items: center; gap: .6rem }
 
 /* Requests to host stay in view, since the host has only two minutes to notice one. */
-.host-requests { position: sticky; top: 4rem; z-index: 2; display: flex; flex-wrap: wrap; align-items: center; justify-content: end; gap: .5rem; max-width: none }
+.host-requests { position: sticky; top: 0; z-index: 20; display: grid; gap: .25rem; max-height: 50dvh; padding: .25rem; overflow-y: auto; background: var(--background) }
+.host-requests + .shell > header { position: static }
+.host-requests .alert { display: flex; flex-wrap: wrap; align-items: center; justify-content: end; gap: .5rem; max-width: none; margin: 0 }
 .host-requests ul { display: grid; flex: 1 1 16rem; gap: .5rem; margin: 0; padding: 0; list-style: none }
 .host-requests li { --gap: .5rem; justify-content: end; max-width: none; margin: 0 }
 .host-requests p { flex: 1 1 11rem; max-width: none; margin: 0 }
 .host-requests time { font-variant-numeric: tabular-nums }
+
+/* Nothing behind a dialog can be pressed, so one that's read at length shows them in the page's place. */
+dialog .host-requests { margin-bottom: 1rem; padding: 0 }
+body:has(dialog .host-requests) .host-requests:not(dialog *) { visibility: hidden }
 
 /* Invitations. */
 .invitation { display: grid; justify-items: center; gap: 1rem; max-width: 28rem; margin: 2rem auto; text-align: center }

@@ -16,19 +16,19 @@ test "everyone sees a request count down during a round, and its asker takes ove
     expect notices(ann).is_empty()
     for button in ["People", "Ask to host", "Close"] { press(bo, button) }
     wait(500ms)
-    expect notices(ann) == ["bo is asking to host. You have 1:57 left to answer."]
-    expect notices(bo) == ["You're asking to host. ann has 1:57 left to answer."]
-    expect notices(cy) == ["bo is asking to host. ann has 1:57 left to answer."]
+    expect notices(ann) == ["bo is asking to host The Attic. You have 1:57 left to answer."]
+    expect notices(bo) == ["You're asking to host The Attic. ann has 1:57 left to answer."]
+    expect notices(cy) == ["bo is asking to host The Attic. ann has 1:57 left to answer."]
     expect cy.count(css(".host-requests button")) == 0
 
     wait(1m)
     cy.reload()
     wait(56s)
-    expect notices(cy) == ["bo is asking to host. ann has 0:01 left to answer."]
+    expect notices(cy) == ["bo is asking to host The Attic. ann has 0:01 left to answer."]
     expect bo.is_disabled("Take over")
     wait(1s)
-    expect notices(ann) == ["bo is asking to host. They can take over now."]
-    expect notices(bo) == ["You're asking to host. You can take over now."]
+    expect notices(ann) == ["bo is asking to host The Attic. They can take over now."]
+    expect notices(bo) == ["You're asking to host The Attic. You can take over now."]
     expect ann.is_visible("Call off") and not bo.is_visible("Call off")
 
     press(bo, "Take over")
@@ -66,6 +66,6 @@ test "the time left is right on a device whose clock isn't the server's" {
     bo = gathered(["ann", "bo"]).tabs()[1]
     press(bo, "Ask to host")
     wait(29500ms)
-    expect notices(bo) == ["You're asking to host. ann has 1:30 left to answer."]
+    expect notices(bo) == ["You're asking to host The Attic. ann has 1:30 left to answer."]
   })
 }

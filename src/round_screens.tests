@@ -173,7 +173,7 @@ test "a slow answer that another device has overtaken is refused in plain words"
     laptop = friends.tabs()[1]
     phone = friends.clients[1].open_tab("/workshops/{friends.id}", browser: "phone")
     laptop.set_network(:late_request(5s))
-    press(laptop, "Tie it")
+    laptop.click("Tie it")  // The page sends it again after two seconds, and that try isn't held.
     press(phone, "Sit out")
     refusal = "You've already answered that line, and an answer can't be taken back."
     wait(10s)

@@ -151,7 +151,8 @@ test "a slow press for a seat that someone else has taken is refused in plain wo
     for name in ["cy", "di"] { _ = arrive(edit friends, name) }
     [_, _, cy, di] = friends.tabs() else never
     di.set_network(:late_request(5s), only: "/_calls/game/take_seat")
-    for tab in [di, cy] { press(tab, "Take this seat: Loom 2") }
+    di.click("Take this seat: Loom 2")
+    press(cy, "Take this seat: Loom 2")
     wait(5s)
     expect di.is_visible("Someone else has that seat.")
     expect di.count(css(".loom")) == 0 and offers(di) == [3]

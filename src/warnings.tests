@@ -1,5 +1,5 @@
 // Where a request to host is shown, besides its workshop's own screen.
-import test_tabs { BrowserTab, css, wait }
+import test_tabs { BrowserTab, css, in_row, wait }
 import server/scenarios { TestClient }
 import ./account { guest }
 import ./game { playing }
@@ -8,7 +8,7 @@ import ./hosting
 import ./hosting_screens { notices }
 import ./main { play }
 import ./round_screens { press }
-import ./workshops { Friends }
+import ./workshops { Friends, gather }
 
 with scenarios, test_tabs
 
@@ -91,5 +91,58 @@ test "a host is shown a request on any screen, once, and can answer it there" {
     ask(friends, 2)
     wait(5s)
     expect ann.title() == "cy is asking to host The Attic · {title}"
+  })
+}
+
+test "a host on her turn elsewhere is told of both, and a friend who's only there of neither" {
+  play(() => {
+    friends = attic()
+    elsewhere = cellar(friends.clients[0])
+    [di, ann] = elsewhere.tabs() else never
+    ask(friends, 1)
+    expect ann.title() == "bo is asking to host The Attic · Your turn"
+    expect notices(di).is_empty() and di.title() == "Cellar"
+    for hidden in ["Attic", friends.id[..]] { expect not di.received_text().contains(hidden) }
+  })
+}
+
+test "a host answers each workshop's requests apart, and a member sees only the open one's" {
+  play(() => {
+    friends = attic()
+    [ann, bo, cy] = friends.clients else never
+    other = gather([ann, cy, bo], name: "Cellar")
+    home = ann.open_tab("/")
+    rug = cy.open_tab("/workshops/{friends.id}/rugs/1")
+    ask(friends, 1)
+    ask(other, 2)
+    expect asking(home) == ["bo is asking to host Cellar.", "bo is asking to host The Attic."]
+    expect asking(rug) == ["bo is asking to host The Attic."]
+
+    press(home, in_row("The Attic", "I'm here"))
+    wait(2s)
+    expect asking(home) == ["bo is asking to host Cellar."] and asking(rug).is_empty()
+    expect home.title() == "bo is asking to host Cellar · One Song, Three Looms"
+  })
+}
+
+fn asking(tab: BrowserTab) -> List<Text> { tab.texts(css(".host-requests strong")) }
+
+test "on a phone, a host who has scrolled away from the top still has a request in view" {
+  set_time_limit(2m)
+  play(() => {
+    friends = attic()
+    ann = friends.clients[0].open_tab("/workshops/{friends.id}/rugs/1")
+    (width, height) = each((320, 568), (740, 280))
+    ann.resize(width, height)
+    is_reading_rules = each(false, true)
+    if is_reading_rules { press(ann, "How to play") }
+    ann.scroll_by(css(if is_reading_rules { "dialog h2" } else { "h1" }), 0.0, 600.0)
+    ask(friends, 1)
+    for box in ann.bounding_boxes(css(".host-requests :is(p, button)")) {
+      expect box.y >= 0.0 and box.y + box.height <= F64(height)
+    }
+
+    press(ann, "I'm here")
+    expect notices(ann).is_empty()
   })
 }

@@ -68,13 +68,29 @@ pub data Details {
 }
 
 export query details(user: User, now: Now, db: State, id: Text) -> Details {
-  workshop = access.as_member(db, user.id, id)
+  describe(db, user.id, now, id, access.as_member(db, user.id, id))
+}
+
+// Those of the caller's workshops in which someone is asking to host.
+pub data Asked { workshops: List<Details> = [], is_visitor: Bool = false }
+
+// Every screen calls this, so a visitor may.
+export query with_host_requests(user: User?, now: Now, db: State) -> Asked by anyone {
+  user_id = user?.id else return Asked { is_visitor: true }
+  workshops = access.workshops_of(db, user_id)
+    .filter(((_, workshop)) => not workshop.host_requests.is_empty())
+    .map(((id, workshop)) => describe(db, user_id, now, id, workshop))
+
+  Asked { workshops }
+}
+
+fn describe(db: State, user_id: Str, now: Moment, id: Text, workshop: Workshop) -> Details {
   names = workshop.member_names(db.names)
   members = workshop.member_ids.map(member_id => Member {
     id: member_id,
     name: member_names.of_member(names, member_id),
     is_host: access.is_host(workshop, member_id),
-    is_you: member_id == user.id,
+    is_you: member_id == user_id,
   })
 
   host_requests = members.filter_map(asker => {
@@ -82,7 +98,7 @@ export query details(user: User, now: Now, db: State, id: Text) -> Details {
     HostRequest { asker, asked_at, time_left: max(asked_at + host_wait - now, 0s) }
   })
 
-  you_are_host = access.is_host(workshop, user.id)
+  you_are_host = access.is_host(workshop, user_id)
   Details { id, name: workshop.name, code: workshop.code, members, you_are_host, host_requests }
 }
 

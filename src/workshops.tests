@@ -12,8 +12,8 @@ pub data Friends { id: Text, code: Text, clients: List<TestClient> }
 // The first of these people opens a workshop, and the others join it.
 pub fn gathered(names: [Str]) -> Friends { gather(names.map(name => joined(name))) }
 
-pub fn gather(clients: List<TestClient>) -> Friends {
-  id = clients[0].send(Server.workshops.open("The Attic"))
+pub fn gather(clients: List<TestClient>, name: Str = "The Attic") -> Friends {
+  id = clients[0].send(Server.workshops.open(name))
   code = clients[0].send(Server.workshops.details(id)).code
   for client in clients[1..] { _ = client.send(Server.workshops.join(code)) }
   Friends { id, code, clients }

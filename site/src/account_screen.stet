@@ -1,11 +1,12 @@
 // A user's own account.
 import ../../src/account
+import ./host_requests { Title }
 import ./layout { Field, Shell }
 
 view AccountScreen() at "/account" in Shell {
   live is_guest = await Server.account.is_guest()
 
-  <title>"Your account"</title>
+  <Title text="Your account"/>
   <h1>"Your account"</h1>
   if @is_guest {
     <p>

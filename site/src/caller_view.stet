@@ -4,6 +4,7 @@ import ../../share/knots { Count, Dye, Line, count_matches, count_word, max_coun
 import ../../src/board { Board, Player }
 import ../../src/game { Turn }
 import ../../src/sight { WatchedLoom }
+import ./host_requests { Title }
 import ./knot_views { Knot, LineKnots, LoomRow, PatternRow }
 import ./wording
 
@@ -32,7 +33,7 @@ pub view CallerView(board: Board, looms: List<WatchedLoom>, turn: Turn) {
     <div class="card turn composer" class.yours={@may_sing} tabindex="-1">
       <div class="call" role="status">
         if @may_sing {
-          <title>"Your turn"</title>
+          <Title text="Your turn"/>
           <p class="eyebrow">"Line {board.song.size + 1} of {board.max_lines} · Your turn"</p>
           <p class="muted wide-only">
             "All three hear it, so look for a stretch that looms share."

@@ -3,21 +3,48 @@ import ../../src/hosting
 import ../../src/workshops { Details, HostRequest }
 import ./people
 
-pub view HostRequests(workshop: Details) {
-  if not workshop.host_requests.is_empty() {
-    <div class="alert warning host-requests" tabindex="-1">
-      <ul aria-label="Requests to host">
-        for request in workshop.host_requests key request.asker.id {
-          <RequestRow workshop={workshop} request={request}/>
-        }
-      </ul>
-      if workshop.you_are_host {
-        <button class="primary small" on.click={await Server.hosting.stay(workshop.id)}>
-          "I'm here"
-        </button>
-      }
+// The requests in each workshop that you host, and in the one with this id.
+pub view HostRequests(open_id: Str? = none) {
+  live asked = Server.workshops.with_host_requests()
+  live shown = (@asked?.workshops else []).filter(it => it.you_are_host or it.id == open_id)
+
+  if not @shown.is_empty() {
+    <div class="host-requests" tabindex="-1">
+      for workshop in @shown key workshop.id { <WorkshopRequests workshop={workshop}/> }
     </div>
   }
+}
+
+// Use this in place of <title>, so that a host hears of a request while they're in another tab.
+pub view Title(text: Str) {
+  live asked = Server.workshops.with_host_requests()
+  live warnings = (@asked?.workshops else []).filter(it => it.you_are_host).flat_map(warnings_of)
+
+  <title>{(@warnings + [Text(text)]).join(" · ")}</title>
+}
+
+fn warnings_of(workshop: Details) -> List<Text> {
+  workshop.host_requests.map(request => "{request.asker.name} is asking to host {workshop.name}")
+}
+
+view WorkshopRequests(workshop: Details) {
+  <div
+    class="alert warning"
+    role="group"
+    aria-label="Requests to host {workshop.name}"
+    tabindex="-1"
+  >
+    <ul>
+      for request in workshop.host_requests key request.asker.id {
+        <RequestRow workshop={workshop} request={request}/>
+      }
+    </ul>
+    if workshop.you_are_host {
+      <button class="primary small" on.click={await Server.hosting.stay(workshop.id)}>
+        "I'm here"
+      </button>
+    }
+  </div>
 }
 
 view RequestRow(workshop: Details, request: HostRequest) {
@@ -38,7 +65,8 @@ view RequestRow(workshop: Details, request: HostRequest) {
   <li class="row">
     <p class="who">
       <strong role="alert">
-        if @asker.is_you { "You're asking to host." } else { "{@asker.name} is asking to host." }
+        if @asker.is_you { "You're" } else { "{@asker.name} is" }
+        " asking to host " <bdi>{workshop.name}</bdi> "."
       </strong>
       " "
       <span role="timer">

@@ -1,13 +1,14 @@
 // What an invitation's link opens. Nobody joins just by following it.
 import router
 import ../../src/workshops
+import ./host_requests { Title }
 import ./layout { Shell }
 import ./rug_picture { BareRug }
 
 view InvitationScreen(code: Text) at "/join/{code}" in Shell {
   live invitation = await Server.workshops.read_invitation(code)
 
-  <title>"You're invited"</title>
+  <Title text="You're invited"/>
   <div class="card invitation">
     <BareRug/>
     <p class="eyebrow">"{@invitation.host_name} invites you to"</p>

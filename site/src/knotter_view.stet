@@ -4,6 +4,7 @@ import ../../share/knots { Answer, Line }
 import ../../src/board { Board }
 import ../../src/game { Turn }
 import ../../src/sight { OwnLoom }
+import ./host_requests { Title }
 import ./knot_views { HintRow, LineKnots, LoomRow, Ruler }
 import ./wording
 
@@ -44,7 +45,7 @@ pub view KnotterView(board: Board, loom: OwnLoom, turn: Turn) {
       }
     </div>
     if @unanswered is not none {
-      <title>"Your turn"</title>
+      <Title text="Your turn"/>
       <div class="answers">
         if not @is_full {
           <button class="primary" on.click={await answer(:tie)}>

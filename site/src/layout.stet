@@ -1,21 +1,48 @@
 // What the screens share.
 import avatar { Avatar }
 import icons { Icon }
+import router
+import tab
 import widgets/dialog
 import widgets/menus
 import widgets/toasts
 import ../../src/account
+import ../../src/workshops
+import ./host_requests { HostRequests, Title }
 import ./how_to_play { HowToPlay }
 import ./session
 import ./sign_in { SignInAgain }
 
-// Goes around every screen.
+// Goes around every screen, so a host is shown a request wherever they are.
 pub view Layout(children: view()) {
-  <title>"One Song, Three Looms"</title>
+  live asked = Server.workshops.with_host_requests()
+  live is_visitor = @asked?.is_visitor else false
+  live open_id: Text? = if router.segments() is ["workshops", id, ..] { id } else { none }
+
+  task live {
+    run while not @is_visitor
+
+    await Server.follow_changes()
+  }
+
+  // A hidden tab doesn't follow changes, but its title should still say when you're wanted.
+  task refresh_while_hidden {
+    run while not tab.visible and not @is_visitor
+
+    loop {
+      await sleep(5s)
+      Server.refresh()
+    }
+  }
+
+  <Title text="One Song, Three Looms"/>
   if Server.session_ended { <SignInAgain/> }
 
   // An invisible screen keeps its typing and its scroll position.
-  <div class.signed-out={Server.session_ended}>children()</div>
+  <div class.signed-out={Server.session_ended}>
+    <HostRequests open_id={@open_id}/>
+    children()
+  </div>
   <dialog.ConfirmDialog/>
   <toasts.ToastList/>
 
@@ -27,8 +54,6 @@ pub view Layout(children: view()) {
 pub view Shell(children: view()) in Layout {
   live name = await Server.account.my_name()
   var shows_rules = false
-
-  task live { await Server.follow_changes() }
 
   <div class="shell">
     <header>
@@ -51,6 +76,7 @@ pub view Shell(children: view()) in Layout {
 
 view RulesDialog(on.close) {
   <dialog.Dialog class="rules" aria-label="The rules" on.close={on.close()}>
+    <HostRequests/>
     <h2>"How to play"</h2>
     <HowToPlay/>
     <footer><button class="primary" on.click={on.close()}>"Got it"</button></footer>

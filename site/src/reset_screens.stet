@@ -1,13 +1,14 @@
 // A form that asks for a link by email, and the form that the link opens.
 import router
 import ../../src/reset
+import ./host_requests { Title }
 import ./layout { Field, FormLayout }
 import ./session
 
 view ForgotPassword() at "/forgot-password" in FormLayout {
   var is_sent = false
 
-  <title>"Forgot your password?"</title>
+  <Title text="Forgot your password?"/>
   <h1>"Forgot your password?"</h1>
   <form
     class="card"
@@ -32,7 +33,7 @@ view ForgotPassword() at "/forgot-password" in FormLayout {
 view ChoosePassword() at "/reset" in FormLayout {
   var is_set = false
 
-  <title>"Choose a password"</title>
+  <Title text="Choose a password"/>
   <h1>"Choose a password"</h1>
   if @is_set and router.fragment().is_empty() {
     <p role="status">"Your password has been set."</p>

@@ -5,6 +5,7 @@ import ../../src/board { Board }
 import ../../src/commissions { Open, Stamp }
 import ../../src/game
 import ../../src/workshops { Details }
+import ./host_requests { HostRequests }
 import ./people { People }
 import ./singing { SoundSwitch }
 
@@ -29,6 +30,7 @@ pub view RoundBar(workshop: Details, board: Board, open: Open?) {
   </div>
   if @shows_people {
     <dialog.Dialog aria-label="People in the workshop" on.close={@shows_people = false}>
+      <HostRequests/>
       <People workshop={workshop}/>
       <footer><button autofocus on.click={@shows_people = false}>"Close"</button></footer>
     </dialog.Dialog>

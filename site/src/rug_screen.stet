@@ -4,6 +4,7 @@ import fields
 import extra/data_table
 import ../../share/knots { count_matches, weave }
 import ../../src/rugs { Story }
+import ./host_requests { Title }
 import ./knot_views { LineKnots }
 import ./layout { Shell }
 import ./result { Result }
@@ -13,7 +14,7 @@ view RugScreen(id: Text, round_number: Int) at "/workshops/{id}/rugs/{round_numb
   live story = await Server.rugs.story(id, round_number)
   var lines: Int = @story.song.size
 
-  <title>"Round {round_number}"</title>
+  <Title text="Round {round_number}"/>
   <header>
     <hgroup>
       <h1>"How round {round_number} went"</h1>

@@ -1,5 +1,4 @@
 // A workshop's own screen, which has the round that's under way, or else gets ready for the next.
-import tab
 import ../../src/access { Stage }
 import ../../src/commissions { Ending, Open }
 import ../../src/game
@@ -8,7 +7,7 @@ import ../../src/workshops { Details }
 import ./commission_choice { CommissionChoice }
 import ./ended_commissions { CommissionEnding, PastCommissions }
 import ./gallery { RugGallery }
-import ./host_requests { HostRequests }
+import ./host_requests { Title }
 import ./layout { Shell }
 import ./open_commission { OpenCommission }
 import ./people { People }
@@ -42,24 +41,13 @@ view WorkshopScreen(
     }
   }
 
-  // A hidden tab doesn't follow changes, but its title should still say when it's your turn.
-  task refresh_while_hidden {
-    run while not tab.visible
-
-    loop {
-      await sleep(5s)
-      Server.refresh()
-    }
-  }
-
-  <title>{@workshop.name}</title>
+  <Title text={@workshop.name}/>
   <header>
     <h1>{@workshop.name}</h1>
     if @stage is :under_way(board) {
       <RoundBar workshop={@workshop} board={board} open={@open}/>
     }
   </header>
-  <HostRequests workshop={@workshop}/>
   if @stage is :under_way(board) {
     <RoundView key={board.round_number} workshop={@workshop} board={board} open={@open}/>
   } else {
