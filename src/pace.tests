@@ -3,6 +3,7 @@ import test_tabs
 import server/scenarios { TestClient, wait }
 import ./account { guest }
 import ./game
+import ./hosting
 import ./main { play }
 import ./rugs
 import ./workshops
@@ -81,5 +82,27 @@ test "a host who hurries is told to wait, holds up nobody else, and can then go 
     wait(1m)
     tab.click("Start the round")
     expect tab.is_visible("Round 61 · Doormat")
+  })
+}
+
+// ## Memory
+
+const too_many = "Too many changes are coming from your network. Try again shortly."
+
+test "a script that only repeats \"I'm here\" is refused before it has added 3 MB" {
+  set_time_limit(5m)
+  play(() => {
+    scripts = List.filled_by(32, i => Loner(guest("mal{i}")))
+
+    // Each press that's accepted is remembered for a day, in about 300 bytes.
+    for press in 0..10_000 {
+      script = scripts[press % 32]
+      script.client.send(Server.hosting.stay(script.id)) catch e {
+        expect e.message == too_many
+        return
+      }
+    }
+
+    expect false
   })
 }
