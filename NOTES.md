@@ -27,6 +27,10 @@ None. The owner has settled those that the brief and the tickets left, and the a
 - Only the caller sings, and only a loom's knotter answers for it.
 - A workshop plays one round at a time, and nobody has two seats in it, even one after the other. While it's under way, whoever has a seat is a member.
 
+### The server's memory
+- One address can't add memory faster than README.md says, and its limit never refuses another address.
+- Fifty people at one address, each moving every two seconds, never meet that limit.
+
 ### The game
 - The three rows are all different, and all the same length.
 - A knotter knows fewer than half of their row's knots, and every hint is true.
@@ -103,4 +107,8 @@ None. The owner has settled those that the brief and the tickets left, and the a
 - If the host leaves, whoever has been there longest becomes the host. When the last person leaves, the workshop, its rugs and its commissions are deleted.
 - Anyone can play as a guest, with just a name. Only that browser remembers a guest, who can't sign back in or be turned into an account. A guest who signs out leaves their workshops, so the page asks them first, and won't sign in over them.
 - A person can be in 20 workshops at once.
-- A host can try to start 60 rounds at once, and then one every 30 seconds. Everyone at one network address shares 300 at once, and then one a second. Past that, they're told to try again in a minute.
+- A host can try to start 60 rounds at once, and then one every 30 seconds. Past that, they're told to try again in a minute.
+
+### The limit on an address
+- Past the limit that README.md gives, a change is refused, saves nothing, and says to try again shortly. Reading and signing out are never refused by it.
+- Every try at a change counts, even one that's refused for another reason. Everyone in one IPv6 /48 counts as one address.

@@ -78,7 +78,7 @@ No proof rules out a panic, or says how long a reply takes. They all trust Stet'
 
 ## Reading the code
 - share/knots.stet has tying and scoring. In src/, design.stet deals a round, round.stet plays it, sight.stet says what each seat may know, and commission.stet adds rounds up toward a goal.
-- src/state.stet has the saved data, rules.stet and commission_rules.stet how it may change, access.stet who may see and do what, and pace.stet how fast rounds may start. workshops.stet, hosting.stet, game.stet, rugs.stet and commissions.stet export what the page calls.
+- src/state.stet has the saved data, rules.stet and commission_rules.stet how it may change, access.stet who may see and do what, and pace.stet how fast an address may add to memory. workshops.stet, hosting.stet, game.stet, rugs.stet and commissions.stet export what the page calls.
 - src/fairness.stet, secrecy.stet, reply_secrecy.stet, truth.stet and apprentice_sight.stet are only for proofs, and main.stet says which code may look inside a round.
 - site/src/app.stet is where the page starts. It uses Stet's look, dialog, menus, toasts, icons, avatar, relative_time and data_table. It leaves out shortcuts, since a turn is a tap or three, and a stray key would give an answer that can't be taken back. Past commissions are a list and not a data_table, since each is a heading over a row of links, in one fixed order.
 
@@ -90,5 +90,7 @@ For a hosting service, run `stet release --verify --target x86_64-linux-gnu` and
 - STET_BEHIND_PROXY=https says that a proxy in front of it handles TLS. With no proxy, as on a local network, set it to `none`. Passwords and cookies then travel unencrypted.
 - DATA is the folder that it saves in, which has to be on a disk that lasts. After the first start, set DATA_THERE=1, so that it won't start empty if that disk is missing. Back it up with `out/backup --from FOLDER --to NEW_FOLDER`, and never with cp.
 - SMTP is the mail relay's HOST:PORT, and SMTP_LOGIN is user:password@HOST if it needs a login. MAIL_FROM is the sender's address, and SITE_URL is where a mail's links lead. Without them nobody can create an account, but guests can still play.
-- PACE multiplies the limits on starting rounds that NOTES.md gives, by up to 1000. Raise it if over about 50 people play alone behind one address.
-- Anyone who can reach the server can become a guest, and nothing removes old ones. To cap them, set `max_guests` in src/state.stet, but it counts every guest there has ever been. Rugs, commissions and workshops are kept in memory, with no total limit. A script at one address can add about 10 MB an hour, mostly as guests' workshops, and once memory is full nobody can play.
+- PACE multiplies the limit on an address, below, and the one on starting rounds that NOTES.md gives, by up to 1000. Raise it if over about 50 people play alone behind one address.
+- Anyone who can reach the server can become a guest, and nothing removes old ones. To cap them, set `max_guests` in src/state.stet, but it counts every guest there has ever been. Rugs, commissions and workshops are kept in memory, with no total limit, and once memory is full nobody can play.
+
+**One address can add 3 MB at once, and then 72 MB an hour,** whatever it calls and however many guests it uses. Each change is charged the most that it can add: 350 bytes for a line or an answer, 2,600 for opening a workshop or starting a round, and 1,000 for any other. Past the limit, a change is refused with a 429. Behind a proxy, set STET_BEHIND_PROXY, or everyone shares the proxy's limit.

@@ -1,7 +1,7 @@
 // Starting a round and playing it.
 import calls
 import random
-import server/backend { After, Request, Tx, User }
+import server/backend { After, Tx, User }
 import server/private_rows { Private }
 import ../share/knots { Answer, Line }
 import ../share/rug_sizes { RugSize }
@@ -19,13 +19,12 @@ export query stage(user: User, db: State, id: Text) -> Stage { access.stage(db, 
 // `seen` is the open commission that the host's screen shows, if there is one.
 export mutation start(
   user: User,
-  request: Request,
   id: Text,
   caller: Seat,
   size: RugSize,
   seen: Stamp? = none,
 ) -> After<NewRound, ()> {
-  After(NewRound { id, caller, size, seen, counted: pace.count_round(user, request) })
+  After(NewRound { id, caller, size, seen, counted: pace.count_round(user) })
 }
 
 // A transaction can't count against a rate, so `start` does that first, and then asks for this.

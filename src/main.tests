@@ -2,7 +2,7 @@
 import server/scenarios
 import ./account { joined }  // so that stet eval has it
 
-// A search that's told to slow down would no longer be testing how rounds start.
+// A search that's told to slow down would no longer be testing what it's sent.
 pub const unpaced = "PACE=1000"
 
 // Starts the server and runs a scene.

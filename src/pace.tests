@@ -1,12 +1,15 @@
-// Every client in a scene has the same address, as friends behind one router do.
+// Every client in a scene has the same address, as friends behind one router do, unless a proxy
+// says otherwise.
+import tasks
 import test_tabs
-import server/scenarios { TestClient, wait }
+import server/scenarios { TestClient, anonymous, stored_rows, wait }
+import ../share/knots { Line }
 import ./account { guest }
-import ./game
+import ./game { Turn, own_loom, playing, three_red, turn }
 import ./hosting
-import ./main { play }
+import ./main { play, play_with }
 import ./rugs
-import ./workshops
+import ./workshops { member_names }
 
 with scenarios
 
@@ -37,7 +40,7 @@ test "a guest can't fill the server with rugs" {
 
 test "however many guests and workshops a script uses, rugs come at a bounded pace" {
   set_time_limit(5m)
-  (guest_count, workshops_each, pause) = each((1, 20, 0s), (20, 1, 0s), (4, 5, 1m))
+  (guest_count, workshops_each, pause) = each((1, 20, 0s), (20, 1, 0s), (4, 5, 1m), (45, 2, 0s))
   play(() => {
     clients = List.filled_by(guest_count, i => guest("mal{i}"))
     var loners = List.filled_by(guest_count * workshops_each, i => Loner(clients[i % guest_count]))
@@ -52,7 +55,8 @@ test "however many guests and workshops a script uses, rugs come at a bounded pa
 
     seconds = (Clock.now() - began).ms().ceil_div(1000)
     made = loners.sum(it => it.client.send(Server.rugs.gallery(it.id, none)).total)
-    expect made <= 300 + seconds and made <= guest_count * (60 + seconds / 30)
+    expect made <= guest_count * (60 + seconds / 30)
+    expect made * 2500 <= 3_000_000 + 20_000 * seconds  // A rug takes about that many bytes.
   })
 }
 
@@ -104,5 +108,120 @@ test "a script that only repeats \"I'm here\" is refused before it has added 3 M
     }
 
     expect false
+  })
+}
+
+// Spends all that the address is allowed, and returns how many tries that took. Each is charged,
+// though a stranger's is refused anyway.
+fn flood(script: TestClient) -> Int {
+  var tries = 0
+  while script.post_call(Server.workshops.open("Mill")).status() != 429 { tries += 1 }
+  while script.post_call(Server.game.sing(nowhere, three_red)).status() != 429 {}
+  tries
+}
+
+const nowhere = Turn { workshop_id: "", round_number: 1, line_number: 1 }
+
+test "a script holds up only its own address, and for less than a minute" with test_tabs {
+  set_time_limit(5m)
+  play_with(["STET_BEHIND_PROXY=http", "HOSTS=127.0.0.1"], () => {
+    friends = playing(["ann", "bo", "cy"])
+    [ann, bo, _] =
+      friends.clients.map(it => it.with_header("x-forwarded-for", "203.0.113.7")) else never
+    cy = friends.tabs()[2]
+
+    _ = flood(anonymous())
+    stops_at = Clock.now() + 10s
+    (_, line) = tasks.all(
+      () => {
+        while Clock.now() < stops_at {
+          _ = anonymous().post_call(Server.game.sing(nowhere, three_red))
+        }
+      },
+      () => {
+        // Cy shares what the script is allowed, so an answer of his can get in first.
+        var number = 0
+        while not cy.is_visible(too_many) {
+          number += 1
+          ann.send(Server.game.sing(turn(friends, number), three_red))
+          bo.send(Server.game.answer(turn(friends, number), :sit_out))
+          _ = bo.send(Server.workshops.open("Cellar"))
+          wait(1s)
+          cy.click("Sit out")
+        }
+
+        number
+      },
+    )
+
+    expect own_loom(friends, 2).answers.size == line - 1
+    wait(1m)
+    cy.click("Sit out")
+    expect own_loom(friends, 2).answers.size == line and not cy.is_visible(too_many)
+  })
+}
+
+test "past the limit no route saves anything, but people can still read, and sign out" {
+  set_time_limit(5m)
+  play(() => {
+    friends = playing(["ann", "bo"])
+    [ann, bo] = friends.clients else never
+    reads: List<Text> = [
+      "my_name", "is_guest", "latest", "history", "stage", "gallery", "story", "newest",
+    ] + ["mine", "details", "with_host_requests", "read_invitation", "session", "live"]
+    _ = flood(anonymous())
+    saved = stored_rows()
+    for (method, path) in scenarios.served_routes() {
+      name = path.cut_last('/').1 else ""
+      if method == "GET" or name == "sign_out" { continue }
+      _ = flood(anonymous())
+      expect (ann.post(path, "\{}").status() == 429) == not reads.has(name)
+    }
+
+    expect stored_rows() == saved
+
+    wait(1s)
+    cy = guest("cy")
+    _ = cy.send(Server.workshops.join(friends.code))
+    _ = flood(anonymous())
+    expect cy.post("/_calls/sign_out", "").status() == 204
+    expect member_names(bo, friends.id) == ["ann", "bo"]
+  })
+}
+
+test "guests who all press at once share one allowance, which PACE multiplies" {
+  set_time_limit(5m)
+  multiplier = each(1, 2)
+  play_with(["PACE={multiplier}"], () => {
+    scripts = List.filled_by(8, i => guest("mal{i}"))
+    began = Clock.now()
+    tries = tasks.map_index(8, i => flood(scripts[i])).sum()
+    seconds = (Clock.now() - began).ms().ceil_div(1000)
+    expect 1140 * multiplier <= tries <= (1154 + 8 * seconds) * multiplier
+  })
+}
+
+test "fifty people at one address play alone for ten minutes, and none is refused" {
+  set_time_limit(10m)
+  play(() => {
+    players = List.filled_by(50, i => Loner(guest("player{i}")))
+    seats = players.map(it => copy it.client.send(Server.workshops.details(it.id)).members[0].id)
+    began = Clock.now()
+
+    // Nine single knots can't fill a doormat, so each round has all of its lines.
+    for move in 0..300 {
+      for i, Loner { client, id, .. } in players {
+        if move % 9 == 0 {
+          client.send(Server.game.start(id, :person(seats[i]), :doormat))
+        }
+
+        next = Turn { workshop_id: id, round_number: move / 9 + 1, line_number: move % 9 + 1 }
+        client.send(Server.game.sing(next, Line { count: 1, dye: :red }))
+      }
+
+      wait(began + 2s * (move + 1) - Clock.now())
+    }
+
+    expect players.all(it => it.client.send(Server.rugs.gallery(it.id, none)).total == 33)
   })
 }
