@@ -2,7 +2,7 @@
 import test_tabs { BrowserTab, css, wait }
 import server/scenarios
 import ./commissions { guests }
-import ./game { board_of, three_red }
+import ./game { board_of, play_line, three_red }
 import ./hosting
 import ./main { play }
 import ./round_screens { sing }
@@ -46,5 +46,43 @@ test "on a sideways phone the caller sees all three patterns and looms, and can 
     expect shows_all_rows(bo, width, height)
     sing(bo, "three", "red")
     expect board_of(friends, 0).song == [three_red]
+  })
+}
+
+// From the smallest phone, either way up, to a laptop, and on each side of where the layout
+// changes.
+const windows = [
+  (320, 480), (320, 568), (360, 640), (375, 400), (375, 553), (390, 664), (412, 780), (480, 280),
+  (568, 280), (600, 600), (640, 360), (660, 660), (700, 730), (768, 950), (800, 600), (830, 650),
+  (844, 340), (932, 380), (1024, 500), (1024, 650), (1280, 720),
+]
+
+test "in any window the caller sees every row at once, whatever else is on the screen" {
+  set_time_limit(5m)
+  play(() => {
+    names = ["A", "B", "C", "D"].map(initial => initial + "W".repeat(29))
+    friends = guests(names: names.map(name => name[..]))
+    start_palace(friends, names[0])
+    play_line(friends, three_red, [:tie, :sit_out, :sit_out])
+
+    // The caller can't answer these requests, since they no longer host.
+    if each(false, true) {
+      friends.clients[1].send(Server.hosting.ask(friends.id))
+      friends.host().send(Server.hosting.let_host(friends.id, friends.member_id(names[1])))
+      for asker in [0, 2, 3] { friends.clients[asker].send(Server.hosting.ask(friends.id)) }
+    }
+
+    tab = friends.clients[0].open_tab("/workshops/{friends.id}")
+    expect windows.filter(((width, height)) => not shows_all_rows(tab, width, height)) == []
+  })
+}
+
+test "a host who is calling on a sideways phone has a request and every row in view together" {
+  play(() => {
+    friends = guests()
+    start_palace(friends, "ann")
+    friends.clients[2].send(Server.hosting.ask(friends.id))
+    ann = friends.clients[0].open_tab("/workshops/{friends.id}")
+    expect shows_all_rows(ann, 740, 280) and ann.bounding_box("I'm here").y >= 0.0
   })
 }
