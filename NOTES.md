@@ -98,6 +98,7 @@ None. The owner has settled those that the brief and the tickets left, and the a
 ### Rounds and workshops
 - A line is one to four knots of one of the rug's colors.
 - A pattern is made of stretches of two to four knots, and neighboring stretches differ in color. No stretch has more than one hint.
+- The caller can scroll all three patterns and looms into view together, on a phone that's held either way. In a short window, requests that they can't answer scroll away, and a long name above a loom is cut short.
 - A round finishes when its last line has been answered, or sooner if all three rows are full.
 - A line or an answer from a screen that's out of date is refused, and never counts for a later line.
 - Rounds are numbered as they're started, so one that's called off leaves a gap among the rugs.

@@ -60,3 +60,36 @@ dialog .people { padding: 0; border: 0; background: none }
   .song ol { grid-template-columns: repeat(6, minmax(0, 1fr)); gap: .2rem }
   .song li { --knot-size: .62rem; min-height: 2.7rem; font-size: .62rem }
 }
+
+/* In a short window, whatever the caller has no need of scrolls away, and names keep to one line. */
+@media (max-height: 60rem) and (max-width: 52rem), (max-height: 40rem) {
+  body:has(.calling) :is(.shell > header, .host-requests:not(.yours)) { position: static }
+  .calling :is(.looms, .loom) { grid-template-columns: minmax(0, 1fr) }
+  .calling .loom h2 { max-width: 40%; overflow: hidden; text-overflow: ellipsis; white-space: nowrap }
+}
+
+@media (max-height: 32rem) {
+  .composer { position: static }
+}
+
+/* Sideways, the controls go beside the looms, which shrink to fit the window's height. */
+@media (max-height: 40rem) and (orientation: landscape) {
+  .calling { grid-template-columns: minmax(0, 1fr) clamp(12rem, 30%, 18rem); gap: .5rem }
+  .calling .looms { gap: .25rem }
+  .calling .loom { gap: .15rem; padding: .15rem .5rem .3rem; border-block-width: 2px }
+  .calling .loom header { flex-wrap: nowrap; column-gap: .4rem; line-height: 1.2 }
+  .calling .loom h2 { font-size: .85rem }
+  .calling .loom header > :not(h2) { font-size: .72rem; white-space: nowrap }
+  .calling .loom header p { overflow: hidden; text-overflow: ellipsis }
+  .calling .warp { grid-template-columns: 1fr; gap: 2px }
+  .calling .row-name, .composer .wide-only { display: none }
+  .calling .knots { grid-column: 1; gap: 2px }
+  .calling .looms .knots > * { height: clamp(1rem, 7svh, 2.4rem); border-radius: .3rem }
+  .composer { position: static; gap: .4rem; padding: .5rem }
+  .composer .words { --knot-size: 1.1rem; font-size: 1.4rem }
+  .composer .waiting { overflow-wrap: anywhere }
+  .picker { gap: .2rem }
+  .picker button { min-width: 0; height: 2.6rem }
+  .picker .knot { width: min(80%, 1.9rem) }
+  .sing { min-width: 0; height: 2.6rem; padding-inline: .25rem; font-size: 1rem }
+}

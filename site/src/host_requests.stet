@@ -9,7 +9,7 @@ pub view HostRequests(open_id: Str? = none) {
   live shown = (@asked?.workshops else []).filter(it => it.you_are_host or it.id == open_id)
 
   if not @shown.is_empty() {
-    <div class="host-requests" tabindex="-1">
+    <div class="host-requests" class.yours={@shown.any(it => it.you_are_host)} tabindex="-1">
       for workshop in @shown key workshop.id { <WorkshopRequests workshop={workshop}/> }
     </div>
   }
