@@ -146,3 +146,14 @@ test "on a phone, a host who has scrolled away from the top still has a request 
     expect notices(ann).is_empty()
   })
 }
+
+test "on a small phone, \"I'm here\" is in view however much room the requests take" {
+  play(() => {
+    friends = gather(["A", "B", "C", "D"].map(initial => guest(initial + "W".repeat(29))))
+    ann = friends.clients[0].open_tab("/")
+    ann.resize(320, 480)
+    for member in 1..=3 { ask(friends, member) }
+    (requests, answer) = (ann.bounding_box(css(".host-requests")), ann.bounding_box("I'm here"))
+    expect answer.y + answer.height <= requests.height <= 240.0
+  })
+}
