@@ -128,7 +128,7 @@ async function measure(port, script) {
   const spares = []
   await together(range(32), async k => {
     for (const i of range(Math.ceil(allowed(runFor) / 125_000))) {
-      const address = { 'x-forwarded-for': `203.0.113.${k}` }
+      const address = { 'x-forwarded-for': `203.0.113.${k + 32 * (i % 8)}` }
       spares.push((await enter(server.post.bind(server), i, address)).cookie)
     }
   })
