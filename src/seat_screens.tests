@@ -1,6 +1,8 @@
 // Seats that are taken from an apprentice through the page.
+import test_server
 import test_tabs { BrowserTab, css, wait }
 import server/scenarios { kill }
+import ../share/knots { Line }
 import ./commissions { guests, offered, open_of, start_next, take_next }
 import ./game { board_of, own_loom, play_line, playing, three_red, turn, watched }
 import ./main { play }
@@ -184,6 +186,50 @@ test "a host who was asked about one friend's seat never hands over the next one
     cy.send(Server.game.take_seat(friends.id, 1, :loom(0)))
     wait(2s)
     expect not ann.is_visible("Hand it over") and seated(ann)[1] == "cy"
+  })
+}
+
+// The host confirms handing over Bo's loom, which doesn't get through for eight seconds.
+fn hand_over_slowly(ann: BrowserTab, meanwhile: fn()) {
+  ann.set_network(:lost_request(test_server.every_time), only: "/_calls/game/hand_over")
+  hand_over(ann, "bo")
+  meanwhile()
+  wait(7s)
+  ann.set_network(:ok)
+  wait(15s)
+}
+
+test "a late hand-over unseats nobody who has taken the seat since, even its old holder" {
+  play(() => {
+    var friends = playing(["ann", "bo"])
+    _ = arrive(edit friends, "cy")
+    (taker, name) = each((2, "cy"), (1, "bo"))
+    ann = friends.tabs()[0]
+    hand_over_slowly(ann, () => {
+      friends.clients[1].send(Server.game.hand_over(friends.id, 1, :loom(0)))
+      friends.clients[taker].send(Server.game.take_seat(friends.id, 1, :loom(0)))
+      play_line(friends, three_red, [])
+    })
+
+    expect seated(ann)[1] == name and ann.is_visible("Waiting for {name} to answer.")
+    expect ann.is_visible("That seat has changed hands since you looked, so it wasn't handed over.")
+    hand_over(ann, name)
+    expect seated(ann)[1] == "Apprentice Pip"
+  })
+}
+
+test "a late hand-over goes through if the seat's holder has only answered" {
+  play(() => {
+    var friends = playing(["ann", "bo"])
+    cy = arrive(edit friends, "cy")
+    ann = friends.tabs()[0]
+    hand_over_slowly(ann, () => {
+      play_line(friends, Line { count: 4, dye: :gold }, [:tie])
+      cy.send(Server.game.take_seat(friends.id, 1, :loom(1)))
+    })
+
+    expect seated(ann) == ["ann (you)", "Apprentice Pip", "cy", "Apprentice Moss"]
+    expect watched(friends)[0].knots == [:gold, :gold, :gold, :gold]
   })
 }
 
