@@ -4,7 +4,7 @@ import server/scenarios { kill, wait }
 import ../share/knots { Answer, stretches }
 import ./account { guest }
 import ./apprentices
-import ./game { Turn, board_of, play_line, three_red, turn }
+import ./game { Turn, board_of, handing_over, play_line, three_red, turn }
 import ./hosting
 import ./main { play }
 import ./round { Place, Seat }
@@ -76,9 +76,7 @@ pub fn hand_over_all(friends: Friends) {
   :under_way(board) = host.send(Server.game.stage(friends.id)) else panic("no round is under way")
   for place in [Place.caller, :loom(0), :loom(1), :loom(2)] {
     player = if place is :loom(i) { board.knotters[i].player } else { board.caller }
-    if not player.is_apprentice {
-      host.send(Server.game.hand_over(friends.id, board.round_number, place))
-    }
+    if not player.is_apprentice { host.send(handing_over(friends, place)) }
   }
 }
 
@@ -205,7 +203,7 @@ test "a turn counts for whoever was picked, though they hand over, or leave and 
     take_next(friends, :inn)
     start_next(friends, caller: :person(friends.member_id("cy")))
     cy.send(Server.game.sing(turn(friends, 1), three_red))
-    cy.send(Server.game.hand_over(friends.id, 1, :caller))
+    cy.send(handing_over(friends, :caller))
     hand_over_all(friends)
 
     expect offered(friends) == "ann"
@@ -321,7 +319,7 @@ test "a commission carries on through leaving, a restart and a new host" {
     wait(2m)
     bo.send(Server.hosting.take_over(friends.id))
     bo.send(Server.workshops.remove(friends.id, friends.member_id("ann")))
-    bo.send(Server.game.hand_over(friends.id, 2, :loom(0)))
+    bo.send(handing_over(friends, :loom(0)))
     score = bo.send(Server.rugs.story(friends.id, 2)).summary.score
     expect score > 0 and open_of(friends).tally.total == 40 + score
 
@@ -441,7 +439,8 @@ test "a rug and its place are saved together, even if the server crashes or its 
     take_next(friends, :inn)
     start_next(friends)
     ann = friends.clients[0]
-    _ = simulate(() => ann.post_call(Server.game.hand_over(friends.id, 1, :caller)))
+    finishing = handing_over(friends, :caller)
+    _ = simulate(() => ann.post_call(finishing))
     rugs = ann.send(Server.rugs.gallery(friends.id, none)).rugs
     expect open_of(friends).tally.places.map(it => it?.score) == rugs.map(it => some(it.score))
   })

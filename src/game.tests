@@ -31,6 +31,13 @@ pub fn board_of(friends: Friends, member: Int) -> Board {
   board
 }
 
+// The call that a screen would send if it were drawn now.
+pub fn handing_over(friends: Friends, place: Place) -> calls.ExportCall<()> {
+  stage = friends.host().send(Server.game.stage(friends.id))
+  :under_way(board) = stage else panic("no round is under way")
+  Server.game.hand_over(friends.id, board.round_number, place)
+}
+
 pub fn watched(friends: Friends) -> List<WatchedLoom> {
   :caller(looms) = board_of(friends, 0).sight else panic("Ann isn't the caller")
   looms
@@ -155,10 +162,10 @@ test "an apprentice takes over from a friend whom the host hands over, and answe
     friends = playing()
     [ann, bo, _, di] = friends.clients else never
     play_line(friends, three_red, [:tie, :tie])
-    handing_over = Server.game.hand_over(friends.id, 1, :loom(2))
-    expect bo.send(handing_over) fails e
+    hand_over = handing_over(friends, :loom(2))
+    expect bo.send(hand_over) fails e
       and e.message == "Only the host can hand over someone else's seat."
-    ann.send(handing_over)
+    ann.send(hand_over)
     expect board_of(friends, 0).knotters.all(knotter => knotter.has_answered)
     expect board_of(friends, 3).sight is :listener
     play_line(friends, three_red, [])
@@ -185,7 +192,7 @@ test "the round goes on when its caller leaves or a knotter is removed" {
 test "apprentices finish a round in which no person is left" {
   play(() => {
     friends = playing(["ann"])
-    friends.clients[0].send(Server.game.hand_over(friends.id, 1, :caller))
+    friends.clients[0].send(handing_over(friends, :caller))
     expect friends.clients[0].send(Server.game.stage(friends.id)) is :finished
   })
 }
@@ -195,12 +202,13 @@ test "only the host calls a round off, and it's then never played or shown" {
     friends = playing()
     [ann, bo, ..] = friends.clients else never
     play_line(friends, three_red, [])
-    calling_off = Server.game.call_off(friends.id, 1)
+    (calling_off, hand_over) =
+      (Server.game.call_off(friends.id, 1), handing_over(friends, :loom(0)))
     expect bo.send(calling_off) fails e and e.message == "Only the host can do that."
     ann.send(calling_off)
     expect bo.send(Server.game.answer(turn(friends, 1), :tie)) fails e
       and e.message == "The host has called that round off."
-    expect bo.send(Server.game.hand_over(friends.id, 1, :loom(0))) fails e and e.kind is :invalid
+    expect bo.send(hand_over) fails e and e.kind is :invalid
     expect bo.send(Server.rugs.story(friends.id, 1)) fails e and e.kind is :not_found
 
     // A second press from an old screen leaves the next round alone.

@@ -4,9 +4,12 @@ import server/scenarios
 import ../share/knots { Answer, Count, Dye, Line }
 import ./account { guest }
 import ./apprentices
-import ./game { board_of, play_line, playing, three_red, turn }
+import ./board { Player }
+import ./game { board_of, handing_over, play_line, playing, three_red, turn }
 import ./main { play }
+import ./round { Place }
 import ./rugs { Story, start_again }
+import ./taking_seats { arrive }
 import ./workshops { Friends, gather }
 
 with scenarios
@@ -25,11 +28,10 @@ type Way = hands_over | is_handed_over | leaves | is_removed | signs_out
 
 fn pass_seat(friends: Friends, sitter: Sitter, way: Way) {
   (host, holder) = (friends.host(), friends.clients[sitter])
-  handing_over =
-    Server.game.hand_over(friends.id, 1, if sitter == 0 { :caller } else { :loom(sitter - 1) })
+  hand_over = handing_over(friends, if sitter == 0 { :caller } else { :loom(sitter - 1) })
   match way {
-    :hands_over => holder.send(handing_over)
-    :is_handed_over => host.send(handing_over)
+    :hands_over => holder.send(hand_over)
+    :is_handed_over => host.send(hand_over)
     :leaves => holder.send(Server.workshops.leave(friends.id))
     :is_removed => host.send(Server.workshops.remove(friends.id, friends.member_id(names[sitter])))
     :signs_out => { expect holder.post("/_calls/sign_out", "").status() == 204 }
@@ -73,6 +75,73 @@ test "however a seat passes, its next move follows from what its holder was bein
   })
 }
 
+// ## A hand-over that arrives late
+
+// Cy has the second loom and never answers, so the round is never finished.
+const places: [Place] = [:caller, :loom(0), :loom(2)]
+type Friend = ann | bo | di
+type Event = passes(seat: Sitter) | sits(friend: Friend) | bo_rejoins | moves
+
+// Its result doesn't matter, since some events can't happen yet.
+fn try_event(friends: Friends, event: Event) {
+  [ann, bo, _, di] = friends.clients else never
+  match event {
+    :passes(seat) => ann.send(handing_over(friends, places[seat]))
+    :sits(friend) => {
+      sitter = match friend {
+        :ann => ann
+        :bo => bo
+        :di => di
+      }
+
+      for place in places {
+        _ = sitter.post_call(Server.game.take_seat(friends.id, 1, place))
+      }
+    }
+    :bo_rejoins => {
+      bo.send(Server.workshops.leave(friends.id))
+      _ = bo.send(Server.workshops.join(friends.code))
+    }
+    :moves => {
+      _ = ann.post_call(Server.game.sing(turn(friends, 1), three_red))
+      _ = bo.post_call(Server.game.answer(turn(friends, 1), :tie))
+    }
+  }
+}
+
+fn holder(friends: Friends, place: Place) -> Player {
+  board = board_of(friends, 0)
+  copy if place is :loom(index) { board.knotters[index].player } else { board.caller }
+}
+
+test "a hand-over is accepted just if its seat hasn't changed hands since it was pressed" (
+  seat: Sitter,
+  earlier: [Event; 2],
+  meanwhile: [Event; 5],
+) {
+  set_time_limit(5m)
+  play(() => {
+    var friends = three_guests_playing()
+    _ = arrive(edit friends, "Di")
+    for event in earlier { try_event(friends, event) }
+    (late, pressed_for) = (handing_over(friends, places[seat]), holder(friends, places[seat]))
+    var has_changed_hands = false
+    for event in meanwhile {
+      try_event(friends, event)
+      if holder(friends, places[seat]) != pressed_for { has_changed_hands = true }
+    }
+
+    if has_changed_hands {
+      saved = scenarios.stored_rows("rounds")
+      expect friends.clients[0].send(late) fails e and e.message.contains("has changed hands")
+      expect scenarios.stored_rows("rounds") == saved
+    } else {
+      friends.clients[0].send(late)
+      expect holder(friends, places[seat]).is_apprentice
+    }
+  })
+}
+
 // ## Whom the rug credits
 
 test "a rug credits each loom to those who answered for it" with test_tabs {
@@ -89,9 +158,9 @@ test "a rug credits each loom to those who answered for it" with test_tabs {
       if line < 9 { bo.send(Server.game.answer(turn(friends, line), :sit_out)) }
     }
 
-    di.send(Server.game.hand_over(friends.id, 1, :loom(2)))
-    ann.send(Server.game.hand_over(friends.id, 1, :loom(2)))  // from a screen that's out of date
-    bo.send(Server.game.hand_over(friends.id, 1, :loom(0)))
+    di.send(handing_over(friends, :loom(2)))
+    ann.send(handing_over(friends, :loom(2)))  // An apprentice has it already.
+    bo.send(handing_over(friends, :loom(0)))
 
     credits: List<Text> = ["bo, then Apprentice Pip from line 9", "Apprentice Wren", "di"]
     tab = ann.open_tab("/workshops/{friends.id}")
@@ -121,7 +190,7 @@ test "a twin who leaves mid-round is credited by the name that they played under
     play_line(friends, three_red, [:tie, :tie])
     for sam in [copy first, copy second] { sam.send(Server.workshops.leave(friends.id)) }
     for sam in [copy second, copy first] { _ = sam.send(Server.workshops.join(friends.code)) }
-    ann.send(Server.game.hand_over(friends.id, 1, :caller))
+    ann.send(handing_over(friends, :caller))
 
     tab = second.open_tab("/workshops/{friends.id}")
     expect tab.texts(css(".loom h2"))[..2]

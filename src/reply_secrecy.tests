@@ -10,7 +10,7 @@ import ../share/knots { lines, row }
 import ./account { guest }
 import ./commissions { open_of, take_next }
 import ./design { Design, Row, hints, sample_design }
-import ./game { three_red, turn }
+import ./game { handing_over, three_red, turn }
 import ./hosting
 import ./main { unpaced }
 import ./round { Place, all_places }
@@ -114,8 +114,8 @@ test "neither a host who knots nor a listener can tell the patterns, or another 
     bo.send(Server.game.sing(turn(friends, 1), three_red))
     for knotter in [copy ann, copy cy] { knotter.send(Server.game.answer(turn(friends, 1), :tie)) }
     bo.send(Server.game.sing(turn(friends, 2), three_red))
-    expect di.send(Server.game.hand_over(friends.id, 1, :caller)) fails e and e.kind is :forbidden
-    ann.send(Server.game.hand_over(friends.id, 1, :loom(1)))
+    expect di.send(handing_over(friends, :caller)) fails e and e.kind is :forbidden
+    ann.send(handing_over(friends, :loom(1)))
     if is_called_off { ann.send(Server.game.call_off(friends.id, 1)) }
   }, except: left_out)
 }
@@ -164,7 +164,7 @@ test "a host who calls can't tell anyone's hints" {
     ann.send(Server.game.sing(turn(friends, 1), three_red))
     for knotter in friends.clients[1..] { knotter.send(Server.game.answer(turn(friends, 1), :tie)) }
     ann.send(Server.game.sing(turn(friends, 2), three_red))
-    ann.send(Server.game.hand_over(friends.id, 1, :loom(1)))
+    ann.send(handing_over(friends, :loom(1)))
   }, except: left_out)
 }
 
@@ -214,7 +214,7 @@ test "a knotter who hands over can't tell the patterns or another loom's hints b
 
     _ = bo.send(Server.game.stage(friends.id))
     bo.send(Server.game.sing(turn(friends, 1), three_red))
-    for place in [Place.caller, :loom(0)] { ann.send(Server.game.hand_over(friends.id, 1, place)) }
+    for place in [Place.caller, :loom(0)] { ann.send(handing_over(friends, place)) }
     try_every_seat(friends, 0)
   }, except: left_out)
 }
@@ -232,7 +232,7 @@ test "a caller who hands over can't tell anyone's hints by taking a seat" {
     )
 
     ann.send(Server.game.sing(turn(friends, 1), three_red))
-    ann.send(Server.game.hand_over(friends.id, 1, :caller))
+    ann.send(handing_over(friends, :caller))
     try_every_seat(friends, 0)
   }, except: left_out)
 }

@@ -4,7 +4,7 @@ import test_tabs { BrowserTab, css, wait }
 import server/scenarios { kill }
 import ../share/knots { Line }
 import ./commissions { guests, offered, open_of, start_next, take_next }
-import ./game { board_of, own_loom, play_line, playing, three_red, turn, watched }
+import ./game { board_of, handing_over, own_loom, play_line, playing, three_red, turn, watched }
 import ./main { play }
 import ./round_screens { drawn, press, sing }
 import ./rugs { start_again }
@@ -182,7 +182,7 @@ test "a host who was asked about one friend's seat never hands over the next one
     cy = arrive(edit friends, "cy")
     ann = friends.tabs()[0]
     press(ann, "Hand over bo's seat")
-    friends.clients[1].send(Server.game.hand_over(friends.id, 1, :loom(0)))
+    friends.clients[1].send(handing_over(friends, :loom(0)))
     cy.send(Server.game.take_seat(friends.id, 1, :loom(0)))
     wait(2s)
     expect not ann.is_visible("Hand it over") and seated(ann)[1] == "cy"
@@ -206,7 +206,7 @@ test "a late hand-over unseats nobody who has taken the seat since, even its old
     (taker, name) = each((2, "cy"), (1, "bo"))
     ann = friends.tabs()[0]
     hand_over_slowly(ann, () => {
-      friends.clients[1].send(Server.game.hand_over(friends.id, 1, :loom(0)))
+      friends.clients[1].send(handing_over(friends, :loom(0)))
       friends.clients[taker].send(Server.game.take_seat(friends.id, 1, :loom(0)))
       play_line(friends, three_red, [])
     })
@@ -250,7 +250,7 @@ test "a credit for every line is read in full, and doesn't push the other looms 
     friends = playing(["ann", "bo", "cy"])
     [ann, bo, cy] = friends.clients else never
     for line in 1..=9 {
-      if line % 2 == 0 { bo.send(Server.game.hand_over(friends.id, 1, :loom(0))) }
+      if line % 2 == 0 { bo.send(handing_over(friends, :loom(0))) }
       ann.send(Server.game.sing(turn(friends, line), three_red))
       if line % 2 == 0 {
         bo.send(Server.game.take_seat(friends.id, 1, :loom(0)))

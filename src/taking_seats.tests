@@ -2,9 +2,10 @@
 import tasks
 import server/scenarios { TestClient, anonymous }
 import ./account { guest }
-import ./game { board_of, own_loom, play_line, playing, three_red, turn, watched }
+import ./commissions { hand_over_all }
+import ./game { board_of, handing_over, own_loom, play_line, playing, three_red, turn, watched }
 import ./main { play }
-import ./round { Place, all_places }
+import ./round { Place }
 import ./rugs { start_again }
 import ./workshops { Friends }
 import ./board { Board }
@@ -111,15 +112,12 @@ test "a press is refused once its round is over, and never counts for the next" 
       ann.send(Server.game.call_off(friends.id, 1))
       expect cy.send(taking) fails e and e.message == "The host has called that round off."
     } else {
-      for place in all_places {
-        _ = ann.post_call(Server.game.hand_over(friends.id, 1, place))
-      }
-
+      hand_over_all(friends)
       expect cy.send(taking) fails e and e.message == "That round is finished."
     }
 
     start_again(friends)
-    ann.send(Server.game.hand_over(friends.id, 2, :loom(1)))
+    ann.send(handing_over(friends, :loom(1)))
     expect cy.send(taking) fails e and e.message == "That round isn't being played any more."
     expect board_of(friends, 2).sight is :listener
   })
@@ -131,7 +129,7 @@ test "whoever has had a seat can take back that one alone, even after leaving an
     (member, own) = each<(Int, Place)>((0, :caller), (1, :loom(0)))
     client = friends.clients[member]
     if each(true, false) {
-      client.send(Server.game.hand_over(friends.id, 1, own))
+      client.send(handing_over(friends, own))
     } else {
       client.send(Server.workshops.leave(friends.id))
       _ = client.send(Server.workshops.join(friends.code))
@@ -139,7 +137,7 @@ test "whoever has had a seat can take back that one alone, even after leaving an
 
     // Only Cy still has a seat.
     _ = friends.host()
-      .post_call(Server.game.hand_over(friends.id, 1, if member == 0 { :loom(0) } else { :caller }))
+      .post_call(handing_over(friends, if member == 0 { :loom(0) } else { :caller }))
 
     expect board_of(friends, member).places_to_take == [own]
     for place in [Place.caller, :loom(0), :loom(2)].filter(it => it != own) {
@@ -158,13 +156,13 @@ test "a look at one loom rules out the others, but only for that round" {
     bo = arrive(edit friends, "bo")
     ann = friends.clients[0]
     bo.send(Server.game.take_seat(friends.id, 1, :loom(2)))
-    bo.send(Server.game.hand_over(friends.id, 1, :loom(2)))
+    bo.send(handing_over(friends, :loom(2)))
     expect board_of(friends, 1).places_to_take == [:loom(2)]
     expect bo.send(Server.game.take_seat(friends.id, 1, :loom(0))) fails e and e.kind is :forbidden
 
     ann.send(Server.game.call_off(friends.id, 1))
     start_again(friends)
-    bo.send(Server.game.hand_over(friends.id, 2, :loom(0)))
+    bo.send(handing_over(friends, :loom(0)))
     expect board_of(friends, 1).places_to_take == [:loom(0)]
   })
 }
