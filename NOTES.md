@@ -23,6 +23,7 @@ None. The owner has settled those that the brief and the tickets left, and the a
 - Only the host starts a round, picks its caller, calls it off, removes someone else, or changes the invitation.
 - Only the host takes a commission, sets one of its rugs aside, or gives it up, and only between rounds. A workshop has one open at a time.
 - A person's seat only ever passes to an apprentice, and only the host or the person in it can pass it. Nobody takes a seat from a person.
+- A hand-over unseats only the person it was pressed for.
 - During a round, only your own press puts you in a seat.
 - Only the caller sings, and only a loom's knotter answers for it.
 - A workshop plays one round at a time, and nobody has two seats in it, even one after the other. While it's under way, whoever has a seat is a member.
@@ -60,7 +61,8 @@ None. The owner has settled those that the brief and the tickets left, and the a
 - While a round is under way, a member with no seat can take an apprentice's, at a loom or as the caller, without asking the host. Their screen shows "Take this seat" beside each one that they can take.
 - They get that seat's usual screen, and make its next move. A new caller's says "Sung before you sat down" of a line that's still waiting. What the apprentice has sung or answered stays, including an answer to the line that's still waiting.
 - The seat can be handed over and taken again, any number of times, by the same person or another.
-- If a seat changes hands while the host is being asked to confirm handing it over, the question is dropped. A hand-over that has already been sent applies to whoever has the seat when it arrives.
+- If a seat changes hands while the host is being asked to confirm handing it over, the question is dropped.
+- A hand-over is refused, changing nothing, if that seat has changed hands since its screen was drawn, even back to the same person. Moves, and other seats' passing, don't count. A tab from before this rule is told to reload.
 - A press to take a seat is refused, changing nothing, if a person has the seat by then or that round is over.
 - Someone who has had a seat in the round can take only that one, whether or not they made a move in it. A seat that passed before hand-overs were recorded doesn't count.
 

@@ -96,9 +96,12 @@ fn set_up_workshop(name: Str) -> Customer {
 
   // Two seats pass to an apprentice, and are taken back.
   for (holder, place) in [(copy host, Place.caller), (copy leaver, Place.loom(1))] {
-    holder.send(Server.game.hand_over(id, 2, place))
+    holder.send(Server.game.hand_over(id, 2, place, 0))
     holder.send(Server.game.take_seat(id, 2, place))
   }
+
+  // Those hand-overs are out of date now. One of an apprentice's seat can be sent again.
+  host.send(Server.game.hand_over(id, 2, :loom(2), 0))
 
   Customer {
     people: [copy host, friend],

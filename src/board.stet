@@ -10,7 +10,7 @@ import ./sight { Sight }
 
 pub data Player { name: Text, is_you: Bool = false, is_apprentice: Bool = false }
 
-pub data Knotter { player: Player, has_answered: Bool }
+pub data Knotter { player: Player, has_answered: Bool, times_passed: Int }
 
 // Every member gets the same, apart from `sight`, `places_to_take` and who is marked as them.
 pub data Board {
@@ -20,6 +20,7 @@ pub data Board {
   song: List<Line>,
   caller: Player,
   is_caller_new: Bool,  // They took that seat after the latest line was sung.
+  caller_times_passed: Int,
   knotters: List<Knotter>,
   sight: Sight,
   places_to_take: List<Place>,
@@ -33,6 +34,7 @@ pub fn for_person(round: Round, names: MemberNames, user_id: Str) -> Board {
     song: round.song,
     caller: player(round.caller, :caller, names, user_id),
     is_caller_new: round.caller_taken_after == round.song.size,
+    caller_times_passed: round.times_passed(:caller),
     knotters: [
       knotter(round, 0, names, user_id),
       knotter(round, 1, names, user_id),
@@ -47,6 +49,7 @@ fn knotter(round: Round, loom: LoomIndex, names: MemberNames, user_id: Str) -> K
   Knotter {
     player: player(round.looms[loom].knotter, :loom(loom), names, user_id),
     has_answered: round.has_answered(loom),
+    times_passed: round.times_passed(:loom(loom)),
   }
 }
 

@@ -64,8 +64,21 @@ export mutation answer(edit db: State, edit tx: Tx, turn: Turn, choice: Answer) 
   save(edit db, tx, turn.workshop_id, round)
 }
 
-export mutation hand_over(edit db: State, edit tx: Tx, id: Text, round_number: Int, place: Place) {
+// `times_passed` is from the board that the press was made on. A name wouldn't do, since the seat
+// may have passed away and back.
+export mutation hand_over(
+  edit db: State,
+  edit tx: Tx,
+  id: Text,
+  round_number: Int,
+  place: Place,
+  times_passed: Int,
+) {
   var round = numbered_round(db, edit tx, id, round_number)
+  if times_passed != round.times_passed(place) {
+    fail calls.invalid("That seat has changed hands since you looked, so it wasn't handed over.")
+  }
+
   workshop = access.as_member(db, tx.user_id, id)
   access.check_may_hand_over(workshop, round, tx.user_id, place)
   round.hand_to_apprentice(place, workshop.member_names(db.names))

@@ -35,7 +35,8 @@ pub fn board_of(friends: Friends, member: Int) -> Board {
 pub fn handing_over(friends: Friends, place: Place) -> calls.ExportCall<()> {
   stage = friends.host().send(Server.game.stage(friends.id))
   :under_way(board) = stage else panic("no round is under way")
-  Server.game.hand_over(friends.id, board.round_number, place)
+  seen = if place is :loom(i) { board.knotters[i].times_passed } else { board.caller_times_passed }
+  Server.game.hand_over(friends.id, board.round_number, place, seen)
 }
 
 pub fn watched(friends: Friends) -> List<WatchedLoom> {

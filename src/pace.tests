@@ -24,7 +24,7 @@ fn Loner.new(client: TestClient) -> Loner {
 fn Loner.rush_a_rug(edit self) {
   @client.send(Server.game.start(@id, :apprentice, :doormat))
   @rug_count += 1
-  @client.send(Server.game.hand_over(@id, @rug_count, :loom(0)))
+  @client.send(Server.game.hand_over(@id, @rug_count, :loom(0), 0))
 }
 
 test "a guest can't fill the server with rugs" {

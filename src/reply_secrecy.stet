@@ -210,6 +210,7 @@ pub fn hand_over_keeps_secrets(
   id: Text,
   number: Int,
   place: Place,
+  times_passed: Int,
 ) -> ProofOnly<Bool> fails nothing {
   proved require servers.sound_alike()
   claim result
@@ -223,7 +224,7 @@ pub fn hand_over_keeps_secrets(
   prove servers.a.seat(place) == servers.b.seat(place)
   servers.change_alike(
     edit tx,
-    (db, its_tx) => game.hand_over(edit db, edit its_tx, id, number, place),
+    (db, its_tx) => game.hand_over(edit db, edit its_tx, id, number, place, times_passed),
   )
 }
 

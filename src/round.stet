@@ -13,6 +13,8 @@ pub type Place = caller | loom(index: LoomIndex)
 
 pub const all_places: [Place] = [:caller, :loom(0), :loom(1), :loom(2)]
 
+fn position(place: Place) -> Int { if place is :loom(index) { index + 1 } else { 0 } }
+
 // Here and below, `taken_after` is how many lines a seat had sung or answered when its holder took
 // it from an apprentice. It's none if they didn't.
 pub data Loom { knotter: Seat, answers: List<Answer> = [], taken_after: Size? = none }
@@ -39,6 +41,9 @@ pub type Round {
   pub readonly is_called_off: Bool = false,
   pub readonly hand_overs: List<HandOver> = [],
   pub readonly caller_taken_after: Size? = none,
+
+  // How often each seat has changed hands, in the order of `all_places`.
+  pub readonly pass_counts: [Int; loom_count + 1] = [0, 0, 0, 0],
 }
   where song.size <= design.max_lines
     and song.size - 1 <= looms[0].answers.size <= song.size
@@ -88,6 +93,8 @@ pub fn Round.taken_after(self, place: Place) -> Size? {
     :loom(index) => @looms[index].taken_after
   }
 }
+
+pub fn Round.times_passed(self, place: Place) -> Int { @pass_counts[position(place)] }
 
 // The caller whom the host picked, even if that seat has passed since. If the first person in it
 // had to take it, that was an apprentice.
@@ -293,6 +300,8 @@ fn Round.set_seat(edit self, place: Place, seat: Seat, taken_after: Size?) {
     :caller => (@caller, @caller_taken_after) = (seat, taken_after)
     :loom(index) => (@looms[index].knotter, @looms[index].taken_after) = (seat, taken_after)
   }
+
+  @pass_counts[position(place)] += 1
 }
 
 pub fn Round.call_off(edit self) {

@@ -179,13 +179,14 @@ test "someone whose seat another has taken is offered no other" {
 test "a host who was asked about one friend's seat never hands over the next one's" {
   play(() => {
     var friends = playing(["ann", "bo"])
-    cy = arrive(edit friends, "cy")
+    _ = arrive(edit friends, "cy")
+    (taker, name) = each((2, "cy"), (1, "bo"))
     ann = friends.tabs()[0]
     press(ann, "Hand over bo's seat")
     friends.clients[1].send(handing_over(friends, :loom(0)))
-    cy.send(Server.game.take_seat(friends.id, 1, :loom(0)))
+    friends.clients[taker].send(Server.game.take_seat(friends.id, 1, :loom(0)))
     wait(2s)
-    expect not ann.is_visible("Hand it over") and seated(ann)[1] == "cy"
+    expect not ann.is_visible("Hand it over") and seated(ann)[1] == name
   })
 }
 

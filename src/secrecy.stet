@@ -15,6 +15,7 @@ pub spec fn sound_alike(a: Round, b: Round) -> Bool {
     and a.design.max_lines == b.design.max_lines
     and a.caller == b.caller
     and a.caller_taken_after == b.caller_taken_after
+    and identical(a.pass_counts, b.pass_counts)
     and identical(a.hand_overs, b.hand_overs)
     and identical(a.song, b.song)
     and every i in 0..loom_count {

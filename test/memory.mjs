@@ -35,7 +35,7 @@ async function open(host, ...friends) {
 async function rushRug({ id, host, caller, size }, round_number, seen = null) {
   await host('game/start', { id, caller, size: seen?.size ?? 'palace', seen: seen?.stamp })
   for (const place of [...range(size - 1).map(loom => ({ loom })), 'caller']) {
-    await host('game/hand_over', { id, round_number, place })
+    await host('game/hand_over', { id, round_number, place, times_passed: 0 })
   }
 }
 
@@ -67,7 +67,7 @@ const scripts = {
           await sitter('game/take_seat', { id, round_number, place: { loom: 0 } })
           await sitter('workshops/leave', { id })
         }
-        await host('game/hand_over', { id, round_number, place: 'caller' })
+        await host('game/hand_over', { id, round_number, place: 'caller', times_passed: 0 })
       })
     })
   },

@@ -13,21 +13,23 @@ pub view Seats(workshop: Details, board: Board) {
 
   <ul class="seats" aria-label="Seats" tabindex="-1">
     <SeatTile
-      key={board.caller.name}
+      key={board.caller_times_passed}
       workshop={workshop}
       board={board}
       place={:caller}
       player={board.caller}
+      times_passed={board.caller_times_passed}
       status={if @is_callers_turn { "Choosing a line" } else { "Listening" }}
       is_awaited={@is_callers_turn}
     />
     for i, knotter in board.knotters key i {
       <SeatTile
-        key={knotter.player.name}
+        key={knotter.times_passed}
         workshop={workshop}
         board={board}
         place={:loom(i)}
         player={knotter.player}
+        times_passed={knotter.times_passed}
         status={knotter_status(@is_callers_turn, knotter.has_answered)}
         is_awaited={not knotter.has_answered}
       />
@@ -41,22 +43,23 @@ table knotter_status(is_callers_turn: Bool, has_answered: Bool) -> Str {
   _    | false => "Deciding"
 }
 
-// Each is keyed by its player, so that a question about one of them is never answered for the next.
+// Each starts over when its seat changes hands, so that a question about one holder is dropped.
 view SeatTile(
   workshop: Details,
   board: Board,
   place: Place,
   player: Player,
+  times_passed: Int,
   status: Str,
   is_awaited: Bool,
 ) {
   live title: Text = if place is :loom(i) { "Loom {i + 1}" } else { "Caller" }
 
   fn hand_over() {
-    round_number = board.round_number
+    (round_number, seen) = (board.round_number, times_passed)
     detail = "An apprentice will play it until someone takes it, or the round is over."
     if await dialog.confirm("Hand this seat over?", detail: detail, accept: "Hand it over") {
-      await Server.game.hand_over(workshop.id, round_number, place)
+      await Server.game.hand_over(workshop.id, round_number, place, seen)
     }
   }
 
