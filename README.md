@@ -20,6 +20,7 @@ No proof rules out a panic, or says how long a reply takes. They all trust Stet'
 - Only the host starts a round, with the next number and a fair deal, and not while one is under way. Only the host calls one off.
 - Whoever has a seat in a round that's under way is a member. A person's seat only passes to an apprentice, by its holder or the host.
 - During a round, only you can put yourself in a seat, and only in an apprentice's. Taking one changes no line or answer, and so no knot.
+- A seat's count of how often it has changed hands goes up whenever it does, and at no other time.
 - Whoever leaves a seat stays on record as having had it, and can sit in no other in that round.
 - A finished round gets its rug, which is a copy of it, is kept under its number, and never changes. A round that's called off never becomes one. Rugs are deleted when their workshop is, and not before. That a workshop lasts until its last member leaves is only tested.
 - Nobody is put in a workshop by someone else, or has their name set by someone else. Members stay in the order that they joined, and a name that's saved for one is kept for as long as they stay.
@@ -41,6 +42,7 @@ No proof rules out a panic, or says how long a reply takes. They all trust Stet'
 - A round is finished just when all three looms have answered, and either that was the last line or all three rows are full.
 - While a round is under way, the caller's line is accepted just when it's the next one, it's in the rug's colors, and all three looms have answered. A knotter's answer is accepted just when it's their loom's first to the latest line. The server saves each as it was made.
 - In a round that's under way, a member is offered a seat, and gets it by asking, just when it's an apprentice's, they have no seat, and they're not on record as having had a different one.
+- In a round that's under way, a hand-over is accepted just when it's by the host or the seat's holder, and brings that seat's present count, which is the one that members are sent. It gives that seat to an apprentice, and no other. So one that's late unseats nobody who came since. That the page sends the count that it showed is only tested.
 - In a fair deal, the rows differ and are the same length, and each knotter's hints are true and cover less than half of their row. A perfect rug can be made with lines that the caller may sing, but only if two looms tie the same line (src/fairness.stet).
 - An apprentice never peeks. Each of their moves follows from only what that seat could see at the time, whatever code made it and however the seat passed (src/apprentice_sight.stet).
 - Once the apprentices have played, nobody is waiting for one. That they get to play after every move and hand-over is only tested.
@@ -50,7 +52,7 @@ No proof rules out a panic, or says how long a reply takes. They all trust Stet'
 - The turn to call goes to the member with the fewest turns so far, and in a tie to whoever has been there longest. Counting those turns, and offering that member to the host, are only tested.
 - Neither taking a seat nor handing it over changes whom the host is remembered to have picked as caller.
 
-**Proved of hosting and names:** an asker whose request is two minutes old is never refused, and becomes the host. Naming a member never gives them another member's name or an apprentice's, and leaves the others' alone (src/member_names.stet). That it picks the lowest number, and that every screen shows those names, are only tested.
+**Proved of hosting and names:** a member who asks for the requests to host is sent every one that a member has standing, in all of their workshops. That every screen asks, and shows them with the right names and times, is only tested. An asker whose request is two minutes old is never refused, and becomes the host. Naming a member never gives them another member's name or an apprentice's, and leaves the others' alone (src/member_names.stet). That it picks the lowest number, and that every screen shows those names, are only tested.
 
 **Proved of what people are sent:**
 - Nothing that a knotter or a listener is sent about a round that isn't finished depends on a pattern, on another loom's hints, or on whether another loom tied or sat out. Nothing that the caller is sent depends on a hint, or on who has tied a line that's still waiting. Once a round is called off, nobody is sent anything that depends on its deal or on who tied (src/reply_secrecy.stet).
@@ -69,17 +71,18 @@ No proof rules out a panic, or says how long a reply takes. They all trust Stet'
 
 **Only tested,** besides what's named above:
 - That a stranger's changes are refused, what an invitation shows, and that a guest who signs out leaves their workshops.
-- That starting, handing over, calling off, leaving, and making or answering a request to host do what was asked.
+- That starting, calling off, leaving, and making or answering a request to host do what was asked.
 - That the host's decisions about a commission are accepted, and refused from a screen that's out of date.
 - Whether a commission's goal is within reach, the best totals, and the list of ended commissions.
-- The limit of 20 workshops, and the limits on starting rounds, though the compiler checks that every start goes through src/pace.stet.
+- The limit of 20 workshops, and the limit on starting rounds, though the compiler checks that every start goes through src/pace.stet.
+- The limit on an address. That a change adds no more than it's charged is measured, by test/memory.mjs, for ten kinds of script.
 - Whom a rug credits, the shape of a dealt pattern, and how well apprentices play.
 - Accounts, races, lost replies, crashes, and everything else on the page. No test listens to the sound.
 
 ## Reading the code
 - share/knots.stet has tying and scoring. In src/, design.stet deals a round, round.stet plays it, sight.stet says what each seat may know, and commission.stet adds rounds up toward a goal.
 - src/state.stet has the saved data, rules.stet and commission_rules.stet how it may change, access.stet who may see and do what, and pace.stet how fast an address may add to memory. workshops.stet, hosting.stet, game.stet, rugs.stet and commissions.stet export what the page calls.
-- src/fairness.stet, secrecy.stet, reply_secrecy.stet, truth.stet and apprentice_sight.stet are only for proofs, and main.stet says which code may look inside a round.
+- src/fairness.stet, secrecy.stet, reply_secrecy.stet, truth.stet, vacating.stet and apprentice_sight.stet are only for proofs, and main.stet says which code may look inside a round.
 - site/src/app.stet is where the page starts. It uses Stet's look, dialog, menus, toasts, icons, avatar, relative_time and data_table. It leaves out shortcuts, since a turn is a tap or three, and a stray key would give an answer that can't be taken back. Past commissions are a list and not a data_table, since each is a heading over a row of links, in one fixed order.
 
 ## Putting it online

@@ -56,6 +56,7 @@ spec fn only_apprentices_moved(was: Round, now: Round) -> Bool {
     and identical(now.design, was.design)
     and now.is_called_off == was.is_called_off
     and identical(now.hand_overs, was.hand_overs)
+    and identical(now.pass_counts, was.pass_counts)
     and now.caller == was.caller
     and only_apprentice_added(was.caller, was.song, now.song)
     and every i in 0..loom_count {

@@ -12,7 +12,9 @@ import ./commissions { Stamp }
 import ./design
 import ./pace
 import ./round { Place, Round, Seat }
+import ./rules
 import ./state { Rug, State }
+import ./vacating
 
 export query stage(user: User, db: State, id: Text) -> Stage { access.stage(db, user.id, id) }
 
@@ -110,6 +112,24 @@ export mutation call_off(
 
 // For a member who is about to leave, so that the others aren't left waiting for them.
 pub fn vacate_seat(edit db: State, edit tx: Tx, id: Str, member_id: Str) {
+  spec was = saved_round(old db, id)
+  spec has_seat = was is some(a) and a.is_under_way() and rules.has_seat(a, member_id)
+  claim identical(db.names, old db.names) and identical(db.workshops, old db.workshops)
+  claim if fails or not has_seat { identical(db, old db) }
+  claim if succeeds and has_seat { saved_round(db, id) is not none }
+  claim if succeeds and has_seat and was is some(a) and saved_round(db, id) is some(b) {
+    vacating.passes_seat(old db, db, id, member_id, a, b)
+      and vacating.keeps_round_rules(tx.user_id, a, b)
+  }
+
+  claim if succeeds and has_seat and saved_round(db, id) is some(b) {
+    vacating.keeps_rug(old db, db, id, b)
+  }
+
+  claim if succeeds and has_seat and was is some(a) and saved_round(db, id) is some(b) {
+    vacating.counts_rug(old db, db, id, a, b)
+  }
+
   var round = access.round_to_change(db, edit tx, id) else return
   if round.is_under_way() and round.place_of(member_id) is some(place) {
     round.hand_to_apprentice(place, access.names_in(db, tx.user_id, id))

@@ -218,10 +218,12 @@ pub fn hand_over_keeps_secrets(
 
   proof {
     unfold game.hand_over
-    unfold Round.hand_to_apprentice
+    unfold access.check_may_hand_over
   }
 
   prove servers.a.seat(place) == servers.b.seat(place)
+  prove servers.a.times_passed(place) == servers.b.times_passed(place)
+  prove servers.a.is_under_way() == servers.b.is_under_way()
   servers.change_alike(
     edit tx,
     (db, its_tx) => game.hand_over(edit db, edit its_tx, id, number, place, times_passed),

@@ -13,7 +13,9 @@ pub type Place = caller | loom(index: LoomIndex)
 
 pub const all_places: [Place] = [:caller, :loom(0), :loom(1), :loom(2)]
 
-fn position(place: Place) -> Int { if place is :loom(index) { index + 1 } else { 0 } }
+fn position(place: Place) -> Int {
+  if place is :loom(index) { index + 1 } else { 0 }
+}
 
 // Here and below, `taken_after` is how many lines a seat had sung or answered when its holder took
 // it from an apprentice. It's none if they didn't.
@@ -257,6 +259,12 @@ pub fn Round.hand_to_apprentice(edit self, place: Place, names: MemberNames) {
         == if succeeds and place == :loom(i) { :apprentice } else { old @looms[i].knotter }
   }
 
+  claim if succeeds and old @seat(place) is not :apprentice {
+    is_counted(old @pass_counts, @pass_counts, place)
+  } else {
+    identical(@pass_counts, old @pass_counts)
+  }
+
   @check_under_way()
   :person(user_id) = @seat(place) else return
   name = member_names.of_member(names, user_id)
@@ -296,12 +304,20 @@ fn Round.set_seat(edit self, place: Place, seat: Seat, taken_after: Size?) {
       and @looms[i].knotter == if place == :loom(i) { seat } else { old @looms[i].knotter }
   }
 
+  claim is_counted(old @pass_counts, @pass_counts, place)
+
   match place {
     :caller => (@caller, @caller_taken_after) = (seat, taken_after)
     :loom(index) => (@looms[index].knotter, @looms[index].taken_after) = (seat, taken_after)
   }
 
   @pass_counts[position(place)] += 1
+}
+
+spec fn is_counted(was: [Int; loom_count + 1], now: [Int; loom_count + 1], place: Place) -> Bool {
+  every i in 0..=loom_count {
+    now[i] == was[i] + (if i == position(place) { 1 } else { 0 })
+  }
 }
 
 pub fn Round.call_off(edit self) {

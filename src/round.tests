@@ -34,6 +34,10 @@ pub fn marked_called_off(round: Round) -> Round { Round { ..round, is_called_off
 
 pub fn without_hand_overs(round: Round) -> Round { Round { ..round, hand_overs: [] } }
 
+pub fn with_counts_of(round: Round, other: Round) -> Round {
+  Round { ..round, pass_counts: other.pass_counts }
+}
+
 // As it was saved before seats could be taken, with just the fields that a round had then. Bo, who
 // went by `name`, has handed over the first loom, and Ann has only ever sung two blue.
 pub fn saved_earlier(name: Text, lines_played: Size, lines_sung: Size) -> Round {

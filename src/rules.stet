@@ -188,6 +188,22 @@ fn passes_by_record(earlier: Round, round: Round, place: Place) -> Bool {
     and earlier.hand_overs.all(it => it.user_id != taker or it.place == place)
 }
 
+// So a seat whose count is as a screen showed it hasn't changed hands since.
+pub fn counts_passes(was: Round?, now: Round?) -> Bool {
+  (some(earlier), some(round)) = (was, now) else return true
+  if earlier.number != round.number { return true }
+
+  counts_pass(earlier, round, :caller)
+    and counts_pass(earlier, round, :loom(0))
+    and counts_pass(earlier, round, :loom(1))
+    and counts_pass(earlier, round, :loom(2))
+}
+
+fn counts_pass(earlier: Round, round: Round, place: Place) -> Bool {
+  (was, now) = (earlier.times_passed(place), round.times_passed(place))
+  if round.seat(place) == earlier.seat(place) { now == was } else { now > was }
+}
+
 pub fn leaves_ending_to_host(user_id: Str, workshop: Workshop?, was: Round?, now: Round?) -> Bool {
   is_ended = now is none or (now?.is_called_off == true and was?.is_called_off != true)
   not is_ended or is_host(workshop, user_id)
@@ -227,7 +243,7 @@ pub fn unseats_leavers(was: Workshop?, now: Workshop?, latest: Round?) -> Bool {
     or earlier.member_ids.all(id => is_member(now, id) or not has_seat(round, id))
 }
 
-fn has_seat(round: Round, user_id: Str) -> Bool {
+pub fn has_seat(round: Round, user_id: Str) -> Bool {
   seat = Seat.person(user_id)
   round.caller == seat
     or round.looms[0].knotter == seat

@@ -177,6 +177,13 @@ pub State is saved_state.Stored {
     kept_apart = tx.keeps_rule("nobody goes from one seat to another in a round", one_seat_each)
     proved require kept_apart
 
+    counts_passes = rounds.all_changes(before.rounds, (_, was, now) => {
+      rules.counts_passes(opened(was), opened(now))
+    })
+
+    kept_passes = tx.keeps_rule("a seat's count goes up just when it changes hands", counts_passes)
+    proved require kept_passes
+
     host_ends = rounds.all_changes(before.rounds, (id, was, now) => {
       rules.leaves_ending_to_host(tx.user_id, before.workshops.get(id), opened(was), opened(now))
     })

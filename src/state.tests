@@ -4,7 +4,7 @@
 
 import ./commission { taken, with_chance, with_goal, with_places }
 import ./round {
-  Place, all_places, marked_called_off, numbered, played, redesigned, sample_names,
+  Place, all_places, marked_called_off, numbered, played, redesigned, sample_names, with_counts_of,
   without_hand_overs,
 }
 import ./workshop { attic, hosted_by, renamed }
@@ -250,6 +250,18 @@ test "nobody goes from one seat to another in a round, and no record of a seat i
 
   expect on_round(holder, played(""), without_hand_overs(handed_over(played(""), [own]))) == rule
   expect on_round(holder, empty, without_hand_overs(empty)) == rule
+}
+
+test "a seat's count goes up just when it changes hands" {
+  rule = "a seat's count goes up just when it changes hands"
+  (holder, own) =
+    each<(Str, Place)>(("ann", :caller), ("bo", :loom(0)), ("cy", :loom(1)), ("di", :loom(2)))
+  (seated, empty) = (played(""), handed_over(played(""), [own]))
+  back = taken_by(empty, holder, own)
+  expect on_round(holder, seated, with_counts_of(empty, seated)) == rule
+  expect on_round(holder, empty, with_counts_of(back, empty)) == rule
+  expect on_round(holder, empty, with_counts_of(back, seated)) == rule
+  expect on_round(holder, seated, with_counts_of(seated, back)) == rule
 }
 
 test "only the host calls a round off, and it's never taken up again" {

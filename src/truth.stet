@@ -180,6 +180,44 @@ pub fn seat_is_taken_as_asked(
   proof_only(saved is some(now) and now.seat(place) == :person(tx.user_id))
 }
 
+// ## Handing a seat over
+
+pub proof fn board_has_the_true_counts(round: Round, names: MemberNames, user_id: Str) {
+  spec sent = board.for_person(round, names, user_id)
+
+  claim sent.caller_times_passed == round.times_passed(:caller)
+  claim every i in 0..loom_count {
+    sent.knotters[i].times_passed == round.times_passed(:loom(i))
+  }
+}
+
+// A saved rule says that a seat's count goes up whenever it changes hands.
+pub fn hand_over_unseats_only_whom_it_was_for(
+  edit db: State,
+  edit tx: Tx,
+  turn: Turn,
+  place: Place,
+  other: Place,
+  seen: Int,
+  round: Round,
+) -> ProofOnly<Bool> {
+  spec is_host =
+    old db.workshops.row(turn.workshop_id) is some(it) and it.host_id() == (old tx).user_id
+
+  proved require is_being_played(db, tx.user_id, turn, round)
+  claim succeeds
+    == (seen == round.times_passed(place) and (is_host or round.seat(place) == :person(tx.user_id)))
+  claim if succeeds { result }
+
+  game.hand_over(edit db, edit tx, turn.workshop_id, turn.round_number, place, seen)
+  saved = access.round_to_change(db, edit tx, turn.workshop_id)
+  proof_only(
+    saved is some(now)
+      and now.seat(place) is :apprentice
+      and (other == place or now.seat(other) == round.seat(other))
+  )
+}
+
 // Neither way for a seat to pass changes whose turn to call a commission counts the round as.
 pub fn passing_keeps_picked_caller(
   edit round: Round,
@@ -199,6 +237,35 @@ pub fn passing_keeps_picked_caller(
 }
 
 // ## Taking over
+
+pub proof fn member_is_sent_every_request(
+  user: User,
+  now: Now,
+  db: State,
+  id: Text,
+  asker_id: Text,
+) {
+  require db.workshops.row(id) is some(workshop)
+    and workshop.member_ids.has(user.id)
+    and workshop.member_ids.has(asker_id)
+    and workshop.host_requests.has(asker_id)
+
+  claim if workshops.with_host_requests(user, now, db) returns asked {
+    any sent in asked.workshops {
+      sent.id == id and any request in sent.host_requests { request.asker.id == asker_id }
+    }
+  }
+
+  some(row) = db.workshops.row(id) else return
+  prove any listed in access.workshops_of(db, user.id) {
+    listed.0 == id and identical(listed.1, row)
+  }
+
+  prove not row.host_requests.is_empty()
+  prove if workshops.describe(db, user.id, now, id, row) returns sent {
+    sent.id == id and any request in sent.host_requests { request.asker.id == asker_id }
+  }
+}
 
 // Friends whose host is gone are never stranded.
 pub fn asker_takes_over_after_two_minutes(

@@ -120,7 +120,15 @@ pub data WorkshopIndexes { member: store.Index<Text>, code: store.Index<Text> }
 
 pub WorkshopIndexes is store.Indexes<Text, Workshop> {
   fn add_keys(edit self, _id: Text, workshop: Workshop) {
+    claim adds_just(old @member, @member, workshop.member_ids)
+
     for id in workshop.member_ids { @member.add(id) }
     @code.add_unique(invitation.key(workshop.code))
   }
+}
+
+spec fn adds_just(was: store.Index<Text>, now: store.Index<Text>, ids: [Text]) -> Bool {
+  opaque
+
+  every id: Text { now.has(id) == (was.has(id) or ids.has(id)) }
 }

@@ -84,7 +84,7 @@ export query with_host_requests(user: User?, now: Now, db: State) -> Asked by an
   Asked { workshops }
 }
 
-fn describe(db: State, user_id: Str, now: Moment, id: Text, workshop: Workshop) -> Details {
+pub fn describe(db: State, user_id: Str, now: Moment, id: Text, workshop: Workshop) -> Details {
   names = workshop.member_names(db.names)
   members = workshop.member_ids.map(member_id => Member {
     id: member_id,
