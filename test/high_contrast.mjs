@@ -32,9 +32,9 @@ async function picture() {
   return (await tab.send('Page.captureScreenshot')).data
 }
 
-// How many pixels in and around an element differ plainly between two pictures. It runs in the page.
-async function countChanged(selector, index, pictures) {
-  const box = document.querySelectorAll(selector)[index].getBoundingClientRect()
+// How many pixels in and around one of `stated` differ plainly between two pictures. It runs in the page.
+async function countChanged(index, pictures) {
+  const box = (stated[index].closest('label') ?? stated[index]).getBoundingClientRect()
   const [a, b] = await Promise.all(pictures.map(async data => {
     const image = await createImageBitmap(new Blob([Uint8Array.from(atob(data), c => c.charCodeAt(0))]))
     const context = new OffscreenCanvas(image.width, image.height).getContext('2d')
@@ -46,20 +46,17 @@ async function countChanged(selector, index, pictures) {
   return count
 }
 
-// Takes each state away for a moment, and returns the names of the elements that looked the worse
-// for it. It fails if any other element has one.
+// Every way in which the page says that something is picked, current or wrong.
+const states = ':checked, [aria-pressed=true], [aria-current], [aria-invalid=true], [data-look=wrong], [data-look=coming]'
+
+// Takes those states away for a moment, and fails if an element looks much the same without its own.
+// It returns their names.
 async function marked(screen) {
-  const selector = '[data-stated]'
-  const names = await tab.run(() => {
+  const names = await tab.run(states => {
     document.activeElement.blur()
-    for (const it of document.querySelectorAll('[data-stated]')) delete it.dataset.stated
-    window.stated = [...document.querySelectorAll(':checked, [data-look=wrong]')]
-    return stated.map(it => {
-      const shown = it.closest('label') ?? it
-      shown.dataset.stated = ''
-      return it.ariaLabel ?? `knot ${[...it.parentNode.children].indexOf(it) + 1}`
-    })
-  })
+    window.stated = [...document.querySelectorAll(states)]
+    return stated.map(it => it.ariaLabel ?? it.name ?? `${it.dataset.look ?? 'item'} ${[...it.parentNode.children].indexOf(it) + 1}`)
+  }, states)
 
   const real = await picture()
   if (process.env.PICTURES) fs.writeFileSync(`${process.env.PICTURES}/${screen}.png`, real, 'base64')
@@ -67,7 +64,7 @@ async function marked(screen) {
     window.undo = stated.map(it => {
       const copy = it.cloneNode(), wasChecked = it.checked
       it.checked = false
-      it.removeAttribute('data-look')
+      for (const name of ['aria-pressed', 'aria-current', 'aria-invalid', 'data-look']) it.removeAttribute(name)
       return () => {
         it.checked = wasChecked
         for (const { name, value } of copy.attributes) it.setAttribute(name, value)
@@ -78,7 +75,7 @@ async function marked(screen) {
   const plain = await picture()
   await tab.run(() => { for (const step of undo) step() })
   for (const [index, name] of names.entries()) {
-    if (await tab.run(countChanged, selector, index, [real, plain]) < 60) {
+    if (await tab.run(countChanged, index, [real, plain]) < 60) {
       console.log(`FAILED: on ${screen}, nothing marks "${name}".`)
       process.exitCode = 1
     }
@@ -113,11 +110,28 @@ for (const scheme of ['light', 'dark']) {
   await play(1, pattern[0])
   await play(2, wrong)
   await ann.visit(`/workshops/${id}`)
-  assert.deepEqual(await marked(`${scheme}-caller`), ['knot 3', 'knot 4'])
+  for (const label of ['Sound', 'one', 'blue']) await tab.click(`[aria-label="${label}"]`)
+  assert.deepEqual(
+    await marked(`${scheme}-caller`),
+    ['Sound', 'item 2', 'wrong 3', 'wrong 4', 'coming 5', 'coming 1', 'coming 1', 'one', 'blue'],
+  )
 
   for (let line = 3; line <= 11; line++) await play(line, 'red')
   await bo.visit(`/workshops/${id}/rugs/1`)
-  assert.deepEqual(await marked(`${scheme}-rug`), ['knot 3', 'knot 4'])
+  assert.deepEqual(await marked(`${scheme}-rug`), ['wrong 3', 'wrong 4'])
+
+  await ann('commissions/take_on', { id, number: 1, kind: 'inn' })
+  await ann.visit(`/workshops/${id}`)
+  assert.deepEqual(await marked(`${scheme}-commission`), ['item 1', 'wrong 3', 'wrong 4', 'Ann calls'])
+
+  await ann.visit('/')
+  await tab.run(() => {
+    const field = document.querySelector('[name=name]')
+    field.value = 'x'.repeat(41)
+    field.form.requestSubmit()
+  })
+  await tab.waitFor('[aria-invalid=true]')
+  assert.deepEqual(await marked(`${scheme}-home`), ['name'])
 }
 
 await tab.close()
