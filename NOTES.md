@@ -109,6 +109,7 @@ None. The owner has settled those that the brief and the tickets left, and the a
 - Removing someone changes the invitation, so that they can't come back with the old one. Leaving doesn't, but the host can change it whenever there's room for someone to use it.
 - If the host leaves, whoever has been there longest becomes the host. When the last person leaves, the workshop, its rugs and its commissions are deleted.
 - Anyone can play as a guest, with just a name. Only that browser remembers a guest, who can't sign back in or be turned into an account. A guest who signs out leaves their workshops, so the page asks them first, and won't sign in over them.
+- With forced colors on, whatever is picked or current has a thick border, a wrong knot is crossed out, and a field that was refused has a dashed border.
 - A person can be in 20 workshops at once.
 - A host can try to start 60 rounds at once, and then one every 30 seconds. Past that, they're told to try again in a minute.
 

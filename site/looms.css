@@ -15,8 +15,9 @@
 .knot[data-look=passed] { opacity: .4 }
 .knot[data-look=coming] { background: color-mix(in srgb, var(--wool) 22%, #2b1d17); color: color-mix(in srgb, var(--wool) 75%, white); box-shadow: none; outline: 2px dashed; outline-offset: -2px }
 .knot[data-look=wrong]::after {
+  --cross: #1a100c;
   content: ""; position: absolute; inset: 0; border-radius: inherit;
-  background: linear-gradient(135deg, #0000 44%, #1a100c 44% 56%, #0000 56%), linear-gradient(45deg, #0000 44%, #1a100c 44% 56%, #0000 56%);
+  background: linear-gradient(135deg, #0000 44%, var(--cross) 44% 56%, #0000 56%), linear-gradient(45deg, #0000 44%, var(--cross) 44% 56%, #0000 56%);
 }
 .line-knots { display: inline-flex; gap: 2px }
 .line-knots .knot { width: var(--knot-size, 1.1rem) }

@@ -3,6 +3,7 @@
 @import "./round.css";
 @import "./rugs.css";
 @import "./commissions.css";
+@import "./high_contrast.css";
 
 /* Madder, the red of old carpets. The build works out the page's other colors from it. */
 @palette { color: #a8322d; gray: warm }
