@@ -11,7 +11,7 @@ export async function openTab() {
   const folder = fs.mkdtempSync(`${os.tmpdir()}/looms-`)
   const flags = ['--headless', '--remote-debugging-pipe', `--user-data-dir=${folder}`]
   if (process.getuid() === 0) flags.push('--no-sandbox')  // It won't start as root otherwise.
-  const browser = spawn(chromium, flags, { stdio: ['ignore', 'ignore', 'ignore', 'pipe', 'pipe'] })
+  const browser = spawn(chromium, flags, { detached: true, stdio: ['ignore', 'ignore', 'ignore', 'pipe', 'pipe'] })
   const closed = new Promise(resolve => browser.on('close', resolve))
   process.on('exit', () => browser.kill())
 
@@ -61,9 +61,10 @@ export async function openTab() {
   }
 
   async function close() {
-    browser.kill()
+    // Its helpers go too, or they'd still be writing to the folder.
+    process.kill(-browser.pid, 'SIGKILL')
     await closed
-    fs.rmSync(folder, { recursive: true, force: true, maxRetries: 5 })
+    await fs.promises.rm(folder, { recursive: true, force: true, maxRetries: 10 })
   }
 
   const { targetId } = await send('Target.createTarget', { url: 'about:blank' })
