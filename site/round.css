@@ -63,7 +63,7 @@ dialog .people { padding: 0; border: 0; background: none }
 
 /* In a short window, whatever the caller has no need of scrolls away, and names keep to one line. */
 @media (max-height: 60rem) and (max-width: 52rem), (max-height: 40rem) {
-  body:has(.calling) :is(.shell > header, .host-requests:not(.yours)) { position: static }
+  .shell > header:has(~ main .calling), .host-requests:not(.yours):has(~ .shell .calling) { position: static }
   .calling :is(.looms, .loom) { grid-template-columns: minmax(0, 1fr) }
   .calling .loom h2 { max-width: 40%; overflow: hidden; text-overflow: ellipsis; white-space: nowrap }
 }

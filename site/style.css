@@ -43,7 +43,7 @@ h1, h2, .who { overflow-wrap: anywhere }
 
 /* Nothing behind a dialog can be pressed, so one that's read at length shows them in the page's place. */
 dialog .host-requests { margin-bottom: 1rem; padding: 0 }
-body:has(dialog .host-requests) .host-requests:not(dialog *) { visibility: hidden }
+.host-requests:has(~ * .host-requests) { visibility: hidden }
 
 /* Invitations. */
 .invitation { display: grid; justify-items: center; gap: 1rem; max-width: 28rem; margin: 2rem auto; text-align: center }
