@@ -8,6 +8,7 @@ Friends meet in a workshop, by a link or a code, as guests or with an account. A
 
     stet run --watch    # serves it at http://127.0.0.1:8081, with no settings, and prints any mail
     stet test           # checks the code and runs its tests, which need Node 22.15 or later
+    stet test --scripts # also measures the built server's memory, and looks at high contrast
     stet prove          # proves the claims
     stet accept         # records the stored types, after they change
     stet release        # writes a release of the server, with the page in it, to out/
@@ -77,7 +78,7 @@ No proof rules out a panic, or says how long a reply takes. They all trust Stet'
 - The limit of 20 workshops, and the limit on starting rounds, though the compiler checks that every start goes through src/pace.stet.
 - The limit on an address. That a change adds no more than it's charged is measured, by test/memory.mjs, for ten kinds of script.
 - Whom a rug credits, the shape of a dealt pattern, and how well apprentices play.
-- Accounts, races, lost replies, crashes, and everything else on the page. No test listens to the sound.
+- Accounts, races, lost replies, crashes, and everything else on the page. Small screens and high contrast are tested in Chromium alone. No test listens to the sound.
 
 ## Reading the code
 - share/knots.stet has tying and scoring. In src/, design.stet deals a round, round.stet plays it, sight.stet says what each seat may know, and commission.stet adds rounds up toward a goal.
@@ -96,4 +97,7 @@ For a hosting service, run `stet release --verify --target x86_64-linux-gnu` and
 - PACE multiplies the limit on an address, below, and the one on starting rounds that NOTES.md gives, by up to 1000. Raise it if over about 50 people play alone behind one address.
 - Anyone who can reach the server can become a guest, and nothing removes old ones. To cap them, set `max_guests` in src/state.stet, but it counts every guest there has ever been. Rugs, commissions and workshops are kept in memory, with no total limit, and once memory is full nobody can play.
 
-**One address can add 3 MB at once, and then 72 MB an hour,** whatever it calls and however many guests it uses. Each change is charged the most that it can add: 350 bytes for a line or an answer, 2,600 for opening a workshop or starting a round, and 1,000 for any other. Past the limit, a change is refused with a 429. Behind a proxy, set STET_BEHIND_PROXY, or everyone shares the proxy's limit.
+**One address can add a first burst of 5 MB, and then 72 MB an hour,** whatever it calls and however many guests it uses.
+- The limit is 3 MB at once, and then 20,000 bytes a second. The other 2 MB allow for how much memory varies from one start to the next. Past the limit, a change gets a 429. Behind a proxy, set STET_BEHIND_PROXY, or everyone shares the proxy's limit.
+- A line or an answer is charged 350 bytes, opening a workshop or starting a round 2,600, and any other change 1,000. Those include the rug that they'll become, whoever finishes it.
+- **The worst that was measured is 62 MB in an hour,** burst included, with an hour's allowance spent in 225 seconds at PACE=10. With the default settings, the worst in three minutes was 7 MB that outlasted a restart. While a script kept 200 calls going at once, the server used up to 8 MB more. `slow/memory.sh` measures these again.
