@@ -6,11 +6,12 @@ import server/private_rows
 import server/store
 import ../share/commission_kinds { CommissionKind }
 import ../share/limits { LoomIndex }
+import ../share/seating { Place, all_places }
 import ./board { Board }
 import ./commission { Commission }
 import ./invitation
 import ./member_names { MemberNames }
-import ./round { Place, Round, all_places }
+import ./round { Round }
 import ./state { Rug, State }
 import ./workshop { Workshop }
 
@@ -74,7 +75,9 @@ fn latest_round(db: State, user_id: Str, id: Str) -> Round? {
 }
 
 pub fn check_caller(round: Round, user_id: Str) {
-  if round.caller != :person(user_id) { fail calls.forbidden("Only the caller can sing.") }
+  if round.seat(:caller).holder != :person(user_id) {
+    fail calls.forbidden("Only the caller can sing.")
+  }
 }
 
 pub fn own_loom(round: Round, user_id: Str) -> LoomIndex {
@@ -82,7 +85,7 @@ pub fn own_loom(round: Round, user_id: Str) -> LoomIndex {
 }
 
 pub fn check_may_hand_over(workshop: Workshop, round: Round, user_id: Str, place: Place) {
-  if not is_host(workshop, user_id) and round.seat(place) != :person(user_id) {
+  if not is_host(workshop, user_id) and round.seat(place).holder != :person(user_id) {
     fail calls.forbidden("Only the host can hand over someone else's seat.")
   }
 }
@@ -101,7 +104,7 @@ pub fn check_may_take_seat(round: Round, user_id: Str, place: Place) {
 pub fn places_to_take(round: Round, user_id: Str) -> List<Place> {
   if round.place_of(user_id) is not none { return [] }
   all_places.filter(place => {
-    round.seat(place) is :apprentice and not has_had_another_seat(round, user_id, place)
+    round.seat(place).holder is :apprentice and not has_had_another_seat(round, user_id, place)
   })
 }
 

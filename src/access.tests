@@ -2,15 +2,15 @@ import server/access_test { Customer }
 import server/request_search
 import server/scenarios
 import server/two_worlds
+import ../share/knots { Line }
+import ../share/seating { Place }
 import ./account { joined }
 import ./commissions { call_off_next, leave_next_to_apprentices, open_of, take_next }
 import ./game { play_line, playing, three_red, turn }
 import ./hosting
 import ./main { play_with, unpaced }
-import ./round { Place }
 import ./rugs
 import ./workshops { Friends }
-import ../share/knots { Line }
 
 fn play_unpaced(scene: fn()) { play_with([unpaced], scene) }
 

@@ -3,7 +3,7 @@
 import ../share/knots { Answer, Dye, Line, max_count, stretches }
 import ../share/limits { loom_count }
 import ./apprentice_sight { moved_by_sight }
-import ./round { Round, Seat }
+import ./round { Holder, Round }
 import ./sight { OwnLoom, WatchedLoom }
 
 // Makes the apprentices' moves, until the round is waiting for a person or is finished. It never
@@ -17,7 +17,9 @@ pub fn play(edit round: Round) fails nothing {
   claim not (round.caller is :apprentice and round.is_under_way() and round.all_have_answered())
 
   answer_line(edit round)
-  while round.caller is :apprentice and round.is_under_way() and round.all_have_answered() {
+  while round.seat(:caller).holder is :apprentice
+      and round.is_under_way()
+      and round.all_have_answered() {
     invariant only_apprentices_moved(old round, round) and moved_by_sight(old round, round)
     invariant apprentices_have_answered(round)
 
@@ -38,7 +40,7 @@ fn answer_line(edit round: Round) {
       round.looms[i].knotter is not :apprentice or round.has_answered(i)
     }
 
-    if round.looms[loom].knotter is :apprentice and not round.has_answered(loom) {
+    if round.seat(:loom(loom)).holder is :apprentice and not round.has_answered(loom) {
       answer = choose_answer(sight.own_loom(round, loom), round.song)
       round.answer(loom, round.song.size, answer) catch _ { panic("the line is waiting for it") }
     }
@@ -65,8 +67,10 @@ spec fn only_apprentices_moved(was: Round, now: Round) -> Bool {
     }
 }
 
-spec fn only_apprentice_added<T: Equal>(seat: Seat, was: [T], now: [T]) -> Bool {
-  was.size <= now.size and now[..was.size] == was and (seat is :apprentice or now.size == was.size)
+spec fn only_apprentice_added<T: Equal>(holder: Holder, was: [T], now: [T]) -> Bool {
+  was.size <= now.size
+    and now[..was.size] == was
+    and (holder is :apprentice or now.size == was.size)
 }
 
 // ## Knotting

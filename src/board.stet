@@ -3,9 +3,10 @@ import ../share/apprentice_names
 import ../share/knots { Line }
 import ../share/limits { LoomIndex }
 import ../share/rug_sizes { RugSize }
+import ../share/seating { Place }
 import ./access
 import ./member_names { MemberNames }
-import ./round { Place, Round, Seat }
+import ./round { Holder, Round }
 import ./sight { Sight }
 
 pub data Player { name: Text, is_you: Bool = false, is_apprentice: Bool = false }
@@ -27,14 +28,15 @@ pub data Board {
 }
 
 pub fn for_person(round: Round, names: MemberNames, user_id: Str) -> Board {
+  caller = round.seat(:caller)
   Board {
     round_number: round.number,
     size: round.design.size,
     max_lines: round.design.max_lines,
     song: round.song,
-    caller: player(round.caller, :caller, names, user_id),
-    is_caller_new: round.caller_taken_after == round.song.size,
-    caller_times_passed: round.times_passed(:caller),
+    caller: player(caller.holder, :caller, names, user_id),
+    is_caller_new: caller.taken_after == caller.lines_played,
+    caller_times_passed: caller.times_passed,
     knotters: [
       knotter(round, 0, names, user_id),
       knotter(round, 1, names, user_id),
@@ -46,15 +48,16 @@ pub fn for_person(round: Round, names: MemberNames, user_id: Str) -> Board {
 }
 
 fn knotter(round: Round, loom: LoomIndex, names: MemberNames, user_id: Str) -> Knotter {
+  seat = round.seat(:loom(loom))
   Knotter {
-    player: player(round.looms[loom].knotter, :loom(loom), names, user_id),
+    player: player(seat.holder, :loom(loom), names, user_id),
     has_answered: round.has_answered(loom),
-    times_passed: round.times_passed(:loom(loom)),
+    times_passed: seat.times_passed,
   }
 }
 
-pub fn player(seat: Seat, place: Place, names: MemberNames, user_id: Str) -> Player {
-  match seat {
+pub fn player(holder: Holder, place: Place, names: MemberNames, user_id: Str) -> Player {
+  match holder {
     :person(id) => Player { name: names.get(id) else "", is_you: id == user_id }
     :apprentice => Player { name: apprentice_at(place), is_apprentice: true }
   }

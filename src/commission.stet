@@ -4,10 +4,10 @@ import calls
 import server/store
 import ../share/commission_kinds { CommissionKind, place_count }
 import ../share/rug_sizes { RugSize }
-import ./round { Seat }
+import ./round { Holder }
 
 // A finished round. `caller` is whoever the host picked, even if they then handed over.
-pub data Woven { round_number: Int, size: RugSize, score: Int, caller: Seat }
+pub data Woven { round_number: Int, size: RugSize, score: Int, caller: Holder }
 
 pub type SecondChance = unspent | set_aside(rug: Woven) | called_off
 

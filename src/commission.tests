@@ -1,6 +1,6 @@
 const friends: List<Text> = ["ann", "bo", "cy", "di"]
 
-fn weave_next(edit commission: Commission, score: Int, caller: Seat = :apprentice) {
+fn weave_next(edit commission: Commission, score: Int, caller: Holder = :apprentice) {
   size = commission.next_size() else panic("every place is filled")
   commission.fill(Woven { round_number: next_round(commission), size, score, caller })
 }

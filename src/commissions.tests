@@ -2,12 +2,13 @@
 import tasks
 import server/scenarios { kill, wait }
 import ../share/knots { Answer, stretches }
+import ../share/seating { Place }
 import ./account { guest }
 import ./apprentices
 import ./game { Turn, board_of, handing_over, play_line, three_red, turn }
 import ./hosting
 import ./main { play }
-import ./round { Place, Seat }
+import ./round { Holder }
 import ./rugs { start_again, tie_all_red }
 import ./sight { WatchedLoom }
 import ./workshops { Friends, gather }
@@ -29,11 +30,11 @@ pub fn take_next(friends: Friends, kind: CommissionKind) {
 }
 
 // The host starts the round that's offered.
-pub fn start_next(friends: Friends, caller: Seat? = none) {
+pub fn start_next(friends: Friends, caller: Holder? = none) {
   open = open_of(friends)
-  seat: Seat = caller else :person(open.next_caller_id)
+  picked: Holder = caller else :person(open.next_caller_id)
   size = open.next_size else panic("every place is filled")
-  friends.host().send(Server.game.start(friends.id, seat, size, seen: open.stamp))
+  friends.host().send(Server.game.start(friends.id, picked, size, seen: open.stamp))
 }
 
 // Four friends play the round to just this score. They tie that many knots right, and no others.
@@ -146,7 +147,7 @@ test "a commission that's a point short stays open, until the host gives up or t
     make_rugs(friends, [33, 28, 36, 37])
     short = open_of(friends)
     expect short.tally.total == 134 and short.is_within_reach
-    caller = Seat.person(short.next_caller_id)
+    caller = Holder.person(short.next_caller_id)
     for size in RugSize.all {
       expect ann.send(Server.game.start(friends.id, caller, size, seen: short.stamp)) fails e
         and e.message == "All four places are filled. Use the second chance, or give up."
@@ -242,7 +243,7 @@ test "a commission is taken and given up between rounds, and earlier rounds aren
     expect ann.send(setting_aside) fails e
       and e.message == "This commission has no rug to set aside."
     expect take_next(friends, :sultan) fails e and e.message == "A commission is already open."
-    caller = Seat.person(taken.next_caller_id)
+    caller = Holder.person(taken.next_caller_id)
     expect ann.send(Server.game.start(friends.id, caller, :palace, seen: taken.stamp)) fails e
       and e.message == "The commission's next rug is a doormat."
 

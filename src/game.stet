@@ -5,13 +5,14 @@ import server/backend { After, Tx, User }
 import server/private_rows { Private }
 import ../share/knots { Answer, Line }
 import ../share/rug_sizes { RugSize }
+import ../share/seating { Place }
 import ./access { Stage }
 import ./apprentice_sight { only_people_moved, saved_by_sight }
 import ./apprentices
 import ./commissions { Stamp }
 import ./design
 import ./pace
-import ./round { Place, Round, Seat }
+import ./round { Holder, Round }
 import ./rules
 import ./state { Rug, State }
 import ./vacating
@@ -22,7 +23,7 @@ export query stage(user: User, db: State, id: Text) -> Stage { access.stage(db, 
 export mutation start(
   user: User,
   id: Text,
-  caller: Seat,
+  caller: Holder,
   size: RugSize,
   seen: Stamp? = none,
 ) -> After<NewRound, ()> {
@@ -30,7 +31,7 @@ export mutation start(
 }
 
 // A transaction can't count against a rate, so `start` does that first, and then asks for this.
-pub data NewRound { id: Text, caller: Seat, size: RugSize, seen: Stamp?, counted: pace.Counted }
+pub data NewRound { id: Text, caller: Holder, size: RugSize, seen: Stamp?, counted: pace.Counted }
 
 pub NewRound is backend.Change {
   fn save(self, _user: User, edit db: State, edit tx: Tx) { begin_round(edit db, edit tx, self) }
@@ -77,7 +78,7 @@ export mutation hand_over(
   times_passed: Int,
 ) {
   var round = numbered_round(db, edit tx, id, round_number)
-  if times_passed != round.times_passed(place) {
+  if times_passed != round.seat(place).times_passed {
     fail calls.invalid("That seat has changed hands since you looked, so it wasn't handed over.")
   }
 

@@ -1,6 +1,7 @@
 // Rounds that are played by calling the server directly, as anyone could.
 import tasks
 import server/scenarios { anonymous, kill }
+import ../share/seating { Place }
 import ./account { joined }
 import ./board { Board }
 import ./main { play }

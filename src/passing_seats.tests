@@ -2,12 +2,12 @@
 import test_tabs { css }
 import server/scenarios
 import ../share/knots { Answer, Count, Dye, Line }
+import ../share/seating { Place }
 import ./account { guest }
 import ./apprentices
 import ./board { Player }
 import ./game { board_of, handing_over, play_line, playing, three_red, turn }
 import ./main { play }
-import ./round { Place }
 import ./rugs { Story, start_again }
 import ./taking_seats { arrive }
 import ./workshops { Friends, gather }

@@ -6,10 +6,11 @@ import server/private_rows { Private }
 import ../share/commission_kinds { CommissionKind }
 import ../share/knots { Answer, Line }
 import ../share/rug_sizes { RugSize }
+import ../share/seating { Place }
 import ./access
 import ./commissions { Stamp }
 import ./game { NewRound, Turn }
-import ./round { Place, Round, Seat }
+import ./round { Holder, Round }
 import ./secrecy { boards_are_alike, look_alike, sound_alike }
 import ./state { State }
 import ./workshop { Workshop }
@@ -221,8 +222,8 @@ pub fn hand_over_keeps_secrets(
     unfold access.check_may_hand_over
   }
 
-  prove servers.a.seat(place) == servers.b.seat(place)
-  prove servers.a.times_passed(place) == servers.b.times_passed(place)
+  prove servers.a.seat(place).holder == servers.b.seat(place).holder
+  prove servers.a.seat(place).times_passed == servers.b.seat(place).times_passed
   prove servers.a.is_under_way() == servers.b.is_under_way()
   servers.change_alike(
     edit tx,
@@ -247,7 +248,7 @@ pub fn take_seat_keeps_secrets(
     unfold Round.take_seat
   }
 
-  prove servers.a.seat(place) == servers.b.seat(place)
+  prove servers.a.seat(place).holder == servers.b.seat(place).holder
   prove servers.a.place_of(tx.user_id) == servers.b.place_of(tx.user_id)
   servers.change_alike(
     edit tx,

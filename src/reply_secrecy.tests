@@ -7,13 +7,13 @@ import server/scenarios { Reply }
 import server/two_worlds
 import server/verbs { Verbs }
 import ../share/knots { lines, row }
+import ../share/seating { Place, all_places }
 import ./account { guest }
 import ./commissions { open_of, take_next }
 import ./design { Design, Row, hints, sample_design }
 import ./game { handing_over, three_red, turn }
 import ./hosting
 import ./main { unpaced }
-import ./round { Place, all_places }
 import ./routes
 import ./state { database }
 import ./workshops { Friends }
@@ -50,8 +50,8 @@ fn rig(caller: SignedIn<Text>, id: Str, deal: Str, request: http.Request) -> htt
   database.write(request, caller, (db, tx) => {
     tx.skip_proof()
     workshop = db.workshops.get(id) else return http.empty(404)
-    seat = Seat.person(workshop.member_ids[calling_member])
-    round = Round(1, design, seat, workshop.member_ids) catch _ { return http.empty(400) }
+    picked = Holder.person(workshop.member_ids[calling_member])
+    round = Round(1, design, picked, workshop.member_ids) catch _ { return http.empty(400) }
     db.rounds.put(id, Private(id, round))
     http.empty(204)
   })

@@ -4,22 +4,35 @@ import calls
 import server/store
 import ../share/knots { Answer, Dye, Line, count_matches, weave }
 import ../share/limits { LoomIndex, loom_count }
+import ../share/seating { Place }
 import ./design { Design }
 import ./member_names { MemberNames }
 
-pub type Seat = person(id: Text) | apprentice
+// ## Seats
+// `Round.seat` takes a `Place`, and gives all that there is to know about the seat there.
+//
+// The saved data has no such record. It keeps the caller's seat in the round's own fields, a
+// knotter's in a `Loom`, and all four counts in `pass_counts`. Outside this file, only proofs name
+// those, where they have to say just which of the saved fields two rounds share.
 
-pub type Place = caller | loom(index: LoomIndex)
+pub type Holder = person(id: Text) | apprentice
 
-pub const all_places: [Place] = [:caller, :loom(0), :loom(1), :loom(2)]
+pub data Seat {
+  holder: read Holder,
 
-fn position(place: Place) -> Int {
-  if place is :loom(index) { index + 1 } else { 0 }
+  // How many lines have been sung or answered from it, by anyone.
+  lines_played: Size,
+
+  // How many had been when its holder took it from an apprentice. It's none if they didn't.
+  taken_after: Size?,
+
+  // How often it has changed hands.
+  times_passed: Int,
 }
 
-// Here and below, `taken_after` is how many lines a seat had sung or answered when its holder took
-// it from an apprentice. It's none if they didn't.
-pub data Loom { knotter: Seat, answers: List<Answer> = [], taken_after: Size? = none }
+// ## What's saved
+
+pub data Loom { knotter: Holder, answers: List<Answer> = [], taken_after: Size? = none }
 
 // A person whose seat passed to an apprentice, after it had sung or answered `lines_played` lines.
 // Their name is kept here, since they may have left by the time that the rug is finished.
@@ -37,15 +50,13 @@ pub data HandOver {
 pub type Round {
   pub readonly number: Int,
   pub readonly design: Design,
-  pub readonly caller: Seat,
+  pub readonly caller: Holder,
   pub readonly looms: [Loom; loom_count],
   pub readonly song: List<Line> = [],
   pub readonly is_called_off: Bool = false,
   pub readonly hand_overs: List<HandOver> = [],
   pub readonly caller_taken_after: Size? = none,
-
-  // How often each seat has changed hands, in the order of `all_places`.
-  pub readonly pass_counts: [Int; loom_count + 1] = [0, 0, 0, 0],
+  pub readonly pass_counts: [Int; loom_count + 1] = [0, 0, 0, 0],  // by `position`
 }
   where song.size <= design.max_lines
     and song.size - 1 <= looms[0].answers.size <= song.size
@@ -55,14 +66,18 @@ pub type Round {
 
 pub Round is store.Row
 
-fn nobody_sits_twice(a: Seat, b: Seat, c: Seat, d: Seat) -> Bool {
+fn position(place: Place) -> Int {
+  if place is :loom(index) { index + 1 } else { 0 }
+}
+
+fn nobody_sits_twice(a: Holder, b: Holder, c: Holder, d: Holder) -> Bool {
   (a is :apprentice or (a != b and a != c and a != d))
     and (b is :apprentice or (b != c and b != d))
     and (c is :apprentice or c != d)
 }
 
 // The friends who aren't the caller each get a loom, and apprentices get the rest.
-pub fn Round.new(number: Int, take design: Design, caller: Seat, member_ids: [Text]) -> Round {
+pub fn Round.new(number: Int, take design: Design, caller: Holder, member_ids: [Text]) -> Round {
   if caller is :person(caller_id) and not member_ids.has(caller_id) {
     fail calls.invalid("That person has left the workshop. Pick another caller.")
   }
@@ -83,36 +98,45 @@ fn new_loom(knotter_ids: [Text], index: LoomIndex) -> Loom {
 // ## How it stands
 
 pub fn Round.seat(self, place: Place) -> Seat {
+  times_passed = @pass_counts[position(place)]
   match place {
-    :caller => copy @caller
-    :loom(index) => copy @looms[index].knotter
+    :caller => Seat {
+      holder: @caller,
+      lines_played: @song.size,
+      taken_after: @caller_taken_after,
+      times_passed,
+    }
+    :loom(index) => Seat {
+      holder: @looms[index].knotter,
+      lines_played: @looms[index].answers.size,
+      taken_after: @looms[index].taken_after,
+      times_passed,
+    }
   }
 }
 
-pub fn Round.taken_after(self, place: Place) -> Size? {
-  match place {
-    :caller => @caller_taken_after
-    :loom(index) => @looms[index].taken_after
-  }
-}
+// The game and its saved rules both go by `seat`, so a slip there would fool them both.
+pub proof fn seats_are_as_saved(round: Round, index: LoomIndex) {
+  spec (caller, knotter) = (round.seat(:caller), round.seat(:loom(index)))
 
-pub fn Round.times_passed(self, place: Place) -> Int { @pass_counts[position(place)] }
+  claim caller.holder == round.caller
+    and caller.lines_played == round.song.size
+    and caller.taken_after == round.caller_taken_after
+    and caller.times_passed == round.pass_counts[0]
+  claim knotter.holder == round.looms[index].knotter
+    and knotter.lines_played == round.looms[index].answers.size
+    and knotter.taken_after == round.looms[index].taken_after
+    and knotter.times_passed == round.pass_counts[index + 1]
+}
 
 // The caller whom the host picked, even if that seat has passed since. If the first person in it
 // had to take it, that was an apprentice.
-pub fn Round.picked_caller(self) -> Seat {
+pub fn Round.picked_caller(self) -> Holder {
   if @hand_overs.first_where(it => it.place is :caller) is some(first) {
     return if first.taken_after is none { :person(first.user_id) } else { :apprentice }
   }
 
   if @caller_taken_after is none { copy @caller } else { :apprentice }
-}
-
-pub fn Round.lines_played(self, place: Place) -> Size {
-  match place {
-    :caller => @song.size
-    :loom(index) => @looms[index].answers.size
-  }
 }
 
 pub fn Round.place_of(self, user_id: Str) -> Place? {
@@ -259,17 +283,17 @@ pub fn Round.hand_to_apprentice(edit self, place: Place, names: MemberNames) {
         == if succeeds and place == :loom(i) { :apprentice } else { old @looms[i].knotter }
   }
 
-  claim if succeeds and old @seat(place) is not :apprentice {
+  claim if succeeds and old @seat(place).holder is not :apprentice {
     is_counted(old @pass_counts, @pass_counts, place)
   } else {
     identical(@pass_counts, old @pass_counts)
   }
 
   @check_under_way()
-  :person(user_id) = @seat(place) else return
+  Seat { holder: :person(user_id), lines_played, taken_after, .. } = @seat(place) else return
   name = member_names.of_member(names, user_id)
-  (lines_played, taken_after) = (@lines_played(place), @taken_after(place))
-  record(edit @hand_overs, HandOver { place, user_id, name, lines_played, taken_after })
+  passed = HandOver { place, user_id, name, lines_played, taken_after }
+  record(edit @hand_overs, passed)
   @set_seat(place, :apprentice, none)
 }
 
@@ -289,26 +313,26 @@ pub fn Round.take_seat(edit self, place: Place, user_id: Str) {
   require @place_of(user_id) is none
 
   @check_under_way()
-  if @seat(place) is not :apprentice { fail calls.invalid("Someone else has that seat.") }
-  @set_seat(place, :person(user_id), @lines_played(place))
+  if @seat(place).holder is not :apprentice { fail calls.invalid("Someone else has that seat.") }
+  @set_seat(place, :person(user_id), @seat(place).lines_played)
 }
 
-fn Round.set_seat(edit self, place: Place, seat: Seat, taken_after: Size?) {
+fn Round.set_seat(edit self, place: Place, holder: Holder, taken_after: Size?) {
   claim @number == old @number and @is_called_off == old @is_called_off
   claim identical(@design, old @design) and identical(@song, old @song)
   claim identical(@hand_overs, old @hand_overs)
-  claim @caller == if place is :caller { seat } else { old @caller }
+  claim @caller == if place is :caller { holder } else { old @caller }
   claim @caller_taken_after == if place is :caller { taken_after } else { old @caller_taken_after }
   claim every i in 0..loom_count {
     identical(@looms[i].answers, old @looms[i].answers)
-      and @looms[i].knotter == if place == :loom(i) { seat } else { old @looms[i].knotter }
+      and @looms[i].knotter == if place == :loom(i) { holder } else { old @looms[i].knotter }
   }
 
   claim is_counted(old @pass_counts, @pass_counts, place)
 
   match place {
-    :caller => (@caller, @caller_taken_after) = (seat, taken_after)
-    :loom(index) => (@looms[index].knotter, @looms[index].taken_after) = (seat, taken_after)
+    :caller => (@caller, @caller_taken_after) = (holder, taken_after)
+    :loom(index) => (@looms[index].knotter, @looms[index].taken_after) = (holder, taken_after)
   }
 
   @pass_counts[position(place)] += 1

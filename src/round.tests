@@ -1,4 +1,5 @@
 import ../share/knots { lines, row }
+import ../share/seating { Place }
 import ./design { sample_design }
 
 // Ann calls, and Bo, Cy and Di have the rows rrrbb, rrryy and bbrrr. There are five lines.
@@ -59,7 +60,7 @@ pub fn redesigned(take round: Round, change: fn(edit Design)) -> Round {
 
 const two_blue = Line { count: 2, dye: :blue }
 
-fn knotters(caller: Seat, member_ids: [Text]) -> List<Seat> {
+fn knotters(caller: Holder, member_ids: [Text]) -> List<Holder> {
   Round(1, sample_design(), caller, member_ids).looms.map(loom => copy loom.knotter)
 }
 
@@ -126,7 +127,7 @@ test "a seat is taken only from an apprentice, while the round is under way" {
 }
 
 test "the caller whom the host picked stays the same, whoever takes that seat" {
-  picked = each(Seat.apprentice, Seat.person("ann"))
+  picked = each(Holder.apprentice, Holder.person("ann"))
   var round = Round(1, sample_design(), picked, ["ann"])
   for taker in ["bo", "cy", "bo"] {
     round.hand_to_apprentice(:caller, sample_names())

@@ -3,11 +3,12 @@ import server/backend { User }
 import ../share/knots { Answer, Dye, Line }
 import ../share/limits { LoomIndex, loom_count }
 import ../share/rug_sizes { RugSize }
+import ../share/seating { Place, all_places }
 import ./access
 import ./account
 import ./board { Player }
 import ./member_names { MemberNames }
-import ./round { Place, Round, Seat }
+import ./round { Holder, Round }
 import ./state { Rug, State }
 
 // What it takes to draw a rug and label it. `rows` are the knots that were tied.
@@ -97,8 +98,8 @@ fn story_of(db: State, user_id: Str, rug: Rug) -> Story {
 
 fn account_names(db: State, round: Round) -> MemberNames {
   var names = MemberNames()
-  for seat in [copy round.caller] + round.looms.map(loom => copy loom.knotter) {
-    if seat is :person(id) { names[id] = account.name_of(db, id) }
+  for place in all_places {
+    if round.seat(place).holder is :person(id) { names[id] = account.name_of(db, id) }
   }
 
   names
@@ -117,24 +118,24 @@ fn revealed_loom(names: MemberNames, user_id: Str, round: Round, loom: LoomIndex
 }
 
 fn credits_at(round: Round, place: Place, names: MemberNames, user_id: Str) -> List<Credit> {
-  var credits = List<Credit>(), previous: Seat? = none
-  for line_number in 1..=round.lines_played(place) {
-    (seat, player) = mover(round, place, line_number, names, user_id)
-    if previous != seat { credits.push(Credit { player, from_line: line_number }) }
-    previous = seat
+  var credits = List<Credit>(), previous: Holder? = none
+  for line_number in 1..=round.seat(place).lines_played {
+    (holder, player) = mover(round, place, line_number, names, user_id)
+    if previous != holder { credits.push(Credit { player, from_line: line_number }) }
+    previous = holder
   }
 
   credits
 }
 
-// Who made a seat's move for this line. Two people can have had one name, so it gives the seat too.
+// Who made a seat's move for this line. Two people can have had one name, so it gives their id too.
 fn mover(
   round: Round,
   place: Place,
   line_number: Int,
   names: MemberNames,
   user_id: Str,
-) -> (Seat, Player) {
+) -> (Holder, Player) {
   for passed in round.hand_overs {
     if passed.place == place and (passed.taken_after else 0) < line_number <= passed.lines_played {
       player = Player { name: passed.name, is_you: passed.user_id == user_id }
@@ -142,13 +143,9 @@ fn mover(
     }
   }
 
-  seat = if line_number > (round.taken_after(place) else 0) {
-    round.seat(place)
-  } else {
-    :apprentice
-  }
-
-  (seat, board.player(seat, place, names, user_id))
+  seat = round.seat(place)
+  holder: Holder = if line_number > (seat.taken_after else 0) { seat.holder } else { :apprentice }
+  (holder, board.player(holder, place, names, user_id))
 }
 
 fn first_relief(credits: [Credit]) -> Relief? {

@@ -1,9 +1,10 @@
 import server/scenarios
+import ../share/seating { Place, all_places }
 import ./apprentices
 import ./design { sample_design }
 import ./game { own_loom, play_line, playing, three_red, turn, watched }
 import ./main { play }
-import ./round { all_places, played, sample_names, saved_earlier }
+import ./round { played, sample_names, saved_earlier }
 import ./workshops { Friends }
 
 with scenarios
@@ -149,7 +150,7 @@ test "however seats come and go, the offers and credits are what a plain model's
   ann_calls: Bool,
   steps: List<Step>,
 ) {
-  picked: Seat = if ann_calls { :person("ann") } else { :apprentice }
+  picked: Holder = if ann_calls { :person("ann") } else { :apprentice }
   var round = Round(1, sample_design(), picked, ["ann", "bo"])
   var holders: List<Index?> = if ann_calls { [0, 1, none, none] } else { [none, 0, 1, none] }
   var sat_at = List.filled_by(4, friend => holders.find_where(it => it == friend))
@@ -176,7 +177,7 @@ test "however seats come and go, the offers and credits are what a plain model's
     expect round.picked_caller() == picked
     for seat, place in all_places {
       name = if holders[seat] is some(friend) { friend_ids[friend] } else { apprentice_at[seat] }
-      while movers[seat].size < round.lines_played(place) { movers[seat].push(name) }
+      while movers[seat].size < round.seat(place).lines_played { movers[seat].push(name) }
       expect credits_at(round, place, sample_names(), "ann")
           .map(it => (copy it.player.name, it.from_line))
         == runs(movers[seat])

@@ -1,8 +1,9 @@
 // How saved rows may change. `State.rules` asks these about every change, whichever mutation made
 // it. In each, `was` is none for a row that's being added, and `now` for one that's being removed.
 import ../share/limits { LoomIndex }
+import ../share/seating { Place }
 import ./invitation
-import ./round { Place, Round, Seat }
+import ./round { Holder, Round }
 import ./workshop { Workshop }
 
 fn is_member(workshop: Workshop?, user_id: Str) -> Bool {
@@ -128,7 +129,7 @@ fn answers_only_for(user_id: Str, earlier: Round?, round: Round, loom: LoomIndex
   round.looms[loom].answers.size == answered or may_move(user_id, round.looms[loom].knotter)
 }
 
-fn may_move(user_id: Str, seat: Seat) -> Bool { seat is :apprentice or seat == :person(user_id) }
+fn may_move(user_id: Str, seat: Holder) -> Bool { seat is :apprentice or seat == :person(user_id) }
 
 pub fn keeps_seats(user_id: Str, workshop: Workshop?, was: Round?, now: Round?) -> Bool {
   (some(earlier), some(round)) = (was, now) else return true
@@ -140,7 +141,7 @@ pub fn keeps_seats(user_id: Str, workshop: Workshop?, was: Round?, now: Round?) 
     and keeps_seat(user_id, workshop, earlier.looms[2].knotter, round.looms[2].knotter)
 }
 
-fn keeps_seat(user_id: Str, workshop: Workshop?, was: Seat, now: Seat) -> Bool {
+fn keeps_seat(user_id: Str, workshop: Workshop?, was: Holder, now: Holder) -> Bool {
   now == was
     or (now is :apprentice and (was == :person(user_id) or is_host(workshop, user_id)))
     or (was is :apprentice and now == :person(user_id))
@@ -162,7 +163,7 @@ pub fn takes_without_moving(was: Round?, now: Round?) -> Bool {
       and round.looms[2].answers == earlier.looms[2].answers)
 }
 
-fn is_taken(was: Seat, now: Seat) -> Bool { now is not :apprentice and now != was }
+fn is_taken(was: Holder, now: Holder) -> Bool { now is not :apprentice and now != was }
 
 // Whoever leaves a seat stays on record as having had it, and can then sit nowhere else. So nobody
 // is shown the secrets of two seats.
@@ -178,12 +179,12 @@ pub fn keeps_to_one_seat(was: Round?, now: Round?) -> Bool {
 }
 
 fn passes_by_record(earlier: Round, round: Round, place: Place) -> Bool {
-  if round.seat(place) == earlier.seat(place) { return true }
-  if earlier.seat(place) is :person(leaver) {
+  if round.seat(place).holder == earlier.seat(place).holder { return true }
+  if earlier.seat(place).holder is :person(leaver) {
     return round.hand_overs.any(it => it.place == place and it.user_id == leaver)
   }
 
-  :person(taker) = round.seat(place) else return true
+  :person(taker) = round.seat(place).holder else return true
   not has_seat(earlier, taker)
     and earlier.hand_overs.all(it => it.user_id != taker or it.place == place)
 }
@@ -200,8 +201,8 @@ pub fn counts_passes(was: Round?, now: Round?) -> Bool {
 }
 
 fn counts_pass(earlier: Round, round: Round, place: Place) -> Bool {
-  (was, now) = (earlier.times_passed(place), round.times_passed(place))
-  if round.seat(place) == earlier.seat(place) { now == was } else { now > was }
+  (was, now) = (earlier.seat(place).times_passed, round.seat(place).times_passed)
+  if round.seat(place).holder == earlier.seat(place).holder { now == was } else { now > was }
 }
 
 pub fn leaves_ending_to_host(user_id: Str, workshop: Workshop?, was: Round?, now: Round?) -> Bool {
@@ -227,13 +228,13 @@ pub fn seats_only_members(workshop: Workshop?, was: Round?, now: Round?) -> Bool
     and is_member_or_apprentice(workshop, round.looms[2].knotter)
 }
 
-fn is_member_or_apprentice(workshop: Workshop?, seat: Seat) -> Bool {
+fn is_member_or_apprentice(workshop: Workshop?, seat: Holder) -> Bool {
   :person(id) = seat else return true
   is_member(workshop, id)
 }
 
 // `unseats_leavers` covers someone who was sitting there already.
-fn seats_no_stranger(workshop: Workshop?, was: Seat, now: Seat) -> Bool {
+fn seats_no_stranger(workshop: Workshop?, was: Holder, now: Holder) -> Bool {
   now == was or is_member_or_apprentice(workshop, now)
 }
 
@@ -244,7 +245,7 @@ pub fn unseats_leavers(was: Workshop?, now: Workshop?, latest: Round?) -> Bool {
 }
 
 pub fn has_seat(round: Round, user_id: Str) -> Bool {
-  seat = Seat.person(user_id)
+  seat = Holder.person(user_id)
   round.caller == seat
     or round.looms[0].knotter == seat
     or round.looms[1].knotter == seat

@@ -13,7 +13,7 @@ pub data OwnLoom { index: LoomIndex, hints: List<Dye?>, knots: List<Dye>, answer
 pub type Sight = caller(looms: List<WatchedLoom>) | knotter(loom: OwnLoom) | listener
 
 pub fn of_person(round: Round, user_id: Str) -> Sight {
-  if round.caller == :person(user_id) { return :caller(watched_looms(round)) }
+  if round.seat(:caller).holder == :person(user_id) { return :caller(watched_looms(round)) }
   if round.loom_of(user_id) is some(loom) { :knotter(own_loom(round, loom)) } else { :listener }
 }
 

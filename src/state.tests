@@ -2,10 +2,10 @@
 // never do, so nothing else would notice if a rule were weakened or removed. Each names the rule
 // that has to refuse the change, since another might refuse it too.
 
+import ../share/seating { Place, all_places }
 import ./commission { taken, with_chance, with_goal, with_places }
 import ./round {
-  Place, all_places, marked_called_off, numbered, played, redesigned, sample_names, with_counts_of,
-  without_hand_overs,
+  marked_called_off, numbered, played, redesigned, sample_names, with_counts_of, without_hand_overs,
 }
 import ./workshop { attic, hosted_by, renamed }
 

@@ -5,6 +5,7 @@ import server/backend { Now, Tx, User }
 import server/private_rows { Private }
 import ../share/knots { Answer, Line, weave }
 import ../share/limits { LoomIndex, loom_count }
+import ../share/seating { Place }
 import ./access
 import ./board { Player }
 import ./commission { Commission }
@@ -12,7 +13,7 @@ import ./commissions { Tally }
 import ./game { Turn }
 import ./hosting
 import ./member_names { MemberNames }
-import ./round { Place, Round, Seat }
+import ./round { Holder, Round }
 import ./rugs
 import ./state { Rug, State }
 import ./workshops
@@ -25,8 +26,8 @@ spec fn is_latest(db: State, id: Text, round: Round) -> Bool {
   identical(db.rounds.row(id), some(Private(id, round)))
 }
 
-spec fn shows(player: Player, seat: Seat, names: MemberNames, user_id: Str) -> Bool {
-  match seat {
+spec fn shows(player: Player, holder: Holder, names: MemberNames, user_id: Str) -> Bool {
+  match holder {
     :person(id) => player == Player { name: names.get(id) else "", is_you: id == user_id }
     :apprentice => player.is_apprentice and not player.is_you
   }
@@ -148,7 +149,7 @@ pub fn answer_is_saved_as_given(
 // ## Taking a seat
 
 spec fn may_take(round: Round, user_id: Str, place: Place) -> Bool {
-  round.seat(place) is :apprentice
+  round.seat(place).holder is :apprentice
     and round.caller != :person(user_id)
     and (every loom in round.looms { loom.knotter != :person(user_id) })
     and every passed in round.hand_overs { passed.user_id != user_id or passed.place == place }
@@ -177,7 +178,7 @@ pub fn seat_is_taken_as_asked(
 
   game.take_seat(edit db, edit tx, turn.workshop_id, turn.round_number, place)
   saved = access.round_to_change(db, edit tx, turn.workshop_id)
-  proof_only(saved is some(now) and now.seat(place) == :person(tx.user_id))
+  proof_only(saved is some(now) and now.seat(place).holder == :person(tx.user_id))
 }
 
 // ## Handing a seat over
@@ -185,9 +186,9 @@ pub fn seat_is_taken_as_asked(
 pub proof fn board_has_the_true_counts(round: Round, names: MemberNames, user_id: Str) {
   spec sent = board.for_person(round, names, user_id)
 
-  claim sent.caller_times_passed == round.times_passed(:caller)
+  claim sent.caller_times_passed == round.seat(:caller).times_passed
   claim every i in 0..loom_count {
-    sent.knotters[i].times_passed == round.times_passed(:loom(i))
+    sent.knotters[i].times_passed == round.seat(:loom(i)).times_passed
   }
 }
 
@@ -206,15 +207,16 @@ pub fn hand_over_unseats_only_whom_it_was_for(
 
   proved require is_being_played(db, tx.user_id, turn, round)
   claim succeeds
-    == (seen == round.times_passed(place) and (is_host or round.seat(place) == :person(tx.user_id)))
+    == (seen == round.seat(place).times_passed
+      and (is_host or round.seat(place).holder == :person(tx.user_id)))
   claim if succeeds { result }
 
   game.hand_over(edit db, edit tx, turn.workshop_id, turn.round_number, place, seen)
   saved = access.round_to_change(db, edit tx, turn.workshop_id)
   proof_only(
     saved is some(now)
-      and now.seat(place) is :apprentice
-      and (other == place or now.seat(other) == round.seat(other))
+      and now.seat(place).holder is :apprentice
+      and (other == place or now.seat(other).holder == round.seat(other).holder)
   )
 }
 

@@ -2,7 +2,7 @@
 // the saved rules are too slow to prove of that in one piece.
 import server/private_rows { Private }
 import ./commission_rules { Change, has_ended }
-import ./round { Round, Seat }
+import ./round { Holder, Round }
 import ./rules
 import ./state { State }
 
@@ -26,7 +26,7 @@ pub spec fn passes_seat(
     and b.looms[2].knotter == without(member_id, a.looms[2].knotter)
 }
 
-spec fn without(member_id: Str, seat: Seat) -> Seat {
+spec fn without(member_id: Str, seat: Holder) -> Holder {
   if seat == :person(member_id) { :apprentice } else { seat }
 }
 

@@ -1,9 +1,9 @@
 // Who sits where in a round, and whom it's waiting for.
 import icons { Icon }
 import widgets/dialog
+import ../../share/seating { Place }
 import ../../src/board { Board, Player }
 import ../../src/game
-import ../../src/round { Place }
 import ../../src/workshops { Details }
 import ./people { MemberAvatar }
 import ./wording

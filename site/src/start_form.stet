@@ -4,7 +4,7 @@ import ../../share/limits { loom_count, max_members }
 import ../../share/rug_sizes { RugSize }
 import ../../src/commissions { Open }
 import ../../src/game
-import ../../src/round { Seat }
+import ../../src/round { Holder }
 import ../../src/workshops { Details }
 import ./knot_views { Knot }
 import ./people { MemberAvatar }
@@ -30,8 +30,8 @@ pub view StartForm(workshop: Details, open: Open?) {
     id="start-form"
     class="card start"
     on.submit={
-      seat: Seat = if @caller == apprentice { :apprentice } else { :person(@caller) }
-      await Server.game.start(workshop.id, seat, open?.next_size else @size, seen: open?.stamp)
+      picked: Holder = if @caller == apprentice { :apprentice } else { :person(@caller) }
+      await Server.game.start(workshop.id, picked, open?.next_size else @size, seen: open?.stamp)
     }
   >
     <h2>"Set up a round"</h2>
