@@ -1,4 +1,5 @@
-// Each of a round's four seats is known by its place. The server asks `Round.seat` about one.
+// Each of a round's four seats is known by its place. Given one, `Round.seat` says all that the
+// server knows of that seat, and `Board.seat` all that a member is shown.
 import ./limits { LoomIndex }
 
 pub type Place = caller | loom(index: LoomIndex)

@@ -4,10 +4,11 @@ import calls
 import server/backend { Tx }
 import server/private_rows
 import server/store
+import ../share/board_shape { Board }
 import ../share/commission_kinds { CommissionKind }
 import ../share/limits { LoomIndex }
 import ../share/seating { Place, all_places }
-import ./board { Board }
+import ./board
 import ./commission { Commission }
 import ./invitation
 import ./member_names { MemberNames }

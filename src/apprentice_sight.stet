@@ -1,11 +1,11 @@
 // What it means that an apprentice knows only what a person in that seat would. Each of their moves
 // has to be the result of `answer_knowing` or `line_knowing`, whose parameters are all that the
 // seat could see at the time. Only proofs call those two.
+import ../share/board_shape { OwnLoom, WatchedLoom }
 import ../share/knots { Answer, Dye, Line, weave }
 import ../share/limits { LoomIndex, loom_count }
 import ./apprentices
 import ./round { Round }
-import ./sight { OwnLoom, WatchedLoom }
 
 // A knotter has their own hints and earlier answers, and the song up to the line to answer.
 fn answer_knowing(

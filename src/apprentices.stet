@@ -1,10 +1,11 @@
 // Apprentices play the seats that no person has. They choose from what that seat may know, and with
 // no luck, so that people can learn their ways.
+import ../share/board_shape { OwnLoom, WatchedLoom }
 import ../share/knots { Answer, Dye, Line, max_count, stretches }
 import ../share/limits { loom_count }
 import ./apprentice_sight { moved_by_sight }
 import ./round { Holder, Round }
-import ./sight { OwnLoom, WatchedLoom }
+import ./sight
 
 // Makes the apprentices' moves, until the round is waiting for a person or is finished. It never
 // fails, since the player whose move came before would be sent the refusal.

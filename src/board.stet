@@ -1,31 +1,12 @@
-// All that one person is sent about a round that's under way.
+// Makes a board, which is all that one person is sent about a round that's under way.
 import ../share/apprentice_names
-import ../share/knots { Line }
+import ../share/board_shape { Board, Knotter, Player }
 import ../share/limits { LoomIndex }
-import ../share/rug_sizes { RugSize }
 import ../share/seating { Place }
 import ./access
 import ./member_names { MemberNames }
 import ./round { Holder, Round }
-import ./sight { Sight }
-
-pub data Player { name: Text, is_you: Bool = false, is_apprentice: Bool = false }
-
-pub data Knotter { player: Player, has_answered: Bool, times_passed: Int }
-
-// Every member gets the same, apart from `sight`, `places_to_take` and who is marked as them.
-pub data Board {
-  round_number: Int,
-  size: RugSize,
-  max_lines: Int,
-  song: List<Line>,
-  caller: Player,
-  is_caller_new: Bool,  // They took that seat after the latest line was sung.
-  caller_times_passed: Int,
-  knotters: List<Knotter>,
-  sight: Sight,
-  places_to_take: List<Place>,
-}
+import ./sight
 
 pub fn for_person(round: Round, names: MemberNames, user_id: Str) -> Board {
   caller = round.seat(:caller)

@@ -1,8 +1,9 @@
 // Commissions that are played by calling the server directly, as anyone could.
 import tasks
 import server/scenarios { kill, wait }
+import ../share/board_shape { WatchedLoom }
 import ../share/knots { Answer, stretches }
-import ../share/seating { Place }
+import ../share/seating { all_places }
 import ./account { guest }
 import ./apprentices
 import ./game { Turn, board_of, handing_over, play_line, three_red, turn }
@@ -10,7 +11,6 @@ import ./hosting
 import ./main { play }
 import ./round { Holder }
 import ./rugs { start_again, tie_all_red }
-import ./sight { WatchedLoom }
 import ./workshops { Friends, gather }
 
 with scenarios
@@ -75,9 +75,8 @@ pub fn make_rugs(friends: Friends, scores: [Int]) {
 pub fn hand_over_all(friends: Friends) {
   host = friends.host()
   :under_way(board) = host.send(Server.game.stage(friends.id)) else panic("no round is under way")
-  for place in [Place.caller, :loom(0), :loom(1), :loom(2)] {
-    player = if place is :loom(i) { board.knotters[i].player } else { board.caller }
-    if not player.is_apprentice { host.send(handing_over(friends, place)) }
+  for place in all_places {
+    if not board.seat(place).player.is_apprentice { host.send(handing_over(friends, place)) }
   }
 }
 

@@ -1,12 +1,11 @@
 // Rounds that are played by calling the server directly, as anyone could.
 import tasks
 import server/scenarios { anonymous, kill }
+import ../share/board_shape { Board, OwnLoom, WatchedLoom }
 import ../share/seating { Place }
 import ./account { joined }
-import ./board { Board }
 import ./main { play }
 import ./rugs
-import ./sight { OwnLoom, WatchedLoom }
 import ./workshops { Friends, gathered }
 
 with scenarios
@@ -36,8 +35,7 @@ pub fn board_of(friends: Friends, member: Int) -> Board {
 pub fn handing_over(friends: Friends, place: Place) -> calls.ExportCall<()> {
   stage = friends.host().send(Server.game.stage(friends.id))
   :under_way(board) = stage else panic("no round is under way")
-  seen = if place is :loom(i) { board.knotters[i].times_passed } else { board.caller_times_passed }
-  Server.game.hand_over(friends.id, board.round_number, place, seen)
+  Server.game.hand_over(friends.id, board.round_number, place, board.seat(place).times_passed)
 }
 
 pub fn watched(friends: Friends) -> List<WatchedLoom> {

@@ -1,11 +1,11 @@
 // Seats that pass to an apprentice, in each of the ways that one can.
 import test_tabs { css }
 import server/scenarios
+import ../share/board_shape { Player }
 import ../share/knots { Answer, Count, Dye, Line }
 import ../share/seating { Place }
 import ./account { guest }
 import ./apprentices
-import ./board { Player }
 import ./game { board_of, handing_over, play_line, playing, three_red, turn }
 import ./main { play }
 import ./rugs { Story, start_again }
@@ -109,10 +109,7 @@ fn try_event(friends: Friends, event: Event) {
   }
 }
 
-fn holder(friends: Friends, place: Place) -> Player {
-  board = board_of(friends, 0)
-  copy if place is :loom(index) { board.knotters[index].player } else { board.caller }
-}
+fn holder(friends: Friends, place: Place) -> Player { copy board_of(friends, 0).seat(place).player }
 
 test "a hand-over is accepted just if its seat hasn't changed hands since it was pressed" (
   seat: Sitter,

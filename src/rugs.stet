@@ -1,12 +1,13 @@
 // Finished rounds, in which nothing is secret any more.
 import server/backend { User }
+import ../share/board_shape { Player }
 import ../share/knots { Answer, Dye, Line }
 import ../share/limits { LoomIndex, loom_count }
 import ../share/rug_sizes { RugSize }
 import ../share/seating { Place, all_places }
 import ./access
 import ./account
-import ./board { Player }
+import ./board
 import ./member_names { MemberNames }
 import ./round { Holder, Round }
 import ./state { Rug, State }

@@ -1,16 +1,9 @@
 // What each seat may know while a round is under way. People's screens and the apprentices' choices
 // are both made from these, and never from the round itself.
-import ../share/knots { Answer, Dye, weave }
+import ../share/board_shape { OwnLoom, Sight, WatchedLoom }
+import ../share/knots { weave }
 import ../share/limits { LoomIndex }
 import ./round { Round }
-
-// A loom as the caller sees it, after the last line that everyone has answered.
-pub data WatchedLoom { pattern: List<Dye>, knots: List<Dye>, answers: List<Answer> }
-
-// A loom as its own knotter sees it.
-pub data OwnLoom { index: LoomIndex, hints: List<Dye?>, knots: List<Dye>, answers: List<Answer> }
-
-pub type Sight = caller(looms: List<WatchedLoom>) | knotter(loom: OwnLoom) | listener
 
 pub fn of_person(round: Round, user_id: Str) -> Sight {
   if round.seat(:caller).holder == :person(user_id) { return :caller(watched_looms(round)) }

@@ -1,4 +1,4 @@
-import ../share/knots { row }
+import ../share/knots { Dye, row }
 import ./design { hints }
 import ./round { played }
 

@@ -1,9 +1,9 @@
 // Seats that are taken from an apprentice by calling the server directly, as anyone could.
 import tasks
 import server/scenarios { TestClient, anonymous }
+import ../share/board_shape { Board }
 import ../share/seating { Place }
 import ./account { guest }
-import ./board { Board }
 import ./commissions { hand_over_all }
 import ./game { board_of, handing_over, own_loom, play_line, playing, three_red, turn, watched }
 import ./main { play }

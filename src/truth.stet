@@ -3,11 +3,12 @@
 import calls
 import server/backend { Now, Tx, User }
 import server/private_rows { Private }
+import ../share/board_shape { Player }
 import ../share/knots { Answer, Line, weave }
 import ../share/limits { LoomIndex, loom_count }
 import ../share/seating { Place }
 import ./access
-import ./board { Player }
+import ./board
 import ./commission { Commission }
 import ./commissions { Tally }
 import ./game { Turn }
@@ -183,13 +184,20 @@ pub fn seat_is_taken_as_asked(
 
 // ## Handing a seat over
 
-pub proof fn board_has_the_true_counts(round: Round, names: MemberNames, user_id: Str) {
+pub proof fn board_has_the_true_counts(
+  round: Round,
+  names: MemberNames,
+  user_id: Str,
+  place: Place,
+) {
   spec sent = board.for_person(round, names, user_id)
 
   claim sent.caller_times_passed == round.seat(:caller).times_passed
   claim every i in 0..loom_count {
     sent.knotters[i].times_passed == round.seat(:loom(i)).times_passed
   }
+
+  claim sent.seat(place).times_passed == round.seat(place).times_passed
 }
 
 // A saved rule says that a seat's count goes up whenever it changes hands.

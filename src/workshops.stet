@@ -2,9 +2,9 @@
 import calls
 import time
 import server/backend { Now, Tx, User }
+import ../share/board_shape { Board }
 import ../share/limits { max_workshops_each }
 import ./access { Stage }
-import ./board { Board }
 import ./game
 import ./invitation
 import ./member_names

@@ -1,9 +1,8 @@
 // The caller's three patterns and looms, and the controls that make up the next line.
 import icons { Icon }
+import ../../share/board_shape { Board, Player, WatchedLoom }
 import ../../share/knots { Count, Dye, Line, count_matches, count_word, max_count }
-import ../../src/board { Board, Player }
 import ../../src/game { Turn }
-import ../../src/sight { WatchedLoom }
 import ./host_requests { Title }
 import ./knot_views { Knot, LineKnots, LoomRow, PatternRow }
 import ./wording
@@ -12,7 +11,7 @@ pub view CallerView(board: Board, looms: List<WatchedLoom>, turn: Turn) {
   var count: Count = 3
   var dye: Dye? = none
   live chosen = @dye.map(it => Line { count: @count, dye: it })
-  live may_sing = board.knotters.all(knotter => knotter.has_answered)
+  live may_sing = board.is_callers_turn()
 
   fn sing() {
     line = @chosen else return
@@ -25,7 +24,7 @@ pub view CallerView(board: Board, looms: List<WatchedLoom>, turn: Turn) {
       for i, loom in looms key i {
         <Watched
           loom={loom}
-          knotter={board.knotters[i].player}
+          knotter={board.seat(:loom(i)).player}
           coming={if @may_sing { @chosen } else { none }}
         />
       }

@@ -1,9 +1,8 @@
 // A knotter's own loom and hints, and their answer to the line that's been sung.
 import icons { Icon }
+import ../../share/board_shape { Board, OwnLoom }
 import ../../share/knots { Answer, Line }
-import ../../src/board { Board }
 import ../../src/game { Turn }
-import ../../src/sight { OwnLoom }
 import ./host_requests { Title }
 import ./knot_views { HintRow, LineKnots, LoomRow, Ruler }
 import ./wording
@@ -36,7 +35,7 @@ pub view KnotterView(board: Board, loom: OwnLoom, turn: Turn) {
     <div class="call" role="status">
       if @unanswered is some(line) {
         <p class="eyebrow">
-          "Line {board.song.size} of {board.max_lines} · {wording.name_of(board.caller)} sings"
+          "Line {board.song.size} of {board.max_lines} · {wording.name_of(board.seat(:caller).player)} sings"
         </p>
         <p class="words" key={board.song.size}>{line.words()} <LineKnots line={line}/></p>
         <p class="muted">{effect(line, loom.knots.size, @width)}</p>

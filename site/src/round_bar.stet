@@ -1,7 +1,7 @@
 // The controls beside a workshop's name while a round is under way.
 import icons { Icon }
 import widgets/dialog
-import ../../src/board { Board }
+import ../../share/board_shape { Board }
 import ../../src/commissions { Open, Stamp }
 import ../../src/game
 import ../../src/workshops { Details }

@@ -1,6 +1,6 @@
 // A round that's under way. Everyone has the song and the seats, and the rest depends on their own.
+import ../../share/board_shape { Board }
 import ../../share/knots { Answer }
-import ../../src/board { Board }
 import ../../src/commissions { Open }
 import ../../src/game { Turn }
 import ../../src/workshops { Details }

@@ -1,6 +1,6 @@
 // Phrases that several views share.
 import ../../share/apprentice_names
-import ../../src/board { Board, Player }
+import ../../share/board_shape { Board, Player }
 import ../../src/rugs { Credit }
 
 pub fn name_of(player: Player) -> Text {
@@ -27,7 +27,7 @@ pub fn credit(credits: [Credit]) -> Text {
 // Who the round is waiting for, as in "Waiting for Bo and Cy to answer."
 pub fn waiting(board: Board) -> Text {
   names = board.knotters.filter(it => not it.has_answered).map(it => name_of(it.player))
-  last = names.last() else return "Waiting for {name_of(board.caller)} to sing."
+  last = names.last() else return "Waiting for {name_of(board.seat(:caller).player)} to sing."
   others = names[..names.size - 1].join(", ")
   if others.is_empty() {
     "Waiting for {last} to answer."
