@@ -13,7 +13,7 @@ import ./commissions { Stamp }
 import ./design
 import ./pace
 import ./round { Holder, Round }
-import ./rules
+import ./round_rules
 import ./state { Rug, State }
 import ./vacating
 
@@ -114,7 +114,7 @@ export mutation call_off(
 // For a member who is about to leave, so that the others aren't left waiting for them.
 pub fn vacate_seat(edit db: State, edit tx: Tx, id: Str, member_id: Str) {
   spec was = saved_round(old db, id)
-  spec has_seat = was is some(a) and a.is_under_way() and rules.has_seat(a, member_id)
+  spec has_seat = was is some(a) and a.is_under_way() and round_rules.has_seat(a, member_id)
   claim identical(db.names, old db.names) and identical(db.workshops, old db.workshops)
   claim if fails or not has_seat { identical(db, old db) }
   claim if succeeds and has_seat { saved_round(db, id) is not none }

@@ -8,8 +8,9 @@ import ./commission { Commission, CommissionIndexes }
 import ./commission_rules { Change, has_ended }
 import ./member_names { MemberNames }
 import ./round { Round }
-import ./rules
+import ./round_rules
 import ./workshop { Workshop, WorkshopIndexes }
+import ./workshop_rules
 
 pub type UserName = Text
   where not it.is_blank() and it.char_count() <= 30, "Enter a name of up to 30 characters."
@@ -65,45 +66,49 @@ pub State is saved_state.Stored {
 
     // An account's name counts too, since older workshops and rugs are shown by those.
     names_are_fixed = names.all_changes(before.names, (_, was, _) => was is none)
-      and workshops.all_changes(before.workshops, (_, was, now) => rules.keeps_names(was, now))
+      and workshops.all_changes(
+        before.workshops,
+        (_, was, now) => workshop_rules.keeps_names(was, now),
+      )
 
     kept_spellings = tx.keeps_rule("nobody's name changes", names_are_fixed)
     proved require kept_spellings
 
     joins_freely = workshops.all_changes(before.workshops, (_, was, now) => {
-      rules.adds_only(tx.user_id, was, now)
+      workshop_rules.adds_only(tx.user_id, was, now)
     })
 
     kept_joining = tx.keeps_rule("nobody is put in a workshop by someone else", joins_freely)
     proved require kept_joining
 
     stays_freely = workshops.all_changes(before.workshops, (_, was, now) => {
-      rules.leaves_others_to_host(tx.user_id, was, now)
+      workshop_rules.leaves_others_to_host(tx.user_id, was, now)
     })
 
     kept_leaving = tx.keeps_rule("only the host removes someone else", stays_freely)
     proved require kept_leaving
 
-    in_order = workshops.all_changes(before.workshops, (_, was, now) => rules.keeps_order(was, now))
+    in_order =
+      workshops.all_changes(before.workshops, (_, was, now) => workshop_rules.keeps_order(was, now))
     kept_order = tx.keeps_rule("the members stay in the order that they joined", in_order)
     proved require kept_order
 
     host_invites = workshops.all_changes(before.workshops, (_, was, now) => {
-      rules.leaves_invitation_to_host(tx.user_id, was, now)
+      workshop_rules.leaves_invitation_to_host(tx.user_id, was, now)
     })
 
     kept_invitation = tx.keeps_rule("only the host changes the invitation", host_invites)
     proved require kept_invitation
 
     shuts_out = workshops.all_changes(before.workshops, (_, was, now) => {
-      rules.shuts_out_the_removed(tx.user_id, was, now)
+      workshop_rules.shuts_out_the_removed(tx.user_id, was, now)
     })
 
     kept_out = tx.keeps_rule("removing someone changes the invitation", shuts_out)
     proved require kept_out
 
     host_stays = workshops.all_changes(before.workshops, (_, was, now) => {
-      rules.keeps_host(tx.user_id, tx.now, was, now)
+      workshop_rules.keeps_host(tx.user_id, tx.now, was, now)
     })
 
     kept_host = tx.keeps_rule(
@@ -113,7 +118,7 @@ pub State is saved_state.Stored {
     proved require kept_host
 
     asks_truly = workshops.all_changes(before.workshops, (_, was, now) => {
-      rules.dates_requests_truly(tx.user_id, tx.now, was, now)
+      workshop_rules.dates_requests_truly(tx.user_id, tx.now, was, now)
     })
 
     kept_asking =
@@ -121,7 +126,7 @@ pub State is saved_state.Stored {
     proved require kept_asking
 
     requests_end = workshops.all_changes(before.workshops, (_, was, now) => {
-      rules.ends_requests(tx.user_id, was, now)
+      workshop_rules.ends_requests(tx.user_id, was, now)
     })
 
     kept_requests =
@@ -129,7 +134,7 @@ pub State is saved_state.Stored {
     proved require kept_requests
 
     starts_fairly = rounds.all_changes(before.rounds, (id, was, now) => {
-      rules.starts_fairly(tx.user_id, before.workshops.get(id), opened(was), opened(now))
+      round_rules.starts_fairly(tx.user_id, before.workshops.get(id), opened(was), opened(now))
     })
 
     kept_starts = tx.keeps_rule(
@@ -138,23 +143,21 @@ pub State is saved_state.Stored {
     )
     proved require kept_starts
 
-    keeps_past = rounds.all_changes(before.rounds, (_, was, now) => {
-      rules.keeps_past(opened(was), opened(now))
-    })
+    keeps_past = within_rounds(before, after, (_, was, now) => round_rules.keeps_past(was, now))
 
     kept_past = tx.keeps_rule("a pattern, a line or an answer is never changed", keeps_past)
     proved require kept_past
 
     own_moves = rounds.all_changes(before.rounds, (_, was, now) => {
-      rules.moves_only_for(tx.user_id, opened(was), opened(now))
+      round_rules.moves_only_for(tx.user_id, opened(was), opened(now))
     })
 
     kept_moves =
       tx.keeps_rule("only the caller sings, and only a loom's knotter answers for it", own_moves)
     proved require kept_moves
 
-    keeps_seats = rounds.all_changes(before.rounds, (id, was, now) => {
-      rules.keeps_seats(tx.user_id, before.workshops.get(id), opened(was), opened(now))
+    keeps_seats = within_rounds(before, after, (id, was, now) => {
+      round_rules.passes_seats_fairly(tx.user_id, before.workshops.get(id), was, now)
     })
 
     kept_seats = tx.keeps_rule(
@@ -163,29 +166,31 @@ pub State is saved_state.Stored {
     )
     proved require kept_seats
 
-    takes_quietly = rounds.all_changes(before.rounds, (_, was, now) => {
-      rules.takes_without_moving(opened(was), opened(now))
-    })
+    takes_quietly =
+      within_rounds(before, after, (_, was, now) => round_rules.takes_without_moving(was, now))
 
     kept_quiet = tx.keeps_rule("taking a seat makes no move", takes_quietly)
     proved require kept_quiet
 
-    one_seat_each = rounds.all_changes(before.rounds, (_, was, now) => {
-      rules.keeps_to_one_seat(opened(was), opened(now))
-    })
+    one_seat_each =
+      within_rounds(before, after, (_, was, now) => round_rules.keeps_to_one_seat(was, now))
 
     kept_apart = tx.keeps_rule("nobody goes from one seat to another in a round", one_seat_each)
     proved require kept_apart
 
-    counts_passes = rounds.all_changes(before.rounds, (_, was, now) => {
-      rules.counts_passes(opened(was), opened(now))
-    })
+    counts_passes =
+      within_rounds(before, after, (_, was, now) => round_rules.counts_passes(was, now))
 
     kept_passes = tx.keeps_rule("a seat's count goes up just when it changes hands", counts_passes)
     proved require kept_passes
 
     host_ends = rounds.all_changes(before.rounds, (id, was, now) => {
-      rules.leaves_ending_to_host(tx.user_id, before.workshops.get(id), opened(was), opened(now))
+      round_rules.leaves_ending_to_host(
+        tx.user_id,
+        before.workshops.get(id),
+        opened(was),
+        opened(now),
+      )
     })
 
     kept_endings = tx.keeps_rule("only the host calls a round off", host_ends)
@@ -262,10 +267,10 @@ pub State is saved_state.Stored {
 
     // This can be broken by seating a stranger, or by letting a member go who has a seat.
     seats_members = rounds.all_changes(before.rounds, (id, was, now) => {
-      rules.seats_only_members(workshops.get(id), opened(was), opened(now))
+      round_rules.seats_only_members(workshops.get(id), opened(was), opened(now))
     })
       and workshops.all_changes(before.workshops, (id, was, now) => {
-        rules.unseats_leavers(was, now, opened(rounds.get(id)))
+        round_rules.unseats_leavers(was, now, opened(rounds.get(id)))
       })
 
     kept_members = checks.keeps_rule("whoever has a seat is a member", seats_members)
@@ -318,6 +323,14 @@ pub State is saved_state.Stored {
   }
 }
 
+// Whether a rule holds of each round that has changed, and wasn't just started or deleted.
+inline fn within_rounds(before: State, after: State, rule: fn(Str, Round, Round) -> Bool) -> Bool {
+  after.rounds.all_changes(before.rounds, (id, was, now) => {
+    (some(earlier), some(round)) = (opened(was), opened(now)) else return true
+    earlier.number != round.number or rule(id, earlier, round)
+  })
+}
+
 // Whether a rule about commissions holds of each workshop whose commission or round has changed.
 inline fn keeps(before: State, after: State, user_id: Str, rule: fn(Change) -> Bool) -> Bool {
   after.commissions.all_changes(
@@ -331,7 +344,7 @@ inline fn keeps(before: State, after: State, user_id: Str, rule: fn(Change) -> B
 
 fn change_in(before: State, after: State, user_id: Str, id: Str) -> Change {
   Change {
-    is_by_host: rules.is_host(before.workshops.get(id), user_id),
+    is_by_host: workshop_rules.is_host(before.workshops.get(id), user_id),
     was: before.commissions.get(id),
     now: after.commissions.get(id),
     round_was: opened(before.rounds.get(id)),

@@ -3,7 +3,7 @@
 import server/private_rows { Private }
 import ./commission_rules { Change, has_ended }
 import ./round { Holder, Round }
-import ./rules
+import ./round_rules
 import ./state { State }
 
 pub spec fn passes_seat(
@@ -31,10 +31,10 @@ spec fn without(member_id: Str, seat: Holder) -> Holder {
 }
 
 pub spec fn keeps_round_rules(user_id: Str, a: Round, b: Round) -> Bool {
-  rules.keeps_past(a, b)
-    and rules.moves_only_for(user_id, a, b)
-    and rules.keeps_to_one_seat(a, b)
-    and rules.counts_passes(a, b)
+  round_rules.keeps_past(a, b)
+    and round_rules.moves_only_for(user_id, a, b)
+    and round_rules.keeps_to_one_seat(a, b)
+    and round_rules.counts_passes(a, b)
 }
 
 pub spec fn keeps_rug(was: State, now: State, id: Str, b: Round) -> Bool {
