@@ -115,3 +115,28 @@ pub fn leaves_decisions_to_host(change: Change) -> Bool {
 fn adds_one(shorter: [Woven?], longer: [Woven?]) -> Bool {
   longer.size == shorter.size + 1 and longer[..shorter.size] == shorter
 }
+
+// ## The record of those that have ended
+
+// `record` is what's now kept under this commission's number.
+pub fn records_ending(record: Commission?, was: Commission?, now: Commission) -> Bool {
+  is_ending = has_ended(now) and now.last_round is not none and was != now
+  not is_ending or record == now
+}
+
+// Here `was` and `now` are the record under `number`. It's added as a copy of the workshop's latest
+// commission, and only goes with the workshop.
+pub fn keeps_record(
+  has_workshop: Bool,
+  latest: Commission?,
+  number: Int,
+  was: Commission?,
+  now: Commission?,
+) -> Bool {
+  ended = now else return not has_workshop
+  was is none
+    and latest == ended
+    and ended.number == number
+    and has_ended(ended)
+    and ended.last_round is not none
+}

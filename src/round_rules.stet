@@ -1,8 +1,10 @@
-// How a saved round may change. `State.rules` asks these about every change, whichever mutation
-// made it. A workshop's row holds one round after another, and their numbers tell them apart.
+// How a saved round or rug may change. `State.rules` asks these about every change, whichever
+// mutation made it. A workshop's row holds one round after another, and their numbers tell them
+// apart.
 import ../share/limits { LoomIndex }
 import ../share/seating { Place }
 import ./round { Holder, Round, Seat }
+import ./state { Rug }
 import ./workshop { Workshop }
 import ./workshop_rules { is_host, is_member }
 
@@ -136,4 +138,12 @@ pub fn unseats_leavers(was: Workshop?, now: Workshop?, latest: Round?) -> Bool {
   (some(earlier), some(round)) = (was, latest) else return true
   not round.is_under_way()
     or earlier.member_ids.all(id => is_member(now, id) or not has_seat(round, id))
+}
+
+// ## Rugs
+
+// A rug is added as a copy of the workshop's latest round, and only goes with the workshop.
+pub fn keeps_rug(has_workshop: Bool, latest: Round?, was: Rug?, now: Rug?) -> Bool {
+  rug = now else return not has_workshop
+  was is none and latest == rug.round
 }
