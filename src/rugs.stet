@@ -4,13 +4,15 @@ import ../share/board_shape { Player }
 import ../share/knots { Answer, Dye, Line }
 import ../share/limits { LoomIndex, loom_count }
 import ../share/rug_sizes { RugSize }
-import ../share/seating { Place, all_places }
+import ../share/seating { all_places }
 import ./access
 import ./account
-import ./board
+import ./credits { Credit }
 import ./member_names { MemberNames }
-import ./round { Holder, Round }
+import ./round { Round }
 import ./state { Rug, State }
+
+// ## The gallery
 
 // What it takes to draw a rug and label it. `rows` are the knots that were tied.
 pub data Summary {
@@ -49,30 +51,26 @@ export query gallery(user: User, db: State, id: Text, before: Text?) -> Gallery 
   Gallery { rugs: page.items.map(summarize), next: page.next, total }
 }
 
-// One player's unbroken run of moves in a seat.
-pub data Credit { player: Player, from_line: Int }
-
-// A tab that was opened before seats could be taken shows just a seat's first two credits, from
-// `knotter` and `relief`, or `caller` and `caller_relief`. Without those it couldn't go on playing.
-pub data Relief { apprentice: Player, from_line: Int }
-
-pub data RevealedLoom {
-  credits: List<Credit>,
-  knotter: Player,
-  relief: Relief?,
-  pattern: List<Dye>,
-  hints: List<Dye?>,
-  answers: List<Answer>,
-}
+// ## One rug's story
+// `Story.new` and `RevealedLoom.new` fill in the fields that are only for older tabs.
 
 pub data Story {
   summary: Summary,
   caller_credits: List<Credit>,
-  caller: Player,
-  caller_relief: Relief?,
+  caller: Player,          // for older tabs
+  caller_relief: Relief?,  // for older tabs
   looms: List<RevealedLoom>,
   song: List<Line>,
   perfect_song: List<Line>,
+}
+
+pub data RevealedLoom {
+  credits: List<Credit>,
+  knotter: Player,  // for older tabs
+  relief: Relief?,  // for older tabs
+  pattern: List<Dye>,
+  hints: List<Dye?>,
+  answers: List<Answer>,
 }
 
 export query story(user: User, db: State, id: Text, round_number: Int) -> Story {
@@ -84,17 +82,11 @@ export query newest(user: User, db: State, id: Text) -> Story? {
 }
 
 fn story_of(db: State, user_id: Str, rug: Rug) -> Story {
-  names = rug.names else account_names(db, rug.round)
-  caller_credits = credits_at(rug.round, :caller, names, user_id)
-  Story {
-    summary: summarize(rug),
-    caller: mover(rug.round, :caller, 1, names, user_id).1,
-    caller_relief: first_relief(caller_credits),
-    caller_credits,
-    looms: List.filled_by(loom_count, loom => revealed_loom(names, user_id, rug.round, loom)),
-    song: rug.round.song,
-    perfect_song: rug.round.design.perfect_song,
-  }
+  round = rug.round
+  names = rug.names else account_names(db, round)
+  caller_credits = credits.of_seat(round, :caller, names, user_id)
+  looms = List.filled_by(loom_count, loom => revealed_loom(round, loom, names, user_id))
+  Story(summarize(rug), caller_credits, looms, round.song, round.design.perfect_song)
 }
 
 fn account_names(db: State, round: Round) -> MemberNames {
@@ -106,50 +98,42 @@ fn account_names(db: State, round: Round) -> MemberNames {
   names
 }
 
-fn revealed_loom(names: MemberNames, user_id: Str, round: Round, loom: LoomIndex) -> RevealedLoom {
-  credits = credits_at(round, :loom(loom), names, user_id)
-  RevealedLoom {
-    knotter: mover(round, :loom(loom), 1, names, user_id).1,
-    relief: first_relief(credits),
-    credits,
-    pattern: round.design.rows[loom].pattern,
-    hints: round.design.rows[loom].hints,
-    answers: round.looms[loom].answers,
-  }
+fn revealed_loom(round: Round, loom: LoomIndex, names: MemberNames, user_id: Str) -> RevealedLoom {
+  row = round.design.rows[loom]
+  knotter_credits = credits.of_seat(round, :loom(loom), names, user_id)
+  RevealedLoom(knotter_credits, row.pattern, row.hints, round.looms[loom].answers)
 }
 
-fn credits_at(round: Round, place: Place, names: MemberNames, user_id: Str) -> List<Credit> {
-  var credits = List<Credit>(), previous: Holder? = none
-  for line_number in 1..=round.seat(place).lines_played {
-    (holder, player) = mover(round, place, line_number, names, user_id)
-    if previous != holder { credits.push(Credit { player, from_line: line_number }) }
-    previous = holder
-  }
+// ## For older tabs
+// A tab that was opened before seats could be taken shows just a seat's first two credits, from
+// `knotter` and `relief`, or `caller` and `caller_relief`. Without those it couldn't go on playing.
+// Today's page reads none of this.
 
-  credits
+// Whoever came second, which can be a person. Those tabs know the field as `apprentice`.
+pub data Relief { apprentice: Player, from_line: Int }
+
+fn first_two(all: [Credit]) -> (Player, Relief?) {
+  first = all.first() else panic("in a finished round, every seat has made a move")
+  (first.player, all.get(1).map(it => Relief { apprentice: it.player, from_line: it.from_line }))
 }
 
-// Who made a seat's move for this line. Two people can have had one name, so it gives their id too.
-fn mover(
-  round: Round,
-  place: Place,
-  line_number: Int,
-  names: MemberNames,
-  user_id: Str,
-) -> (Holder, Player) {
-  for passed in round.hand_overs {
-    if passed.place == place and (passed.taken_after else 0) < line_number <= passed.lines_played {
-      player = Player { name: passed.name, is_you: passed.user_id == user_id }
-      return (:person(passed.user_id), player)
-    }
-  }
-
-  seat = round.seat(place)
-  holder: Holder = if line_number > (seat.taken_after else 0) { seat.holder } else { :apprentice }
-  (holder, board.player(holder, place, names, user_id))
+fn Story.new(
+  take summary: Summary,
+  take caller_credits: List<Credit>,
+  take looms: List<RevealedLoom>,
+  song: [Line],
+  perfect_song: [Line],
+) -> Story {
+  (caller, caller_relief) = first_two(caller_credits)
+  Story { summary, caller_credits, caller, caller_relief, looms, song, perfect_song }
 }
 
-fn first_relief(credits: [Credit]) -> Relief? {
-  second = try credits.get(1)
-  Relief { apprentice: second.player, from_line: second.from_line }
+fn RevealedLoom.new(
+  take knotter_credits: List<Credit>,
+  pattern: [Dye],
+  hints: [Dye?],
+  answers: [Answer],
+) -> RevealedLoom {
+  (knotter, relief) = first_two(knotter_credits)
+  RevealedLoom { credits: knotter_credits, knotter, relief, pattern, hints, answers }
 }

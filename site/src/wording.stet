@@ -1,7 +1,7 @@
 // Phrases that several views share.
 import ../../share/apprentice_names
 import ../../share/board_shape { Board, Player }
-import ../../src/rugs { Credit }
+import ../../src/credits { Credit }
 
 pub fn name_of(player: Player) -> Text {
   if player.is_you {
