@@ -24,6 +24,7 @@ import ./workshop
 import ./workshops
 
 // These have only proofs, which a release checks because they're imported here.
+import ./acceptance
 import ./fairness
 import ./reply_secrecy
 import ./secrecy

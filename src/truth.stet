@@ -1,29 +1,29 @@
-// Proofs that a member is sent the truth, and a stranger nothing. The proofs of secrecy would all
-// hold of a server that showed nobody anything, so these say what the queries do show.
+// Proofs of what the queries show: a member is sent the truth, and a stranger nothing. The proofs
+// of secrecy would all hold of a server that showed nobody anything, so they need these beside
+// them.
 import calls
-import server/backend { Now, Tx, User }
+import server/backend { Now, User }
 import server/private_rows { Private }
 import ../share/board_shape { Player }
-import ../share/knots { Answer, Line, weave }
+import ../share/knots { weave }
 import ../share/limits { LoomIndex, loom_count }
 import ../share/seating { Place }
 import ./access
 import ./board
 import ./commission { Commission }
 import ./commissions { Tally }
-import ./game { Turn }
-import ./hosting
+import ./game
 import ./member_names { MemberNames }
 import ./round { Holder, Round }
 import ./rugs
 import ./state { Rug, State }
 import ./workshops
 
-spec fn is_member(db: State, user_id: Str, id: Text) -> Bool {
+pub spec fn is_member(db: State, user_id: Str, id: Text) -> Bool {
   db.workshops.row(id) is some(workshop) and workshop.member_ids.has(user_id)
 }
 
-spec fn is_latest(db: State, id: Text, round: Round) -> Bool {
+pub spec fn is_latest(db: State, id: Text, round: Round) -> Bool {
   identical(db.rounds.row(id), some(Private(id, round)))
 }
 
@@ -100,56 +100,9 @@ pub proof fn knotter_sees_their_hints_and_loom(
     and loom.knots == weave(round.song, loom.answers, round.design.width)
 }
 
-// ## Moves
-// A server that refused every move would keep every saved rule. These say that a move in its turn
-// is accepted, and saved just as it was made.
+// ## Seats
 
-spec fn is_being_played(db: State, user_id: Str, turn: Turn, round: Round) -> Bool {
-  is_member(db, user_id, turn.workshop_id)
-    and is_latest(db, turn.workshop_id, round)
-    and round.number == turn.round_number
-    and round.is_under_way()
-}
-
-pub fn line_is_sung_as_asked(
-  edit db: State,
-  edit tx: Tx,
-  turn: Turn,
-  line: Line,
-  round: Round,
-) -> ProofOnly<Bool> {
-  proved require is_being_played(db, tx.user_id, turn, round)
-    and round.caller == :person(tx.user_id)
-  proved require turn.line_number == round.song.size + 1 and round.all_have_answered()
-  proved require round.design.size.dyes().has(line.dye)
-  claim succeeds and result
-
-  game.sing(edit db, edit tx, turn, line)
-  saved = access.round_to_change(db, edit tx, turn.workshop_id)
-  proof_only(saved is some(now) and now.song == round.song + [line])
-}
-
-pub fn answer_is_saved_as_given(
-  edit db: State,
-  edit tx: Tx,
-  turn: Turn,
-  choice: Answer,
-  round: Round,
-  loom: LoomIndex,
-) -> ProofOnly<Bool> {
-  proved require is_being_played(db, tx.user_id, turn, round)
-    and round.looms[loom].knotter == :person(tx.user_id)
-  proved require turn.line_number == round.song.size and not round.has_answered(loom)
-  claim succeeds and result
-
-  game.answer(edit db, edit tx, turn, choice)
-  saved = access.round_to_change(db, edit tx, turn.workshop_id)
-  proof_only(saved is some(now) and now.looms[loom].answers == round.looms[loom].answers + [choice])
-}
-
-// ## Taking a seat
-
-spec fn may_take(round: Round, user_id: Str, place: Place) -> Bool {
+pub spec fn may_take(round: Round, user_id: Str, place: Place) -> Bool {
   round.seat(place).holder is :apprentice
     and round.caller != :person(user_id)
     and (every loom in round.looms { loom.knotter != :person(user_id) })
@@ -165,24 +118,6 @@ pub proof fn member_is_offered_the_seats_they_may_take(
   claim board.for_person(round, names, user_id).places_to_take.has(place)
     == may_take(round, user_id, place)
 }
-
-pub fn seat_is_taken_as_asked(
-  edit db: State,
-  edit tx: Tx,
-  turn: Turn,
-  place: Place,
-  round: Round,
-) -> ProofOnly<Bool> {
-  proved require is_being_played(db, tx.user_id, turn, round)
-  claim succeeds == may_take(round, tx.user_id, place)
-  claim if succeeds { result }
-
-  game.take_seat(edit db, edit tx, turn.workshop_id, turn.round_number, place)
-  saved = access.round_to_change(db, edit tx, turn.workshop_id)
-  proof_only(saved is some(now) and now.seat(place).holder == :person(tx.user_id))
-}
-
-// ## Handing a seat over
 
 pub proof fn board_has_the_true_counts(
   round: Round,
@@ -200,53 +135,7 @@ pub proof fn board_has_the_true_counts(
   claim sent.seat(place).times_passed == round.seat(place).times_passed
 }
 
-// A saved rule says that a seat's count goes up whenever it changes hands.
-pub fn hand_over_unseats_only_whom_it_was_for(
-  edit db: State,
-  edit tx: Tx,
-  turn: Turn,
-  place: Place,
-  other: Place,
-  seen: Int,
-  round: Round,
-) -> ProofOnly<Bool> {
-  spec is_host =
-    old db.workshops.row(turn.workshop_id) is some(it) and it.host_id() == (old tx).user_id
-
-  proved require is_being_played(db, tx.user_id, turn, round)
-  claim succeeds
-    == (seen == round.seat(place).times_passed
-      and (is_host or round.seat(place).holder == :person(tx.user_id)))
-  claim if succeeds { result }
-
-  game.hand_over(edit db, edit tx, turn.workshop_id, turn.round_number, place, seen)
-  saved = access.round_to_change(db, edit tx, turn.workshop_id)
-  proof_only(
-    saved is some(now)
-      and now.seat(place).holder is :apprentice
-      and (other == place or now.seat(other).holder == round.seat(other).holder)
-  )
-}
-
-// Neither way for a seat to pass changes whose turn to call a commission counts the round as.
-pub fn passing_keeps_picked_caller(
-  edit round: Round,
-  place: Place,
-  names: MemberNames,
-  taker_id: Text?,
-) -> ProofOnly<Bool> {
-  claim if succeeds { result }
-
-  picked = round.picked_caller()
-  match taker_id {
-    some(id) => round.take_seat(place, id)
-    none => round.hand_to_apprentice(place, names)
-  }
-
-  proof_only(round.picked_caller() == picked)
-}
-
-// ## Taking over
+// ## Requests to host
 
 pub proof fn member_is_sent_every_request(
   user: User,
@@ -275,23 +164,6 @@ pub proof fn member_is_sent_every_request(
   prove if workshops.describe(db, user.id, now, id, row) returns sent {
     sent.id == id and any request in sent.host_requests { request.asker.id == asker_id }
   }
-}
-
-// Friends whose host is gone are never stranded.
-pub fn asker_takes_over_after_two_minutes(
-  edit db: State,
-  edit tx: Tx,
-  id: Text,
-) -> ProofOnly<Bool> {
-  proved require db.workshops.row(id) is some(was)
-    and was.member_ids.has(tx.user_id)
-    and was.host_id() != tx.user_id
-    and was.host_requests.get(tx.user_id) is some(asked_at)
-    and tx.now - asked_at >= 2m
-  claim succeeds and result
-
-  hosting.take_over(edit db, edit tx, id)
-  proof_only(db.workshops.row(id) is some(now) and now.host_id() == tx.user_id)
 }
 
 // ## A finished round
