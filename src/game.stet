@@ -13,7 +13,6 @@ import ./commissions { Stamp }
 import ./design
 import ./pace
 import ./round { Holder, Round }
-import ./round_rules
 import ./state { Rug, State }
 import ./vacating
 
@@ -113,23 +112,14 @@ export mutation call_off(
 
 // For a member who is about to leave, so that the others aren't left waiting for them.
 pub fn vacate_seat(edit db: State, edit tx: Tx, id: Str, member_id: Str) {
-  spec was = saved_round(old db, id)
-  spec has_seat = was is some(a) and a.is_under_way() and round_rules.has_seat(a, member_id)
-  claim identical(db.names, old db.names) and identical(db.workshops, old db.workshops)
-  claim if fails or not has_seat { identical(db, old db) }
-  claim if succeeds and has_seat { saved_round(db, id) is not none }
-  claim if succeeds and has_seat and was is some(a) and saved_round(db, id) is some(b) {
-    vacating.passes_seat(old db, db, id, member_id, a, b)
-      and vacating.keeps_round_rules(tx.user_id, a, b)
-  }
-
-  claim if succeeds and has_seat and saved_round(db, id) is some(b) {
-    vacating.keeps_rug(old db, db, id, b)
-  }
-
-  claim if succeeds and has_seat and was is some(a) and saved_round(db, id) is some(b) {
-    vacating.counts_rug(old db, db, id, a, b)
-  }
+  // The saved rules' proofs for leaving a workshop rest on these, which vacating.stet explains.
+  spec is_vacated = succeeds and vacating.is_seated(old db, id, member_id)
+  claim if not is_vacated { identical(db, old db) }
+  claim vacating.leaves_people_alone(old db, db)
+  claim if is_vacated { vacating.gives_seat_to_apprentice(old db, db, id, member_id) }
+  claim if is_vacated { vacating.obeys_round_rules(old db, db, id, tx.user_id) }
+  claim if is_vacated { vacating.adds_rug_if_finished(old db, db, id) }
+  claim if is_vacated { vacating.fills_commission_if_finished(old db, db, id) }
 
   var round = access.round_to_change(db, edit tx, id) else return
   if round.is_under_way() and round.place_of(member_id) is some(place) {
@@ -168,7 +158,7 @@ pub fn put_round(edit db: State, id: Str, take round: Round) {
   db.rounds.put(id, Private(id, round))
 }
 
-spec fn saved_round(db: State, id: Str) -> Round? {
+pub spec fn saved_round(db: State, id: Str) -> Round? {
   stored = try db.rounds.row(id)
   stored.read(private_rows.read_as(id))
 }

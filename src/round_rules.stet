@@ -10,7 +10,7 @@ import ./workshop_rules { is_host, is_member }
 
 // Only these two spell the seats out. That spares the prover a loop in every rule, and keeps the
 // rules from sharing `all_places` with the code that they check.
-inline fn every_seat(holds: fn(Place) -> Bool) -> Bool {
+pub inline fn every_seat(holds: fn(Place) -> Bool) -> Bool {
   holds(:caller) and every_loom(loom => holds(:loom(loom)))
 }
 
