@@ -3,14 +3,16 @@ import server/request_search
 import server/scenarios
 import server/two_worlds
 import ../share/knots { Line }
-import ../share/seating { Place }
-import ./account { joined }
-import ./commissions { call_off_next, leave_next_to_apprentices, open_of, take_next }
-import ./game { play_line, playing, three_red, turn }
+import ./commissions
+import ./game
 import ./hosting
 import ./main { play_with, unpaced }
 import ./rugs
-import ./workshops { Friends }
+import ./workshops
+import ./helpers/commissioning { call_off_next, leave_next_to_apprentices, open_of, take_next }
+import ./helpers/friends { Friends }
+import ./helpers/people { joined }
+import ./helpers/rounds { play_line, playing, three_red, turn }
 
 fn play_unpaced(scene: fn()) { play_with([unpaced], scene) }
 

@@ -1,16 +1,16 @@
 // Commissions that are played through the page.
 import test_tabs { BrowserTab, css, wait }
 import server/scenarios
-import ./account { guest }
-import ./commissions {
-  call_off_next, finish_with, give_up_now, guests, leave_next_to_apprentices, make_rugs, open_of,
-  start_next, take_next,
-}
-import ./game { board_of, play_line, three_red }
 import ./hosting
 import ./main { play }
-import ./round_screens { press }
 import ./workshops
+import ./helpers/commissioning {
+  call_off_next, give_up_now, leave_next_to_apprentices, make_rugs, open_of, start_next, take_next,
+}
+import ./helpers/friends { guests }
+import ./helpers/page { press }
+import ./helpers/people { guest }
+import ./helpers/rounds { board_of, finish_with, play_line, three_red }
 
 with scenarios, test_tabs
 

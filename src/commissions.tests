@@ -1,100 +1,22 @@
 // Commissions that are played by calling the server directly, as anyone could.
 import tasks
 import server/scenarios { kill, wait }
-import ../share/board_shape { WatchedLoom }
-import ../share/knots { Answer, stretches }
-import ../share/seating { all_places }
-import ./account { guest }
-import ./apprentices
-import ./game { Turn, board_of, handing_over, play_line, three_red, turn }
+import ./game
 import ./hosting
 import ./main { play }
 import ./round { Holder }
-import ./rugs { start_again, tie_all_red }
-import ./workshops { Friends, gather }
+import ./workshops
+import ./helpers/commissioning {
+  call_off_next, give_up_now, latest_of, leave_next_to_apprentices, make_rugs, offered, open_of,
+  start_next, take_next,
+}
+import ./helpers/friends { Friends, guests }
+import ./helpers/people { guest }
+import ./helpers/rounds {
+  finish_with, hand_over_all, handing_over, play_line, start_again, three_red, tie_all_red, turn,
+}
 
 with scenarios
-
-pub fn guests(names: [Str] = ["ann", "bo", "cy", "di"]) -> Friends {
-  gather(names.map(name => guest(name)))
-}
-
-pub fn latest_of(friends: Friends) -> Latest {
-  friends.host().send(Server.commissions.latest(friends.id))
-}
-
-pub fn open_of(friends: Friends) -> Open { latest_of(friends).open else panic("none is open") }
-
-pub fn take_next(friends: Friends, kind: CommissionKind) {
-  friends.host().send(Server.commissions.take_on(friends.id, latest_of(friends).next_number, kind))
-}
-
-// The host starts the round that's offered.
-pub fn start_next(friends: Friends, caller: Holder? = none) {
-  open = open_of(friends)
-  picked: Holder = caller else :person(open.next_caller_id)
-  size = open.next_size else panic("every place is filled")
-  friends.host().send(Server.game.start(friends.id, picked, size, seen: open.stamp))
-}
-
-// Four friends play the round to just this score. They tie that many knots right, and no others.
-pub fn finish_with(friends: Friends, score: Int) {
-  caller = [0, 1, 2, 3].first_where(member => board_of(friends, member).caller.is_you) else never
-  knotters = [0, 1, 2, 3].filter(member => member != caller)
-  while friends.clients[caller].send(Server.game.stage(friends.id)) is :under_way(board) {
-    :caller(seen) = board.sight else never
-    width = board.size.width
-    looms = List.filled_by(3, i => {
-      WatchedLoom { ..seen[i], pattern: seen[i].pattern[..(score - i * width).clamp(0, width)] }
-    })
-
-    wanted = looms.map(loom => stretches(loom.pattern[loom.knots.size..]).first())
-    line = if wanted.all(it => it is none) { three_red } else { apprentices.choose_line(looms) }
-    next = Turn {
-      workshop_id: friends.id,
-      round_number: board.round_number,
-      line_number: board.song.size + 1,
-    }
-
-    friends.clients[caller].send(Server.game.sing(next, line))
-    for i, member in knotters {
-      choice: Answer = if wanted[i] == line { :tie } else { :sit_out }
-      friends.clients[member].send(Server.game.answer(next, choice))
-    }
-  }
-}
-
-pub fn make_rugs(friends: Friends, scores: [Int]) {
-  for score in scores {
-    start_next(friends)
-    finish_with(friends, score)
-  }
-}
-
-// The host hands over every seat, so the apprentices finish the round.
-pub fn hand_over_all(friends: Friends) {
-  host = friends.host()
-  :under_way(board) = host.send(Server.game.stage(friends.id)) else panic("no round is under way")
-  for place in all_places {
-    if not board.seat(place).player.is_apprentice { host.send(handing_over(friends, place)) }
-  }
-}
-
-pub fn leave_next_to_apprentices(friends: Friends) {
-  start_next(friends)
-  hand_over_all(friends)
-}
-
-pub fn call_off_next(friends: Friends) {
-  start_next(friends)
-  (number, seen) = (board_of(friends, 0).round_number, open_of(friends).stamp)
-  friends.host().send(Server.game.call_off(friends.id, number, seen: seen))
-}
-
-pub fn offered(friends: Friends) -> Text {
-  members = friends.host().send(Server.workshops.details(friends.id)).members
-  copy (members.first_where(it => it.id == open_of(friends).next_caller_id) else never).name
-}
 
 fn ended(friends: Friends) -> (Outcome, Int) {
   ending = latest_of(friends).ending else panic("none has ended")
@@ -107,10 +29,6 @@ fn history_of(friends: Friends, before: Text? = none) -> History {
 
 fn best_totals(friends: Friends) -> List<Int?> {
   history_of(friends).choices.map(it => it.best_total)
-}
-
-pub fn give_up_now(friends: Friends) {
-  friends.host().send(Server.commissions.give_up(friends.id, open_of(friends).stamp))
 }
 
 fn gallery_rounds(friends: Friends) -> List<Int> {

@@ -2,8 +2,8 @@ import ../share/seating { all_places }
 import ./access
 import ./apprentices
 import ./design { sample_design }
-import ./game { three_red }
 import ./round { played, sample_names, saved_earlier }
+import ./helpers/rounds { three_red }
 
 // Bo has the first loom and answers line 1. Then `pass` has its way, and that loom answers line 2.
 fn credits_after(names: MemberNames, pass: fn(edit Round)) -> List<Credit> {

@@ -1,62 +1,17 @@
 // Rounds that are played by calling the server directly, as anyone could.
 import tasks
 import server/scenarios { anonymous, kill }
-import ../share/board_shape { Board, OwnLoom, WatchedLoom }
-import ../share/seating { Place }
-import ./account { joined }
+import ../share/board_shape { Board }
 import ./main { play }
 import ./rugs
-import ./workshops { Friends, gathered }
+import ./workshops
+import ./helpers/friends { gathered }
+import ./helpers/people { joined }
+import ./helpers/rounds {
+  board_of, handing_over, own_loom, play_line, playing, three_red, turn, watched,
+}
 
 with scenarios
-
-pub const three_red = Line { count: 3, dye: :red }
-
-// Ann is the host, and has started a doormat in which she calls. It has 11 knots to a row.
-pub fn playing(names: [Str] = ["ann", "bo", "cy", "di"]) -> Friends {
-  friends = gathered(names)
-  friends.clients[0].send(
-    Server.game.start(friends.id, :person(friends.member_id("ann")), :doormat)
-  )
-  friends
-}
-
-pub fn turn(friends: Friends, line_number: Int, round_number: Int = 1) -> Turn {
-  Turn { workshop_id: friends.id, round_number, line_number }
-}
-
-pub fn board_of(friends: Friends, member: Int) -> Board {
-  stage = friends.clients[member].send(Server.game.stage(friends.id))
-  :under_way(board) = stage else panic("no round is under way")
-  board
-}
-
-// The call that a screen would send if it were drawn now.
-pub fn handing_over(friends: Friends, place: Place) -> calls.ExportCall<()> {
-  stage = friends.host().send(Server.game.stage(friends.id))
-  :under_way(board) = stage else panic("no round is under way")
-  Server.game.hand_over(friends.id, board.round_number, place, board.seat(place).times_passed)
-}
-
-pub fn watched(friends: Friends) -> List<WatchedLoom> {
-  :caller(looms) = board_of(friends, 0).sight else panic("Ann isn't the caller")
-  looms
-}
-
-pub fn own_loom(friends: Friends, member: Int) -> OwnLoom {
-  :knotter(loom) = board_of(friends, member).sight else panic("they aren't a knotter")
-  loom
-}
-
-// Ann sings the next line, and the others give these answers.
-pub fn play_line(friends: Friends, line: Line, answers: [Answer]) {
-  board = board_of(friends, 0)
-  next = turn(friends, board.song.size + 1, round_number: board.round_number)
-  friends.clients[0].send(Server.game.sing(next, line))
-  for i, choice in answers {
-    friends.clients[i + 1].send(Server.game.answer(next, choice))
-  }
-}
 
 test "the host picks any friend to call, and the others get true hints for their own rows" {
   play(() => {

@@ -1,10 +1,14 @@
 import tasks
 import server/scenarios { kill, wait }
-import ./account { guest, joined }
-import ./game { board_of, own_loom, play_line, playing, three_red }
+import ./game
 import ./main { play }
-import ./rugs { start_again, tie_all_red }
-import ./workshops { Friends, gather, gathered, member_names }
+import ./rugs
+import ./workshops
+import ./helpers/friends { Friends, gather, gathered, member_names }
+import ./helpers/people { guest, joined }
+import ./helpers/rounds {
+  board_of, own_loom, play_line, playing, start_again, three_red, tie_all_red,
+}
 
 with scenarios
 

@@ -1,10 +1,10 @@
 // Asking to host through the page, with a tab for each person.
 import test_tabs { BrowserTab, css, wait }
 import server/scenarios
-import ./game { playing }
 import ./main { play }
-import ./round_screens { press }
-import ./workshops { gathered }
+import ./helpers/friends { gathered }
+import ./helpers/page { press }
+import ./helpers/rounds { playing }
 
 with scenarios, test_tabs
 

@@ -1,6 +1,6 @@
 // Scenes run the real main on a simulated network, disk and clock.
 import server/scenarios
-import ./account { joined }  // so that stet eval has it
+import ./helpers/people { joined }  // so that stet eval has it
 
 // A search that's told to slow down would no longer be testing what it's sent.
 pub const unpaced = "PACE=1000"

@@ -1,11 +1,12 @@
 import test_tabs { css }
 import server/scenarios { TestClient }
-import ./account { guest }
 import ./game
 import ./main { play }
-import ./rugs { start_again, tie_all_red }
 import ./workshop { Workshop, attic }
-import ./workshops { gather, member_names }
+import ./workshops
+import ./helpers/friends { gather, member_names }
+import ./helpers/people { guest }
+import ./helpers/rounds { start_again, tie_all_red }
 
 with scenarios
 

@@ -4,12 +4,14 @@ import tasks
 import test_tabs
 import server/scenarios { TestClient, anonymous, stored_rows, wait }
 import ../share/knots { Line }
-import ./account { guest }
-import ./game { Turn, own_loom, playing, three_red, turn }
+import ./game { Turn }
 import ./hosting
 import ./main { play, play_with }
 import ./rugs
-import ./workshops { member_names }
+import ./workshops
+import ./helpers/friends { member_names }
+import ./helpers/people { guest }
+import ./helpers/rounds { own_loom, playing, three_red, turn }
 
 with scenarios
 

@@ -4,13 +4,14 @@ import server/scenarios
 import ../share/board_shape { Player }
 import ../share/knots { Answer, Count, Dye, Line }
 import ../share/seating { Place }
-import ./account { guest }
 import ./apprentices
-import ./game { board_of, handing_over, play_line, playing, three_red, turn }
+import ./game
 import ./main { play }
-import ./rugs { Story, start_again }
-import ./taking_seats { arrive }
-import ./workshops { Friends, gather }
+import ./rugs { Story }
+import ./workshops
+import ./helpers/friends { Friends, arrive, gather }
+import ./helpers/people { guest }
+import ./helpers/rounds { board_of, handing_over, play_line, playing, start_again, three_red, turn }
 
 with scenarios
 

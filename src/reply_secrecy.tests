@@ -7,16 +7,16 @@ import server/scenarios { Reply }
 import server/two_worlds
 import server/verbs { Verbs }
 import ../share/knots { lines, row }
-import ../share/seating { Place, all_places }
-import ./account { guest }
-import ./commissions { open_of, take_next }
+import ../share/seating { all_places }
 import ./design { Design, Row, hints, sample_design }
-import ./game { handing_over, three_red, turn }
 import ./hosting
 import ./main { unpaced }
 import ./routes
 import ./state { database }
-import ./workshops { Friends }
+import ./helpers/commissioning { open_of, take_next }
+import ./helpers/friends { Friends }
+import ./helpers/people { guest }
+import ./helpers/rounds { handing_over, three_red, turn }
 
 with scenarios
 

@@ -1,38 +1,20 @@
 // Rounds that are played through the page, with a tab for each person.
 import test_server { NetworkMode }
-import test_tabs { BrowserTab, css, wait }
+import test_tabs { css, wait }
 import server/scenarios
-import ../share/knots { Dye, Line }
-import ./account { joined }
-import ./game { own_loom, play_line, playing, three_red, watched }
+import ../share/knots { Line }
+import ./game
 import ./main { play }
-import ./workshops { gathered }
+import ./workshops
+import ./helpers/friends { gathered }
+import ./helpers/page { drawn, press, sing }
+import ./helpers/people { joined }
+import ./helpers/rounds { own_loom, play_line, playing, three_red, watched }
 
 with scenarios, test_tabs
 
-// What's drawn at each position of a row, as "red", "red wrong" or "red coming", or "" for a gap.
-pub fn drawn(tab: BrowserTab, row: Str) -> List<Text> {
-  List.filled_by(tab.count(css("{row} > *")), i => {
-    cell = css("{row} > :nth-child({i + 1})")
-    dye = tab.attribute(cell, "data-dye") else return ""
-    look = tab.attribute(cell, "data-look") else ""
-    if look == "plain" { dye } else { "{dye} {look}" }
-  })
-}
-
 // A doormat's row that begins with these.
 fn row_of(cells: List<Text>) -> List<Text> { cells + List.filled(11 - cells.size, "") }
-
-// The page drops a press that comes just after another, or just after its button has moved.
-pub fn press(tab: BrowserTab, button: Str) {
-  wait(1s)
-  tab.click(button)
-  wait(1s)
-}
-
-pub fn sing(tab: BrowserTab, count: Str, dye: Str) {
-  for button in [count, dye, "Sing {count} {dye}"[..]] { press(tab, button) }
-}
 
 test "the host picks a caller and a rug, and each friend's screen takes its seat" {
   play(() => {

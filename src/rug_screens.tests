@@ -3,11 +3,12 @@ import test_tabs { BrowserTab, css, wait }
 import server/scenarios
 import ../share/knots { Answer, Dye, Line, stretches }
 import ./apprentices
-import ./game { play_line, playing, three_red, watched }
+import ./game
 import ./main { play }
-import ./round_screens { drawn, press }
-import ./rugs { start_again, tie_all_red }
-import ./workshops { Friends, gathered }
+import ./rugs
+import ./helpers/friends { Friends, gathered }
+import ./helpers/page { drawn, press }
+import ./helpers/rounds { play_line, playing, start_again, three_red, tie_all_red, watched }
 
 with scenarios, test_tabs
 

@@ -1,21 +1,13 @@
 import server/scenarios
-import ./game { own_loom, play_line, playing, three_red, turn, watched }
+import ./game
 import ./main { play }
 import ./round { sample_names, saved_earlier }
-import ./workshops { Friends }
+import ./workshops
+import ./helpers/rounds {
+  own_loom, play_line, playing, start_again, three_red, tie_all_red, turn, watched,
+}
 
 with scenarios
-
-// Each knotter ties three red four times, which fills a doormat's rows.
-pub fn tie_all_red(friends: Friends) {
-  for _ in 0..4 { play_line(friends, three_red, [:tie, :tie, :tie]) }
-}
-
-pub fn start_again(friends: Friends, caller: Str = "ann") {
-  friends.clients[0].send(
-    Server.game.start(friends.id, :person(friends.member_id(caller)), :doormat)
-  )
-}
 
 test "a round is shown to every member once it's finished, and not before" {
   play(() => {

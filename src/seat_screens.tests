@@ -3,13 +3,14 @@ import test_server
 import test_tabs { BrowserTab, css, wait }
 import server/scenarios { kill }
 import ../share/knots { Line }
-import ./commissions { guests, offered, open_of, start_next, take_next }
-import ./game { board_of, handing_over, own_loom, play_line, playing, three_red, turn, watched }
+import ./game
 import ./main { play }
-import ./round_screens { drawn, press, sing }
-import ./rugs { start_again }
-import ./taking_seats { arrive }
-import ./workshops { Friends }
+import ./helpers/commissioning { open_of, start_next, take_next }
+import ./helpers/friends { Friends, arrive, guests }
+import ./helpers/page { drawn, press, sing }
+import ./helpers/rounds {
+  handing_over, own_loom, play_line, playing, start_again, three_red, turn, watched,
+}
 
 with scenarios, test_tabs
 

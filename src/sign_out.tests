@@ -1,10 +1,11 @@
 // These call the server directly, so they pass whatever the page does.
 import tasks
 import server/scenarios { Reply, TestClient }
-import ./account { guest, signed_in }
-import ./game { board_of, play_line, three_red }
+import ./game
 import ./main { play }
-import ./workshops { Friends, gathered }
+import ./helpers/friends { Friends, gathered }
+import ./helpers/people { guest, signed_in }
+import ./helpers/rounds { board_of, play_line, three_red }
 
 with scenarios
 

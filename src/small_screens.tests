@@ -1,12 +1,12 @@
 // The caller's screen in a small window, which takes Chromium to lay out.
-import test_tabs { BrowserTab, css, wait }
+import test_tabs { BrowserTab, css }
 import server/scenarios
-import ./commissions { guests }
-import ./game { board_of, play_line, three_red }
+import ./game
 import ./hosting
 import ./main { play }
-import ./round_screens { sing }
-import ./workshops { Friends }
+import ./helpers/friends { Friends, guests }
+import ./helpers/page { sing }
+import ./helpers/rounds { board_of, play_line, three_red }
 
 with scenarios, test_tabs
 

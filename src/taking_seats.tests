@@ -1,24 +1,19 @@
 // Seats that are taken from an apprentice by calling the server directly, as anyone could.
 import tasks
-import server/scenarios { TestClient, anonymous }
+import server/scenarios { anonymous }
 import ../share/board_shape { Board }
 import ../share/seating { Place }
-import ./account { guest }
-import ./commissions { hand_over_all }
-import ./game { board_of, handing_over, own_loom, play_line, playing, three_red, turn, watched }
+import ./game
 import ./main { play }
-import ./rugs { start_again }
-import ./workshops { Friends }
+import ./workshops
+import ./helpers/friends { Friends, arrive }
+import ./helpers/people { guest }
+import ./helpers/rounds {
+  board_of, hand_over_all, handing_over, own_loom, play_line, playing, start_again, three_red, turn,
+  watched,
+}
 
 with scenarios
-
-// They're added to the end of `friends.clients`.
-pub fn arrive(edit friends: Friends, name: Str) -> TestClient {
-  client = guest(name)
-  _ = client.send(Server.workshops.join(friends.code))
-  friends.clients.push(client)
-  client
-}
 
 fn boards(friends: Friends) -> List<Board> {
   List.filled_by(friends.clients.size, member => board_of(friends, member))

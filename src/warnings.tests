@@ -1,14 +1,15 @@
 // Where a request to host is shown, besides its workshop's own screen.
 import test_tabs { BrowserTab, css, in_row, wait }
 import server/scenarios { TestClient }
-import ./account { guest }
-import ./game { playing }
-import ./commissions { hand_over_all }
+import ./game
 import ./hosting
 import ./hosting_screens { notices }
 import ./main { play }
-import ./round_screens { press }
-import ./workshops { Friends, gather }
+import ./workshops
+import ./helpers/friends { Friends, gather }
+import ./helpers/page { press }
+import ./helpers/people { guest }
+import ./helpers/rounds { hand_over_all, playing }
 
 with scenarios, test_tabs
 
