@@ -2,8 +2,8 @@ import test_tabs { css, open_tab }
 import server/scenarios { anonymous, checkpoint }
 import ./main { play }
 import ./workshops
-import ./helpers/friends { gathered }
-import ./helpers/people { joined, mailed_code, post_join, sign_in_by_form }
+import ./helpers/friends { gather }
+import ./helpers/people { accounts, joined, mailed_code, post_join, sign_in_by_form }
 
 test "signing in takes the right password, which its owner can change" with scenarios, test_tabs {
   play(() => {
@@ -31,7 +31,7 @@ test "nobody joins without the code that was mailed to their address" with scena
 test "an invited friend plays as a guest, and frees their seat by signing out"
     with scenarios, test_tabs {
   play(() => {
-    friends = gathered(["ann"])
+    friends = gather(accounts(["ann"]))
     tab = open_tab("/join/{friends.code}")
     expect tab.is_visible("You're invited to play")
     tab.type("What shall we call you?", "Bo")
@@ -55,7 +55,7 @@ test "an invited friend plays as a guest, and frees their seat by signing out"
 test "a sign-in form that was left open doesn't take the place of a guest"
     with scenarios, test_tabs {
   play(() => {
-    friends = gathered(["ann"])
+    friends = gather(accounts(["ann"]))
     (_, left_open, tab) = (joined("bo"), open_tab("/"), open_tab("/join/{friends.code}"))
     tab.type("What shall we call you?", "Bo")
     for button in ["Play as a guest", "Take a seat"] { tab.click(button) }

@@ -7,9 +7,9 @@ import ./workshops
 import ./helpers/commissioning {
   call_off_next, give_up_now, leave_next_to_apprentices, make_rugs, open_of, start_next, take_next,
 }
-import ./helpers/friends { guests }
+import ./helpers/friends { gather }
 import ./helpers/page { press }
-import ./helpers/people { guest }
+import ./helpers/people { guest, guests }
 import ./helpers/rounds { board_of, finish_with, play_line, three_red }
 
 with scenarios, test_tabs
@@ -25,7 +25,7 @@ fn standing(tab: BrowserTab) -> List<Text> { tab.texts(css(".standing .badge")) 
 
 test "the host takes a commission, and everyone sees its places, its total and whose turn it is" {
   play(() => {
-    friends = guests()
+    friends = gather(guests())
     [ann, bo, ..] = friends.tabs() else never
     expect bo.texts(css(".offer p")) == ["Goal: 135 of 150", "Goal: 158 of 171", "Goal: 190 of 204"]
     expect bo.count(css(".offer button")) == 0
@@ -70,7 +70,7 @@ test "the host takes a commission, and everyone sees its places, its total and w
 
 test "the host's form follows the turn as people come and go" {
   play(() => {
-    friends = guests(names: ["ann", "bo"])
+    friends = gather(guests(["ann", "bo"]))
     take_next(friends, :inn)
     leave_next_to_apprentices(friends)
     ann = friends.tabs()[0]
@@ -87,7 +87,7 @@ test "the host's form follows the turn as people come and go" {
 
 test "the host is told what calling off will cost, before confirming" {
   play(() => {
-    friends = guests()
+    friends = gather(guests())
     take_next(friends, :merchant)
     make_rugs(friends, [31])
     [ann, bo, ..] = friends.tabs() else never
@@ -108,7 +108,7 @@ test "the host is told what calling off will cost, before confirming" {
 
 test "a host who is a point short can't start a round until the last rug is set aside" {
   play(() => {
-    friends = guests()
+    friends = gather(guests())
     take_next(friends, :inn)
     make_rugs(friends, [33, 28, 36, 37])
     [ann, bo, ..] = friends.tabs() else never
@@ -126,7 +126,7 @@ test "a host who is a point short can't start a round until the last rug is set 
 
 test "a press that was meant for one rug never sets aside the next" {
   play(() => {
-    friends = guests()
+    friends = gather(guests())
     take_next(friends, :inn)
     make_rugs(friends, [20])
     ann = friends.tabs()[0]
@@ -158,7 +158,7 @@ fn is_in_view(tab: BrowserTab, target: Str, height: F64) -> Bool {
 test "on a phone, the host sees the way on to the next rug, and can still pick its caller" {
   set_time_limit(2m)
   play(() => {
-    friends = guests()
+    friends = gather(guests())
     take_next(friends, :merchant)
     make_rugs(friends, [31])
     [ann, bo, ..] = friends.tabs() else never
@@ -186,7 +186,7 @@ test "on a phone, the host sees the way on to the next rug, and can still pick i
 
 test "the way on shows just when the commission's next round can start" {
   play(() => {
-    friends = guests()
+    friends = gather(guests())
     ann = friends.tabs()[0]
     expect ann.count(css(".way-on")) == 0
     press(ann, "Take it: The village inn")
@@ -204,7 +204,7 @@ test "the way on shows just when the commission's next round can start" {
 
 test "the way on stays in view under requests to host, and the news of a round called off" {
   play(() => {
-    friends = guests()
+    friends = gather(guests())
     take_next(friends, :merchant)
     call_off_next(friends)
     for asker in friends.clients[1..] { asker.send(Server.hosting.ask(friends.id)) }
@@ -226,7 +226,7 @@ fn past(tab: BrowserTab) -> List<Text> { tab.texts(css(".past-commissions .summa
 
 test "a delivery shows everyone its rugs together, until the next round" {
   play(() => {
-    friends = guests()
+    friends = gather(guests())
     take_next(friends, :inn)
     make_rugs(friends, [33, 28, 36])
     [ann, bo, ..] = friends.tabs() else never
@@ -257,7 +257,7 @@ test "a delivery shows everyone its rugs together, until the next round" {
 
 test "a commission that falls short says by how much, and is listed with all of its rugs" {
   play(() => {
-    friends = guests()
+    friends = gather(guests())
     take_next(friends, :inn)
     make_rugs(friends, [33, 28, 36, 37])
     [ann, bo, ..] = friends.tabs() else never
@@ -282,7 +282,7 @@ test "a commission that falls short says by how much, and is listed with all of 
 
 test "the host gives up, which is listed only if there was a round" {
   play(() => {
-    friends = guests()
+    friends = gather(guests())
     ann = friends.tabs()[0]
     for button in ["Take it: The village inn", "Give up"] { press(ann, button) }
     expect ann.is_visible("No round has been started, so it will leave no record.")
@@ -306,7 +306,7 @@ test "the host gives up, which is listed only if there was a round" {
 
 test "older commissions are a page away" {
   play(() => {
-    friends = guests(names: ["ann"])
+    friends = gather(guests(["ann"]))
     for i in 0..7 {
       take_next(friends, if i == 0 { :sultan } else { :inn })
       call_off_next(friends)
@@ -324,7 +324,7 @@ test "older commissions are a page away" {
 
 test "the rules explain commissions" {
   play(() => {
-    ann = guests(names: ["ann"]).tabs()[0]
+    ann = gather(guests(["ann"])).tabs()[0]
     press(ann, "How to play")
     expect ann.has_text(css("dialog"), "Each commission has one second chance.")
   })
@@ -332,7 +332,7 @@ test "the rules explain commissions" {
 
 test "on a phone, a knotter's loom and both answers fit without scrolling" {
   play(() => {
-    friends = guests()
+    friends = gather(guests())
     take_next(friends, :sultan)
     make_rugs(friends, [40])
     start_next(friends, caller: :person(friends.member_id("ann")))
@@ -348,7 +348,7 @@ test "on a phone, a knotter's loom and both answers fit without scrolling" {
 
 test "the longest name stays inside the commission's card on a small phone" {
   play(() => {
-    friends = guests(names: ["W".repeat(30), "bo"])
+    friends = gather(guests(["W".repeat(30), "bo"]))
     take_next(friends, :inn)
     bo = friends.tabs()[1]
     bo.resize(320, 600)

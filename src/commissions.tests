@@ -10,10 +10,10 @@ import ./helpers/commissioning {
   call_off_next, give_up_now, latest_of, leave_next_to_apprentices, make_rugs, offered, open_of,
   start_next, take_next,
 }
-import ./helpers/friends { Friends, guests }
-import ./helpers/people { guest }
+import ./helpers/friends { Friends, gather }
+import ./helpers/people { guest, guests }
 import ./helpers/rounds {
-  finish_with, hand_over_all, handing_over, play_line, start_again, three_red, tie_all_red, turn,
+  finish_with, hand_over_all, handing_over, play_line, start_round, three_red, tie_all_red, turn,
 }
 
 with scenarios
@@ -37,7 +37,7 @@ fn gallery_rounds(friends: Friends) -> List<Int> {
 
 test "four friends call in turn, and deliver the inn with no point to spare" {
   play(() => {
-    friends = guests()
+    friends = gather(guests())
     ann = friends.clients[0]
     take_next(friends, :inn)
     for (caller, total, score) in [("ann", 0, 33), ("bo", 33, 28), ("cy", 61, 36), ("di", 97, 38)] {
@@ -50,7 +50,7 @@ test "four friends call in turn, and deliver the inn with no point to spare" {
     full = Stamp { number: 1, filled: 4, has_second_chance: true }
     expect ann.send(Server.commissions.set_aside(friends.id, full)) fails e and e.kind is :invalid
 
-    ann.send(Server.game.start(friends.id, :person(friends.member_id("ann")), :palace))
+    start_round(friends, size: :palace)
     finish_with(friends, 54)
     expect (latest_of(friends), history_of(friends)) == delivered
   })
@@ -58,7 +58,7 @@ test "four friends call in turn, and deliver the inn with no point to spare" {
 
 test "a commission that's a point short stays open, until the host gives up or tries again" {
   play(() => {
-    friends = guests()
+    friends = gather(guests())
     ann = friends.clients[0]
     take_next(friends, :inn)
     make_rugs(friends, [33, 28, 36, 37])
@@ -89,7 +89,7 @@ test "a commission that's a point short stays open, until the host gives up or t
 
 test "the first round that's called off spends the second chance, and the next scores 0" {
   play(() => {
-    friends = guests()
+    friends = gather(guests())
     ann = friends.clients[0]
     take_next(friends, :merchant)
     make_rugs(friends, [31])
@@ -116,7 +116,7 @@ test "the first round that's called off spends the second chance, and the next s
 
 test "a turn counts for whoever was picked, though they hand over, or leave and come back" {
   play(() => {
-    friends = guests(names: ["ann", "bo", "cy"])
+    friends = gather(guests(["ann", "bo", "cy"]))
     [_, bo, cy] = friends.clients else never
     take_next(friends, :inn)
     start_next(friends, caller: :person(friends.member_id("cy")))
@@ -145,11 +145,11 @@ const under_way = "That has to wait until the round is over."
 
 test "a commission is taken and given up between rounds, and earlier rounds aren't part of it" {
   play(() => {
-    friends = guests()
+    friends = gather(guests())
     ann = friends.clients[0]
-    start_again(friends)
+    start_round(friends)
     tie_all_red(friends)
-    start_again(friends)
+    start_round(friends)
     expect take_next(friends, :inn) fails e and e.message == under_way
     ann.send(Server.game.call_off(friends.id, 2))
     take_next(friends, :inn)
@@ -177,7 +177,7 @@ test "a commission is taken and given up between rounds, and earlier rounds aren
 
 test "only the host decides, and to a stranger or someone who was removed there's no workshop" {
   play(() => {
-    (friends, stranger) = (guests(), guest("mal"))
+    (friends, stranger) = (gather(guests()), guest("mal"))
     [ann, bo, _, di] = friends.clients else never
     expect bo.send(Server.commissions.take_on(friends.id, 1, :inn)) fails e and e.kind is :forbidden
     take_next(friends, :inn)
@@ -215,7 +215,7 @@ test "only the host decides, and to a stranger or someone who was removed there'
 
 test "a commission carries on through leaving, a restart and a new host" {
   play(() => {
-    friends = guests()
+    friends = gather(guests())
     [ann, bo, cy, di] = friends.clients else never
     take_next(friends, :sultan)
     make_rugs(friends, [40])
@@ -254,7 +254,7 @@ test "a commission carries on through leaving, a restart and a new host" {
 
 test "a commission that's given up is listed, unless it had no round" {
   play(() => {
-    friends = guests()
+    friends = gather(guests())
     take_next(friends, :inn)
     give_up_now(friends)
     expect history_of(friends).ended.is_empty() and latest_of(friends).ending is none
@@ -277,7 +277,7 @@ test "a commission that's given up is listed, unless it had no round" {
 test "the best total is this workshop's highest delivery of that kind, however long ago" {
   set_time_limit(2m)
   play(() => {
-    (friends, neighbors) = (guests(), guests())
+    (friends, neighbors) = (gather(guests()), gather(guests()))
     for last_score in [42, 30] {
       take_next(friends, :inn)
       make_rugs(friends, [33, 33, 42, last_score])
@@ -302,7 +302,7 @@ test "the best total is this workshop's highest delivery of that kind, however l
 
 test "when the last answer and calling off arrive together, there's a rug or a spent chance" {
   play(() => {
-    friends = guests()
+    friends = gather(guests())
     [ann, _, _, di] = friends.clients else never
     take_next(friends, :inn)
     start_next(friends)
@@ -326,7 +326,7 @@ test "when the last answer and calling off arrive together, there's a rug or a s
 
 test "when setting aside, giving up and starting arrive together, exactly one is accepted" {
   play(() => {
-    friends = guests(names: ["ann"])
+    friends = gather(guests(["ann"]))
     take_next(friends, :inn)
     leave_next_to_apprentices(friends)
     seen = open_of(friends).stamp
@@ -353,7 +353,7 @@ test "when setting aside, giving up and starting arrive together, exactly one is
 
 test "a rug and its place are saved together, even if the server crashes or its disk fails" {
   play(() => {
-    friends = guests(names: ["ann"])
+    friends = gather(guests(["ann"]))
     take_next(friends, :inn)
     start_next(friends)
     ann = friends.clients[0]
@@ -383,7 +383,7 @@ fn expect_out_of_date(friends: Friends, shown: Latest) {
 
 test "a press from a screen that's out of date is refused, and spends nothing" {
   play(() => {
-    friends = guests(names: ["ann"])
+    friends = gather(guests(["ann"]))
     ann = friends.clients[0]
     var shown = List<Latest>()
     for step in ["take", "quit take", "weave", "weave", "aside", "weave"] {

@@ -5,17 +5,17 @@ import ../share/board_shape { Board }
 import ./main { play }
 import ./rugs
 import ./workshops
-import ./helpers/friends { gathered }
-import ./helpers/people { joined }
+import ./helpers/friends { gather }
+import ./helpers/people { accounts, joined }
 import ./helpers/rounds {
-  board_of, handing_over, own_loom, play_line, playing, three_red, turn, watched,
+  board_of, handing_over, own_loom, play_line, playing, start_round, three_red, turn, watched,
 }
 
 with scenarios
 
 test "the host picks any friend to call, and the others get true hints for their own rows" {
   play(() => {
-    friends = gathered(["ann", "bo", "cy", "di"])
+    friends = gather(accounts())
     starting = Server.game.start(friends.id, :person(friends.member_id("cy")), :palace)
     expect friends.clients[2].send(starting) fails e and e.message == "Only the host can do that."
     friends.clients[0].send(starting)
@@ -167,7 +167,7 @@ test "only the host calls a round off, and it's then never played or shown" {
     expect bo.send(Server.rugs.story(friends.id, 1)) fails e and e.kind is :not_found
 
     // A second press from an old screen leaves the next round alone.
-    ann.send(Server.game.start(friends.id, :person(friends.member_id("bo")), :doormat))
+    start_round(friends, caller: "bo")
     expect ann.send(calling_off) fails e and e.message == "That round isn't being played any more."
     expect board_of(friends, 0).round_number == 2
   })

@@ -4,10 +4,10 @@ import ./game
 import ./main { play }
 import ./rugs
 import ./workshops
-import ./helpers/friends { Friends, gather, gathered, member_names }
-import ./helpers/people { guest, joined }
+import ./helpers/friends { Friends, gather, member_names }
+import ./helpers/people { accounts, guest, guests, joined }
 import ./helpers/rounds {
-  board_of, own_loom, play_line, playing, start_again, three_red, tie_all_red,
+  board_of, own_loom, play_line, playing, start_round, three_red, tie_all_red,
 }
 
 with scenarios
@@ -20,7 +20,7 @@ fn requests(friends: Friends) -> List<(Text, Int)> {
 
 test "each member has one request, which neither asking again nor a restart sets back" {
   play(() => {
-    friends = gathered(["ann", "bo", "cy"])
+    friends = gather(accounts(["ann", "bo", "cy"]))
     [ann, bo, cy] = friends.clients else never
     asking = Server.hosting.ask(friends.id)
     expect ann.send(asking) fails e and e.message == "You're the host already."
@@ -39,7 +39,7 @@ test "each member has one request, which neither asking again nor a restart sets
 
 test "an asker withdraws their own request, and the host's answer ends them all" {
   play(() => {
-    friends = gathered(["ann", "bo", "cy", "di"])
+    friends = gather(accounts())
     [ann, bo, ..] = friends.clients else never
     for member in friends.clients[1..] { member.send(Server.hosting.ask(friends.id)) }
     bo.send(Server.hosting.withdraw(friends.id))
@@ -52,7 +52,7 @@ test "an asker withdraws their own request, and the host's answer ends them all"
 
 test "a request ends when its asker is removed, and they all do when the host leaves" {
   play(() => {
-    friends = gathered(["ann", "bo", "cy", "di"])
+    friends = gather(accounts())
     ann = friends.clients[0]
     for member in friends.clients[1..] { member.send(Server.hosting.ask(friends.id)) }
     ann.send(Server.workshops.remove(friends.id, friends.member_id("cy")))
@@ -77,7 +77,7 @@ test "friends whose host and caller has gone silent play on, and keep their rugs
     friends = playing()
     bo = friends.clients[1]
     tie_all_red(friends)
-    start_again(friends)
+    start_round(friends)
     play_line(friends, three_red, [:tie, :tie, :tie])
     boards = List.filled_by(4, member => board_of(friends, member))
     rug = bo.send(Server.rugs.story(friends.id, 1))
@@ -108,7 +108,7 @@ test "friends whose host and caller has gone silent play on, and keep their rugs
 
 test "a late answer still ends a request, and the next one takes two whole minutes" {
   play(() => {
-    friends = gathered(["ann", "bo"])
+    friends = gather(accounts(["ann", "bo"]))
     [ann, bo] = friends.clients else never
     taking_over = Server.hosting.take_over(friends.id)
     bo.send(Server.hosting.ask(friends.id))
@@ -127,7 +127,7 @@ test "a late answer still ends a request, and the next one takes two whole minut
 test "when the host's answer and two askers' presses arrive together, exactly one is accepted" {
   play(() => {
     names: [Str] = ["ann", "bo", "cy"]
-    friends = gather(names.map(name => guest(name)))
+    friends = gather(guests(names))
     for asker in friends.clients[1..] { asker.send(Server.hosting.ask(friends.id)) }
     wait(2m)
     simulate(only: [], () => {
@@ -149,7 +149,7 @@ test "when the host's answer and two askers' presses arrive together, exactly on
 
 test "only a request of one's own counts, and taking over ends the rest" {
   play(() => {
-    (friends, stranger) = (gathered(["ann", "bo", "cy", "di"]), joined("mal"))
+    (friends, stranger) = (gather(accounts()), joined("mal"))
     [ann, bo, cy, di] = friends.clients else never
     (asking, taking_over) = (Server.hosting.ask(friends.id), Server.hosting.take_over(friends.id))
     for asker in [copy bo, copy cy] {
@@ -175,7 +175,7 @@ test "only a request of one's own counts, and taking over ends the rest" {
 
 test "the host lets an asker host at once, and is the host again when that one leaves" {
   play(() => {
-    friends = gathered(["ann", "bo", "cy", "di"])
+    friends = gather(accounts())
     [ann, bo, cy, _] = friends.clients else never
     letting_cy = Server.hosting.let_host(friends.id, friends.member_id("cy"))
     expect ann.send(letting_cy) fails e and e.message == "They aren't asking to host."
@@ -197,7 +197,7 @@ test "the host lets an asker host at once, and is the host again when that one l
 
 test "someone who is removed after their two minutes are up can do nothing about hosting" {
   play(() => {
-    friends = gathered(["ann", "bo"])
+    friends = gather(accounts(["ann", "bo"]))
     [ann, bo] = friends.clients else never
     bo.send(Server.hosting.ask(friends.id))
     wait(2m)

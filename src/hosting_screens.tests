@@ -2,8 +2,9 @@
 import test_tabs { BrowserTab, css, wait }
 import server/scenarios
 import ./main { play }
-import ./helpers/friends { gathered }
+import ./helpers/friends { gather }
 import ./helpers/page { press }
+import ./helpers/people { accounts }
 import ./helpers/rounds { playing }
 
 with scenarios, test_tabs
@@ -41,7 +42,7 @@ test "everyone sees a request count down during a round, and its asker takes ove
 
 test "a request is withdrawn, answered or granted, and the lobby follows the new host" {
   play(() => {
-    [ann, bo, cy] = gathered(["ann", "bo", "cy"]).tabs() else never
+    [ann, bo, cy] = gather(accounts(["ann", "bo", "cy"])).tabs() else never
     expect not ann.is_visible("Ask to host")
     for asker in [bo, cy] { press(asker, "Ask to host") }
     expect notices(ann).size == 2 and not bo.is_visible("Ask to host")
@@ -63,7 +64,7 @@ test "a request is withdrawn, answered or granted, and the lobby follows the new
 test "the time left is right on a device whose clock isn't the server's" {
   play(() => {
     scenarios.move_clock(each(1h, -1h))
-    bo = gathered(["ann", "bo"]).tabs()[1]
+    bo = gather(accounts(["ann", "bo"])).tabs()[1]
     press(bo, "Ask to host")
     wait(29500ms)
     expect notices(bo) == ["You're asking to host The Attic. ann has 1:30 left to answer."]

@@ -5,20 +5,20 @@ import ./main { play }
 import ./workshop { Workshop, attic }
 import ./workshops
 import ./helpers/friends { gather, member_names }
-import ./helpers/people { guest }
-import ./helpers/rounds { start_again, tie_all_red }
+import ./helpers/people { guest, guests }
+import ./helpers/rounds { start_round, tie_all_red }
 
 with scenarios
 
 test "twins are numbered as they join, and keep those names in the workshop and on its rugs"
     with test_tabs {
   play(() => {
-    friends = gather(["Sam", "Sam", "sam", "Apprentice Pip"].map(name => guest(name)))
+    friends = gather(guests(["Sam", "Sam", "sam", "Apprentice Pip"]))
     [first, second, third, pip] = friends.clients else never
     expect member_names(pip, friends.id) == ["Sam", "Sam (2)", "sam (3)", "Apprentice Pip (2)"]
     host = first.open_tab("/workshops/{friends.id}")
     expect host.is_visible("Sam (2) calls") and host.is_visible("Remove sam (3)")
-    start_again(friends, caller: "Sam")
+    start_round(friends, caller: "Sam")
     tie_all_red(friends)
 
     first.send(Server.workshops.leave(friends.id))

@@ -10,20 +10,14 @@ import ./main { play }
 import ./rugs { Story }
 import ./workshops
 import ./helpers/friends { Friends, arrive, gather }
-import ./helpers/people { guest }
-import ./helpers/rounds { board_of, handing_over, play_line, playing, start_again, three_red, turn }
+import ./helpers/people { guests }
+import ./helpers/rounds { board_of, handing_over, play_line, playing, start_round, three_red, turn }
 
 with scenarios
 
 // Ann calls, and Bo and Cy have the first two looms.
 type Sitter = Int where 0 <= it < 3
 const names: [Str] = ["Ann", "Bo", "Cy"]
-
-fn three_guests_playing() -> Friends {
-  friends = gather(names.map(name => guest(name)))
-  start_again(friends, caller: "Ann")
-  friends
-}
 
 type Way = hands_over | is_handed_over | leaves | is_removed | signs_out
 
@@ -55,7 +49,8 @@ test "however a seat passes, its next move follows from what its holder was bein
 ) {
   set_time_limit(5m)
   play(() => {
-    friends = three_guests_playing()
+    friends = gather(guests(names))
+    start_round(friends, caller: "Ann")
     for i, verse in verses {
       is_left_waiting = sitter > 0 and i == verses.size - 1
       answered = if is_left_waiting { sitter - 1 } else { 2 }
@@ -119,7 +114,8 @@ test "a hand-over is accepted just if its seat hasn't changed hands since it was
 ) {
   set_time_limit(5m)
   play(() => {
-    var friends = three_guests_playing()
+    var friends = gather(guests(names))
+    start_round(friends, caller: "Ann")
     _ = arrive(edit friends, "Di")
     for event in earlier { try_event(friends, event) }
     (late, pressed_for) = (handing_over(friends, places[seat]), holder(friends, places[seat]))
@@ -182,9 +178,9 @@ test "a rug credits a caller who left with the lines that they sang" with test_t
 
 test "a twin who leaves mid-round is credited by the name that they played under" with test_tabs {
   play(() => {
-    friends = gather(["Ann", "Sam", "Sam"].map(name => guest(name)))
+    friends = gather(guests(["Ann", "Sam", "Sam"]))
     [ann, first, second] = friends.clients else never
-    start_again(friends, caller: "Ann")
+    start_round(friends, caller: "Ann")
     play_line(friends, three_red, [:tie, :tie])
     for sam in [copy first, copy second] { sam.send(Server.workshops.leave(friends.id)) }
     for sam in [copy second, copy first] { _ = sam.send(Server.workshops.join(friends.code)) }
@@ -206,8 +202,9 @@ test "whenever and however seats pass, a rug names just those who moved in each"
 ) with test_tabs {
   set_time_limit(5m)
   play(() => {
-    (friends, listener) = (three_guests_playing(), guest("Di"))
-    _ = listener.send(Server.workshops.join(friends.code))
+    var friends = gather(guests(names))
+    start_round(friends, caller: "Ann")
+    listener = arrive(edit friends, "Di")
     var moves = [0, 0, 0], seated: List<Sitter> = [0, 1, 2]
     while listener.send(Server.game.stage(friends.id)) is :under_way(board) {
       if seated.first_where(it => passings[it].after_moves == moves.sum()) is some(sitter) {

@@ -14,8 +14,8 @@ import ./main { unpaced }
 import ./routes
 import ./state { database }
 import ./helpers/commissioning { open_of, take_next }
-import ./helpers/friends { Friends }
-import ./helpers/people { guest }
+import ./helpers/friends { Friends, gather }
+import ./helpers/people { guest, guests }
 import ./helpers/rounds { handing_over, three_red, turn }
 
 with scenarios
@@ -80,15 +80,8 @@ fn main() {
 
 fn play_rigged(scene: fn()) { scenarios.run(main, settings: [unpaced], scene) }
 
-// Ann, Bo and Cy are in the workshop, so an apprentice will have the third loom. Di isn't in it
-// yet.
-fn three_guests() -> Friends {
-  clients = ["ann", "bo", "cy", "di"].map(name => guest(name))
-  id = clients[0].send(Server.workshops.open("The Attic"))
-  code = clients[0].send(Server.workshops.details(id)).code
-  for client in clients[1..3] { _ = client.send(Server.workshops.join(code)) }
-  Friends { id, code, clients }
-}
+// With these in the workshop, an apprentice will have the third loom.
+const first_three: [Str] = ["ann", "bo", "cy"]
 
 fn post_deal(friends: Friends, deal: Str) -> Reply {
   friends.clients[0].post("/rig/{friends.id}/{deal}", "")
@@ -98,8 +91,8 @@ test "neither a host who knots nor a listener can tell the patterns, or another 
   set_time_limit(5m)
   is_called_off = each(false, true)
   two_worlds.run(play_rigged, worlds => {
-    friends = three_guests()
-    [ann, bo, cy, di] = friends.clients else never
+    (friends, di) = (gather(guests(first_three)), guest("di"))
+    [ann, bo, cy] = friends.clients else never
     _ = worlds.secretly_either(
       owner: bo,
       outsiders: [ann, di],
@@ -124,8 +117,8 @@ test "a commission tells nobody the patterns of a round that's under way or call
   set_time_limit(5m)
   is_called_off = each(false, true)
   two_worlds.run(play_rigged, worlds => {
-    friends = three_guests()
-    [ann, bo, cy, di] = friends.clients else never
+    (friends, di) = (gather(guests(first_three)), guest("di"))
+    [ann, bo, cy] = friends.clients else never
     take_next(friends, :inn)
     _ = worlds.secretly_either(
       owner: bo,
@@ -151,9 +144,8 @@ test "a commission tells nobody the patterns of a round that's under way or call
 test "a host who calls can't tell anyone's hints" {
   set_time_limit(5m)
   two_worlds.run(play_rigged, worlds => {
-    friends = three_guests()
-    [ann, bo, _, di] = friends.clients else never
-    _ = di.send(Server.workshops.join(friends.code))
+    friends = gather(guests())
+    [ann, bo, ..] = friends.clients else never
     _ = worlds.secretly_either(
       owner: bo,
       outsiders: [ann],
@@ -172,8 +164,8 @@ test "neither a knotter who takes over nor a listener who asks to host can tell 
   run_as_written()
   set_time_limit(5m)
   two_worlds.run(play_rigged, worlds => {
-    friends = three_guests()
-    [ann, bo, _, di] = friends.clients else never
+    (friends, di) = (gather(guests(first_three)), guest("di"))
+    [ann, bo, _] = friends.clients else never
     _ = worlds.secretly_either(
       owner: bo,
       outsiders: [ann, di],
@@ -203,7 +195,7 @@ fn try_every_seat(friends: Friends, member: Int) {
 test "a knotter who hands over can't tell the patterns or another loom's hints by taking a seat" {
   set_time_limit(5m)
   two_worlds.run(play_rigged, worlds => {
-    friends = three_guests()
+    friends = gather(guests(first_three))
     [ann, bo, ..] = friends.clients else never
     _ = worlds.secretly_either(
       owner: bo,
@@ -222,7 +214,7 @@ test "a knotter who hands over can't tell the patterns or another loom's hints b
 test "a caller who hands over can't tell anyone's hints by taking a seat" {
   set_time_limit(5m)
   two_worlds.run(play_rigged, worlds => {
-    friends = three_guests()
+    friends = gather(guests(first_three))
     [ann, bo, ..] = friends.clients else never
     _ = worlds.secretly_either(
       owner: bo,

@@ -6,9 +6,9 @@ import ../share/knots { Line }
 import ./game
 import ./main { play }
 import ./workshops
-import ./helpers/friends { gathered }
+import ./helpers/friends { gather }
 import ./helpers/page { drawn, press, sing }
-import ./helpers/people { joined }
+import ./helpers/people { accounts, joined }
 import ./helpers/rounds { own_loom, play_line, playing, three_red, watched }
 
 with scenarios, test_tabs
@@ -18,7 +18,7 @@ fn row_of(cells: List<Text>) -> List<Text> { cells + List.filled(11 - cells.size
 
 test "the host picks a caller and a rug, and each friend's screen takes its seat" {
   play(() => {
-    [ann, bo, cy] = gathered(["ann", "bo", "cy"]).tabs() else never
+    [ann, bo, cy] = gather(accounts(["ann", "bo", "cy"])).tabs() else never
     expect bo.is_visible("Waiting for ann to pick a caller and start a round.")
     expect not bo.is_visible("Start the round")
     expect ann.is_visible("Apprentices will work 1 of the 3 looms.")
@@ -37,7 +37,7 @@ test "the host picks a caller and a rug, and each friend's screen takes its seat
 
 test "four friends aren't offered an apprentice as their caller, and the server refuses one" {
   play(() => {
-    friends = gathered(["ann", "bo", "cy", "di"])
+    friends = gather(accounts())
     expect not friends.tabs()[0].is_visible("An apprentice calls")
     expect friends.clients[0].send(Server.game.start(friends.id, :apprentice, :doormat)) fails e
       and e.message.contains("one of you has to call")

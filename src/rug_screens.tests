@@ -6,9 +6,10 @@ import ./apprentices
 import ./game
 import ./main { play }
 import ./rugs
-import ./helpers/friends { Friends, gathered }
+import ./helpers/friends { Friends, gather }
 import ./helpers/page { drawn, press }
-import ./helpers/rounds { play_line, playing, start_again, three_red, tie_all_red, watched }
+import ./helpers/people { accounts }
+import ./helpers/rounds { play_line, playing, start_round, three_red, tie_all_red, watched }
 
 with scenarios, test_tabs
 
@@ -120,7 +121,7 @@ test "a rug with no knots gets the lowest verdict" {
 
 test "someone on their own knots a rug while an apprentice calls" {
   play(() => {
-    ann = gathered(["ann"]).tabs()[0]
+    ann = gather(accounts(["ann"])).tabs()[0]
     expect ann.is_visible("Each round that you finish will hang here, slips and all.")
     for button in ["An apprentice calls", "Start the round"] { press(ann, button) }
     for line in 1..=9 {
@@ -138,7 +139,7 @@ test "the gallery has the newest rug first, and a link to older ones" {
     friends = playing()
     tie_all_red(friends)
     for _ in 0..12 {
-      start_again(friends)
+      start_round(friends)
       tie_all_red(friends)
     }
 
@@ -163,7 +164,7 @@ test "the first screen says whose turn it is, and shows each workshop's newest r
     expect badges(tabs) == ["Playing", "Playing", "Your turn"]
 
     friends.clients[0].send(Server.game.call_off(friends.id, 1))
-    start_again(friends)
+    start_round(friends)
     tie_all_red(friends)
 
     // Each of five bands has eleven red knots in each half.

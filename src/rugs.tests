@@ -4,7 +4,7 @@ import ./main { play }
 import ./round { sample_names, saved_earlier }
 import ./workshops
 import ./helpers/rounds {
-  own_loom, play_line, playing, start_again, three_red, tie_all_red, turn, watched,
+  own_loom, play_line, playing, start_round, three_red, tie_all_red, turn, watched,
 }
 
 with scenarios
@@ -40,7 +40,7 @@ test "a finished round takes no more moves, and its rug outlasts the next round"
     rug = bo.send(Server.rugs.story(friends.id, 1))
     expect rug.summary.score == 0
 
-    start_again(friends)
+    start_round(friends)
     play_line(friends, three_red, [])
     expect bo.send(Server.game.answer(turn(friends, 1), :tie)) fails e
       and e.message == "That round isn't being played any more."
@@ -54,7 +54,7 @@ test "the gallery's second page starts where the first ends, and the last out ta
     friends = playing()
     for _ in 0..13 {
       tie_all_red(friends)
-      start_again(friends)
+      start_round(friends)
     }
 
     ann = friends.clients[0]

@@ -6,10 +6,11 @@ import ../share/knots { Line }
 import ./game
 import ./main { play }
 import ./helpers/commissioning { open_of, start_next, take_next }
-import ./helpers/friends { Friends, arrive, guests }
+import ./helpers/friends { Friends, arrive, gather }
 import ./helpers/page { drawn, press, sing }
+import ./helpers/people { guests }
 import ./helpers/rounds {
-  handing_over, own_loom, play_line, playing, start_again, three_red, turn, watched,
+  handing_over, own_loom, play_line, playing, start_round, three_red, turn, watched,
 }
 
 with scenarios, test_tabs
@@ -104,7 +105,7 @@ test "nobody is credited for holding a seat between two of its moves" {
     for _ in 3..=9 { play_line(friends, three_red, [:sit_out, :sit_out]) }
     expect credits(friends, 0)[1] == "bo"
 
-    start_again(friends)
+    start_round(friends)
     play_line(friends, three_red, [:sit_out, :sit_out])
     di = arrive(edit friends, "di").open_tab("/workshops/{friends.id}")
     press(di, "Take this seat: Loom 3")
@@ -116,7 +117,7 @@ test "nobody is credited for holding a seat between two of its moves" {
 
 test "a friend who takes the caller's seat is credited, and doesn't use up their turn to call" {
   play(() => {
-    var friends = guests(names: ["ann"])
+    var friends = gather(guests(["ann"]))
     take_next(friends, :inn)
     start_next(friends, caller: :apprentice)
     _ = arrive(edit friends, "bo")
@@ -275,7 +276,7 @@ test "a credit for every line is read in full, and doesn't push the other looms 
 
 test "the rules explain taking a seat" {
   play(() => {
-    ann = guests(names: ["ann"]).tabs()[0]
+    ann = gather(guests(["ann"])).tabs()[0]
     press(ann, "How to play")
     expect ann.has_text(css("dialog"), "anyone with no seat can take an apprentice's")
   })

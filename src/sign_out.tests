@@ -1,11 +1,10 @@
 // These call the server directly, so they pass whatever the page does.
 import tasks
 import server/scenarios { Reply, TestClient }
-import ./game
 import ./main { play }
-import ./helpers/friends { Friends, gathered }
-import ./helpers/people { guest, signed_in }
-import ./helpers/rounds { board_of, play_line, three_red }
+import ./helpers/friends { Friends, gather }
+import ./helpers/people { accounts, guest, signed_in }
+import ./helpers/rounds { board_of, play_line, start_round, three_red }
 
 with scenarios
 
@@ -17,12 +16,12 @@ fn member_count(friends: Friends) -> Int {
 
 test "a guest who signs out leaves every workshop, and nobody is left waiting for them" {
   play(() => {
-    (friends, bo) = (gathered(["ann"]), guest("bo"))
+    (friends, bo) = (gather(accounts(["ann"])), guest("bo"))
     ann = friends.clients[0]
 
     // Bo owes an answer in Ann's workshop, is the host of a second, and is alone in a third.
     _ = bo.send(Server.workshops.join(friends.code))
-    ann.send(Server.game.start(friends.id, :person(friends.member_id("ann")), :doormat))
+    start_round(friends)
     play_line(friends, three_red, [])
     hosted = bo.send(Server.workshops.details(bo.send(Server.workshops.open("Cellar"))))
     alone = bo.send(Server.workshops.details(bo.send(Server.workshops.open("Shed"))))
@@ -39,7 +38,7 @@ test "a guest who signs out leaves every workshop, and nobody is left waiting fo
 
 test "someone with an account signs out of one device, and keeps their workshops" {
   play(() => {
-    (friends, phone) = (gathered(["ann", "bo"]), signed_in("bo"))
+    (friends, phone) = (gather(accounts(["ann", "bo"])), signed_in("bo"))
     expect post_sign_out(friends.clients[1]).status() == 204
     expect friends.clients[1].send(Server.workshops.mine()) fails e and e.kind is :signed_out
     expect phone.send(Server.workshops.mine()).size == 1
@@ -48,7 +47,7 @@ test "someone with an account signs out of one device, and keeps their workshops
 
 test "a guest who joins in one tab while signing out in another isn't left behind" {
   play(() => {
-    (friends, bo) = (gathered(["ann"]), guest("bo"))
+    (friends, bo) = (gather(accounts(["ann"])), guest("bo"))
     simulate(only: [], () => {
       replies = tasks.map_index(2, i => {
         if i == 0 { post_sign_out(bo) } else { bo.post_call(Server.workshops.join(friends.code)) }
@@ -62,7 +61,7 @@ test "a guest who joins in one tab while signing out in another isn't left behin
 
 test "a guest stays signed in until they've left, even if the server crashes or its disk fails" {
   play(() => {
-    (friends, bo) = (gathered(["ann"]), guest("bo"))
+    (friends, bo) = (gather(accounts(["ann"])), guest("bo"))
     _ = bo.send(Server.workshops.join(friends.code))
     _ = simulate(() => post_sign_out(bo))
     is_signed_in = bo.post_call(Server.account.my_name()).status() == 200

@@ -1,19 +1,14 @@
 // The caller's screen in a small window, which takes Chromium to lay out.
 import test_tabs { BrowserTab, css }
 import server/scenarios
-import ./game
 import ./hosting
 import ./main { play }
-import ./helpers/friends { Friends, guests }
+import ./helpers/friends { gather }
 import ./helpers/page { sing }
-import ./helpers/rounds { board_of, play_line, three_red }
+import ./helpers/people { guests }
+import ./helpers/rounds { board_of, play_line, start_round, three_red }
 
 with scenarios, test_tabs
-
-// The host starts the widest rug.
-fn start_palace(friends: Friends, caller: Str) {
-  friends.host().send(Server.game.start(friends.id, :person(friends.member_id(caller)), :palace))
-}
 
 // Scrolls the first pattern up as far as it stays clear, and says whether all three patterns and
 // looms are then in the window, large enough to read, with nothing over them.
@@ -38,8 +33,8 @@ fn shows_all_rows(tab: BrowserTab, width: Int, height: Int) -> Bool {
 test "on a sideways phone the caller sees all three patterns and looms, and can sing" {
   set_time_limit(3m)
   play(() => {
-    friends = guests()
-    start_palace(friends, "bo")
+    friends = gather(guests())
+    start_round(friends, caller: "bo", size: :palace)
     if each(false, true) { friends.clients[2].send(Server.hosting.ask(friends.id)) }
     bo = friends.clients[1].open_tab("/workshops/{friends.id}")
     (width, height) = each((375, 553), (740, 280), (667, 331), (750, 342))
@@ -61,8 +56,8 @@ test "in any window the caller sees every row at once, whatever else is on the s
   set_time_limit(5m)
   play(() => {
     names = ["A", "B", "C", "D"].map(initial => initial + "W".repeat(29))
-    friends = guests(names: names.map(name => name[..]))
-    start_palace(friends, names[0])
+    friends = gather(guests(names.map(name => name[..])))
+    start_round(friends, caller: names[0], size: :palace)
     play_line(friends, three_red, [:tie, :sit_out, :sit_out])
 
     // The caller can't answer these requests, since they no longer host.
@@ -79,8 +74,8 @@ test "in any window the caller sees every row at once, whatever else is on the s
 
 test "a host who is calling on a sideways phone has a request and every row in view together" {
   play(() => {
-    friends = guests()
-    start_palace(friends, "ann")
+    friends = gather(guests())
+    start_round(friends, caller: "ann", size: :palace)
     friends.clients[2].send(Server.hosting.ask(friends.id))
     ann = friends.clients[0].open_tab("/workshops/{friends.id}")
     expect shows_all_rows(ann, 740, 280) and ann.bounding_box("I'm here").y >= 0.0

@@ -9,7 +9,7 @@ import ./workshops
 import ./helpers/friends { Friends, arrive }
 import ./helpers/people { guest }
 import ./helpers/rounds {
-  board_of, hand_over_all, handing_over, own_loom, play_line, playing, start_again, three_red, turn,
+  board_of, hand_over_all, handing_over, own_loom, play_line, playing, start_round, three_red, turn,
   watched,
 }
 
@@ -111,7 +111,7 @@ test "a press is refused once its round is over, and never counts for the next" 
       expect cy.send(taking) fails e and e.message == "That round is finished."
     }
 
-    start_again(friends)
+    start_round(friends)
     ann.send(handing_over(friends, :loom(1)))
     expect cy.send(taking) fails e and e.message == "That round isn't being played any more."
     expect board_of(friends, 2).sight is :listener
@@ -156,7 +156,7 @@ test "a look at one loom rules out the others, but only for that round" {
     expect bo.send(Server.game.take_seat(friends.id, 1, :loom(0))) fails e and e.kind is :forbidden
 
     ann.send(Server.game.call_off(friends.id, 1))
-    start_again(friends)
+    start_round(friends)
     bo.send(handing_over(friends, :loom(0)))
     expect board_of(friends, 1).places_to_take == [:loom(0)]
   })

@@ -1,7 +1,6 @@
 // Where a request to host is shown, besides its workshop's own screen.
 import test_tabs { BrowserTab, css, in_row, wait }
-import server/scenarios { TestClient }
-import ./game
+import server/scenarios
 import ./hosting
 import ./hosting_screens { notices }
 import ./main { play }
@@ -9,7 +8,7 @@ import ./workshops
 import ./helpers/friends { Friends, gather }
 import ./helpers/page { press }
 import ./helpers/people { guest }
-import ./helpers/rounds { hand_over_all, playing }
+import ./helpers/rounds { hand_over_all, playing, start_round }
 
 with scenarios, test_tabs
 
@@ -47,22 +46,12 @@ test "a host who is replaying a rug is warned, answers there, and keeps her plac
   })
 }
 
-// Ann calls in a workshop that Di hosts, so it's her turn there.
-fn cellar(ann: TestClient) -> Friends {
-  di = guest("di")
-  id = di.send(Server.workshops.open("Cellar"))
-  code = di.send(Server.workshops.details(id)).code
-  _ = ann.send(Server.workshops.join(code))
-  friends = Friends { id, code, clients: [di, copy ann] }
-  di.send(Server.game.start(id, :person(friends.member_id("ann")), :doormat))
-  friends
-}
-
 test "a host is shown a request on any screen, once, and can answer it there" {
   set_time_limit(2m)
   play(() => {
     friends = attic()
-    elsewhere = cellar(friends.clients[0])
+    elsewhere = gather([guest("di"), friends.clients[0]], name: "Cellar")
+    start_round(elsewhere, caller: "ann")
     (address, button) = each<(Text, Text?)>(
       ("/", none),
       ("/", "How to play"),
@@ -98,7 +87,8 @@ test "a host is shown a request on any screen, once, and can answer it there" {
 test "a host on her turn elsewhere is told of both, and a friend who's only there of neither" {
   play(() => {
     friends = attic()
-    elsewhere = cellar(friends.clients[0])
+    elsewhere = gather([guest("di"), friends.clients[0]], name: "Cellar")
+    start_round(elsewhere, caller: "ann")
     [di, ann] = elsewhere.tabs() else never
     ask(friends, 1)
     expect ann.title() == "bo is asking to host The Attic · Your turn"

@@ -2,8 +2,8 @@ import tasks
 import test_tabs { becomes_true, css, open_tab, wait }
 import server/scenarios { anonymous }
 import ./main { play }
-import ./helpers/friends { gathered, member_names }
-import ./helpers/people { guest, join_by_form, joined }
+import ./helpers/friends { gather, member_names }
+import ./helpers/people { accounts, guest, join_by_form, joined }
 
 with scenarios
 
@@ -30,14 +30,14 @@ test "a visitor can't open a workshop, and nobody can be in more than twenty" {
     for _ in 0..20 { _ = ann.send(Server.workshops.open("Attic")) }
     expect ann.send(Server.workshops.open("Attic")) fails e
       and e.message == "You're in 20 workshops already. Leave one first."
-    expect ann.send(Server.workshops.join(gathered(["bo"]).code)) fails e
+    expect ann.send(Server.workshops.join(gather(accounts(["bo"])).code)) fails e
       and e.message.contains("20 workshops")
   })
 }
 
 test "a friend joins once, however the code is typed, and a wrong code opens nothing" {
   play(() => {
-    (friends, bo) = (gathered(["ann"]), joined("bo"))
+    (friends, bo) = (gather(accounts(["ann"])), joined("bo"))
     expect bo.send(Server.workshops.join("AAAA-AAAA")) fails e and e.kind is :not_found
     expect bo.send(Server.workshops.details(friends.id)) fails e and e.kind is :not_found
     expect bo.send(Server.workshops.join(friends.code.lower_ascii().replace("-", " ")))
@@ -49,7 +49,7 @@ test "a friend joins once, however the code is typed, and a wrong code opens not
 
 test "three people race for the last two places, and exactly two get in" {
   play(() => {
-    friends = gathered(["ann", "bo"])
+    friends = gather(accounts(["ann", "bo"]))
     racers = ["cy", "di", "ed"].map(name => joined(name))
     simulate(only: [], () => {
       replies = tasks.map_index(3, i => racers[i].post_call(Server.workshops.join(friends.code)))
@@ -61,7 +61,7 @@ test "three people race for the last two places, and exactly two get in" {
 
 test "only the host removes someone, who can't come back with the old invitation" {
   play(() => {
-    friends = gathered(["ann", "bo", "cy"])
+    friends = gather(accounts(["ann", "bo", "cy"]))
     [ann, bo, cy] = friends.clients else never
     removing_cy = Server.workshops.remove(friends.id, friends.member_id("cy"))
     expect bo.send(removing_cy) fails e and e.message == "Only the host can do that."
@@ -75,7 +75,7 @@ test "only the host removes someone, who can't come back with the old invitation
 
 test "only the host changes the invitation" with test_tabs {
   play(() => {
-    friends = gathered(["ann", "bo"])
+    friends = gather(accounts(["ann", "bo"]))
     expect not friends.tabs()[1].is_visible("Change the invitation")
     expect friends.clients[1].send(Server.workshops.change_invitation(friends.id)) fails e
       and e.message == "Only the host can do that."
@@ -84,7 +84,7 @@ test "only the host changes the invitation" with test_tabs {
 
 test "a host who leaves is followed by the next to have joined, and the last out closes up" {
   play(() => {
-    friends = gathered(["ann", "bo", "cy"])
+    friends = gather(accounts(["ann", "bo", "cy"]))
     [ann, bo, cy] = friends.clients else never
     ann.send(Server.workshops.leave(friends.id))
     expect bo.send(Server.workshops.details(friends.id)).you_are_host
@@ -96,7 +96,7 @@ test "a host who leaves is followed by the next to have joined, and the last out
 
 test "a newcomer follows the host's link, makes an account and takes a seat" with test_tabs {
   play(() => {
-    friends = gathered(["ann"])
+    friends = gather(accounts(["ann"]))
     ann = friends.tabs()[0]
     expect ann.is_visible("There's room for 3 more friends.") and ann.is_visible(friends.code)
     ann.click("Copy the link")
@@ -115,7 +115,7 @@ test "a newcomer follows the host's link, makes an account and takes a seat" wit
 
 test "a typed code lets in the fourth friend, and the fifth is told why not" with test_tabs {
   play(() => {
-    friends = gathered(["ann", "bo", "cy"])
+    friends = gather(accounts(["ann", "bo", "cy"]))
     di = joined("di").open_tab("/")
     di.type("Invitation code", "nonsense")
     di.click("Join with this code")
@@ -131,7 +131,7 @@ test "a typed code lets in the fourth friend, and the fifth is told why not" wit
 
 test "someone who is removed loses the screen, and a host can leave" with test_tabs {
   play(() => {
-    [ann, bo] = gathered(["ann", "bo"]).tabs() else never
+    [ann, bo] = gather(accounts(["ann", "bo"])).tabs() else never
     ann.click("Remove bo")
     ann.click("Remove them")
     expect becomes_true(2s, () => bo.has_text(css("h1"), "You aren't in that workshop."))
@@ -143,7 +143,7 @@ test "someone who is removed loses the screen, and a host can leave" with test_t
 
 test "the host can shut out someone who left before they could be removed" with test_tabs {
   play(() => {
-    friends = gathered(["ann", "bo"])
+    friends = gather(accounts(["ann", "bo"]))
     (ann, bo) = (friends.tabs()[0], friends.clients[1])
     ann.click("Remove bo")
     bo.send(Server.workshops.leave(friends.id))

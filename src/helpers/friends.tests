@@ -2,14 +2,12 @@
 import test_tabs { BrowserTab }
 import server/scenarios { TestClient }
 import ../workshops
-import ./people { guest, joined }
+import ./people { guest }
 
 // A workshop and its members, in the order that they joined.
 pub data Friends { id: Text, code: Text, clients: List<TestClient> }
 
 // The first of these people opens a workshop, and the others join it.
-pub fn gathered(names: [Str]) -> Friends { gather(names.map(name => joined(name))) }
-
 pub fn gather(clients: List<TestClient>, name: Str = "The Attic") -> Friends {
   id = clients[0].send(Server.workshops.open(name))
   code = clients[0].send(Server.workshops.details(id)).code
@@ -17,11 +15,7 @@ pub fn gather(clients: List<TestClient>, name: Str = "The Attic") -> Friends {
   Friends { id, code, clients }
 }
 
-pub fn guests(names: [Str] = ["ann", "bo", "cy", "di"]) -> Friends {
-  gather(names.map(name => guest(name)))
-}
-
-// They're added to the end of `friends.clients`.
+// A new guest joins later, and is added to the end of `friends.clients`.
 pub fn arrive(edit friends: Friends, name: Str) -> TestClient {
   client = guest(name)
   _ = client.send(Server.workshops.join(friends.code))

@@ -17,6 +17,12 @@ pub fn guest(name: Str) -> TestClient {
   as_user(name).with_login(anonymous().post_call(Server.account.enter_as_guest(name)))
 }
 
+pub const everyone: [Str] = ["ann", "bo", "cy", "di"]
+
+pub fn accounts(names: [Str] = everyone) -> List<TestClient> { names.map(name => joined(name)) }
+
+pub fn guests(names: [Str] = everyone) -> List<TestClient> { names.map(name => guest(name)) }
+
 pub fn post_join(name: Str, code: Text?) -> Reply {
   anonymous().post_call(Server.account.join(name, "{name}@example.com", "a-password", code))
 }

@@ -2,28 +2,27 @@
 import calls
 import ../../share/board_shape { Board, OwnLoom, WatchedLoom }
 import ../../share/knots { Answer, Line, stretches }
+import ../../share/rug_sizes { RugSize }
 import ../../share/seating { Place, all_places }
 import ../apprentices
 import ../game { Turn }
-import ./friends { Friends, gathered }
+import ./friends { Friends, gather }
+import ./people { accounts, everyone }
 
 pub const three_red = Line { count: 3, dye: :red }
 
 // ## Starting
 
-// Ann is the host, and has started a doormat in which she calls. It has 11 knots to a row.
-pub fn playing(names: [Str] = ["ann", "bo", "cy", "di"]) -> Friends {
-  friends = gathered(names)
-  friends.clients[0].send(
-    Server.game.start(friends.id, :person(friends.member_id("ann")), :doormat)
-  )
-  friends
+// The host starts it, outside any commission. A doormat has 11 knots to a row, and nine lines.
+pub fn start_round(friends: Friends, caller: Str = "ann", size: RugSize = :doormat) {
+  friends.host().send(Server.game.start(friends.id, :person(friends.member_id(caller)), size))
 }
 
-pub fn start_again(friends: Friends, caller: Str = "ann") {
-  friends.clients[0].send(
-    Server.game.start(friends.id, :person(friends.member_id(caller)), :doormat)
-  )
+// Most scenes begin this way, with Ann hosting and calling.
+pub fn playing(names: [Str] = everyone) -> Friends {
+  friends = gather(accounts(names))
+  start_round(friends)
+  friends
 }
 
 // ## Reading
