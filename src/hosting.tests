@@ -1,3 +1,4 @@
+// Asking to host by calling the server directly, as anyone could.
 import tasks
 import server/scenarios { kill, wait }
 import ./game
