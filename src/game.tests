@@ -110,48 +110,6 @@ test "a round goes on from the middle of a line after a restart and four weeks" 
   })
 }
 
-// ## When someone can't go on
-
-test "an apprentice takes over from a friend whom the host hands over, and answers at once" {
-  play(() => {
-    friends = playing()
-    [ann, bo, _, di] = friends.clients else never
-    play_line(friends, three_red, [:tie, :tie])
-    hand_over = handing_over(friends, :loom(2))
-    expect bo.send(hand_over) fails e
-      and e.message == "Only the host can hand over someone else's seat."
-    ann.send(hand_over)
-    expect board_of(friends, 0).knotters.all(knotter => knotter.has_answered)
-    expect board_of(friends, 3).sight is :listener
-    play_line(friends, three_red, [])
-    expect di.send(Server.game.answer(turn(friends, 2), :tie)) fails e and e.kind is :forbidden
-  })
-}
-
-test "the round goes on when its caller leaves or a knotter is removed" {
-  play(() => {
-    friends = playing()
-    [ann, bo, ..] = friends.clients else never
-    ann.send(Server.workshops.remove(friends.id, friends.member_id("cy")))
-    ann.send(Server.workshops.leave(friends.id))
-    seen = board_of(friends, 1)
-    expect seen.caller.is_apprentice and seen.song.size == 1
-    expect seen.knotters.map(knotter => knotter.has_answered) == [false, true, false]
-
-    // Ann has seen the patterns, so she doesn't get a seat by coming back.
-    _ = ann.send(Server.workshops.join(bo.send(Server.workshops.details(friends.id)).code))
-    expect board_of(friends, 0).sight is :listener
-  })
-}
-
-test "apprentices finish a round in which no person is left" {
-  play(() => {
-    friends = playing(["ann"])
-    friends.clients[0].send(handing_over(friends, :caller))
-    expect friends.clients[0].send(Server.game.stage(friends.id)) is :finished
-  })
-}
-
 test "only the host calls a round off, and it's then never played or shown" {
   play(() => {
     friends = playing()

@@ -176,18 +176,6 @@ test "a friend who arrives during a round hears the song, and sees no loom" {
   })
 }
 
-test "the host hands over a friend who has gone quiet, and a knotter can only hand over their own" {
-  play(() => {
-    friends = playing()
-    play_line(friends, three_red, [:tie, :tie])
-    [ann, bo, _, di] = friends.tabs() else never
-    expect bo.is_visible("Hand over bo's seat") and not bo.is_visible("Hand over di's seat")
-    for button in ["Hand over di's seat", "Hand it over"] { press(ann, button) }
-    expect ann.texts(css(".seats .who")) == ["ann (you)", "bo", "cy", "Apprentice Moss"]
-    expect ann.is_visible("Line 2 of 9 · Your turn") and di.count(css(".loom")) == 0
-  })
-}
-
 test "everyone is told when the host calls a round off, and a friend can leave during one" {
   play(() => {
     [ann, bo, cy] = playing(["ann", "bo", "cy"]).tabs() else never

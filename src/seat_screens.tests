@@ -1,4 +1,5 @@
-// Seats that are taken from an apprentice through the page.
+// Seats that are taken and handed over through the page. A few of these end by reading the rug's
+// credits, but the tests of those are in credits.tests.
 import test_server
 import test_tabs { BrowserTab, css, wait }
 import server/scenarios { kill }
@@ -6,12 +7,10 @@ import ../share/knots { Line }
 import ./game
 import ./main { play }
 import ./helpers/commissioning { open_of, start_next, take_next }
-import ./helpers/friends { Friends, arrive, gather }
-import ./helpers/page { drawn, press, sing }
+import ./helpers/friends { arrive, gather }
+import ./helpers/page { credits_shown, drawn, hand_over, press, sing }
 import ./helpers/people { guests }
-import ./helpers/rounds {
-  handing_over, own_loom, play_line, playing, start_round, three_red, turn, watched,
-}
+import ./helpers/rounds { handing_over, own_loom, play_line, playing, three_red, turn, watched }
 
 with scenarios, test_tabs
 
@@ -22,15 +21,7 @@ fn offers(tab: BrowserTab) -> List<Int> {
   [0, 1, 2, 3].filter(i => tab.has_text(css(".seats li:nth-child({i + 1})"), "Take this seat"))
 }
 
-fn hand_over(tab: BrowserTab, name: Str) {
-  for button in ["Hand over {name}'s seat"[..], "Hand it over"] { press(tab, button) }
-}
-
-// The caller's, and then each loom's.
-fn credits(friends: Friends, reader: Int, round_number: Int = 1) -> List<Text> {
-  tab = friends.clients[reader].open_tab("/workshops/{friends.id}/rugs/{round_number}")
-  tab.texts(css("hgroup p")) + tab.texts(css(".loom h2"))
-}
+// ## Taking a seat
 
 test "a friend who arrives late takes a loom, keeps it through a restart, and is credited" {
   play(() => {
@@ -61,7 +52,7 @@ test "a friend who arrives late takes a loom, keeps it through a restart, and is
       play_line(friends, three_red, [:sit_out, :sit_out, :sit_out])
     }
 
-    expect credits(friends, 1)[3] == "Apprentice Moss, then di from line 3"
+    expect credits_shown(friends, 1)[3] == "Apprentice Moss, then di from line 3"
   })
 }
 
@@ -91,27 +82,8 @@ test "a knotter takes their loom back, with the apprentice's answer to the line 
       == watched(friends)[0].answers.map(it => Text(if it is :tie { "tied" } else { "sat out" }))
 
     for _ in 5..=9 { play_line(friends, three_red, [:sit_out, :sit_out]) }
-    expect credits(friends, 0)[1] == "bo, then Apprentice Pip from line 3, then bo from line 5"
-  })
-}
-
-test "nobody is credited for holding a seat between two of its moves" {
-  play(() => {
-    var friends = playing(["ann", "bo", "cy"])
-    [ann, bo, _] = friends.tabs() else never
-    for _ in 0..2 { play_line(friends, three_red, [:sit_out, :sit_out]) }
-    hand_over(ann, "bo")
-    press(bo, "Take this seat: Loom 1")
-    for _ in 3..=9 { play_line(friends, three_red, [:sit_out, :sit_out]) }
-    expect credits(friends, 0)[1] == "bo"
-
-    start_round(friends)
-    play_line(friends, three_red, [:sit_out, :sit_out])
-    di = arrive(edit friends, "di").open_tab("/workshops/{friends.id}")
-    press(di, "Take this seat: Loom 3")
-    hand_over(di, "di")
-    for _ in 2..=9 { play_line(friends, three_red, [:sit_out, :sit_out]) }
-    expect credits(friends, 0, round_number: 2)[3] == "Apprentice Moss"
+    expect credits_shown(friends, 0)[1]
+      == "bo, then Apprentice Pip from line 3, then bo from line 5"
   })
 }
 
@@ -137,7 +109,7 @@ test "a friend who takes the caller's seat is credited, and doesn't use up their
 
     hand_over(bo, "bo")
     for _ in 3..=9 { press(ann, "Sit out") }
-    expect credits(friends, 0)[0]
+    expect credits_shown(friends, 0)[0]
       == "Sung by Apprentice Lark, then bo from line 2, then Apprentice Lark from line 4"
     expect open_of(friends).tally.places.map(it => it?.round_number) == [1]
 
@@ -175,6 +147,40 @@ test "someone whose seat another has taken is offered no other" {
     cy.send(Server.game.take_seat(friends.id, 1, :loom(0)))
     wait(2s)
     expect offers(bo).is_empty() and bo.has_text(css(".empty"), "a seat in the next one")
+  })
+}
+
+test "on a small phone, a loom that's just been taken is in view" {
+  play(() => {
+    var friends = playing(["ann", "bo", "cy"])
+    di = arrive(edit friends, "di").open_tab("/workshops/{friends.id}")
+    di.resize(320, 568)
+    expect not di.overflows_horizontally(css(".seats"))
+    press(di, "Take this seat: Loom 3")
+    (bar, box) = (di.bounding_box(css(".shell > header")), di.bounding_box(css(".loom.own")))
+    expect box.y >= bar.height and box.y + box.height <= 568.0
+  })
+}
+
+test "the rules explain taking a seat" {
+  play(() => {
+    ann = gather(guests(["ann"])).tabs()[0]
+    press(ann, "How to play")
+    expect ann.has_text(css("dialog"), "anyone with no seat can take an apprentice's")
+  })
+}
+
+// ## Handing a seat over
+
+test "the host hands over a friend who has gone quiet, and a knotter can only hand over their own" {
+  play(() => {
+    friends = playing()
+    play_line(friends, three_red, [:tie, :tie])
+    [ann, bo, _, di] = friends.tabs() else never
+    expect bo.is_visible("Hand over bo's seat") and not bo.is_visible("Hand over di's seat")
+    for button in ["Hand over di's seat", "Hand it over"] { press(ann, button) }
+    expect ann.texts(css(".seats .who")) == ["ann (you)", "bo", "cy", "Apprentice Moss"]
+    expect ann.is_visible("Line 2 of 9 · Your turn") and di.count(css(".loom")) == 0
   })
 }
 
@@ -233,51 +239,5 @@ test "a late hand-over goes through if the seat's holder has only answered" {
 
     expect seated(ann) == ["ann (you)", "Apprentice Pip", "cy", "Apprentice Moss"]
     expect watched(friends)[0].knots == [:gold, :gold, :gold, :gold]
-  })
-}
-
-test "on a small phone, a loom that's just been taken is in view" {
-  play(() => {
-    var friends = playing(["ann", "bo", "cy"])
-    di = arrive(edit friends, "di").open_tab("/workshops/{friends.id}")
-    di.resize(320, 568)
-    expect not di.overflows_horizontally(css(".seats"))
-    press(di, "Take this seat: Loom 3")
-    (bar, box) = (di.bounding_box(css(".shell > header")), di.bounding_box(css(".loom.own")))
-    expect box.y >= bar.height and box.y + box.height <= 568.0
-  })
-}
-
-test "a credit for every line is read in full, and doesn't push the other looms out of view" {
-  play(() => {
-    friends = playing(["ann", "bo", "cy"])
-    [ann, bo, cy] = friends.clients else never
-    for line in 1..=9 {
-      if line % 2 == 0 { bo.send(handing_over(friends, :loom(0))) }
-      ann.send(Server.game.sing(turn(friends, line), three_red))
-      if line % 2 == 0 {
-        bo.send(Server.game.take_seat(friends.id, 1, :loom(0)))
-      } else {
-        bo.send(Server.game.answer(turn(friends, line), :sit_out))
-      }
-
-      cy.send(Server.game.answer(turn(friends, line), :sit_out))
-    }
-
-    tab = ann.open_tab("/workshops/{friends.id}/rugs/1")
-    expect tab.texts(css("thead th"))[1].split_text(", then ").list().size == 9
-    for width in [1100, 390] {
-      tab.resize(width, 800)
-      last = tab.bounding_box(css("tbody tr:first-child > :last-child"))
-      expect last.x + last.width <= F64(width) and not tab.overflows_horizontally(css("table"))
-    }
-  })
-}
-
-test "the rules explain taking a seat" {
-  play(() => {
-    ann = gather(guests(["ann"])).tabs()[0]
-    press(ann, "How to play")
-    expect ann.has_text(css("dialog"), "anyone with no seat can take an apprentice's")
   })
 }

@@ -1,19 +1,170 @@
-// Seats that are taken from an apprentice by calling the server directly, as anyone could.
+// Seats that are handed over and taken by calling the server directly, as anyone could.
 import tasks
 import server/scenarios { anonymous }
-import ../share/board_shape { Board }
+import ../share/board_shape { Board, Player }
+import ../share/knots { Answer, Count, Dye, Line }
 import ../share/seating { Place }
+import ./apprentices
 import ./game
 import ./main { play }
+import ./rugs { Story }
 import ./workshops
-import ./helpers/friends { Friends, arrive }
-import ./helpers/people { guest }
+import ./helpers/friends { Friends, arrive, gather }
+import ./helpers/passing { Sitter, Way, pass_seat, sitters }
+import ./helpers/people { guest, guests }
 import ./helpers/rounds {
   board_of, hand_over_all, handing_over, own_loom, play_line, playing, start_round, three_red, turn,
   watched,
 }
 
 with scenarios
+
+// ## Handing a seat over
+
+test "an apprentice takes over from a friend whom the host hands over, and answers at once" {
+  play(() => {
+    friends = playing()
+    [ann, bo, _, di] = friends.clients else never
+    play_line(friends, three_red, [:tie, :tie])
+    hand_over = handing_over(friends, :loom(2))
+    expect bo.send(hand_over) fails e
+      and e.message == "Only the host can hand over someone else's seat."
+    ann.send(hand_over)
+    expect board_of(friends, 0).knotters.all(knotter => knotter.has_answered)
+    expect board_of(friends, 3).sight is :listener
+    play_line(friends, three_red, [])
+    expect di.send(Server.game.answer(turn(friends, 2), :tie)) fails e and e.kind is :forbidden
+  })
+}
+
+test "the round goes on when its caller leaves or a knotter is removed" {
+  play(() => {
+    friends = playing()
+    [ann, bo, ..] = friends.clients else never
+    ann.send(Server.workshops.remove(friends.id, friends.member_id("cy")))
+    ann.send(Server.workshops.leave(friends.id))
+    seen = board_of(friends, 1)
+    expect seen.caller.is_apprentice and seen.song.size == 1
+    expect seen.knotters.map(knotter => knotter.has_answered) == [false, true, false]
+
+    // Ann has seen the patterns, so she doesn't get a seat by coming back.
+    _ = ann.send(Server.workshops.join(bo.send(Server.workshops.details(friends.id)).code))
+    expect board_of(friends, 0).sight is :listener
+  })
+}
+
+test "apprentices finish a round in which no person is left" {
+  play(() => {
+    friends = playing(["ann"])
+    friends.clients[0].send(handing_over(friends, :caller))
+    expect friends.clients[0].send(Server.game.stage(friends.id)) is :finished
+  })
+}
+
+// The other two hand over as well, so the apprentices finish the rug.
+fn finish_without(friends: Friends, sitter: Sitter) -> Story {
+  for step in 1..=2 { pass_seat(friends, (sitter + step) % 3, :hands_over) }
+  friends.clients[(sitter + 1) % 3].send(Server.rugs.story(friends.id, 1))
+}
+
+type DoormatDye = Int where 0 <= it < 3
+data Verse { count: Count, dye: DoormatDye, answers: [Answer; 2] }
+
+test "however a seat passes, its next move follows from what its holder was being shown" (
+  sitter: Sitter,
+  way: Way,
+  verses: [Verse; 2],
+) {
+  set_time_limit(5m)
+  play(() => {
+    friends = gather(guests(sitters))
+    start_round(friends, caller: "Ann")
+    for i, verse in verses {
+      is_left_waiting = sitter > 0 and i == verses.size - 1
+      answered = if is_left_waiting { sitter - 1 } else { 2 }
+      line = Line { count: verse.count, dye: Dye.all[verse.dye] }
+      play_line(friends, line, verse.answers[..answered])
+    }
+
+    shown = board_of(friends, sitter)
+    pass_seat(friends, sitter, way)
+    rug = finish_without(friends, sitter)
+    match shown.sight {
+      :caller(looms) => { expect rug.song[2] == apprentices.choose_line(looms) }
+      :knotter(loom) => {
+        expect rug.looms[loom.index].answers[1] == apprentices.choose_answer(loom, shown.song)
+      }
+      :listener => panic("all three have seats")
+    }
+  })
+}
+
+// ## A hand-over that arrives late
+
+// Cy has the second loom and never answers, so the round is never finished.
+const places: [Place] = [:caller, :loom(0), :loom(2)]
+type Friend = ann | bo | di
+type Event = passes(seat: Sitter) | sits(friend: Friend) | bo_rejoins | moves
+
+// Its result doesn't matter, since some events can't happen yet.
+fn try_event(friends: Friends, event: Event) {
+  [ann, bo, _, di] = friends.clients else never
+  match event {
+    :passes(seat) => ann.send(handing_over(friends, places[seat]))
+    :sits(friend) => {
+      sitter = match friend {
+        :ann => ann
+        :bo => bo
+        :di => di
+      }
+
+      for place in places {
+        _ = sitter.post_call(Server.game.take_seat(friends.id, 1, place))
+      }
+    }
+    :bo_rejoins => {
+      bo.send(Server.workshops.leave(friends.id))
+      _ = bo.send(Server.workshops.join(friends.code))
+    }
+    :moves => {
+      _ = ann.post_call(Server.game.sing(turn(friends, 1), three_red))
+      _ = bo.post_call(Server.game.answer(turn(friends, 1), :tie))
+    }
+  }
+}
+
+fn holder(friends: Friends, place: Place) -> Player { copy board_of(friends, 0).seat(place).player }
+
+test "a hand-over is accepted just if its seat hasn't changed hands since it was pressed" (
+  seat: Sitter,
+  earlier: [Event; 2],
+  meanwhile: [Event; 5],
+) {
+  set_time_limit(5m)
+  play(() => {
+    var friends = gather(guests(sitters))
+    start_round(friends, caller: "Ann")
+    _ = arrive(edit friends, "Di")
+    for event in earlier { try_event(friends, event) }
+    (late, pressed_for) = (handing_over(friends, places[seat]), holder(friends, places[seat]))
+    var has_changed_hands = false
+    for event in meanwhile {
+      try_event(friends, event)
+      if holder(friends, places[seat]) != pressed_for { has_changed_hands = true }
+    }
+
+    if has_changed_hands {
+      saved = scenarios.stored_rows("rounds")
+      expect friends.clients[0].send(late) fails e and e.message.contains("has changed hands")
+      expect scenarios.stored_rows("rounds") == saved
+    } else {
+      friends.clients[0].send(late)
+      expect holder(friends, places[seat]).is_apprentice
+    }
+  })
+}
+
+// ## Taking a seat
 
 fn boards(friends: Friends) -> List<Board> {
   List.filled_by(friends.clients.size, member => board_of(friends, member))
