@@ -274,6 +274,24 @@ test "a commission that's given up is listed, unless it had no round" {
   })
 }
 
+test "a guest's signing out can finish the last rug, and the commission is then listed once" {
+  play(() => {
+    friends = gather(guests(["ann", "bo"]))
+    [ann, bo] = friends.clients else never
+    take_next(friends, :inn)
+    for _ in 0..4 { call_off_next(friends) }
+    start_next(friends, caller: :person(friends.member_id("ann")))
+    ann.send(handing_over(friends, :caller))
+    expect bo.post("/_calls/sign_out", "").status() == 204
+
+    [rug] = ann.send(Server.rugs.gallery(friends.id, none)).rugs else panic("there's one rug")
+    [listed] = history_of(friends).ended else panic("one is listed")
+    expect rug.round_number == 5
+      and (listed.outcome, listed.tally.total) == (:fell_short, rug.score)
+    expect listed.tally.places.map(it => it?.round_number) == [none, none, none, 5]
+  })
+}
+
 test "the best total is this workshop's highest delivery of that kind, however long ago" {
   set_time_limit(2m)
   play(() => {

@@ -6,7 +6,7 @@ import ./main { play }
 import ./workshops
 import ./helpers/friends { Friends, gather }
 import ./helpers/page { press }
-import ./helpers/people { accounts, guest }
+import ./helpers/people { accounts, guest, guests }
 import ./helpers/rounds { hand_over_all, playing, start_round }
 
 with scenarios, test_tabs
@@ -178,6 +178,20 @@ test "a host answers each workshop's requests apart, and a member sees only the 
     wait(2s)
     expect asking(home) == ["bo is asking to host Cellar."] and asking(rug).is_empty()
     expect home.title() == "bo is asking to host Cellar · One Song, Three Looms"
+  })
+}
+
+test "requests are named in the order that their askers joined, and only in the host's title" {
+  play(() => {
+    friends = gather(guests(["Ann", "Bo", "Cy"]), name: "Attic")
+    for member in [2, 1] { ask(friends, member) }
+    [ann, bo, _] = friends.clients else never
+    expect ann.open_tab("/account").title()
+      == "Bo is asking to host Attic · Cy is asking to host Attic · Your account"
+    expect asking(bo.open_tab("/")).is_empty()
+    attic = bo.open_tab("/workshops/{friends.id}")
+    expect asking(attic) == ["You're asking to host Attic.", "Cy is asking to host Attic."]
+    expect attic.title() == "Attic"
   })
 }
 

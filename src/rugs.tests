@@ -3,8 +3,10 @@ import ./game
 import ./main { play }
 import ./round { sample_names, saved_earlier }
 import ./workshops
+import ./helpers/friends { arrive, gather }
+import ./helpers/people { guests }
 import ./helpers/rounds {
-  own_loom, play_line, playing, start_round, three_red, tie_all_red, turn, watched,
+  handing_over, own_loom, play_line, playing, start_round, three_red, tie_all_red, turn, watched,
 }
 
 with scenarios
@@ -69,6 +71,8 @@ test "the gallery's second page starts where the first ends, and the last out ta
   })
 }
 
+// ## Older tabs
+
 test "a tab from before seats could be taken is sent the first two credits" {
   (round, pip) = (saved_earlier("Sam", 8, 9), Player { name: "Pip", is_apprentice: true })
   [handed_over, untouched] =
@@ -76,4 +80,27 @@ test "a tab from before seats could be taken is sent the first two credits" {
   expect handed_over.knotter == Player { name: "Sam" }
     and handed_over.relief == Relief { apprentice: pip, from_line: 9 }
   expect untouched.knotter.name == "Wren" and untouched.relief is none
+}
+
+test "an older tab is sent a person as the relief, when one took over from an apprentice" {
+  play(() => {
+    var friends = gather(guests(["Ann"]))
+    ann = friends.clients[0]
+    ann.send(Server.game.start(friends.id, :apprentice, :doormat))
+    bo = arrive(edit friends, "Bo")
+    bo.send(Server.game.take_seat(friends.id, 1, :caller))
+    ann.send(Server.game.answer(turn(friends, 1), :sit_out))
+    bo.send(Server.game.sing(turn(friends, 2), three_red))
+    ann.send(Server.game.answer(turn(friends, 2), :sit_out))
+    bo.send(handing_over(friends, :caller))
+    for line in 3..=9 { ann.send(Server.game.answer(turn(friends, line), :sit_out)) }
+
+    sent = ann.send(Server.rugs.story(friends.id, 1))
+    (lark, person) = (Player { name: "Lark", is_apprentice: true }, Player { name: "Bo" })
+    expect sent.caller_credits.map(it => (copy it.player, it.from_line))
+      == [(lark, 1), (person, 2), (lark, 3)]
+    expect sent.caller == lark and sent.caller_relief == Relief { apprentice: person, from_line: 2 }
+    expect sent.looms[0].knotter == Player { name: "Ann", is_you: true }
+      and sent.looms[0].relief is none
+  })
 }

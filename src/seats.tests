@@ -3,12 +3,12 @@ import tasks
 import server/scenarios { anonymous }
 import ../share/board_shape { Board, Player }
 import ../share/knots { Answer, Count, Dye, Line }
-import ../share/seating { Place }
+import ../share/seating { Place, all_places }
 import ./apprentices
 import ./game
 import ./main { play }
 import ./rugs { Story }
-import ./workshops
+import ./workshops { Activity }
 import ./helpers/friends { Friends, arrive, gather }
 import ./helpers/passing { Sitter, Way, pass_seat, sitters }
 import ./helpers/people { guest, guests }
@@ -160,6 +160,51 @@ test "a hand-over is accepted just if its seat hasn't changed hands since it was
     } else {
       friends.clients[0].send(late)
       expect holder(friends, places[seat]).is_apprentice
+    }
+  })
+}
+
+// How often each seat has changed hands, from the caller's on.
+fn counts(friends: Friends) -> List<Int> {
+  board = board_of(friends, 0)
+  all_places.map(place => board.seat(place).times_passed)
+}
+
+test "each seat counts its own changes of hands, afresh in each round" {
+  play(() => {
+    friends = playing(["ann", "bo", "cy"])
+    [ann, bo, _] = friends.clients else never
+    bo.send(Server.workshops.leave(friends.id))
+    expect counts(friends) == [0, 1, 0, 0]
+    before = board_of(friends, 0)
+    ann.send(Server.game.hand_over(friends.id, 1, :loom(0), 1))
+    expect board_of(friends, 0) == before
+
+    _ = bo.send(Server.workshops.join(friends.code))
+    bo.send(Server.game.take_seat(friends.id, 1, :loom(0)))
+    expect counts(friends) == [0, 2, 0, 0]
+    hand_over_all(friends)
+    start_round(friends)
+    expect counts(friends) == [0, 0, 0, 0]
+  })
+}
+
+test "a hand-over is refused first for a stranger, then for its count, and then for its sender" {
+  play(() => {
+    (friends, stranger) = (playing(["ann", "bo", "cy"]), guest("mal"))
+    [_, bo, cy] = friends.clients else never
+    bo.send(Server.workshops.leave(friends.id))
+    _ = bo.send(Server.workshops.join(friends.code))
+    bo.send(Server.game.take_seat(friends.id, 1, :loom(0)))
+
+    for (count, refusal) in [
+      (0, "That seat has changed hands since you looked, so it wasn't handed over."),
+      (2, "Only the host can hand over someone else's seat."),
+    ] {
+      call = Server.game.hand_over(friends.id, 1, :loom(0), count)
+      expect cy.send(call) fails e and e.message == refusal
+      expect stranger.send(call) fails e
+        and e.message == "You aren't in that workshop. Ask its host for an invitation."
     }
   })
 }
@@ -336,5 +381,22 @@ test "a seat is taken once, even if the server crashes or its disk fails" {
     _ = simulate(() => cy.post_call(taking))
     cy.send(taking)
     expect own_loom(friends, 2).knots == before[1].knots and watched(friends) == before
+  })
+}
+
+fn activities(friends: Friends) -> List<Activity> {
+  friends.clients.map(client => client.send(Server.workshops.mine())[0].activity)
+}
+
+test "a new caller's turn comes once the line that they found waiting has been answered" {
+  play(() => {
+    var friends = gather(guests(["Ann"]))
+    ann = friends.clients[0]
+    ann.send(Server.game.start(friends.id, :apprentice, :doormat))
+    arrive(edit friends, "Bo").send(Server.game.take_seat(friends.id, 1, :caller))
+    expect activities(friends) == [:your_turn, :playing]
+    ann.send(Server.game.answer(turn(friends, 1), :sit_out))
+    _ = arrive(edit friends, "Cy")
+    expect activities(friends) == [:playing, :your_turn, :playing]
   })
 }
