@@ -1,8 +1,9 @@
 import server/access_test { Customer }
 import server/request_search
-import server/scenarios
+import server/scenarios { as_user }
 import server/two_worlds
 import ../share/knots { Line }
+import ./account
 import ./commissions
 import ./game
 import ./hosting
@@ -68,8 +69,14 @@ test "no call crashes the server while a commission is open" (seed: request_sear
 
 // This is called for each of two hosts, on one server.
 fn set_up_workshop(name: Str) -> Customer {
-  (host, signed_out) = (joined(name), joined("old-{name}"))
+  (newcomer, signed_out) = (joined(name), joined("old-{name}"))
   expect signed_out.post("/_calls/sign_out", "").status() == 204
+
+  // The test copies this request. Left to itself, it can make up a password that's too short.
+  changed = newcomer.post_call(Server.account.change_password("a-password", "a-password"))
+  expect changed.status() == 200
+  host = as_user(name).with_login(changed)  // The reply has their new session.
+
   id = host.send(Server.workshops.open("{name}'s workshop"))
   code = host.send(Server.workshops.details(id)).code
   (friend, leaver) = (joined("friend-{name}"), joined("left-{name}"))
