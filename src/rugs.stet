@@ -57,7 +57,7 @@ export query gallery(user: User, db: State, id: Text, before: Text?) -> Gallery 
 pub data Story {
   summary: Summary,
   caller_credits: List<Credit>,
-  caller: Player,          // for older tabs
+  caller: Player?,         // for older tabs
   caller_relief: Relief?,  // for older tabs
   looms: List<RevealedLoom>,
   song: List<Line>,
@@ -66,8 +66,8 @@ pub data Story {
 
 pub data RevealedLoom {
   credits: List<Credit>,
-  knotter: Player,  // for older tabs
-  relief: Relief?,  // for older tabs
+  knotter: Player?,  // for older tabs
+  relief: Relief?,   // for older tabs
   pattern: List<Dye>,
   hints: List<Dye?>,
   answers: List<Answer>,
@@ -112,9 +112,10 @@ fn revealed_loom(round: Round, loom: LoomIndex, names: MemberNames, user_id: Str
 // Whoever came second, which can be a person. Those tabs know the field as `apprentice`.
 pub data Relief { apprentice: Player, from_line: Int }
 
-fn first_two(all: [Credit]) -> (Player, Relief?) {
-  first = all.first() else panic("in a finished round, every seat has made a move")
-  (first.player, all.get(1).map(it => Relief { apprentice: it.player, from_line: it.from_line }))
+// In a rug that was really played, every seat has a first credit.
+fn first_two(all: [Credit]) -> (Player?, Relief?) {
+  relief = all.get(1).map(it => Relief { apprentice: it.player, from_line: it.from_line })
+  (all.first()?.player, relief)
 }
 
 fn Story.new(

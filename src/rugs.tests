@@ -79,7 +79,7 @@ test "a tab from before seats could be taken is sent the first two credits" {
     [0, 1].map(it => revealed_loom(round, it, sample_names(), "ann")) else never
   expect handed_over.knotter == Player { name: "Sam" }
     and handed_over.relief == Relief { apprentice: pip, from_line: 9 }
-  expect untouched.knotter.name == "Wren" and untouched.relief is none
+  expect untouched.knotter?.name == "Wren" and untouched.relief is none
 }
 
 test "an older tab is sent a person as the relief, when one took over from an apprentice" {
