@@ -54,7 +54,7 @@ spec fn apprentices_have_answered(round: Round) -> Bool {
   }
 }
 
-spec fn only_apprentices_moved(was: Round, now: Round) -> Bool {
+pub spec fn only_apprentices_moved(was: Round, now: Round) -> Bool {
   now.number == was.number
     and identical(now.design, was.design)
     and now.is_called_off == was.is_called_off

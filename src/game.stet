@@ -123,8 +123,12 @@ pub fn vacate_seat(edit db: State, edit tx: Tx, id: Str, member_id: Str) {
 
   var round = access.round_to_change(db, edit tx, id) else return
   if round.is_under_way() and round.place_of(member_id) is some(place) {
+    spec earlier = round
+    prove identical(saved_round(db, id), some(earlier))
     round.hand_to_apprentice(place, access.names_in(db, tx.user_id, id))
+    spec handed = round
     save(edit db, tx, id, round)
+    prove saved_round(db, id) is some(played) and apprentices.only_apprentices_moved(handed, played)
   }
 }
 

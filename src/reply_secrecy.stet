@@ -158,8 +158,11 @@ pub fn start_keeps_secrets(edit servers: Servers, edit tx: Tx, asked: NewRound) 
   proof {
     unfold game.begin_round
     unfold Round.new
+    unfold commissions.check_next_round
+    unfold access.round_to_change
   }
 
+  prove servers.a.is_under_way() == servers.b.is_under_way()
   servers.change_alike(edit tx, (db, its_tx) => game.begin_round(edit db, edit its_tx, asked))
 }
 

@@ -119,20 +119,13 @@ pub proof fn member_is_offered_the_seats_they_may_take(
     == may_take(round, user_id, place)
 }
 
-pub proof fn board_has_the_true_counts(
-  round: Round,
-  names: MemberNames,
-  user_id: Str,
-  place: Place,
-) {
+pub proof fn board_has_the_true_counts(round: Round, names: MemberNames, user_id: Str) {
   spec sent = board.for_person(round, names, user_id)
 
   claim sent.caller_times_passed == round.seat(:caller).times_passed
   claim every i in 0..loom_count {
     sent.knotters[i].times_passed == round.seat(:loom(i)).times_passed
   }
-
-  claim sent.seat(place).times_passed == round.seat(place).times_passed
 }
 
 // ## Requests to host
