@@ -74,7 +74,8 @@ export query details(user: User, now: Now, db: State, id: Text) -> Details {
 // Those of the caller's workshops in which someone is asking to host.
 pub data Asked { workshops: List<Details> = [], is_visitor: Bool = false }
 
-// Every screen calls this, so a visitor may.
+// Every screen calls this, so a visitor may. That's also how the page's layout learns that they're
+// one, without a call of its own.
 export query with_host_requests(user: User?, now: Now, db: State) -> Asked by anyone {
   user_id = user?.id else return Asked { is_visitor: true }
   workshops = access.workshops_of(db, user_id)

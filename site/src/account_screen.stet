@@ -1,7 +1,7 @@
 // A user's own account.
 import ../../src/account
-import ./host_requests { Title }
 import ./layout { Field, Shell }
+import ./title { Title }
 
 view AccountScreen() at "/account" in Shell {
   live is_guest = await Server.account.is_guest()

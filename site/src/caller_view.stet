@@ -3,8 +3,8 @@ import icons { Icon }
 import ../../share/board_shape { Board, Player, WatchedLoom }
 import ../../share/knots { Count, Dye, Line, count_matches, count_word, max_count }
 import ../../src/game { Turn }
-import ./host_requests { Title }
 import ./knot_views { Knot, LineKnots, LoomRow, PatternRow }
+import ./title { Title }
 import ./wording
 
 pub view CallerView(board: Board, looms: List<WatchedLoom>, turn: Turn) {

@@ -15,18 +15,6 @@ pub view HostRequests(open_id: Str? = none) {
   }
 }
 
-// Use this in place of <title>, so that a host hears of a request while they're in another tab.
-pub view Title(text: Str) {
-  live asked = Server.workshops.with_host_requests()
-  live warnings = (@asked?.workshops else []).filter(it => it.you_are_host).flat_map(warnings_of)
-
-  <title>{(@warnings + [Text(text)]).join(" · ")}</title>
-}
-
-fn warnings_of(workshop: Details) -> List<Text> {
-  workshop.host_requests.map(request => "{request.asker.name} is asking to host {workshop.name}")
-}
-
 view WorkshopRequests(workshop: Details) {
   <div
     class="alert warning"

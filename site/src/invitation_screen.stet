@@ -1,9 +1,9 @@
 // What an invitation's link opens. Nobody joins just by following it.
 import router
 import ../../src/workshops
-import ./host_requests { Title }
 import ./layout { Shell }
 import ./rug_picture { BareRug }
+import ./title { Title }
 
 view InvitationScreen(code: Text) at "/join/{code}" in Shell {
   live invitation = await Server.workshops.read_invitation(code)

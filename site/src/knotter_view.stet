@@ -3,8 +3,8 @@ import icons { Icon }
 import ../../share/board_shape { Board, OwnLoom }
 import ../../share/knots { Answer, Line }
 import ../../src/game { Turn }
-import ./host_requests { Title }
 import ./knot_views { HintRow, LineKnots, LoomRow, Ruler }
+import ./title { Title }
 import ./wording
 
 pub view KnotterView(board: Board, loom: OwnLoom, turn: Turn) {

@@ -8,13 +8,16 @@ import widgets/menus
 import widgets/toasts
 import ../../src/account
 import ../../src/workshops
-import ./host_requests { HostRequests, Title }
+import ./host_requests { HostRequests }
 import ./how_to_play { HowToPlay }
 import ./session
 import ./sign_in { SignInAgain }
+import ./title { Title }
 
 // Goes around every screen, so a host is shown a request wherever they are.
 pub view Layout(children: view()) {
+  // A visitor has no changes to follow. This layout is drawn for them too, so it can't ask a query
+  // that would refuse them. This one doesn't, and every screen needs it anyway for its requests.
   live asked = Server.workshops.with_host_requests()
   live is_visitor = @asked?.is_visitor else false
   live open_id: Text? = if router.segments() is ["workshops", id, ..] { id } else { none }

@@ -1,9 +1,9 @@
 // A form that asks for a link by email, and the form that the link opens.
 import router
 import ../../src/reset
-import ./host_requests { Title }
 import ./layout { Field, FormLayout }
 import ./session
+import ./title { Title }
 
 view ForgotPassword() at "/forgot-password" in FormLayout {
   var is_sent = false

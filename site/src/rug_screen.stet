@@ -4,10 +4,10 @@ import fields
 import extra/data_table
 import ../../share/knots { count_matches, weave }
 import ../../src/rugs { Story }
-import ./host_requests { Title }
 import ./knot_views { LineKnots }
 import ./layout { Shell }
 import ./result { Result }
+import ./title { Title }
 import ./wording
 
 view RugScreen(id: Text, round_number: Int) at "/workshops/{id}/rugs/{round_number}" in Shell {

@@ -7,7 +7,6 @@ import ../../src/workshops { Details }
 import ./commission_choice { CommissionChoice }
 import ./ended_commissions { CommissionEnding, PastCommissions }
 import ./gallery { RugGallery }
-import ./host_requests { Title }
 import ./layout { Shell }
 import ./open_commission { OpenCommission }
 import ./people { People }
@@ -15,6 +14,7 @@ import ./result { Result }
 import ./round_bar { RoundBar }
 import ./round_view { RoundView }
 import ./start_form { StartForm }
+import ./title { Title }
 
 view WorkshopScreen(
   id: Text,
