@@ -39,6 +39,10 @@
 .own .knots.woven > .gap { border-radius: 0 }
 .ruler { text-align: center; font-size: .7rem }
 
+/* Three looms together. Their knots are kept low, so that all three are in view at once. */
+.looms { display: grid; gap: .6rem }
+.looms .knots > * { aspect-ratio: auto; height: min(2.4rem, 6.5vw); border-radius: min(.6rem, 1.4vw) }
+
 @media (prefers-reduced-motion: no-preference) {
   .woven .knot:not([data-look=coming]), .words { animation: pull-tight .35s ease-out }
 }
@@ -52,6 +56,5 @@
   .warp { grid-template-columns: 1fr; gap: .2rem }
   .knots { grid-column: 1; gap: 2px }
   .row-name { font-size: .7rem; line-height: 1 }
-  .calling .row-name { display: none }
   .knot[data-look=coming] { outline-width: 1px; outline-offset: -1px }
 }
