@@ -12,8 +12,8 @@ import ./member_names { MemberNames }
 // `Round.seat` takes a `Place`, and gives all that there is to know about the seat there.
 //
 // The saved data has no such record. It keeps the caller's seat in the round's own fields, a
-// knotter's in a `Loom`, and all four counts in `pass_counts`. Outside this file, only proofs name
-// those, where they have to say just which of the saved fields two rounds share.
+// knotter's in a `Loom`, and all four counts in `pass_counts`. Outside this file, only claims and
+// proofs name those, since they're about just what's saved.
 
 pub type Holder = person(id: Text) | apprentice
 
