@@ -7,9 +7,9 @@ import { setTimeout as sleep } from 'node:timers/promises'
 const names = [process.env.CHROME_PATH, 'chromium', 'chromium-browser', 'google-chrome']
 export const chromium = names.find(name => name && spawnSync(name, ['--version']).status === 0)
 
-export async function openTab() {
+export async function openTab(...moreFlags) {
   const folder = fs.mkdtempSync(`${os.tmpdir()}/looms-`)
-  const flags = ['--headless', '--remote-debugging-pipe', `--user-data-dir=${folder}`]
+  const flags = ['--headless', '--remote-debugging-pipe', `--user-data-dir=${folder}`, ...moreFlags]
   if (process.getuid() === 0) flags.push('--no-sandbox')  // It won't start as root otherwise.
   const browser = spawn(chromium, flags, { detached: true, stdio: ['ignore', 'ignore', 'ignore', 'pipe', 'pipe'] })
   const closed = new Promise(resolve => browser.on('close', resolve))
