@@ -177,7 +177,12 @@ test "past the limit no route saves anything, but people can still read, and sig
       name = path.cut_last('/').1 else ""
       if method == "GET" or name == "sign_out" { continue }
       _ = flood(anonymous())
-      expect (ann.post(path, "\{}").status() == 429) == not reads.has(name)
+
+      // About 100 bytes of the allowance come back between two requests. That can bring it up to
+      // what a move is charged, but not twice running, and never to what anything else is.
+      tries = if name is "sing" | "answer" { 2 } else { 1 }
+      statuses = List.filled_by(tries, _ => ann.post(path, "\{}").status())
+      expect statuses.has(429) == not reads.has(name)
     }
 
     expect stored_rows() == saved
