@@ -81,4 +81,4 @@ For a hosting service, run `stet release --verify --target x86_64-linux-gnu` and
 **One address can add a first burst of 5 MB, and then 72 MB an hour,** whatever it calls and however many guests it uses.
 - The limit is 3 MB at once, and then 20,000 bytes a second. The other 2 MB allow for how much memory varies from one start to the next. Past the limit, a change gets a 429. Behind a proxy, set STET_BEHIND_PROXY, or everyone shares the proxy's limit.
 - A line or an answer is charged 350 bytes, opening a workshop or starting a round 2,600, and any other change 1,000. Those include the rug that they'll become, whoever finishes it.
-- **The worst that was measured is 62 MB in an hour,** burst included, with an hour's allowance spent in 225 seconds at PACE=10. With the default settings, the worst in three minutes was 7 MB that outlasted a restart. While a script kept 200 calls going at once, the server used up to 8 MB more. `slow/memory.sh` measures these again.
+- **The worst that was measured is 63 MB in an hour,** burst included, with an hour's allowance spent in 225 seconds at PACE=10. With the default settings, the worst in three minutes was 7 MB that outlasted a restart. While a script kept 200 calls going at once, the server used up to 8 MB more. `slow/memory.sh` measures these again.
